@@ -1,0 +1,14 @@
+# Notes
+
+## Open questions
+- **Which blend?** The spec names none. It's taken to be source-over on the stored 8-bit values, with no gamma, and rounded once to the nearest value.
+- **What is solid?** Only a pixel whose alpha is 255, as for copy runs. So shadows, smoke and soft edges never collide, even at alpha 254.
+- **How are team colors marked?** By a mask that's given with the picture. A marked pixel is multiplied by the team's color, so gray art keeps its shading.
+
+## Rules that must always hold
+1. Drawing a sprite gives exactly the pixels that blending its original picture one pixel at a time would, however it's mirrored or colored.
+2. That holds at every edge, and nothing outside the canvas or the clip is touched, wherever the sprite is.
+3. A team's color changes only the marked pixels, and never a sprite's shape.
+4. Two sprites collide exactly when a solid pixel of one is on a solid pixel of the other, as they're drawn.
+5. The count of overlapping pixels is exact, and so is the place that's reported.
+6. Among many sprites, every pair that collides is reported once, and no other pair is.
