@@ -1,0 +1,62 @@
+// The arithmetic on one pixel, which defines what drawing a sprite has to give.
+
+// A color as 0xAARRGGBB, where an alpha of 0 is transparent and 255 is solid.
+pub type Pixel = u32
+
+pub inline fn rgba(r: u8, g: u8, b: u8, a: u8 = 255) -> Pixel {
+  claim red(result) == r and green(result) == g and blue(result) == b and alpha(result) == a
+
+  (u32(a) << 24) | (u32(r) << 16) | (u32(g) << 8) | u32(b)
+}
+
+pub fn alpha(pixel: Pixel) -> u8 { u8(pixel >> 24) }
+pub fn red(pixel: Pixel) -> u8 { u8.wrap(pixel >> 16) }
+pub fn green(pixel: Pixel) -> u8 { u8.wrap(pixel >> 8) }
+pub fn blue(pixel: Pixel) -> u8 { u8.wrap(pixel) }
+
+// Whether `value` is the nearest whole number to `scaled` / 255. There are no ties, as 255 is odd.
+spec fn is_nearest(value: Int, scaled: Int) -> Bool { -127 <= value * 255 - scaled <= 127 }
+
+// Divides by 255 and rounds, in steps that all fit a 16-bit vector lane.
+pub inline fn divide_by_255(scaled: u16) -> u16 {
+  require scaled <= 255 * 255
+  claim is_nearest(result, scaled)
+
+  biased = scaled + 128
+  (biased + (biased >> 8)) >> 8
+}
+
+// Takes `weight` parts in 255 from `over`, and the rest from `under`.
+pub inline fn mix(over: u8, under: u8, weight: u8) -> u8 {
+  claim is_nearest(result, over * weight + under * (255 - weight))
+
+  // Rounding never overshoots, so a bright edge can't wrap around to black.
+  claim min(over, under) <= result <= max(over, under)
+
+  u8(divide_by_255(u16(over) * u16(weight) + u16(under) * u16(255 - weight)))
+}
+
+// Lays a sprite's pixel over a canvas's. The sprite's color isn't multiplied by its alpha and the
+// canvas's is, which makes no difference on an opaque canvas.
+pub fn blend(over: Pixel, under: Pixel) -> Pixel {
+  spec weight = alpha(over)
+
+  claim is_nearest(red(result), red(over) * weight + red(under) * (255 - weight))
+  claim is_nearest(green(result), green(over) * weight + green(under) * (255 - weight))
+  claim is_nearest(blue(result), blue(over) * weight + blue(under) * (255 - weight))
+  claim is_nearest(alpha(result), 255 * weight + alpha(under) * (255 - weight))
+
+  // These two are why a run can be skipped or copied instead of blended.
+  claim if weight == 0 { result == under }
+  claim if weight == 255 { result == over }
+
+  // A sprite never makes a hole in what's under it.
+  claim alpha(result) >= alpha(under)
+
+  rgba(
+    mix(red(over), red(under), alpha(over)),
+    mix(green(over), green(under), alpha(over)),
+    mix(blue(over), blue(under), alpha(over)),
+    mix(255, alpha(under), alpha(over)),
+  )
+}
