@@ -1,0 +1,30 @@
+// Sizes and rectangles, in pixels. x grows to the right and y grows downward.
+
+// A width or a height. Runs keep their positions in 32 bits.
+pub type Length = Int where 0 <= it < 1 << 31
+
+// Holds the pixels with left <= x < right and top <= y < bottom, which may be none at all.
+pub data Rect { left: Int, top: Int, right: Int, bottom: Int }
+
+pub fn Rect.has(self, x: Int, y: Int) -> Bool { @left <= x < @right and @top <= y < @bottom }
+
+pub fn Rect.is_empty(self) -> Bool { @left >= @right or @top >= @bottom }
+
+// Returns the smallest rectangle that holds the pixels of both.
+pub fn Rect.union(self, other: Rect) -> Rect {
+  claim every x: Int, y: Int {
+    if @has(x, y) or other.has(x, y) { result.has(x, y) }
+  }
+
+  if @is_empty() { return other }
+  if other.is_empty() { return self }
+
+  Rect {
+    left: min(@left, other.left),
+    top: min(@top, other.top),
+    right: max(@right, other.right),
+    bottom: max(@bottom, other.bottom),
+  }
+}
+
+pub const nowhere = Rect { left: 0, top: 0, right: 0, bottom: 0 }

@@ -1,0 +1,47 @@
+import random
+import sprites { Run, Sprite, WrongSize }
+import ./pictures { art, random_picture }
+
+test "each row becomes skip, copy and blend runs" {
+  sprite = art([".......", "..+##+.", ".......", "###.#++", "......."]).prepare()
+  expect sprite.runs(0) == [:skip(7)]
+  expect sprite.runs(1) == [:skip(2), :blend(1), :copy(2), :blend(1), :skip(1)]
+  expect sprite.runs(2) == [:skip(7)]
+  expect sprite.runs(3) == [:copy(3), :skip(1), :copy(1), :blend(2)]
+  expect sprite.runs(4) == [:skip(7)]
+}
+
+test "a run ends with its row" {
+  sprite = art([".##", "##."]).prepare()
+  expect sprite.runs(0) == [:skip(1), :copy(2)]
+  expect sprite.runs(1) == [:copy(2), :skip(1)]
+}
+
+test "a picture of the wrong size is refused" {
+  size = each(0, 5, 7)
+  expect Sprite.new(3, 2, List.filled(size, u32(0))) fails WrongSize { expected: 6, .. }
+}
+
+test "a picture may have no pixels" {
+  expect Sprite.new(0, 2, []).runs(1) == []
+  expect Sprite.new(2, 0, []).height == 0
+}
+
+test "the runs are the longest stretches of each kind of pixel" (seed: u64) {
+  var rng = random.new(seed)
+  picture = random_picture(edit rng, 1 + rng.below(40), rng.below(8))
+  sprite = picture.prepare()
+  for y in 0..picture.height {
+    row = picture.pixels[y * picture.width..(y + 1) * picture.width]
+    stretches = row.chunks_by(pixel => run_of(pixel, 1))
+    expect sprite.runs(y) == stretches.map(stretch => run_of(stretch[0], stretch.size))
+  }
+}
+
+fn run_of(pixel: u32, length: Int) -> Run {
+  match pixel >> 24 {
+    0 => :skip(length)
+    255 => :copy(length)
+    else => :blend(length)
+  }
+}
