@@ -3,12 +3,31 @@
 // A width or a height. Runs keep their positions in 32 bits.
 pub type Length = Int where 0 <= it < 1 << 31
 
+// A sprite's position. The range leaves room to add lengths to one and to subtract one from
+// another.
+pub type Coordinate = Int where -(1 << 60) <= it <= 1 << 60
+
 // Holds the pixels with left <= x < right and top <= y < bottom, which may be none at all.
 pub data Rect { left: Int, top: Int, right: Int, bottom: Int }
 
 pub fn Rect.has(self, x: Int, y: Int) -> Bool { @left <= x < @right and @top <= y < @bottom }
 
 pub fn Rect.is_empty(self) -> Bool { @left >= @right or @top >= @bottom }
+
+pub fn Rect.moved(self, x: Int, y: Int) -> Rect {
+  Rect { left: @left + x, top: @top + y, right: @right + x, bottom: @bottom + y }
+}
+
+pub fn Rect.intersection(self, other: Rect) -> Rect {
+  claim every x: Int, y: Int { result.has(x, y) == (@has(x, y) and other.has(x, y)) }
+
+  Rect {
+    left: max(@left, other.left),
+    top: max(@top, other.top),
+    right: min(@right, other.right),
+    bottom: min(@bottom, other.bottom),
+  }
+}
 
 // Returns the smallest rectangle that holds the pixels of both.
 pub fn Rect.union(self, other: Rect) -> Rect {
@@ -28,3 +47,10 @@ pub fn Rect.union(self, other: Rect) -> Rect {
 }
 
 pub const nowhere = Rect { left: 0, top: 0, right: 0, bottom: 0 }
+
+pub const everywhere = Rect {
+  left: Int.min_value(),
+  top: Int.min_value(),
+  right: Int.max_value(),
+  bottom: Int.max_value(),
+}

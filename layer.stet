@@ -1,6 +1,7 @@
 // A layer holds all of a picture's runs of one kind, and whatever lies between them is skipped.
 // Keeping the kinds apart lets each be drawn by a loop that never has to ask what comes next.
 
+import ./block { block_size }
 import ./color { Pixel }
 import ./geometry { Length, Rect, nowhere }
 
@@ -15,7 +16,8 @@ pub type Layer {
   pub readonly bounds: Rect,
   // In reading order. Each is as long as it can be, so no two touch.
   spans: List<Span>,
-  // The pixels of each span in turn.
+  // The pixels of each span in turn, and then padding, so that a block can be read from any of
+  // them.
   pub readonly pixels: List<Pixel>,
   // One for each row of the bounds, and one for the end.
   row_starts: List<RowStart>,
@@ -42,6 +44,7 @@ pub fn Layer.new(width: Length, height: Length, pixel_at: fn(Int, Int) -> Pixel?
     }
   }
 
+  pixels.grow_by(block_size - 1, 0)
   row_starts = index_rows(spans, bounds)
   Layer { bounds, spans, pixels, row_starts }
 }
@@ -62,6 +65,9 @@ fn index_rows(spans: [Span], bounds: Rect) -> List<RowStart> {
 pub inline fn Layer.rows(self, top: Int, bottom: Int) -> [Span] {
   @spans[@row_starts[top - @bounds.top].span..@row_starts[bottom - @bounds.top].span]
 }
+
+// Returns the index in `pixels` at which a row within the bounds begins.
+pub inline fn Layer.first_pixel(self, y: Int) -> Size { @row_starts[y - @bounds.top].pixel }
 
 // Returns the spans of any one row.
 pub fn Layer.row(self, y: Int) -> [Span] {

@@ -5,12 +5,20 @@ pub module
 import ./color
 import ./geometry
 import ./layer { Layer }
+import ./paint
 
 // A color as 0xAARRGGBB, where an alpha of 0 is transparent and 255 is solid.
 pub type Pixel = color.Pixel
 
 // A width or a height, from 0 to 2^31 - 1.
 pub type Length = geometry.Length
+
+// A position from -2^60 to 2^60. x grows to the right and y grows downward.
+pub type Coordinate = geometry.Coordinate
+
+// `Rect { left, top, right, bottom }` holds the pixels with left <= x < right and top <= y <
+// bottom.
+pub type Rect = geometry.Rect
 
 pub fn rgba(red: u8, green: u8, blue: u8, alpha: u8 = 255) -> Pixel {
   color.rgba(red, green, blue, alpha)
@@ -74,4 +82,33 @@ pub fn Sprite.runs(self, y: Int) -> List<Run> {
 
   if x < @width { runs.push(:skip(@width - x)) }
   runs
+}
+
+// A sprite at a position. It borrows the sprite, so it costs nothing to make one in each frame.
+pub data Placed { sprite: read Sprite, x: Coordinate, y: Coordinate }
+
+// Puts the picture's top left corner at (x, y).
+pub fn Sprite.at(self, x: Coordinate, y: Coordinate) -> Placed { Placed { sprite: self, x, y } }
+
+// Pixels to draw on, row by row from the top left. To use a buffer of your own, move it in with
+// `Canvas { width, height, pixels }`. If it isn't opaque, its colors are multiplied by their alpha.
+pub data Canvas { width: Length, height: Length, pixels: List<Pixel> }
+  where pixels.size == width * height
+
+pub fn Canvas.new(width: Length, height: Length, background: Pixel) -> Canvas {
+  Canvas { width, height, pixels: List.filled(width * height, background) }
+}
+
+// Draws the part of a sprite that's inside both the canvas and `clip`.
+pub fn Canvas.draw(edit self, placed: Placed, clip: Rect = geometry.everywhere) {
+  Placed { sprite, x, y } = placed
+  on_canvas = Rect { left: 0, top: 0, right: @width, bottom: @height }
+    .intersection(clip)
+    .intersection(Rect { left: x, top: y, right: x + sprite.width, bottom: y + sprite.height })
+
+  if on_canvas.is_empty() { return }
+
+  view = paint.View { visible: on_canvas.moved(-x, -y), origin: y * @width + x, stride: @width }
+  paint.copy_runs(edit @pixels, sprite.layers.solid, view)
+  paint.blend_runs(edit @pixels, sprite.layers.partial, view)
 }

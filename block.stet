@@ -1,0 +1,67 @@
+// Works on eight pixels at once. In a `simd fn`, each loop here becomes a few vector instructions.
+
+import ./color { Pixel, divide_by_255 }
+
+pub const block_size = 8
+
+pub type Block = [Pixel; block_size]
+
+// A block's bits as 16-bit lanes, each with two channels. Converting costs no instructions.
+type Halves = [u16; 2 * block_size]
+
+pub inline fn load(pixels: [Pixel], at: Int) -> Block {
+  require 0 <= at <= pixels.size - block_size
+
+  var block = [u32(0); block_size]
+  for k in 0..block_size { block[k] = pixels[at + k] }
+  block
+}
+
+pub inline fn store(edit pixels: [Pixel], at: Int, block: Block) {
+  require 0 <= at <= pixels.size - block_size
+
+  for k in 0..block_size { pixels[at + k] = block[k] }
+}
+
+// Takes the first `count` pixels from `first`, and the others from `rest`.
+pub inline fn splice(first: Block, count: i32, rest: Block) -> Block {
+  var block = rest
+  for k in 0..block_size {
+    block[k] = if i32(k) < count { first[k] } else { rest[k] }
+  }
+
+  block
+}
+
+pub inline fn blend(over: Block, under: Block) -> Block {
+  tested claim every k in 0..block_size { result[k] == color.blend(over[k], under[k]) }
+
+  var alphas = over, opaque = over
+  for k in 0..block_size {
+    alphas[k] = (over[k] >> 24) | ((over[k] >> 24) << 16)
+    opaque[k] = over[k] | 0xff00_0000
+  }
+
+  (weights, above, below) = (halves(alphas), halves(opaque), halves(under))
+  var mixed = [u16(0); 2 * block_size]
+  for k in 0..2 * block_size {
+    weight = u8.wrap(weights[k])
+    low = color.mix(u8.wrap(above[k]), u8.wrap(below[k]), weight)
+    high = color.mix(u8(above[k] >> 8), u8(below[k] >> 8), weight)
+    mixed[k] = u16(low) | (u16(high) << 8)
+  }
+
+  joined(mixed)
+}
+
+inline fn halves(block: Block) -> Halves {
+  var lanes = [u16(0); 2 * block_size]
+  for k in 0..2 * block_size { lanes[k] = u16.wrap(block[k / 2] >> (16 * (k % 2))) }
+  lanes
+}
+
+inline fn joined(lanes: Halves) -> Block {
+  var block = [u32(0); block_size]
+  for k in 0..block_size { block[k] = u32(lanes[2 * k]) | (u32(lanes[2 * k + 1]) << 16) }
+  block
+}

@@ -1,0 +1,85 @@
+import random { Rng }
+import sprites { Canvas, Length, Rect }
+import ./pictures { art, random_picture }
+import ./plain { Pose }
+
+const blue: u32 = 0xff00_00ff
+const red: u32 = 0xffff_0000
+const purple: u32 = 0xff80_007f
+
+fn noisy_canvas(edit rng: Rng, width: Length, height: Length) -> Canvas {
+  Canvas { width, height, pixels: List.filled_by(width * height, _ => u32.wrap(rng.next())) }
+}
+
+fn expect_plain_pixels(background: Canvas, pose: Pose, clip: Rect? = none) {
+  sprite = pose.picture.prepare()
+  placed = sprite.at(pose.x, pose.y)
+  var drawn = copy background, expected = copy background
+  if clip is some(rect) { drawn.draw(placed, clip: rect) } else { drawn.draw(placed) }
+  plain.draw(edit expected, pose, clip)
+  expect drawn == expected
+}
+
+test "runs are skipped, copied and blended" {
+  sprite = art(["#+", ".#"]).prepare()
+  var canvas = Canvas.new(3, 2, blue)
+  canvas.draw(sprite.at(1, 0))
+  expect canvas.pixels == [blue, red, purple, blue, blue, red]
+}
+
+test "a sprite that crosses an edge doesn't come back on the other side" {
+  sprite = art(["###"]).prepare()
+  var canvas = Canvas.new(3, 3, blue)
+  canvas.draw(sprite.at(2, 0))
+  canvas.draw(sprite.at(-2, 2))
+  expect canvas.pixels == [blue, blue, red, blue, blue, blue, red, blue, blue]
+}
+
+test "every position across every edge gives the plain version's pixels" {
+  var rng = random.new(1)
+  (width, height) = each((1, 1), (5, 2), (19, 5))
+  background = noisy_canvas(edit rng, width, height)
+  picture = art([".+#########+", "++++++++++.#", "#.+##.....+."])
+  for y in -4..=height + 1 {
+    for x in -13..=width + 1 { expect_plain_pixels(background, Pose { picture, x, y }) }
+  }
+}
+
+test "a run of any length leaves its neighbors alone" {
+  var rng = random.new(2)
+  row = each("#", "+").repeat(each(1..=34))
+  background = noisy_canvas(edit rng, 43, 1)
+  for x in 0..=43 - row.size {
+    expect_plain_pixels(background, Pose { picture: art([row]), x, y: 0 })
+  }
+}
+
+test "a sprite that's far away draws nothing" {
+  sprite = art(["#+"]).prepare()
+  var canvas = Canvas.new(4, 4, blue)
+  far = each(-(1 << 60), -(1 << 32), 1 << 32, 1 << 60)
+  (x, y) = each((far, 0), (0, far), (far, far))
+  canvas.draw(sprite.at(x, y))
+  expect canvas == Canvas.new(4, 4, blue)
+}
+
+test "any rectangle works as a clip" (clip: Rect) {
+  picture = art(["#+#+#", "+###+", "#+.+#"])
+  expect_plain_pixels(Canvas.new(4, 4, blue), Pose { picture, x: -1, y: 0 }, clip)
+}
+
+test "random scenes give the plain version's pixels" (seed: u64, is_clipped: Bool) {
+  var rng = random.new(seed)
+  background = noisy_canvas(edit rng, rng.below(50), rng.below(10))
+  picture = random_picture(edit rng, rng.below(50), rng.below(10))
+  x = rng.below(picture.width + background.width + 1) - picture.width
+  y = rng.below(picture.height + background.height + 1) - picture.height
+  clip = Rect {
+    left: rng.below(20) - 5,
+    top: rng.below(6) - 2,
+    right: rng.below(60),
+    bottom: rng.below(14),
+  }
+
+  expect_plain_pixels(background, Pose { picture, x, y }, if is_clipped { clip } else { none })
+}

@@ -1,0 +1,39 @@
+// The slow, obvious version, which works on the original picture one pixel at a time. It shares no
+// code with the package, and has to stay that way.
+
+import sprites { Canvas, Pixel, Rect }
+import ./pictures { Picture }
+
+// A picture at a position.
+pub data Pose { picture: Picture, x: Int, y: Int }
+
+// Returns the picture's pixel that lands on (x, y), if one does.
+fn Pose.pixel_on(self, x: Int, y: Int) -> Pixel? {
+  (column, row) = (x - @x, y - @y)
+  if not (0 <= column < @picture.width and 0 <= row < @picture.height) { return none }
+  @picture.pixels[row * @picture.width + column]
+}
+
+fn channel(pixel: Pixel, shift: Int) -> Int { Int((pixel >> shift) & 255) }
+
+fn blend(over: Pixel, under: Pixel) -> Pixel {
+  alpha = channel(over, 24)
+  var blended = 0
+  for shift in [0, 8, 16, 24] {
+    full = if shift == 24 { 255 } else { channel(over, shift) }
+    blended += ((full * alpha + channel(under, shift) * (255 - alpha) + 127) / 255) << shift
+  }
+
+  u32(blended)
+}
+
+pub fn draw(edit canvas: Canvas, pose: Pose, clip: Rect? = none) {
+  for y in 0..canvas.height {
+    for x in 0..canvas.width {
+      if clip is some(c) and not (c.left <= x < c.right and c.top <= y < c.bottom) { continue }
+      pixel = pose.pixel_on(x, y) else continue
+      at = y * canvas.width + x
+      canvas.pixels[at] = blend(pixel, canvas.pixels[at])
+    }
+  }
+}
