@@ -14,10 +14,6 @@ pub fn Rect.has(self, x: Int, y: Int) -> Bool { @left <= x < @right and @top <= 
 
 pub fn Rect.is_empty(self) -> Bool { @left >= @right or @top >= @bottom }
 
-pub fn Rect.moved(self, x: Int, y: Int) -> Rect {
-  Rect { left: @left + x, top: @top + y, right: @right + x, bottom: @bottom + y }
-}
-
 pub fn Rect.intersection(self, other: Rect) -> Rect {
   claim every x: Int, y: Int { result.has(x, y) == (@has(x, y) and other.has(x, y)) }
 
@@ -53,4 +49,37 @@ pub const everywhere = Rect {
   top: Int.min_value(),
   right: Int.max_value(),
   bottom: Int.max_value(),
+}
+
+// Where a sprite's rows lie on the screen. Its first row begins at (x, y), and the others follow
+// below that, or above it if the sprite is upside down.
+pub data Frame { x: Int, y: Int, is_upside_down: Bool }
+
+// Returns the sprite's row that lies on the screen's row y.
+pub fn Frame.row_on(self, y: Int) -> Int {
+  if @is_upside_down { @y - y } else { y - @y }
+}
+
+pub fn Frame.to_screen(self, rect: Rect) -> Rect {
+  claim every x: Int, y: Int { result.has(x, y) == rect.has(x - @x, @row_on(y)) }
+
+  (top, bottom) = if @is_upside_down {
+    (@y + 1 - rect.bottom, @y + 1 - rect.top)
+  } else {
+    (@y + rect.top, @y + rect.bottom)
+  }
+
+  Rect { left: @x + rect.left, top, right: @x + rect.right, bottom }
+}
+
+pub fn Frame.from_screen(self, rect: Rect) -> Rect {
+  claim @to_screen(result) == rect
+
+  (top, bottom) = if @is_upside_down {
+    (@y + 1 - rect.bottom, @y + 1 - rect.top)
+  } else {
+    (rect.top - @y, rect.bottom - @y)
+  }
+
+  Rect { left: rect.left - @x, top, right: rect.right - @x, bottom }
 }

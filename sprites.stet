@@ -3,7 +3,7 @@
 pub module
 
 import ./color
-import ./geometry
+import ./geometry { Frame }
 import ./layer { Layer }
 import ./paint
 
@@ -26,7 +26,13 @@ pub fn rgba(red: u8, green: u8, blue: u8, alpha: u8 = 255) -> Pixel {
 
 // A picture that has been prepared for drawing and collisions. Make it once, and use it for every
 // object that looks like it.
-pub type Sprite { pub readonly width: Length, pub readonly height: Length, layers: Layers }
+pub type Sprite {
+  pub readonly width: Length,
+  pub readonly height: Length,
+  layers: Layers,
+  // The picture is prepared again from right to left, so that mirrored runs are whole slices too.
+  mirrored: Layers,
+}
 
 type Layers { solid: Layer, partial: Layer }
 
@@ -44,21 +50,28 @@ pub fn Sprite.new(width: Length, height: Length, pixels: [Pixel]) -> Sprite fail
 
   area = width * height
   if pixels.size != area { fail WrongSize { expected: area, found: pixels.size } }
-  Sprite { width, height, layers: Layers.new(width, height, pixels) }
-}
 
-fn Layers.new(width: Length, height: Length, pixels: [Pixel]) -> Layers {
-  Layers {
-    solid: layer_where(width, height, pixels, alpha => alpha == 255),
-    partial: layer_where(width, height, pixels, alpha => 0 < alpha < 255),
+  Sprite {
+    width,
+    height,
+    layers: Layers.new(width, height, (x, y) => pixels[y * width + x]),
+    mirrored: Layers.new(width, height, (x, y) => pixels[y * width + (width - 1 - x)]),
   }
 }
 
-fn layer_where(width: Length, height: Length, pixels: [Pixel], belongs: fn(u8) -> Bool) -> Layer {
-  Layer.new(width, height, (x, y) => {
-    pixel = pixels[y * width + x]
-    if belongs(color.alpha(pixel)) { pixel } else { none }
-  })
+fn Layers.new(width: Length, height: Length, pixel_at: fn(Int, Int) -> Pixel) -> Layers {
+  Layers {
+    solid: Layer.new(width, height, (x, y) => if_solid(pixel_at(x, y))),
+    partial: Layer.new(width, height, (x, y) => if_partial(pixel_at(x, y))),
+  }
+}
+
+fn if_solid(pixel: Pixel) -> Pixel? {
+  if color.alpha(pixel) == 255 { pixel } else { none }
+}
+
+fn if_partial(pixel: Pixel) -> Pixel? {
+  if 0 < color.alpha(pixel) < 255 { pixel } else { none }
 }
 
 // So many transparent, solid or partly transparent pixels in a row.
@@ -85,10 +98,37 @@ pub fn Sprite.runs(self, y: Int) -> List<Run> {
 }
 
 // A sprite at a position. It borrows the sprite, so it costs nothing to make one in each frame.
-pub data Placed { sprite: read Sprite, x: Coordinate, y: Coordinate }
+pub data Placed {
+  sprite: read Sprite,
+  x: Coordinate,
+  y: Coordinate,
+  mirror_x: Bool,
+  mirror_y: Bool,
+}
 
-// Puts the picture's top left corner at (x, y).
-pub fn Sprite.at(self, x: Coordinate, y: Coordinate) -> Placed { Placed { sprite: self, x, y } }
+// Puts the sprite's top left corner at (x, y). `mirror_x` swaps its left and right, and `mirror_y`
+// turns it upside down, both within the same rectangle.
+pub fn Sprite.at(
+  self,
+  x: Coordinate,
+  y: Coordinate,
+  mirror_x: Bool = false,
+  mirror_y: Bool = false,
+) -> Placed {
+  Placed { sprite: self, x, y, mirror_x, mirror_y }
+}
+
+fn Placed.layers(self) -> read Layers {
+  if @mirror_x { @sprite.mirrored } else { @sprite.layers }
+}
+
+fn Placed.frame(self) -> Frame {
+  if @mirror_y {
+    Frame { x: @x, y: @y + @sprite.height - 1, is_upside_down: true }
+  } else {
+    Frame { x: @x, y: @y, is_upside_down: false }
+  }
+}
 
 // Pixels to draw on, row by row from the top left. To use a buffer of your own, move it in with
 // `Canvas { width, height, pixels }`. If it isn't opaque, its colors are multiplied by their alpha.
@@ -101,14 +141,25 @@ pub fn Canvas.new(width: Length, height: Length, background: Pixel) -> Canvas {
 
 // Draws the part of a sprite that's inside both the canvas and `clip`.
 pub fn Canvas.draw(edit self, placed: Placed, clip: Rect = geometry.everywhere) {
-  Placed { sprite, x, y } = placed
-  on_canvas = Rect { left: 0, top: 0, right: @width, bottom: @height }
+  frame = placed.frame()
+  area = frame.to_screen(Rect {
+    left: 0,
+    top: 0,
+    right: placed.sprite.width,
+    bottom: placed.sprite.height,
+  })
+    .intersection(Rect { left: 0, top: 0, right: @width, bottom: @height })
     .intersection(clip)
-    .intersection(Rect { left: x, top: y, right: x + sprite.width, bottom: y + sprite.height })
 
-  if on_canvas.is_empty() { return }
+  if area.is_empty() { return }
 
-  view = paint.View { visible: on_canvas.moved(-x, -y), origin: y * @width + x, stride: @width }
-  paint.copy_runs(edit @pixels, sprite.layers.solid, view)
-  paint.blend_runs(edit @pixels, sprite.layers.partial, view)
+  view = paint.View {
+    visible: frame.from_screen(area),
+    origin: frame.y * @width + frame.x,
+    stride: if frame.is_upside_down { -@width } else { @width },
+  }
+
+  layers = placed.layers()
+  paint.copy_runs(edit @pixels, layers.solid, view)
+  paint.blend_runs(edit @pixels, layers.partial, view)
 }

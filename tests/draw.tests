@@ -13,7 +13,7 @@ fn noisy_canvas(edit rng: Rng, width: Length, height: Length) -> Canvas {
 
 fn expect_plain_pixels(background: Canvas, pose: Pose, clip: Rect? = none) {
   sprite = pose.picture.prepare()
-  placed = sprite.at(pose.x, pose.y)
+  placed = sprite.at(pose.x, pose.y, pose.mirror_x, pose.mirror_y)
   var drawn = copy background, expected = copy background
   if clip is some(rect) { drawn.draw(placed, clip: rect) } else { drawn.draw(placed) }
   plain.draw(edit expected, pose, clip)
@@ -35,13 +35,29 @@ test "a sprite that crosses an edge doesn't come back on the other side" {
   expect canvas.pixels == [blue, blue, red, blue, blue, blue, red, blue, blue]
 }
 
+test "a mirrored sprite stays in its picture's rectangle" {
+  sprite = art(["#+.", "..."]).prepare()
+  (mirror_x, mirror_y, expected) = each(
+    (true, false, [blue, purple, red, blue, blue, blue]),
+    (false, true, [blue, blue, blue, red, purple, blue]),
+    (true, true, [blue, blue, blue, blue, purple, red]),
+  )
+
+  var canvas = Canvas.new(3, 2, blue)
+  canvas.draw(sprite.at(0, 0, mirror_x, mirror_y))
+  expect canvas.pixels == expected
+}
+
 test "every position across every edge gives the plain version's pixels" {
   var rng = random.new(1)
   (width, height) = each((1, 1), (5, 2), (19, 5))
+  (mirror_x, mirror_y) = (each(false, true), each(false, true))
   background = noisy_canvas(edit rng, width, height)
   picture = art([".+#########+", "++++++++++.#", "#.+##.....+."])
   for y in -4..=height + 1 {
-    for x in -13..=width + 1 { expect_plain_pixels(background, Pose { picture, x, y }) }
+    for x in -13..=width + 1 {
+      expect_plain_pixels(background, Pose { picture, x, y, mirror_x, mirror_y })
+    }
   }
 }
 
@@ -59,7 +75,7 @@ test "a sprite that's far away draws nothing" {
   var canvas = Canvas.new(4, 4, blue)
   far = each(-(1 << 60), -(1 << 32), 1 << 32, 1 << 60)
   (x, y) = each((far, 0), (0, far), (far, far))
-  canvas.draw(sprite.at(x, y))
+  canvas.draw(sprite.at(x, y, each(false, true), each(false, true)))
   expect canvas == Canvas.new(4, 4, blue)
 }
 
@@ -81,5 +97,6 @@ test "random scenes give the plain version's pixels" (seed: u64, is_clipped: Boo
     bottom: rng.below(14),
   }
 
-  expect_plain_pixels(background, Pose { picture, x, y }, if is_clipped { clip } else { none })
+  pose = Pose { picture, x, y, mirror_x: rng.chance(0.5), mirror_y: rng.chance(0.5) }
+  expect_plain_pixels(background, pose, if is_clipped { clip } else { none })
 }

@@ -5,12 +5,14 @@ import sprites { Canvas, Pixel, Rect }
 import ./pictures { Picture }
 
 // A picture at a position.
-pub data Pose { picture: Picture, x: Int, y: Int }
+pub data Pose { picture: Picture, x: Int, y: Int, mirror_x: Bool = false, mirror_y: Bool = false }
 
 // Returns the picture's pixel that lands on (x, y), if one does.
 fn Pose.pixel_on(self, x: Int, y: Int) -> Pixel? {
-  (column, row) = (x - @x, y - @y)
+  var column = x - @x, row = y - @y
   if not (0 <= column < @picture.width and 0 <= row < @picture.height) { return none }
+  if @mirror_x { column = @picture.width - 1 - column }
+  if @mirror_y { row = @picture.height - 1 - row }
   @picture.pixels[row * @picture.width + column]
 }
 
