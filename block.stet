@@ -1,6 +1,6 @@
 // Works on eight pixels at once. In a `simd fn`, each loop here becomes a few vector instructions.
 
-import ./color { Pixel, divide_by_255 }
+import ./color { Pixel }
 
 pub const block_size = 8
 
@@ -52,6 +52,20 @@ pub inline fn blend(over: Block, under: Block) -> Block {
   }
 
   joined(mixed)
+}
+
+pub inline fn tint(block: Block, team: Pixel) -> Block {
+  tested claim every k in 0..block_size { result[k] == color.tint(block[k], team) }
+
+  (channels, factors) = (halves(block), halves([team | 0xff00_0000; block_size]))
+  var tinted = [u16(0); 2 * block_size]
+  for k in 0..2 * block_size {
+    low = color.scale(u8.wrap(channels[k]), u8.wrap(factors[k]))
+    high = color.scale(u8(channels[k] >> 8), u8(factors[k] >> 8))
+    tinted[k] = u16(low) | (u16(high) << 8)
+  }
+
+  joined(tinted)
 }
 
 inline fn halves(block: Block) -> Halves {

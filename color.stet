@@ -3,6 +3,8 @@
 // A color as 0xAARRGGBB, where an alpha of 0 is transparent and 255 is solid.
 pub type Pixel = u32
 
+pub const white: Pixel = 0xffff_ffff
+
 pub inline fn rgba(r: u8, g: u8, b: u8, a: u8 = 255) -> Pixel {
   claim red(result) == r and green(result) == g and blue(result) == b and alpha(result) == a
 
@@ -18,7 +20,7 @@ pub fn blue(pixel: Pixel) -> u8 { u8.wrap(pixel) }
 spec fn is_nearest(value: Int, scaled: Int) -> Bool { -127 <= value * 255 - scaled <= 127 }
 
 // Divides by 255 and rounds, in steps that all fit a 16-bit vector lane.
-pub inline fn divide_by_255(scaled: u16) -> u16 {
+inline fn divide_by_255(scaled: u16) -> u16 {
   require scaled <= 255 * 255
   claim is_nearest(result, scaled)
 
@@ -58,5 +60,32 @@ pub fn blend(over: Pixel, under: Pixel) -> Pixel {
     mix(green(over), green(under), alpha(over)),
     mix(blue(over), blue(under), alpha(over)),
     mix(255, alpha(under), alpha(over)),
+  )
+}
+
+// Multiplies two channels, as fractions of 255.
+pub inline fn scale(channel: u8, factor: u8) -> u8 {
+  claim is_nearest(result, channel * factor)
+
+  u8(divide_by_255(u16(channel) * u16(factor)))
+}
+
+// Multiplies a pixel by a team's color, whose alpha is ignored.
+pub fn tint(pixel: Pixel, team: Pixel) -> Pixel {
+  claim is_nearest(red(result), red(pixel) * red(team))
+  claim is_nearest(green(result), green(pixel) * green(team))
+  claim is_nearest(blue(result), blue(pixel) * blue(team))
+
+  // No team is harder to see through, or to hit, than another.
+  claim alpha(result) == alpha(pixel)
+
+  // This is why a sprite with no team can be copied.
+  claim if team == white { result == pixel }
+
+  rgba(
+    scale(red(pixel), red(team)),
+    scale(green(pixel), green(team)),
+    scale(blue(pixel), blue(team)),
+    alpha(pixel),
   )
 }

@@ -11,3 +11,8 @@ test "a transparent pixel's color is ignored, and a solid one hides what's under
 test "a transparent canvas gets colors that are multiplied by their alpha" {
   expect blend(0x80ff_8000, 0) == 0x8080_4000
 }
+
+test "white takes the team's color, and gray takes a darker shade of it" {
+  expect tint(0xffff_ffff, 0x00c8_6400) == 0xffc8_6400
+  expect tint(0x4080_8080, 0xffc8_6400) == 0x4064_3200
+}

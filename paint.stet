@@ -17,6 +17,14 @@ pub simd fn blend_runs(edit canvas: [Pixel], layer: Layer, view: View) {
   paint(edit canvas, layer, view, (over, under) => block.blend(over, under))
 }
 
+pub simd fn copy_team_runs(edit canvas: [Pixel], layer: Layer, view: View, team: Pixel) {
+  paint(edit canvas, layer, view, (over, _) => block.tint(over, team))
+}
+
+pub simd fn blend_team_runs(edit canvas: [Pixel], layer: Layer, view: View, team: Pixel) {
+  paint(edit canvas, layer, view, (over, under) => block.blend(block.tint(over, team), under))
+}
+
 // Replaces the canvas's pixels under the visible runs with `combine(layer's, canvas's)`.
 inline fn paint(
   edit canvas: [Pixel],

@@ -34,55 +34,90 @@ pub type Sprite {
   mirrored: Layers,
 }
 
-type Layers { solid: Layer, partial: Layer }
+type Layers {
+  // Every solid pixel, marked or not.
+  solid: Layer,
+  // The solid pixels that are marked. If there's a team, they're drawn again in its color.
+  team_solid: Layer,
+  // The partly transparent pixels, which are in one layer or the other so that each is blended
+  // once.
+  partial: Layer,
+  team_partial: Layer,
+}
 
 // A list didn't have one item for each pixel of the picture.
-pub data WrongSize { expected: Int, found: Int }
+pub data WrongSize { list: PictureList, expected: Int, found: Int }
+
+pub type PictureList = pixels | team_mask
 
 WrongSize is Shown {
-  fn text(self) -> Text { "expected {@expected} pixels, but got {@found}" }
+  fn text(self) -> Text {
+    "{@list.name} should have {@expected} items, but has {@found}"
+  }
 }
 
 // Prepares a picture whose pixels are listed row by row from the top left. Their colors must not be
-// multiplied by their alpha, and in a PNG file they aren't.
-pub fn Sprite.new(width: Length, height: Length, pixels: [Pixel]) -> Sprite fails WrongSize {
-  claim fails == (pixels.size != width * height)
+// multiplied by their alpha, and in a PNG file they aren't. `team_mask` is either empty, or says of
+// each pixel whether it takes a team's color.
+pub fn Sprite.new(width: Length, height: Length, pixels: [Pixel], team_mask: [Bool] = []) -> Sprite
+    fails WrongSize {
+  claim succeeds
+    == (pixels.size == width * height and (team_mask.size == 0 or team_mask.size == pixels.size))
 
-  area = width * height
-  if pixels.size != area { fail WrongSize { expected: area, found: pixels.size } }
+  expected = width * height
+  if pixels.size != expected {
+    fail WrongSize { list: :pixels, expected, found: pixels.size }
+  }
 
+  if not team_mask.is_empty() and team_mask.size != expected {
+    fail WrongSize { list: :team_mask, expected, found: team_mask.size }
+  }
+
+  picture = Picture { width, height, pixels, team_mask, is_mirrored: false }
   Sprite {
     width,
     height,
-    layers: Layers.new(width, height, (x, y) => pixels[y * width + x]),
-    mirrored: Layers.new(width, height, (x, y) => pixels[y * width + (width - 1 - x)]),
+    layers: picture.layers(),
+    mirrored: Picture { ..picture, is_mirrored: true }.layers(),
   }
 }
 
-fn Layers.new(width: Length, height: Length, pixel_at: fn(Int, Int) -> Pixel) -> Layers {
+data Picture {
+  width: Length,
+  height: Length,
+  pixels: [Pixel],
+  team_mask: [Bool],
+  is_mirrored: Bool,
+}
+
+fn Picture.layers(self) -> Layers {
   Layers {
-    solid: Layer.new(width, height, (x, y) => if_solid(pixel_at(x, y))),
-    partial: Layer.new(width, height, (x, y) => if_partial(pixel_at(x, y))),
+    solid: @layer_where((alpha, _) => alpha == 255),
+    team_solid: @layer_where((alpha, is_marked) => alpha == 255 and is_marked),
+    partial: @layer_where((alpha, is_marked) => 0 < alpha < 255 and not is_marked),
+    team_partial: @layer_where((alpha, is_marked) => 0 < alpha < 255 and is_marked),
   }
 }
 
-fn if_solid(pixel: Pixel) -> Pixel? {
-  if color.alpha(pixel) == 255 { pixel } else { none }
-}
-
-fn if_partial(pixel: Pixel) -> Pixel? {
-  if 0 < color.alpha(pixel) < 255 { pixel } else { none }
+fn Picture.layer_where(self, belongs: fn(u8, Bool) -> Bool) -> Layer {
+  Layer.new(@width, @height, (x, y) => {
+    at = y * @width + if @is_mirrored { @width - 1 - x } else { x }
+    is_marked = not @team_mask.is_empty() and @team_mask[at]
+    if belongs(color.alpha(@pixels[at]), is_marked) { @pixels[at] } else { none }
+  })
 }
 
 // So many transparent, solid or partly transparent pixels in a row.
 pub type Run = skip(Int) | copy(Int) | blend(Int)
 
-// Lists a row's runs from left to right, for tools that show what a sprite costs to draw.
+// Lists a row's runs from left to right, for tools that show what a sprite costs to draw. A blend
+// run also ends where the team mask changes.
 pub fn Sprite.runs(self, y: Int) -> List<Run> {
   require 0 <= y < @height
 
   var spans = @layers.solid.row(y).map(span => (span, true))
   spans.append(@layers.partial.row(y).map(span => (span, false)))
+  spans.append(@layers.team_partial.row(y).map(span => (span, false)))
   spans.sort_by(((span, _)) => span.left)
 
   var runs = List<Run>(), x = 0
@@ -139,8 +174,14 @@ pub fn Canvas.new(width: Length, height: Length, background: Pixel) -> Canvas {
   Canvas { width, height, pixels: List.filled(width * height, background) }
 }
 
-// Draws the part of a sprite that's inside both the canvas and `clip`.
-pub fn Canvas.draw(edit self, placed: Placed, clip: Rect = geometry.everywhere) {
+// Draws the part of a sprite that's inside both the canvas and `clip`. Its marked pixels are
+// multiplied by `team`, whose alpha is ignored, so the default of white leaves them as they are.
+pub fn Canvas.draw(
+  edit self,
+  placed: Placed,
+  team: Pixel = color.white,
+  clip: Rect = geometry.everywhere,
+) {
   frame = placed.frame()
   area = frame.to_screen(Rect {
     left: 0,
@@ -161,5 +202,10 @@ pub fn Canvas.draw(edit self, placed: Placed, clip: Rect = geometry.everywhere) 
 
   layers = placed.layers()
   paint.copy_runs(edit @pixels, layers.solid, view)
+  if team != color.white {
+    paint.copy_team_runs(edit @pixels, layers.team_solid, view, team)
+  }
+
   paint.blend_runs(edit @pixels, layers.partial, view)
+  paint.blend_team_runs(edit @pixels, layers.team_partial, view, team)
 }

@@ -1,6 +1,6 @@
 import random { Rng }
 import sprites { Canvas, Length, Rect }
-import ./pictures { art, random_picture }
+import ./pictures { art, random_picture, random_team_picture }
 import ./plain { Pose }
 
 const blue: u32 = 0xff00_00ff
@@ -15,7 +15,13 @@ fn expect_plain_pixels(background: Canvas, pose: Pose, clip: Rect? = none) {
   sprite = pose.picture.prepare()
   placed = sprite.at(pose.x, pose.y, pose.mirror_x, pose.mirror_y)
   var drawn = copy background, expected = copy background
-  if clip is some(rect) { drawn.draw(placed, clip: rect) } else { drawn.draw(placed) }
+  match (pose.team, clip) {
+    (some(team), some(rect)) => drawn.draw(placed, team, rect)
+    (some(team), none) => drawn.draw(placed, team)
+    (none, some(rect)) => drawn.draw(placed, clip: rect)
+    (none, none) => drawn.draw(placed)
+  }
+
   plain.draw(edit expected, pose, clip)
   expect drawn == expected
 }
@@ -48,25 +54,34 @@ test "a mirrored sprite stays in its picture's rectangle" {
   expect canvas.pixels == expected
 }
 
+test "a team's color goes on the marked pixels alone" {
+  sprite = art(["#T+t."]).prepare()
+  var canvas = Canvas.new(5, 2, blue)
+  canvas.draw(sprite.at(0, 0), team: sprites.rgba(0, 255, 0))
+  canvas.draw(sprite.at(0, 1))
+  expect canvas.pixels[..5] == [red, 0xff00_ff00, purple, 0xff00_807f, blue]
+  expect canvas.pixels[5..] == [red, 0xffff_ffff, purple, 0xff80_80ff, blue]
+}
+
 test "every position across every edge gives the plain version's pixels" {
   var rng = random.new(1)
   (width, height) = each((1, 1), (5, 2), (19, 5))
   (mirror_x, mirror_y) = (each(false, true), each(false, true))
   background = noisy_canvas(edit rng, width, height)
-  picture = art([".+#########+", "++++++++++.#", "#.+##.....+."])
+  picture = art([".+###TT####+", "++++++++++.#", "#.+##.tT..+t"])
   for y in -4..=height + 1 {
     for x in -13..=width + 1 {
-      expect_plain_pixels(background, Pose { picture, x, y, mirror_x, mirror_y })
+      expect_plain_pixels(background, Pose { picture, x, y, mirror_x, mirror_y, team: 0x1234_5678 })
     }
   }
 }
 
 test "a run of any length leaves its neighbors alone" {
   var rng = random.new(2)
-  row = each("#", "+").repeat(each(1..=34))
+  row = each("#", "+", "T", "t").repeat(each(1..=34))
   background = noisy_canvas(edit rng, 43, 1)
   for x in 0..=43 - row.size {
-    expect_plain_pixels(background, Pose { picture: art([row]), x, y: 0 })
+    expect_plain_pixels(background, Pose { picture: art([row]), x, y: 0, team: purple })
   }
 }
 
@@ -84,10 +99,21 @@ test "any rectangle works as a clip" (clip: Rect) {
   expect_plain_pixels(Canvas.new(4, 4, blue), Pose { picture, x: -1, y: 0 }, clip)
 }
 
-test "random scenes give the plain version's pixels" (seed: u64, is_clipped: Bool) {
+test "random scenes give the plain version's pixels" (
+  seed: u64,
+  is_clipped: Bool,
+  has_mask: Bool,
+  team: u32?,
+) {
   var rng = random.new(seed)
   background = noisy_canvas(edit rng, rng.below(50), rng.below(10))
-  picture = random_picture(edit rng, rng.below(50), rng.below(10))
+  (width, height) = (rng.below(50), rng.below(10))
+  picture = if has_mask {
+    random_team_picture(edit rng, width, height)
+  } else {
+    random_picture(edit rng, width, height)
+  }
+
   x = rng.below(picture.width + background.width + 1) - picture.width
   y = rng.below(picture.height + background.height + 1) - picture.height
   clip = Rect {
@@ -97,6 +123,6 @@ test "random scenes give the plain version's pixels" (seed: u64, is_clipped: Boo
     bottom: rng.below(14),
   }
 
-  pose = Pose { picture, x, y, mirror_x: rng.chance(0.5), mirror_y: rng.chance(0.5) }
+  pose = Pose { picture, x, y, mirror_x: rng.chance(0.5), mirror_y: rng.chance(0.5), team }
   expect_plain_pixels(background, pose, if is_clipped { clip } else { none })
 }

@@ -5,7 +5,14 @@ import sprites { Canvas, Pixel, Rect }
 import ./pictures { Picture }
 
 // A picture at a position.
-pub data Pose { picture: Picture, x: Int, y: Int, mirror_x: Bool = false, mirror_y: Bool = false }
+pub data Pose {
+  picture: Picture,
+  x: Int,
+  y: Int,
+  mirror_x: Bool = false,
+  mirror_y: Bool = false,
+  team: Pixel? = none,
+}
 
 // Returns the picture's pixel that lands on (x, y), if one does.
 fn Pose.pixel_on(self, x: Int, y: Int) -> Pixel? {
@@ -13,10 +20,22 @@ fn Pose.pixel_on(self, x: Int, y: Int) -> Pixel? {
   if not (0 <= column < @picture.width and 0 <= row < @picture.height) { return none }
   if @mirror_x { column = @picture.width - 1 - column }
   if @mirror_y { row = @picture.height - 1 - row }
-  @picture.pixels[row * @picture.width + column]
+
+  at = row * @picture.width + column
+  pixel = @picture.pixels[at]
+  if @team is some(team) and @picture.team_mask.get(at) == true { tint(pixel, team) } else { pixel }
 }
 
 fn channel(pixel: Pixel, shift: Int) -> Int { Int((pixel >> shift) & 255) }
+
+fn tint(pixel: Pixel, team: Pixel) -> Pixel {
+  var tinted = channel(pixel, 24) << 24
+  for shift in [0, 8, 16] {
+    tinted += ((channel(pixel, shift) * channel(team, shift) + 127) / 255) << shift
+  }
+
+  u32(tinted)
+}
 
 fn blend(over: Pixel, under: Pixel) -> Pixel {
   alpha = channel(over, 24)

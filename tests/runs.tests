@@ -19,7 +19,24 @@ test "a run ends with its row" {
 
 test "a picture of the wrong size is refused" {
   size = each(0, 5, 7)
-  expect Sprite.new(3, 2, List.filled(size, u32(0))) fails WrongSize { expected: 6, .. }
+  expect Sprite.new(3, 2, List.filled(size, u32(0))) fails WrongSize {
+    list: :pixels,
+    expected: 6,
+    ..,
+  }
+}
+
+test "a team mask of the wrong size is refused" {
+  _ = Sprite.new(2, 1, [0, 0], team_mask: [true]) catch e {
+    expect "{e}" == "team_mask should have 2 items, but has 1"
+    return
+  }
+
+  expect false
+}
+
+test "a team mask splits blend runs, but not copy runs" {
+  expect art(["#TT#+tt."]).prepare().runs(0) == [:copy(4), :blend(1), :blend(2), :skip(1)]
 }
 
 test "a picture may have no pixels" {
