@@ -5,6 +5,7 @@ pub module
 import ./color
 import ./geometry { Frame }
 import ./layer { Layer }
+import ./overlap
 import ./paint
 
 // A color as 0xAARRGGBB, where an alpha of 0 is transparent and 255 is solid.
@@ -209,3 +210,22 @@ pub fn Canvas.draw(
   paint.blend_runs(edit @pixels, layers.partial, view)
   paint.blend_team_runs(edit @pixels, layers.team_partial, view, team)
 }
+
+// `Contact { count, bounds }` says that `count` pixels are solid in both of two sprites, and that
+// `bounds` is the smallest rectangle around those pixels.
+pub type Contact = overlap.Contact
+
+// Whether some pixel is solid in both sprites. It stops at the first, so it's quicker than
+// `contact`.
+pub fn Placed.touches(self, other: Placed) -> Bool { overlap.touches(@shape(), other.shape()) }
+
+// Returns how much two sprites overlap and where, or none if they don't touch.
+pub fn Placed.contact(self, other: Placed) -> Contact? { overlap.contact(@shape(), other.shape()) }
+
+// Lists the very pixels that are solid in both sprites, in reading order, as rectangles that are
+// one row high and as wide as they can be.
+pub fn Placed.shared_pixels(self, other: Placed) -> List<Rect> {
+  overlap.stretches(@shape(), other.shape())
+}
+
+fn Placed.shape(self) -> overlap.Shape { overlap.Shape { layer: @layers().solid, frame: @frame() } }

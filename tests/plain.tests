@@ -1,7 +1,7 @@
 // The slow, obvious version, which works on the original picture one pixel at a time. It shares no
 // code with the package, and has to stay that way.
 
-import sprites { Canvas, Pixel, Rect }
+import sprites { Canvas, Contact, Pixel, Rect }
 import ./pictures { Picture }
 
 // A picture at a position.
@@ -57,4 +57,33 @@ pub fn draw(edit canvas: Canvas, pose: Pose, clip: Rect? = none) {
       canvas.pixels[at] = blend(pixel, canvas.pixels[at])
     }
   }
+}
+
+fn Pose.is_solid_on(self, x: Int, y: Int) -> Bool {
+  @pixel_on(x, y) is some(pixel) and channel(pixel, 24) == 255
+}
+
+// Lists each (x, y) that's solid in both, in reading order.
+pub fn shared_pixels(a: Pose, b: Pose) -> List<(Int, Int)> {
+  var found = List<(Int, Int)>()
+  for y in a.y..a.y + a.picture.height {
+    for x in a.x..a.x + a.picture.width {
+      if a.is_solid_on(x, y) and b.is_solid_on(x, y) { found.push((x, y)) }
+    }
+  }
+
+  found
+}
+
+pub fn contact(a: Pose, b: Pose) -> Contact? {
+  found = shared_pixels(a, b)
+  (xs, ys) = (found.map(((x, _)) => x), found.map(((_, y)) => y))
+  bounds = Rect {
+    left: try xs.min(),
+    top: try ys.min(),
+    right: (try xs.max()) + 1,
+    bottom: (try ys.max()) + 1,
+  }
+
+  Contact { count: found.size, bounds }
 }

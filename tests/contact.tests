@@ -1,0 +1,94 @@
+import random { Rng }
+import sprites { Canvas, Contact, Rect, Sprite }
+import ./pictures { art, random_team_picture }
+import ./plain { Pose }
+
+fn expect_plain_contact(a: Pose, b: Pose) {
+  (a_sprite, b_sprite) = (a.picture.prepare(), b.picture.prepare())
+  first = a_sprite.at(a.x, a.y, a.mirror_x, a.mirror_y)
+  second = b_sprite.at(b.x, b.y, b.mirror_x, b.mirror_y)
+
+  expected = plain.contact(a, b)
+  expect first.contact(second) == expected and second.contact(first) == expected
+  expect first.touches(second) == (expected is not none)
+
+  var pixels = List<(Int, Int)>()
+  for stretch in first.shared_pixels(second) {
+    expect not stretch.is_empty() and stretch.bottom == stretch.top + 1
+    expect pixels.last() != (stretch.left - 1, stretch.top)
+    for x in stretch.left..stretch.right { pixels.push((x, stretch.top)) }
+  }
+
+  expect pixels == plain.shared_pixels(a, b)
+}
+
+fn random_pose(edit rng: Rng) -> Pose {
+  Pose {
+    picture: random_team_picture(edit rng, rng.below(40), rng.below(12)),
+    x: rng.below(20) - 10,
+    y: rng.below(6) - 3,
+    mirror_x: rng.chance(0.5),
+    mirror_y: rng.chance(0.5),
+  }
+}
+
+test "a contact says how many pixels overlap, and where" {
+  ring = art(["###", "#.#", "###"]).prepare()
+  bar = art(["#####"]).prepare()
+  bounds = Rect { left: 10, top: 21, right: 13, bottom: 22 }
+  expect ring.at(10, 20).contact(bar.at(9, 21)) == Contact { count: 2, bounds }
+  expect ring.at(10, 20).shared_pixels(bar.at(9, 21))
+    == [Rect { ..bounds, right: 11 }, Rect { ..bounds, left: 12 }]
+}
+
+test "a sprite in another's hole, or right beside it, doesn't touch it" {
+  ring = art(["###", "#.#", "###"]).prepare()
+  dot = art(["#"]).prepare()
+  (x, y) = each((1, 1), (-1, 0), (3, 0), (0, -1), (0, 3))
+  expect not ring.at(0, 0).touches(dot.at(x, y))
+}
+
+test "only an alpha of 255 collides" {
+  dot = art(["#"]).prepare()
+  for alpha in 0..=255 {
+    other = Sprite.new(1, 1, [sprites.rgba(9, 9, 9, u8(alpha))], team_mask: [alpha % 2 == 1])
+    expect dot.at(0, 0).touches(other.at(0, 0)) == (alpha == 255)
+  }
+}
+
+test "every offset and mirroring gives the plain version's contact" {
+  a = Pose { picture: art([".##.T#+", ".......", "#.#+##."]), x: 0, y: 0 }
+  b = Pose { picture: art(["....", "#.TT", "#t.#"]), x: 0, y: 0 }
+  first = Pose { ..a, mirror_x: each(false, true), mirror_y: each(false, true) }
+  second = Pose { ..b, mirror_x: each(false, true), mirror_y: each(false, true) }
+  for y in -4..=4 {
+    for x in -5..=8 { expect_plain_contact(first, Pose { ..second, x, y }) }
+  }
+}
+
+test "sprites collide at the ends of the coordinates, but not from one end to the other" {
+  picture = art(["##", "#."])
+  (low, high) = (-(1 << 60), 1 << 60)
+  a = Pose { picture, x: each(low, high), y: each(low, high), mirror_y: true }
+  expect_plain_contact(a, Pose { picture, x: each(low, high), y: each(low, high) })
+}
+
+test "random sprites give the plain version's contact" (seed: u64) {
+  var rng = random.new(seed)
+  expect_plain_contact(random_pose(edit rng), random_pose(edit rng))
+}
+
+test "sprites collide where they're seen to be solid" (seed: u64) {
+  var rng = random.new(seed)
+  (a, b) = (random_pose(edit rng), random_pose(edit rng))
+  (a_sprite, b_sprite) = (a.picture.prepare(), b.picture.prepare())
+  first = a_sprite.at(a.x + 10, a.y + 3, a.mirror_x, a.mirror_y)
+  second = b_sprite.at(b.x + 10, b.y + 3, b.mirror_x, b.mirror_y)
+
+  var a_seen = Canvas.new(60, 18, 0), b_seen = Canvas.new(60, 18, 0)
+  a_seen.draw(first, team: 0x00ff_0000)
+  b_seen.draw(second)
+  var count = 0
+  for at, pixel in a_seen.pixels { count += Int(((pixel & b_seen.pixels[at]) >> 24) == 255) }
+  expect (first.contact(second)?.count else 0) == count
+}
