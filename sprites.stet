@@ -7,6 +7,7 @@ import ./geometry { Frame }
 import ./layer { Layer }
 import ./overlap
 import ./paint
+import ./pairs
 
 // A color as 0xAARRGGBB, where an alpha of 0 is transparent and 255 is solid.
 pub type Pixel = color.Pixel
@@ -226,6 +227,25 @@ pub fn Placed.contact(self, other: Placed) -> Contact? { overlap.contact(@shape(
 // one row high and as wide as they can be.
 pub fn Placed.shared_pixels(self, other: Placed) -> List<Rect> {
   overlap.stretches(@shape(), other.shape())
+}
+
+// The sprites at two indexes of a list touch. `first` is less than `second`.
+pub data Collision { first: Size, second: Size, contact: Contact }
+
+// Finds every pair of sprites that touch, in order of `first` and then of `second`. Only sprites
+// that are near each other are compared.
+pub fn collisions(scene: [Placed]) -> List<Collision> {
+  shapes = scene.map(placed => placed.shape())
+  var found = List<Collision>()
+  pairs.each_overlapping(shapes.map(shape => shape.bounds()), (first, second) => {
+    if overlap.contact(shapes[first], shapes[second]) is some(contact) {
+      found.push(Collision { first, second, contact })
+    }
+  })
+
+  found.sort_by_int(collision => collision.second)
+  found.sort_by_int(collision => collision.first)
+  found
 }
 
 fn Placed.shape(self) -> overlap.Shape { overlap.Shape { layer: @layers().solid, frame: @frame() } }

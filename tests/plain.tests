@@ -1,7 +1,7 @@
 // The slow, obvious version, which works on the original picture one pixel at a time. It shares no
 // code with the package, and has to stay that way.
 
-import sprites { Canvas, Contact, Pixel, Rect }
+import sprites { Canvas, Collision, Contact, Pixel, Rect }
 import ./pictures { Picture }
 
 // A picture at a position.
@@ -86,4 +86,17 @@ pub fn contact(a: Pose, b: Pose) -> Contact? {
   }
 
   Contact { count: found.size, bounds }
+}
+
+pub fn collisions(poses: [Pose]) -> List<Collision> {
+  var found = List<Collision>()
+  for first in 0..poses.size {
+    for second in first + 1..poses.size {
+      if contact(poses[first], poses[second]) is some(met) {
+        found.push(Collision { first, second, contact: met })
+      }
+    }
+  }
+
+  found
 }

@@ -1,0 +1,58 @@
+import random
+import sprites { Collision, Contact, Placed, Rect }
+import ./pictures { art, random_team_picture }
+import ./plain { Pose }
+
+fn expect_plain_collisions(poses: [Pose]) {
+  prepared = poses.map(pose => pose.picture.prepare())
+  var scene = List<Placed>()
+  for i, pose in poses {
+    scene.push(prepared[i].at(pose.x, pose.y, pose.mirror_x, pose.mirror_y))
+  }
+
+  expect sprites.collisions(scene) == plain.collisions(poses)
+}
+
+test "only the pairs whose solid pixels meet are reported" {
+  ring = art(["###", "#.#", "###"]).prepare()
+  dot = art(["#"]).prepare()
+  smoke = art(["+++"]).prepare()
+  scene = [dot.at(2, 0), dot.at(1, 1), smoke.at(0, 0), ring.at(0, 0)]
+  contact = Contact { count: 1, bounds: Rect { left: 2, top: 0, right: 3, bottom: 1 } }
+  expect sprites.collisions(scene) == [Collision { first: 0, second: 3, contact }]
+}
+
+test "an empty scene has no collisions" { expect sprites.collisions([]) == [] }
+
+test "sprites in one heap all collide with each other" {
+  picture = art(["##", "#."])
+  expect_plain_collisions(List.filled(30, Pose { picture, x: -1, y: -1 }))
+}
+
+test "a scene may reach both ends of the coordinates" {
+  picture = art(["##", "#."])
+  var poses = List<Pose>()
+  for x in [1 << 60, -(1 << 60), 0, 1 << 60, -(1 << 60)] {
+    for y in [1 << 60, -(1 << 60)] { poses.push(Pose { picture, x, y, mirror_y: poses.size > 4 }) }
+  }
+
+  expect_plain_collisions(poses)
+}
+
+test "random scenes give the plain version's collisions" (seed: u64) {
+  var rng = random.new(seed)
+  poses = List.filled_by(rng.below(24), _ => {
+    // A few sprites are much wider or taller than the rest.
+    width = rng.below(if rng.chance(0.1) { 40 } else { 7 })
+    height = rng.below(if rng.chance(0.1) { 40 } else { 7 })
+    Pose {
+      picture: random_team_picture(edit rng, width, height),
+      x: rng.below(16) - 8,
+      y: rng.below(24) - 12,
+      mirror_x: rng.chance(0.5),
+      mirror_y: rng.chance(0.5),
+    }
+  })
+
+  expect_plain_collisions(poses)
+}
