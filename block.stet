@@ -45,10 +45,10 @@ pub inline fn blend(over: Block, under: Block) -> Block {
   (weights, above, below) = (halves(alphas), halves(opaque), halves(under))
   var mixed = [u16(0); 2 * block_size]
   for k in 0..2 * block_size {
-    weight = u8.wrap(weights[k])
-    low = color.mix(u8.wrap(above[k]), u8.wrap(below[k]), weight)
-    high = color.mix(u8(above[k] >> 8), u8(below[k] >> 8), weight)
-    mixed[k] = u16(low) | (u16(high) << 8)
+    weight = weights[k] & 255
+    low = color.mix(above[k] & 255, below[k] & 255, weight)
+    high = color.mix(above[k] >> 8, below[k] >> 8, weight)
+    mixed[k] = low | (high << 8)
   }
 
   joined(mixed)
@@ -60,9 +60,9 @@ pub inline fn tint(block: Block, team: Pixel) -> Block {
   (channels, factors) = (halves(block), halves([team | 0xff00_0000; block_size]))
   var tinted = [u16(0); 2 * block_size]
   for k in 0..2 * block_size {
-    low = color.scale(u8.wrap(channels[k]), u8.wrap(factors[k]))
-    high = color.scale(u8(channels[k] >> 8), u8(factors[k] >> 8))
-    tinted[k] = u16(low) | (u16(high) << 8)
+    low = color.scale(channels[k] & 255, factors[k] & 255)
+    high = color.scale(channels[k] >> 8, factors[k] >> 8)
+    tinted[k] = low | (high << 8)
   }
 
   joined(tinted)

@@ -16,6 +16,9 @@ pub fn red(pixel: Pixel) -> u8 { u8.wrap(pixel >> 16) }
 pub fn green(pixel: Pixel) -> u8 { u8.wrap(pixel >> 8) }
 pub fn blue(pixel: Pixel) -> u8 { u8.wrap(pixel) }
 
+// A channel with room for a product, as in a 16-bit vector lane.
+pub type Level = u16 where it <= 255
+
 // Whether `value` is the nearest whole number to `scaled` / 255. There are no ties, as 255 is odd.
 spec fn is_nearest(value: Int, scaled: Int) -> Bool { -127 <= value * 255 - scaled <= 127 }
 
@@ -29,13 +32,13 @@ inline fn divide_by_255(scaled: u16) -> u16 {
 }
 
 // Takes `weight` parts in 255 from `over`, and the rest from `under`.
-pub inline fn mix(over: u8, under: u8, weight: u8) -> u8 {
+pub inline fn mix(over: Level, under: Level, weight: Level) -> Level {
   claim is_nearest(result, over * weight + under * (255 - weight))
 
   // Rounding never overshoots, so a bright edge can't wrap around to black.
   claim min(over, under) <= result <= max(over, under)
 
-  u8(divide_by_255(u16(over) * u16(weight) + u16(under) * u16(255 - weight)))
+  divide_by_255(over * weight + under * (255 - weight))
 }
 
 // Lays a sprite's pixel over a canvas's. The sprite's color isn't multiplied by its alpha and the
@@ -56,18 +59,18 @@ pub fn blend(over: Pixel, under: Pixel) -> Pixel {
   claim alpha(result) >= alpha(under)
 
   rgba(
-    mix(red(over), red(under), alpha(over)),
-    mix(green(over), green(under), alpha(over)),
-    mix(blue(over), blue(under), alpha(over)),
-    mix(255, alpha(under), alpha(over)),
+    u8(mix(red(over), red(under), alpha(over))),
+    u8(mix(green(over), green(under), alpha(over))),
+    u8(mix(blue(over), blue(under), alpha(over))),
+    u8(mix(255, alpha(under), alpha(over))),
   )
 }
 
 // Multiplies two channels, as fractions of 255.
-pub inline fn scale(channel: u8, factor: u8) -> u8 {
+pub inline fn scale(channel: Level, factor: Level) -> Level {
   claim is_nearest(result, channel * factor)
 
-  u8(divide_by_255(u16(channel) * u16(factor)))
+  divide_by_255(channel * factor)
 }
 
 // Multiplies a pixel by a team's color, whose alpha is ignored.
@@ -83,9 +86,9 @@ pub fn tint(pixel: Pixel, team: Pixel) -> Pixel {
   claim if team == white { result == pixel }
 
   rgba(
-    scale(red(pixel), red(team)),
-    scale(green(pixel), green(team)),
-    scale(blue(pixel), blue(team)),
+    u8(scale(red(pixel), red(team))),
+    u8(scale(green(pixel), green(team))),
+    u8(scale(blue(pixel), blue(team))),
     alpha(pixel),
   )
 }
