@@ -203,6 +203,7 @@ pub fn Canvas.draw(
   }
 
   layers = placed.layers()
+  paint.prefetch(@pixels, view)
   paint.copy_runs(edit @pixels, layers.solid, view)
   if team != color.white {
     paint.copy_team_runs(edit @pixels, layers.team_solid, view, team)

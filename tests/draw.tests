@@ -85,6 +85,14 @@ test "a run of any length leaves its neighbors alone" {
   }
 }
 
+test "a large sprite gives the plain version's pixels, in the open and in the last corner" {
+  var rng = random.new(3)
+  background = noisy_canvas(edit rng, 160, 12)
+  picture = random_team_picture(edit rng, 150, 10)
+  (x, y) = each((1, 1), (2, 2), (3, 2), (10, 2))
+  expect_plain_pixels(background, Pose { picture, x, y, mirror_y: each(false, true), team: red })
+}
+
 test "a sprite that's far away draws nothing" {
   sprite = art(["#+"]).prepare()
   var canvas = Canvas.new(4, 4, blue)
