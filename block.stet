@@ -1,4 +1,5 @@
-// Works on eight pixels at once. In a `simd fn`, each loop here becomes a few vector instructions.
+// Works on eight pixels, or other 32-bit numbers, at once. In a `simd fn`, each loop here becomes a
+// few vector instructions.
 
 import ./color { Pixel }
 
@@ -31,6 +32,18 @@ pub inline fn splice(first: Block, count: i32, rest: Block) -> Block {
   }
 
   block
+}
+
+pub inline fn lowest(block: Block) -> u32 {
+  var found = u32.max_value()
+  for k in 0..block_size { found = min(found, block[k]) }
+  found
+}
+
+pub inline fn highest(block: Block) -> u32 {
+  var found: u32 = 0
+  for k in 0..block_size { found = max(found, block[k]) }
+  found
 }
 
 pub inline fn blend(over: Block, under: Block) -> Block {

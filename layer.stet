@@ -15,7 +15,7 @@ pub type Layer {
   // The smallest rectangle around the spans.
   pub readonly bounds: Rect,
   // In reading order. Each is as long as it can be, so no two touch.
-  spans: List<Span>,
+  pub readonly spans: List<Span>,
   // The pixels of each span in turn, and then padding, so that a block can be read from any of
   // them.
   pub readonly pixels: List<Pixel>,
@@ -61,9 +61,13 @@ fn index_rows(spans: [Span], bounds: Rect) -> List<RowStart> {
   starts
 }
 
+// Returns the index in `spans` at which a row begins. It has to be within the bounds, or just
+// below.
+pub inline fn Layer.first_span(self, y: Int) -> Size { @row_starts[y - @bounds.top].span }
+
 // Returns the spans of the rows top..bottom, which have to be within the bounds.
 pub inline fn Layer.rows(self, top: Int, bottom: Int) -> [Span] {
-  @spans[@row_starts[top - @bounds.top].span..@row_starts[bottom - @bounds.top].span]
+  @spans[@first_span(top)..@first_span(bottom)]
 }
 
 // Returns the index in `pixels` at which a row within the bounds begins.

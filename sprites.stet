@@ -5,7 +5,7 @@ pub module
 import ./color
 import ./geometry { Frame }
 import ./layer { Layer }
-import ./overlap
+import ./overlap { Body, Shape }
 import ./paint
 import ./pairs
 
@@ -37,8 +37,8 @@ pub type Sprite {
 }
 
 type Layers {
-  // Every solid pixel, marked or not.
-  solid: Layer,
+  // Every solid pixel, marked or not. These runs are both copied and collided.
+  solid: Body,
   // The solid pixels that are marked. If there's a team, they're drawn again in its color.
   team_solid: Layer,
   // The partly transparent pixels, which are in one layer or the other so that each is blended
@@ -94,7 +94,7 @@ data Picture {
 
 fn Picture.layers(self) -> Layers {
   Layers {
-    solid: @layer_where((alpha, _) => alpha == 255),
+    solid: Body.new(@layer_where((alpha, _) => alpha == 255)),
     team_solid: @layer_where((alpha, is_marked) => alpha == 255 and is_marked),
     partial: @layer_where((alpha, is_marked) => 0 < alpha < 255 and not is_marked),
     team_partial: @layer_where((alpha, is_marked) => 0 < alpha < 255 and is_marked),
@@ -117,7 +117,7 @@ pub type Run = skip(Int) | copy(Int) | blend(Int)
 pub fn Sprite.runs(self, y: Int) -> List<Run> {
   require 0 <= y < @height
 
-  var spans = @layers.solid.row(y).map(span => (span, true))
+  var spans = @layers.solid.layer.row(y).map(span => (span, true))
   spans.append(@layers.partial.row(y).map(span => (span, false)))
   spans.append(@layers.team_partial.row(y).map(span => (span, false)))
   spans.sort_by(((span, _)) => span.left)
@@ -204,7 +204,7 @@ pub fn Canvas.draw(
 
   layers = placed.layers()
   paint.prefetch(@pixels, view)
-  paint.copy_runs(edit @pixels, layers.solid, view)
+  paint.copy_runs(edit @pixels, layers.solid.layer, view)
   if team != color.white {
     paint.copy_team_runs(edit @pixels, layers.team_solid, view, team)
   }
@@ -249,4 +249,4 @@ pub fn collisions(scene: [Placed]) -> List<Collision> {
   found
 }
 
-fn Placed.shape(self) -> overlap.Shape { overlap.Shape { layer: @layers().solid, frame: @frame() } }
+fn Placed.shape(self) -> Shape { Shape { body: @layers().solid, frame: @frame() } }

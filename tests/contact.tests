@@ -1,6 +1,6 @@
 import random { Rng }
 import sprites { Canvas, Contact, Rect, Sprite }
-import ./pictures { art, random_team_picture }
+import ./pictures { Picture, art, random_team_picture }
 import ./plain { Pose }
 
 fn expect_plain_contact(a: Pose, b: Pose) {
@@ -64,6 +64,25 @@ test "every offset and mirroring gives the plain version's contact" {
   for y in -4..=4 {
     for x in -5..=8 { expect_plain_contact(first, Pose { ..second, x, y }) }
   }
+}
+
+test "rows with few runs or many give the plain version's contact" {
+  // Up to eight runs in a row are compared at once, and more are merged one by one.
+  a = Pose { picture: art(["##.".repeat(each(7, 8, 9, 20))].repeat(2)), x: 0, y: 0 }
+  comb = art(["#.".repeat(each(7, 8, 9, 20))].repeat(2))
+  for x in -comb.width..=a.picture.width {
+    expect_plain_contact(a, Pose { picture: comb, x, y: x % 2 })
+  }
+}
+
+test "random sprites with crowded rows give the plain version's contact" (seed: u64) {
+  var rng = random.new(seed)
+  poses = List.filled_by(2, _ => {
+    pixels = List.filled_by(60 * 4, _ => if rng.chance(0.5) { u32(0xff00_0000) } else { 0 })
+    Pose { ..random_pose(edit rng), picture: Picture { width: 60, height: 4, pixels } }
+  })
+
+  expect_plain_contact(poses[0], poses[1])
 }
 
 test "sprites collide at the ends of the coordinates, but not from one end to the other" {
