@@ -1,0 +1,8 @@
+#!/bin/sh
+# Other tests run vector code a lane at a time. The benchmark runs the real instructions on thousands
+# of sprites, and fails if its pixels or collisions differ from the plain code's.
+set -e
+folder=$(mktemp -d)
+trap 'rm -rf "$folder"' EXIT
+stet build bench/main.stet -o "$folder/bench"
+"$folder/bench"
