@@ -61,7 +61,11 @@ pub fn Frame.row_on(self, y: Int) -> Int {
 }
 
 pub fn Frame.to_screen(self, rect: Rect) -> Rect {
-  claim every x: Int, y: Int { result.has(x, y) == rect.has(x - @x, @row_on(y)) }
+  claim every x: Int, y: Int {
+    result.has(x, y)
+      == (rect.left <= x - @x < rect.right
+        and rect.top <= (if @is_upside_down { @y - y } else { y - @y }) < rect.bottom)
+  }
 
   (top, bottom) = if @is_upside_down {
     (@y + 1 - rect.bottom, @y + 1 - rect.top)
