@@ -185,15 +185,9 @@ pub fn Canvas.draw(
   clip: Rect = geometry.everywhere,
 ) {
   frame = placed.frame()
-  area = frame.to_screen(Rect {
-    left: 0,
-    top: 0,
-    right: placed.sprite.width,
-    bottom: placed.sprite.height,
-  })
-    .intersection(Rect { left: 0, top: 0, right: @width, bottom: @height })
-    .intersection(clip)
-
+  whole_sprite = Rect { left: 0, top: 0, right: placed.sprite.width, bottom: placed.sprite.height }
+  whole_canvas = Rect { left: 0, top: 0, right: @width, bottom: @height }
+  area = frame.to_screen(whole_sprite).intersection(whole_canvas).intersection(clip)
   if area.is_empty() { return }
 
   view = paint.View {
