@@ -12,3 +12,10 @@
 4. Two sprites collide exactly when a solid pixel of one is on a solid pixel of the other, as they're drawn.
 5. The count of overlapping pixels is exact, and so is the place that's reported.
 6. Among many sprites, every pair that collides is reported once, and no other pair is.
+
+## Other rules
+- A mirrored sprite stays in its picture's rectangle, transparent margins included.
+- Collisions know nothing of a canvas or a clip, so sprites collide off the screen too.
+- A team color's alpha is ignored.
+- A picture or a canvas may have a width or a height of 0, and a clip that's empty or inside out draws nothing.
+- `Sprite.runs` also ends a blend run where the team mask changes, and panics for a row that the sprite doesn't have.
