@@ -27,8 +27,7 @@ inline fn divide_by_255(scaled: u16) -> u16 {
   require scaled <= 255 * 255
   claim is_nearest(result, scaled)
 
-  biased = scaled + 128
-  (biased + (biased >> 8)) >> 8
+  u16((u32(scaled + 128) * 257) >> 16)
 }
 
 // Takes `weight` parts in 255 from `over`, and the rest from `under`.

@@ -51,39 +51,71 @@ pub const everywhere = Rect {
   bottom: Int.max_value(),
 }
 
-// Where a sprite's rows lie on the screen. Its first row begins at (x, y), and the others follow
-// below that, or above it if the sprite is upside down.
-pub data Frame { x: Int, y: Int, is_upside_down: Bool }
+// A rectangle within one tile of a sprite.
+pub data TileRect { left: u8, top: u8, right: u8, bottom: u8 }
 
-// Returns the sprite's row that lies on the screen's row y.
+// Returns an empty rectangle, which has no effect on what `with_stretch` makes of it.
+pub fn TileRect.empty() -> TileRect { TileRect { left: 255, top: 255, right: 0, bottom: 0 } }
+
+// Grows the rectangle to hold the pixels left..right of row y.
+pub fn TileRect.with_stretch(self, left: u8, right: u8, y: u8) -> TileRect {
+  TileRect {
+    left: min(@left, left),
+    top: min(@top, y),
+    right: max(@right, right),
+    bottom: max(@bottom, y + 1),
+  }
+}
+
+pub inline fn TileRect.rect(self) -> Rect {
+  Rect { left: @left, top: @top, right: @right, bottom: @bottom }
+}
+
+// The position of any pixel of a sprite.
+type Place = Int where -(1 << 61) <= it <= 1 << 61
+
+// Where a picture lies on the screen. Its first pixel is at (x, y), and the others follow to the
+// right and below, or the other way if it's mirrored.
+pub data Frame { x: Place, y: Place, mirror_x: Bool, mirror_y: Bool }
+
+// Returns the picture's row that lies on the screen's row y.
 pub fn Frame.row_on(self, y: Int) -> Int {
-  if @is_upside_down { @y - y } else { y - @y }
+  if @mirror_y { @y - y } else { y - @y }
 }
 
-pub fn Frame.to_screen(self, rect: Rect) -> Rect {
-  claim every x: Int, y: Int {
+// Returns the frame of the part of the picture that begins at its pixel (left, top).
+pub inline fn Frame.part(self, left: Int, top: Int) -> Frame {
+  Frame {
+    ..self,
+    x: if @mirror_x { @x - left } else { @x + left },
+    y: if @mirror_y { @y - top } else { @y + top },
+  }
+}
+
+pub inline fn Frame.to_screen(self, rect: Rect) -> Rect {
+  tested claim every x: Int, y: Int {
     result.has(x, y)
-      == (rect.left <= x - @x < rect.right
-        and rect.top <= (if @is_upside_down { @y - y } else { y - @y }) < rect.bottom)
+      == (rect.left <= (if @mirror_x { @x - x } else { x - @x }) < rect.right
+        and rect.top <= (if @mirror_y { @y - y } else { y - @y }) < rect.bottom)
   }
 
-  (top, bottom) = if @is_upside_down {
-    (@y + 1 - rect.bottom, @y + 1 - rect.top)
-  } else {
-    (@y + rect.top, @y + rect.bottom)
+  Rect {
+    left: @x + if @mirror_x { 1 - rect.right } else { rect.left },
+    top: @y + if @mirror_y { 1 - rect.bottom } else { rect.top },
+    right: @x + if @mirror_x { 1 - rect.left } else { rect.right },
+    bottom: @y + if @mirror_y { 1 - rect.top } else { rect.bottom },
   }
-
-  Rect { left: @x + rect.left, top, right: @x + rect.right, bottom }
 }
 
-pub fn Frame.from_screen(self, rect: Rect) -> Rect {
-  claim @to_screen(result) == rect
+pub inline fn Frame.from_screen(self, rect: Rect) -> Rect {
+  tested claim @to_screen(result) == rect
 
-  (top, bottom) = if @is_upside_down {
-    (@y + 1 - rect.bottom, @y + 1 - rect.top)
-  } else {
-    (rect.top - @y, rect.bottom - @y)
+  (left, right) = (rect.left - @x, rect.right - @x)
+  (top, bottom) = (rect.top - @y, rect.bottom - @y)
+  Rect {
+    left: if @mirror_x { 1 - right } else { left },
+    top: if @mirror_y { 1 - bottom } else { top },
+    right: if @mirror_x { 1 - left } else { right },
+    bottom: if @mirror_y { 1 - top } else { bottom },
   }
-
-  Rect { left: rect.left - @x, top, right: rect.right - @x, bottom }
 }

@@ -1,7 +1,6 @@
 // A layer holds all of a picture's runs of one kind, and whatever lies between them is skipped.
 // Keeping the kinds apart lets each be drawn by a loop that never has to ask what comes next.
 
-import ./block { block_size }
 import ./color { Pixel }
 import ./geometry { Length, Rect, nowhere }
 
@@ -44,7 +43,6 @@ pub fn Layer.new(width: Length, height: Length, pixel_at: fn(Int, Int) -> Pixel?
     }
   }
 
-  pixels.grow_by(block_size - 1, 0)
   row_starts = index_rows(spans, bounds)
   Layer { bounds, spans, pixels, row_starts }
 }

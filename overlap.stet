@@ -1,8 +1,9 @@
 // Finds where two sprites' solid runs lie on top of each other.
 
-import ./block { block_size }
 import ./geometry { Frame, Rect, nowhere }
 import ./layer { Layer, Span }
+
+const block_size = 8
 
 // A sprite's solid runs. Their ends are also kept in lists of their own, with padding, so that a
 // whole row's can be loaded as a block.
@@ -64,7 +65,7 @@ simd fn contact_in_lanes(a: Shape, b: Shape) -> Contact? {
   // These take a position in a to one in b.
   shift = i32(a.frame.x - b.frame.x)
   first_row = b.frame.row_on(a.frame.y)
-  row_step = if a.frame.is_upside_down == b.frame.is_upside_down { 1 } else { -1 }
+  row_step = if a.frame.mirror_y == b.frame.mirror_y { 1 } else { -1 }
 
   all_ones = u32.max_value()
   var counts = [u32(0); block_size]
@@ -79,7 +80,7 @@ simd fn contact_in_lanes(a: Shape, b: Shape) -> Contact? {
 
     first = b.body.layer.first_span(y)
     lanes_in_row = i32(b.body.layer.first_span(Int(y) + 1) - first)
-    (b_lefts, b_rights) = (block.load(b.body.lefts, first), block.load(b.body.rights, first))
+    (b_lefts, b_rights) = (load(b.body.lefts, first), load(b.body.rights, first))
     for k in 0..block_size {
       (left, right) = (max(a_left, b_lefts[k]), min(a_right, b_rights[k]))
 
@@ -98,10 +99,10 @@ simd fn contact_in_lanes(a: Shape, b: Shape) -> Contact? {
   if count == 0 { return none }
 
   in_b = Rect {
-    left: block.lowest(lefts),
-    top: block.lowest(tops),
-    right: block.highest(rights),
-    bottom: Int(block.highest(last_rows)) + 1,
+    left: lowest(lefts),
+    top: lowest(tops),
+    right: highest(rights),
+    bottom: Int(highest(last_rows)) + 1,
   }
 
   Contact { count, bounds: b.frame.to_screen(in_b) }
@@ -139,4 +140,24 @@ inline fn find_stretch(a: Shape, b: Shape, accept: fn(Rect) -> Bool) -> Bool {
   }
 
   false
+}
+
+inline fn load(pixels: [u32], at: Int) -> [u32; block_size] {
+  require 0 <= at <= pixels.size - block_size
+
+  var block = [u32(0); block_size]
+  for k in 0..block_size { block[k] = pixels[at + k] }
+  block
+}
+
+inline fn lowest(block: [u32; block_size]) -> u32 {
+  var found = u32.max_value()
+  for k in 0..block_size { found = min(found, block[k]) }
+  found
+}
+
+inline fn highest(block: [u32; block_size]) -> u32 {
+  var found: u32 = 0
+  for k in 0..block_size { found = max(found, block[k]) }
+  found
 }

@@ -1,121 +1,202 @@
-// The loops that put a layer's runs on a canvas.
+// The loops that put a tile's runs on a canvas.
 
-import ./block { Block, block_size }
+import hint
+import cpu/simd512
+import ./art { Art, Quad }
+import ./block { Block, block_size, quad_size }
 import ./color { Pixel }
-import ./geometry { Rect }
-import ./layer { Layer }
+import ./cuts { Brush }
+import ./geometry { Frame, Length, Rect }
 
-// Says which part of a sprite is drawn, and where. Its pixel (x, y) goes to the canvas's pixel at
-// the index `origin + y * stride + x`.
-pub data View { visible: Rect, origin: Int, stride: Int }
+// Says which part of a tile is drawn, and where. Its pixel (x, y) goes to the canvas's pixel at
+// the index `origin + y * stride + x`, or `- x` if it's mirrored.
+data View {
+  visible: Rect,
+  origin: Int where -(1 << 57) <= it <= 1 << 57,
+  stride: Int where -(1 << 31) <= it <= 1 << 31,
+  mirror_x: Bool,
+  team: Pixel,
+}
 
-const pixels_per_cache_line = 16
-
-// The processor fetches ahead by itself along a row that's wider than this.
-const widest_prefetch = 128
-
-// Each row of a small sprite lands on other cache lines, and drawing it mostly means waiting for
-// them. Asking for them all first lets those waits overlap.
-pub fn prefetch(canvas: [Pixel], view: View) {
-  Rect { left, top, right, bottom } = view.visible
-  if right - left > widest_prefetch { return }
-
-  for y in top..bottom {
-    row = view.origin + y * view.stride
-    for x in left..right by pixels_per_cache_line { canvas.prefetch(row + x) }
-    canvas.prefetch(row + right - 1)
+// Returns the lowest index that `size` pixels from (x, y) onward go to.
+inline fn View.index(self, x: u8, y: u8, size: u8) -> Int {
+  if @mirror_x {
+    @origin + 1 - Int(size) + Int(y) * @stride - Int(x)
+  } else {
+    @origin + Int(y) * @stride + Int(x)
   }
 }
 
-pub simd fn copy_runs(edit canvas: [Pixel], layer: Layer, view: View) {
-  paint(edit canvas, layer, view, (over, _) => over)
-}
-
-pub simd fn blend_runs(edit canvas: [Pixel], layer: Layer, view: View) {
-  paint(edit canvas, layer, view, (over, under) => block.blend(over, under))
-}
-
-pub simd fn copy_team_runs(edit canvas: [Pixel], layer: Layer, view: View, team: Pixel) {
-  paint(edit canvas, layer, view, (over, _) => block.tint(over, team))
-}
-
-pub simd fn blend_team_runs(edit canvas: [Pixel], layer: Layer, view: View, team: Pixel) {
-  paint(edit canvas, layer, view, (over, under) => block.blend(block.tint(over, team), under))
-}
-
-// Replaces the canvas's pixels under the visible runs with `combine(layer's, canvas's)`.
-inline fn paint(
+// Draws the part of a tile that's in `clip`, which has to be within the canvas.
+pub simd fn draw(
   edit canvas: [Pixel],
-  layer: Layer,
-  view: View,
-  combine: fn(Block, Block) -> Block,
+  width: Length,
+  art: Art,
+  frame: Frame,
+  team: Pixel,
+  clip: Rect,
 ) {
-  area = layer.bounds.intersection(view.visible)
+  simd512.enable()
+
+  art.prefetch()
+  whole = frame.to_screen(art.bounds.rect())
+  area = whole.intersection(clip)
   if area.is_empty() { return }
 
-  (pixels, spans) = (layer.pixels[..], layer.rows(area.top, area.bottom))
-  View { origin, stride, .. } = view
-  is_cut = area.left > layer.bounds.left or area.right < layer.bounds.right
-  end = origin + max(area.top * stride, (area.bottom - 1) * stride) + area.right
-  var next: Int = layer.first_pixel(area.top)
-
-  // Most sprites are nowhere near a side, and their runs need no tests.
-  if not is_cut and end + block_size <= canvas.size {
-    for span in spans {
-      to = origin + Int(span.y) * stride + Int(span.left)
-      length = Int(span.right) - Int(span.left)
-      paint_run(edit canvas, to, pixels, next, length, combine)
-      next += length
-    }
-
-    return
+  view = View {
+    visible: frame.from_screen(area),
+    origin: frame.y * width + frame.x,
+    stride: if frame.mirror_y { -width } else { width },
+    mirror_x: frame.mirror_x,
+    team,
   }
 
-  for span in spans {
-    left = max(Int(span.left), area.left)
-    length = min(Int(span.right), area.right) - left
-    (to, from) = (origin + Int(span.y) * stride + left, next + left - Int(span.left))
-    next += Int(span.right) - Int(span.left)
-    if length <= 0 { continue }
+  // Whole blocks reach past the ends of the runs, and store back what they found there. So they
+  // need room in the canvas, and a row's last quad mustn't reach the next row's first.
+  is_open = area.left == whole.left
+    and area.right == whole.right
+    and area.right - area.left + quad_size <= width
+    and area.top * width + area.left >= block_size
+    and (area.bottom - 1) * width + area.right + block_size <= canvas.size
 
-    if to + length + block_size <= canvas.size {
-      paint_run(edit canvas, to, pixels, from, length, combine)
-    } else {
-      paint_last_run(edit canvas[to..to + length], pixels[from..], combine)
-    }
+  // Each direction gets its own copy of the loops.
+  if not is_open {
+    draw_cut(edit canvas, art, view)
+  } else if view.mirror_x {
+    draw_open(edit canvas, art, View { ..view, mirror_x: true })
+  } else {
+    draw_open(edit canvas, art, View { ..view, mirror_x: false })
   }
 }
 
-// Paints `length` pixels. Most runs are short, so the last few pixels are done as a whole block
-// too, and those past the run's end are stored back as they were. The canvas has to have room for
-// that.
-inline fn paint_run(
+// Returns what a brush makes of the tile's pixels, before they're mirrored.
+inline fn colored(brush: Brush, pixels: Block, team: Pixel) -> Block {
+  match brush {
+    :solid | :partial | :edge => pixels
+    :team_solid => block.tint_marked(pixels, team)
+    :team_partial | :team_edge => block.tint(pixels, team)
+  }
+}
+
+inline fn draw_open(edit canvas: [Pixel], art: Art, view: View) {
+  draw_pieces(edit canvas, art, :solid, view)
+  draw_pieces(edit canvas, art, :team_solid, view)
+  draw_pieces(edit canvas, art, :partial, view)
+  draw_pieces(edit canvas, art, :team_partial, view)
+  draw_quads(edit canvas, art, :edge, view)
+  draw_quads(edit canvas, art, :team_edge, view)
+}
+
+inline fn draw_pieces(edit canvas: [Pixel], art: Art, brush: Brush, view: View) {
+  if art.range(brush).0 == art.range(brush).1 { return }
+
+  (first, last) = art.rows(brush, view.visible.top, view.visible.bottom)
+  pixels = art.pixels[..]
+  var start = art.piece_start(first)
+  for piece in art.pieces[first..last] {
+    at = view.index(piece.x, piece.y, block_size)
+    length = i32(piece.end) - i32(start)
+
+    block.store(
+      edit canvas,
+      at,
+      painted(block.load(pixels, start), length, block.load(canvas, at), brush, view),
+    )
+    start = piece.end
+  }
+}
+
+// Returns `under` with the first `length` of `pixels` on it, from its far end if they're mirrored.
+inline fn painted(pixels: Block, length: i32, under: Block, brush: Brush, view: View) -> Block {
+  upright = colored(brush, pixels, view.team)
+  over = if view.mirror_x { block.reversed(upright) } else { upright }
+  mixed = if brush.is_solid() { over } else { block.blend(over, under) }
+  if view.mirror_x {
+    block.splice_end(mixed, length, under)
+  } else {
+    block.splice(mixed, length, under)
+  }
+}
+
+inline fn draw_quads(edit canvas: [Pixel], art: Art, brush: Brush, view: View) {
+  if art.range(brush).0 == art.range(brush).1 { return }
+
+  (first, last) = art.rows(brush, view.visible.top, view.visible.bottom)
+  (quads, pixels) =
+    (art.quads[first..last], art.pixels[art.quad_start(first)..art.quad_start(last)])
+  var i = 0
+  while i + 4 <= quads.size {
+    four = [quads[i], quads[i + 1], quads[i + 2], quads[i + 3]]
+    blend_four(edit canvas, block.load(pixels, i * quad_size), four, brush, view)
+    i += 4
+  }
+
+  // The last quad fills the spare lanes too, which only stores the same pixels again.
+  if i < quads.size {
+    (j, k) = (min(i + 1, quads.size - 1), quads.size - 1)
+    rest = block.load_quads(pixels, i * quad_size, j * quad_size, k * quad_size, k * quad_size)
+    blend_four(edit canvas, rest, [quads[i], quads[j], quads[k], quads[k]], brush, view)
+  }
+}
+
+inline fn blend_four(
   edit canvas: [Pixel],
-  to: Int,
-  pixels: [Pixel],
-  from: Int,
-  length: Int,
-  combine: fn(Block, Block) -> Block,
+  pixels: Block,
+  quads: [Quad; 4],
+  brush: Brush,
+  view: View,
 ) {
-  var target = to, source = from, left_over = length
-  while left_over > block_size {
-    painted = combine(block.load(pixels, source), block.load(canvas, target))
-    block.store(edit canvas, target, painted)
-    (target, source, left_over) = (target + block_size, source + block_size, left_over - block_size)
-  }
-
-  under = block.load(canvas, target)
-  painted = combine(block.load(pixels, source), under)
-  block.store(edit canvas, target, block.splice(painted, i32(left_over), under))
+  a = view.index(quads[0].x, quads[0].y, quad_size)
+  b = view.index(quads[1].x, quads[1].y, quad_size)
+  c = view.index(quads[2].x, quads[2].y, quad_size)
+  d = view.index(quads[3].x, quads[3].y, quad_size)
+  upright = colored(brush, pixels, view.team)
+  over = if view.mirror_x { block.reversed_quads(upright) } else { upright }
+  block.store_quads(
+    edit canvas,
+    a,
+    b,
+    c,
+    d,
+    block.blend(over, block.load_quads(canvas, a, b, c, d)),
+  )
 }
 
-// Paints a run that ends too near the end of the canvas for a whole block to fit.
-inline fn paint_last_run(edit run: [Pixel], pixels: [Pixel], combine: fn(Block, Block) -> Block) {
-  for at in 0..run.size by block_size {
-    count = min(run.size - at, block_size)
-    var under = [u32(0); block_size]
-    under[..count].copy_from(run[at..at + count])
-    painted = combine(block.load(pixels, at), under)
-    run[at..at + count].copy_from(painted[..count])
+// Draws a tile that's cut at a side or is near an end of the canvas, by clipping each piece and
+// quad.
+simd fn draw_cut(edit canvas: [Pixel], art: Art, view: View) {
+  hint.no_inline()
+  simd512.enable()
+
+  for brush in Brush.all {
+    (first, last) = art.rows(brush, view.visible.top, view.visible.bottom)
+    for i in first..last {
+      (x, y, start, end) = if brush.is_edge() {
+        (art.quads[i].x, art.quads[i].y, art.quad_start(i), art.quad_start(i + 1))
+      } else {
+        (art.pieces[i].x, art.pieces[i].y, Int(art.piece_start(i)), Int(art.pieces[i].end))
+      }
+
+      left = max(Int(x), view.visible.left)
+      length = min(Int(x) + end - start, view.visible.right) - left
+      if length <= 0 { continue }
+
+      pixels = block.load(art.pixels, start + left - Int(x))
+      at = view.index(u8(left), y, block_size)
+      if 0 <= at <= canvas.size - block_size {
+        block.store(
+          edit canvas,
+          at,
+          painted(pixels, i32(length), block.load(canvas, at), brush, view),
+        )
+      } else {
+        (low, high) = (max(at, 0), min(at + block_size, canvas.size))
+        var under = [u32(0); block_size]
+        under[low - at..high - at].copy_from(canvas[low..high])
+        canvas[low..high].copy_from(
+          painted(pixels, i32(length), under, brush, view)[low - at..high - at]
+        )
+      }
+    }
   }
 }

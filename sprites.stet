@@ -2,12 +2,15 @@
 
 pub module
 
+import ./art { Kind }
+import ./cuts { Picture }
 import ./color
 import ./geometry { Frame }
 import ./layer { Layer }
 import ./overlap { Body, Shape }
 import ./paint
 import ./pairs
+import ./tiles { Tiles }
 
 // A color as 0xAARRGGBB, where an alpha of 0 is transparent and 255 is solid.
 pub type Pixel = color.Pixel
@@ -31,20 +34,9 @@ pub fn rgba(red: u8, green: u8, blue: u8, alpha: u8 = 255) -> Pixel {
 pub type Sprite {
   pub readonly width: Length,
   pub readonly height: Length,
-  layers: Layers,
-  // The picture is prepared again from right to left, so that mirrored runs are whole slices too.
-  mirrored: Layers,
-}
-
-type Layers {
-  // Every solid pixel, marked or not. These runs are both copied and collided.
+  tiles: Tiles,
   solid: Body,
-  // The solid pixels that are marked. If there's a team, they're drawn again in its color.
-  team_solid: Layer,
-  // The partly transparent pixels, which are in one layer or the other so that each is blended
-  // once.
-  partial: Layer,
-  team_partial: Layer,
+  mirrored_solid: Body,
 }
 
 // A list didn't have one item for each pixel of the picture.
@@ -75,38 +67,21 @@ pub fn Sprite.new(width: Length, height: Length, pixels: [Pixel], team_mask: [Bo
     fail WrongSize { list: :team_mask, expected, found: team_mask.size }
   }
 
-  picture = Picture { width, height, pixels, team_mask, is_mirrored: false }
+  picture = Picture { width, height, pixels, team_mask }
   Sprite {
     width,
     height,
-    layers: picture.layers(),
-    mirrored: Picture { ..picture, is_mirrored: true }.layers(),
+    tiles: Tiles.new(picture),
+    solid: solid_body(picture, is_mirrored: false),
+    mirrored_solid: solid_body(picture, is_mirrored: true),
   }
 }
 
-data Picture {
-  width: Length,
-  height: Length,
-  pixels: [Pixel],
-  team_mask: [Bool],
-  is_mirrored: Bool,
-}
-
-fn Picture.layers(self) -> Layers {
-  Layers {
-    solid: Body.new(@layer_where((alpha, _) => alpha == 255)),
-    team_solid: @layer_where((alpha, is_marked) => alpha == 255 and is_marked),
-    partial: @layer_where((alpha, is_marked) => 0 < alpha < 255 and not is_marked),
-    team_partial: @layer_where((alpha, is_marked) => 0 < alpha < 255 and is_marked),
-  }
-}
-
-fn Picture.layer_where(self, belongs: fn(u8, Bool) -> Bool) -> Layer {
-  Layer.new(@width, @height, (x, y) => {
-    at = y * @width + if @is_mirrored { @width - 1 - x } else { x }
-    is_marked = not @team_mask.is_empty() and @team_mask[at]
-    if belongs(color.alpha(@pixels[at]), is_marked) { @pixels[at] } else { none }
-  })
+fn solid_body(picture: Picture, is_mirrored: Bool) -> Body {
+  Body.new(Layer.new(picture.width, picture.height, (x, y) => {
+    pixel = picture.pixels[y * picture.width + if is_mirrored { picture.width - 1 - x } else { x }]
+    if color.alpha(pixel) == 255 { pixel } else { none }
+  }))
 }
 
 // So many transparent, solid or partly transparent pixels in a row.
@@ -117,21 +92,19 @@ pub type Run = skip(Int) | copy(Int) | blend(Int)
 pub fn Sprite.runs(self, y: Int) -> List<Run> {
   require 0 <= y < @height
 
-  var spans = @layers.solid.layer.row(y).map(span => (span, true))
-  spans.append(@layers.partial.row(y).map(span => (span, false)))
-  spans.append(@layers.team_partial.row(y).map(span => (span, false)))
-  spans.sort_by(((span, _)) => span.left)
+  var kinds = List<Kind>.filled(@width, :transparent)
+  row = Rect { left: 0, top: y, right: @width, bottom: y + 1 }
+  @tiles.each_in(
+    @at(0, 0).frame(),
+    row,
+    (tile, frame) => tile.art.label_row(y - frame.y, edit kinds[frame.x..]),
+  )
 
-  var runs = List<Run>(), x = 0
-  for (span, is_solid) in spans {
-    if span.left > x { runs.push(:skip(Int(span.left) - x)) }
-    length = Int(span.right - span.left)
-    runs.push(if is_solid { :copy(length) } else { :blend(length) })
-    x = span.right
-  }
-
-  if x < @width { runs.push(:skip(@width - x)) }
-  runs
+  kinds.chunks_by(kind => kind).map(run => match run[0] {
+    :transparent => Run.skip(run.size)
+    :solid => Run.copy(run.size)
+    :partial | :team_partial => Run.blend(run.size)
+  })
 }
 
 // A sprite at a position. It borrows the sprite, so it costs nothing to make one in each frame.
@@ -155,15 +128,12 @@ pub fn Sprite.at(
   Placed { sprite: self, x, y, mirror_x, mirror_y }
 }
 
-fn Placed.layers(self) -> read Layers {
-  if @mirror_x { @sprite.mirrored } else { @sprite.layers }
-}
-
-fn Placed.frame(self) -> Frame {
-  if @mirror_y {
-    Frame { x: @x, y: @y + @sprite.height - 1, is_upside_down: true }
-  } else {
-    Frame { x: @x, y: @y, is_upside_down: false }
+inline fn Placed.frame(self) -> Frame {
+  Frame {
+    x: @x + Int(@mirror_x) * (@sprite.width - 1),
+    y: @y + Int(@mirror_y) * (@sprite.height - 1),
+    mirror_x: @mirror_x,
+    mirror_y: @mirror_y,
   }
 }
 
@@ -184,27 +154,11 @@ pub fn Canvas.draw(
   team: Pixel = color.white,
   clip: Rect = geometry.everywhere,
 ) {
-  frame = placed.frame()
-  whole_sprite = Rect { left: 0, top: 0, right: placed.sprite.width, bottom: placed.sprite.height }
   whole_canvas = Rect { left: 0, top: 0, right: @width, bottom: @height }
-  area = frame.to_screen(whole_sprite).intersection(whole_canvas).intersection(clip)
-  if area.is_empty() { return }
-
-  view = paint.View {
-    visible: frame.from_screen(area),
-    origin: frame.y * @width + frame.x,
-    stride: if frame.is_upside_down { -@width } else { @width },
-  }
-
-  layers = placed.layers()
-  paint.prefetch(@pixels, view)
-  paint.copy_runs(edit @pixels, layers.solid.layer, view)
-  if team != color.white {
-    paint.copy_team_runs(edit @pixels, layers.team_solid, view, team)
-  }
-
-  paint.blend_runs(edit @pixels, layers.partial, view)
-  paint.blend_team_runs(edit @pixels, layers.team_partial, view, team)
+  area = whole_canvas.intersection(clip)
+  placed.sprite.tiles.each_in(placed.frame(), area, (tile, frame) => {
+    paint.draw(edit @pixels, @width, tile.art, frame, team, area)
+  })
 }
 
 // `Contact { count, bounds }` says that `count` pixels are solid in both of two sprites, and that
@@ -243,4 +197,11 @@ pub fn collisions(scene: [Placed]) -> List<Collision> {
   found
 }
 
-fn Placed.shape(self) -> Shape { Shape { body: @layers().solid, frame: @frame() } }
+fn Placed.shape(self) -> Shape {
+  frame = Frame { ..@frame(), x: @x, mirror_x: false }
+  if @mirror_x {
+    Shape { body: @sprite.mirrored_solid, frame }
+  } else {
+    Shape { body: @sprite.solid, frame }
+  }
+}

@@ -6,3 +6,7 @@ folder=$(mktemp -d)
 trap 'rm -rf "$folder"' EXIT
 stet build bench/main.stet -o "$folder/bench"
 "$folder/bench"
+
+# Most processors run this other version of the vector code.
+stet build bench/main.stet --no-avx512 -o "$folder/bench"
+"$folder/bench"

@@ -93,6 +93,24 @@ test "a large sprite gives the plain version's pixels, in the open and in the la
   expect_plain_pixels(background, Pose { picture, x, y, mirror_y: each(false, true), team: red })
 }
 
+test "a sprite of several tiles has no seams, however it's mirrored and cut" {
+  var rng = random.new(4)
+  (width, height) = each((128, 3), (129, 3), (260, 2), (3, 128), (3, 129), (2, 260), (131, 130))
+  picture = random_team_picture(edit rng, width, height)
+  background = noisy_canvas(edit rng, width + 20, height + 2)
+  (x, y) = each((9, 1), (-1, -1), (width / 2, height / 2))
+  (mirror_x, mirror_y) = each((false, false), (true, false), (false, true), (true, true))
+  expect_plain_pixels(background, Pose { picture, x, y, mirror_x, mirror_y, team: purple })
+}
+
+test "soft edges blend once on a canvas that's barely wider than the sprite" {
+  var rng = random.new(5)
+  picture = art([each("+.##+", "+...t", "t+t+t", "+")].repeat(40))
+  background = noisy_canvas(edit rng, picture.width + each(0..6), 80)
+  pose = Pose { picture, x: 0, y: 20, mirror_x: each(false, true), team: red }
+  expect_plain_pixels(background, Pose { ..pose, mirror_y: each(false, true) })
+}
+
 test "a sprite that's far away draws nothing" {
   sprite = art(["#+"]).prepare()
   var canvas = Canvas.new(4, 4, blue)

@@ -17,6 +17,11 @@ test "a run ends with its row" {
   expect sprite.runs(1) == [:copy(2), :skip(1)]
 }
 
+test "a run carries on from one tile into the next" {
+  sprite = art([".".repeat(100) + "#".repeat(100) + "+".repeat(100)].repeat(130)).prepare()
+  expect sprite.runs(each(0, 127, 128, 129)) == [:skip(100), :copy(100), :blend(100)]
+}
+
 test "a picture of the wrong size is refused" {
   size = each(0, 5, 7)
   expect Sprite.new(3, 2, List.filled(size, u32(0))) fails WrongSize {
