@@ -72,16 +72,11 @@ pub inline fn TileRect.rect(self) -> Rect {
 }
 
 // The position of any pixel of a sprite.
-type Place = Int where -(1 << 61) <= it <= 1 << 61
+pub type Place = Int where -(1 << 61) <= it <= 1 << 61
 
 // Where a picture lies on the screen. Its first pixel is at (x, y), and the others follow to the
 // right and below, or the other way if it's mirrored.
 pub data Frame { x: Place, y: Place, mirror_x: Bool, mirror_y: Bool }
-
-// Returns the picture's row that lies on the screen's row y.
-pub fn Frame.row_on(self, y: Int) -> Int {
-  if @mirror_y { @y - y } else { y - @y }
-}
 
 // Returns the frame of the part of the picture that begins at its pixel (left, top).
 pub inline fn Frame.part(self, left: Int, top: Int) -> Frame {

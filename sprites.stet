@@ -4,10 +4,10 @@ pub module
 
 import ./art { Kind }
 import ./cuts { Picture }
+import ./body
 import ./color
 import ./geometry { Frame }
-import ./layer { Layer }
-import ./overlap { Body, Shape }
+import ./overlap { Figure }
 import ./paint
 import ./pairs
 import ./tiles { Tiles }
@@ -31,13 +31,7 @@ pub fn rgba(red: u8, green: u8, blue: u8, alpha: u8 = 255) -> Pixel {
 
 // A picture that has been prepared for drawing and collisions. Make it once, and use it for every
 // object that looks like it.
-pub type Sprite {
-  pub readonly width: Length,
-  pub readonly height: Length,
-  tiles: Tiles,
-  solid: Body,
-  mirrored_solid: Body,
-}
+pub type Sprite { pub readonly width: Length, pub readonly height: Length, tiles: Tiles }
 
 // A list didn't have one item for each pixel of the picture.
 pub data WrongSize { list: PictureList, expected: Int, found: Int }
@@ -67,21 +61,7 @@ pub fn Sprite.new(width: Length, height: Length, pixels: [Pixel], team_mask: [Bo
     fail WrongSize { list: :team_mask, expected, found: team_mask.size }
   }
 
-  picture = Picture { width, height, pixels, team_mask }
-  Sprite {
-    width,
-    height,
-    tiles: Tiles.new(picture),
-    solid: solid_body(picture, is_mirrored: false),
-    mirrored_solid: solid_body(picture, is_mirrored: true),
-  }
-}
-
-fn solid_body(picture: Picture, is_mirrored: Bool) -> Body {
-  Body.new(Layer.new(picture.width, picture.height, (x, y) => {
-    pixel = picture.pixels[y * picture.width + if is_mirrored { picture.width - 1 - x } else { x }]
-    if color.alpha(pixel) == 255 { pixel } else { none }
-  }))
+  Sprite { width, height, tiles: Tiles.new(Picture { width, height, pixels, team_mask }) }
 }
 
 // So many transparent, solid or partly transparent pixels in a row.
@@ -163,19 +143,21 @@ pub fn Canvas.draw(
 
 // `Contact { count, bounds }` says that `count` pixels are solid in both of two sprites, and that
 // `bounds` is the smallest rectangle around those pixels.
-pub type Contact = overlap.Contact
+pub type Contact = body.Contact
 
 // Whether some pixel is solid in both sprites. It stops at the first, so it's quicker than
 // `contact`.
-pub fn Placed.touches(self, other: Placed) -> Bool { overlap.touches(@shape(), other.shape()) }
+pub fn Placed.touches(self, other: Placed) -> Bool { overlap.touches(@figure(), other.figure()) }
 
 // Returns how much two sprites overlap and where, or none if they don't touch.
-pub fn Placed.contact(self, other: Placed) -> Contact? { overlap.contact(@shape(), other.shape()) }
+pub fn Placed.contact(self, other: Placed) -> Contact? {
+  overlap.contact(@figure(), other.figure())
+}
 
 // Lists the very pixels that are solid in both sprites, in reading order, as rectangles that are
 // one row high and as wide as they can be.
 pub fn Placed.shared_pixels(self, other: Placed) -> List<Rect> {
-  overlap.stretches(@shape(), other.shape())
+  overlap.stretches(@figure(), other.figure())
 }
 
 // The sprites at two indexes of a list touch. `first` is less than `second`.
@@ -184,10 +166,10 @@ pub data Collision { first: Size, second: Size, contact: Contact }
 // Finds every pair of sprites that touch, in order of `first` and then of `second`. Only sprites
 // that are near each other are compared.
 pub fn collisions(scene: [Placed]) -> List<Collision> {
-  shapes = scene.map(placed => placed.shape())
+  figures = scene.map(placed => placed.figure())
   var found = List<Collision>()
-  pairs.each_overlapping(shapes.map(shape => shape.bounds()), (first, second) => {
-    if overlap.contact(shapes[first], shapes[second]) is some(contact) {
+  pairs.each_overlapping(figures.map(figure => figure.bounds()), (first, second) => {
+    if overlap.contact(figures[first], figures[second]) is some(contact) {
       found.push(Collision { first, second, contact })
     }
   })
@@ -197,11 +179,4 @@ pub fn collisions(scene: [Placed]) -> List<Collision> {
   found
 }
 
-fn Placed.shape(self) -> Shape {
-  frame = Frame { ..@frame(), x: @x, mirror_x: false }
-  if @mirror_x {
-    Shape { body: @sprite.mirrored_solid, frame }
-  } else {
-    Shape { body: @sprite.solid, frame }
-  }
-}
+inline fn Placed.figure(self) -> Figure { Figure { tiles: @sprite.tiles, frame: @frame() } }

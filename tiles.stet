@@ -1,56 +1,76 @@
 // A sprite as a grid of tiles. Most sprites are a single tile.
 
 import ./art { Art }
+import ./body { Body }
 import ./cuts { Patch, Picture, tile_size }
-import ./geometry { Frame, Length, Rect }
+import ./geometry { Frame, Length, Rect, nowhere }
 
-pub data Tile { art: Art }
+// The same runs, laid out once for drawing and once for collisions.
+pub data Tile { art: Art, body: Body }
 
-fn Tile.new(patch: Patch) -> Tile { Tile { art: Art.new(patch, patch.cuts()) } }
+fn Tile.new(patch: Patch) -> Tile {
+  cuts = patch.cuts()
+  Tile { art: Art.new(patch, cuts), body: Body.new(cuts) }
+}
 
 pub type Tiles {
   // The tiles are in reading order. Keeping the first here saves most sprites a cache miss.
-  first: Tile,
+  pub readonly first: Tile,
   others: List<Tile>,
-  columns: Length,
-  rows: Length,
+  columns: u32,
+  rows: u32,
+  solid: [u32; 4],
 }
 
 pub fn Tiles.new(picture: Picture) -> Tiles {
   if picture.pixels.is_empty() {
-    nothing = Picture { ..picture, width: 0, height: 0 }
-    return Tiles {
-      first: Tile.new(Patch { picture: nothing, left: 0, top: 0 }),
-      others: [],
-      columns: 1,
-      rows: 1,
-    }
+    nothing = Patch { picture: Picture { ..picture, width: 0, height: 0 }, left: 0, top: 0 }
+    return Tiles { first: Tile.new(nothing), others: [], columns: 1, rows: 1, solid: [0; 4] }
   }
 
   (columns, rows) = (picture.width.ceil_div(tile_size), picture.height.ceil_div(tile_size))
+  first = Tile.new(Patch { picture, left: 0, top: 0 })
+  var solid = nowhere.union(first.body.bounds.rect())
   others = List.filled_by(columns * rows - 1, i => {
-    Tile.new(Patch {
-      picture,
-      left: (i + 1) % columns * tile_size,
-      top: (i + 1) / columns * tile_size,
-    })
+    (left, top) = ((i + 1) % columns * tile_size, (i + 1) / columns * tile_size)
+    tile = Tile.new(Patch { picture, left, top })
+    place = Frame { x: left, y: top, mirror_x: false, mirror_y: false }
+    solid = solid.union(place.to_screen(tile.body.bounds.rect()))
+    tile
   })
 
-  Tiles { first: Tile.new(Patch { picture, left: 0, top: 0 }), others, columns, rows }
+  if solid.is_empty() { solid = nowhere }
+  Tiles {
+    first,
+    others,
+    columns: u32(columns),
+    rows: u32(rows),
+    solid: [u32(solid.left), u32(solid.top), u32(solid.right), u32(solid.bottom)],
+  }
 }
 
-// Visits the tiles that may have a part of the screen's `area`, each with its own frame.
-pub inline fn Tiles.each_in(self, frame: Frame, area: Rect, visit: fn(Tile, Frame)) {
-  if @others.is_empty() { return visit(@first, frame) }
+pub inline fn Tiles.is_single(self) -> Bool { @others.is_empty() }
 
-  whole = Rect { left: 0, top: 0, right: @columns * tile_size, bottom: @rows * tile_size }
+// The smallest rectangle around the solid pixels.
+pub inline fn Tiles.solid_bounds(self) -> Rect {
+  Rect { left: @solid[0], top: @solid[1], right: @solid[2], bottom: @solid[3] }
+}
+
+// Visits the tiles that may have a part of the screen's `area`, each with its own frame. Those of a
+// row come from left to right on the screen.
+pub inline fn Tiles.each_in(self, frame: Frame, area: Rect, visit: fn(Tile, Frame)) {
+  if @is_single() { return visit(@first, frame) }
+
+  whole = Rect { left: 0, top: 0, right: Int(@columns) * tile_size, bottom: Int(@rows) * tile_size }
   shared = frame.to_screen(whole).intersection(area)
   if shared.is_empty() { return }
 
   Rect { left, top, right, bottom } = frame.from_screen(shared)
+  (first_column, last_column) = (left / tile_size, (right - 1) / tile_size)
   for row in top / tile_size..=(bottom - 1) / tile_size {
-    for column in left / tile_size..=(right - 1) / tile_size {
-      visit(@tile(row * @columns + column), frame.part(column * tile_size, row * tile_size))
+    for step in 0..=last_column - first_column {
+      column = if frame.mirror_x { last_column - step } else { first_column + step }
+      visit(@tile(row * Int(@columns) + column), frame.part(column * tile_size, row * tile_size))
     }
   }
 }

@@ -67,7 +67,6 @@ test "every offset and mirroring gives the plain version's contact" {
 }
 
 test "rows with few runs or many give the plain version's contact" {
-  // Up to eight runs in a row are compared at once, and more are merged one by one.
   a = Pose { picture: art(["##.".repeat(each(7, 8, 9, 20))].repeat(2)), x: 0, y: 0 }
   comb = art(["#.".repeat(each(7, 8, 9, 20))].repeat(2))
   for x in -comb.width..=a.picture.width {
@@ -83,6 +82,34 @@ test "random sprites with crowded rows give the plain version's contact" (seed: 
   })
 
   expect_plain_contact(poses[0], poses[1])
+}
+
+test "tall and wide sprites give the plain version's contact, across strips and tiles" (seed: u64) {
+  var rng = random.new(seed)
+  is_wide = rng.chance(0.5)
+  poses = List.filled_by(2, _ => {
+    (long, short) = ([31, 32, 33, 65, 127, 128, 129, 270][rng.below(8)], 1 + rng.below(5))
+    (far, near) = (rng.below(long) - long / 2, rng.below(3))
+    (width, height, x, y) = if is_wide {
+      (long, short, far, near)
+    } else {
+      (short, long, near, far)
+    }
+
+    Pose { ..random_pose(edit rng), picture: random_team_picture(edit rng, width, height), x, y }
+  })
+
+  expect_plain_contact(poses[0], poses[1])
+}
+
+test "whole tiles of solid pixels are counted in full" {
+  slab = art(["#".repeat(257)].repeat(130)).prepare()
+  (a, b) =
+    (slab.at(0, 0, each(false, true)), slab.at(each(0, 1), 1, each(false, true), each(false, true)))
+  bounds = Rect { left: b.x, top: 1, right: 257, bottom: 130 }
+  expect a.contact(b) == Contact { count: (257 - b.x) * 129, bounds }
+  expect a.shared_pixels(b)
+    == List.filled_by(129, y => Rect { ..bounds, top: y + 1, bottom: y + 2 })
 }
 
 test "sprites collide at the ends of the coordinates, but not from one end to the other" {
