@@ -102,6 +102,8 @@ pub inline fn Shape.bounds(self) -> Rect {
   Rect { left: @left, top: @top, right: @left + @width, bottom: @top + @height }
 }
 
+pub inline fn Shape.prefetch(self) { @margins.prefetch(padding) }
+
 // Reads a shape's slots in turn, as they lie on the screen, with their margins measured from the
 // sides of a narrower rectangle.
 data Reader { margins: [u8], at: Int, step: u16, order: Strip, trims: Strip }
@@ -213,7 +215,15 @@ pub inline fn touches(a: Shape, b: Shape) -> Bool {
 // `count` pixels are solid in both sprites, and `bounds` is the smallest rectangle around them.
 pub data Contact { count: Int, bounds: Rect }
 
-pub inline fn contact(a: Shape, b: Shape) -> Contact? {
+// A contact that's measured from the corner of the first of its two shapes.
+pub data TileContact { count: u16, bounds: TileRect }
+
+pub inline fn Shape.on_screen(self, contact: TileContact) -> Contact {
+  corner = Frame { x: @left, y: @top, mirror_x: false, mirror_y: false }
+  Contact { count: contact.count, bounds: corner.to_screen(contact.bounds.rect()) }
+}
+
+pub inline fn contact(a: Shape, b: Shape) -> TileContact? {
   met = try meeting(a, b)
   var counts = [u16(0); strip_height], margins = [no_run; 2 * strip_height]
   var top = Int(met.height), bottom = 0, row: u8 = 0
@@ -240,16 +250,14 @@ pub inline fn contact(a: Shape, b: Shape) -> Contact? {
   for k in 0..strip_height { left = min(left, pairs[k] & 255) }
   for k in 0..strip_height { right = min(right, pairs[k]) }
 
-  (x, y) = (a.left + met.a_left, a.top + met.a_top)
-  Contact {
-    count,
-    bounds: Rect {
-      left: x + left,
-      top: y + top,
-      right: x + met.width - (right >> 8),
-      bottom: y + bottom,
-    },
+  bounds = TileRect {
+    left: met.a_left + u8(left),
+    top: met.a_top + u8(top),
+    right: met.a_left + met.width - u8(right >> 8),
+    bottom: met.a_top + u8(bottom),
   }
+
+  TileContact { count, bounds }
 }
 
 // Visits the left and right of each run on the screen's row y, from left to right.

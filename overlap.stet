@@ -10,6 +10,11 @@ pub data Figure { tiles: read Tiles, frame: Frame }
 // The smallest rectangle around the solid pixels.
 pub inline fn Figure.bounds(self) -> Rect { @frame.to_screen(@tiles.solid_bounds()) }
 
+// Returns the whole figure as one shape, if it's a single tile.
+pub inline fn Figure.only_shape(self) -> Shape? {
+  if @tiles.is_single() { @tiles.first.body.at(@frame) } else { none }
+}
+
 inline fn Figure.each_shape(self, area: Rect, visit: fn(Shape)) {
   @tiles.each_in(@frame, area, (tile, frame) => visit(tile.body.at(frame)))
 }
@@ -21,7 +26,7 @@ inline fn each_pair(a: Figure, b: Figure, visit: fn(Shape, Shape)) {
 
 simd fn shapes_touch(a: Shape, b: Shape) -> Bool { body.touches(a, b) }
 
-simd fn contact_of_shapes(a: Shape, b: Shape) -> Contact? { body.contact(a, b) }
+simd fn contact_of_shapes(a: Shape, b: Shape) -> Contact? { a.on_screen(try body.contact(a, b)) }
 
 pub fn touches(a: Figure, b: Figure) -> Bool {
   var is_found = false

@@ -1,44 +1,194 @@
-// Finds which of many rectangles overlap, without trying every pair.
+// Finds which of many rectangles may overlap, without trying every pair.
 //
-// The plane is cut into horizontal bands, and each band is swept from left to right. Only bands
-// that hold something exist, so the world can be any size.
+// The plane is cut into cells, and each rectangle gets an entry for each cell that it reaches. The
+// cells are hashed into buckets, so the world can be any size. A bucket's entries are in order of
+// their rectangles' indexes, so each is compared with just those after it, several at a time.
 
+import masks
+import parallel
 import ./geometry { Rect }
 
-data Entry { band: Int, index: Size, rect: Rect }
+// So many rectangles are one job for a core.
+pub const batch_size = 256
 
-// Calls `visit` once for each pair of rectangles that share a pixel, with the lower index first.
-pub fn each_overlapping(rects: [Rect], visit: fn(Size, Size)) {
-  if rects.is_empty() { return }
+const lanes = 16
 
-  // At this height there are under three entries for each rectangle, however their sizes vary.
-  band_height = 1 + 2 * rects.sum(rect => max(rect.bottom - rect.top, 0)) / rects.size
-  entries = sorted_entries(rects, band_height)
-  for at, entry in entries {
-    band_top = entry.band * band_height
-    for other in entries[at + 1..] {
-      if other.band != entry.band or other.rect.left >= entry.rect.right { break }
+// A rectangle's part of a cell, in 64ths of the cell and rounded outward. From the lowest, its
+// bytes are the margins at the left, top, right and bottom. The top bit of the first two is set if
+// the rectangle began in a cell further left, or further up.
+type Footprint = u32
 
-      // Two rectangles may meet in several bands, and only the one where they begin to counts.
-      top = max(entry.rect.top, other.rect.top)
-      if (top >= band_top) & (top < min(entry.rect.bottom, other.rect.bottom)) {
-        visit(min(entry.index, other.index), max(entry.index, other.index))
-      }
-    }
+const margin_bits = 6
+const widest_margin = 63
+const began_earlier: Footprint = 0x0000_8080
+const too_wide: Footprint = 0x4040_4040
+
+// `member` is the rectangle's index within its batch.
+data Entry { bucket: u32, footprint: Footprint, member: u8 }
+
+pub type Grid {
+  // Each batch's entries, and the index of each in the two lists below.
+  entries: List<List<Entry>>,
+  places: List<List<Size>>,
+  // These are in order of their buckets. The footprints are padded, to be read `lanes` at a time.
+  footprints: List<Footprint>,
+  owners: List<Size>,
+  bucket_ends: List<Size>,
+}
+
+// Totals over the rectangles that aren't empty.
+data Sizes { count: F64 = 0.0, widths: F64 = 0.0, heights: F64 = 0.0, areas: F64 = 0.0 }
+
+fn Sizes.plus(self, other: Sizes) -> Sizes {
+  Sizes {
+    count: @count + other.count,
+    widths: @widths + other.widths,
+    heights: @heights + other.heights,
+    areas: @areas + other.areas,
   }
 }
 
-// Lists each rectangle in every band that it reaches, by band and then from left to right.
-fn sorted_entries(rects: [Rect], band_height: Int) -> List<Entry> {
-  var entries = List<Entry>()
-  for index, rect in rects {
-    if rect.is_empty() { continue }
-    for band in rect.top.floor_div(band_height)..=(rect.bottom - 1).floor_div(band_height) {
-      entries.push(Entry { band, index, rect })
+inline fn Sizes.of(rect: Rect) -> Sizes {
+  (width, height) = (F64(max(rect.right - rect.left, 0)), F64(max(rect.bottom - rect.top, 0)))
+  Sizes {
+    count: F64(Int(width * height > 0.0)),
+    widths: width,
+    heights: height,
+    areas: width * height,
+  }
+}
+
+type CellBits = Int where margin_bits <= it < 63
+
+// A cell is 2^x by 2^y pixels, and there are 2^bucket_bits buckets.
+data Layout { x: CellBits, y: CellBits, bucket_bits: Int where 1 <= it <= 32 }
+
+// A cell is at least twice as wide and as high as the mean rectangle, and has at least its area. So
+// there are at most seven entries for each rectangle, however their sizes vary.
+fn Layout.new(sizes: Sizes, count: Size) -> Layout {
+  divisor = max(sizes.count, 1.0)
+  side = (sizes.areas / divisor).sqrt()
+  Layout {
+    x: bits_for(max(side, 2.0 * sizes.widths / divisor)),
+    y: bits_for(max(side, 2.0 * sizes.heights / divisor)),
+    bucket_bits: (count / 2).bit_width().clamp(1, 32),
+  }
+}
+
+fn bits_for(length: F64) -> CellBits {
+  max((length.to_int() else panic("a mean of sizes is finite")).bit_width(), margin_bits)
+}
+
+inline fn Layout.add_entries(self, edit entries: List<Entry>, rect: Rect, member: u8) {
+  if rect.is_empty() { return }
+
+  // These count 64ths of a cell.
+  (left, right) = (rect.left >> (@x - margin_bits), (rect.right - 1) >> (@x - margin_bits))
+  (top, bottom) = (rect.top >> (@y - margin_bits), (rect.bottom - 1) >> (@y - margin_bits))
+
+  // One flat loop has one exit to mispredict, where nested ones would have several.
+  var x = left & ~widest_margin, y = top & ~widest_margin
+  loop {
+    hash = (u64.wrap(x) *% 0x9e37_79b9_7f4a_7c15) +% (u64.wrap(y) *% 0xc2b2_ae3d_27d4_eb4f)
+    footprint = margins(left - x, right - x) | (margins(top - y, bottom - y) <<% 8)
+    entries.push(Entry { bucket: u32(hash >> (64 - @bucket_bits)), footprint, member })
+
+    is_last_column = right - x <= widest_margin
+    if is_last_column & (bottom - y <= widest_margin) { break }
+
+    (next_x, next_y) = (x + widest_margin + 1, y + widest_margin + 1)
+    x = if is_last_column { left & ~widest_margin } else { next_x }
+    y = if is_last_column { next_y } else { y }
+  }
+}
+
+// Returns the horizontal half of the footprint of first..=last, which count from the cell's side.
+inline fn margins(first: Int, last: Int) -> Footprint {
+  u32(if first < 0 { 0x80 } else { first })
+    | (u32(widest_margin - last.clamp(0, widest_margin)) << 16)
+}
+
+pub inline fn Grid.new(count: Size, rect_at: pure fn(Int) -> Rect) -> Grid {
+  batches = count.ceil_div(batch_size)
+  totals = parallel.filled_by(batches, batch => {
+    var sizes = Sizes {}
+    for i in batch * batch_size..min((batch + 1) * batch_size, count) {
+      sizes = sizes.plus(Sizes.of(rect_at(i)))
+    }
+
+    sizes
+  })
+
+  var sizes = Sizes {}
+  for total in totals { sizes = sizes.plus(total) }
+
+  layout = Layout.new(sizes, count)
+  entries = parallel.filled_by(batches, batch => {
+    members = min(count - batch * batch_size, batch_size)
+    var found = List<Entry>()
+    found.reserve(2 * members)
+    for member in 0..members {
+      layout.add_entries(edit found, rect_at(batch * batch_size + member), u8(member))
+    }
+
+    found
+  })
+
+  sorted_by_bucket(entries, 1 << layout.bucket_bits)
+}
+
+// This is a counting sort, which keeps the entries of a bucket in order.
+fn sorted_by_bucket(take entries: List<List<Entry>>, buckets: Size) -> Grid {
+  var next = List<Size>.filled(buckets, 0), total = 0
+  for batch in entries {
+    for entry in batch { next[entry.bucket] += 1 }
+  }
+
+  for edit place in next { (place, total) = (total, total + place) }
+
+  var footprints = List<Footprint>.filled(total + lanes, 0), owners = List<Size>.filled(total, 0)
+  places = List.filled_by(entries.size, batch => entries[batch].map(entry => {
+    place = next[entry.bucket]
+    next[entry.bucket] = place + 1
+    (footprints[place], owners[place]) = (entry.footprint, batch * batch_size + entry.member)
+    place
+  }))
+
+  Grid { entries, places, footprints, owners, bucket_ends: next }
+}
+
+pub fn Grid.batches(self) -> Size { @entries.size }
+
+// A member of a batch, and the index of a rectangle.
+pub data Pair { member: u8, other: Size }
+
+// Lists the pairs of a batch's rectangle and a later one that overlap. It may list some that don't,
+// and if two cells share a bucket, it may list a pair again.
+pub simd fn Grid.pairs(self, batch: Int) -> List<Pair> {
+  var pairs = List<Pair>()
+  (entries, places) = (@entries[batch][..], @places[batch][..])
+  pairs.reserve(4 * entries.size)
+  for i, entry in entries {
+    // Two footprints are apart if opposite margins add up to the whole cell. A pair belongs to the
+    // cell where its overlap begins, which is one where they didn't both begin earlier.
+    facing = (entry.footprint & ~began_earlier).rotate_left(16)
+    rejected = too_wide | (entry.footprint & began_earlier)
+    (owner, end) = (batch * batch_size + entry.member, @bucket_ends[entry.bucket])
+    var at = places[i] + 1
+    loop {
+      others = @footprints[at..at + lanes]
+      var found = u64(masks.bitmask_x16(k => ((others[k] +% facing) & rejected) == 0))
+      found &= (u64(1) << min(end - at, lanes)) - 1
+      while found != 0 {
+        other = @owners[at + masks.first_set_bit(found)]
+        if other != owner { pairs.push(Pair { member: entry.member, other }) }
+        found = masks.clear_first_set_bit(found)
+      }
+
+      at += lanes
+      if at >= end { break }
     }
   }
 
-  entries.sort_by_int(entry => entry.rect.left)
-  entries.sort_by_int(entry => entry.band)
-  entries
+  pairs
 }

@@ -9,7 +9,7 @@ import ./color
 import ./geometry { Frame }
 import ./overlap { Figure }
 import ./paint
-import ./pairs
+import ./scenes
 import ./tiles { Tiles }
 
 // A color as 0xAARRGGBB, where an alpha of 0 is transparent and 255 is solid.
@@ -161,22 +161,12 @@ pub fn Placed.shared_pixels(self, other: Placed) -> List<Rect> {
 }
 
 // The sprites at two indexes of a list touch. `first` is less than `second`.
-pub data Collision { first: Size, second: Size, contact: Contact }
+pub type Collision = scenes.Collision
 
 // Finds every pair of sprites that touch, in order of `first` and then of `second`. Only sprites
 // that are near each other are compared.
 pub fn collisions(scene: [Placed]) -> List<Collision> {
-  figures = scene.map(placed => placed.figure())
-  var found = List<Collision>()
-  pairs.each_overlapping(figures.map(figure => figure.bounds()), (first, second) => {
-    if overlap.contact(figures[first], figures[second]) is some(contact) {
-      found.push(Collision { first, second, contact })
-    }
-  })
-
-  found.sort_by_int(collision => collision.second)
-  found.sort_by_int(collision => collision.first)
-  found
+  scenes.collisions(scene.size, i => scene[i].figure())
 }
 
 inline fn Placed.figure(self) -> Figure { Figure { tiles: @sprite.tiles, frame: @frame() } }

@@ -56,3 +56,33 @@ test "random scenes give the plain version's collisions" (seed: u64) {
 
   expect_plain_collisions(poses)
 }
+
+test "sprites that are spread over many cells, some of several tiles, collide as in the plain version" (
+  seed: u64,
+) {
+  var rng = random.new(seed)
+  poses = List.filled_by(rng.below(16), _ => {
+    (long, short) = (1 + rng.below(200), 1 + rng.below(2))
+    (width, height) = if rng.chance(0.5) { (long, short) } else { (short, long) }
+    Pose {
+      picture: random_team_picture(edit rng, width, height),
+      x: rng.below(150) - 75 - width / 2,
+      y: rng.below(150) - 75 - height / 2,
+      mirror_x: rng.chance(0.5),
+      mirror_y: rng.chance(0.5),
+    }
+  })
+
+  expect_plain_collisions(poses)
+}
+
+test "a scene of several batches gives the plain version's collisions" {
+  var rng = random.new(1)
+  pictures = [art(["##", "#."]), art(["#"]), art(["+"]), art(["#".repeat(130)])]
+  expect_plain_collisions(List.filled_by(each(256, 257, 600), i => Pose {
+    picture: pictures[if i % 128 == 0 { 3 } else { rng.below(3) }],
+    x: rng.below(140) - 70,
+    y: rng.below(6) - 3,
+    mirror_x: rng.chance(0.5),
+  }))
+}
