@@ -12,7 +12,7 @@ pub inline fn Figure.bounds(self) -> Rect { @frame.to_screen(@tiles.solid_bounds
 
 // Returns the whole figure as one shape, if it's a single tile.
 pub inline fn Figure.only_shape(self) -> Shape? {
-  if @tiles.is_single() { @tiles.first.body.at(@frame) } else { none }
+  if @tiles.is_single() { @tiles.first().body.at(@frame) } else { none }
 }
 
 inline fn Figure.each_shape(self, area: Rect, visit: fn(Shape)) {

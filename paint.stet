@@ -38,7 +38,6 @@ pub simd fn draw(
 ) {
   simd512.enable()
 
-  art.prefetch()
   whole = frame.to_screen(art.bounds.rect())
   area = whole.intersection(clip)
   if area.is_empty() { return }
@@ -96,7 +95,6 @@ inline fn draw_pieces(edit canvas: [Pixel], art: Art, brush: Brush, view: View) 
   for piece in art.pieces[first..last] {
     at = view.index(piece.x, piece.y, block_size)
     length = i32(piece.end) - i32(start)
-
     block.store(
       edit canvas,
       at,
@@ -168,35 +166,42 @@ simd fn draw_cut(edit canvas: [Pixel], art: Art, view: View) {
   hint.no_inline()
   simd512.enable()
 
-  for brush in Brush.all {
-    (first, last) = art.rows(brush, view.visible.top, view.visible.bottom)
-    for i in first..last {
-      (x, y, start, end) = if brush.is_edge() {
-        (art.quads[i].x, art.quads[i].y, art.quad_start(i), art.quad_start(i + 1))
-      } else {
-        (art.pieces[i].x, art.pieces[i].y, Int(art.piece_start(i)), Int(art.pieces[i].end))
-      }
+  draw_clipped(edit canvas, art, :solid, view)
+  draw_clipped(edit canvas, art, :team_solid, view)
+  draw_clipped(edit canvas, art, :partial, view)
+  draw_clipped(edit canvas, art, :team_partial, view)
+  draw_clipped(edit canvas, art, :edge, view)
+  draw_clipped(edit canvas, art, :team_edge, view)
+}
 
-      left = max(Int(x), view.visible.left)
-      length = min(Int(x) + end - start, view.visible.right) - left
-      if length <= 0 { continue }
+inline fn draw_clipped(edit canvas: [Pixel], art: Art, brush: Brush, view: View) {
+  (first, last) = art.rows(brush, view.visible.top, view.visible.bottom)
+  for i in first..last {
+    (x, y, start, end) = if brush.is_edge() {
+      (art.quads[i].x, art.quads[i].y, art.quad_start(i), art.quad_start(i + 1))
+    } else {
+      (art.pieces[i].x, art.pieces[i].y, Int(art.piece_start(i)), Int(art.pieces[i].end))
+    }
 
-      pixels = block.load(art.pixels, start + left - Int(x))
-      at = view.index(u8(left), y, block_size)
-      if 0 <= at <= canvas.size - block_size {
-        block.store(
-          edit canvas,
-          at,
-          painted(pixels, i32(length), block.load(canvas, at), brush, view),
-        )
-      } else {
-        (low, high) = (max(at, 0), min(at + block_size, canvas.size))
-        var under = [u32(0); block_size]
-        under[low - at..high - at].copy_from(canvas[low..high])
-        canvas[low..high].copy_from(
-          painted(pixels, i32(length), under, brush, view)[low - at..high - at]
-        )
-      }
+    left = max(Int(x), view.visible.left)
+    length = min(Int(x) + end - start, view.visible.right) - left
+    if length <= 0 { continue }
+
+    pixels = block.load(art.pixels, start + left - Int(x))
+    at = view.index(u8(left), y, block_size)
+    if 0 <= at <= canvas.size - block_size {
+      block.store(
+        edit canvas,
+        at,
+        painted(pixels, i32(length), block.load(canvas, at), brush, view),
+      )
+    } else {
+      (low, high) = (max(at, 0), min(at + block_size, canvas.size))
+      var under = [u32(0); block_size]
+      under[low - at..high - at].copy_from(canvas[low..high])
+      canvas[low..high].copy_from(
+        painted(pixels, i32(length), under, brush, view)[low - at..high - at]
+      )
     }
   }
 }

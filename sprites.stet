@@ -4,11 +4,11 @@ pub module
 
 import ./art { Kind }
 import ./cuts { Picture }
+import ./bands
 import ./body
 import ./color
 import ./geometry { Frame }
 import ./overlap { Figure }
-import ./paint
 import ./scenes
 import ./tiles { Tiles }
 
@@ -134,12 +134,32 @@ pub fn Canvas.draw(
   team: Pixel = color.white,
   clip: Rect = geometry.everywhere,
 ) {
-  whole_canvas = Rect { left: 0, top: 0, right: @width, bottom: @height }
-  area = whole_canvas.intersection(clip)
-  placed.sprite.tiles.each_in(placed.frame(), area, (tile, frame) => {
-    paint.draw(edit @pixels, @width, tile.art, frame, team, area)
-  })
+  placed.sprite.tiles.first().art.prefetch()
+  bands.draw_one(edit @pixels, @width, placed.figure(), team, @bounds().intersection(clip))
 }
+
+// Gives the same pixels as calling `draw` for each sprite in turn, but shares a large scene among
+// the cores. `teams` is either empty, or has a color for each sprite.
+pub fn Canvas.draw_all(
+  edit self,
+  scene: [Placed],
+  teams: [Pixel] = [],
+  clip: Rect = geometry.everywhere,
+) {
+  require teams.is_empty() or teams.size == scene.size
+
+  bands.draw_all(
+    edit @pixels,
+    @width,
+    @bounds().intersection(clip),
+    scene.size,
+    i => scene[i].rect(),
+    i => scene[i].figure(),
+    i => if teams.is_empty() { color.white } else { teams[i] },
+  )
+}
+
+inline fn Canvas.bounds(self) -> Rect { Rect { left: 0, top: 0, right: @width, bottom: @height } }
 
 // `Contact { count, bounds }` says that `count` pixels are solid in both of two sprites, and that
 // `bounds` is the smallest rectangle around those pixels.
@@ -170,3 +190,7 @@ pub fn collisions(scene: [Placed]) -> List<Collision> {
 }
 
 inline fn Placed.figure(self) -> Figure { Figure { tiles: @sprite.tiles, frame: @frame() } }
+
+inline fn Placed.rect(self) -> Rect {
+  Rect { left: @x, top: @y, right: @x + @sprite.width, bottom: @y + @sprite.height }
+}

@@ -14,8 +14,9 @@ fn Tile.new(patch: Patch) -> Tile {
 }
 
 pub type Tiles {
-  // The tiles are in reading order. Keeping the first here saves most sprites a cache miss.
-  pub readonly first: Tile,
+  // The tiles are in reading order. Keeping the first here saves most sprites a cache miss, and
+  // it's in an array so that it can be prefetched.
+  head: [Tile; 1],
   others: List<Tile>,
   columns: u32,
   rows: u32,
@@ -25,7 +26,7 @@ pub type Tiles {
 pub fn Tiles.new(picture: Picture) -> Tiles {
   if picture.pixels.is_empty() {
     nothing = Patch { picture: Picture { ..picture, width: 0, height: 0 }, left: 0, top: 0 }
-    return Tiles { first: Tile.new(nothing), others: [], columns: 1, rows: 1, solid: [0; 4] }
+    return Tiles { head: [Tile.new(nothing)], others: [], columns: 1, rows: 1, solid: [0; 4] }
   }
 
   (columns, rows) = (picture.width.ceil_div(tile_size), picture.height.ceil_div(tile_size))
@@ -41,12 +42,19 @@ pub fn Tiles.new(picture: Picture) -> Tiles {
 
   if solid.is_empty() { solid = nowhere }
   Tiles {
-    first,
+    head: [first],
     others,
     columns: u32(columns),
     rows: u32(rows),
     solid: [u32(solid.left), u32(solid.top), u32(solid.right), u32(solid.bottom)],
   }
+}
+
+pub inline fn Tiles.first(self) -> read Tile { @head[0] }
+
+pub inline fn Tiles.prefetch(self) {
+  @head.prefetch(0)
+  @solid.prefetch(0)
 }
 
 pub inline fn Tiles.is_single(self) -> Bool { @others.is_empty() }
@@ -59,7 +67,7 @@ pub inline fn Tiles.solid_bounds(self) -> Rect {
 // Visits the tiles that may have a part of the screen's `area`, each with its own frame. Those of a
 // row come from left to right on the screen.
 pub inline fn Tiles.each_in(self, frame: Frame, area: Rect, visit: fn(Tile, Frame)) {
-  if @is_single() { return visit(@first, frame) }
+  if @is_single() { return visit(@first(), frame) }
 
   whole = Rect { left: 0, top: 0, right: Int(@columns) * tile_size, bottom: Int(@rows) * tile_size }
   shared = frame.to_screen(whole).intersection(area)
@@ -76,5 +84,5 @@ pub inline fn Tiles.each_in(self, frame: Frame, area: Rect, visit: fn(Tile, Fram
 }
 
 inline fn Tiles.tile(self, index: Int) -> read Tile {
-  if index == 0 { @first } else { @others[index - 1] }
+  if index == 0 { @first() } else { @others[index - 1] }
 }

@@ -112,6 +112,10 @@ fn compare(count: Size, size: Length, rounds: Int) -> Bool {
     for i, placed in scene { drawn.draw(placed, actors[i].team) }
   })
 
+  var drawn_together = copy expected
+  teams = actors.map(actor => actor.team)
+  draw_all_time = best_time(rounds, () => drawn_together.draw_all(scene, teams))
+
   plain_draw_time = best_time(rounds, () => {
     for actor in actors { plain_draw(edit expected, pictures[actor.picture], actor) }
   })
@@ -122,9 +126,12 @@ fn compare(count: Size, size: Length, rounds: Int) -> Bool {
 
   Console.print("{count} sprites of about {size} x {size}, with {found.size} collisions")
   Console.print("  prepare  {prepare_time} for {pictures.size} pictures")
-  Console.print("  draw     {draw_time}, against {plain_draw_time}")
+  Console.print(
+    "  draw     {draw_time}, or {draw_all_time} all together, against {plain_draw_time}"
+  )
   Console.print("  collide  {collide_time}, against {plain_collide_time}")
   drawn == expected
+    and drawn_together == expected
     and found.map(c => (Int(c.first), Int(c.second), c.contact.count)) == expected_pairs
 }
 
@@ -154,7 +161,32 @@ fn blends_every_value(step: Int) -> Bool {
   true
 }
 
+// Draws a diagonal of stars on a canvas that's large enough for the most bands that there can be.
+fn draws_a_large_canvas() -> Bool {
+  picture = star(300, 5)
+  sprite = Sprite.new(picture.size, picture.size, picture.pixels) catch _ { return false }
+  var drawn = Canvas.new(8192, 2112, 0xff20_3040), expected = copy drawn, scene = List<Placed>()
+  for i in -2..22 {
+    scene.push(sprite.at(400 * i, 100 * i))
+    plain_draw(edit expected, picture, Actor {
+      picture: 0,
+      x: 400 * i,
+      y: 100 * i,
+      mirror_x: false,
+      team: 0xffff_ffff,
+    })
+  }
+
+  drawn.draw_all(scene)
+  drawn == expected
+}
+
 fn main() -> u8 {
+  if not draws_a_large_canvas() {
+    Log.line("a large canvas differs from the plain code's")
+    return 1
+  }
+
   if not (blends_every_value(step: 1) and blends_every_value(step: 2)) {
     Log.line("a blend differs from the formula")
     return 1

@@ -1,7 +1,7 @@
 // Plays a busy game at 1920 x 1080, and times each part of a frame. Its checksums go to standard
 // output and its times to standard error, so that `stet profile` can compare two builds.
 //
-// Usage: game [FRAMES]
+// Usage: game [FRAMES [singly]]. With `singly`, each sprite is drawn by a call of its own.
 
 import random { Rng }
 import sprites { Canvas, Pixel, Placed, Sprite }
@@ -61,6 +61,7 @@ fn mixed(sum: u64, n: Int) -> u64 { (sum ^ u64.wrap(n)) *% 0x100_0000_01b3 }
 
 fn main() {
   frames = Env.args().first()?.to_int() else 600
+  is_singly = Env.args().get(1) == "singly"
 
   var rng = random.new(1), prepared = List<Sprite>(), actors = List<Actor>(), preparing = 0s
   for kind in Kind.all {
@@ -77,6 +78,7 @@ fn main() {
   }
 
   rng.shuffle(edit actors)
+  colors = actors.map(actor => actor.team)
 
   var canvas = Canvas.new(screen_width, screen_height, 0xff20_3040)
   var drawing = 0s, colliding = 0s, asking = 0s, playing = 0s
@@ -93,7 +95,11 @@ fn main() {
       }
 
       timed(edit drawing, () => {
-        for i, placed in scene { canvas.draw(placed, actors[i].team) }
+        if is_singly {
+          for i, placed in scene { canvas.draw(placed, colors[i]) }
+        } else {
+          canvas.draw_all(scene, colors)
+        }
       })
 
       var hits = List<sprites.Collision>()
