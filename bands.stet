@@ -48,16 +48,17 @@ pub inline fn draw_all(
   rows.parallel_chunks(height * width, (start, edit band) => {
     top = clip.top + start / width
     band_clip = Rect { ..clip, top: 0, bottom: band.size / width }
-    members = members_of(reaches, start / width / height)
-    for at, i in members {
-      // A tile has to arrive before its runs can be asked for.
-      if members.get(at + 4) is some(later) { figure_at(later).tiles.prefetch() }
-      if members.get(at + 1) is some(next) { figure_at(next).tiles.first().art.prefetch() }
+    visit_members(reaches, start / width / height, members => {
+      for at, i in members {
+        // A tile has to arrive before its runs can be asked for.
+        if members.get(at + 4) is some(later) { figure_at(later).tiles.prefetch() }
+        if members.get(at + 1) is some(next) { figure_at(next).tiles.first().art.prefetch() }
 
-      figure = figure_at(i)
-      in_band = Figure { ..figure, frame: Frame { ..figure.frame, y: figure.frame.y - top } }
-      draw_one(edit band, width, in_band, team_at(i), band_clip)
-    }
+        figure = figure_at(i)
+        in_band = Figure { ..figure, frame: Frame { ..figure.frame, y: figure.frame.y - top } }
+        draw_one(edit band, width, in_band, team_at(i), band_clip)
+      }
+    })
   })
 }
 
@@ -89,11 +90,14 @@ inline fn bands_of(area: Rect, top: Int, height: Length) -> u64 {
   (u64.max_value() <<% first) & (u64.max_value() >> (most_bands - 1 - last))
 }
 
-// Lists the indexes of the sprites that reach a band.
-simd fn members_of(reaches: [u64], band: Int) -> List<Size> {
+const members_at_once = 256
+
+// Visits the indexes of the sprites that reach a band, some at a time, so that nothing is
+// allocated.
+simd fn visit_members(reaches: [u64], band: Int, visit: fn([Int])) {
   require 0 <= band < most_bands
 
-  var members = List<Size>()
+  var members = [0; members_at_once + 64], count = 0
   for start in 0..reaches.size by 64 {
     var found: u64 = 0
     for k, reach in reaches[start..min(start + 64, reaches.size)] {
@@ -101,10 +105,16 @@ simd fn members_of(reaches: [u64], band: Int) -> List<Size> {
     }
 
     while found != 0 {
-      members.push(start + found.trailing_zeros())
+      members[count] = start + found.trailing_zeros()
+      count += 1
       found &= found - 1
+    }
+
+    if count >= members_at_once {
+      visit(members[..count])
+      count = 0
     }
   }
 
-  members
+  visit(members[..count])
 }

@@ -102,7 +102,9 @@ pub inline fn Shape.bounds(self) -> Rect {
   Rect { left: @left, top: @top, right: @left + @width, bottom: @top + @height }
 }
 
-pub inline fn Shape.prefetch(self) { @margins.prefetch(padding) }
+pub inline fn Shape.prefetch(self) {
+  for line in 0..3 { @margins.prefetch(min(padding + 64 * line, @margins.size)) }
+}
 
 // Reads a shape's slots in turn, as they lie on the screen, with their margins measured from the
 // sides of a narrower rectangle.

@@ -11,7 +11,7 @@ import ./geometry { Rect }
 // So many rectangles are one job for a core.
 pub const batch_size = 256
 
-const lanes = 16
+const lanes = 32
 
 // A rectangle's part of a cell, in 64ths of the cell and rounded outward. From the lowest, its
 // bytes are the margins at the left, top, right and bottom. The top bit of the first two is set if
@@ -63,14 +63,14 @@ type CellBits = Int where margin_bits <= it < 63
 // A cell is 2^x by 2^y pixels, and there are 2^bucket_bits buckets.
 data Layout { x: CellBits, y: CellBits, bucket_bits: Int where 1 <= it <= 32 }
 
-// A cell is at least twice as wide and as high as the mean rectangle, and has at least its area. So
-// there are at most seven entries for each rectangle, however their sizes vary.
+// A cell is at least four times as wide and as high as the mean rectangle, and has at least its
+// area. So there are at most six entries for each rectangle, however their sizes vary.
 fn Layout.new(sizes: Sizes, count: Size) -> Layout {
   divisor = max(sizes.count, 1.0)
   side = (sizes.areas / divisor).sqrt()
   Layout {
-    x: bits_for(max(side, 2.0 * sizes.widths / divisor)),
-    y: bits_for(max(side, 2.0 * sizes.heights / divisor)),
+    x: bits_for(max(side, 4.0 * sizes.widths / divisor)),
+    y: bits_for(max(side, 4.0 * sizes.heights / divisor)),
     bucket_bits: (count / 2).bit_width().clamp(1, 32),
   }
 }
@@ -89,7 +89,7 @@ inline fn Layout.add_entries(self, edit entries: List<Entry>, rect: Rect, member
   // One flat loop has one exit to mispredict, where nested ones would have several.
   var x = left & ~widest_margin, y = top & ~widest_margin
   loop {
-    hash = (u64.wrap(x) *% 0x9e37_79b9_7f4a_7c15) +% (u64.wrap(y) *% 0xc2b2_ae3d_27d4_eb4f)
+    hash = cell_hash(x >> margin_bits, y >> margin_bits)
     footprint = margins(left - x, right - x) | (margins(top - y, bottom - y) <<% 8)
     entries.push(Entry { bucket: u32(hash >> (64 - @bucket_bits)), footprint, member })
 
@@ -102,10 +102,23 @@ inline fn Layout.add_entries(self, edit entries: List<Entry>, rect: Rect, member
   }
 }
 
+// The multipliers are those of the R2 sequence, which spreads neighboring cells most evenly.
+inline fn cell_hash(column: Int, row: Int) -> u64 {
+  (u64.wrap(column) *% 0xc13f_a9a9_02a6_328f) +% (u64.wrap(row) *% 0x91e1_0da5_c79e_7b1d)
+}
+
 // Returns the horizontal half of the footprint of first..=last, which count from the cell's side.
 inline fn margins(first: Int, last: Int) -> Footprint {
   u32(if first < 0 { 0x80 } else { first })
     | (u32(widest_margin - last.clamp(0, widest_margin)) << 16)
+}
+
+// Lists for other cores to fill are made beforehand, since a core that allocates keeps about a
+// megabyte of its own.
+pub fn with_room<T>(count: Size) -> List<T> {
+  var list = List<T>()
+  list.reserve_exact(count)
+  list
 }
 
 pub inline fn Grid.new(count: Size, rect_at: pure fn(Int) -> Rect) -> Grid {
@@ -123,15 +136,15 @@ pub inline fn Grid.new(count: Size, rect_at: pure fn(Int) -> Rect) -> Grid {
   for total in totals { sizes = sizes.plus(total) }
 
   layout = Layout.new(sizes, count)
-  entries = parallel.filled_by(batches, batch => {
-    members = min(count - batch * batch_size, batch_size)
-    var found = List<Entry>()
-    found.reserve(2 * members)
-    for member in 0..members {
+  var entries = List.filled_by(batches, _ => with_room<Entry>(2 * min(count, batch_size)))
+  entries.parallel_each((batch, edit slot) => {
+    // Pushing in place would write to a cache line that neighboring batches share.
+    var found = slot.take()
+    for member in 0..min(count - batch * batch_size, batch_size) {
       layout.add_entries(edit found, rect_at(batch * batch_size + member), u8(member))
     }
 
-    found
+    slot = found
   })
 
   sorted_by_bucket(entries, 1 << layout.bucket_bits)
@@ -162,12 +175,14 @@ pub fn Grid.batches(self) -> Size { @entries.size }
 // A member of a batch, and the index of a rectangle.
 pub data Pair { member: u8, other: Size }
 
-// Lists the pairs of a batch's rectangle and a later one that overlap. It may list some that don't,
-// and if two cells share a bucket, it may list a pair again.
-pub simd fn Grid.pairs(self, batch: Int) -> List<Pair> {
-  var pairs = List<Pair>()
+const pairs_at_once = 256
+
+// Visits, some at a time and in order of `member`, the pairs of a batch's rectangle and a later one
+// that overlap. Some that don't may be among them, and if two cells share a bucket, a pair may come
+// again.
+pub simd fn Grid.visit_pairs(self, batch: Int, visit: fn([Pair])) {
+  var pairs = [Pair { member: 0, other: 0 }; pairs_at_once + lanes], count = 0
   (entries, places) = (@entries[batch][..], @places[batch][..])
-  pairs.reserve(4 * entries.size)
   for i, entry in entries {
     // Two footprints are apart if opposite margins add up to the whole cell. A pair belongs to the
     // cell where its overlap begins, which is one where they didn't both begin earlier.
@@ -177,12 +192,18 @@ pub simd fn Grid.pairs(self, batch: Int) -> List<Pair> {
     var at = places[i] + 1
     loop {
       others = @footprints[at..at + lanes]
-      var found = u64(masks.bitmask_x16(k => ((others[k] +% facing) & rejected) == 0))
+      var found = u64(masks.bitmask_x32(k => ((others[k] +% facing) & rejected) == 0))
       found &= (u64(1) << min(end - at, lanes)) - 1
       while found != 0 {
         other = @owners[at + masks.first_set_bit(found)]
-        if other != owner { pairs.push(Pair { member: entry.member, other }) }
+        pairs[count] = Pair { member: entry.member, other }
+        count += Int(other != owner)
         found = masks.clear_first_set_bit(found)
+      }
+
+      if count >= pairs_at_once {
+        visit(pairs[..count])
+        count = 0
       }
 
       at += lanes
@@ -190,5 +211,5 @@ pub simd fn Grid.pairs(self, batch: Int) -> List<Pair> {
     }
   }
 
-  pairs
+  visit(pairs[..count])
 }

@@ -1,5 +1,11 @@
 type Small = Int where -12 <= it <= 12
 
+fn listed(grid: Grid, batch: Int) -> List<Pair> {
+  var all = List<Pair>()
+  grid.visit_pairs(batch, pairs => all.extend(pairs))
+  all
+}
+
 test "each overlapping pair is listed" (corners: List<(Small, Small, Small, Small)>) {
   // Tall ones among flat ones reach through many cells. Some are empty, or inside out.
   scale = each(1, 7, 1001, 1 << 24)
@@ -21,7 +27,7 @@ test "each overlapping pair is listed" (corners: List<(Small, Small, Small, Smal
 
   grid = Grid.new(rects.size, i => rects[i])
   for batch in 0..grid.batches() {
-    for pair in grid.pairs(batch) {
+    for pair in listed(grid, batch) {
       (i, j) = (batch * batch_size + pair.member, pair.other)
       if not rects[i].intersection(rects[j]).is_empty() { visited.push((i, j)) }
     }
@@ -39,5 +45,5 @@ test "rectangles that are spread out give few pairs, whatever their spacing" {
     Rect { left, top, right: left + 10, bottom: top + 10 }
   })
 
-  expect List.filled_by(grid.batches(), batch => grid.pairs(batch).size).sum() < 2 * 900
+  expect List.filled_by(grid.batches(), batch => listed(grid, batch).size).sum() < 2 * 900
 }

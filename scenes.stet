@@ -4,7 +4,7 @@ import parallel
 import cpu/simd512
 import ./body { Contact, Shape, TileContact }
 import ./overlap { Figure }
-import ./pairs { Grid, Pair, batch_size }
+import ./pairs { Grid, Pair, batch_size, with_room }
 
 pub data Collision { first: Size, second: Size, contact: Contact }
 
@@ -24,29 +24,40 @@ pub inline fn collisions(count: Size, figure_at: pure fn(Int) -> Figure) -> List
     List.filled_by(count, i => figure_at(i).only_shape())
   }
 
-  grid = Grid.new(count, i => if shapes[i] is some(shape) {
+  unpacked(find_hits(shapes, figure_at), shapes)
+}
+
+inline fn find_hits(shapes: [Shape?], figure_at: pure fn(Int) -> Figure) -> List<Batch> {
+  grid = Grid.new(shapes.size, i => if shapes[i] is some(shape) {
     shape.bounds()
   } else {
     figure_at(i).bounds()
   })
 
-  batches = parallel.filled_by(grid.batches(), batch => {
-    test_pairs(grid.pairs(batch), batch * batch_size, shapes, figure_at)
+  var batches = List.filled_by(grid.batches(), _ => {
+    Batch { hits: with_room<Hit>(5 * min(shapes.size, batch_size)), large: [] }
   })
 
-  unpacked(batches, shapes)
+  batches.parallel_each((number, edit slot) => {
+    // Pushing in place would write to a cache line that neighboring batches share.
+    var batch = Batch { hits: slot.hits.take(), large: [] }
+    grid.visit_pairs(number, pairs => batch.test(pairs, number * batch_size, shapes, figure_at))
+    batch.sort()
+    slot = batch
+  })
+
+  batches
 }
 
-simd fn test_pairs(
+simd fn Batch.test(
+  edit self,
   pairs: [Pair],
   start: Size,
   shapes: [Shape?],
   figure_at: pure fn(Int) -> Figure,
-) -> Batch {
+) {
   simd512.enable()
 
-  var hits = List<Hit>(), large = List<Contact>()
-  hits.reserve(pairs.size)
   bits = shapes.size.bit_width()
   for i, pair in pairs {
     // A shape has to arrive before its runs can be asked for.
@@ -56,16 +67,36 @@ simd fn test_pairs(
     (first, second) = (start + pair.member, pair.other)
     key = (Int(pair.member) << bits) + second
     if shapes[first] is some(a) and shapes[second] is some(b) {
-      if body.contact(a, b) is some(contact) { hits.push(Hit { key, contact: :small(contact) }) }
+      if body.contact(a, b) is some(contact) { @hits.push(Hit { key, contact: :small(contact) }) }
     } else if overlap.contact(figure_at(first), figure_at(second)) is some(contact) {
-      hits.push(Hit { key, contact: :large(u32(large.size)) })
-      large.push(contact)
+      @hits.push(Hit { key, contact: :large(u32(@large.size)) })
+      @large.push(contact)
+    }
+  }
+}
+
+// Each sprite's hits are already together, and most have only a few, so each hit is moved back to
+// its place. A sprite with many could make that slow, and then they're all sorted afresh.
+fn Batch.sort(edit self) {
+  var moves = 0
+  edit hits = @hits[..]
+  for i in 1..hits.size {
+    hit = hits[i]
+    var at = i
+    while at > 0 and hits[at - 1].key > hit.key {
+      hits[at] = hits[at - 1]
+      at -= 1
+    }
+
+    hits[at] = hit
+    moves += i - at
+    if moves > 16 * hits.size {
+      hits.sort_by_int(other => other.key)
+      break
     }
   }
 
-  hits.sort_by_int(hit => hit.key)
-  hits.dedup_by(hit => hit.key)
-  Batch { hits, large }
+  @hits.dedup_by(hit => hit.key)
 }
 
 fn unpacked(batches: [Batch], shapes: [Shape?]) -> List<Collision> {

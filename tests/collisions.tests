@@ -86,3 +86,9 @@ test "a scene of several batches gives the plain version's collisions" {
     mirror_x: rng.chance(0.5),
   }))
 }
+
+test "a sprite's many collisions come in order, though it meets them from the last to the first" {
+  bar = Pose { picture: art(["#".repeat(1200)]), x: 0, y: 0 }
+  dots = List.filled_by(150, i => Pose { picture: art(["#"]), x: 1199 - 8 * i, y: 0 })
+  expect_plain_collisions([bar].list() + dots)
+}
