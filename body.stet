@@ -263,7 +263,7 @@ pub inline fn contact(a: Shape, b: Shape) -> TileContact? {
 }
 
 // Visits the left and right of each run on the screen's row y, from left to right.
-pub fn Shape.each_run(self, y: Int, visit: fn(Int, Int)) {
+pub inline fn Shape.each_run(self, y: Int, visit: fn(Int, Int)) {
   if not @top <= y < @top + @height { return }
 
   row = if @mirror_y { @top + @height - 1 - y } else { y - @top }

@@ -15,32 +15,34 @@ pub inline fn Figure.only_shape(self) -> Shape? {
   if @tiles.is_single() { @tiles.first().body.at(@frame) } else { none }
 }
 
-inline fn Figure.each_shape(self, area: Rect, visit: fn(Shape)) {
-  @tiles.each_in(@frame, area, (tile, frame) => visit(tile.body.at(frame)))
-}
-
-// Visits each pair of tiles that may touch.
-inline fn each_pair(a: Figure, b: Figure, visit: fn(Shape, Shape)) {
-  a.each_shape(b.bounds(), first => b.each_shape(first.bounds(), second => visit(first, second)))
+// Offers each pair of tiles that may touch, until one is accepted. Returns whether one was.
+inline fn any_pair(a: Figure, b: Figure, accept: fn(Shape, Shape) -> Bool) -> Bool {
+  shared = a.bounds().intersection(b.bounds())
+  not shared.is_empty() and a.tiles.any_in(a.frame, shared, (a_tile, a_frame) => {
+    first = a_tile.body.at(a_frame)
+    b.tiles.any_in(
+      b.frame,
+      first.bounds(),
+      (b_tile, b_frame) => accept(first, b_tile.body.at(b_frame)),
+    )
+  })
 }
 
 simd fn shapes_touch(a: Shape, b: Shape) -> Bool { body.touches(a, b) }
 
 simd fn contact_of_shapes(a: Shape, b: Shape) -> Contact? { a.on_screen(try body.contact(a, b)) }
 
-pub fn touches(a: Figure, b: Figure) -> Bool {
-  var is_found = false
-  each_pair(a, b, (first, second) => { is_found = is_found or shapes_touch(first, second) })
-  is_found
-}
+pub fn touches(a: Figure, b: Figure) -> Bool { any_pair(a, b, shapes_touch) }
 
 pub fn contact(a: Figure, b: Figure) -> Contact? {
   var count = 0, bounds = nowhere
-  each_pair(a, b, (first, second) => {
+  _ = any_pair(a, b, (first, second) => {
     if contact_of_shapes(first, second) is some(part) {
       count += part.count
       bounds = bounds.union(part.bounds)
     }
+
+    false
   })
 
   if count > 0 { Contact { count, bounds } } else { none }
@@ -76,11 +78,15 @@ data Span { left: Int, right: Int }
 // Replaces `runs` with those of the tiles along one row of the screen, joined where the tiles meet.
 fn Figure.list_runs(self, row: Rect, edit runs: List<Span>) {
   runs.clear()
-  @each_shape(row, shape => shape.each_run(row.top, (left, right) => {
-    if edit runs.last() is some(last) and last.right == left {
-      last.right = right
-    } else {
-      runs.push(Span { left, right })
-    }
-  }))
+  @tiles.each_in(
+    @frame,
+    row,
+    (tile, frame) => tile.body.at(frame).each_run(row.top, (left, right) => {
+      if edit runs.last() is some(last) and last.right == left {
+        last.right = right
+      } else {
+        runs.push(Span { left, right })
+      }
+    }),
+  )
 }

@@ -67,20 +67,36 @@ pub inline fn Tiles.solid_bounds(self) -> Rect {
 // Visits the tiles that may have a part of the screen's `area`, each with its own frame. Those of a
 // row come from left to right on the screen.
 pub inline fn Tiles.each_in(self, frame: Frame, area: Rect, visit: fn(Tile, Frame)) {
-  if @is_single() { return visit(@first(), frame) }
+  _ = @any_in(frame, area, (tile, part) => {
+    visit(tile, part)
+    false
+  })
+}
+
+// Like `each_in`, but stops at the first tile that's accepted. Returns whether one was.
+pub inline fn Tiles.any_in(
+  self,
+  frame: Frame,
+  area: Rect,
+  accept: fn(Tile, Frame) -> Bool,
+) -> Bool {
+  if @is_single() { return accept(@first(), frame) }
 
   whole = Rect { left: 0, top: 0, right: Int(@columns) * tile_size, bottom: Int(@rows) * tile_size }
   shared = frame.to_screen(whole).intersection(area)
-  if shared.is_empty() { return }
+  if shared.is_empty() { return false }
 
   Rect { left, top, right, bottom } = frame.from_screen(shared)
   (first_column, last_column) = (left / tile_size, (right - 1) / tile_size)
   for row in top / tile_size..=(bottom - 1) / tile_size {
     for step in 0..=last_column - first_column {
       column = if frame.mirror_x { last_column - step } else { first_column + step }
-      visit(@tile(row * Int(@columns) + column), frame.part(column * tile_size, row * tile_size))
+      part = frame.part(column * tile_size, row * tile_size)
+      if accept(@tile(row * Int(@columns) + column), part) { return true }
     }
   }
+
+  false
 }
 
 inline fn Tiles.tile(self, index: Int) -> read Tile {
