@@ -3,7 +3,6 @@
 // The cuts of each brush are kept together, in reading order. So each brush is drawn by a flat
 // loop, with no branch that depends on the picture.
 
-import arrays
 import ./block { block_size, quad_size }
 import ./color { Pixel }
 import ./cuts { Brush, Cut, Patch }
@@ -73,14 +72,10 @@ pub fn Art.new(patch: Patch, cuts: [Cut]) -> Art {
     ends[Int(brush)] += 1
   }
 
-  Art {
-    bounds,
-    ends: arrays.map(ends, end => u16(end)),
-    solid_and_partial_pixels,
-    pieces,
-    quads,
-    pixels,
-  }
+  var short_ends = [u16(0); 6]
+  for k, end in ends { short_ends[k] = u16(end) }
+
+  Art { bounds, ends: short_ends, solid_and_partial_pixels, pieces, quads, pixels }
 }
 
 // Turns the sizes of some parts into the places where they begin.

@@ -101,7 +101,7 @@ simd fn visit_members(reaches: [u64], band: Int, visit: fn([Int])) {
   for start in 0..reaches.size by 64 {
     var found: u64 = 0
     for k, reach in reaches[start..min(start + 64, reaches.size)] {
-      found |= ((reach >> band) & 1) <<% k
+      found |= ((reach >> band) & 1) << k
     }
 
     while found != 0 {

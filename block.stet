@@ -11,8 +11,6 @@ pub type Block = [Pixel; block_size]
 // A block's bits as 16-bit lanes, each with two channels. Converting costs no instructions.
 type Halves = [u16; 2 * block_size]
 
-type Channels = [u8; 4 * block_size]
-
 pub inline fn load(pixels: [Pixel], at: Int) -> Block {
   require 0 <= at <= pixels.size - block_size
 
@@ -81,62 +79,22 @@ pub inline fn splice_end(last: Block, count: i32, rest: Block) -> Block {
   block
 }
 
-// This is `color.blend`, in the shape of x86's instructions. They work on each 16 bytes by itself,
-// so the first eight of each are mixed together, and then the last eight, and the two are packed.
 pub inline fn blend(over: Block, under: Block) -> Block {
   tested claim every k in 0..block_size { result[k] == color.blend(over[k], under[k]) }
 
-  var above = [u32(0); block_size], below = [u32(0); block_size]
-  for k in 0..block_size {
-    above[k] = (over[k] | 0xff00_0000) ^ 0x8080_8080
-    below[k] = under[k] ^ 0x8080_8080
-  }
+  var opaque = over
+  for k in 0..block_size { opaque[k] = over[k] | 0xff00_0000 }
 
-  low = mix_half(bytes(above), bytes(below), bytes(over), 0)
-  high = mix_half(bytes(above), bytes(below), bytes(over), 8)
-  var packed = [u8(0); 4 * block_size]
-  for k in 0..4 * block_size {
-    lane = k / 16 * 8 + k % 8
-    packed[k] = u8((if k % 16 < 8 { low[lane] } else { high[lane] }).clamp(0, 255))
-  }
-
-  from_bytes(packed)
-}
-
-// One instruction multiplies pairs of unsigned bytes by signed ones, and adds each pair's products.
-// So the channels come with 128 taken off, and as the weights add up to 255, each sum is 128 * 255
-// short. The clamps never change a value, and are only there because the instructions have them.
-inline fn mix_half(
-  above: Channels,
-  below: Channels,
-  over: Channels,
-  half: Int,
-) -> [i16; 2 * block_size] {
-  require half == 0 or half == 8
-
-  var pairs = [i8(0); 4 * block_size], weights = [u8(0); 4 * block_size]
-  for k in 0..4 * block_size {
-    channel = k / 16 * 16 + half + k % 16 / 2
-    pairs[k] = i8.wrap(if k % 2 == 0 { above[channel] } else { below[channel] })
-  }
-
-  for k in 0..4 * block_size { weights[k] = over[k / 16 * 16 + half + k % 16 / 8 * 4 + 3] }
-  for k in 0..4 * block_size {
-    weights[k] ^= if k % 2 == 0 { 0 } else { 255 }
-  }
-
-  var sums = [i16(0); 2 * block_size], mixed = [i16(0); 2 * block_size]
+  (alphas, above, below) = (halves(over), halves(opaque), halves(under))
+  var weights = [u16(0); 2 * block_size], mixed = [u16(0); 2 * block_size]
+  for k in 0..2 * block_size { weights[k] = alphas[k | 1] }
   for k in 0..2 * block_size {
-    sum = i32(weights[2 * k]) * i32(pairs[2 * k]) + i32(weights[2 * k + 1]) * i32(pairs[2 * k + 1])
-    sums[k] = i16(sum.clamp(-32768, 32767))
+    low = color.mix(above[k] & 255, below[k] & 255, weights[k] >> 8)
+    high = color.mix(above[k] >> 8, below[k] >> 8, weights[k] >> 8)
+    mixed[k] = low | (high << 8)
   }
 
-  // This puts the 128 * 255 back, adds 128 to round, and divides by 255.
-  for k in 0..2 * block_size {
-    mixed[k] = i16((u32(u16.wrap(sums[k]) ^ 0x8000) * 257) >> 16)
-  }
-
-  mixed
+  joined(mixed)
 }
 
 pub inline fn tint(block: Block, team: Pixel) -> Block {
@@ -172,23 +130,5 @@ inline fn halves(block: Block) -> Halves {
 inline fn joined(lanes: Halves) -> Block {
   var block = [u32(0); block_size]
   for k in 0..block_size { block[k] = u32(lanes[2 * k]) | (u32(lanes[2 * k + 1]) << 16) }
-  block
-}
-
-inline fn bytes(block: Block) -> Channels {
-  var lanes = [u8(0); 4 * block_size]
-  for k in 0..4 * block_size { lanes[k] = u8.wrap(block[k / 4] >> (8 * (k % 4))) }
-  lanes
-}
-
-inline fn from_bytes(lanes: Channels) -> Block {
-  var block = [u32(0); block_size]
-  for k in 0..block_size {
-    block[k] = u32(lanes[4 * k])
-      | (u32(lanes[4 * k + 1]) << 8)
-      | (u32(lanes[4 * k + 2]) << 16)
-      | (u32(lanes[4 * k + 3]) << 24)
-  }
-
   block
 }

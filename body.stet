@@ -124,7 +124,7 @@ inline fn Shape.reader(self, row: u8, left: u8, right: u8) -> Reader {
 inline fn Reader.next(edit self) -> Strip {
   stored = load(@margins, @at)
   var strip = [u8(0); 2 * strip_height]
-  for k in 0..2 * strip_height { strip[k] = stored[Int(@order[k] & 31)] }
+  for k in 0..2 * strip_height { strip[k] = stored[Int(@order[k])] }
   for k in 0..2 * strip_height { strip[k] = strip[k].saturating_sub(@trims[k]) }
   @at += @step
   strip
@@ -187,7 +187,7 @@ inline fn overlap(a: Shape, b: Shape, met: Meeting, row: u8) -> Overlap {
 
       for k in 0..strip_height {
         length = widths[k].saturating_sub((pairs[k] & 255) + (pairs[k] >> 8))
-        counts[k] = counts[k] +% length  // A row's runs can't share more than its width.
+        counts[k] = counts[k] + length
         pairs[k] |= if length == 0 { 0xffff } else { 0 }
       }
 
@@ -231,7 +231,7 @@ pub inline fn contact(a: Shape, b: Shape) -> TileContact? {
   var top = Int(met.height), bottom = 0, row: u8 = 0
   loop {
     found = overlap(a, b, met, row)
-    for k in 0..strip_height { counts[k] = counts[k] +% found.counts[k] }
+    for k in 0..strip_height { counts[k] = counts[k] + found.counts[k] }
     for k in 0..2 * strip_height { margins[k] = min(margins[k], found.margins[k]) }
     rows = found.rows()
     (first, end) = (Int(row) + rows.trailing_zeros(), Int(row) + rows.bit_width())
@@ -248,7 +248,7 @@ pub inline fn contact(a: Shape, b: Shape) -> TileContact? {
     pairs[k] = u16(margins[2 * k]) | (u16(margins[2 * k + 1]) << 8)
   }
 
-  for k in 0..strip_height { count = count +% counts[k] }
+  for k in 0..strip_height { count = count + counts[k] }
   for k in 0..strip_height { left = min(left, pairs[k] & 255) }
   for k in 0..strip_height { right = min(right, pairs[k]) }
 

@@ -1,6 +1,6 @@
 // Sizes and rectangles, in pixels. x grows to the right and y grows downward.
 
-// A width or a height. Runs keep their positions in 32 bits.
+// A width or a height. A sprite keeps its bounds in 32 bits.
 pub type Length = Int where 0 <= it < 1 << 31
 
 // A sprite's position. The range leaves room to add lengths to one and to subtract one from
@@ -88,7 +88,7 @@ pub inline fn Frame.part(self, left: Int, top: Int) -> Frame {
 }
 
 pub inline fn Frame.to_screen(self, rect: Rect) -> Rect {
-  tested claim every x: Int, y: Int {
+  claim every x: Int, y: Int {
     result.has(x, y)
       == (rect.left <= (if @mirror_x { @x - x } else { x - @x }) < rect.right
         and rect.top <= (if @mirror_y { @y - y } else { y - @y }) < rect.bottom)
@@ -103,7 +103,7 @@ pub inline fn Frame.to_screen(self, rect: Rect) -> Rect {
 }
 
 pub inline fn Frame.from_screen(self, rect: Rect) -> Rect {
-  tested claim @to_screen(result) == rect
+  claim @to_screen(result) == rect
 
   (left, right) = (rect.left - @x, rect.right - @x)
   (top, bottom) = (rect.top - @y, rect.bottom - @y)

@@ -1,7 +1,5 @@
 // The loops that put a tile's runs on a canvas.
 
-import hint
-import cpu/simd512
 import ./art { Art, Quad }
 import ./block { Block, block_size, quad_size }
 import ./color { Pixel }
@@ -36,8 +34,6 @@ pub simd fn draw(
   team: Pixel,
   clip: Rect,
 ) {
-  simd512.enable()
-
   whole = frame.to_screen(art.bounds.rect())
   area = whole.intersection(clip)
   if area.is_empty() { return }
@@ -163,9 +159,6 @@ inline fn blend_four(
 // Draws a tile that's cut at a side or is near an end of the canvas, by clipping each piece and
 // quad.
 simd fn draw_cut(edit canvas: [Pixel], art: Art, view: View) {
-  hint.no_inline()
-  simd512.enable()
-
   draw_clipped(edit canvas, art, :solid, view)
   draw_clipped(edit canvas, art, :team_solid, view)
   draw_clipped(edit canvas, art, :partial, view)

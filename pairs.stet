@@ -16,12 +16,12 @@ const lanes = 32
 // A rectangle's part of a cell, in 64ths of the cell and rounded outward. From the lowest, its
 // bytes are the margins at the left, top, right and bottom. The top bit of the first two is set if
 // the rectangle began in a cell further left, or further up.
-type Footprint = u32
+type Footprint = u32 where it < 1 << 30
 
 const margin_bits = 6
 const widest_margin = 63
 const began_earlier: Footprint = 0x0000_8080
-const too_wide: Footprint = 0x4040_4040
+const too_wide: u32 = 0x4040_4040
 
 // `member` is the rectangle's index within its batch.
 data Entry { bucket: u32, footprint: Footprint, member: u8 }
@@ -90,7 +90,7 @@ inline fn Layout.add_entries(self, edit entries: List<Entry>, rect: Rect, member
   var x = left & ~widest_margin, y = top & ~widest_margin
   loop {
     hash = cell_hash(x >> margin_bits, y >> margin_bits)
-    footprint = margins(left - x, right - x) | (margins(top - y, bottom - y) <<% 8)
+    footprint = margins(left - x, right - x) | (margins(top - y, bottom - y) << 8)
     entries.push(Entry { bucket: u32(hash >> (64 - @bucket_bits)), footprint, member })
 
     is_last_column = right - x <= widest_margin
@@ -109,8 +109,7 @@ inline fn cell_hash(column: Int, row: Int) -> u64 {
 
 // Returns the horizontal half of the footprint of first..=last, which count from the cell's side.
 inline fn margins(first: Int, last: Int) -> Footprint {
-  u32(if first < 0 { 0x80 } else { first })
-    | (u32(widest_margin - last.clamp(0, widest_margin)) << 16)
+  u32(if first < 0 { 0x80 } else { first }) | (u32(max(widest_margin - last, 0)) << 16)
 }
 
 // Lists for other cores to fill are made beforehand, since a core that allocates keeps about a
@@ -186,13 +185,13 @@ pub simd fn Grid.visit_pairs(self, batch: Int, visit: fn([Pair])) {
   for i, entry in entries {
     // Two footprints are apart if opposite margins add up to the whole cell. A pair belongs to the
     // cell where its overlap begins, which is one where they didn't both begin earlier.
-    facing = (entry.footprint & ~began_earlier).rotate_left(16)
+    facing: Footprint = (entry.footprint & ~began_earlier).rotate_left(16)
     rejected = too_wide | (entry.footprint & began_earlier)
     (owner, end) = (batch * batch_size + entry.member, @bucket_ends[entry.bucket])
     var at = places[i] + 1
     loop {
       others = @footprints[at..at + lanes]
-      var found = u64(masks.bitmask_x32(k => ((others[k] +% facing) & rejected) == 0))
+      var found = u64(masks.bitmask_x32(k => ((others[k] + facing) & rejected) == 0))
       found &= (u64(1) << min(end - at, lanes)) - 1
       while found != 0 {
         other = @owners[at + masks.first_set_bit(found)]

@@ -1,7 +1,6 @@
 // Finds every collision in a scene, in batches of sprites that are shared among the cores.
 
 import parallel
-import cpu/simd512
 import ./body { Contact, Shape, TileContact }
 import ./overlap { Figure }
 import ./pairs { Grid, Pair, batch_size, with_room }
@@ -56,8 +55,6 @@ simd fn Batch.test(
   shapes: [Shape?],
   figure_at: pure fn(Int) -> Figure,
 ) {
-  simd512.enable()
-
   bits = shapes.size.bit_width()
   for i, pair in pairs {
     // A shape has to arrive before its runs can be asked for.
