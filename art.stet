@@ -84,8 +84,7 @@ fn to_starts(edit sizes: [Int]) {
   for edit size in sizes { (size, total) = (total, total + size) }
 }
 
-// Asks for the start of each list, so that the waits for them overlap. The processor fetches the
-// rest ahead by itself, and prefetching the canvas too was measured to gain nothing.
+// Asks for the start of each list, so that the waits for them overlap.
 pub inline fn Art.prefetch(self) {
   @pieces.prefetch(0)
   @quads.prefetch(0)

@@ -91,6 +91,13 @@ inline fn draw_pieces(edit canvas: [Pixel], art: Art, brush: Brush, view: View) 
   for piece in art.pieces[first..last] {
     at = view.index(piece.x, piece.y, block_size)
     length = i32(piece.end) - i32(start)
+
+    // A blend has so many instructions that the processor can't look far enough ahead by itself.
+    if brush is :partial {
+      canvas.prefetch(at + 4 * view.stride + block_size / 2)
+      pixels.prefetch(Int(start) + 16 * block_size)
+    }
+
     block.store(
       edit canvas,
       at,

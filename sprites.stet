@@ -3,10 +3,10 @@
 pub module
 
 import ./art { Kind }
-import ./cuts { Picture }
 import ./bands
 import ./body
 import ./color
+import ./cuts { Picture }
 import ./geometry { Frame }
 import ./overlap { Figure }
 import ./scenes
