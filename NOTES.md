@@ -12,6 +12,7 @@
 4. Two sprites collide exactly when a solid pixel of one is on a solid pixel of the other, as they're drawn.
 5. The count of overlapping pixels is exact, and so is the place that's reported.
 6. Among many sprites, every pair that collides is reported once, and no other pair is.
+7. `draw_all` gives the pixels that drawing each sprite in turn would, and no answer depends on the number of cores.
 
 ## Other rules
 - A mirrored sprite stays in its picture's rectangle, transparent margins included.
@@ -19,3 +20,4 @@
 - A team color's alpha is ignored.
 - A picture or a canvas may have a width or a height of 0, and a clip that's empty or inside out draws nothing.
 - `Sprite.runs` also ends a blend run where the team mask changes, and panics for a row that the sprite doesn't have.
+- `draw_all` panics if `teams` is neither empty nor as long as the scene.

@@ -16,8 +16,7 @@ fn main() {
   scene = [ship.at(-1, 3), ship.at(1, 3, mirror_x: true)]
 
   var canvas = Canvas.new(320, 200, rgba(0, 0, 40))
-  canvas.draw(scene[0], team: rgba(255, 0, 0))
-  canvas.draw(scene[1], team: rgba(0, 128, 255))
+  canvas.draw_all(scene, teams: [rgba(255, 0, 0), rgba(0, 128, 255)])
   Console.print(canvas.pixels[3 * canvas.width].hex(8))  // ffff0000
 
   for hit in sprites.collisions(scene) {
@@ -33,10 +32,11 @@ fn main() {
 | `sprite.at(x, y, mirror_x, mirror_y)` | Places its top left corner, for drawing and colliding alike. |
 | `Canvas.new(width, height, background)` | Makes a canvas. `Canvas { width, height, pixels }` takes a list of your own. |
 | `canvas.draw(placed, team, clip)` | Draws what's inside the canvas and the optional `clip`, a `Rect { left, top, right, bottom }` that leaves out its right and bottom. Marked pixels are multiplied by `team`, so paint them in grays. |
+| `canvas.draw_all(scene, teams, clip)` | Gives the same pixels as `draw` on each sprite in turn, and shares a large scene among the cores. `teams` is optional, and has a color for each sprite. |
 | `a.touches(b)` | Says whether a pixel is solid in both. Only an alpha of 255 is solid. |
 | `a.contact(b)` | Gives the `count` of such pixels and the `bounds` around them, or none. |
 | `a.shared_pixels(b)` | Lists those very pixels, as rectangles one row high. |
-| `collisions(scene)` | Gives every pair that touches, with its contact, in order of their indexes. |
+| `collisions(scene)` | Gives every pair that touches, with its contact, in order of their indexes. It shares a large scene among the cores too. |
 | `sprite.runs(y)` | Lists a row's runs, such as `[:skip(2), :blend(1), :copy(5)]`. |
 
 Each color is blended as `(sprite * alpha + canvas * (255 - alpha)) / 255`, rounded to the nearest. A canvas that isn't opaque holds colors that are multiplied by their alpha.
@@ -47,18 +47,20 @@ This draws two schools of fish into fish.bmp, and lights up the pixels where riv
     stet build demo/main.stet -o tmp/demo && tmp/demo
 
 ## Speed
-    stet build bench/main.stet -o tmp/bench && tmp/bench
+    stet build bench/game/main.stet -o tmp/game && tmp/game
 
-These are the best times for a 1920 x 1080 frame of soft-edged stars, on one core of a 2 GHz Xeon. The plain code goes one pixel at a time, and tries every pair.
+This plays 600 frames of a busy game at 1920 x 1080, with 1,000 pictures and 8,104 sprites. Each frame draws them all, finds about 16,800 collisions and asks whether 500 pairs touch. The times are from a shared 2.1 GHz Xeon with AVX-512, and vary by a third from run to run. Preparing the pictures takes 10 ms.
 
-| Sprites | Drawing | Plain drawing | Pairs that touch | Finding them | Plain search |
-|-|-:|-:|-:|-:|-:|
-| 5,000 of 16 x 16 | 2.0 ms | 7.5 ms | 1,896 | 0.6 ms | 174 ms |
-| 5,000 of 32 x 32 | 4.4 ms | 24 ms | 9,659 | 2.9 ms | 245 ms |
-| 2,000 of 64 x 64 | 4.5 ms | 37 ms | 6,536 | 2.6 ms | 82 ms |
-| 100 of 512 x 512 | 4.3 ms | 62 ms | 582 | 1.3 ms | 43 ms |
+| | Drawing | Collisions | Whole frame | Peak memory |
+|-|-:|-:|-:|-:|
+| Four cores, with `draw_all` | 1.6 ms | 1.2 ms | 3.0 ms | 22 MB |
+| The same, without AVX-512 | 1.9 ms | 1.2 ms | 3.4 ms | 22 MB |
+| Four cores, with `draw` for each sprite | 3.9 ms | 1.1 ms | 5.3 ms | 21 MB |
+| One core (`STET_CORES=1`), either way | 4 ms | 2.5 ms | 7 ms | 20 MB |
 
-A sprite keeps its visible pixels twice, once mirrored, so that both directions copy whole slices. Art that changes kind at every pixel, such as dithering, is the worst case for runs, and takes about 14 ns a pixel to draw.
+The canvas is 8 MB of that memory. bench/main.stet times other sizes of sprite, beside code that goes one pixel at a time.
+
+A sprite is kept as tiles of 128 x 128, with each visible pixel stored once. Its runs are cut into pieces of up to 16 pixels to be drawn, and the solid ones are also kept in columns, so that 16 rows are compared at once. Art that changes kind at every pixel, such as dithering, is the worst case for runs, and takes about 2.5 ns a pixel to draw.
 
 ## What's proved
 - The formula for one pixel rounds each channel to the nearest value, in a blend and in a team's color.
@@ -67,9 +69,9 @@ A sprite keeps its visible pixels twice, once mirrored, so that both directions 
 - A picture is refused exactly when its pixels or its mask are the wrong size.
 
 ## What's only tested
-- That drawing from runs gives that formula's pixels, at every edge, clipped, mirrored and in a team's color.
+- That drawing from runs gives that formula's pixels, at every edge, clipped, mirrored and in a team's color, whether by `draw` or `draw_all`.
 - That collisions, their counts and their places are exact, and that a scene's pairs are each found once.
 
-Both are compared with the pixel-by-pixel version in tests/plain.tests, at every offset of some small sprites and on random scenes. The benchmark checks the built vector code's pixels and counts on thousands of sprites.
+Both are compared with the pixel-by-pixel version in tests/plain.tests, at every offset of some small sprites and on random scenes. test/full_size.sh checks the built program, on all cores and both with and without AVX-512: its blend on every value, and its pixels and counts on thousands of sprites.
 
 Indexes are checked at run time, as are the ranges of sizes (under 2^31) and positions (within ±2^60). A number outside its range panics.

@@ -81,7 +81,7 @@ pub fn tint(pixel: Pixel, team: Pixel) -> Pixel {
   // No team is harder to see through, or to hit, than another.
   claim alpha(result) == alpha(pixel)
 
-  // This is why a sprite with no team can be copied.
+  // This is why white can stand for no team.
   claim if team == white { result == pixel }
 
   rgba(
