@@ -1,5 +1,5 @@
 import random
-import sprites { Collision, Contact, Placed, Rect }
+import sprites { Collision, Contact, Placed, Rect, Sprite }
 import ./pictures { art, random_team_picture }
 import ./plain { Pose }
 
@@ -91,4 +91,19 @@ test "a sprite's many collisions come in order, though it meets them from the la
   bar = Pose { picture: art(["#".repeat(1200)]), x: 0, y: 0 }
   dots = List.filled_by(150, i => Pose { picture: art(["#"]), x: 1199 - 8 * i, y: 0 })
   expect_plain_collisions([bar].list() + dots)
+}
+
+test "a sprite over more cells than there are buckets meets each other once, and never itself" {
+  size = 400
+  pixels =
+    List.filled_by(size * size, at => u32(if at / size == at % size { 0xff00_0000 } else { 0 }))
+  (diagonal, dot) = (Sprite.new(size, size, pixels), art(["#"]).prepare())
+  for corner in -500..500 by 50 {
+    var scene = List<Placed>()
+    for i in 0..44 { scene.push(dot.at(corner + 9 * i, 9 * i)) }
+    scene.push(diagonal.at(corner, 0))
+    found =
+      sprites.collisions(scene).map(hit => (Int(hit.first), Int(hit.second), hit.contact.count))
+    expect found == List.filled_by(44, i => (i, 44, 1))
+  }
 }
