@@ -80,7 +80,7 @@ pub inline fn splice_end(last: Block, count: i32, rest: Block) -> Block {
 }
 
 pub inline fn blend(over: Block, under: Block) -> Block {
-  tested claim every k in 0..block_size { result[k] == color.blend(over[k], under[k]) }
+  claim every k in 0..block_size { result[k] == color.blend(over[k], under[k]) }
 
   var opaque = over
   for k in 0..block_size { opaque[k] = over[k] | 0xff00_0000 }
@@ -94,11 +94,49 @@ pub inline fn blend(over: Block, under: Block) -> Block {
     mixed[k] = low | (high << 8)
   }
 
+  prove every k in 0..2 * block_size { is_mixed(mixed[k], above[k], below[k], weights[k] >> 8) }
+  prove every k in 0..block_size {
+    weights[2 * k] == alphas[2 * k + 1] and weights[2 * k + 1] == alphas[2 * k + 1]
+  }
+
+  prove every k in 0..block_size { (alphas[2 * k + 1] >> 8) == color.alpha(over[k]) }
+  prove every k in 0..block_size {
+    are_halves(mixed[2 * k], mixed[2 * k + 1], color.blend(over[k], under[k]))
+  } by {
+    mixed_halves_blend(
+      over[k],
+      under[k],
+      (above[2 * k], above[2 * k + 1]),
+      (below[2 * k], below[2 * k + 1]),
+      (mixed[2 * k], mixed[2 * k + 1]),
+    )
+  }
+
   joined(mixed)
 }
 
+spec fn is_mixed(lane: u16, over: u16, under: u16, weight: color.Level) -> Bool {
+  opaque
+
+  (lane & 255) == color.mix(over & 255, under & 255, weight)
+    and (lane >> 8) == color.mix(over >> 8, under >> 8, weight)
+}
+
+proof fn mixed_halves_blend(
+  over: Pixel,
+  under: Pixel,
+  above: (u16, u16),
+  below: (u16, u16),
+  mixed: (u16, u16),
+) {
+  require are_halves(above.0, above.1, over | 0xff00_0000), are_halves(below.0, below.1, under)
+  require is_mixed(mixed.0, above.0, below.0, color.alpha(over))
+  require is_mixed(mixed.1, above.1, below.1, color.alpha(over))
+  claim are_halves(mixed.0, mixed.1, color.blend(over, under))
+}
+
 pub inline fn tint(block: Block, team: Pixel) -> Block {
-  tested claim every k in 0..block_size { result[k] == color.tint(block[k], team) }
+  claim every k in 0..block_size { result[k] == color.tint(block[k], team) }
 
   (channels, factors) = (halves(block), halves([team | 0xff00_0000; block_size]))
   var tinted = [u16(0); 2 * block_size]
@@ -108,11 +146,28 @@ pub inline fn tint(block: Block, team: Pixel) -> Block {
     tinted[k] = low | (high << 8)
   }
 
+  prove every k in 0..2 * block_size {
+    (tinted[k] & 255) == color.scale(channels[k] & 255, factors[k] & 255)
+      and (tinted[k] >> 8) == color.scale(channels[k] >> 8, factors[k] >> 8)
+  }
+
+  prove every k in 0..block_size {
+    are_halves(tinted[2 * k], tinted[2 * k + 1], color.tint(block[k], team))
+  }
+
   joined(tinted)
 }
 
 // Tints the solid pixels that are marked by an alpha of 0, and gives them their alpha back.
 pub inline fn tint_marked(block: Block, team: Pixel) -> Block {
+  claim every k in 0..block_size {
+    if color.alpha(block[k]) == 255 { result[k] == block[k] }
+  }
+
+  claim every k in 0..block_size {
+    if color.alpha(block[k]) == 0 { result[k] == color.tint(block[k] | 0xff00_0000, team) }
+  }
+
   var tinted = tint(block, team)
   for k in 0..block_size {
     tinted[k] = if i32.wrap(block[k]) < 0 { block[k] } else { tinted[k] | 0xff00_0000 }
@@ -121,13 +176,24 @@ pub inline fn tint_marked(block: Block, team: Pixel) -> Block {
   tinted
 }
 
+spec fn are_halves(low: u16, high: u16, pixel: Pixel) -> Bool {
+  (low & 255) == color.blue(pixel)
+    and (low >> 8) == color.green(pixel)
+    and (high & 255) == color.red(pixel)
+    and (high >> 8) == color.alpha(pixel)
+}
+
 inline fn halves(block: Block) -> Halves {
+  claim every k in 0..block_size { are_halves(result[2 * k], result[2 * k + 1], block[k]) }
+
   var lanes = [u16(0); 2 * block_size]
   for k in 0..2 * block_size { lanes[k] = u16.wrap(block[k / 2] >> (16 * (k % 2))) }
   lanes
 }
 
 inline fn joined(lanes: Halves) -> Block {
+  claim every k in 0..block_size { are_halves(lanes[2 * k], lanes[2 * k + 1], result[k]) }
+
   var block = [u32(0); block_size]
   for k in 0..block_size { block[k] = u32(lanes[2 * k]) | (u32(lanes[2 * k + 1]) << 16) }
   block
