@@ -14,6 +14,12 @@ pub fn Rect.has(self, x: Int, y: Int) -> Bool { @left <= x < @right and @top <= 
 
 pub fn Rect.is_empty(self) -> Bool { @left >= @right or @top >= @bottom }
 
+// Whether it has every pixel of `inner`.
+pub spec fn Rect.holds(self, inner: Rect) -> Bool {
+  inner.is_empty()
+    or (@has(inner.left, inner.top) and inner.right <= @right and inner.bottom <= @bottom)
+}
+
 pub fn Rect.intersection(self, other: Rect) -> Rect {
   claim every x: Int, y: Int { result.has(x, y) == (@has(x, y) and other.has(x, y)) }
 
@@ -29,6 +35,12 @@ pub fn Rect.intersection(self, other: Rect) -> Rect {
 pub fn Rect.union(self, other: Rect) -> Rect {
   claim every x: Int, y: Int {
     if @has(x, y) or other.has(x, y) { result.has(x, y) }
+  }
+
+  // No other rectangle around them is smaller.
+  claim result.is_empty() == (@is_empty() and other.is_empty())
+  claim every around: Rect {
+    if around.holds(self) and around.holds(other) { around.holds(result) }
   }
 
   if @is_empty() { return other }
