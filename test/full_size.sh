@@ -1,6 +1,6 @@
 #!/bin/sh
-# Other tests run vector code a lane at a time. The benchmark runs the real instructions on thousands
-# of sprites, and fails if its pixels or collisions differ from the plain code's.
+# The benchmark runs the built code on a full screen and thousands of sprites, and fails if its
+# pixels or collisions differ from the plain code's.
 set -e
 folder=$(mktemp -d)
 trap 'rm -rf "$folder"' EXIT

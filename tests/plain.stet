@@ -66,9 +66,23 @@ fn Pose.is_solid_on(self, x: Int, y: Int) -> Bool {
 // Lists each (x, y) that's solid in both, in reading order.
 pub fn shared_pixels(a: Pose, b: Pose) -> List<(Int, Int)> {
   var found = List<(Int, Int)>()
-  for y in a.y..a.y + a.picture.height {
-    for x in a.x..a.x + a.picture.width {
+  for y in max(a.y, b.y)..min(a.y + a.picture.height, b.y + b.picture.height) {
+    for x in max(a.x, b.x)..min(a.x + a.picture.width, b.x + b.picture.width) {
       if a.is_solid_on(x, y) and b.is_solid_on(x, y) { found.push((x, y)) }
+    }
+  }
+
+  found
+}
+
+// Joins the shared pixels that are side by side.
+pub fn stretches(a: Pose, b: Pose) -> List<Rect> {
+  var found = List<Rect>()
+  for (x, y) in shared_pixels(a, b) {
+    if edit found.last() is some(last) and last.top == y and last.right == x {
+      last.right += 1
+    } else {
+      found.push(Rect { left: x, top: y, right: x + 1, bottom: y + 1 })
     }
   }
 

@@ -1,0 +1,138 @@
+// Compares the built package with the plain version. Tests run vector code a lane at a time and on
+// one core, so only a program can try the real instructions and threads. test/built.sh runs this
+// one for each set of instructions and on several numbers of cores.
+
+import random { Rng }
+import sprites { Canvas, Length, Placed, Rect, Sprite }
+import ./pictures { Picture, random_team_picture }
+import ./plain { Pose }
+
+// Work that's shared among the cores is done this often, since they may divide it up differently.
+const repeats = 20
+
+data Differs { what: Text, seed: u64 }
+
+Differs is Shown {
+  fn text(self) -> Text {
+    "{@what} differs from the plain version, with the seed {@seed}"
+  }
+}
+
+// Most are small. A few are as long as a strip or a tile, or a pixel more or less, or longer.
+fn any_length(edit rng: Rng) -> Length {
+  if rng.chance(0.85) { rng.below(24) } else { [31, 32, 33, 127, 128, 129, 270][rng.below(7)] }
+}
+
+// Scatters sprites over a screen and beyond its edges.
+fn any_poses(edit rng: Rng, count: Size, width: Length, height: Length) -> List<Pose> {
+  List.filled_by(count, _ => {
+    picture = random_team_picture(edit rng, any_length(edit rng), any_length(edit rng))
+    Pose {
+      x: rng.below(width + picture.width + 1) - picture.width,
+      y: rng.below(height + picture.height + 1) - picture.height,
+      picture,
+      mirror_x: rng.chance(0.5),
+      mirror_y: rng.chance(0.5),
+      team: u32.wrap(rng.next()),
+    }
+  })
+}
+
+fn scene_of(prepared: [Sprite], poses: [Pose]) -> List<Placed> {
+  var scene = List<Placed>()
+  for i, pose in poses {
+    scene.push(prepared[i].at(pose.x, pose.y, pose.mirror_x, pose.mirror_y))
+  }
+
+  scene
+}
+
+// Draws over noise, with a clip that may cut any side or reach past it.
+fn check_drawing(seed: u64, count: Size, width: Length, height: Length) {
+  var rng = random.new(seed)
+  poses = any_poses(edit rng, count, width, height)
+  prepared = poses.map(pose => pose.picture.prepare())
+  (scene, teams) = (scene_of(prepared, poses), poses.filter_map(pose => pose.team))
+  clip = Rect {
+    left: rng.below(width / 4 + 3) - width / 8 - 1,
+    top: rng.below(height / 4 + 3) - height / 8 - 1,
+    right: width + rng.below(width / 4 + 3) - width / 8 - 1,
+    bottom: height + rng.below(height / 4 + 3) - height / 8 - 1,
+  }
+
+  noise = List.filled_by(width * height, _ => u32.wrap(rng.next()))
+  background = Canvas { width, height, pixels: noise }
+  var expected = copy background, singly = copy background
+
+  // A later sprite could hide a mistake, so the canvases are compared after each.
+  for i, placed in scene {
+    plain.draw(edit expected, poses[i], clip)
+    singly.draw(placed, teams[i], clip)
+    if singly != expected { fail Differs { what: "draw", seed } }
+  }
+
+  for _ in 0..repeats {
+    var together = copy background
+    together.draw_all(scene, teams, clip)
+    if together != expected { fail Differs { what: "draw_all", seed } }
+  }
+}
+
+fn check_collisions(seed: u64, count: Size, width: Length, height: Length) {
+  var rng = random.new(seed)
+  poses = any_poses(edit rng, count, width, height)
+  prepared = poses.map(pose => pose.picture.prepare())
+  scene = scene_of(prepared, poses)
+  expected = plain.collisions(poses)
+  for _ in 0..repeats {
+    if sprites.collisions(scene) != expected { fail Differs { what: "collisions", seed } }
+  }
+
+  contacts = Map.of(expected, hit => ((Int(hit.first), Int(hit.second)), hit.contact))
+  for i, a in scene {
+    for j, b in scene {
+      if i == j { continue }
+
+      contact = copy contacts.get((min(i, j), max(i, j)))
+      if a.contact(b) != contact { fail Differs { what: "contact", seed } }
+      if a.touches(b) != (contact is not none) { fail Differs { what: "touches", seed } }
+
+      stretches = if contact is none { [] } else { plain.stretches(poses[i], poses[j]) }
+      if a.shared_pixels(b) != stretches { fail Differs { what: "shared_pixels", seed } }
+    }
+  }
+}
+
+// Draws every level of a marked pixel in every level of a team's color, by each brush that tints.
+fn check_every_tint() {
+  for (alpha, step) in [(255, 1), (254, 1), (254, 2)] {
+    pixels = List.filled_by(256 * step, x => {
+      level = u8(x / step)
+      if x % step == 0 { sprites.rgba(level, 255 - level, level ^ 85, u8(alpha)) } else { 0 }
+    })
+
+    picture = Picture { width: pixels.size, height: 1, team_mask: pixels.map(_ => true), pixels }
+    sprite = picture.prepare()
+    for level in 0..256 {
+      team = sprites.rgba(u8(level), u8(level), u8(level), u8(level))
+      var drawn = Canvas.new(picture.width + 8, 3, 0xff20_3040), expected = copy drawn
+      drawn.draw(sprite.at(4, 1), team)
+      plain.draw(edit expected, Pose { picture: copy picture, x: 4, y: 1, team })
+      if drawn != expected { fail Differs { what: "a team's color", seed: u64(level) } }
+    }
+  }
+}
+
+fn main() {
+  check_every_tint()
+  for seed in 0..u64(300) {
+    check_drawing(seed, count: 8, width: 1 + Int(seed % 60), height: 1 + Int(seed % 23))
+    check_collisions(seed, count: 8, width: 30, height: 30)
+  }
+
+  // These are large enough to be shared among the cores, in bands and in batches.
+  for seed in 1000..u64(1005) {
+    check_drawing(seed, count: 600, width: 203, height: 301)
+    check_collisions(seed, count: 1100, width: 1200, height: 700)
+  }
+}
