@@ -18,24 +18,69 @@ test "each overlapping pair is listed" (corners: List<(Small, Small, Small, Smal
     }
   })
 
-  var expected = List<(Int, Int)>(), visited = List<(Int, Int)>()
-  for i, a in rects {
-    for j, b in rects {
-      if i < j and not a.intersection(b).is_empty() { expected.push((i, j)) }
-    }
-  }
-
+  var visited = List<(Int, Int)>()
   grid = Grid.new(rects.size, i => rects[i])
   for batch in 0..grid.batches() {
     for pair in listed(grid, batch) {
       (i, j) = (batch * batch_size + pair.member, pair.other)
+      expect i < j
       if not rects[i].intersection(rects[j]).is_empty() { visited.push((i, j)) }
     }
   }
 
   visited.sort()
   visited.dedup()
-  expect visited == expected
+  expect visited == overlapping(rects)
+}
+
+// Returns each pair as often as it's listed, when cells are 64 pixels each way.
+fn listed_with(bucket_bits: Int, rects: [Rect]) -> List<(Int, Int)> {
+  layout = Layout { x: 6, y: 6, bucket_bits }
+  var entries = List<Entry>()
+  for i, rect in rects { layout.add_entries(edit entries, rect, u8(i)) }
+
+  grid = sorted_by_bucket([entries], 1 << bucket_bits)
+  listed(grid, 0).map(pair => (Int(pair.member), Int(pair.other))).sorted()
+}
+
+type Corners = List<(Small, Small, Small, Small)> where it.size <= 40
+
+// These lie within 7 x 7 cells. Their sides are often on the side of a cell, or a pixel from it.
+fn rects_near_origin(corners: Corners) -> List<Rect> {
+  side = [-129, -128, -127, -65, -64, -63, -1, 0, 1, 30, 63, 64, 65]
+  corners.map(((a, b, c, d)) => Rect {
+    left: side[min(a.abs(), c.abs())],
+    top: side[min(b.abs(), d.abs())],
+    right: side[max(a.abs(), c.abs())] + if c < 0 { 128 } else { 0 },
+    bottom: side[max(b.abs(), d.abs())] + if d < 0 { 128 } else { 0 },
+  })
+}
+
+fn overlapping(rects: [Rect]) -> List<(Int, Int)> {
+  var found = List<(Int, Int)>()
+  for i, a in rects {
+    for j, b in rects {
+      if i < j and not a.intersection(b).is_empty() { found.push((i, j)) }
+    }
+  }
+
+  found
+}
+
+test "if no cells share a bucket, each overlapping pair is listed once, and no other is" (
+  corners: Corners,
+) {
+  rects = rects_near_origin(corners)
+  expect listed_with(bucket_bits: 10, rects) == overlapping(rects)
+}
+
+test "if cells share buckets, no pair is missed or turned around, and none is a rectangle with itself" (
+  corners: Corners,
+) {
+  rects = rects_near_origin(corners)
+  found = listed_with(bucket_bits: each(1, 3), rects)
+  expect found.all(((i, j)) => i < j)
+  expect overlapping(rects).all(pair => found.has(pair))
 }
 
 test "rectangles that are spread out give few pairs, whatever their spacing" {

@@ -107,3 +107,21 @@ test "a sprite over more cells than there are buckets meets each other once, and
     expect found == List.filled_by(44, i => (i, 44, 1))
   }
 }
+
+// The cells stay 64 pixels wide, so the slab reaches at least 16 of them, and there are 8 buckets.
+test "a large sprite among small ones gives the plain version's collisions, though cells share buckets" (
+  seed: u64,
+) {
+  var rng = random.new(seed)
+  slab = art(["#".repeat(194)] + [".".repeat(194)].repeat(192) + ["#".repeat(194)])
+  (x, y) = (rng.below(2000) - 1000, rng.below(2000) - 1000)
+  var poses = List.filled_by(14, _ => Pose {
+    picture: art(["##", "#."]),
+    x: x + rng.below(196) - 2,
+    y: y + [-1, 0, 192, 193][rng.below(4)],
+    mirror_y: rng.chance(0.5),
+  })
+
+  poses[rng.below(14)] = Pose { picture: slab, x, y }
+  expect_plain_collisions(poses)
+}
