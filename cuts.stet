@@ -1,5 +1,7 @@
 // Finds the runs in one tile of a picture, and cuts them to the sizes that are drawn in one step.
 
+part proofs/cuts
+
 import masks
 import ./block { block_size, quad_size }
 import ./color { Pixel }
@@ -10,13 +12,47 @@ pub const tile_size = 128
 
 pub data Picture { width: Length, height: Length, pixels: [Pixel], team_mask: [Bool] }
 
+// The pixel at (x, y), which is transparent outside the picture. All that's claimed of drawing and
+// of collisions is in terms of this and `is_marked`.
+pub spec fn Picture.pixel(self, x: Int, y: Int) -> Pixel {
+  opaque
+
+  claim if not (0 <= x < @width and 0 <= y < @height) { result == 0 }
+
+  if 0 <= x < @width and 0 <= y < @height { @pixels.get(y * @width + x) else 0 } else { 0 }
+}
+
+pub spec fn Picture.is_marked(self, x: Int, y: Int) -> Bool {
+  opaque
+
+  0 <= x < @width and 0 <= y < @height and @team_mask.get(y * @width + x) == true
+}
+
 // The part of a picture whose top left corner is the pixel (left, top).
 pub data Patch { picture: Picture, left: Length, top: Length }
 
 pub fn Patch.width(self) -> Int { min(@picture.width - @left, tile_size) }
 pub fn Patch.height(self) -> Int { min(@picture.height - @top, tile_size) }
 
+pub spec fn Patch.has(self, x: Int, y: Int) -> Bool {
+  0 <= x < tile_size
+    and 0 <= y < tile_size
+    and @left + x < @picture.width
+    and @top + y < @picture.height
+}
+
+pub spec fn Patch.pixel(self, x: Int, y: Int) -> Pixel { @picture.pixel(@left + x, @top + y) }
+
+pub spec fn Patch.is_marked(self, x: Int, y: Int) -> Bool {
+  @picture.is_marked(@left + x, @top + y)
+}
+
 pub inline fn Patch.row(self, y: Int) -> [Pixel] {
+  claim result.size == @width()
+  claim every x in 0..result.size {
+    if @has(x, y) { result[x] == @pixel(x, y) }
+  }
+
   start = (@top + y) * @picture.width + @left
   @picture.pixels[start..start + @width()]
 }
@@ -24,6 +60,11 @@ pub inline fn Patch.row(self, y: Int) -> [Pixel] {
 const no_marks = [false; tile_size]
 
 pub inline fn Patch.marks(self, y: Int) -> [Bool] {
+  claim result.size == @width()
+  claim every x in 0..result.size {
+    if @has(x, y) { result[x] == @is_marked(x, y) }
+  }
+
   if @picture.team_mask.is_empty() { return no_marks[..@width()] }
 
   start = (@top + y) * @picture.width + @left
@@ -42,19 +83,96 @@ pub fn Brush.is_edge(self) -> Bool { self is :edge | :team_edge }
 pub data Cut { x: u8, y: u8, length: u8, brush: Brush }
 
 // What a pixel is, as a byte, so that a block of them can be compared at once.
-const transparent: u8 = 0
-const solid: u8 = 1
-const partial: u8 = 2
+pub const transparent: u8 = 0
+pub const solid: u8 = 1
+pub const partial: u8 = 2
+
+// A partly transparent pixel that's marked is of the kind after `partial`.
+pub spec fn Patch.kind(self, x: Int, y: Int) -> Int {
+  opaque
+
+  claim 0 <= result <= partial + 1
+  claim if result != transparent { @has(x, y) }
+
+  alpha = color.alpha(@pixel(x, y))
+  if alpha == 0 or not @has(x, y) { return transparent }
+  if alpha == 255 { solid } else { partial + Int(@is_marked(x, y)) }
+}
+
+pub spec fn Brush.kind(self) -> Int {
+  match self {
+    :solid | :team_solid => solid
+    :partial | :edge => partial
+    :team_partial | :team_edge => partial + 1
+  }
+}
+
+pub spec fn Cut.takes(self, patch: Patch, x: Int, y: Int) -> Bool {
+  y == @y and @x <= x < @x + @length and patch.kind(x, y) == @brush.kind()
+}
+
+// Whether its brush suits the pixels that it lies on.
+pub spec fn Cut.fits(self, patch: Patch) -> Bool {
+  1 <= @length <= block_size
+    and patch.has(@x + @length - 1, @y)
+    and patch.kind(@x, @y) == @brush.kind()
+    and (if @brush.is_edge() {
+      @length == min(quad_size, patch.width() - @x)
+    } else {
+      every x in Int(@x)..@x + @length {
+        patch.kind(x, @y) == @brush.kind() and not (@brush is :solid and patch.is_marked(x, @y))
+      }
+    })
+}
+
+// Whether the two are in reading order, and take no pixel twice.
+pub spec fn Cut.is_before(self, later: Cut) -> Bool {
+  @y < later.y
+    or (@y == later.y and (@brush.kind() != later.brush.kind() or @x + @length <= later.x))
+}
+
+pub spec fn is_taken(patch: Patch, cuts: [Cut], x: Int, y: Int) -> Bool {
+  opaque
+
+  any i in 0..cuts.size { cuts[i].takes(patch, x, y) }
+}
+
+pub spec fn are_in_order(cuts: [Cut]) -> Bool {
+  every j in 0..cuts.size {
+    every i in 0..j { cuts[i].is_before(cuts[j]) }
+  }
+}
+
+// Whether each pixel that isn't transparent is taken by just one of the cuts, whose brush suits it.
+pub spec fn Patch.is_cut_into(self, cuts: [Cut]) -> Bool {
+  (every cut in cuts { cut.fits(self) }) and are_in_order(cuts) and @takes_rows(cuts, tile_size)
+}
+
+pub spec fn Patch.takes_rows(self, cuts: [Cut], rows: Int) -> Bool {
+  every y in 0..rows {
+    every x in 0..tile_size { @kind(x, y) == transparent or is_taken(self, cuts, x, y) }
+  }
+}
 
 // Returns the cuts in reading order. Two of the same brush never overlap, even as whole quads.
 pub simd fn Patch.cuts(self) -> List<Cut> {
+  claim @is_cut_into(result)
+
   var cuts = List<Cut>(), kinds = [transparent; tile_size + block_size]
   var is_marked = [false; tile_size + block_size]
   width = @width()
   for y in 0..@height() {
+    invariant every cut in cuts { cut.fits(self) and cut.y < y }
+    invariant are_in_order(cuts), @takes_rows(cuts, y)
+    invariant every at in max(width, 0)..kinds.size { kinds[at] == transparent }
+
     (row, marks) = (@row(y), @marks(y))
     is_marked[..width].copy_from(marks)
     for x in 0..width {
+      invariant every at in 0..x { kinds[at] == @kind(at, y) }
+      invariant every at in max(width, 0)..kinds.size { kinds[at] == transparent }
+
+      proof unfold @kind(x, y)
       alpha = color.alpha(row[x])
       kinds[x] = if alpha == 0 {
         transparent
@@ -67,10 +185,16 @@ pub simd fn Patch.cuts(self) -> List<Cut> {
 
     var x = 0
     while x < width {
+      invariant 0 <= x, @is_cut_up_to(cuts, kinds, x, y)
+
+      spec (cuts_before, kinds_before) = (cuts, kinds)
       kind = kinds[x]
       var length = (~masks.bitmask_x16(k => kinds[x + k] == kind)).trailing_zeros()
+      prove 1 <= length <= block_size
+      prove every at in x..x + length { kinds[at] == kind }
       if kind == solid {
         has_marks = masks.bitmask_x16(k => is_marked[x + k]).trailing_zeros() < length
+        prove has_marks or every at in x..x + length { not is_marked[at] }
         cuts.push(Cut {
           x: u8(x),
           y: u8(y),
@@ -94,8 +218,23 @@ pub simd fn Patch.cuts(self) -> List<Cut> {
 
         length = min(length, quad_size)
         for taken in x + length..x + quad_size {
+          invariant every at in 0..kinds.size {
+            kinds[at]
+              == if x + length <= at < taken and kinds_before[at] == kind {
+                transparent
+              } else {
+                kinds_before[at]
+              }
+          }
+
           if kinds[taken] == kind { kinds[taken] = transparent }
         }
+      }
+
+      proof if kind == transparent {
+        skipping_goes_on(self, cuts, kinds, x, y, length)
+      } else {
+        cutting_goes_on(self, cuts_before, kinds_before, cuts[cuts.size - 1], kinds, length)
       }
 
       x += length
