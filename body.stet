@@ -4,8 +4,10 @@
 // kept as its margins: a byte for how far it is from the left of the body, and one for the right.
 // So mirroring a run swaps its bytes, and what two runs share has the larger of each.
 
+part proofs/body
+
 import masks
-import ./cuts { Cut }
+import ./cuts { Cut, Patch, is_taken, solid, tile_size }
 import ./geometry { Frame, Place, Rect, TileRect }
 
 const strip_height = 16
@@ -26,40 +28,96 @@ pub type Body {
   margins: List<u8>,
 }
 
-pub fn Body.new(cuts: [Cut]) -> Body {
-  runs = solid_runs(cuts)
+// Whether its runs hold just the patch's solid pixels, and none of them twice.
+pub spec fn Body.is_of(self, patch: Patch) -> Bool {
+  opaque
+
+  @bounds.left <= @bounds.right <= tile_size
+    and @bounds.top <= @bounds.bottom <= tile_size
+    and (@slots > 0 or @bounds.right == @bounds.left)
+    and every y in 0..tile_size {
+      every x in 0..tile_size {
+        (patch.kind(x, y) == solid) == (any slot in 0..Int(@slots) { @in_run(slot, x, y) })
+          and every slot in 0..Int(@slots) {
+            every earlier in 0..slot { not (@in_run(slot, x, y) and @in_run(earlier, x, y)) }
+          }
+      }
+    }
+}
+
+spec fn Body.in_run(self, slot: Int, x: Int, y: Int) -> Bool {
+  (height, row) = (@bounds.bottom - @bounds.top, y - @bounds.top)
+  0 <= row < height
+    and @bounds.left + margin(@margins, height, slot, row, 0) <= x
+    and x < @bounds.right - margin(@margins, height, slot, row, 1)
+}
+
+// The left margin of a run if `side` is 0, and the right one if it's 1.
+spec fn margin(margins: [u8], height: Int, slot: Int, row: Int, side: Int) -> u8 {
+  opaque
+
+  margins.get(padding + 2 * (slot * height + row) + side) else no_run
+}
+
+pub fn Body.new(cuts: [Cut], patch: ProofOnly<Patch>) -> Body {
+  proved require patch.is_cut_into(cuts)
+  claim result.is_of(patch)
+
+  runs = solid_runs(cuts, patch)
   if runs.is_empty() {
     return Body { bounds: TileRect { left: 0, top: 0, right: 0, bottom: 0 }, slots: 0, margins: [] }
   }
 
   var bounds = TileRect.empty(), slots: u8 = 0
-  for run in runs {
+  for done, run in runs {
+    invariant bounds.right <= tile_size, bounds.bottom <= tile_size
+    invariant every i in 0..done { runs[i].is_within(bounds, slots) }
+
     bounds = bounds.with_stretch(run.left, run.right, run.y)
     slots = max(slots, run.slot + 1)
   }
 
   height = Int(bounds.bottom - bounds.top)
   var margins = List.filled(2 * Int(slots) * height + 2 * padding, no_run)
-  for run in runs {
-    at = padding + 2 * (Int(run.slot) * height + Int(run.y - bounds.top))
-    (margins[at], margins[at + 1]) = (run.left - bounds.left, bounds.right - run.right)
+  prove every slot in 0..Int(slots) {
+    every row in 0..height { margin(margins, height, slot, row, 0) == no_run }
+  } by {
+    unfold margin(margins, height, slot, row, 0)
   }
 
-  Body { bounds, slots, margins }
+  for done, run in runs {
+    invariant are_stored(runs, done, margins, bounds, slots)
+
+    spec before = margins
+    at = padding + 2 * (Int(run.slot) * height + Int(run.y - bounds.top))
+    (margins[at], margins[at + 1]) = (run.left - bounds.left, bounds.right - run.right)
+    proof one_more_is_stored(runs, done, before, margins, bounds, slots)
+  }
+
+  body = Body { bounds, slots, margins }
+  proof stored_runs_make_body(body, runs, patch)
+  body
 }
 
 data Run { y: u8, left: u8, right: u8, slot: u8 }
 
 // Joins the solid cuts into whole runs again.
-fn solid_runs(cuts: [Cut]) -> List<Run> {
+fn solid_runs(cuts: [Cut], patch: ProofOnly<Patch>) -> List<Run> {
+  proved require patch.is_cut_into(cuts)
+  claim are_solid_runs(result, patch), hold_all_solid(result, patch)
+
   var runs = List<Run>()
-  for cut in cuts {
+  for done, cut in cuts {
+    invariant are_joined(runs, cuts, done, patch)
+
+    spec before = runs
     if not cut.brush.is_solid() { continue }
 
     var slot: u8 = 0
     if edit runs.last() is some(last) and last.y == cut.y {
       if last.right == cut.x {
         last.right += cut.length
+        proof longer_run_is_joined(before, runs, cuts, done, patch)
         continue
       }
 
@@ -67,8 +125,10 @@ fn solid_runs(cuts: [Cut]) -> List<Run> {
     }
 
     runs.push(Run { y: cut.y, left: cut.x, right: cut.x + cut.length, slot })
+    proof new_run_is_joined(before, runs[before.size], cuts, done, patch)
   }
 
+  proof joined_runs_hold_all(runs, cuts, patch)
   runs
 }
 

@@ -10,7 +10,7 @@ pub data Tile { art: Art, body: Body }
 
 fn Tile.new(patch: Patch) -> Tile {
   cuts = patch.cuts()
-  Tile { art: Art.new(patch, cuts), body: Body.new(cuts) }
+  Tile { art: Art.new(patch, cuts), body: Body.new(cuts, proof_only(patch)) }
 }
 
 pub type Tiles {
