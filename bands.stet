@@ -21,9 +21,10 @@ pub inline fn draw_one(
   team: Pixel,
   clip: Rect,
 ) {
-  figure.tiles.each_in(figure.frame, clip, (tile, frame) => {
-    paint.draw(edit canvas, width, tile.art, frame, team, clip)
-  })
+  var parts = figure.parts_in(clip)
+  while parts.next() is some(part) {
+    paint.draw(edit canvas, width, part.tile.art, part.frame, team, clip)
+  }
 }
 
 // Draws the figures 0..count in order. `rect_at` gives a rectangle around each.

@@ -4,11 +4,12 @@
 // kept as its margins: a byte for how far it is from the left of the body, and one for the right.
 // So mirroring a run swaps its bytes, and what two runs share has the larger of each.
 
-part proofs/body
+part proofs/body, proofs/contact, proofs/strips
 
 import masks
+import ./counting { count_in, is_anywhere, is_exact, surrounds }
 import ./cuts { Cut, Patch, is_taken, solid, tile_size }
-import ./geometry { Frame, Place, Rect, TileRect }
+import ./geometry { Frame, Place, Rect, TileRect, everywhere }
 
 const strip_height = 16
 
@@ -162,6 +163,57 @@ pub inline fn Shape.bounds(self) -> Rect {
   Rect { left: @left, top: @top, right: @left + @width, bottom: @top + @height }
 }
 
+// Whether the screen's pixel (x, y) is in one of its runs.
+pub spec fn Shape.has(self, x: Int, y: Int) -> Bool { @slot_at(x, y) < @slots }
+
+// The first slot whose run has the pixel, or the number of slots if there's none.
+spec fn Shape.slot_at(self, x: Int, y: Int) -> Int {
+  opaque
+
+  claim 0 <= result <= @slots
+  claim result == @slots or @in_run(result, x, y)
+  claim every slot in 0..result { not @in_run(slot, x, y) }
+
+  range_list(0, @slots).find_where(slot => @in_run(slot, x, y)) else Int(@slots)
+}
+
+spec fn Shape.in_run(self, slot: Int, x: Int, y: Int) -> Bool {
+  @top <= y < @top + @height
+    and @left + @margin(slot, y - @top, 0) <= x < @left + @width - @margin(slot, y - @top, 1)
+}
+
+spec fn Shape.margin(self, slot: Int, row: Int, side: Int) -> u8 {
+  margin(
+    @margins,
+    @height,
+    slot,
+    if @mirror_y { @height - 1 - row } else { row },
+    if @mirror_x { 1 - side } else { side },
+  )
+}
+
+// Whether it fits a tile, and no two of its runs overlap.
+pub spec fn Shape.is_valid(self) -> Bool {
+  @width <= tile_size
+    and @height <= tile_size
+    and (@slots > 0 or @width == 0)
+    and @has_separate_runs()
+}
+
+spec fn Shape.has_separate_runs(self) -> Bool {
+  opaque
+
+  every y in @top..@top + @height {
+    every x in @left..@left + @width {
+      every slot in 0..Int(@slots) {
+        if @in_run(slot, x, y) { @slot_at(x, y) == slot }
+      }
+    }
+  }
+}
+
+pub spec fn are_both_on(a: Shape, b: Shape, x: Int, y: Int) -> Bool { a.has(x, y) and b.has(x, y) }
+
 pub inline fn Shape.prefetch(self) {
   for line in 0..3 { @margins.prefetch(min(padding + 64 * line, @margins.size)) }
 }
@@ -172,16 +224,22 @@ data Reader { margins: [u8], at: Int, step: u16, order: Strip, trims: Strip }
 
 // The strips begin `row` rows down the shape, and `left` and `right` are trimmed from its sides.
 inline fn Shape.reader(self, row: u8, left: u8, right: u8) -> Reader {
+  claim @is_read_by(result, 0, row, left, right)
+
   first_row = if @mirror_y { Int(@height) - Int(row) - strip_height } else { Int(row) }
   flip = u8(@mirror_x) | (u8(@mirror_y) * (2 * strip_height - 2))
   var order = [u8(0); 2 * strip_height], trims = [u8(0); 2 * strip_height]
   both = [u16(left) | (u16(right) << 8); strip_height]
   for k in 0..2 * strip_height { order[k] = u8(k) ^ flip }
   for k in 0..2 * strip_height { trims[k] = u8.wrap(both[k / 2] >> (8 * (k % 2))) }
+  prove every k in 0..strip_height { trims[2 * k] == left and trims[2 * k + 1] == right }
   Reader { margins: @margins, at: padding + 2 * first_row, step: 2 * u16(@height), order, trims }
 }
 
 inline fn Reader.next(edit self) -> Strip {
+  claim every k in 0..2 * strip_height { result[k] == (old self).peek(k) }
+  claim (old self).is_followed_by(self)
+
   stored = load(@margins, @at)
   var strip = [u8(0); 2 * strip_height]
   for k in 0..2 * strip_height { strip[k] = stored[Int(@order[k])] }
@@ -202,6 +260,12 @@ inline fn load(margins: [u8], at: Int) -> Strip {
 data Meeting { width: u8, height: u8, a_left: u8, a_top: u8, b_left: u8, b_top: u8 }
 
 inline fn meeting(a: Shape, b: Shape) -> Meeting? {
+  claim if result is some(met) {
+    met.is_of(a, b)
+  } else {
+    a.bounds().intersection(b.bounds()).is_empty()
+  }
+
   (x, y) = (b.left - a.left, b.top - a.top)
   (left, top) = (max(x, 0), max(y, 0))
   (width, height) = (min(x + b.width, a.width) - left, min(y + b.height, a.height) - top)
@@ -223,6 +287,9 @@ data Overlap { counts: [u16; strip_height], margins: Strip }
 // Compares every run of one shape with every run of the other on the same row, for the strip that
 // begins `row` rows down their meeting. No branch depends on how the runs lie.
 inline fn overlap(a: Shape, b: Shape, met: Meeting, row: u8) -> Overlap {
+  proved require a.is_valid(), b.is_valid(), met.is_of(a, b), row < met.height
+  claim every k in 0..strip_height { result.lane(k).is_whole(a, b, met, row + k) }
+
   var a_reader = a.reader(met.a_top + row, met.a_left, a.width - met.a_left - met.width)
   b_start = b.reader(met.b_top + row, met.b_left, b.width - met.b_left - met.width)
 
@@ -233,28 +300,93 @@ inline fn overlap(a: Shape, b: Shape, met: Meeting, row: u8) -> Overlap {
   }
 
   var counts = [u16(0); strip_height], margins = [no_run; 2 * strip_height], a_slots = a.slots
+  prove every k in 0..strip_height {
+    Overlap { counts, margins }.lane(k).has_compared(a, b, met, row + k, 0, 0)
+  } by {
+    nothing_is_compared(a, b, met, row + k)
+  }
+
   loop {
+    spec i = a.slots - a_slots
+
+    invariant 1 <= a_slots <= a.slots
+    invariant a.is_read_by(
+      a_reader,
+      i,
+      met.a_top + row,
+      met.a_left,
+      a.width - met.a_left - met.width,
+    )
+    invariant every k in 0..strip_height {
+      Overlap { counts, margins }.lane(k).has_compared(a, b, met, row + k, i, 0)
+    }
+
+    spec a_before = a_reader
     a_strip = a_reader.next()
+    proof reads_slot(
+      a,
+      a_before,
+      a_strip,
+      a_reader,
+      i,
+      met.a_top + row,
+      met.a_left,
+      a.width - met.a_left - met.width,
+    )
     var b_reader = copy b_start, b_slots = b.slots
     loop {
-      var shared = b_reader.next()
-      for k in 0..2 * strip_height { shared[k] = max(shared[k], a_strip[k]) }
+      spec j = b.slots - b_slots
 
-      var pairs = [u16(0); strip_height]
-      for k in 0..strip_height {
-        pairs[k] = u16(shared[2 * k]) | (u16(shared[2 * k + 1]) << 8)
+      invariant 1 <= b_slots <= b.slots
+      invariant b.is_read_by(
+        b_reader,
+        j,
+        met.b_top + row,
+        met.b_left,
+        b.width - met.b_left - met.width,
+      )
+      invariant every k in 0..strip_height {
+        Overlap { counts, margins }.lane(k).has_compared(a, b, met, row + k, i, j)
       }
 
-      for k in 0..strip_height {
-        length = widths[k].saturating_sub((pairs[k] & 255) + (pairs[k] >> 8))
-        counts[k] = counts[k] + length
-        pairs[k] |= if length == 0 { 0xffff } else { 0 }
+      spec (b_before, before) = (b_reader, Overlap { counts, margins })
+      b_strip = b_reader.next()
+      proof reads_slot(
+        b,
+        b_before,
+        b_strip,
+        b_reader,
+        j,
+        met.b_top + row,
+        met.b_left,
+        b.width - met.b_left - met.width,
+      )
+      add_shared(edit counts, edit margins, a_strip, b_strip, widths)
+      prove every k in 0..strip_height {
+        Overlap { counts, margins }.lane(k).has_compared(a, b, met, row + k, i, j + 1)
+      } by {
+        one_more_is_compared(
+          before.lane(k),
+          a,
+          b,
+          met,
+          row + k,
+          i,
+          j,
+          run_in(a_strip, k),
+          run_in(b_strip, k),
+          widths[k],
+        )
       }
 
-      for k in 0..2 * strip_height { shared[k] = u8.wrap(pairs[k / 2] >> (8 * (k % 2))) }
-      for k in 0..2 * strip_height { margins[k] = min(margins[k], shared[k]) }
       if b_slots <= 1 { break }
       b_slots -= 1
+    }
+
+    prove every k in 0..strip_height {
+      Overlap { counts, margins }.lane(k).has_compared(a, b, met, row + k, i + 1, 0)
+    } by {
+      slot_is_compared(Overlap { counts, margins }.lane(k), a, b, met, row + k, i)
     }
 
     if a_slots <= 1 { return Overlap { counts, margins } }
@@ -262,13 +394,78 @@ inline fn overlap(a: Shape, b: Shape, met: Meeting, row: u8) -> Overlap {
   }
 }
 
+// Adds what two runs share to the count and the margins of each row.
+inline fn add_shared(
+  edit counts: [u16; strip_height],
+  edit margins: Strip,
+  a: Strip,
+  b: Strip,
+  widths: [u16; strip_height],
+) {
+  spec before = Overlap { counts: old counts, margins: old margins }
+
+  claim every k in 0..strip_height {
+    Overlap { counts, margins }.lane(k)
+      == before.lane(k).with_shared(run_in(a, k), run_in(b, k), widths[k])
+  }
+
+  var shared = b
+  for k in 0..2 * strip_height { shared[k] = max(shared[k], a[k]) }
+
+  var pairs = [u16(0); strip_height]
+  for k in 0..strip_height {
+    pairs[k] = u16(shared[2 * k]) | (u16(shared[2 * k + 1]) << 8)
+  }
+
+  spec both = shared
+  spec packed = pairs
+  prove every k in 0..strip_height {
+    (pairs[k] & 255) == both[2 * k] and (pairs[k] >> 8) == both[2 * k + 1]
+  }
+
+  for k in 0..strip_height {
+    length = widths[k].saturating_sub((pairs[k] & 255) + (pairs[k] >> 8))
+    counts[k] = counts[k] + length
+    pairs[k] |= if length == 0 { 0xffff } else { 0 }
+  }
+
+  prove every k in 0..strip_height {
+    counts[k] == before.counts[k] + max(widths[k] - both[2 * k] - both[2 * k + 1], 0)
+  }
+
+  prove every k in 0..strip_height {
+    pairs[k] == if widths[k] <= both[2 * k] + both[2 * k + 1] { 0xffff } else { packed[k] }
+  }
+
+  for k in 0..2 * strip_height { shared[k] = u8.wrap(pairs[k / 2] >> (8 * (k % 2))) }
+  prove every k in 0..strip_height {
+    shared[2 * k] == (pairs[k] & 255) and shared[2 * k + 1] == (pairs[k] >> 8)
+  }
+
+  for k in 0..2 * strip_height { margins[k] = min(margins[k], shared[k]) }
+}
+
 // Returns a bit for each row in which the shapes touch.
-inline fn Overlap.rows(self) -> u16 { masks.bitmask_x16(k => @counts[k] != 0) }
+inline fn Overlap.rows(self) -> u16 {
+  claim (result == 0) == @counts.all(count => count == 0)
+  claim if result != 0 { @touches_within(result.trailing_zeros(), result.bit_width()) }
+
+  rows = masks.bitmask_x16(k => @counts[k] != 0)
+  proof ends_of_bits(rows)
+  rows
+}
 
 pub inline fn touches(a: Shape, b: Shape) -> Bool {
+  proved require a.is_valid(), b.is_valid()
+  claim result == is_anywhere((x, y) => are_both_on(a, b, x, y))
+
   met = meeting(a, b) else return false
   for row in 0..met.height by strip_height {
-    if overlap(a, b, met, row).rows() != 0 { return true }
+    invariant are_apart_above(a, b, met, row)
+
+    found = overlap(a, b, met, row)
+    proof strip_decides_touch(found, a, b, met, row)
+    if found.rows() != 0 { return true }
   }
 
   false
@@ -280,16 +477,48 @@ pub data Contact { count: Int, bounds: Rect }
 // A contact that's measured from the corner of the first of its two shapes.
 pub data TileContact { count: u16, bounds: TileRect }
 
+// Whether it has the count and the bounds of just the pixels that are in both shapes.
+pub spec fn is_contact_of(contact: Contact, a: Shape, b: Shape) -> Bool {
+  contact.count > 0 and is_exact(contact.count, contact.bounds, (x, y) => are_both_on(a, b, x, y))
+}
+
 pub inline fn Shape.on_screen(self, contact: TileContact) -> Contact {
+  claim result == @moved(contact)
+
   corner = Frame { x: @left, y: @top, mirror_x: false, mirror_y: false }
   Contact { count: contact.count, bounds: corner.to_screen(contact.bounds.rect()) }
 }
 
+pub spec fn Shape.moved(self, contact: TileContact) -> Contact {
+  TileRect { left, top, right, bottom } = contact.bounds
+  Contact {
+    count: contact.count,
+    bounds: Rect {
+      left: @left + left,
+      top: @top + top,
+      right: @left + right,
+      bottom: @top + bottom,
+    },
+  }
+}
+
 pub inline fn contact(a: Shape, b: Shape) -> TileContact? {
+  proved require a.is_valid(), b.is_valid()
+  claim if result is some(contact) {
+    is_contact_of(a.moved(contact), a, b)
+  } else {
+    not is_anywhere((x, y) => are_both_on(a, b, x, y))
+  }
+
   met = try meeting(a, b)
   var counts = [u16(0); strip_height], margins = [no_run; 2 * strip_height]
   var top = Int(met.height), bottom = 0, row: u8 = 0
+  proof nothing_is_summed(Overlap { counts, margins }, a, b, met)
   loop {
+    invariant row < met.height,
+      Overlap { counts, margins }.summary(top, bottom).covers(a, b, met, row)
+
+    spec (before, top_before, bottom_before) = (Overlap { counts, margins }, top, bottom)
     found = overlap(a, b, met, row)
     for k in 0..strip_height { counts[k] = counts[k] + found.counts[k] }
     for k in 0..2 * strip_height { margins[k] = min(margins[k], found.margins[k]) }
@@ -297,29 +526,82 @@ pub inline fn contact(a: Shape, b: Shape) -> TileContact? {
     (first, end) = (Int(row) + rows.trailing_zeros(), Int(row) + rows.bit_width())
     top = min(top, if rows == 0 { top } else { first })
     bottom = if rows == 0 { bottom } else { end }
+    proof one_more_is_summed(
+      before,
+      top_before,
+      bottom_before,
+      found,
+      Overlap { counts, margins },
+      top,
+      bottom,
+      a,
+      b,
+      met,
+      row,
+      first - row,
+      end - row,
+    )
     if met.height - row <= strip_height { break }
     row += strip_height
   }
 
+  spec summary = Overlap { counts, margins }.summary(top, bottom)
+  proof summary_decides_touch(summary, a, b, met, row + strip_height)
   if bottom == 0 { return none }
 
-  var count: u16 = 0, left: u16 = 255, right: u16 = 0xffff, pairs = [u16(0); strip_height]
+  (count, (left, right)) = (total(counts), narrowest(margins))
+  bounds = TileRect {
+    left: met.a_left + left,
+    top: met.a_top + u8(top),
+    right: met.a_left + met.width - right,
+    bottom: met.a_top + u8(bottom),
+  }
+
+  proof summary_is_exact(
+    summary,
+    a.moved(TileContact { count, bounds }),
+    a,
+    b,
+    met,
+    row + strip_height,
+  )
+  TileContact { count, bounds }
+}
+
+inline fn total(counts: [u16; strip_height]) -> u16 {
+  claim result == counts.sum()
+
+  var count: u16 = 0
+  for k in 0..strip_height { count = count + counts[k] }
+  count
+}
+
+// Returns the least of the left margins, and of the right ones.
+inline fn narrowest(margins: Strip) -> (u8, u8) {
+  claim result.0 == least(margins, 0, strip_height), result.1 == least(margins, 1, strip_height)
+
+  var left: u16 = 255, right: u16 = 0xffff, pairs = [u16(0); strip_height]
   for k in 0..strip_height {
     pairs[k] = u16(margins[2 * k]) | (u16(margins[2 * k + 1]) << 8)
   }
 
-  for k in 0..strip_height { count = count + counts[k] }
-  for k in 0..strip_height { left = min(left, pairs[k] & 255) }
-  for k in 0..strip_height { right = min(right, pairs[k]) }
-
-  bounds = TileRect {
-    left: met.a_left + u8(left),
-    top: met.a_top + u8(top),
-    right: met.a_left + met.width - u8(right >> 8),
-    bottom: met.a_top + u8(bottom),
+  prove every k in 0..strip_height {
+    (pairs[k] & 255) == margins[2 * k] and (pairs[k] >> 8) == margins[2 * k + 1]
   }
 
-  TileContact { count, bounds }
+  for k in 0..strip_height {
+    invariant left == least(margins, 0, k)
+
+    left = min(left, pairs[k] & 255)
+  }
+
+  for k in 0..strip_height {
+    invariant (right >> 8) == least(margins, 1, k)
+
+    right = min(right, pairs[k])
+  }
+
+  (u8(left), u8(right >> 8))
 }
 
 // Visits the left and right of each run on the screen's row y, from left to right.

@@ -2,7 +2,7 @@
 
 import ./body { Contact, Shape }
 import ./geometry { Frame, Rect, nowhere }
-import ./tiles { Tiles }
+import ./tiles { Tiles, Walk }
 
 // A sprite's tiles at their place on the screen.
 pub data Figure { tiles: read Tiles, frame: Frame }
@@ -15,37 +15,56 @@ pub inline fn Figure.only_shape(self) -> Shape? {
   if @tiles.is_single() { @tiles.first().body.at(@frame) } else { none }
 }
 
-// Offers each pair of tiles that may touch, until one is accepted. Returns whether one was.
-inline fn any_pair(a: Figure, b: Figure, accept: fn(Shape, Shape) -> Bool) -> Bool {
-  shared = a.bounds().intersection(b.bounds())
-  not shared.is_empty() and a.tiles.any_in(a.frame, shared, (a_tile, a_frame) => {
-    first = a_tile.body.at(a_frame)
-    b.tiles.any_in(
-      b.frame,
-      first.bounds(),
-      (b_tile, b_frame) => accept(first, b_tile.body.at(b_frame)),
-    )
-  })
-}
+pub inline fn Figure.parts_in(self, area: Rect) -> Walk { @tiles.parts_in(@frame, area) }
 
 simd fn shapes_touch(a: Shape, b: Shape) -> Bool { body.touches(a, b) }
 
 simd fn contact_of_shapes(a: Shape, b: Shape) -> Contact? { a.on_screen(try body.contact(a, b)) }
 
-pub fn touches(a: Figure, b: Figure) -> Bool { any_pair(a, b, shapes_touch) }
+pub fn touches(a: Figure, b: Figure) -> Bool {
+  shared = a.bounds().intersection(b.bounds())
+  if shared.is_empty() { return false }
+
+  var parts = a.parts_in(shared)
+  while parts.next() is some(part) {
+    if b.touches_shape(part.shape()) { return true }
+  }
+
+  false
+}
+
+inline fn Figure.touches_shape(self, shape: Shape) -> Bool {
+  var parts = @parts_in(shape.bounds())
+  while parts.next() is some(part) {
+    if shapes_touch(shape, part.shape()) { return true }
+  }
+
+  false
+}
+
+const no_contact = Contact { count: 0, bounds: nowhere }
+
+fn joined(a: Contact, b: Contact) -> Contact {
+  Contact { count: a.count + b.count, bounds: a.bounds.union(b.bounds) }
+}
 
 pub fn contact(a: Figure, b: Figure) -> Contact? {
-  var count = 0, bounds = nowhere
-  _ = any_pair(a, b, (first, second) => {
-    if contact_of_shapes(first, second) is some(part) {
-      count += part.count
-      bounds = bounds.union(part.bounds)
-    }
+  shared = a.bounds().intersection(b.bounds())
+  if shared.is_empty() { return none }
 
-    false
-  })
+  var found = no_contact, parts = a.parts_in(shared)
+  while parts.next() is some(part) { found = joined(found, b.contact_with_shape(part.shape())) }
 
-  if count > 0 { Contact { count, bounds } } else { none }
+  if found.count > 0 { found } else { none }
+}
+
+inline fn Figure.contact_with_shape(self, shape: Shape) -> Contact {
+  var found = no_contact, parts = @parts_in(shape.bounds())
+  while parts.next() is some(part) {
+    found = joined(found, contact_of_shapes(shape, part.shape()) else no_contact)
+  }
+
+  found
 }
 
 // Lists each stretch of a row that's solid in both, in reading order.
@@ -78,15 +97,14 @@ data Span { left: Int, right: Int }
 // Replaces `runs` with those of the tiles along one row of the screen, joined where the tiles meet.
 fn Figure.list_runs(self, row: Rect, edit runs: List<Span>) {
   runs.clear()
-  @tiles.each_in(
-    @frame,
-    row,
-    (tile, frame) => tile.body.at(frame).each_run(row.top, (left, right) => {
+  var parts = @parts_in(row)
+  while parts.next() is some(part) {
+    part.shape().each_run(row.top, (left, right) => {
       if edit runs.last() is some(last) and last.right == left {
         last.right = right
       } else {
         runs.push(Span { left, right })
       }
-    }),
-  )
+    })
+  }
 }

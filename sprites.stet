@@ -74,11 +74,10 @@ pub fn Sprite.runs(self, y: Int) -> List<Run> {
 
   var kinds = List<Kind>.filled(@width, :transparent)
   row = Rect { left: 0, top: y, right: @width, bottom: y + 1 }
-  @tiles.each_in(
-    @at(0, 0).frame(),
-    row,
-    (tile, frame) => tile.art.label_row(y - frame.y, edit kinds[frame.x..]),
-  )
+  var parts = @tiles.parts_in(@at(0, 0).frame(), row)
+  while parts.next() is some(part) {
+    part.tile.art.label_row(y - part.frame.y, edit kinds[part.frame.x..])
+  }
 
   kinds.chunks_by(kind => kind).map(run => match run[0] {
     :transparent => Run.skip(run.size)

@@ -1,7 +1,7 @@
 // A sprite as a grid of tiles. Most sprites are a single tile.
 
 import ./art { Art }
-import ./body { Body }
+import ./body { Body, Shape }
 import ./cuts { Patch, Picture, tile_size }
 import ./geometry { Frame, Length, Rect, nowhere }
 
@@ -64,41 +64,69 @@ pub inline fn Tiles.solid_bounds(self) -> Rect {
   Rect { left: @solid[0], top: @solid[1], right: @solid[2], bottom: @solid[3] }
 }
 
-// Visits the tiles that may have a part of the screen's `area`, each with its own frame. Those of a
-// row come from left to right on the screen.
-pub inline fn Tiles.each_in(self, frame: Frame, area: Rect, visit: fn(Tile, Frame)) {
-  _ = @any_in(frame, area, (tile, part) => {
-    visit(tile, part)
-    false
-  })
+// A tile at its place on the screen.
+pub data Part { tile: read Tile, frame: Frame }
+
+pub inline fn Part.shape(self) -> Shape { @tile.body.at(@frame) }
+
+// Goes through some rows and columns of tiles. Those of a row come from left to right on the
+// screen.
+pub type Walk {
+  tiles: read Tiles,
+  frame: Frame,
+  first_column: Int,
+  last_column: Int,
+  end_row: Int,
+  column: Int,
+  row: Int,
 }
 
-// Like `each_in`, but stops at the first tile that's accepted. Returns whether one was.
-pub inline fn Tiles.any_in(
-  self,
-  frame: Frame,
-  area: Rect,
-  accept: fn(Tile, Frame) -> Bool,
-) -> Bool {
-  if @is_single() { return accept(@first(), frame) }
+// Walks over the tiles that may have a part of the screen's `area`.
+pub inline fn Tiles.parts_in(self, frame: Frame, area: Rect) -> Walk {
+  Rect { left, top, right, bottom } = @grid_in(frame, area)
+  (first_column, last_column) = if frame.mirror_x { (right - 1, left) } else { (left, right - 1) }
+  Walk {
+    tiles: self,
+    frame,
+    first_column,
+    last_column,
+    end_row: bottom,
+    column: first_column,
+    row: top,
+  }
+}
+
+// Returns the columns and rows of those tiles.
+inline fn Tiles.grid_in(self, frame: Frame, area: Rect) -> Rect {
+  if @is_single() { return Rect { left: 0, top: 0, right: 1, bottom: 1 } }
 
   whole = Rect { left: 0, top: 0, right: Int(@columns) * tile_size, bottom: Int(@rows) * tile_size }
   shared = frame.to_screen(whole).intersection(area)
-  if shared.is_empty() { return false }
+  if shared.is_empty() { return Rect { left: 0, top: 0, right: 1, bottom: 0 } }
 
   Rect { left, top, right, bottom } = frame.from_screen(shared)
-  (first_column, last_column) = (left / tile_size, (right - 1) / tile_size)
-  for row in top / tile_size..=(bottom - 1) / tile_size {
-    for step in 0..=last_column - first_column {
-      column = if frame.mirror_x { last_column - step } else { first_column + step }
-      part = frame.part(column * tile_size, row * tile_size)
-      if accept(@tile(row * Int(@columns) + column), part) { return true }
-    }
+  Rect {
+    left: left / tile_size,
+    top: top / tile_size,
+    right: (right - 1) / tile_size + 1,
+    bottom: (bottom - 1) / tile_size + 1,
   }
-
-  false
 }
 
-inline fn Tiles.tile(self, index: Int) -> read Tile {
+pub inline fn Walk.next(edit self) -> Part? {
+  if @row >= @end_row { return none }
+
+  (column, row) = (@column, @row)
+  if column == @last_column {
+    (@column, @row) = (@first_column, row + 1)
+  } else {
+    @column += if @frame.mirror_x { -1 } else { 1 }
+  }
+
+  Part { tile: @tiles.tile(column, row), frame: @frame.part(column * tile_size, row * tile_size) }
+}
+
+inline fn Tiles.tile(self, column: Int, row: Int) -> read Tile {
+  index = row * Int(@columns) + column
   if index == 0 { @first() } else { @others[index - 1] }
 }
