@@ -146,8 +146,12 @@ pub type Shape {
 }
 
 pub inline fn Body.at(self, frame: Frame) -> Shape {
+  claim every patch: Patch {
+    if @is_of(patch) { result.shows(patch, frame) }
+  }
+
   on_screen = frame.to_screen(@bounds.rect())
-  Shape {
+  shape = Shape {
     left: on_screen.left,
     top: on_screen.top,
     width: @bounds.right - @bounds.left,
@@ -156,6 +160,21 @@ pub inline fn Body.at(self, frame: Frame) -> Shape {
     mirror_y: frame.mirror_y,
     slots: @slots,
     margins: @margins,
+  }
+
+  prove every patch: Patch {
+    if @is_of(patch) { shape.shows(patch, frame) }
+  } by {
+    placed_body_shows(self, frame, shape, patch)
+  }
+
+  shape
+}
+
+// Whether it has just the solid pixels of a patch that lies in `frame`.
+pub spec fn Shape.shows(self, patch: Patch, frame: Frame) -> Bool {
+  @is_valid() and every x: Int, y: Int {
+    @has(x, y) == (patch.kind(frame.column_at(x), frame.row_at(y)) == solid)
   }
 }
 

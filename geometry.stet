@@ -90,6 +90,15 @@ pub type Place = Int where -(1 << 61) <= it <= 1 << 61
 // right and below, or the other way if it's mirrored.
 pub data Frame { x: Place, y: Place, mirror_x: Bool, mirror_y: Bool }
 
+// The picture's column and row that lie on the screen's x and y.
+pub spec fn Frame.column_at(self, x: Int) -> Int {
+  if @mirror_x { @x - x } else { x - @x }
+}
+
+pub spec fn Frame.row_at(self, y: Int) -> Int {
+  if @mirror_y { @y - y } else { y - @y }
+}
+
 // Returns the frame of the part of the picture that begins at its pixel (left, top).
 pub inline fn Frame.part(self, left: Int, top: Int) -> Frame {
   Frame {

@@ -231,3 +231,34 @@ proof fn stored_runs_make_body(body: Body, runs: [Run], patch: Patch) {
 
   unfold body.is_of(patch)
 }
+
+pub proof fn bounds_hold_solid(body: Body, patch: Patch) {
+  require body.is_of(patch)
+  claim body.bounds.right <= tile_size, body.bounds.bottom <= tile_size
+  claim every x: Int, y: Int {
+    if patch.kind(x, y) == solid { body.bounds.rect().has(x, y) }
+  }
+
+  unfold body.is_of(patch)
+}
+
+proof fn placed_body_shows(body: Body, frame: Frame, shape: Shape, patch: Patch) {
+  spec bounds = body.bounds
+
+  require body.is_of(patch), shape.margins == body.margins, shape.slots == body.slots
+  require shape.mirror_x == frame.mirror_x, shape.mirror_y == frame.mirror_y
+  require shape.width == bounds.right - bounds.left, shape.height == bounds.bottom - bounds.top
+  require shape.left == frame.x + if frame.mirror_x { 1 - bounds.right } else { bounds.left }
+  require shape.top == frame.y + if frame.mirror_y { 1 - bounds.bottom } else { bounds.top }
+
+  claim shape.shows(patch, frame)
+
+  unfold body.is_of(patch)
+  prove every x: Int, y: Int {
+    every slot in 0..Int(body.slots) {
+      shape.in_run(slot, x, y) == body.in_run(slot, frame.column_at(x), frame.row_at(y))
+    }
+  }
+
+  prove shape.has_separate_runs() by { unfold shape.has_separate_runs() }
+}
