@@ -1,7 +1,7 @@
 // What it means for a count of pixels, and a rectangle around them, to be exact. This is only for
 // claims, so none of it is built.
 
-import ./geometry { Rect, everywhere }
+import ./geometry { Rect, everywhere, nowhere }
 
 // How many pixels of `area` pass a test.
 pub spec fn count_in(area: Rect, test: fn(Int, Int) -> Bool) -> Int {
@@ -27,6 +27,116 @@ pub spec fn is_exact(count: Int, bounds: Rect, test: fn(Int, Int) -> Bool) -> Bo
 
 pub spec fn is_anywhere(test: fn(Int, Int) -> Bool) -> Bool {
   any x: Int, y: Int { test(x, y) }
+}
+
+pub proof fn nothing_is_exact(test: fn(Int, Int) -> Bool) {
+  require not is_anywhere(test)
+  claim is_exact(0, nowhere, test)
+
+  same_pixels_count_alike(everywhere, test, nowhere, test)
+  unfold count_in(nowhere, test)
+}
+
+pub proof fn same_pixels_are_exact(
+  count: Int,
+  bounds: Rect,
+  known: fn(Int, Int) -> Bool,
+  test: fn(Int, Int) -> Bool,
+) {
+  require is_exact(count, bounds, known), every x: Int, y: Int { test(x, y) == known(x, y) }
+  claim is_exact(count, bounds, test)
+
+  same_pixels_count_alike(everywhere, known, everywhere, test)
+}
+
+// The counts and the bounds of two sets of pixels that are apart give those of both.
+pub proof fn parts_are_exact(
+  a_count: Int,
+  a_bounds: Rect,
+  in_a: fn(Int, Int) -> Bool,
+  b_count: Int,
+  b_bounds: Rect,
+  in_b: fn(Int, Int) -> Bool,
+  test: fn(Int, Int) -> Bool,
+) {
+  require is_exact(a_count, a_bounds, in_a), is_exact(b_count, b_bounds, in_b)
+  require every x: Int, y: Int { Int(test(x, y)) == Int(in_a(x, y)) + Int(in_b(x, y)) }
+  claim is_exact(a_count + b_count, a_bounds.union(b_bounds), test)
+
+  rows_add_up(everywhere, everywhere.bottom, in_a, in_b, test)
+  unfold count_in(everywhere, in_a)
+  unfold count_in(everywhere, in_b)
+  unfold count_in(everywhere, test)
+  prove every around: Rect {
+    if surrounds(around, test) { surrounds(around, in_a) and surrounds(around, in_b) }
+  }
+}
+
+proof fn rows_add_up(
+  area: Rect,
+  bottom: Int,
+  in_a: fn(Int, Int) -> Bool,
+  in_b: fn(Int, Int) -> Bool,
+  test: fn(Int, Int) -> Bool,
+) {
+  require bottom <= area.bottom,
+    every x: Int, y: Int { Int(test(x, y)) == Int(in_a(x, y)) + Int(in_b(x, y)) }
+  decreases bottom - area.top
+  claim range_list(area.top, bottom)
+      .sum(y => range_list(area.left, area.right).count(x => test(x, y)))
+    == range_list(area.top, bottom)
+        .sum(y => range_list(area.left, area.right).count(x => in_a(x, y)))
+      + range_list(area.top, bottom)
+        .sum(y => range_list(area.left, area.right).count(x => in_b(x, y)))
+
+  if area.top < bottom {
+    rows_add_up(area, bottom - 1, in_a, in_b, test)
+    items_add_up(
+      area.left,
+      area.right,
+      x => in_a(x, bottom - 1),
+      x => in_b(x, bottom - 1),
+      x => test(x, bottom - 1),
+    )
+  }
+}
+
+proof fn items_add_up(
+  from: Int,
+  to: Int,
+  f: fn(Int) -> Bool,
+  g: fn(Int) -> Bool,
+  both: fn(Int) -> Bool,
+) {
+  require every i in from..to { Int(both(i)) == Int(f(i)) + Int(g(i)) }
+  decreases to - from
+  claim range_list(from, to).count(both)
+    == range_list(from, to).count(f) + range_list(from, to).count(g)
+
+  if from < to { items_add_up(from, to - 1, f, g, both) }
+}
+
+pub proof fn count_says_whether_any(count: Int, bounds: Rect, test: fn(Int, Int) -> Bool) {
+  require is_exact(count, bounds, test)
+  claim (count > 0) == is_anywhere(test)
+
+  unfold count_in(everywhere, test)
+  if not is_anywhere(test) { nothing_is_exact(test) }
+  prove every x: Int, y: Int {
+    if test(x, y) { count > 0 }
+  } by {
+    one_pixel_counts(everywhere, test, x, y)
+  }
+}
+
+proof fn one_pixel_counts(area: Rect, test: fn(Int, Int) -> Bool, column: Int, row: Int) {
+  require area.left <= column < area.right, area.top <= row < area.bottom, test(column, row)
+  claim count_in(area, test) > 0
+
+  unfold count_in(area, test)
+  prove range_list(area.left, area.right)[column - area.left] == column
+  prove range_list(area.left, area.right).count(x => test(x, row)) > 0
+  prove range_list(area.top, area.bottom)[row - area.top] == row
 }
 
 // Whether every pixel of `area` that passes `test` is in `other_area`, and passes `other_test`.

@@ -6,6 +6,7 @@ import ./art { Kind }
 import ./bands
 import ./body
 import ./color
+import ./counting { is_anywhere, is_exact }
 import ./cuts { Picture }
 import ./geometry { Frame }
 import ./overlap { Figure }
@@ -32,6 +33,13 @@ pub fn rgba(red: u8, green: u8, blue: u8, alpha: u8 = 255) -> Pixel {
 // A picture that has been prepared for drawing and collisions. Make it once, and use it for every
 // object that looks like it.
 pub type Sprite { pub readonly width: Length, pub readonly height: Length, tiles: Tiles }
+  claim @tiles.picture.width == @width, @tiles.picture.height == @height
+
+// The pixel (x, y) of the picture that it was made from, which is transparent outside that.
+pub spec fn Sprite.pixel(self, x: Int, y: Int) -> Pixel { @tiles.picture.pixel(x, y) }
+
+// Whether that pixel takes a team's color.
+pub spec fn Sprite.is_marked(self, x: Int, y: Int) -> Bool { @tiles.picture.is_marked(x, y) }
 
 // A list didn't have one item for each pixel of the picture.
 pub data WrongSize { list: PictureList, expected: Int, found: Int }
@@ -51,6 +59,16 @@ pub fn Sprite.new(width: Length, height: Length, pixels: [Pixel], team_mask: [Bo
     fails WrongSize {
   claim succeeds
     == (pixels.size == width * height and (team_mask.size == 0 or team_mask.size == pixels.size))
+
+  claim if succeeds { result.width == width and result.height == height }
+  claim every x: Int, y: Int {
+    if succeeds and 0 <= x < width and 0 <= y < height {
+      pixels.get(y * width + x) == result.pixel(x, y)
+        and (team_mask.get(y * width + x) == true) == result.is_marked(x, y)
+    } else {
+      fails or result.pixel(x, y) == 0
+    }
+  }
 
   expected = width * height
   if pixels.size != expected {
@@ -95,6 +113,22 @@ pub data Placed {
   mirror_y: Bool,
 }
 
+// The column and the row of its picture that lie on the screen's x and y.
+pub spec fn Placed.column_at(self, x: Int) -> Int {
+  if @mirror_x { @sprite.width - 1 - (x - @x) } else { x - @x }
+}
+
+pub spec fn Placed.row_at(self, y: Int) -> Int {
+  if @mirror_y { @sprite.height - 1 - (y - @y) } else { y - @y }
+}
+
+pub spec fn Placed.pixel(self, x: Int, y: Int) -> Pixel { @sprite.pixel(@column_at(x), @row_at(y)) }
+
+// Whether the screen's pixel (x, y) is solid in both sprites.
+pub spec fn Placed.meets_at(self, other: Placed, x: Int, y: Int) -> Bool {
+  color.alpha(@pixel(x, y)) == 255 and color.alpha(other.pixel(x, y)) == 255
+}
+
 // Puts the sprite's top left corner at (x, y). `mirror_x` swaps its left and right, and `mirror_y`
 // turns it upside down, both within the same rectangle.
 pub fn Sprite.at(
@@ -104,6 +138,9 @@ pub fn Sprite.at(
   mirror_x: Bool = false,
   mirror_y: Bool = false,
 ) -> Placed {
+  claim identical(result.sprite, self), result.x == x, result.y == y
+  claim result.mirror_x == mirror_x, result.mirror_y == mirror_y
+
   Placed { sprite: self, x, y, mirror_x, mirror_y }
 }
 
@@ -166,11 +203,32 @@ pub type Contact = body.Contact
 
 // Whether some pixel is solid in both sprites. It stops at the first, so it's quicker than
 // `contact`.
-pub fn Placed.touches(self, other: Placed) -> Bool { overlap.touches(@figure(), other.figure()) }
+pub fn Placed.touches(self, other: Placed) -> Bool {
+  claim result == is_anywhere((x, y) => @meets_at(other, x, y))
+
+  overlap.touches(@figure(), other.figure())
+}
 
 // Returns how much two sprites overlap and where, or none if they don't touch.
 pub fn Placed.contact(self, other: Placed) -> Contact? {
-  overlap.contact(@figure(), other.figure())
+  claim (result is not none) == is_anywhere((x, y) => @meets_at(other, x, y))
+  claim if result is some(contact) {
+    is_exact(contact.count, contact.bounds, (x, y) => @meets_at(other, x, y))
+  }
+
+  (a, b) = (@figure(), other.figure())
+  found = overlap.contact(a, b)
+  proof if found is some(contact) {
+    counting.same_pixels_are_exact(
+      contact.count,
+      contact.bounds,
+      (x, y) => overlap.are_solid(a, b, x, y),
+      (x, y) => @meets_at(other, x, y),
+    )
+    counting.count_says_whether_any(contact.count, contact.bounds, (x, y) => @meets_at(other, x, y))
+  }
+
+  found
 }
 
 // Lists the very pixels that are solid in both sprites, in reading order, as rectangles that are

@@ -105,7 +105,14 @@ pub inline fn Tiles.prefetch(self) {
   @solid.prefetch(0)
 }
 
-pub inline fn Tiles.is_single(self) -> Bool { @others.is_empty() }
+// Returns the whole picture as one part, if it's a single tile.
+pub inline fn Tiles.only_part(self, frame: Frame) -> Part? {
+  claim if result is some(part) {
+    part.is_of(self, frame) and every x: Int, y: Int { part.has(x, y) or @pixel(frame, x, y) == 0 }
+  }
+
+  if @others.is_empty() { @part(frame, 0, 0) } else { none }
+}
 
 // The smallest rectangle around the solid pixels.
 pub inline fn Tiles.solid_bounds(self) -> Rect {
@@ -120,6 +127,10 @@ pub spec fn Part.has(self, x: Int, y: Int) -> Bool {
   0 <= @frame.column_at(x) < tile_size and 0 <= @frame.row_at(y) < tile_size
 }
 
+pub spec fn Part.pixel(self, x: Int, y: Int) -> Pixel {
+  @patch.pixel(@frame.column_at(x), @frame.row_at(y))
+}
+
 // Whether it's a square of a picture that lies in `frame`.
 pub spec fn Part.is_of(self, tiles: Tiles, frame: Frame) -> Bool {
   @tile.is_of(@patch)
@@ -132,7 +143,17 @@ pub spec fn Part.is_of(self, tiles: Tiles, frame: Frame) -> Bool {
 
 pub inline fn Part.shape(self) -> Shape {
   proved require @tile.is_of(@patch)
-  claim result.shows(@patch, @frame)
+  claim result.is_valid()
+  claim every x: Int, y: Int {
+    result.has(x, y) == (@has(x, y) and color.alpha(@pixel(x, y)) == 255)
+  }
+
+  prove every x: Int, y: Int {
+    (@patch.kind(@frame.column_at(x), @frame.row_at(y)) == cuts.solid)
+      == (@has(x, y) and color.alpha(@pixel(x, y)) == 255)
+  } by {
+    unfold @patch.kind(@frame.column_at(x), @frame.row_at(y))
+  }
 
   @tile.body.at(@frame)
 }
@@ -199,7 +220,7 @@ inline fn Tiles.grid_in(self, frame: Frame, area: Rect) -> Rect {
     }
   }
 
-  if @is_single() { return Rect { left: 0, top: 0, right: 1, bottom: 1 } }
+  if @others.is_empty() { return Rect { left: 0, top: 0, right: 1, bottom: 1 } }
 
   whole = Rect { left: 0, top: 0, right: Int(@columns) * tile_size, bottom: Int(@rows) * tile_size }
   shared = frame.to_screen(whole).intersection(area)
