@@ -1,6 +1,7 @@
 // Draws many sprites one band of the canvas at a time. A band fits in a core's cache, where the
 // whole canvas doesn't, and different cores can draw different bands.
 
+import masks
 import parallel
 import ./color { Pixel }
 import ./geometry { Frame, Length, Rect }
@@ -21,6 +22,11 @@ pub inline fn draw_one(
   team: Pixel,
   clip: Rect,
 ) {
+  if figure.tiles.only_part(figure.frame) is some(part) {
+    paint.draw(edit canvas, width, part.tile.art, part.frame, team, clip)
+    return
+  }
+
   var parts = figure.parts_in(clip)
   while parts.next() is some(part) {
     paint.draw(edit canvas, width, part.tile.art, part.frame, team, clip)
@@ -49,7 +55,10 @@ pub inline fn draw_all(
   rows.parallel_chunks(height * width, (start, edit band) => {
     top = clip.top + start / width
     band_clip = Rect { ..clip, top: 0, bottom: band.size / width }
-    visit_members(reaches, start / width / height, members => {
+    var from = 0, found = [0; members_at_once + 64]
+    while from < count {
+      size = more_members(reaches, start / width / height, edit from, edit found)
+      members = found[..size]
       for at, i in members {
         // A tile has to arrive before its runs can be asked for.
         if members.get(at + 4) is some(later) { figure_at(later).tiles.prefetch() }
@@ -59,7 +68,7 @@ pub inline fn draw_all(
         in_band = Figure { ..figure, frame: Frame { ..figure.frame, y: figure.frame.y - top } }
         draw_one(edit band, width, in_band, team_at(i), band_clip)
       }
-    })
+    }
   })
 }
 
@@ -93,29 +102,31 @@ inline fn bands_of(area: Rect, top: Int, height: Length) -> u64 {
 
 const members_at_once = 256
 
-// Visits the indexes of the sprites that reach a band, some at a time, so that nothing is
-// allocated.
-simd fn visit_members(reaches: [u64], band: Int, visit: fn([Int])) {
+// Lists the indexes of some more sprites that reach a band, from the index `from` on, and returns
+// how many. They come some at a time, so that nothing is allocated.
+simd fn more_members(
+  reaches: [u64],
+  band: Int,
+  edit from: Int,
+  edit members: [Int; members_at_once + 64],
+) -> Size {
   require 0 <= band < most_bands
 
-  var members = [0; members_at_once + 64], count = 0
-  for start in 0..reaches.size by 64 {
+  var start = from, count = 0
+  while start < reaches.size and count < members_at_once {
+    end = min(start + 64, reaches.size)
     var found: u64 = 0
-    for k, reach in reaches[start..min(start + 64, reaches.size)] {
-      found |= ((reach >> band) & 1) << k
-    }
+    for k, reach in reaches[start..end] { found |= ((reach >> band) & 1) << k }
 
     while found != 0 {
-      members[count] = start + found.trailing_zeros()
+      members[count] = start + masks.first_set_bit(found)
       count += 1
-      found &= found - 1
+      found = masks.clear_first_set_bit(found)
     }
 
-    if count >= members_at_once {
-      visit(members[..count])
-      count = 0
-    }
+    start = end
   }
 
-  visit(members[..count])
+  from = start
+  count
 }

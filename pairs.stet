@@ -159,12 +159,18 @@ fn sorted_by_bucket(take entries: List<List<Entry>>, buckets: Size) -> Grid {
   for edit place in next { (place, total) = (total, total + place) }
 
   var footprints = List<Footprint>.filled(total + lanes, 0), owners = List<Size>.filled(total, 0)
-  places = List.filled_by(entries.size, batch => entries[batch].map(entry => {
-    place = next[entry.bucket]
-    next[entry.bucket] = place + 1
-    (footprints[place], owners[place]) = (entry.footprint, batch * batch_size + entry.member)
-    place
-  }))
+  var places = with_room<List<Size>>(entries.size)
+  for batch in 0..entries.size {
+    var its_places = List<Size>.filled(entries[batch].size, 0)
+    for i, entry in entries[batch] {
+      place = next[entry.bucket]
+      next[entry.bucket] = place + 1
+      (footprints[place], owners[place]) = (entry.footprint, batch * batch_size + entry.member)
+      its_places[i] = place
+    }
+
+    places.push(its_places)
+  }
 
   Grid { entries, places, footprints, owners, bucket_ends: next }
 }
@@ -176,39 +182,56 @@ pub data Pair { member: u8, other: Size }
 
 const pairs_at_once = 256
 
-// Visits, some at a time and in order of `member`, the pairs of a batch's rectangle and a later one
-// that overlap. Some that don't may be among them, and if two cells share a bucket, a pair may come
-// again.
-pub simd fn Grid.visit_pairs(self, batch: Int, visit: fn([Pair])) {
-  var pairs = [Pair { member: 0, other: 0 }; pairs_at_once + lanes], count = 0
+// Room for a step's pairs, so that nothing is allocated.
+pub type Pairs = [Pair; pairs_at_once + lanes]
+
+// How far a batch's pairs have been listed: up to one of its entries, and past so many of those
+// that follow that one in its bucket.
+pub data Cursor { entry: Size = 0, skipped: Size = 0 }
+
+pub fn Grid.is_done(self, batch: Int, cursor: Cursor) -> Bool {
+  cursor.entry >= @entries[batch].size
+}
+
+// Lists, in order of `member`, some more pairs of a batch's rectangle and a later one that overlap,
+// and returns how many. Some that don't may be among them, and if two cells share a bucket, a pair
+// may come again.
+pub simd fn Grid.more_pairs(self, batch: Int, edit cursor: Cursor, edit pairs: Pairs) -> Size {
+  var count = 0, skipped = cursor.skipped
   (entries, places) = (@entries[batch][..], @places[batch][..])
-  for i, entry in entries {
+  for i in cursor.entry..entries.size {
     // Two footprints are apart if opposite margins add up to the whole cell. A pair belongs to the
     // cell where its overlap begins, which is one where they didn't both begin earlier.
+    entry = entries[i]
     facing: Footprint = (entry.footprint & ~began_earlier).rotate_left(16)
     rejected = too_wide | (entry.footprint & began_earlier)
     (owner, end) = (batch * batch_size + entry.member, @bucket_ends[entry.bucket])
-    var at = places[i] + 1
+    var at = places[i] + 1 + skipped
     loop {
+      if count >= pairs_at_once {
+        cursor = Cursor { entry: i, skipped: at - places[i] - 1 }
+        return count
+      }
+
       others = @footprints[at..at + lanes]
       var found = u64(masks.bitmask_x32(k => ((others[k] + facing) & rejected) == 0))
       found &= (u64(1) << min(end - at, lanes)) - 1
       while found != 0 {
         other = @owners[at + masks.first_set_bit(found)]
         pairs[count] = Pair { member: entry.member, other }
-        count += Int(other != owner)
+        count += Int(other > owner)
         found = masks.clear_first_set_bit(found)
-      }
-
-      if count >= pairs_at_once {
-        visit(pairs[..count])
-        count = 0
       }
 
       at += lanes
       if at >= end { break }
     }
+
+    skipped = 0
   }
 
-  visit(pairs[..count])
+  cursor = Cursor { entry: entries.size }
+  count
 }
+
+pub const no_pairs: Pairs = [Pair { member: 0, other: 0 }; pairs_at_once + lanes]

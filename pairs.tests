@@ -1,8 +1,12 @@
 type Small = Int where -12 <= it <= 12
 
 fn listed(grid: Grid, batch: Int) -> List<Pair> {
-  var all = List<Pair>()
-  grid.visit_pairs(batch, pairs => all.extend(pairs))
+  var all = List<Pair>(), cursor = Cursor {}, pairs = no_pairs
+  while not grid.is_done(batch, cursor) {
+    count = grid.more_pairs(batch, edit cursor, edit pairs)
+    all.extend(pairs[..count])
+  }
+
   all
 }
 
@@ -91,4 +95,15 @@ test "rectangles that are spread out give few pairs, whatever their spacing" {
   })
 
   expect List.filled_by(grid.batches(), batch => listed(grid, batch).size).sum() < 2 * 900
+}
+
+test "a heap's pairs each come once, though one rectangle has more than a step holds" {
+  rects = List.filled(each(23, 24, 300), Rect { left: 0, top: 0, right: 9, bottom: 9 })
+  grid = Grid.new(rects.size, i => rects[i])
+  var found = List<(Int, Int)>()
+  for batch in 0..grid.batches() {
+    for pair in listed(grid, batch) { found.push((batch * batch_size + pair.member, pair.other)) }
+  }
+
+  expect found == overlapping(rects)
 }

@@ -3,7 +3,7 @@
 import parallel
 import ./body { Contact, Shape, TileContact }
 import ./overlap { Figure }
-import ./pairs { Grid, Pair, batch_size, with_room }
+import ./pairs { Cursor, Grid, Pair, batch_size, no_pairs, with_room }
 
 pub data Collision { first: Size, second: Size, contact: Contact }
 
@@ -40,7 +40,12 @@ inline fn find_hits(shapes: [Shape?], figure_at: pure fn(Int) -> Figure) -> List
   batches.parallel_each((number, edit slot) => {
     // Pushing in place would write to a cache line that neighboring batches share.
     var batch = Batch { hits: slot.hits.take(), large: [] }
-    grid.visit_pairs(number, pairs => batch.test(pairs, number * batch_size, shapes, figure_at))
+    var cursor = Cursor {}, pairs = no_pairs
+    while not grid.is_done(number, cursor) {
+      count = grid.more_pairs(number, edit cursor, edit pairs)
+      batch.test(pairs[..count], number * batch_size, shapes, figure_at)
+    }
+
     batch.sort()
     slot = batch
   })
