@@ -20,6 +20,12 @@ pub spec fn Rect.holds(self, inner: Rect) -> Bool {
     or (@has(inner.left, inner.top) and inner.right <= @right and inner.bottom <= @bottom)
 }
 
+// Whether some pixel is in both.
+pub spec fn Rect.overlaps(self, other: Rect) -> Bool {
+  max(@left, other.left) < min(@right, other.right)
+    and max(@top, other.top) < min(@bottom, other.bottom)
+}
+
 pub fn Rect.intersection(self, other: Rect) -> Rect {
   claim every x: Int, y: Int { result.has(x, y) == (@has(x, y) and other.has(x, y)) }
 

@@ -4,6 +4,8 @@
 // cells are hashed into buckets, so the world can be any size. A bucket's entries are in order of
 // their rectangles' indexes, so each is compared with just those after it, several at a time.
 
+part proofs/buckets, proofs/cells
+
 import masks
 import parallel
 import ./geometry { Rect }
@@ -80,6 +82,10 @@ fn bits_for(length: F64) -> CellBits {
 }
 
 inline fn Layout.add_entries(self, edit entries: List<Entry>, rect: Rect, member: u8) {
+  claim @is_listed(rect, entries, member), (old entries).is_prefix_of(entries)
+  claim every n in (old entries).size..entries.size { entries[n].member == member }
+
+  proof unfold @is_listed(rect, entries, member)
   if rect.is_empty() { return }
 
   // These count 64ths of a cell.
@@ -88,10 +94,26 @@ inline fn Layout.add_entries(self, edit entries: List<Entry>, rect: Rect, member
 
   // One flat loop has one exit to mispredict, where nested ones would have several.
   var x = left & ~widest_margin, y = top & ~widest_margin
+  spec extent = @extent_of(rect)
+  prove extent == Extent { left, top, right, bottom } by { unfold @extent_of(rect) }
+  proof extents_overlap(self, rect, rect)
   loop {
-    hash = cell_hash(x >> margin_bits, y >> margin_bits)
+    invariant x % 64 == 0,
+      y % 64 == 0,
+      extent.reaches(x / 64, y / 64),
+      (old entries).is_prefix_of(entries)
+    invariant every n in (old entries).size..entries.size { entries[n].member == member }
+    invariant @is_listed_before(extent, entries, member, x / 64, y / 64)
+
+    spec before = entries
     footprint = margins(left - x, right - x) | (margins(top - y, bottom - y) << 8)
-    entries.push(Entry { bucket: u32(hash >> (64 - @bucket_bits)), footprint, member })
+    entries.push(Entry { bucket: @bucket(x >> margin_bits, y >> margin_bits), footprint, member })
+    prove footprint == extent.footprint(x / 64, y / 64) by {
+      halves_make_footprint(near(left - x), near(top - y), far(right - x), far(bottom - y))
+    }
+
+    proof one_more_is_listed(self, extent, before, entries[before.size], x / 64, y / 64)
+    proof unfold @is_listed(rect, entries, member)
 
     is_last_column = right - x <= widest_margin
     if is_last_column & (bottom - y <= widest_margin) { break }
@@ -103,18 +125,23 @@ inline fn Layout.add_entries(self, edit entries: List<Entry>, rect: Rect, member
 }
 
 // The multipliers are those of the R2 sequence, which spreads neighboring cells most evenly.
-inline fn cell_hash(column: Int, row: Int) -> u64 {
-  (u64.wrap(column) *% 0xc13f_a9a9_02a6_328f) +% (u64.wrap(row) *% 0x91e1_0da5_c79e_7b1d)
+inline fn Layout.bucket(self, column: Int, row: Int) -> u32 {
+  hash = (u64.wrap(column) *% 0xc13f_a9a9_02a6_328f) +% (u64.wrap(row) *% 0x91e1_0da5_c79e_7b1d)
+  u32(hash >> (64 - @bucket_bits))
 }
 
 // Returns the horizontal half of the footprint of first..=last, which count from the cell's side.
 inline fn margins(first: Int, last: Int) -> Footprint {
+  claim if first <= widest_margin and last >= 0 { result == near(first) + 65_536 * far(last) }
+
   u32(if first < 0 { 0x80 } else { first }) | (u32(max(widest_margin - last, 0)) << 16)
 }
 
 // Lists for other cores to fill are made beforehand, since a core that allocates keeps about a
 // megabyte of its own.
 pub fn with_room<T>(count: Size) -> List<T> {
+  claim result.size == 0
+
   var list = List<T>()
   list.reserve_exact(count)
   list
@@ -151,28 +178,67 @@ pub inline fn Grid.new(count: Size, rect_at: pure fn(Int) -> Rect) -> Grid {
 
 // This is a counting sort, which keeps the entries of a bucket in order.
 fn sorted_by_bucket(take entries: List<List<Entry>>, buckets: Size) -> Grid {
+  claim result.entries == entries, result.is_sorted()
+
   var next = List<Size>.filled(buckets, 0), total = 0
-  for batch in entries {
-    for entry in batch { next[entry.bucket] += 1 }
+  for batch in 0..entries.size {
+    invariant next.size == buckets, every k in 0..buckets { next[k] == seen(entries, batch, 0, k) }
+
+    for i, entry in entries[batch] {
+      invariant next.size == buckets,
+        every k in 0..buckets { next[k] == seen(entries, batch, i, k) }
+
+      next[entry.bucket] += 1
+    }
   }
 
-  for edit place in next { (place, total) = (total, total + place) }
+  spec sizes = next
+  for k in 0..buckets {
+    invariant next.size == buckets, every later in k..buckets { next[later] == sizes[later] }
+    invariant every earlier in 0..k { next[earlier] + sizes[earlier] <= total }
+    invariant every later in 0..k {
+      every earlier in 0..later { next[earlier] + sizes[earlier] <= next[later] }
+    }
+
+    (next[k], total) = (total, total + next[k])
+  }
+
+  spec starts = next
+  prove leave_room(starts, entries) by { unfold leave_room(starts, entries) }
 
   var footprints = List<Footprint>.filled(total + lanes, 0), owners = List<Size>.filled(total, 0)
   var places = with_room<List<Size>>(entries.size)
   for batch in 0..entries.size {
+    invariant next.size == buckets,
+      every k in 0..buckets { next[k] == starts[k] + seen(entries, batch, 0, k) }
+    invariant are_placed(entries, starts, footprints, owners, batch, 0)
+    invariant places.size == batch,
+      every b in 0..batch { are_places(places[b], entries, starts, b) }
+
     var its_places = List<Size>.filled(entries[batch].size, 0)
     for i, entry in entries[batch] {
+      invariant next.size == buckets,
+        every k in 0..buckets { next[k] == starts[k] + seen(entries, batch, i, k) }
+      invariant are_placed(entries, starts, footprints, owners, batch, i)
+      invariant its_places.size == entries[batch].size,
+        every n in 0..i { its_places[n] == place_of(entries, starts, batch, n) }
+
+      spec (footprints_before, owners_before) = (footprints, owners)
       place = next[entry.bucket]
       next[entry.bucket] = place + 1
       (footprints[place], owners[place]) = (entry.footprint, batch * batch_size + entry.member)
       its_places[i] = place
+      proof one_more_is_placed(
+        entries, starts, footprints_before, owners_before, footprints, owners, batch, i,
+      )
     }
 
     places.push(its_places)
   }
 
-  Grid { entries, places, footprints, owners, bucket_ends: next }
+  grid = Grid { entries, places, footprints, owners, bucket_ends: next }
+  proof placed_grid_is_sorted(grid, starts)
+  grid
 }
 
 pub fn Grid.batches(self) -> Size { @entries.size }
