@@ -4,7 +4,7 @@
 // cells are hashed into buckets, so the world can be any size. A bucket's entries are in order of
 // their rectangles' indexes, so each is compared with just those after it, several at a time.
 
-part proofs/buckets, proofs/cells
+part proofs/buckets, proofs/cells, proofs/listing
 
 import masks
 import parallel
@@ -23,6 +23,7 @@ type Footprint = u32 where it < 1 << 30
 const margin_bits = 6
 const widest_margin = 63
 const began_earlier: Footprint = 0x0000_8080
+const just_margins: Footprint = 0x3f3f_3f3f
 const too_wide: u32 = 0x4040_4040
 
 // `member` is the rectangle's index within its batch.
@@ -148,6 +149,17 @@ pub fn with_room<T>(count: Size) -> List<T> {
 }
 
 pub inline fn Grid.new(count: Size, rect_at: pure fn(Int) -> Rect) -> Grid {
+  claim result.batches() == count.ceil_div(batch_size)
+
+  // No pair that overlaps is missed.
+  claim every j in 0..count {
+    every i in 0..j {
+      if rect_at(i).overlaps(rect_at(j)) {
+        result.is_ahead(i / batch_size, Cursor {}, Pair { member: u8(i % batch_size), other: j })
+      }
+    }
+  }
+
   batches = count.ceil_div(batch_size)
   totals = parallel.filled_by(batches, batch => {
     var sizes = Sizes {}
@@ -164,16 +176,45 @@ pub inline fn Grid.new(count: Size, rect_at: pure fn(Int) -> Rect) -> Grid {
   layout = Layout.new(sizes, count)
   var entries = List.filled_by(batches, _ => with_room<Entry>(2 * min(count, batch_size)))
   entries.parallel_each((batch, edit slot) => {
+    invariant entries.size == batches, every b in batch..batches { entries[b].size == 0 }
+    invariant every b in 0..batch { are_in_order(entries[b], batch_size) }
+    invariant every i in 0..min(batch * batch_size, count) {
+      layout.is_listed(rect_at(i), entries[i / batch_size], i % batch_size)
+    }
+
     // Pushing in place would write to a cache line that neighboring batches share.
     var found = slot.take()
     for member in 0..min(count - batch * batch_size, batch_size) {
+      invariant are_in_order(found, member)
+      invariant every i in batch * batch_size..batch * batch_size + member {
+        layout.is_listed(rect_at(i), found, i - batch * batch_size)
+      }
+
+      spec before = found
       layout.add_entries(edit found, rect_at(batch * batch_size + member), u8(member))
+      proof order_stays(before, found, member)
+      prove every i in batch * batch_size..batch * batch_size + member {
+        layout.is_listed(rect_at(i), found, i - batch * batch_size)
+      } by {
+        listing_stays(layout, rect_at(i), before, found, i - batch * batch_size)
+      }
     }
 
     slot = found
   })
 
-  sorted_by_bucket(entries, 1 << layout.bucket_bits)
+  grid = sorted_by_bucket(entries, 1 << layout.bucket_bits)
+  prove every j in 0..count {
+    every i in 0..j {
+      if rect_at(i).overlaps(rect_at(j)) {
+        grid.is_ahead(i / batch_size, Cursor {}, Pair { member: u8(i % batch_size), other: j })
+      }
+    }
+  } by {
+    overlap_is_ahead(grid, layout, i, rect_at(i), j, rect_at(j))
+  }
+
+  grid
 }
 
 // This is a counting sort, which keeps the entries of a bucket in order.
@@ -255,7 +296,26 @@ pub type Pairs = [Pair; pairs_at_once + lanes]
 // that follow that one in its bucket.
 pub data Cursor { entry: Size = 0, skipped: Size = 0 }
 
+// Whether a pair of a batch is still to be listed.
+pub spec fn Grid.is_ahead(self, batch: Int, cursor: Cursor, pair: Pair) -> Bool {
+  opaque
+
+  0 <= batch < @entries.size and any n in 0..@entries[batch].size {
+    any place in 0..@owners.size {
+      @gives(batch, n, place, pair) and not @has_passed(batch, cursor, n, place)
+    }
+  }
+}
+
+pub spec fn is_among(pair: Pair, pairs: [Pair], count: Int) -> Bool {
+  opaque
+
+  any k in 0..min(count, pairs.size) { pairs[k] == pair }
+}
+
 pub fn Grid.is_done(self, batch: Int, cursor: Cursor) -> Bool {
+  claim every pair: Pair { not (result and @is_ahead(batch, cursor, pair)) }
+
   cursor.entry >= @entries[batch].size
 }
 
@@ -263,32 +323,49 @@ pub fn Grid.is_done(self, batch: Int, cursor: Cursor) -> Bool {
 // and returns how many. Some that don't may be among them, and if two cells share a bucket, a pair
 // may come again.
 pub simd fn Grid.more_pairs(self, batch: Int, edit cursor: Cursor, edit pairs: Pairs) -> Size {
+  claim result <= pairs.size
+  claim every k in 0..result { pairs[k].other > batch * batch_size + pairs[k].member }
+  claim every pair: Pair {
+    if @is_ahead(batch, old cursor, pair) {
+      @is_ahead(batch, cursor, pair) or is_among(pair, pairs, result)
+    }
+  }
+
   var count = 0, skipped = cursor.skipped
   (entries, places) = (@entries[batch][..], @places[batch][..])
   for i in cursor.entry..entries.size {
-    // Two footprints are apart if opposite margins add up to the whole cell. A pair belongs to the
-    // cell where its overlap begins, which is one where they didn't both begin earlier.
+    invariant cursor == old cursor,
+      are_later(pairs, count, batch),
+      @has_listed(batch, cursor, Cursor { entry: i, skipped }, pairs, count)
+
     entry = entries[i]
-    facing: Footprint = (entry.footprint & ~began_earlier).rotate_left(16)
-    rejected = too_wide | (entry.footprint & began_earlier)
     (owner, end) = (batch * batch_size + entry.member, @bucket_ends[entry.bucket])
     var at = places[i] + 1 + skipped
     loop {
+      invariant cursor == old cursor,
+        are_later(pairs, count, batch),
+        at > places[i],
+        at - places[i] - 1 <= 1 << 56
+      invariant @has_listed(
+        batch,
+        cursor,
+        Cursor { entry: i, skipped: at - places[i] - 1 },
+        pairs,
+        count,
+      )
+
       if count >= pairs_at_once {
         cursor = Cursor { entry: i, skipped: at - places[i] - 1 }
+        proof listed_or_ahead(self, batch, old cursor, cursor, pairs, count)
         return count
       }
 
-      others = @footprints[at..at + lanes]
-      var found = u64(masks.bitmask_x32(k => ((others[k] + facing) & rejected) == 0))
-      found &= (u64(1) << min(end - at, lanes)) - 1
-      while found != 0 {
-        other = @owners[at + masks.first_set_bit(found)]
-        pairs[count] = Pair { member: entry.member, other }
-        count += Int(other > owner)
-        found = masks.clear_first_set_bit(found)
-      }
-
+      spec (pairs_before, count_before) = (pairs, count)
+      found = meeting_mask(entry.footprint, @footprints[at..at + lanes], end - at)
+      @add_pairs(found, at, entry.member, owner, edit pairs, edit count)
+      proof more_are_listed(
+        self, batch, cursor, i, at, found, pairs_before, count_before, pairs, count,
+      )
       at += lanes
       if at >= end { break }
     }
@@ -297,7 +374,61 @@ pub simd fn Grid.more_pairs(self, batch: Int, edit cursor: Cursor, edit pairs: P
   }
 
   cursor = Cursor { entry: entries.size }
+  proof listed_or_ahead(self, batch, old cursor, cursor, pairs, count)
   count
+}
+
+// Two footprints are apart if opposite margins add up to the whole cell. A pair belongs to the cell
+// where its overlap begins, which is one where they didn't both begin earlier.
+inline fn meets(footprint: Footprint, other: Footprint) -> Bool {
+  facing: Footprint = (footprint & just_margins).rotate_left(16)
+  ((other + facing) & (too_wide | (footprint & began_earlier))) == 0
+}
+
+// Returns a bit for each of the first `count` others that a footprint meets.
+inline fn meeting_mask(footprint: Footprint, others: [Footprint], count: Int) -> u64 {
+  require others.size == lanes
+  claim every k in 0..min(count, lanes) {
+    if meets(footprint, others[k]) { has_bit(result, k) }
+  }
+
+  u64(masks.bitmask_x32(k => meets(footprint, others[k]))) & ((u64(1) << min(count, lanes)) - 1)
+}
+
+// Adds a pair for each bit of `found`, which counts places from `at`, unless it's a rectangle's
+// own.
+inline fn Grid.add_pairs(
+  self,
+  found: u64,
+  at: Int,
+  member: u8,
+  owner: Int,
+  edit pairs: Pairs,
+  edit count: Int,
+) {
+  proved require 0 <= count <= pairs.size, 0 <= at
+  claim old count <= count <= pairs.size, every k in 0..old count { pairs[k] == (old pairs)[k] }
+  claim every k in old count..count { pairs[k].member == member and pairs[k].other > owner }
+  claim @are_added(found, at, member, owner, pairs, count)
+
+  var left = found
+  while left != 0 {
+    invariant old count <= count <= pairs.size,
+      every k in 0..old count { pairs[k] == (old pairs)[k] }
+    invariant every k in old count..count { pairs[k].member == member and pairs[k].other > owner }
+    invariant every place in at..min(at + 64, @owners.size) {
+      if has_bit(found, place - at) and @owners[place] > owner {
+        has_bit(left, place - at) or is_among(Pair { member, other: @owners[place] }, pairs, count)
+      }
+    }
+
+    spec (pairs_before, count_before) = (pairs, count)
+    other = @owners[at + masks.first_set_bit(left)]
+    pairs[count] = Pair { member, other }
+    count += Int(other > owner)
+    left = masks.clear_first_set_bit(left)
+    proof pairs_stay(pairs_before, count_before, pairs, count)
+  }
 }
 
 pub const no_pairs: Pairs = [Pair { member: 0, other: 0 }; pairs_at_once + lanes]

@@ -159,3 +159,115 @@ proof fn halves_make_footprint(left: Int, top: Int, right: Int, bottom: Int) {
   claim (u32(left + 65_536 * right) | (u32(top + 65_536 * bottom) << 8))
     == left + 256 * top + 65_536 * right + 16_777_216 * bottom
 }
+
+// Whether the entries are in order of their members, which are all less than `end`.
+spec fn are_in_order(entries: [Entry], end: Int) -> Bool {
+  every n in 0..entries.size {
+    entries[n].member < end and every m in 0..n { entries[m].member <= entries[n].member }
+  }
+}
+
+proof fn order_stays(before: [Entry], after: [Entry], member: Int) {
+  require are_in_order(before, member), before.is_prefix_of(after)
+  require every n in before.size..after.size { after[n].member == member }
+  claim are_in_order(after, member + 1)
+
+  prove every n in 0..before.size { after[n] == before[n] }
+}
+
+proof fn listing_stays(layout: Layout, rect: Rect, before: [Entry], after: [Entry], member: Int) {
+  require layout.is_listed(rect, before, member), before.is_prefix_of(after)
+  claim layout.is_listed(rect, after, member)
+
+  entries_stay(layout, before, after, layout.extent_of(rect), member)
+  unfold layout.is_listed(rect, before, member)
+  unfold layout.is_listed(rect, after, member)
+}
+
+// Along one direction, two footprints may meet if they overlap and one of them begins in the cell.
+spec fn face_each_other(near_a: Int, far_a: Int, near_b: Int, far_b: Int) -> Bool {
+  (0 <= near_a < 64 or near_a == 128)
+    and (0 <= near_b < 64 or near_b == 128)
+    and 0 <= far_a < 64
+    and 0 <= far_b < 64
+    and (near_a < 64 or near_b < 64)
+    and (near_a == 128 or near_a + far_b < 64)
+    and (near_b == 128 or near_b + far_a < 64)
+}
+
+spec fn byte_of(footprint: Footprint, k: Int) -> Int {
+  require 0 <= k < 4
+
+  (footprint >> (8 * k)) & 255
+}
+
+proof fn facing_footprints_meet(a: Footprint, b: Footprint) {
+  require face_each_other(byte_of(a, 0), byte_of(a, 2), byte_of(b, 0), byte_of(b, 2))
+  require face_each_other(byte_of(a, 1), byte_of(a, 3), byte_of(b, 1), byte_of(b, 3))
+  claim meets(a, b)
+
+  facing = (a & just_margins).rotate_left(16)
+  prove facing < 1 << 30
+  prove byte_of(facing, 0) == (byte_of(a, 2) & 63), byte_of(facing, 1) == (byte_of(a, 3) & 63)
+  prove byte_of(facing, 2) == (byte_of(a, 0) & 63), byte_of(facing, 3) == (byte_of(a, 1) & 63)
+  sum_is_accepted(a, b, facing)
+}
+
+proof fn sum_is_accepted(a: Footprint, b: Footprint, facing: Footprint) {
+  require every k in 0..4 { byte_of(facing, k) < 64 }
+  require every k in 0..4 {
+    byte_of(b, k) + byte_of(facing, k) < 64
+      or (k < 2 and byte_of(b, k) == 128 and byte_of(a, k) < 64)
+  }
+
+  claim ((b + facing) & (too_wide | (a & began_earlier))) == 0
+}
+
+proof fn bytes_of_footprint(footprint: Footprint, left: Int, top: Int, right: Int, bottom: Int) {
+  require 0 <= left < 256, 0 <= top < 256, 0 <= right < 64, 0 <= bottom < 64
+  require footprint == left + 256 * top + 65_536 * right + 16_777_216 * bottom
+  claim byte_of(footprint, 0) == left,
+    byte_of(footprint, 1) == top,
+    byte_of(footprint, 2) == right,
+    byte_of(footprint, 3) == bottom
+}
+
+// The cell is the one where their overlap begins.
+proof fn entries_meet(
+  layout: Layout,
+  a: Entry,
+  p: Extent,
+  a_member: Int,
+  b: Entry,
+  q: Extent,
+  b_member: Int,
+  column: Int,
+  row: Int,
+) {
+  require max(p.left, q.left) <= min(p.right, q.right), max(p.top, q.top) <= min(p.bottom, q.bottom)
+  require 0 <= max(p.left, q.left) - 64 * column < 64, 0 <= max(p.top, q.top) - 64 * row < 64
+  require layout.is_entry(a, p, a_member, column, row), layout.is_entry(b, q, b_member, column, row)
+  claim a.bucket == b.bucket,
+    a.member == a_member,
+    b.member == b_member,
+    meets(a.footprint, b.footprint)
+
+  (x, y) = (64 * column, 64 * row)
+  unfold layout.is_entry(a, p, a_member, column, row)
+  unfold layout.is_entry(b, q, b_member, column, row)
+  bytes_of_footprint(
+    a.footprint,
+    near(p.left - x),
+    near(p.top - y),
+    far(p.right - x),
+    far(p.bottom - y),
+  )
+  bytes_of_footprint(
+    b.footprint,
+    near(q.left - x),
+    near(q.top - y),
+    far(q.right - x),
+    far(q.bottom - y),
+  )
+  facing_footprints_meet(a.footprint, b.footprint)
+}
