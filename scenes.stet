@@ -1,9 +1,13 @@
 // Finds every collision in a scene, in batches of sprites that are shared among the cores.
 
+part proofs/scenes
+
 import parallel
 import ./body { Contact, Shape, TileContact }
-import ./overlap { Figure }
-import ./pairs { Cursor, Grid, Pair, batch_size, no_pairs, with_room }
+import ./counting { is_anywhere, is_exact }
+import ./geometry { Rect }
+import ./pairs { Cursor, Grid, Pair, batch_size, is_among, no_pairs, with_room }
+import ./sprites { Placed }
 
 pub data Collision { first: Size, second: Size, contact: Contact }
 
@@ -16,52 +20,154 @@ type Kept = small(TileContact) | large(u32)
 
 data Batch { hits: List<Hit>, large: List<Contact> }
 
-pub inline fn collisions(count: Size, figure_at: pure fn(Int) -> Figure) -> List<Collision> {
-  shapes = if count > batch_size {
-    parallel.filled_by(count, i => figure_at(i).only_shape())
-  } else {
-    List.filled_by(count, i => figure_at(i).only_shape())
-  }
-
-  unpacked(find_hits(shapes, figure_at), shapes)
+// Whether the list has each pair of sprites that touch, once and in order, with its exact contact.
+pub spec fn are_collisions(found: [Collision], scene: [Placed]) -> Bool {
+  (every collision in found { is_true(collision, scene) })
+    and are_in_order(found)
+    and every second in 0..scene.size {
+      every first in 0..second {
+        if collide(scene[first], scene[second]) { is_reported(found, first, second) }
+      }
+    }
 }
 
-inline fn find_hits(shapes: [Shape?], figure_at: pure fn(Int) -> Figure) -> List<Batch> {
-  grid = Grid.new(shapes.size, i => if shapes[i] is some(shape) {
-    shape.bounds()
+pub spec fn is_true(collision: Collision, scene: [Placed]) -> Bool {
+  Collision { first, second, contact } = collision
+  first < second < scene.size and is_contact(contact, scene[first], scene[second])
+}
+
+pub spec fn are_in_order(found: [Collision]) -> Bool {
+  every j in 0..found.size {
+    every i in 0..j {
+      found[i].first < found[j].first
+        or (found[i].first == found[j].first and found[i].second < found[j].second)
+    }
+  }
+}
+
+pub spec fn is_reported(found: [Collision], first: Int, second: Int) -> Bool {
+  opaque
+
+  any i in 0..found.size { found[i].first == first and found[i].second == second }
+}
+
+pub spec fn collide(a: Placed, b: Placed) -> Bool {
+  opaque
+
+  is_anywhere((x, y) => a.meets_at(b, x, y))
+}
+
+pub spec fn is_contact(contact: Contact, a: Placed, b: Placed) -> Bool {
+  opaque
+
+  contact.count > 0 and is_exact(contact.count, contact.bounds, (x, y) => a.meets_at(b, x, y))
+}
+
+pub fn collisions(scene: [Placed]) -> List<Collision> {
+  claim are_collisions(result, scene)
+
+  count = scene.size
+  shapes = if count > batch_size {
+    parallel.filled_by(count, i => scene[i].figure().only_shape())
   } else {
-    figure_at(i).bounds()
-  })
+    List.filled_by(count, i => scene[i].figure().only_shape())
+  }
+
+  prove every i in 0..count { is_shape_of(shapes[i], scene[i]) } by {
+    unfold is_shape_of(shapes[i], scene[i])
+  }
+
+  unpacked(find_hits(shapes, scene), shapes, scene)
+}
+
+inline fn find_hits(shapes: [Shape?], scene: [Placed]) -> List<Batch> {
+  proved require are_shapes_of(shapes, scene)
+  claim result.size == shapes.size.ceil_div(batch_size)
+  claim every number in 0..result.size { result[number].is_finished(number, shapes, scene) }
+
+  grid = Grid.new(shapes.size, i => bounds_of(shapes[i], scene[i]))
+  prove every j in 0..shapes.size {
+    every i in 0..j {
+      if collide(scene[i], scene[j]) {
+        grid.is_ahead(i / batch_size, Cursor {}, Pair { member: u8(i % batch_size), other: j })
+      }
+    }
+  } by {
+    colliding_bounds_overlap(
+      scene[i],
+      shapes[i],
+      bounds_of(shapes[i], scene[i]),
+      scene[j],
+      shapes[j],
+      bounds_of(shapes[j], scene[j]),
+    )
+  }
 
   var batches = List.filled_by(grid.batches(), _ => {
     Batch { hits: with_room<Hit>(5 * min(shapes.size, batch_size)), large: [] }
   })
 
   batches.parallel_each((number, edit slot) => {
-    // Pushing in place would write to a cache line that neighboring batches share.
-    var batch = Batch { hits: slot.hits.take(), large: [] }
-    var cursor = Cursor {}, pairs = no_pairs
-    while not grid.is_done(number, cursor) {
-      count = grid.more_pairs(number, edit cursor, edit pairs)
-      batch.test(pairs[..count], number * batch_size, shapes, figure_at)
-    }
+    invariant every done in 0..number { batches[done].is_finished(done, shapes, scene) }
 
-    batch.sort()
-    slot = batch
+    slot = hits_of(grid, number, slot.hits.take(), shapes, scene)
   })
 
   batches
 }
 
-simd fn Batch.test(
-  edit self,
-  pairs: [Pair],
-  start: Size,
+// A shape has its bounds with it, which saves a cache miss.
+inline fn bounds_of(shape: Shape?, placed: Placed) -> Rect {
+  if shape is some(single) { single.bounds() } else { placed.figure().bounds() }
+}
+
+// Pushing in place would write to a cache line that neighboring batches share, so this takes the
+// list that it fills.
+inline fn hits_of(
+  grid: Grid,
+  number: Size,
+  take room: List<Hit>,
   shapes: [Shape?],
-  figure_at: pure fn(Int) -> Figure,
-) {
+  scene: [Placed],
+) -> Batch {
+  proved require are_shapes_of(shapes, scene)
+  proved require misses_none([], grid, Cursor {}, number, scene)
+  claim result.is_finished(number, shapes, scene)
+
+  room.clear()
+  var batch = Batch { hits: room, large: [] }, cursor = Cursor {}, pairs = no_pairs
+  while not grid.is_done(number, cursor) {
+    invariant batch.is_sound(number * batch_size, shapes, scene),
+      misses_none(batch.hits, grid, cursor, number, scene)
+
+    spec (hits_before, cursor_before) = (batch.hits, cursor)
+    count = grid.more_pairs(number, edit cursor, edit pairs)
+    batch.test(pairs[..count], number * batch_size, shapes, scene)
+    proof tested_pairs_are_settled(
+      hits_before, batch.hits, grid, cursor_before, cursor, pairs, count, number, scene,
+    )
+  }
+
+  spec unsorted = batch
+  batch.sort()
+  proof sorted_batch_is_finished(unsorted, batch, grid, cursor, number, shapes, scene)
+  batch
+}
+
+simd fn Batch.test(edit self, pairs: [Pair], start: Size, shapes: [Shape?], scene: [Placed]) {
+  proved require are_shapes_of(shapes, scene)
+  proved require @is_sound(start, shapes, scene),
+    every pair in pairs { pair.other > start + pair.member }
+  claim @is_sound(start, shapes, scene), (old @hits).is_prefix_of(@hits)
+  claim every pair in pairs { is_settled(pair, @hits, start, scene) }
+
   bits = shapes.size.bit_width()
   for i, pair in pairs {
+    invariant @is_sound(start, shapes, scene), (old @hits).is_prefix_of(@hits)
+    invariant every k in 0..i { is_settled(pairs[k], @hits, start, scene) }
+
+    spec before = self
+
     // A shape has to arrive before its runs can be asked for.
     if pairs.get(i + 8) is some(later) { shapes.prefetch(later.other) }
     if pairs.get(i + 3) is some(next) and shapes[next.other] is some(shape) { shape.prefetch() }
@@ -69,10 +175,24 @@ simd fn Batch.test(
     (first, second) = (start + pair.member, pair.other)
     key = (Int(pair.member) << bits) + second
     if shapes[first] is some(a) and shapes[second] is some(b) {
-      if body.contact(a, b) is some(contact) { @hits.push(Hit { key, contact: :small(contact) }) }
-    } else if overlap.contact(figure_at(first), figure_at(second)) is some(contact) {
+      proof shapes_stand_for_sprites(a, scene[first], b, scene[second])
+      if body.contact(a, b) is some(contact) {
+        proof contact_of_shapes_is_true(a.moved(contact), a, scene[first], b, scene[second])
+        @hits.push(Hit { key, contact: :small(contact) })
+      }
+    } else if scene[first].contact(scene[second]) is some(contact) {
+      prove is_contact(contact, scene[first], scene[second]) by {
+        unfold is_contact(contact, scene[first], scene[second])
+      }
+
       @hits.push(Hit { key, contact: :large(u32(@large.size)) })
       @large.push(contact)
+    }
+
+    proof if @hits.size == before.hits.size {
+      prove is_settled(pair, @hits, start, scene)
+    } else {
+      one_more_hit(before, self, pair, start, shapes, scene)
     }
   }
 }
@@ -80,12 +200,34 @@ simd fn Batch.test(
 // Each sprite's hits are already together, and most have only a few, so each hit is moved back to
 // its place. A sprite with many could make that slow, and then they're all sorted afresh.
 fn Batch.sort(edit self) {
+  claim @large == old @large, is_sorted_from(@hits, old @hits)
+
+  sort_by_key(edit @hits)
+  spec sorted = @hits
+  @hits.dedup_by(hit => hit.key)
+  proof deduping_keeps_keys(sorted)
+  prove every hit in old @hits { sorted.has(hit) }
+  prove every hit in sorted { (old @hits).has(hit) }
+}
+
+inline fn sort_by_key(edit hits: [Hit]) {
+  claim is_permutation(hits, old hits), hits.size == old hits.size, keys_rise(hits, hits.size)
+
   var moves = 0
-  edit hits = @hits[..]
   for i in 1..hits.size {
+    invariant is_permutation(hits, old hits), keys_rise(hits, i)
+
+    spec before = hits
     hit = hits[i]
     var at = i
     while at > 0 and hits[at - 1].key > hit.key {
+      invariant 0 <= at <= i, is_permutation(hits.with_item_at(at, hit), before)
+      invariant every k in 0..hits.size {
+        hits[k] == if at < k <= i { before[k - 1] } else { before[k] }
+      }
+
+      invariant every k in at..i { before[k].key > hit.key }
+
       hits[at] = hits[at - 1]
       at -= 1
     }
@@ -94,19 +236,33 @@ fn Batch.sort(edit self) {
     moves += i - at
     if moves > 16 * hits.size {
       hits.sort_by_int(other => other.key)
-      break
+      return
     }
   }
-
-  @hits.dedup_by(hit => hit.key)
 }
 
-fn unpacked(batches: [Batch], shapes: [Shape?]) -> List<Collision> {
+fn unpacked(batches: [Batch], shapes: [Shape?], scene: [Placed]) -> List<Collision> {
+  proved require shapes.size == scene.size, batches.size == shapes.size.ceil_div(batch_size)
+  proved require every number in 0..batches.size {
+    batches[number].is_finished(number, shapes, scene)
+  }
+
+  claim are_collisions(result, scene)
+
   var found = List<Collision>()
   found.reserve_exact(batches.sum(batch => batch.hits.size))
   bits = shapes.size.bit_width()
   for number, batch in batches {
-    for hit in batch.hits {
+    invariant are_collisions_before(found, number * batch_size, scene)
+
+    spec earlier = found
+    for i, hit in batch.hits {
+      invariant found.size == earlier.size + i, earlier.is_prefix_of(found)
+      invariant every k in 0..i {
+        is_unpacked(found[earlier.size + k], batch.hits[k], number, scene)
+      }
+
+      proof hit_is_true(batch, i, number, shapes, scene)
       (first, second) = (number * batch_size + (hit.key >> bits), hit.key & ((1 << bits) - 1))
       contact = match hit.contact {
         :small(small) =>
@@ -116,6 +272,8 @@ fn unpacked(batches: [Batch], shapes: [Shape?]) -> List<Collision> {
 
       found.push(Collision { first, second, contact })
     }
+
+    proof one_more_is_unpacked(earlier, found, batch, number, shapes, scene)
   }
 
   found

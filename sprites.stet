@@ -124,9 +124,11 @@ pub spec fn Placed.row_at(self, y: Int) -> Int {
 
 pub spec fn Placed.pixel(self, x: Int, y: Int) -> Pixel { @sprite.pixel(@column_at(x), @row_at(y)) }
 
+pub spec fn Placed.is_solid(self, x: Int, y: Int) -> Bool { color.alpha(@pixel(x, y)) == 255 }
+
 // Whether the screen's pixel (x, y) is solid in both sprites.
 pub spec fn Placed.meets_at(self, other: Placed, x: Int, y: Int) -> Bool {
-  color.alpha(@pixel(x, y)) == 255 and color.alpha(other.pixel(x, y)) == 255
+  @is_solid(x, y) and other.is_solid(x, y)
 }
 
 // Puts the sprite's top left corner at (x, y). `mirror_x` swaps its left and right, and `mirror_y`
@@ -243,10 +245,14 @@ pub type Collision = scenes.Collision
 // Finds every pair of sprites that touch, in order of `first` and then of `second`. Only sprites
 // that are near each other are compared.
 pub fn collisions(scene: [Placed]) -> List<Collision> {
-  scenes.collisions(scene.size, i => scene[i].figure())
+  claim scenes.are_collisions(result, scene)
+
+  scenes.collisions(scene)
 }
 
-inline fn Placed.figure(self) -> Figure { Figure { tiles: @sprite.tiles, frame: @frame() } }
+internal inline fn Placed.figure(self) -> Figure {
+  Figure { tiles: @sprite.tiles, frame: @frame() }
+}
 
 inline fn Placed.rect(self) -> Rect {
   Rect { left: @x, top: @y, right: @x + @sprite.width, bottom: @y + @sprite.height }
