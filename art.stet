@@ -3,6 +3,8 @@
 // The cuts of each brush are kept together, in reading order. So each brush is drawn by a flat
 // loop, with no branch that depends on the picture.
 
+part proofs/art
+
 import ./block { block_size, quad_size }
 import ./color { Pixel }
 import ./cuts { Brush, Cut, Patch }
@@ -25,17 +27,63 @@ pub type Art {
   // The pixels of the pieces, then those of the quads, and then padding, so that a block can be
   // read from any of them. A solid pixel's alpha is known, so an alpha of 0 marks it for a team.
   pub readonly pixels: List<Pixel>,
+  pub readonly patch: ProofOnly<Patch>,
+  cuts: ProofOnly<List<Cut>>,
+}
+
+// Whether it has each of its patch's cuts among those of its brush, with the pixels that it takes.
+pub spec fn Art.is_valid(self) -> Bool {
+  opaque
+
+  @patch.is_cut_into(@cuts)
+    and (every cut in @cuts { is_within(cut, @bounds) })
+    and every b in 0..6 { @keeps_brush(b) }
+}
+
+// How many pixels are kept for a cut.
+pub spec fn size_of(cut: Cut) -> Int {
+  if cut.brush.is_edge() { quad_size } else { cut.length }
+}
+
+// Whether `kept` is what's kept for the pixel that's k along a cut.
+pub spec fn is_kept(kept: Pixel, patch: Patch, cut: Cut, k: Int) -> Bool {
+  opaque
+
+  (pixel, is_marked) = (patch.pixel(cut.x + k, cut.y), patch.is_marked(cut.x + k, cut.y))
+  if not cut.takes(patch, cut.x + k, cut.y) {
+    return cut.brush.is_edge() and color.alpha(kept) == 0
+  }
+
+  match cut.brush {
+    :solid => color.alpha(pixel) == 255 and not is_marked and kept == pixel
+    :team_solid => color.alpha(pixel) == 255
+      and kept == if is_marked { pixel & 0x00ff_ffff } else { pixel }
+    :partial | :edge => not is_marked and kept == pixel
+    :team_partial | :team_edge => is_marked and kept == pixel
+  }
 }
 
 pub fn Art.new(patch: Patch, cuts: [Cut]) -> Art {
+  proved require patch.is_cut_into(cuts)
+  claim result.is_valid(), result.patch == patch
+
   // The cuts are put in order of their brushes by counting how much room each brush needs.
   var ends = [0; 6], pixel_ends = [0; 6], bounds = TileRect.empty()
-  for cut in cuts {
+  for n, cut in cuts {
+    invariant every b in 0..6 {
+      ends[b] == rank(cuts, n, b) and pixel_ends[b] == room(group(cuts, b), rank(cuts, n, b))
+    }
+
+    invariant every m in 0..n { is_within(cuts[m], bounds) }
+
+    proof cut_is_in_its_group(cuts, n)
     ends[Int(cut.brush)] += 1
     pixel_ends[Int(cut.brush)] += if cut.brush.is_edge() { quad_size } else { cut.length }
     bounds = bounds.with_stretch(cut.x, cut.x + cut.length, cut.y)
   }
 
+  spec (counts, sizes) = (ends, pixel_ends)
+  prove every b in 0..6 { counts[b] == group(cuts, b).size } by { unfold group(cuts, b) }
   var pieces = List.filled(ends[..Int(Brush.edge)].sum(), Piece { x: 0, y: 0, end: 0 })
   var quads = List.filled(ends[Int(Brush.edge)..].sum(), Quad { x: 0, y: 0 })
   var pixels = List.filled(pixel_ends.sum() + block_size - 1, u32(0))
@@ -44,42 +92,94 @@ pub fn Art.new(patch: Patch, cuts: [Cut]) -> Art {
   to_starts(edit pixel_ends)
   solid_and_partial_pixels = u16(pixel_ends[Int(Brush.edge)])
 
-  for cut in cuts {
+  spec plan = Plan { patch, cuts, firsts: ends, starts: pixel_ends }
+  prove plan.is_valid() by { unfold plan.is_valid() }
+  prove every b in 0..6 { plan.is_filled(Stock { pieces, quads, pixels }, b, 0) } by {
+    unfold plan.is_filled(Stock { pieces, quads, pixels }, b, 0)
+  }
+
+  for n, cut in cuts {
+    invariant every b in 0..6 {
+      ends[b] == plan.firsts[b] + rank(cuts, n, b)
+        and pixel_ends[b] == plan.starts[b] + room(group(cuts, b), rank(cuts, n, b))
+    }
+
+    invariant every b in 0..6 {
+      plan.is_filled(Stock { pieces, quads, pixels }, b, rank(cuts, n, b))
+    }
+
+    spec before = Stock { pieces, quads, pixels }
+    proof cut_is_in_its_group(cuts, n)
     Cut { x, y, length, brush } = cut
     (index, start) = (ends[Int(brush)], pixel_ends[Int(brush)])
-    (row, marks) = (patch.row(y)[x..x + length], patch.marks(y)[x..x + length])
-    edit kept = pixels[start..start + length]
+    keep(patch, cut, edit pixels[start..start + length])
+    prove every k in 0..Int(length) { is_kept(pixels[start + k], patch, cut, k) }
     if brush.is_edge() {
-      for k in 0..length {
-        is_taken = (color.alpha(row[k]) < 255) & (marks[k] == marks[0])
-        kept[k] = if is_taken { row[k] } else { 0 }
-      }
-
       quads[index] = Quad { x, y }
       pixel_ends[Int(brush)] += quad_size
     } else {
-      kept.copy_from(row)
-      if brush is :team_solid {
-        for k in 0..length {
-          kept[k] &= if marks[k] { 0x00ff_ffff } else { 0xffff_ffff }
-        }
-      }
-
       pieces[index] = Piece { x, y, end: u16(start + length) }
       pixel_ends[Int(brush)] += length
     }
 
     ends[Int(brush)] += 1
+    proof one_more_is_filled(plan, before, Stock { pieces, quads, pixels }, n, index, start)
   }
 
   var short_ends = [u16(0); 6]
   for k, end in ends { short_ends[k] = u16(end) }
 
-  Art { bounds, ends: short_ends, solid_and_partial_pixels, pieces, quads, pixels }
+  art = Art {
+    bounds,
+    ends: short_ends,
+    solid_and_partial_pixels,
+    pieces,
+    quads,
+    pixels,
+    patch: proof_only(patch),
+    cuts: proof_only(cuts),
+  }
+
+  proof filled_art_is_valid(art, plan)
+  art
+}
+
+// Copies the pixels that a cut takes.
+inline fn keep(patch: Patch, cut: Cut, edit kept: [Pixel]) {
+  proved require cut.fits(patch), kept.size == cut.length
+  claim every k in 0..kept.size { is_kept(kept[k], patch, cut, k) } by {
+    unfold is_kept(kept[k], patch, cut, k)
+    unfold patch.kind(cut.x + k, cut.y)
+    unfold patch.kind(cut.x, cut.y)
+  }
+
+  Cut { x, y, length, brush } = cut
+  (row, marks) = (patch.row(y)[x..x + length], patch.marks(y)[x..x + length])
+  prove every k in 0..Int(length) {
+    row[k] == patch.pixel(x + k, y) and marks[k] == patch.is_marked(x + k, y)
+  }
+
+  if brush.is_edge() {
+    for k in 0..length {
+      is_taken = (color.alpha(row[k]) < 255) & (marks[k] == marks[0])
+      kept[k] = if is_taken { row[k] } else { 0 }
+    }
+  } else {
+    kept.copy_from(row)
+    if brush is :team_solid {
+      for k in 0..length {
+        kept[k] &= if marks[k] { 0x00ff_ffff } else { 0xffff_ffff }
+      }
+    }
+  }
 }
 
 // Turns the sizes of some parts into the places where they begin.
 fn to_starts(edit sizes: [Int]) {
+  claim every k in 0..sizes.size {
+    sizes[k] == if k == 0 { 0 } else { sizes[k - 1] + (old sizes)[k - 1] }
+  }
+
   var total = 0
   for edit size in sizes { (size, total) = (total, total + size) }
 }

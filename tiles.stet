@@ -11,7 +11,9 @@ import ./geometry { Frame, Length, Rect, nowhere }
 // The same runs, laid out once for drawing and once for collisions.
 pub data Tile { art: Art, body: Body }
 
-pub spec fn Tile.is_of(self, patch: Patch) -> Bool { @body.is_of(patch) }
+pub spec fn Tile.is_of(self, patch: Patch) -> Bool {
+  @art.is_valid() and @art.patch == patch and @body.is_of(patch)
+}
 
 fn Tile.new(patch: Patch) -> Tile {
   claim result.is_of(patch)
