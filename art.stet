@@ -3,7 +3,7 @@
 // The cuts of each brush are kept together, in reading order. So each brush is drawn by a flat
 // loop, with no branch that depends on the picture.
 
-part proofs/art
+part proofs/art, proofs/strokes
 
 import ./block { block_size, quad_size }
 import ./color { Pixel }
@@ -232,6 +232,12 @@ pub fn Art.label_row(self, y: Int, edit kinds: [Kind]) {
 
 // Like `range`, for just the rows top..bottom.
 pub inline fn Art.rows(self, brush: Brush, top: Int, bottom: Int) -> (u16, u16) {
+  claim if @is_valid() {
+    @splits_at(Int(brush), result.0, top) and @splits_at(Int(brush), result.1, bottom)
+  }
+
+  proof if @is_valid() { ends_split_rows(self, Int(brush), top, bottom) }
+
   (first, last) = @range(brush)
   (
     if top <= @bounds.top { first } else { @first_from(brush, top) },
@@ -240,6 +246,8 @@ pub inline fn Art.rows(self, brush: Brush, top: Int, bottom: Int) -> (u16, u16) 
 }
 
 inline fn Art.first_from(self, brush: Brush, y: Int) -> u16 {
+  claim if @is_valid() { @splits_at(Int(brush), result, y) }
+
   (first, last) = @range(brush)
   above = if brush.is_edge() {
     @quads[first..last].partition_point(quad => quad.y < y)
@@ -247,5 +255,6 @@ inline fn Art.first_from(self, brush: Brush, y: Int) -> u16 {
     @pieces[first..last].partition_point(piece => piece.y < y)
   }
 
+  proof if @is_valid() { neighbors_split_rows(self, Int(brush), first + above, y) }
   first + u16(above)
 }

@@ -3,7 +3,7 @@
 
 part of art
 
-spec fn is_within(cut: Cut, bounds: TileRect) -> Bool {
+pub spec fn is_within(cut: Cut, bounds: TileRect) -> Bool {
   bounds.left <= cut.x
     and cut.x + cut.length <= bounds.right
     and bounds.top <= cut.y < bounds.bottom
