@@ -13,6 +13,7 @@ type Halves = [u16; 2 * block_size]
 
 pub inline fn load(pixels: [Pixel], at: Int) -> Block {
   require 0 <= at <= pixels.size - block_size
+  claim every k in 0..block_size { result[k] == pixels[at + k] }
 
   var block = [u32(0); block_size]
   for k in 0..block_size { block[k] = pixels[at + k] }
@@ -21,6 +22,9 @@ pub inline fn load(pixels: [Pixel], at: Int) -> Block {
 
 pub inline fn store(edit pixels: [Pixel], at: Int, block: Block) {
   require 0 <= at <= pixels.size - block_size
+  claim every i in 0..pixels.size {
+    pixels[i] == if at <= i < at + block_size { block[i - at] } else { (old pixels)[i] }
+  }
 
   for k in 0..block_size { pixels[at + k] = block[k] }
 }
@@ -28,6 +32,9 @@ pub inline fn store(edit pixels: [Pixel], at: Int, block: Block) {
 pub inline fn load_quads(pixels: [Pixel], a: Int, b: Int, c: Int, d: Int) -> Block {
   require 0 <= a <= pixels.size - quad_size, 0 <= b <= pixels.size - quad_size
   require 0 <= c <= pixels.size - quad_size, 0 <= d <= pixels.size - quad_size
+  claim every k in 0..block_size {
+    result[k] == pixels[[a, b, c, d][k / quad_size] + k % quad_size]
+  }
 
   var block = [u32(0); block_size]
   for k in 0..quad_size { block[k] = pixels[a + k] }
@@ -40,6 +47,20 @@ pub inline fn load_quads(pixels: [Pixel], a: Int, b: Int, c: Int, d: Int) -> Blo
 pub inline fn store_quads(edit pixels: [Pixel], a: Int, b: Int, c: Int, d: Int, block: Block) {
   require 0 <= a <= pixels.size - quad_size, 0 <= b <= pixels.size - quad_size
   require 0 <= c <= pixels.size - quad_size, 0 <= d <= pixels.size - quad_size
+  claim every i in 0..pixels.size {
+    pixels[i]
+      == if d <= i < d + quad_size {
+        block[12 + i - d]
+      } else if c <= i < c + quad_size {
+        block[8 + i - c]
+      } else if b <= i < b + quad_size {
+        block[4 + i - b]
+      } else if a <= i < a + quad_size {
+        block[i - a]
+      } else {
+        (old pixels)[i]
+      }
+  }
 
   for k in 0..quad_size { pixels[a + k] = block[k] }
   for k in 0..quad_size { pixels[b + k] = block[4 + k] }
@@ -54,6 +75,8 @@ pub inline fn reversed(block: Block) -> Block {
 }
 
 pub inline fn reversed_quads(block: Block) -> Block {
+  claim every k in 0..block_size { result[k] == block[k + 3 - 2 * (k % quad_size)] }
+
   var turned = block
   for k in 0..block_size { turned[k] = block[k ^ 3] }
   turned
@@ -161,11 +184,12 @@ pub inline fn tint(block: Block, team: Pixel) -> Block {
 // Tints the solid pixels that are marked by an alpha of 0, and gives them their alpha back.
 pub inline fn tint_marked(block: Block, team: Pixel) -> Block {
   claim every k in 0..block_size {
-    if color.alpha(block[k]) == 255 { result[k] == block[k] }
-  }
-
-  claim every k in 0..block_size {
-    if color.alpha(block[k]) == 0 { result[k] == color.tint(block[k] | 0xff00_0000, team) }
+    result[k]
+      == if color.alpha(block[k]) >= 128 {
+        block[k]
+      } else {
+        color.tint(block[k], team) | 0xff00_0000
+      }
   }
 
   var tinted = tint(block, team)

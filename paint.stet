@@ -16,8 +16,21 @@ data View {
   team: Pixel,
 }
 
+spec fn View.row_start(self, y: Int) -> Int {
+  opaque
+
+  @origin + y * @stride
+}
+
+// The tile's x that goes to the canvas's pixel `at`, from its row y.
+spec fn View.column_on(self, at: Int, y: Int) -> Int {
+  if @mirror_x { @row_start(y) - at } else { at - @row_start(y) }
+}
+
 // Returns the lowest index that `size` pixels from (x, y) onward go to.
 inline fn View.index(self, x: u8, y: u8, size: u8) -> Int {
+  claim result == @row_start(y) + if @mirror_x { 1 - size - x } else { x }
+
   if @mirror_x {
     @origin + 1 - Int(size) + Int(y) * @stride - Int(x)
   } else {
@@ -64,8 +77,35 @@ pub simd fn draw(
   }
 }
 
+spec fn colored_pixel(brush: Brush, kept: Pixel, team: Pixel) -> Pixel {
+  opaque
+
+  match brush {
+    :solid | :partial | :edge => kept
+    :team_solid => if color.alpha(kept) >= 128 {
+      kept
+    } else {
+      color.tint(kept, team) | 0xff00_0000
+    }
+    :team_partial | :team_edge => color.tint(kept, team)
+  }
+}
+
+// What a brush makes of one kept pixel and the one that's under it.
+spec fn brushed(brush: Brush, kept: Pixel, team: Pixel, under: Pixel) -> Pixel {
+  over = colored_pixel(brush, kept, team)
+  if brush.is_solid() { over } else { color.blend(over, under) }
+}
+
+// The lane that the canvas's pixel `at` gets, from `size` lanes that are stored at `start`.
+spec fn View.lane(self, at: Int, start: Int, size: Int) -> Int {
+  if @mirror_x { start + size - 1 - at } else { at - start }
+}
+
 // Returns what a brush makes of the tile's pixels, before they're mirrored.
 inline fn colored(brush: Brush, pixels: Block, team: Pixel) -> Block {
+  claim every k in 0..block_size { result[k] == colored_pixel(brush, pixels[k], team) }
+
   match brush {
     :solid | :partial | :edge => pixels
     :team_solid => block.tint_marked(pixels, team)
@@ -98,17 +138,53 @@ inline fn draw_pieces(edit canvas: [Pixel], art: Art, brush: Brush, view: View) 
       pixels.prefetch(Int(start) + 16 * block_size)
     }
 
-    block.store(
-      edit canvas,
-      at,
-      painted(block.load(pixels, start), length, block.load(canvas, at), brush, view),
-    )
+    stamp(edit canvas, at, block.load(pixels, start), length, brush, view)
     start = piece.end
   }
 }
 
+// Whether just the first `length` of `pixels` were put on the block of the canvas at `start`.
+spec fn is_stamped(
+  before: [Pixel],
+  after: [Pixel],
+  start: Int,
+  pixels: Block,
+  length: Int,
+  brush: Brush,
+  view: View,
+) -> Bool {
+  after.size == before.size and every at in 0..after.size {
+    k = view.lane(at, start, block_size)
+    after[at]
+      == if 0 <= k < min(length, block_size) {
+        brushed(brush, pixels[k], view.team, before[at])
+      } else {
+        before[at]
+      }
+  }
+}
+
+inline fn stamp(
+  edit canvas: [Pixel],
+  at: Int,
+  pixels: Block,
+  length: i32,
+  brush: Brush,
+  view: View,
+) {
+  claim is_stamped(old canvas, canvas, at, pixels, length, brush, view)
+
+  block.store(edit canvas, at, painted(pixels, length, block.load(canvas, at), brush, view))
+}
+
 // Returns `under` with the first `length` of `pixels` on it, from its far end if they're mirrored.
 inline fn painted(pixels: Block, length: i32, under: Block, brush: Brush, view: View) -> Block {
+  claim every at in 0..block_size {
+    k = view.lane(at, 0, block_size)
+    result[at]
+      == if k < length { brushed(brush, pixels[k], view.team, under[at]) } else { under[at] }
+  }
+
   upright = colored(brush, pixels, view.team)
   over = if view.mirror_x { block.reversed(upright) } else { upright }
   mixed = if brush.is_solid() { over } else { block.blend(over, under) }
@@ -140,6 +216,34 @@ inline fn draw_quads(edit canvas: [Pixel], art: Art, brush: Brush, view: View) {
   }
 }
 
+// The pixel of a quad that lands on the canvas's pixel `at`, if that's from 0 to 3.
+spec fn View.along(self, quad: Quad, at: Int) -> Int { @column_on(at, quad.y) - quad.x }
+
+// Whether each of the canvas's pixels was blended with that of the last quad on it, if any is.
+spec fn is_blended(
+  before: [Pixel],
+  after: [Pixel],
+  pixels: Block,
+  quads: [Quad; 4],
+  brush: Brush,
+  view: View,
+) -> Bool {
+  after.size == before.size and every at in 0..after.size {
+    lane = view.last_lane(quads, at)
+    after[at]
+      == if lane >= 0 { brushed(brush, pixels[lane], view.team, before[at]) } else { before[at] }
+  }
+}
+
+spec fn View.last_lane(self, quads: [Quad; 4], at: Int) -> Int {
+  (a, b, c, d) =
+    (@along(quads[0], at), @along(quads[1], at), @along(quads[2], at), @along(quads[3], at))
+  if 0 <= d < quad_size { return 12 + d }
+  if 0 <= c < quad_size { return 8 + c }
+  if 0 <= b < quad_size { return 4 + b }
+  if 0 <= a < quad_size { a } else { -1 }
+}
+
 inline fn blend_four(
   edit canvas: [Pixel],
   pixels: Block,
@@ -147,20 +251,28 @@ inline fn blend_four(
   brush: Brush,
   view: View,
 ) {
+  proved require brush.is_edge()
+  claim is_blended(old canvas, canvas, pixels, quads, brush, view)
+
   a = view.index(quads[0].x, quads[0].y, quad_size)
   b = view.index(quads[1].x, quads[1].y, quad_size)
   c = view.index(quads[2].x, quads[2].y, quad_size)
   d = view.index(quads[3].x, quads[3].y, quad_size)
   upright = colored(brush, pixels, view.team)
   over = if view.mirror_x { block.reversed_quads(upright) } else { upright }
-  block.store_quads(
-    edit canvas,
-    a,
-    b,
-    c,
-    d,
-    block.blend(over, block.load_quads(canvas, a, b, c, d)),
-  )
+  mixed = block.blend(over, block.load_quads(canvas, a, b, c, d))
+  prove every q in 0..4 {
+    every k in 0..quad_size {
+      mixed[4 * q + k] == brushed(
+        brush,
+        pixels[4 * q + if view.mirror_x { 3 - k } else { k }],
+        view.team,
+        canvas[[a, b, c, d][q] + k],
+      )
+    }
+  }
+
+  block.store_quads(edit canvas, a, b, c, d, mixed)
 }
 
 // Draws a tile that's cut at a side or is near an end of the canvas, by clipping each piece and
@@ -190,18 +302,26 @@ inline fn draw_clipped(edit canvas: [Pixel], art: Art, brush: Brush, view: View)
     pixels = block.load(art.pixels, start + left - Int(x))
     at = view.index(u8(left), y, block_size)
     if 0 <= at <= canvas.size - block_size {
-      block.store(
-        edit canvas,
-        at,
-        painted(pixels, i32(length), block.load(canvas, at), brush, view),
-      )
+      stamp(edit canvas, at, pixels, i32(length), brush, view)
     } else {
-      (low, high) = (max(at, 0), min(at + block_size, canvas.size))
-      var under = [u32(0); block_size]
-      under[low - at..high - at].copy_from(canvas[low..high])
-      canvas[low..high].copy_from(
-        painted(pixels, i32(length), under, brush, view)[low - at..high - at]
-      )
+      stamp_at_end(edit canvas, at, pixels, i32(length), brush, view)
     }
   }
+}
+
+// Like `stamp`, for a block that reaches past an end of the canvas.
+inline fn stamp_at_end(
+  edit canvas: [Pixel],
+  at: Int,
+  pixels: Block,
+  length: i32,
+  brush: Brush,
+  view: View,
+) {
+  claim is_stamped(old canvas, canvas, at, pixels, length, brush, view)
+
+  (low, high) = (max(at, 0), min(at + block_size, canvas.size))
+  var under = [u32(0); block_size]
+  under[low - at..high - at].copy_from(canvas[low..high])
+  canvas[low..high].copy_from(painted(pixels, length, under, brush, view)[low - at..high - at])
 }
