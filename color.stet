@@ -91,3 +91,15 @@ pub fn tint(pixel: Pixel, team: Pixel) -> Pixel {
     alpha(pixel),
   )
 }
+
+// What drawing one pixel of a picture makes of the one that's under it.
+pub spec fn drawn(pixel: Pixel, is_marked: Bool, team: Pixel, under: Pixel) -> Pixel {
+  opaque
+
+  claim if alpha(pixel) == 0 { result == under }
+
+  // A team's color changes only the marked pixels.
+  claim is_marked or result == blend(pixel, under)
+
+  blend(if is_marked { tint(pixel, team) } else { pixel }, under)
+}

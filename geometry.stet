@@ -60,6 +60,35 @@ pub fn Rect.union(self, other: Rect) -> Rect {
   }
 }
 
+// The column and the row of the pixel at an index, in rows of `width`.
+pub spec fn x_of(at: Int, width: Int) -> Int {
+  opaque
+
+  if width > 0 { at % width } else { 0 }
+}
+
+pub spec fn y_of(at: Int, width: Int) -> Int {
+  opaque
+
+  if width > 0 { at / width } else { 0 }
+}
+
+pub proof fn index_has_one_place(at: Int, width: Int, x: Int, y: Int) {
+  require 0 <= at, 0 < width
+  claim 0 <= x_of(at, width) < width,
+    0 <= y_of(at, width),
+    at == y_of(at, width) * width + x_of(at, width)
+  claim if 0 <= x < width and at == y * width + x { x == x_of(at, width) and y == y_of(at, width) }
+
+  unfold x_of(at, width)
+  unfold y_of(at, width)
+}
+
+// Whether all of its pixels are among `size` that are in rows of `width`.
+pub spec fn Rect.is_on_canvas(self, width: Int, size: Int) -> Bool {
+  @is_empty() or (0 <= @left and @right <= width and 0 <= @top and @bottom * width <= size)
+}
+
 pub const nowhere = Rect { left: 0, top: 0, right: 0, bottom: 0 }
 
 pub const everywhere = Rect {

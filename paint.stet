@@ -1,10 +1,15 @@
 // The loops that put a tile's runs on a canvas.
 
-import ./art { Art, Quad }
+part proofs/paint
+
+import ./art {
+  Art, Quad, is_kept, size_of, stroke_has_its_cut, stroke_owns_what_it_takes, strokes_are_in_order,
+  visible_pixel_is_owned,
+}
 import ./block { Block, block_size, quad_size }
 import ./color { Pixel }
-import ./cuts { Brush }
-import ./geometry { Frame, Length, Rect }
+import ./cuts { Brush, Cut, Patch, tile_size }
+import ./geometry { Frame, Length, Rect, x_of, y_of }
 
 // Says which part of a tile is drawn, and where. Its pixel (x, y) goes to the canvas's pixel at
 // the index `origin + y * stride + x`, or `- x` if it's mirrored.
@@ -14,6 +19,7 @@ data View {
   stride: Int where -(1 << 31) <= it <= 1 << 31,
   mirror_x: Bool,
   team: Pixel,
+  job: ProofOnly<Job>,
 }
 
 spec fn View.row_start(self, y: Int) -> Int {
@@ -47,6 +53,21 @@ pub simd fn draw(
   team: Pixel,
   clip: Rect,
 ) {
+  proved require art.is_valid(), clip.is_on_canvas(width, canvas.size)
+  claim every at in 0..canvas.size {
+    (x, y) = (frame.column_at(x_of(at, width)), frame.row_at(y_of(at, width)))
+    canvas[at]
+      == if clip.has(x_of(at, width), y_of(at, width))
+          and 0 <= x < tile_size
+          and 0 <= y < tile_size {
+            color.drawn(art.patch.pixel(x, y), art.patch.is_marked(x, y), team, (old canvas)[at])
+          } else {
+            (old canvas)[at]
+          }
+  } by {
+    bounds_hold_visible(art, frame.column_at(x_of(at, width)), frame.row_at(y_of(at, width)))
+  }
+
   whole = frame.to_screen(art.bounds.rect())
   area = whole.intersection(clip)
   if area.is_empty() { return }
@@ -57,7 +78,10 @@ pub simd fn draw(
     stride: if frame.mirror_y { -width } else { width },
     mirror_x: frame.mirror_x,
     team,
+    job: proof_only(Job { before: canvas, width, frame }),
   }
+
+  proof nothing_is_drawn(view, art, area)
 
   // Whole blocks reach past the ends of the runs, and store back what they found there. So they
   // need room in the canvas, and a row's last quad mustn't reach the next row's first.
@@ -75,6 +99,8 @@ pub simd fn draw(
   } else {
     draw_open(edit canvas, art, View { ..view, mirror_x: false })
   }
+
+  proof all_is_drawn(canvas, view, art)
 }
 
 spec fn colored_pixel(brush: Brush, kept: Pixel, team: Pixel) -> Pixel {
@@ -114,6 +140,9 @@ inline fn colored(brush: Brush, pixels: Block, team: Pixel) -> Block {
 }
 
 inline fn draw_open(edit canvas: [Pixel], art: Art, view: View) {
+  proved require view.fits(art), view.is_open(art), view.has_drawn(canvas, art, 0, 0)
+  claim view.has_drawn(canvas, art, 6, 0)
+
   draw_pieces(edit canvas, art, :solid, view)
   draw_pieces(edit canvas, art, :team_solid, view)
   draw_pieces(edit canvas, art, :partial, view)
@@ -123,12 +152,30 @@ inline fn draw_open(edit canvas: [Pixel], art: Art, view: View) {
 }
 
 inline fn draw_pieces(edit canvas: [Pixel], art: Art, brush: Brush, view: View) {
-  if art.range(brush).0 == art.range(brush).1 { return }
+  spec b = Int(brush)
+
+  proved require view.fits(art),
+    view.is_open(art),
+    not brush.is_edge(),
+    view.has_drawn(canvas, art, b, 0)
+  claim view.has_drawn(canvas, art, b + 1, 0)
+
+  proof fitting_art_is_valid(view, art)
+
+  if art.range(brush).0 == art.range(brush).1 {
+    proof no_strokes_are_drawn(canvas, view, art, b)
+    return
+  }
 
   (first, last) = art.rows(brush, view.visible.top, view.visible.bottom)
+  proof rows_above_are_hidden(canvas, view, art, b, first, last)
   pixels = art.pixels[..]
   var start = art.piece_start(first)
-  for piece in art.pieces[first..last] {
+  for i, piece in art.pieces[first..last] {
+    invariant start == art.start(b, first + i), view.has_drawn(canvas, art, b, first + i)
+
+    spec before = canvas
+    proof stroke_has_its_cut(art, b, first + i)
     at = view.index(piece.x, piece.y, block_size)
     length = i32(piece.end) - i32(start)
 
@@ -138,9 +185,13 @@ inline fn draw_pieces(edit canvas: [Pixel], art: Art, brush: Brush, view: View) 
       pixels.prefetch(Int(start) + 16 * block_size)
     }
 
-    stamp(edit canvas, at, block.load(pixels, start), length, brush, view)
+    kept = block.load(pixels, start)
+    stamp(edit canvas, at, kept, length, brush, view)
+    proof one_more_is_drawn(before, canvas, view, art, brush, first + i, at, kept, piece.x, length)
     start = piece.end
   }
+
+  proof rows_below_are_hidden(canvas, view, art, b, last)
 }
 
 // Whether just the first `length` of `pixels` were put on the block of the canvas at `start`.
@@ -196,24 +247,58 @@ inline fn painted(pixels: Block, length: i32, under: Block, brush: Brush, view: 
 }
 
 inline fn draw_quads(edit canvas: [Pixel], art: Art, brush: Brush, view: View) {
-  if art.range(brush).0 == art.range(brush).1 { return }
+  spec b = Int(brush)
+
+  proved require view.fits(art),
+    view.is_open(art),
+    brush.is_edge(),
+    view.has_drawn(canvas, art, b, 0)
+  claim view.has_drawn(canvas, art, b + 1, 0)
+
+  proof fitting_art_is_valid(view, art)
+
+  if art.range(brush).0 == art.range(brush).1 {
+    proof no_strokes_are_drawn(canvas, view, art, b)
+    return
+  }
 
   (first, last) = art.rows(brush, view.visible.top, view.visible.bottom)
+  proof rows_above_are_hidden(canvas, view, art, b, first, last)
   (quads, pixels) =
     (art.quads[first..last], art.pixels[art.quad_start(first)..art.quad_start(last)])
   var i = 0
   while i + 4 <= quads.size {
-    four = [quads[i], quads[i + 1], quads[i + 2], quads[i + 3]]
-    blend_four(edit canvas, block.load(pixels, i * quad_size), four, brush, view)
+    invariant 0 <= i <= quads.size, view.has_drawn(canvas, art, b, first + i)
+
+    spec before = canvas
+    (kept, four) =
+      (block.load(pixels, i * quad_size), [quads[i], quads[i + 1], quads[i + 2], quads[i + 3]])
+    blend_four(edit canvas, kept, four, brush, view)
+    proof more_quads_are_drawn(
+      before,
+      canvas,
+      view,
+      art,
+      brush,
+      first + i,
+      first + i + 4,
+      kept,
+      four,
+    )
     i += 4
   }
 
   // The last quad fills the spare lanes too, which only stores the same pixels again.
   if i < quads.size {
+    spec before = canvas
     (j, k) = (min(i + 1, quads.size - 1), quads.size - 1)
     rest = block.load_quads(pixels, i * quad_size, j * quad_size, k * quad_size, k * quad_size)
-    blend_four(edit canvas, rest, [quads[i], quads[j], quads[k], quads[k]], brush, view)
+    four = [quads[i], quads[j], quads[k], quads[k]]
+    blend_four(edit canvas, rest, four, brush, view)
+    proof more_quads_are_drawn(before, canvas, view, art, brush, first + i, last, rest, four)
   }
+
+  proof rows_below_are_hidden(canvas, view, art, b, last)
 }
 
 // The pixel of a quad that lands on the canvas's pixel `at`, if that's from 0 to 3.
@@ -278,6 +363,9 @@ inline fn blend_four(
 // Draws a tile that's cut at a side or is near an end of the canvas, by clipping each piece and
 // quad.
 simd fn draw_cut(edit canvas: [Pixel], art: Art, view: View) {
+  proved require view.fits(art), view.has_drawn(canvas, art, 0, 0)
+  claim view.has_drawn(canvas, art, 6, 0)
+
   draw_clipped(edit canvas, art, :solid, view)
   draw_clipped(edit canvas, art, :team_solid, view)
   draw_clipped(edit canvas, art, :partial, view)
@@ -287,8 +375,20 @@ simd fn draw_cut(edit canvas: [Pixel], art: Art, view: View) {
 }
 
 inline fn draw_clipped(edit canvas: [Pixel], art: Art, brush: Brush, view: View) {
+  spec b = Int(brush)
+
+  proved require view.fits(art), view.has_drawn(canvas, art, b, 0)
+  claim view.has_drawn(canvas, art, b + 1, 0)
+
+  proof fitting_art_is_valid(view, art)
+
   (first, last) = art.rows(brush, view.visible.top, view.visible.bottom)
+  proof rows_above_are_hidden(canvas, view, art, b, first, last)
   for i in first..last {
+    invariant view.has_drawn(canvas, art, b, i)
+
+    spec before = canvas
+    proof stroke_has_its_cut(art, b, i)
     (x, y, start, end) = if brush.is_edge() {
       (art.quads[i].x, art.quads[i].y, art.quad_start(i), art.quad_start(i + 1))
     } else {
@@ -297,7 +397,10 @@ inline fn draw_clipped(edit canvas: [Pixel], art: Art, brush: Brush, view: View)
 
     left = max(Int(x), view.visible.left)
     length = min(Int(x) + end - start, view.visible.right) - left
-    if length <= 0 { continue }
+    if length <= 0 {
+      proof hidden_stroke_is_drawn(canvas, view, art, b, i)
+      continue
+    }
 
     pixels = block.load(art.pixels, start + left - Int(x))
     at = view.index(u8(left), y, block_size)
@@ -306,7 +409,11 @@ inline fn draw_clipped(edit canvas: [Pixel], art: Art, brush: Brush, view: View)
     } else {
       stamp_at_end(edit canvas, at, pixels, i32(length), brush, view)
     }
+
+    proof one_more_is_drawn(before, canvas, view, art, brush, i, at, pixels, left, length)
   }
+
+  proof rows_below_are_hidden(canvas, view, art, b, last)
 }
 
 // Like `stamp`, for a block that reaches past an end of the canvas.
