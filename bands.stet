@@ -4,7 +4,7 @@
 import masks
 import parallel
 import ./color { Pixel }
-import ./geometry { Frame, Length, Rect }
+import ./geometry { Frame, Length, Rect, x_of, y_of }
 import ./overlap { Figure }
 import ./paint
 
@@ -22,6 +22,12 @@ pub inline fn draw_one(
   team: Pixel,
   clip: Rect,
 ) {
+  proved require clip.is_on_canvas(width, canvas.size)
+  claim every at in 0..canvas.size {
+    (x, y, under) = (x_of(at, width), y_of(at, width), (old canvas)[at])
+    canvas[at] == if clip.has(x, y) { figure.drawn(x, y, team, under) } else { under }
+  }
+
   if figure.tiles.only_part(figure.frame) is some(part) {
     paint.draw(edit canvas, width, part.tile.art, part.frame, team, clip)
     return
@@ -29,6 +35,17 @@ pub inline fn draw_one(
 
   var parts = figure.parts_in(clip)
   while parts.next() is some(part) {
+    invariant parts.is_over(figure.tiles, figure.frame)
+    invariant every at in 0..canvas.size {
+      (x, y, under) = (x_of(at, width), y_of(at, width), (old canvas)[at])
+      canvas[at]
+        == if clip.has(x, y) and not parts.is_ahead(x, y) {
+          figure.drawn(x, y, team, under)
+        } else {
+          under
+        }
+    }
+
     paint.draw(edit canvas, width, part.tile.art, part.frame, team, clip)
   }
 }

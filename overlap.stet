@@ -10,6 +10,12 @@ import ./tiles { Tiles, Walk }
 pub data Figure { tiles: read Tiles, frame: Frame }
 
 pub spec fn Figure.pixel(self, x: Int, y: Int) -> Pixel { @tiles.pixel(@frame, x, y) }
+
+pub spec fn Figure.drawn(self, x: Int, y: Int, team: Pixel, under: Pixel) -> Pixel {
+  is_marked = @tiles.picture.is_marked(@frame.column_at(x), @frame.row_at(y))
+  color.drawn(@pixel(x, y), is_marked, team, under)
+}
+
 pub spec fn Figure.is_solid(self, x: Int, y: Int) -> Bool { color.alpha(@pixel(x, y)) == 255 }
 
 pub spec fn are_solid(a: Figure, b: Figure, x: Int, y: Int) -> Bool {

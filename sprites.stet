@@ -8,7 +8,7 @@ import ./body
 import ./color
 import ./counting { is_anywhere, is_exact }
 import ./cuts { Picture }
-import ./geometry { Frame }
+import ./geometry { Frame, x_of, y_of }
 import ./overlap { Figure }
 import ./scenes
 import ./tiles { Tiles }
@@ -124,6 +124,11 @@ pub spec fn Placed.row_at(self, y: Int) -> Int {
 
 pub spec fn Placed.pixel(self, x: Int, y: Int) -> Pixel { @sprite.pixel(@column_at(x), @row_at(y)) }
 
+// What the formula for one pixel makes of `under`, at the screen's (x, y).
+pub spec fn Placed.drawn(self, x: Int, y: Int, team: Pixel, under: Pixel) -> Pixel {
+  color.drawn(@pixel(x, y), @sprite.is_marked(@column_at(x), @row_at(y)), team, under)
+}
+
 pub spec fn Placed.is_solid(self, x: Int, y: Int) -> Bool { color.alpha(@pixel(x, y)) == 255 }
 
 // Whether the screen's pixel (x, y) is solid in both sprites.
@@ -172,6 +177,13 @@ pub fn Canvas.draw(
   team: Pixel = color.white,
   clip: Rect = geometry.everywhere,
 ) {
+  claim @width == old @width, @height == old @height
+  claim every at in 0..@pixels.size {
+    (x, y, under) = (x_of(at, @width), y_of(at, @width), (old @pixels)[at])
+    @pixels[at] == if clip.has(x, y) { placed.drawn(x, y, team, under) } else { under }
+  }
+
+  proof pixels_are_in_bounds(self)
   placed.sprite.tiles.first().art.prefetch()
   bands.draw_one(edit @pixels, @width, placed.figure(), team, @bounds().intersection(clip))
 }
@@ -198,6 +210,16 @@ pub fn Canvas.draw_all(
 }
 
 inline fn Canvas.bounds(self) -> Rect { Rect { left: 0, top: 0, right: @width, bottom: @height } }
+
+proof fn pixels_are_in_bounds(canvas: Canvas) {
+  claim every at in 0..canvas.pixels.size {
+    0 <= x_of(at, canvas.width) < canvas.width and 0 <= y_of(at, canvas.width) < canvas.height
+  } by {
+    geometry.index_has_one_place(at, canvas.width, 0, 0)
+  }
+
+  claim every bottom in 0..canvas.height + 1 { bottom * canvas.width <= canvas.pixels.size }
+}
 
 // `Contact { count, bounds }` says that `count` pixels are solid in both of two sprites, and that
 // `bounds` is the smallest rectangle around those pixels.
