@@ -1,12 +1,15 @@
 // Draws many sprites one band of the canvas at a time. A band fits in a core's cache, where the
 // whole canvas doesn't, and different cores can draw different bands.
 
+part proofs/bands
+
 import masks
 import parallel
 import ./color { Pixel }
 import ./geometry { Frame, Length, Rect, x_of, y_of }
 import ./overlap { Figure }
 import ./paint
+import ./sprites { Placed, drawn_in_turn }
 
 // Each sprite has a bit for each band.
 const most_bands = 64
@@ -50,49 +53,152 @@ pub inline fn draw_one(
   }
 }
 
-// Draws the figures 0..count in order. `rect_at` gives a rectangle around each.
-pub inline fn draw_all(
-  edit canvas: [Pixel],
-  width: Length,
-  clip: Rect,
-  count: Size,
-  rect_at: pure fn(Int) -> Rect,
-  figure_at: pure fn(Int) -> Figure,
-  team_at: pure fn(Int) -> Pixel,
-) {
-  if not is_worth_sharing(count, i => rect_at(i).intersection(clip)) {
-    for i in 0..count { draw_one(edit canvas, width, figure_at(i), team_at(i), clip) }
+// Draws a scene's sprites in order. `clip` has to be within the canvas.
+pub fn draw_all(edit canvas: [Pixel], width: Length, clip: Rect, scene: [Placed], teams: [Pixel]) {
+  proved require clip.is_on_canvas(width, canvas.size)
+  claim has_drawn(old canvas, canvas, width, 0, clip, scene, teams, scene.size)
+
+  if not is_worth_sharing(scene, clip) {
+    for i, placed in scene {
+      invariant has_drawn(old canvas, canvas, width, 0, clip, scene, teams, i)
+
+      spec before = canvas
+      figure = placed.figure()
+      draw_one(edit canvas, width, figure, team_of(teams, i), clip)
+      proof one_more_is_drawn(old canvas, before, canvas, width, 0, clip, scene, teams, i, figure)
+    }
+
     return
   }
 
   height = band_height(width, clip.bottom - clip.top)
-  reaches =
-    parallel.filled_by(count, i => bands_of(rect_at(i).intersection(clip), clip.top, height))
-  edit rows = canvas[clip.top * width..clip.bottom * width]
-  rows.parallel_chunks(height * width, (start, edit band) => {
-    top = clip.top + start / width
-    band_clip = Rect { ..clip, top: 0, bottom: band.size / width }
-    var from = 0, found = [0; members_at_once + 64]
-    while from < count {
-      size = more_members(reaches, start / width / height, edit from, edit found)
-      members = found[..size]
-      for at, i in members {
-        // A tile has to arrive before its runs can be asked for.
-        if members.get(at + 4) is some(later) { figure_at(later).tiles.prefetch() }
-        if members.get(at + 1) is some(next) { figure_at(next).tiles.first().art.prefetch() }
+  reaches = parallel.filled_by(
+    scene.size,
+    i => bands_of(scene[i].rect().intersection(clip), clip.top, height),
+  )
+  prove are_reaches(reaches, scene, clip, height) by {
+    unfold are_reaches(reaches, scene, clip, height)
+  }
 
-        figure = figure_at(i)
-        in_band = Figure { ..figure, frame: Frame { ..figure.frame, y: figure.frame.y - top } }
-        draw_one(edit band, width, in_band, team_at(i), band_clip)
-      }
+  edit rows = canvas[clip.top * width..clip.bottom * width]
+  spec before = rows
+  rows.parallel_chunks(height * width, (start, edit band) => {
+    invariant every at in 0..rows.size {
+      rows[at]
+        == if at < start {
+          goal(width, clip, scene, teams, clip.top * width + at, before[at])
+        } else {
+          before[at]
+        }
     }
+
+    draw_band(edit band, start, width, height, clip, scene, teams, reaches)
   })
+
+  proof rows_hold_clip(width, clip, canvas.size)
 }
 
-inline fn is_worth_sharing(count: Size, area_at: fn(Int) -> Rect) -> Bool {
+// Draws the band that begins `start` pixels after the clip's first row does.
+inline fn draw_band(
+  edit band: [Pixel],
+  start: Int,
+  width: Length,
+  height: Length,
+  clip: Rect,
+  scene: [Placed],
+  teams: [Pixel],
+  reaches: [u64],
+) {
+  proved require is_band(start, band.size, width, height, clip),
+    are_reaches(reaches, scene, clip, height)
+  claim every at in 0..band.size {
+    band[at] == goal(width, clip, scene, teams, clip.top * width + start + at, (old band)[at])
+  }
+
+  (top, number) = (clip.top + start / width, start / width / height)
+  band_clip = Rect { ..clip, top: 0, bottom: band.size / width }
+  proof band_has_its_rows(start, band.size, width, height, clip, reaches, scene)
+  var from = 0, found = [0; members_at_once + 64]
+  while from < scene.size {
+    invariant 0 <= from <= scene.size,
+      has_drawn(old band, band, width, top, band_clip, scene, teams, from)
+
+    spec first = from
+    size = more_members(reaches, number, edit from, edit found)
+    members = found[..size]
+    for at, i in members {
+      invariant has_drawn(
+        old band,
+        band,
+        width,
+        top,
+        band_clip,
+        scene,
+        teams,
+        past(found, first, at),
+      )
+
+      // A tile has to arrive before its runs can be asked for.
+      if members.get(at + 4) is some(later) { scene[later].figure().tiles.prefetch() }
+      if members.get(at + 1) is some(next) { scene[next].figure().tiles.first().art.prefetch() }
+
+      spec before = band
+      proof others_are_skipped(
+        old band,
+        band,
+        width,
+        top,
+        band_clip,
+        scene,
+        teams,
+        past(found, first, at),
+        i,
+      )
+      figure = scene[i].figure()
+      in_band = Figure { ..figure, frame: Frame { ..figure.frame, y: figure.frame.y - top } }
+      draw_one(edit band, width, in_band, team_of(teams, i), band_clip)
+      proof one_more_is_drawn(
+        old band,
+        before,
+        band,
+        width,
+        top,
+        band_clip,
+        scene,
+        teams,
+        i,
+        in_band,
+      )
+    }
+
+    proof others_are_skipped(
+      old band,
+      band,
+      width,
+      top,
+      band_clip,
+      scene,
+      teams,
+      past(found, first, size),
+      from,
+    )
+  }
+
+  proof band_meets_goal(old band, band, start, width, height, clip, scene, teams)
+}
+
+inline fn team_of(teams: [Pixel], i: Int) -> Pixel {
+  if teams.is_empty() { color.white } else { teams[i] }
+}
+
+inline fn is_worth_sharing(scene: [Placed], clip: Rect) -> Bool {
+  claim if result { not clip.is_empty() }
+
   var pixels = 0
-  for i in 0..count {
-    area = area_at(i)
+  for placed in scene {
+    invariant pixels == 0 or not clip.is_empty()
+
+    area = placed.rect().intersection(clip)
     if not area.is_empty() {
       pixels += (area.right - area.left) * (area.bottom - area.top)
     }
@@ -111,9 +217,17 @@ fn band_height(width: Length, height: Length) -> Length {
 
 // Returns a bit for each band that an area reaches, if the first begins at the row `top`.
 inline fn bands_of(area: Rect, top: Int, height: Length) -> u64 {
+  claim every band in 0..most_bands {
+    if is_in_band(area, top, height, band) { has_bit(result, band) }
+  }
+
   if area.is_empty() { return 0 }
 
   (first, last) = (u32(area.top - top) / u32(height), u32(area.bottom - 1 - top) / u32(height))
+  prove every band in 0..most_bands {
+    if is_in_band(area, top, height, band) { first <= band <= last }
+  }
+
   (u64.max_value() <<% first) & (u64.max_value() >> (most_bands - 1 - last))
 }
 
@@ -128,15 +242,36 @@ simd fn more_members(
   edit members: [Int; members_at_once + 64],
 ) -> Size {
   require 0 <= band < most_bands
+  proved require 0 <= from <= reaches.size
+  claim old from <= from <= reaches.size,
+    band < most_bands,
+    are_members(members, result, reaches, band, old from, from)
 
   var start = from, count = 0
   while start < reaches.size and count < members_at_once {
+    invariant from == old from,
+      from <= start <= reaches.size,
+      are_members(members, count, reaches, band, from, start)
+
     end = min(start + 64, reaches.size)
     var found: u64 = 0
-    for k, reach in reaches[start..end] { found |= ((reach >> band) & 1) << k }
+    for k, reach in reaches[start..end] {
+      invariant every bit in 0..64 {
+        has_bit(found, bit) == (bit < k and has_bit(reaches[start + bit], band))
+      }
 
+      found |= ((reach >> band) & 1) << k
+    }
+
+    spec var next = start
     while found != 0 {
+      invariant start <= next <= end, are_members(members, count, reaches, band, from, next)
+      invariant every i in start..start + 64 {
+        has_bit(found, i - start) == (next <= i < end and has_bit(reaches[i], band))
+      }
+
       members[count] = start + masks.first_set_bit(found)
+      spec next = members[count] + 1
       count += 1
       found = masks.clear_first_set_bit(found)
     }

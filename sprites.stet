@@ -197,15 +197,33 @@ pub fn Canvas.draw_all(
   clip: Rect = geometry.everywhere,
 ) {
   require teams.is_empty() or teams.size == scene.size
+  claim @width == old @width, @height == old @height
+  claim every at in 0..@pixels.size {
+    (x, y, under) = (x_of(at, @width), y_of(at, @width), (old @pixels)[at])
+    @pixels[at]
+      == if clip.has(x, y) { drawn_in_turn(scene, teams, scene.size, x, y, under) } else { under }
+  }
 
-  bands.draw_all(
-    edit @pixels,
-    @width,
-    @bounds().intersection(clip),
-    scene.size,
-    i => scene[i].rect(),
-    i => scene[i].figure(),
-    i => if teams.is_empty() { color.white } else { teams[i] },
+  proof pixels_are_in_bounds(self)
+  bands.draw_all(edit @pixels, @width, @bounds().intersection(clip), scene, teams)
+}
+
+// What the first `count` sprites of a scene make of `under` at (x, y), one after the other.
+pub spec fn drawn_in_turn(
+  scene: [Placed],
+  teams: [Pixel],
+  count: Int,
+  x: Int,
+  y: Int,
+  under: Pixel,
+) -> Pixel {
+  if not 0 < count <= scene.size { return under }
+
+  scene[count - 1].drawn(
+    x,
+    y,
+    teams.get(count - 1) else color.white,
+    drawn_in_turn(scene, teams, count - 1, x, y, under),
   )
 }
 
@@ -276,6 +294,15 @@ internal inline fn Placed.figure(self) -> Figure {
   Figure { tiles: @sprite.tiles, frame: @frame() }
 }
 
-inline fn Placed.rect(self) -> Rect {
+internal inline fn Placed.rect(self) -> Rect {
   Rect { left: @x, top: @y, right: @x + @sprite.width, bottom: @y + @sprite.height }
+}
+
+// Whether a figure is this sprite, on rows that begin at the screen's `top`.
+internal spec fn Placed.lies_as(self, figure: Figure, top: Int) -> Bool {
+  identical(figure.tiles, @sprite.tiles)
+    and figure.frame.mirror_x == @mirror_x
+    and figure.frame.mirror_y == @mirror_y
+    and @column_at(figure.frame.x) == 0
+    and @row_at(figure.frame.y + top) == 0
 }
