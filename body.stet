@@ -10,6 +10,7 @@ import masks
 import ./counting { count_in, is_anywhere, is_exact, surrounds }
 import ./cuts { Cut, Patch, is_taken, solid, tile_size }
 import ./geometry { Frame, Place, Rect, TileRect, everywhere }
+import ./spans { Span, are_separate, cover }
 
 const strip_height = 16
 
@@ -29,7 +30,7 @@ pub type Body {
   margins: List<u8>,
 }
 
-// Whether its runs hold just the patch's solid pixels, and none of them twice.
+// Whether its runs hold just the patch's solid pixels, and those of a row go from left to right.
 pub spec fn Body.is_of(self, patch: Patch) -> Bool {
   opaque
 
@@ -40,7 +41,11 @@ pub spec fn Body.is_of(self, patch: Patch) -> Bool {
       every x in 0..tile_size {
         (patch.kind(x, y) == solid) == (any slot in 0..Int(@slots) { @in_run(slot, x, y) })
           and every slot in 0..Int(@slots) {
-            every earlier in 0..slot { not (@in_run(slot, x, y) and @in_run(earlier, x, y)) }
+            every earlier in 0..slot {
+              every later_x in x..tile_size {
+                not (@in_run(slot, x, y) and @in_run(earlier, later_x, y))
+              }
+            }
           }
       }
     }
@@ -217,6 +222,7 @@ pub spec fn Shape.is_valid(self) -> Bool {
     and @height <= tile_size
     and (@slots > 0 or @width == 0)
     and @has_separate_runs()
+    and @has_runs_in_order()
 }
 
 spec fn Shape.has_separate_runs(self) -> Bool {
@@ -227,6 +233,17 @@ spec fn Shape.has_separate_runs(self) -> Bool {
       every slot in 0..Int(@slots) {
         if @in_run(slot, x, y) { @slot_at(x, y) == slot }
       }
+    }
+  }
+}
+
+// Whether a row's runs go from left to right through the slots, or the other way if it's mirrored.
+spec fn Shape.has_runs_in_order(self) -> Bool {
+  opaque
+
+  every x: Int, y: Int, other_x: Int {
+    if @has(x, y) and @has(other_x, y) and @slot_at(x, y) < @slot_at(other_x, y) {
+      (x < other_x) != @mirror_x
     }
   }
 }
@@ -623,15 +640,32 @@ inline fn narrowest(margins: Strip) -> (u8, u8) {
   (u8(left), u8(right >> 8))
 }
 
-// Visits the left and right of each run on the screen's row y, from left to right.
-pub inline fn Shape.each_run(self, y: Int, visit: fn(Int, Int)) {
+// Adds its runs on the screen's row y to some that are left of them.
+pub inline fn Shape.add_runs(self, y: Int, edit runs: List<Span>) {
+  proved require @is_valid(), are_separate(runs)
+  proved require every x: Int, own_x: Int {
+    if cover(runs, x) and @has(own_x, y) { x < own_x }
+  }
+
+  claim are_separate(runs), every x: Int { cover(runs, x) == (cover(old runs, x) or @has(x, y)) }
+
   if not @top <= y < @top + @height { return }
 
   row = if @mirror_y { @top + @height - 1 - y } else { y - @top }
   for i in 0..@slots {
+    spec first = if @mirror_x { @slots - i } else { 0 }
+
+    invariant are_separate(runs),
+      every x: Int {
+        cover(runs, x) == (cover(old runs, x) or first <= @slot_at(x, y) < first + i)
+      }
+
     slot = if @mirror_x { @slots - 1 - i } else { i }
     at = padding + 2 * (Int(slot) * Int(@height) + row)
     (left, right) = (@margins[at + Int(@mirror_x)], @margins[at + 1 - Int(@mirror_x)])
-    if left != no_run { visit(@left + left, @left + @width - right) }
+    run = Span { left: @left + left, right: @left + @width - right }
+    prove left == @margin(slot, y - @top, 0), right == @margin(slot, y - @top, 1)
+    proof run_is_in_its_place(self, slot, y, run)
+    if run.left < run.right { spans.add(edit runs, run) }
   }
 }

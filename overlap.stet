@@ -4,6 +4,7 @@ import ./body { Contact, Shape, are_both_on }
 import ./color { Pixel }
 import ./counting { is_anywhere, is_exact }
 import ./geometry { Frame, Rect, nowhere }
+import ./spans { Span, are_separate, are_stretches, cover, is_listed }
 import ./tiles { Tiles, Walk }
 
 // A sprite's tiles at their place on the screen.
@@ -206,42 +207,57 @@ inline fn Figure.contact_with_shape(self, shape: Shape) -> Contact {
 
 // Lists each stretch of a row that's solid in both, in reading order.
 pub fn stretches(a: Figure, b: Figure) -> List<Rect> {
+  claim are_stretches(result),
+    every x: Int, y: Int { is_listed(result, x, y) == are_solid(a, b, x, y) }
+
   var found = List<Rect>(), a_runs = List<Span>(), b_runs = List<Span>()
+  prove every x: Int, y: Int { not is_listed(found, x, y) } by { unfold is_listed(found, x, y) }
   shared = a.bounds().intersection(b.bounds())
   if shared.is_empty() { return found }
 
-  for y in shared.top..shared.bottom {
-    row = Rect { ..shared, top: y, bottom: y + 1 }
-    a.list_runs(row, edit a_runs)
-    b.list_runs(row, edit b_runs)
-    var i = 0, j = 0
-    while i < a_runs.size and j < b_runs.size {
-      (p, q) = (a_runs[i], b_runs[j])
-      stretch = Rect { ..row, left: max(p.left, q.left), right: min(p.right, q.right) }
-      if not stretch.is_empty() { found.push(stretch) }
-
-      // The run that ends first can't reach any of the other's later ones.
-      i += Int(p.right <= q.right)
-      j += Int(q.right <= p.right)
+  for row in shared.top..shared.bottom {
+    invariant are_stretches(found), every rect in found { rect.top < row }
+    invariant every x: Int, y: Int {
+      is_listed(found, x, y) == (y < row and are_solid(a, b, x, y))
     }
+
+    area = Rect { ..shared, top: row, bottom: row + 1 }
+    a.list_runs(area, edit a_runs)
+    b.list_runs(area, edit b_runs)
+    spans.add_shared(edit found, a_runs, b_runs, row)
   }
 
   found
 }
 
-data Span { left: Int, right: Int }
-
 // Replaces `runs` with those of the tiles along one row of the screen, joined where the tiles meet.
 fn Figure.list_runs(self, row: Rect, edit runs: List<Span>) {
+  claim are_separate(runs)
+  claim every x: Int {
+    if cover(runs, x) {
+      @is_solid(x, row.top)
+    } else {
+      not (row.has(x, row.top) and @is_solid(x, row.top))
+    }
+  }
+
   runs.clear()
+  prove every x: Int { not cover(runs, x) } by { unfold cover(runs, x) }
   var parts = @parts_in(row)
   while parts.next() is some(part) {
-    part.shape().each_run(row.top, (left, right) => {
-      if edit runs.last() is some(last) and last.right == left {
-        last.right = right
+    invariant parts.is_over(@tiles, @frame), are_separate(runs)
+    invariant every x: Int {
+      if cover(runs, x) {
+        @is_solid(x, row.top)
       } else {
-        runs.push(Span { left, right })
+        parts.is_ahead(x, row.top) or not (row.has(x, row.top) and @is_solid(x, row.top))
       }
-    })
+    }
+
+    invariant every x: Int, later_x: Int {
+      if cover(runs, x) and parts.is_ahead(later_x, row.top) { x < later_x }
+    }
+
+    part.shape().add_runs(row.top, edit runs)
   }
 }

@@ -11,6 +11,7 @@ import ./cuts { Picture }
 import ./geometry { Frame, x_of, y_of }
 import ./overlap { Figure }
 import ./scenes
+import ./spans { are_stretches, is_listed }
 import ./tiles { Tiles }
 
 // A color as 0xAARRGGBB, where an alpha of 0 is transparent and 255 is solid.
@@ -276,6 +277,9 @@ pub fn Placed.contact(self, other: Placed) -> Contact? {
 // Lists the very pixels that are solid in both sprites, in reading order, as rectangles that are
 // one row high and as wide as they can be.
 pub fn Placed.shared_pixels(self, other: Placed) -> List<Rect> {
+  claim every x: Int, y: Int { is_listed(result, x, y) == @meets_at(other, x, y) }
+  claim are_stretches(result)
+
   overlap.stretches(@figure(), other.figure())
 }
 

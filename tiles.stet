@@ -250,6 +250,11 @@ pub inline fn Walk.next(edit self) -> Part? {
     }
   }
 
+  // Those of a row come from left to right.
+  claim every x: Int, y: Int, later_x: Int {
+    if result is some(part) and part.has(x, y) and @is_ahead(later_x, y) { x < later_x }
+  }
+
   if @row >= @end_row { return none }
 
   (column, row) = (@column, @row)

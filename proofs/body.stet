@@ -261,4 +261,24 @@ proof fn placed_body_shows(body: Body, frame: Frame, shape: Shape, patch: Patch)
   }
 
   prove shape.has_separate_runs() by { unfold shape.has_separate_runs() }
+  prove shape.has_runs_in_order() by { unfold shape.has_runs_in_order() }
+}
+
+proof fn run_is_in_its_place(shape: Shape, slot: Int, y: Int, run: Span) {
+  require shape.is_valid(), 0 <= slot < shape.slots, shape.top <= y < shape.top + shape.height
+  require run.left == shape.left + shape.margin(slot, y - shape.top, 0)
+  require run.right == shape.left + shape.width - shape.margin(slot, y - shape.top, 1)
+  claim every x: Int { (shape.slot_at(x, y) == slot) == (run.left <= x < run.right) }
+  claim run.left >= run.right or shape.has(run.left, y)
+  claim every x: Int {
+    if run.left < run.right
+        and shape.has(x, y)
+        and (if shape.mirror_x { shape.slot_at(x, y) > slot } else { shape.slot_at(x, y) < slot }) {
+      x < run.left
+    }
+  }
+
+  unfold shape.has_separate_runs()
+  unfold shape.has_runs_in_order()
+  prove run.left >= run.right or shape.slot_at(run.left, y) == slot
 }
