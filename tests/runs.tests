@@ -1,6 +1,6 @@
 import random
 import sprites { Run, Sprite, WrongSize }
-import ./pictures { art, random_picture }
+import ./pictures { art, random_picture, random_team_picture }
 
 test "each row becomes skip, copy and blend runs" {
   sprite = art([".......", "..+##+.", ".......", "###.#++", "......."]).prepare()
@@ -57,6 +57,21 @@ test "the runs are the longest stretches of each kind of pixel" (seed: u64) {
     row = picture.pixels[y * picture.width..(y + 1) * picture.width]
     stretches = row.chunks_by(pixel => run_of(pixel, 1))
     expect sprite.runs(y) == stretches.map(stretch => run_of(stretch[0], stretch.size))
+  }
+}
+
+test "across tiles too, a blend run also ends just where the team mask changes" (seed: u64) {
+  var rng = random.new(seed)
+  picture = random_team_picture(edit rng, 1 + rng.below(300), 1 + rng.below(3))
+  sprite = picture.prepare()
+  for y in 0..picture.height {
+    row = List.filled_by(picture.width, x => {
+      at = y * picture.width + x
+      (picture.pixels[at], picture.team_mask[at] and run_of(picture.pixels[at], 1) is :blend(_))
+    })
+
+    stretches = row.chunks_by(((pixel, is_marked)) => (run_of(pixel, 1), is_marked))
+    expect sprite.runs(y) == stretches.map(stretch => run_of(stretch[0].0, stretch.size))
   }
 }
 
