@@ -74,8 +74,6 @@ pub fn Art.new(patch: Patch, cuts: [Cut]) -> Art {
       ends[b] == rank(cuts, n, b) and pixel_ends[b] == room(group(cuts, b), rank(cuts, n, b))
     }
 
-    invariant every m in 0..n { is_within(cuts[m], bounds) }
-
     proof cut_is_in_its_group(cuts, n)
     ends[Int(cut.brush)] += 1
     pixel_ends[Int(cut.brush)] += if cut.brush.is_edge() { quad_size } else { cut.length }
@@ -83,7 +81,7 @@ pub fn Art.new(patch: Patch, cuts: [Cut]) -> Art {
   }
 
   spec (counts, sizes) = (ends, pixel_ends)
-  prove every b in 0..6 { counts[b] == group(cuts, b).size } by { unfold group(cuts, b) }
+  prove every b in 0..6 { counts[b] == group(cuts, b).size }
   var pieces = List.filled(ends[..Int(Brush.edge)].sum(), Piece { x: 0, y: 0, end: 0 })
   var quads = List.filled(ends[Int(Brush.edge)..].sum(), Quad { x: 0, y: 0 })
   var pixels = List.filled(pixel_ends.sum() + block_size - 1, u32(0))
@@ -93,10 +91,7 @@ pub fn Art.new(patch: Patch, cuts: [Cut]) -> Art {
   solid_and_partial_pixels = u16(pixel_ends[Int(Brush.edge)])
 
   spec plan = Plan { patch, cuts, firsts: ends, starts: pixel_ends }
-  prove plan.is_valid() by { unfold plan.is_valid() }
-  prove every b in 0..6 { plan.is_filled(Stock { pieces, quads, pixels }, b, 0) } by {
-    unfold plan.is_filled(Stock { pieces, quads, pixels }, b, 0)
-  }
+  prove plan.is_valid()
 
   for n, cut in cuts {
     invariant every b in 0..6 {
@@ -113,7 +108,6 @@ pub fn Art.new(patch: Patch, cuts: [Cut]) -> Art {
     Cut { x, y, length, brush } = cut
     (index, start) = (ends[Int(brush)], pixel_ends[Int(brush)])
     keep(patch, cut, edit pixels[start..start + length])
-    prove every k in 0..Int(length) { is_kept(pixels[start + k], patch, cut, k) }
     if brush.is_edge() {
       quads[index] = Quad { x, y }
       pixel_ends[Int(brush)] += quad_size
@@ -149,15 +143,10 @@ inline fn keep(patch: Patch, cut: Cut, edit kept: [Pixel]) {
   proved require cut.fits(patch), kept.size == cut.length
   claim every k in 0..kept.size { is_kept(kept[k], patch, cut, k) } by {
     unfold is_kept(kept[k], patch, cut, k)
-    unfold patch.kind(cut.x + k, cut.y)
-    unfold patch.kind(cut.x, cut.y)
   }
 
   Cut { x, y, length, brush } = cut
   (row, marks) = (patch.row(y)[x..x + length], patch.marks(y)[x..x + length])
-  prove every k in 0..Int(length) {
-    row[k] == patch.pixel(x + k, y) and marks[k] == patch.is_marked(x + k, y)
-  }
 
   if brush.is_edge() {
     for k in 0..length {

@@ -62,10 +62,8 @@ pub fn draw_all(edit canvas: [Pixel], width: Length, clip: Rect, scene: [Placed]
     for i, placed in scene {
       invariant has_drawn(old canvas, canvas, width, 0, clip, scene, teams, i)
 
-      spec before = canvas
       figure = placed.figure()
       draw_one(edit canvas, width, figure, team_of(teams, i), clip)
-      proof one_more_is_drawn(old canvas, before, canvas, width, 0, clip, scene, teams, i, figure)
     }
 
     return
@@ -76,9 +74,6 @@ pub fn draw_all(edit canvas: [Pixel], width: Length, clip: Rect, scene: [Placed]
     scene.size,
     i => bands_of(scene[i].rect().intersection(clip), clip.top, height),
   )
-  prove are_reaches(reaches, scene, clip, height) by {
-    unfold are_reaches(reaches, scene, clip, height)
-  }
 
   edit rows = canvas[clip.top * width..clip.bottom * width]
   spec before = rows
@@ -142,7 +137,6 @@ inline fn draw_band(
       if members.get(at + 4) is some(later) { scene[later].figure().tiles.prefetch() }
       if members.get(at + 1) is some(next) { scene[next].figure().tiles.first().art.prefetch() }
 
-      spec before = band
       proof others_are_skipped(
         old band,
         band,
@@ -157,18 +151,6 @@ inline fn draw_band(
       figure = scene[i].figure()
       in_band = Figure { ..figure, frame: Frame { ..figure.frame, y: figure.frame.y - top } }
       draw_one(edit band, width, in_band, team_of(teams, i), band_clip)
-      proof one_more_is_drawn(
-        old band,
-        before,
-        band,
-        width,
-        top,
-        band_clip,
-        scene,
-        teams,
-        i,
-        in_band,
-      )
     }
 
     proof others_are_skipped(
@@ -196,8 +178,6 @@ inline fn is_worth_sharing(scene: [Placed], clip: Rect) -> Bool {
 
   var pixels = 0
   for placed in scene {
-    invariant pixels == 0 or not clip.is_empty()
-
     area = placed.rect().intersection(clip)
     if not area.is_empty() {
       pixels += (area.right - area.left) * (area.bottom - area.top)
@@ -224,9 +204,6 @@ inline fn bands_of(area: Rect, top: Int, height: Length) -> u64 {
   if area.is_empty() { return 0 }
 
   (first, last) = (u32(area.top - top) / u32(height), u32(area.bottom - 1 - top) / u32(height))
-  prove every band in 0..most_bands {
-    if is_in_band(area, top, height, band) { first <= band <= last }
-  }
 
   (u64.max_value() <<% first) & (u64.max_value() >> (most_bands - 1 - last))
 }

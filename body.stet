@@ -116,14 +116,12 @@ fn solid_runs(cuts: [Cut], patch: ProofOnly<Patch>) -> List<Run> {
   for done, cut in cuts {
     invariant are_joined(runs, cuts, done, patch)
 
-    spec before = runs
     if not cut.brush.is_solid() { continue }
 
     var slot: u8 = 0
     if edit runs.last() is some(last) and last.y == cut.y {
       if last.right == cut.x {
         last.right += cut.length
-        proof longer_run_is_joined(before, runs, cuts, done, patch)
         continue
       }
 
@@ -131,10 +129,8 @@ fn solid_runs(cuts: [Cut], patch: ProofOnly<Patch>) -> List<Run> {
     }
 
     runs.push(Run { y: cut.y, left: cut.x, right: cut.x + cut.length, slot })
-    proof new_run_is_joined(before, runs[before.size], cuts, done, patch)
   }
 
-  proof joined_runs_hold_all(runs, cuts, patch)
   runs
 }
 
@@ -268,7 +264,6 @@ inline fn Shape.reader(self, row: u8, left: u8, right: u8) -> Reader {
   both = [u16(left) | (u16(right) << 8); strip_height]
   for k in 0..2 * strip_height { order[k] = u8(k) ^ flip }
   for k in 0..2 * strip_height { trims[k] = u8.wrap(both[k / 2] >> (8 * (k % 2))) }
-  prove every k in 0..strip_height { trims[2 * k] == left and trims[2 * k + 1] == right }
   Reader { margins: @margins, at: padding + 2 * first_row, step: 2 * u16(@height), order, trims }
 }
 
@@ -338,24 +333,10 @@ inline fn overlap(a: Shape, b: Shape, met: Meeting, row: u8) -> Overlap {
   var counts = [u16(0); strip_height], margins = [no_run; 2 * strip_height], a_slots = a.slots
   prove every k in 0..strip_height {
     Overlap { counts, margins }.lane(k).has_compared(a, b, met, row + k, 0, 0)
-  } by {
-    nothing_is_compared(a, b, met, row + k)
   }
 
   loop {
     spec i = a.slots - a_slots
-
-    invariant 1 <= a_slots <= a.slots
-    invariant a.is_read_by(
-      a_reader,
-      i,
-      met.a_top + row,
-      met.a_left,
-      a.width - met.a_left - met.width,
-    )
-    invariant every k in 0..strip_height {
-      Overlap { counts, margins }.lane(k).has_compared(a, b, met, row + k, i, 0)
-    }
 
     spec a_before = a_reader
     a_strip = a_reader.next()
@@ -373,14 +354,6 @@ inline fn overlap(a: Shape, b: Shape, met: Meeting, row: u8) -> Overlap {
     loop {
       spec j = b.slots - b_slots
 
-      invariant 1 <= b_slots <= b.slots
-      invariant b.is_read_by(
-        b_reader,
-        j,
-        met.b_top + row,
-        met.b_left,
-        b.width - met.b_left - met.width,
-      )
       invariant every k in 0..strip_height {
         Overlap { counts, margins }.lane(k).has_compared(a, b, met, row + k, i, j)
       }
@@ -454,7 +427,6 @@ inline fn add_shared(
   }
 
   spec both = shared
-  spec packed = pairs
   prove every k in 0..strip_height {
     (pairs[k] & 255) == both[2 * k] and (pairs[k] >> 8) == both[2 * k + 1]
   }
@@ -467,10 +439,6 @@ inline fn add_shared(
 
   prove every k in 0..strip_height {
     counts[k] == before.counts[k] + max(widths[k] - both[2 * k] - both[2 * k + 1], 0)
-  }
-
-  prove every k in 0..strip_height {
-    pairs[k] == if widths[k] <= both[2 * k] + both[2 * k + 1] { 0xffff } else { packed[k] }
   }
 
   for k in 0..2 * strip_height { shared[k] = u8.wrap(pairs[k / 2] >> (8 * (k % 2))) }
@@ -487,7 +455,6 @@ inline fn Overlap.rows(self) -> u16 {
   claim if result != 0 { @touches_within(result.trailing_zeros(), result.bit_width()) }
 
   rows = masks.bitmask_x16(k => @counts[k] != 0)
-  proof ends_of_bits(rows)
   rows
 }
 
@@ -497,6 +464,7 @@ pub inline fn touches(a: Shape, b: Shape) -> Bool {
 
   met = meeting(a, b) else return false
   for row in 0..met.height by strip_height {
+    // No earlier strip has a pixel of both.
     invariant are_apart_above(a, b, met, row)
 
     found = overlap(a, b, met, row)
@@ -549,8 +517,8 @@ pub inline fn contact(a: Shape, b: Shape) -> TileContact? {
   met = try meeting(a, b)
   var counts = [u16(0); strip_height], margins = [no_run; 2 * strip_height]
   var top = Int(met.height), bottom = 0, row: u8 = 0
-  proof nothing_is_summed(Overlap { counts, margins }, a, b, met)
   loop {
+    // The lanes, the top and the bottom sum up the rows above this strip.
     invariant row < met.height,
       Overlap { counts, margins }.summary(top, bottom).covers(a, b, met, row)
 
@@ -582,7 +550,6 @@ pub inline fn contact(a: Shape, b: Shape) -> TileContact? {
   }
 
   spec summary = Overlap { counts, margins }.summary(top, bottom)
-  proof summary_decides_touch(summary, a, b, met, row + strip_height)
   if bottom == 0 { return none }
 
   (count, (left, right)) = (total(counts), narrowest(margins))
@@ -664,7 +631,6 @@ pub inline fn Shape.add_runs(self, y: Int, edit runs: List<Span>) {
     at = padding + 2 * (Int(slot) * Int(@height) + row)
     (left, right) = (@margins[at + Int(@mirror_x)], @margins[at + 1 - Int(@mirror_x)])
     run = Span { left: @left + left, right: @left + @width - right }
-    prove left == @margin(slot, y - @top, 0), right == @margin(slot, y - @top, 1)
     proof run_is_in_its_place(self, slot, y, run)
     if run.left < run.right { spans.add(edit runs, run) }
   }

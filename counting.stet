@@ -32,9 +32,6 @@ pub spec fn is_anywhere(test: fn(Int, Int) -> Bool) -> Bool {
 pub proof fn nothing_is_exact(test: fn(Int, Int) -> Bool) {
   require not is_anywhere(test)
   claim is_exact(0, nowhere, test)
-
-  same_pixels_count_alike(everywhere, test, nowhere, test)
-  unfold count_in(nowhere, test)
 }
 
 pub proof fn same_pixels_are_exact(
@@ -45,8 +42,6 @@ pub proof fn same_pixels_are_exact(
 ) {
   require is_exact(count, bounds, known), every x: Int, y: Int { test(x, y) == known(x, y) }
   claim is_exact(count, bounds, test)
-
-  same_pixels_count_alike(everywhere, known, everywhere, test)
 }
 
 // The counts and the bounds of two sets of pixels that are apart give those of both.
@@ -120,8 +115,6 @@ pub proof fn count_says_whether_any(count: Int, bounds: Rect, test: fn(Int, Int)
   require is_exact(count, bounds, test)
   claim (count > 0) == is_anywhere(test)
 
-  unfold count_in(everywhere, test)
-  if not is_anywhere(test) { nothing_is_exact(test) }
   prove every x: Int, y: Int {
     if test(x, y) { count > 0 }
   } by {
@@ -133,7 +126,6 @@ proof fn one_pixel_counts(area: Rect, test: fn(Int, Int) -> Bool, column: Int, r
   require area.left <= column < area.right, area.top <= row < area.bottom, test(column, row)
   claim count_in(area, test) > 0
 
-  unfold count_in(area, test)
   prove range_list(area.left, area.right)[column - area.left] == column
   prove range_list(area.left, area.right).count(x => test(x, row)) > 0
   prove range_list(area.top, area.bottom)[row - area.top] == row
@@ -162,8 +154,6 @@ pub proof fn same_pixels_count_alike(
   require is_among(a, in_a, b, in_b), is_among(b, in_b, a, in_a)
   claim count_in(a, in_a) == count_in(b, in_b)
 
-  unfold count_in(a, in_a)
-  unfold count_in(b, in_b)
   prove every y in min(a.top, b.top)..max(a.bottom, b.bottom) {
     (if a.top <= y < a.bottom { range_list(a.left, a.right).count(x => in_a(x, y)) } else { 0 })
       == (if b.top <= y < b.bottom {

@@ -170,9 +170,7 @@ pub simd fn Patch.cuts(self) -> List<Cut> {
     is_marked[..width].copy_from(marks)
     for x in 0..width {
       invariant every at in 0..x { kinds[at] == @kind(at, y) }
-      invariant every at in max(width, 0)..kinds.size { kinds[at] == transparent }
 
-      proof unfold @kind(x, y)
       alpha = color.alpha(row[x])
       kinds[x] = if alpha == 0 {
         transparent
@@ -231,9 +229,7 @@ pub simd fn Patch.cuts(self) -> List<Cut> {
         }
       }
 
-      proof if kind == transparent {
-        skipping_goes_on(self, cuts, kinds, x, y, length)
-      } else {
+      proof if kind != transparent {
         cutting_goes_on(self, cuts_before, kinds_before, cuts[cuts.size - 1], kinds, length)
       }
 

@@ -79,9 +79,6 @@ pub proof fn index_has_one_place(at: Int, width: Int, x: Int, y: Int) {
     0 <= y_of(at, width),
     at == y_of(at, width) * width + x_of(at, width)
   claim if 0 <= x < width and at == y * width + x { x == x_of(at, width) and y == y_of(at, width) }
-
-  unfold x_of(at, width)
-  unfold y_of(at, width)
 }
 
 // Whether all of its pixels are among `size` that are in rows of `width`.

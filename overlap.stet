@@ -78,7 +78,6 @@ inline fn Figure.touches_shape(self, shape: Shape) -> Bool {
 
   var parts = @parts_in(shape.bounds())
   while parts.next() is some(part) {
-    invariant parts.is_over(@tiles, @frame)
     invariant every x: Int, y: Int {
       if shape.has(x, y) and @is_solid(x, y) { parts.is_ahead(x, y) }
     }
@@ -97,7 +96,6 @@ simd fn contact_of_shapes(a: Shape, b: Shape) -> Contact {
 
   if body.contact(a, b) is some(contact) { return a.on_screen(contact) }
 
-  proof counting.nothing_is_exact((x, y) => are_both_on(a, b, x, y))
   no_contact
 }
 
@@ -123,7 +121,7 @@ pub fn contact(a: Figure, b: Figure) -> Contact? {
   var found = no_contact, parts = a.parts_in(shared)
   proof counting.nothing_is_exact((x, y) => are_solid(a, b, x, y) and not parts.is_ahead(x, y))
   loop {
-    invariant parts.is_over(a.tiles, a.frame)
+    // What's found is exact for the tiles that have been passed.
     invariant is_exact(
       found.count,
       found.bounds,
@@ -171,7 +169,7 @@ inline fn Figure.contact_with_shape(self, shape: Shape) -> Contact {
     (x, y) => shape.has(x, y) and @is_solid(x, y) and not parts.is_ahead(x, y)
   )
   loop {
-    invariant parts.is_over(@tiles, @frame)
+    // Likewise, for this figure's tiles.
     invariant is_exact(
       found.count,
       found.bounds,
@@ -211,12 +209,10 @@ pub fn stretches(a: Figure, b: Figure) -> List<Rect> {
     every x: Int, y: Int { is_listed(result, x, y) == are_solid(a, b, x, y) }
 
   var found = List<Rect>(), a_runs = List<Span>(), b_runs = List<Span>()
-  prove every x: Int, y: Int { not is_listed(found, x, y) } by { unfold is_listed(found, x, y) }
   shared = a.bounds().intersection(b.bounds())
   if shared.is_empty() { return found }
 
   for row in shared.top..shared.bottom {
-    invariant are_stretches(found), every rect in found { rect.top < row }
     invariant every x: Int, y: Int {
       is_listed(found, x, y) == (y < row and are_solid(a, b, x, y))
     }
@@ -242,10 +238,8 @@ fn Figure.list_runs(self, row: Rect, edit runs: List<Span>) {
   }
 
   runs.clear()
-  prove every x: Int { not cover(runs, x) } by { unfold cover(runs, x) }
   var parts = @parts_in(row)
   while parts.next() is some(part) {
-    invariant parts.is_over(@tiles, @frame), are_separate(runs)
     invariant every x: Int {
       if cover(runs, x) {
         @is_solid(x, row.top)

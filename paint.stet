@@ -160,15 +160,12 @@ inline fn draw_pieces(edit canvas: [Pixel], art: Art, brush: Brush, view: View) 
     view.has_drawn(canvas, art, b, 0)
   claim view.has_drawn(canvas, art, b + 1, 0)
 
-  proof fitting_art_is_valid(view, art)
-
   if art.range(brush).0 == art.range(brush).1 {
     proof no_strokes_are_drawn(canvas, view, art, b)
     return
   }
 
   (first, last) = art.rows(brush, view.visible.top, view.visible.bottom)
-  proof rows_above_are_hidden(canvas, view, art, b, first, last)
   pixels = art.pixels[..]
   var start = art.piece_start(first)
   for i, piece in art.pieces[first..last] {
@@ -190,8 +187,6 @@ inline fn draw_pieces(edit canvas: [Pixel], art: Art, brush: Brush, view: View) 
     proof one_more_is_drawn(before, canvas, view, art, brush, first + i, at, kept, piece.x, length)
     start = piece.end
   }
-
-  proof rows_below_are_hidden(canvas, view, art, b, last)
 }
 
 // Whether just the first `length` of `pixels` were put on the block of the canvas at `start`.
@@ -255,12 +250,7 @@ inline fn draw_quads(edit canvas: [Pixel], art: Art, brush: Brush, view: View) {
     view.has_drawn(canvas, art, b, 0)
   claim view.has_drawn(canvas, art, b + 1, 0)
 
-  proof fitting_art_is_valid(view, art)
-
-  if art.range(brush).0 == art.range(brush).1 {
-    proof no_strokes_are_drawn(canvas, view, art, b)
-    return
-  }
+  if art.range(brush).0 == art.range(brush).1 { return }
 
   (first, last) = art.rows(brush, view.visible.top, view.visible.bottom)
   proof rows_above_are_hidden(canvas, view, art, b, first, last)
@@ -268,6 +258,7 @@ inline fn draw_quads(edit canvas: [Pixel], art: Art, brush: Brush, view: View) {
     (art.quads[first..last], art.pixels[art.quad_start(first)..art.quad_start(last)])
   var i = 0
   while i + 4 <= quads.size {
+    // The canvas has just the quads before this one.
     invariant 0 <= i <= quads.size, view.has_drawn(canvas, art, b, first + i)
 
     spec before = canvas
@@ -380,10 +371,7 @@ inline fn draw_clipped(edit canvas: [Pixel], art: Art, brush: Brush, view: View)
   proved require view.fits(art), view.has_drawn(canvas, art, b, 0)
   claim view.has_drawn(canvas, art, b + 1, 0)
 
-  proof fitting_art_is_valid(view, art)
-
   (first, last) = art.rows(brush, view.visible.top, view.visible.bottom)
-  proof rows_above_are_hidden(canvas, view, art, b, first, last)
   for i in first..last {
     invariant view.has_drawn(canvas, art, b, i)
 
@@ -397,10 +385,7 @@ inline fn draw_clipped(edit canvas: [Pixel], art: Art, brush: Brush, view: View)
 
     left = max(Int(x), view.visible.left)
     length = min(Int(x) + end - start, view.visible.right) - left
-    if length <= 0 {
-      proof hidden_stroke_is_drawn(canvas, view, art, b, i)
-      continue
-    }
+    if length <= 0 { continue }
 
     pixels = block.load(art.pixels, start + left - Int(x))
     at = view.index(u8(left), y, block_size)

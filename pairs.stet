@@ -86,7 +86,6 @@ inline fn Layout.add_entries(self, edit entries: List<Entry>, rect: Rect, member
   claim @is_listed(rect, entries, member), (old entries).is_prefix_of(entries)
   claim every n in (old entries).size..entries.size { entries[n].member == member }
 
-  proof unfold @is_listed(rect, entries, member)
   if rect.is_empty() { return }
 
   // These count 64ths of a cell.
@@ -96,14 +95,14 @@ inline fn Layout.add_entries(self, edit entries: List<Entry>, rect: Rect, member
   // One flat loop has one exit to mispredict, where nested ones would have several.
   var x = left & ~widest_margin, y = top & ~widest_margin
   spec extent = @extent_of(rect)
-  prove extent == Extent { left, top, right, bottom } by { unfold @extent_of(rect) }
-  proof extents_overlap(self, rect, rect)
+  prove extent == Extent { left, top, right, bottom }
   loop {
     invariant x % 64 == 0,
       y % 64 == 0,
       extent.reaches(x / 64, y / 64),
       (old entries).is_prefix_of(entries)
-    invariant every n in (old entries).size..entries.size { entries[n].member == member }
+
+    // Each cell before this one has its entry.
     invariant @is_listed_before(extent, entries, member, x / 64, y / 64)
 
     spec before = entries
@@ -114,7 +113,6 @@ inline fn Layout.add_entries(self, edit entries: List<Entry>, rect: Rect, member
     }
 
     proof one_more_is_listed(self, extent, before, entries[before.size], x / 64, y / 64)
-    proof unfold @is_listed(rect, entries, member)
 
     is_last_column = right - x <= widest_margin
     if is_last_column & (bottom - y <= widest_margin) { break }
@@ -223,8 +221,6 @@ fn sorted_by_bucket(take entries: List<List<Entry>>, buckets: Size) -> Grid {
 
   var next = List<Size>.filled(buckets, 0), total = 0
   for batch in 0..entries.size {
-    invariant next.size == buckets, every k in 0..buckets { next[k] == seen(entries, batch, 0, k) }
-
     for i, entry in entries[batch] {
       invariant next.size == buckets,
         every k in 0..buckets { next[k] == seen(entries, batch, i, k) }
@@ -235,7 +231,6 @@ fn sorted_by_bucket(take entries: List<List<Entry>>, buckets: Size) -> Grid {
 
   spec sizes = next
   for k in 0..buckets {
-    invariant next.size == buckets, every later in k..buckets { next[later] == sizes[later] }
     invariant every earlier in 0..k { next[earlier] + sizes[earlier] <= total }
     invariant every later in 0..k {
       every earlier in 0..later { next[earlier] + sizes[earlier] <= next[later] }
@@ -245,14 +240,10 @@ fn sorted_by_bucket(take entries: List<List<Entry>>, buckets: Size) -> Grid {
   }
 
   spec starts = next
-  prove leave_room(starts, entries) by { unfold leave_room(starts, entries) }
 
   var footprints = List<Footprint>.filled(total + lanes, 0), owners = List<Size>.filled(total, 0)
   var places = with_room<List<Size>>(entries.size)
   for batch in 0..entries.size {
-    invariant next.size == buckets,
-      every k in 0..buckets { next[k] == starts[k] + seen(entries, batch, 0, k) }
-    invariant are_placed(entries, starts, footprints, owners, batch, 0)
     invariant places.size == batch,
       every b in 0..batch { are_places(places[b], entries, starts, b) }
 
@@ -260,6 +251,8 @@ fn sorted_by_bucket(take entries: List<List<Entry>>, buckets: Size) -> Grid {
     for i, entry in entries[batch] {
       invariant next.size == buckets,
         every k in 0..buckets { next[k] == starts[k] + seen(entries, batch, i, k) }
+
+      // No entry has been overwritten.
       invariant are_placed(entries, starts, footprints, owners, batch, i)
       invariant its_places.size == entries[batch].size,
         every n in 0..i { its_places[n] == place_of(entries, starts, batch, n) }
@@ -278,7 +271,6 @@ fn sorted_by_bucket(take entries: List<List<Entry>>, buckets: Size) -> Grid {
   }
 
   grid = Grid { entries, places, footprints, owners, bucket_ends: next }
-  proof placed_grid_is_sorted(grid, starts)
   grid
 }
 
@@ -334,18 +326,10 @@ pub simd fn Grid.more_pairs(self, batch: Int, edit cursor: Cursor, edit pairs: P
   var count = 0, skipped = cursor.skipped
   (entries, places) = (@entries[batch][..], @places[batch][..])
   for i in cursor.entry..entries.size {
-    invariant cursor == old cursor,
-      are_later(pairs, count, batch),
-      @has_listed(batch, cursor, Cursor { entry: i, skipped }, pairs, count)
-
     entry = entries[i]
     (owner, end) = (batch * batch_size + entry.member, @bucket_ends[entry.bucket])
     var at = places[i] + 1 + skipped
     loop {
-      invariant cursor == old cursor,
-        are_later(pairs, count, batch),
-        at > places[i],
-        at - places[i] - 1 <= 1 << 56
       invariant @has_listed(
         batch,
         cursor,
@@ -356,7 +340,6 @@ pub simd fn Grid.more_pairs(self, batch: Int, edit cursor: Cursor, edit pairs: P
 
       if count >= pairs_at_once {
         cursor = Cursor { entry: i, skipped: at - places[i] - 1 }
-        proof listed_or_ahead(self, batch, old cursor, cursor, pairs, count)
         return count
       }
 
@@ -374,7 +357,6 @@ pub simd fn Grid.more_pairs(self, batch: Int, edit cursor: Cursor, edit pairs: P
   }
 
   cursor = Cursor { entry: entries.size }
-  proof listed_or_ahead(self, batch, old cursor, cursor, pairs, count)
   count
 }
 
@@ -413,9 +395,6 @@ inline fn Grid.add_pairs(
 
   var left = found
   while left != 0 {
-    invariant old count <= count <= pairs.size,
-      every k in 0..old count { pairs[k] == (old pairs)[k] }
-    invariant every k in old count..count { pairs[k].member == member and pairs[k].other > owner }
     invariant every place in at..min(at + 64, @owners.size) {
       if has_bit(found, place - at) and @owners[place] > owner {
         has_bit(left, place - at) or is_among(Pair { member, other: @owners[place] }, pairs, count)

@@ -73,9 +73,7 @@ pub fn collisions(scene: [Placed]) -> List<Collision> {
     List.filled_by(count, i => scene[i].figure().only_shape())
   }
 
-  prove every i in 0..count { is_shape_of(shapes[i], scene[i]) } by {
-    unfold is_shape_of(shapes[i], scene[i])
-  }
+  prove every i in 0..count { is_shape_of(shapes[i], scene[i]) }
 
   unpacked(find_hits(shapes, scene), shapes, scene)
 }
@@ -86,30 +84,12 @@ inline fn find_hits(shapes: [Shape?], scene: [Placed]) -> List<Batch> {
   claim every number in 0..result.size { result[number].is_finished(number, shapes, scene) }
 
   grid = Grid.new(shapes.size, i => bounds_of(shapes[i], scene[i]))
-  prove every j in 0..shapes.size {
-    every i in 0..j {
-      if collide(scene[i], scene[j]) {
-        grid.is_ahead(i / batch_size, Cursor {}, Pair { member: u8(i % batch_size), other: j })
-      }
-    }
-  } by {
-    colliding_bounds_overlap(
-      scene[i],
-      shapes[i],
-      bounds_of(shapes[i], scene[i]),
-      scene[j],
-      shapes[j],
-      bounds_of(shapes[j], scene[j]),
-    )
-  }
 
   var batches = List.filled_by(grid.batches(), _ => {
     Batch { hits: with_room<Hit>(5 * min(shapes.size, batch_size)), large: [] }
   })
 
   batches.parallel_each((number, edit slot) => {
-    invariant every done in 0..number { batches[done].is_finished(done, shapes, scene) }
-
     slot = hits_of(grid, number, slot.hits.take(), shapes, scene)
   })
 
@@ -140,17 +120,11 @@ inline fn hits_of(
     invariant batch.is_sound(number * batch_size, shapes, scene),
       misses_none(batch.hits, grid, cursor, number, scene)
 
-    spec (hits_before, cursor_before) = (batch.hits, cursor)
     count = grid.more_pairs(number, edit cursor, edit pairs)
     batch.test(pairs[..count], number * batch_size, shapes, scene)
-    proof tested_pairs_are_settled(
-      hits_before, batch.hits, grid, cursor_before, cursor, pairs, count, number, scene,
-    )
   }
 
-  spec unsorted = batch
   batch.sort()
-  proof sorted_batch_is_finished(unsorted, batch, grid, cursor, number, shapes, scene)
   batch
 }
 
@@ -163,8 +137,9 @@ simd fn Batch.test(edit self, pairs: [Pair], start: Size, shapes: [Shape?], scen
 
   bits = shapes.size.bit_width()
   for i, pair in pairs {
-    invariant @is_sound(start, shapes, scene), (old @hits).is_prefix_of(@hits)
-    invariant every k in 0..i { is_settled(pairs[k], @hits, start, scene) }
+    // Every hit is true, and each pair so far that touches has one.
+    invariant @is_sound(start, shapes, scene),
+      every k in 0..i { is_settled(pairs[k], @hits, start, scene) }
 
     spec before = self
 
@@ -181,17 +156,13 @@ simd fn Batch.test(edit self, pairs: [Pair], start: Size, shapes: [Shape?], scen
         @hits.push(Hit { key, contact: :small(contact) })
       }
     } else if scene[first].contact(scene[second]) is some(contact) {
-      prove is_contact(contact, scene[first], scene[second]) by {
-        unfold is_contact(contact, scene[first], scene[second])
-      }
+      prove is_contact(contact, scene[first], scene[second])
 
       @hits.push(Hit { key, contact: :large(u32(@large.size)) })
       @large.push(contact)
     }
 
-    proof if @hits.size == before.hits.size {
-      prove is_settled(pair, @hits, start, scene)
-    } else {
+    proof if @hits.size != before.hits.size {
       one_more_hit(before, self, pair, start, shapes, scene)
     }
   }
@@ -206,8 +177,6 @@ fn Batch.sort(edit self) {
   spec sorted = @hits
   @hits.dedup_by(hit => hit.key)
   proof deduping_keeps_keys(sorted)
-  prove every hit in old @hits { sorted.has(hit) }
-  prove every hit in sorted { (old @hits).has(hit) }
 }
 
 inline fn sort_by_key(edit hits: [Hit]) {
@@ -222,9 +191,6 @@ inline fn sort_by_key(edit hits: [Hit]) {
     var at = i
     while at > 0 and hits[at - 1].key > hit.key {
       invariant 0 <= at <= i, is_permutation(hits.with_item_at(at, hit), before)
-      invariant every k in 0..hits.size {
-        hits[k] == if at < k <= i { before[k - 1] } else { before[k] }
-      }
 
       invariant every k in at..i { before[k].key > hit.key }
 
@@ -253,15 +219,11 @@ fn unpacked(batches: [Batch], shapes: [Shape?], scene: [Placed]) -> List<Collisi
   found.reserve_exact(batches.sum(batch => batch.hits.size))
   bits = shapes.size.bit_width()
   for number, batch in batches {
+    // The collisions of the earlier batches are all there, in order.
     invariant are_collisions_before(found, number * batch_size, scene)
 
     spec earlier = found
     for i, hit in batch.hits {
-      invariant found.size == earlier.size + i, earlier.is_prefix_of(found)
-      invariant every k in 0..i {
-        is_unpacked(found[earlier.size + k], batch.hits[k], number, scene)
-      }
-
       proof hit_is_true(batch, i, number, shapes, scene)
       (first, second) = (number * batch_size + (hit.key >> bits), hit.key & ((1 << bits) - 1))
       contact = match hit.contact {

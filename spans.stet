@@ -28,19 +28,9 @@ pub inline fn add(edit spans: List<Span>, span: Span) {
   claim are_separate(spans)
   claim every x: Int {
     cover(spans, x) == (cover(old spans, x) or span.left <= x < span.right)
-  } by {
-    unfold cover(spans, x)
-    unfold cover(old spans, x)
-    prove every i in 0..(old spans).size {
-      spans[i].left == (old spans)[i].left and spans[i].right >= (old spans)[i].right
-    }
-
-    prove spans[spans.size - 1].left <= span.left and spans[spans.size - 1].right == span.right
   }
 
-  prove if spans.size > 0 { cover(spans, spans[spans.size - 1].right - 1) } by {
-    unfold cover(spans, spans[spans.size - 1].right - 1)
-  }
+  prove if spans.size > 0 { cover(spans, spans[spans.size - 1].right - 1) }
 
   if edit spans.last() is some(last) and last.right == span.left {
     last.right = span.right
@@ -77,12 +67,8 @@ pub fn add_shared(edit found: List<Rect>, a: [Span], b: [Span], row: Int) {
   }
 
   var i = 0, j = 0
-  prove every x: Int { is_shared(a, b, x) == is_shared_from(a, 0, b, 0, x) } by {
-    sharing_starts(a, b, x)
-  }
 
   while i < a.size and j < b.size {
-    invariant 0 <= i <= a.size, 0 <= j <= b.size, are_stretches(found)
     invariant every rect in found {
       rect.top < row
         or (rect.top == row
@@ -102,17 +88,11 @@ pub fn add_shared(edit found: List<Rect>, a: [Span], b: [Span], row: Int) {
       bottom: row + 1,
     }
 
-    proof one_more_is_listed(found, stretch)
-    proof sharing_goes_on(a, i, b, j)
     if not stretch.is_empty() { found.push(stretch) }
 
     // The span that ends first can't reach any of the other's later ones.
     i += Int(p.right <= q.right)
     j += Int(q.right <= p.right)
-  }
-
-  prove every x: Int { not is_shared_from(a, i, b, j, x) } by {
-    unfold is_shared_from(a, i, b, j, x)
   }
 }
 
@@ -123,39 +103,4 @@ spec fn is_shared_from(a: [Span], i: Int, b: [Span], j: Int, x: Int) -> Bool {
 
   (any m in max(i, 0)..a.size { a[m].left <= x < a[m].right })
     and any n in max(j, 0)..b.size { b[n].left <= x < b[n].right }
-}
-
-proof fn sharing_starts(a: [Span], b: [Span], x: Int) {
-  claim is_shared(a, b, x) == is_shared_from(a, 0, b, 0, x)
-
-  unfold cover(a, x)
-  unfold cover(b, x)
-  unfold is_shared_from(a, 0, b, 0, x)
-}
-
-proof fn sharing_goes_on(a: [Span], i: Int, b: [Span], j: Int) {
-  spec (p, q) = (a[i], b[j])
-  spec (next_i, next_j) = (i + Int(p.right <= q.right), j + Int(q.right <= p.right))
-
-  require are_separate(a), are_separate(b), 0 <= i < a.size, 0 <= j < b.size
-
-  claim every x: Int {
-    is_shared_from(a, i, b, j, x)
-      == (max(p.left, q.left) <= x < min(p.right, q.right)
-        or is_shared_from(a, next_i, b, next_j, x))
-  } by {
-    unfold is_shared_from(a, i, b, j, x)
-    unfold is_shared_from(a, next_i, b, next_j, x)
-  }
-}
-
-proof fn one_more_is_listed(rects: [Rect], rect: Rect) {
-  claim every x: Int, y: Int {
-    is_listed(rects + [rect], x, y) == (is_listed(rects, x, y) or rect.has(x, y))
-  } by {
-    unfold is_listed(rects + [rect], x, y)
-    unfold is_listed(rects, x, y)
-    prove (rects + [rect])[rects.size] == rect
-    prove every i in 0..rects.size { (rects + [rect])[i] == rects[i] }
-  }
 }

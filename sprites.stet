@@ -205,7 +205,6 @@ pub fn Canvas.draw_all(
       == if clip.has(x, y) { drawn_in_turn(scene, teams, scene.size, x, y, under) } else { under }
   }
 
-  proof pixels_are_in_bounds(self)
   bands.draw_all(edit @pixels, @width, @bounds().intersection(clip), scene, teams)
 }
 
@@ -233,8 +232,6 @@ inline fn Canvas.bounds(self) -> Rect { Rect { left: 0, top: 0, right: @width, b
 proof fn pixels_are_in_bounds(canvas: Canvas) {
   claim every at in 0..canvas.pixels.size {
     0 <= x_of(at, canvas.width) < canvas.width and 0 <= y_of(at, canvas.width) < canvas.height
-  } by {
-    geometry.index_has_one_place(at, canvas.width, 0, 0)
   }
 
   claim every bottom in 0..canvas.height + 1 { bottom * canvas.width <= canvas.pixels.size }
@@ -300,13 +297,4 @@ internal inline fn Placed.figure(self) -> Figure {
 
 internal inline fn Placed.rect(self) -> Rect {
   Rect { left: @x, top: @y, right: @x + @sprite.width, bottom: @y + @sprite.height }
-}
-
-// Whether a figure is this sprite, on rows that begin at the screen's `top`.
-internal spec fn Placed.lies_as(self, figure: Figure, top: Int) -> Bool {
-  identical(figure.tiles, @sprite.tiles)
-    and figure.frame.mirror_x == @mirror_x
-    and figure.frame.mirror_y == @mirror_y
-    and @column_at(figure.frame.x) == 0
-    and @row_at(figure.frame.y + top) == 0
 }

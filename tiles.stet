@@ -56,7 +56,6 @@ pub fn Tiles.new(picture: Picture) -> Tiles {
 
   if picture.pixels.is_empty() {
     nothing = Tile.new(Patch { picture, left: 0, top: 0 })
-    proof new_tile_is_of(nothing, Patch { picture, left: 0, top: 0 }, 1, 0)
     return Tiles {
       head: [nothing],
       others: [],
@@ -70,25 +69,22 @@ pub fn Tiles.new(picture: Picture) -> Tiles {
   (columns, rows) = (picture.width.ceil_div(tile_size), picture.height.ceil_div(tile_size))
   first = Tile.new(Patch { picture, left: 0, top: 0 })
   var solid = nowhere.union(first.body.bounds.rect())
-  proof new_tile_is_of(first, Patch { picture, left: 0, top: 0 }, columns, 0)
   proof first_tile_is_held(first, picture, columns, solid)
   var others = List<Tile>()
   others.reserve_exact(columns * rows - 1)
   for index in 1..columns * rows {
+    // The bounds hold the solid pixels of the tiles so far.
     invariant others.size == index - 1, holds_solid(solid, picture, columns, index)
-    invariant every i in 0..others.size { is_tile_of(others[i], picture, columns, i + 1) }
 
     spec before = solid
     (left, top) = (index % columns * tile_size, index / columns * tile_size)
     tile = Tile.new(Patch { picture, left, top })
     place = Frame { x: left, y: top, mirror_x: false, mirror_y: false }
     solid = solid.union(place.to_screen(tile.body.bounds.rect()))
-    proof new_tile_is_of(tile, Patch { picture, left, top }, columns, index)
     proof one_more_is_held(tile, Patch { picture, left, top }, columns, index, before, solid)
     others.push(tile)
   }
 
-  proof all_solid_is_held(solid, picture, columns, rows)
   if solid.is_empty() { solid = nowhere }
   Tiles {
     head: [first],
@@ -148,13 +144,6 @@ pub inline fn Part.shape(self) -> Shape {
   claim result.is_valid()
   claim every x: Int, y: Int {
     result.has(x, y) == (@has(x, y) and color.alpha(@pixel(x, y)) == 255)
-  }
-
-  prove every x: Int, y: Int {
-    (@patch.kind(@frame.column_at(x), @frame.row_at(y)) == cuts.solid)
-      == (@has(x, y) and color.alpha(@pixel(x, y)) == 255)
-  } by {
-    unfold @patch.kind(@frame.column_at(x), @frame.row_at(y))
   }
 
   @tile.body.at(@frame)
@@ -275,7 +264,6 @@ inline fn Tiles.part(self, frame: Frame, column: Int, row: Int) -> Part {
 
   (index, left, top) = (row * Int(@columns) + column, column * tile_size, row * tile_size)
   tile = if index == 0 { @first() } else { @others[index - 1] }
-  proof tile_is_of_its_patch(tile, Patch { picture: @picture, left, top }, @columns, column, row)
   Part {
     tile,
     frame: frame.part(left, top),

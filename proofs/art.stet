@@ -48,10 +48,6 @@ proof fn cut_is_in_its_group(cuts: [Cut], n: Int) {
   claim rank(cuts, n, own) < group(cuts, own).size
     and group(cuts, own)[rank(cuts, n, own)] == cuts[n]
   claim every b in 0..6 { rank(cuts, n + 1, b) == rank(cuts, n, b) + Int(b == own) }
-
-  group_grows(cuts, n + 1, cuts.size, own)
-  unfold group(cuts, own)
-  prove first_of_group(cuts, n + 1, own)[rank(cuts, n, own)] == cuts[n]
 }
 
 proof fn room_grows(cuts: [Cut], r: Int, later: Int) {
@@ -154,29 +150,7 @@ proof fn kept_cuts_stay(
     after.keeps(plan.patch, own[r], plan.firsts[b] + r, plan.starts[b] + room(own, r))
   }
 
-  unfold plan.is_filled(before, b, done)
   unfold group(plan.cuts, b)
-  group_has_its_brush(plan.cuts, plan.cuts.size, b)
-  prove every r in 0..done {
-    after.keeps(plan.patch, own[r], plan.firsts[b] + r, plan.starts[b] + room(own, r))
-  } by {
-    room_grows(own, r, done)
-    prove before.keeps(plan.patch, own[r], plan.firsts[b] + r, plan.starts[b] + room(own, r))
-    prove own[r].brush.is_edge() == (b >= 4)
-  }
-}
-
-proof fn brushes_are_apart(plan: Plan, b: Int, later: Int) {
-  spec own = group(plan.cuts, b)
-
-  require plan.is_valid(), 0 <= b < later < 6
-  decreases later
-
-  claim plan.starts[b] + room(own, own.size) <= plan.starts[later]
-  claim (b < 4 and later >= 4) or plan.firsts[b] + own.size <= plan.firsts[later]
-
-  unfold plan.is_valid()
-  if b + 1 < later { brushes_are_apart(plan, b, later - 1) }
 }
 
 proof fn other_brush_stays(
@@ -200,10 +174,8 @@ proof fn other_brush_stays(
   claim plan.is_filled(after, b, done)
 
   unfold plan.is_filled(before, b, done)
-  if b < other { brushes_are_apart(plan, b, other) } else { brushes_are_apart(plan, other, b) }
   if done < own.size { room_grows(own, done, own.size) }
   kept_cuts_stay(plan, before, after, b, done, other >= 4, index, start, end)
-  unfold plan.is_filled(after, b, done)
 }
 
 proof fn one_more_is_filled(
@@ -238,7 +210,6 @@ proof fn one_more_is_filled(
 
   cut_is_in_its_group(cuts, n)
   room_grows(group(cuts, own), done, group(cuts, own).size)
-  prove cut.brush.is_edge() == (own >= 4), cut.length <= size_of(cut)
   prove every b in 0..6 { b == own or plan.is_filled(after, b, rank(cuts, n, b)) } by {
     other_brush_stays(
       plan,
@@ -255,20 +226,9 @@ proof fn one_more_is_filled(
 
   prove plan.is_filled(after, own, done + 1) by {
     kept_cuts_stay(plan, before, after, own, done, own >= 4, index, start, start + cut.length)
-    unfold plan.is_filled(before, own, done)
     prove every at in start..start + size_of(cut) {
       is_kept(after.pixel(at), plan.patch, cut, at - start)
-    } by {
-      if at >= start + cut.length {
-        prove before.pixel(at) == 0
-        unfold is_kept(after.pixel(at), plan.patch, cut, at - start)
-      } else {
-        prove is_kept(after.pixels[start + (at - start)], plan.patch, cut, at - start)
-      }
     }
-
-    prove after.keeps(plan.patch, cut, index, start)
-    unfold plan.is_filled(after, own, done + 1)
   }
 }
 
@@ -321,15 +281,10 @@ proof fn starts_as_planned(art: Art, plan: Plan, b: Int, r: Int) {
   claim art.first(b) == plan.firsts[b],
     art.start(b, plan.firsts[b] + r) == plan.starts[b] + room(own, r)
 
-  unfold plan.is_valid()
   if r > 0 {
     starts_as_planned(art, plan, b, r - 1)
     unfold plan.is_filled(art.stock(), b, own.size)
-    prove art.stock()
-      .keeps(plan.patch, own[r - 1], plan.firsts[b] + r - 1, plan.starts[b] + room(own, r - 1))
-    unfold group(plan.cuts, b)
     group_has_its_brush(plan.cuts, plan.cuts.size, b)
-    prove own[r - 1].brush.is_edge() == (b >= 4)
   } else if b != 0 and b != 4 {
     starts_as_planned(art, plan, b - 1, group(plan.cuts, b - 1).size)
   }
@@ -343,16 +298,10 @@ proof fn filled_art_is_valid(art: Art, plan: Plan) {
 
   prove every b in 0..6 { art.keeps_brush(b) } by {
     own = group(art.cuts, b)
-    starts_as_planned(art, plan, b, 0)
     prove every r in 0..own.size {
       art.start(b, plan.firsts[b] + r) == plan.starts[b] + room(own, r)
     } by {
       starts_as_planned(art, plan, b, r)
     }
-
-    unfold plan.is_filled(art.stock(), b, own.size)
-    unfold art.keeps_brush(b)
   }
-
-  unfold art.is_valid()
 }

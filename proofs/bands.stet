@@ -25,35 +25,6 @@ pub spec fn has_drawn(
   }
 }
 
-proof fn one_more_is_drawn(
-  start: [Pixel],
-  before: [Pixel],
-  after: [Pixel],
-  width: Int,
-  top: Int,
-  clip: Rect,
-  scene: [Placed],
-  teams: [Pixel],
-  i: Int,
-  figure: Figure,
-) {
-  require 0 <= i < scene.size,
-    has_drawn(start, before, width, top, clip, scene, teams, i),
-    after.size == before.size
-  require scene[i].lies_as(figure, top)
-  require every at in 0..after.size {
-    (x, y) = (x_of(at, width), y_of(at, width))
-    after[at]
-      == if clip.left <= x < clip.right and clip.top <= y < clip.bottom {
-        figure.drawn(x, y, teams.get(i) else color.white, before[at])
-      } else {
-        before[at]
-      }
-  }
-
-  claim has_drawn(start, after, width, top, clip, scene, teams, i + 1)
-}
-
 // Whether a sprite has no pixel in the clip of some rows, which begin at the screen's `top`.
 spec fn misses(placed: Placed, top: Int, clip: Rect) -> Bool {
   max(placed.x, clip.left) >= min(placed.x + placed.sprite.width, clip.right)
@@ -79,7 +50,6 @@ proof fn others_are_skipped(
 
   if from < to {
     others_are_skipped(before, after, width, top, clip, scene, teams, from, to - 1)
-    prove misses(scene[to - 1], top, clip)
   }
 }
 
@@ -150,8 +120,6 @@ proof fn band_is_whole_rows(start: Int, size: Int, width: Int, height: Int, clip
   number = start / (height * width)
   prove start == number * height * width
   prove first == number * height
-  prove first / height == number
-  prove size == min(height, clip.bottom - clip.top - first) * width
 }
 
 proof fn band_has_its_rows(
@@ -176,7 +144,6 @@ proof fn band_has_its_rows(
   }
 
   band_is_whole_rows(start, size, width, height, clip)
-  unfold are_reaches(reaches, scene, clip, height)
 }
 
 proof fn band_meets_goal(
@@ -207,14 +174,12 @@ proof fn band_meets_goal(
     after[at] == goal(width, clip, scene, teams, clip.top * width + start + at, before[at])
   } by {
     band_is_whole_rows(start, after.size, width, height, clip)
-    geometry.index_has_one_place(at, width, 0, 0)
     geometry.index_has_one_place(
       clip.top * width + start + at,
       width,
       x_of(at, width),
       top + y_of(at, width),
     )
-    prove y_of(at, width) < after.size / width
   }
 }
 
@@ -222,8 +187,6 @@ proof fn rows_hold_clip(width: Int, clip: Rect, size: Int) {
   require width > 0
   claim every at in 0..size {
     if clip.top <= y_of(at, width) < clip.bottom { clip.top * width <= at < clip.bottom * width }
-  } by {
-    geometry.index_has_one_place(at, width, 0, 0)
   }
 }
 

@@ -58,69 +58,6 @@ spec fn are_joined(runs: [Run], cuts: [Cut], done: Int, patch: Patch) -> Bool {
     }
 }
 
-proof fn runs_only_grow(runs: [Run], grown: [Run]) {
-  require runs.size <= grown.size
-  require every i in 0..runs.size {
-    grown[i].y == runs[i].y and grown[i].left == runs[i].left and grown[i].right >= runs[i].right
-  }
-
-  claim every y in 0..tile_size {
-    every x in 0..tile_size {
-      if is_in_runs(runs, x, y) { is_in_runs(grown, x, y) }
-    }
-  } by {
-    unfold is_in_runs(runs, x, y)
-    unfold is_in_runs(grown, x, y)
-  }
-}
-
-proof fn run_is_in_runs(runs: [Run], i: Int) {
-  require 0 <= i < runs.size
-  claim every x in Int(runs[i].left)..Int(runs[i].right) { is_in_runs(runs, x, runs[i].y) } by {
-    unfold is_in_runs(runs, x, runs[i].y)
-  }
-}
-
-proof fn longer_run_is_joined(runs: [Run], grown: [Run], cuts: [Cut], done: Int, patch: Patch) {
-  spec last = runs.size - 1
-
-  require patch.is_cut_into(cuts), are_joined(runs, cuts, done, patch), done < cuts.size
-  require cuts[done].brush.is_solid(), 0 < runs.size, grown.size == runs.size
-  require runs[last].y == cuts[done].y, runs[last].right == cuts[done].x
-  require every i in 0..last { grown[i] == runs[i] }
-  require grown[last] == Run { ..runs[last], right: grown[last].right }
-  require grown[last].right == cuts[done].x + cuts[done].length
-
-  claim are_joined(grown, cuts, done + 1, patch)
-
-  runs_only_grow(runs, grown)
-  run_is_in_runs(grown, last)
-  prove are_solid_runs(grown, patch)
-}
-
-proof fn new_run_is_joined(runs: [Run], run: Run, cuts: [Cut], done: Int, patch: Patch) {
-  require patch.is_cut_into(cuts), are_joined(runs, cuts, done, patch), done < cuts.size
-  require cuts[done].brush.is_solid(), run.y == cuts[done].y, run.left == cuts[done].x
-  require run.right == cuts[done].x + cuts[done].length
-  require runs.size == 0 or runs[runs.size - 1].y != run.y or runs[runs.size - 1].slot < run.slot
-  claim are_joined(runs + [run], cuts, done + 1, patch)
-
-  runs_only_grow(runs, runs + [run])
-  run_is_in_runs(runs + [run], runs.size)
-  prove are_solid_runs(runs + [run], patch)
-}
-
-proof fn joined_runs_hold_all(runs: [Run], cuts: [Cut], patch: Patch) {
-  require patch.is_cut_into(cuts), are_joined(runs, cuts, cuts.size, patch)
-  claim hold_all_solid(runs, patch)
-
-  prove every y in 0..tile_size {
-    every x in 0..tile_size { patch.kind(x, y) != solid or is_in_runs(runs, x, y) }
-  } by {
-    unfold is_taken(patch, cuts, x, y)
-  }
-}
-
 // Whether the margins are those of the first `done` runs, and of no others.
 spec fn are_stored(runs: [Run], done: Int, margins: [u8], bounds: TileRect, slots: Int) -> Bool {
   height = bounds.bottom - bounds.top
@@ -136,36 +73,6 @@ spec fn are_stored(runs: [Run], done: Int, margins: [u8], bounds: TileRect, slot
           or any i in 0..done { runs[i].slot == slot and runs[i].y == bounds.top + row }
       }
     }
-}
-
-proof fn write_changes_one_run(
-  before: [u8],
-  after: [u8],
-  height: Int,
-  slot: Int,
-  row: Int,
-  other_slot: Int,
-  other_row: Int,
-) {
-  spec at = padding + 2 * (slot * height + row)
-
-  require 0 <= row < height,
-    0 <= other_row < height,
-    0 <= at < at + 1 < before.size,
-    after.size == before.size
-  require every i in 0..before.size { i == at or i == at + 1 or after[i] == before[i] }
-
-  claim margin(after, height, slot, row, 0) == after[at],
-    margin(after, height, slot, row, 1) == after[at + 1]
-  claim if slot != other_slot or row != other_row {
-    margin(after, height, other_slot, other_row, 0)
-        == margin(before, height, other_slot, other_row, 0)
-      and margin(after, height, other_slot, other_row, 1)
-        == margin(before, height, other_slot, other_row, 1)
-  }
-
-  prove if slot < other_slot { slot * height + height <= other_slot * height }
-  prove if other_slot < slot { other_slot * height + height <= slot * height }
 }
 
 proof fn one_more_is_stored(
@@ -188,18 +95,6 @@ proof fn one_more_is_stored(
     after[at + 1] == bounds.right - runs[done].right
 
   claim are_stored(runs, done + 1, after, bounds, slots)
-
-  (its_slot, its_row) = (runs[done].slot, runs[done].y - bounds.top)
-  write_changes_one_run(before, after, height, its_slot, its_row, its_slot, its_row)
-  prove every slot in 0..slots {
-    every row in 0..Int(height) {
-      (slot == its_slot and row == its_row)
-        or (margin(after, height, slot, row, 0) == margin(before, height, slot, row, 0)
-          and margin(after, height, slot, row, 1) == margin(before, height, slot, row, 1))
-    }
-  } by {
-    write_changes_one_run(before, after, height, its_slot, its_row, slot, row)
-  }
 }
 
 proof fn stored_runs_make_body(body: Body, runs: [Run], patch: Patch) {
@@ -208,28 +103,6 @@ proof fn stored_runs_make_body(body: Body, runs: [Run], patch: Patch) {
   require every run in runs { run.is_within(body.bounds, body.slots) }
   require are_stored(runs, runs.size, body.margins, body.bounds, body.slots)
   claim body.is_of(patch)
-
-  prove runs[0].is_within(body.bounds, body.slots)
-  prove every y in 0..tile_size {
-    every x in 0..tile_size {
-      every slot in 0..Int(body.slots) {
-        body.in_run(slot, x, y)
-          == any i in 0..runs.size { runs[i].slot == slot and runs[i].has(x, y) }
-      }
-    }
-  }
-
-  prove every y in 0..tile_size {
-    every x in 0..tile_size {
-      if patch.kind(x, y) == solid {
-        any slot in 0..Int(body.slots) { body.in_run(slot, x, y) }
-      }
-    }
-  } by {
-    unfold is_in_runs(runs, x, y)
-  }
-
-  unfold body.is_of(patch)
 }
 
 pub proof fn bounds_hold_solid(body: Body, patch: Patch) {
@@ -238,8 +111,6 @@ pub proof fn bounds_hold_solid(body: Body, patch: Patch) {
   claim every x: Int, y: Int {
     if patch.kind(x, y) == solid { body.bounds.rect().has(x, y) }
   }
-
-  unfold body.is_of(patch)
 }
 
 proof fn placed_body_shows(body: Body, frame: Frame, shape: Shape, patch: Patch) {
@@ -253,15 +124,13 @@ proof fn placed_body_shows(body: Body, frame: Frame, shape: Shape, patch: Patch)
 
   claim shape.shows(patch, frame)
 
-  unfold body.is_of(patch)
   prove every x: Int, y: Int {
     every slot in 0..Int(body.slots) {
       shape.in_run(slot, x, y) == body.in_run(slot, frame.column_at(x), frame.row_at(y))
     }
   }
 
-  prove shape.has_separate_runs() by { unfold shape.has_separate_runs() }
-  prove shape.has_runs_in_order() by { unfold shape.has_runs_in_order() }
+  prove shape.has_runs_in_order()
 }
 
 proof fn run_is_in_its_place(shape: Shape, slot: Int, y: Int, run: Span) {
@@ -277,8 +146,4 @@ proof fn run_is_in_its_place(shape: Shape, slot: Int, y: Int, run: Span) {
       x < run.left
     }
   }
-
-  unfold shape.has_separate_runs()
-  unfold shape.has_runs_in_order()
-  prove run.left >= run.right or shape.slot_at(run.left, y) == slot
 }

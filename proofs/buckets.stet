@@ -119,9 +119,6 @@ proof fn places_differ(
   claim place_of(entries, starts, batch, n) != place_of(entries, starts, later_batch, later_n)
 
   entry_is_seen_later(entries, batch, n, later_batch, later_n)
-  entry_is_seen_later(entries, batch, n, entries.size, 0)
-  entry_is_seen_later(entries, later_batch, later_n, entries.size, 0)
-  unfold leave_room(starts, entries)
 }
 
 proof fn one_more_is_placed(
@@ -153,7 +150,6 @@ proof fn one_more_is_placed(
       if is_earlier(b, m, batch, n) { is_placed(entries, starts, new_footprints, new_owners, b, m) }
     }
   } by {
-    prove is_placed(entries, starts, footprints, owners, b, m)
     places_differ(entries, starts, b, m, batch, n)
   }
 }
@@ -178,42 +174,4 @@ spec fn Grid.is_sorted(self) -> Bool {
           }
       }
     }
-}
-
-proof fn placed_grid_is_sorted(grid: Grid, starts: [Size]) {
-  spec entries = grid.entries
-
-  require are_placed(entries, starts, grid.footprints, grid.owners, entries.size, 0),
-    grid.bucket_ends.size == starts.size
-  require every k in 0..starts.size {
-    grid.bucket_ends[k] == starts[k] + seen(entries, entries.size, 0, k)
-  }
-
-  require grid.places.size == entries.size,
-    every b in 0..entries.size { are_places(grid.places[b], entries, starts, b) }
-
-  claim grid.is_sorted()
-
-  prove every batch in 0..entries.size {
-    every n in 0..entries[batch].size {
-      grid.places[batch][n] < (grid.bucket_ends.get(entries[batch][n].bucket) else 0)
-    }
-  } by {
-    prove is_placed(entries, starts, grid.footprints, grid.owners, batch, n)
-    entry_is_seen_later(entries, batch, n, entries.size, 0)
-  }
-
-  prove every batch in 0..entries.size {
-    every n in 0..entries[batch].size {
-      every b in 0..entries.size {
-        every m in 0..entries[b].size {
-          if is_earlier(b, m, batch, n) and entries[b][m].bucket == entries[batch][n].bucket {
-            grid.places[b][m] < grid.places[batch][n]
-          }
-        }
-      }
-    }
-  } by {
-    entry_is_seen_later(entries, b, m, batch, n)
-  }
 }

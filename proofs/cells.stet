@@ -93,25 +93,6 @@ spec fn Layout.is_listed(self, rect: Rect, entries: [Entry], member: Int) -> Boo
   }
 }
 
-proof fn entries_stay(
-  layout: Layout,
-  before: [Entry],
-  after: [Entry],
-  extent: Extent,
-  member: Int,
-) {
-  require before.is_prefix_of(after)
-  claim every column: Int, row: Int {
-    if layout.has_entry(before, extent, member, column, row) {
-      layout.has_entry(after, extent, member, column, row)
-    }
-  } by {
-    unfold layout.has_entry(before, extent, member, column, row)
-    unfold layout.has_entry(after, extent, member, column, row)
-    prove every n in 0..before.size { after[n] == before[n] }
-  }
-}
-
 proof fn one_more_is_listed(
   layout: Layout,
   extent: Extent,
@@ -125,17 +106,6 @@ proof fn one_more_is_listed(
   require entry.bucket == layout.bucket(column, row),
     entry.footprint == extent.footprint(column, row)
   claim layout.is_listed_before(extent, entries + [entry], entry.member, column + 1, row)
-
-  entries_stay(layout, entries, entries + [entry], extent, entry.member)
-  prove layout.is_entry((entries + [entry])[entries.size], extent, entry.member, column, row)
-  unfold layout.has_entry(entries + [entry], extent, entry.member, column, row)
-  prove layout.has_entry(entries + [entry], extent, entry.member, column, row)
-}
-
-proof fn shift_keeps_order(a: Int, b: Int, bits: Int) {
-  require 0 <= bits < 63
-  claim if a <= b { (a >> bits) <= (b >> bits) }
-  claim if -(1 << 63) <= a < 1 << 63 { -(1 << 63) <= (a >> bits) < 1 << 63 }
 }
 
 proof fn extents_overlap(layout: Layout, a: Rect, b: Rect) {
@@ -147,11 +117,6 @@ proof fn extents_overlap(layout: Layout, a: Rect, b: Rect) {
     p.top <= q.bottom,
     -(1 << 63) <= p.left < 1 << 63,
     -(1 << 63) <= p.top < 1 << 63
-
-  shift_keeps_order(a.left, b.right - 1, layout.x - margin_bits)
-  shift_keeps_order(a.top, b.bottom - 1, layout.y - margin_bits)
-  unfold layout.extent_of(a)
-  unfold layout.extent_of(b)
 }
 
 proof fn halves_make_footprint(left: Int, top: Int, right: Int, bottom: Int) {
@@ -171,17 +136,11 @@ proof fn order_stays(before: [Entry], after: [Entry], member: Int) {
   require are_in_order(before, member), before.is_prefix_of(after)
   require every n in before.size..after.size { after[n].member == member }
   claim are_in_order(after, member + 1)
-
-  prove every n in 0..before.size { after[n] == before[n] }
 }
 
 proof fn listing_stays(layout: Layout, rect: Rect, before: [Entry], after: [Entry], member: Int) {
   require layout.is_listed(rect, before, member), before.is_prefix_of(after)
   claim layout.is_listed(rect, after, member)
-
-  entries_stay(layout, before, after, layout.extent_of(rect), member)
-  unfold layout.is_listed(rect, before, member)
-  unfold layout.is_listed(rect, after, member)
 }
 
 // Along one direction, two footprints may meet if they overlap and one of them begins in the cell.
@@ -207,9 +166,6 @@ proof fn facing_footprints_meet(a: Footprint, b: Footprint) {
   claim meets(a, b)
 
   facing = (a & just_margins).rotate_left(16)
-  prove facing < 1 << 30
-  prove byte_of(facing, 0) == (byte_of(a, 2) & 63), byte_of(facing, 1) == (byte_of(a, 3) & 63)
-  prove byte_of(facing, 2) == (byte_of(a, 0) & 63), byte_of(facing, 3) == (byte_of(a, 1) & 63)
   sum_is_accepted(a, b, facing)
 }
 
@@ -221,15 +177,6 @@ proof fn sum_is_accepted(a: Footprint, b: Footprint, facing: Footprint) {
   }
 
   claim ((b + facing) & (too_wide | (a & began_earlier))) == 0
-}
-
-proof fn bytes_of_footprint(footprint: Footprint, left: Int, top: Int, right: Int, bottom: Int) {
-  require 0 <= left < 256, 0 <= top < 256, 0 <= right < 64, 0 <= bottom < 64
-  require footprint == left + 256 * top + 65_536 * right + 16_777_216 * bottom
-  claim byte_of(footprint, 0) == left,
-    byte_of(footprint, 1) == top,
-    byte_of(footprint, 2) == right,
-    byte_of(footprint, 3) == bottom
 }
 
 // The cell is the one where their overlap begins.
@@ -252,22 +199,5 @@ proof fn entries_meet(
     b.member == b_member,
     meets(a.footprint, b.footprint)
 
-  (x, y) = (64 * column, 64 * row)
-  unfold layout.is_entry(a, p, a_member, column, row)
-  unfold layout.is_entry(b, q, b_member, column, row)
-  bytes_of_footprint(
-    a.footprint,
-    near(p.left - x),
-    near(p.top - y),
-    far(p.right - x),
-    far(p.bottom - y),
-  )
-  bytes_of_footprint(
-    b.footprint,
-    near(q.left - x),
-    near(q.top - y),
-    far(q.right - x),
-    far(q.bottom - y),
-  )
   facing_footprints_meet(a.footprint, b.footprint)
 }

@@ -36,12 +36,6 @@ proof fn whole_lane(lane: Lane, a: Shape, b: Shape, met: Meeting, row: Int) {
   }
 
   unfold lane.has_compared(a, b, met, row, a.slots, 0)
-  unfold count_on(a, b, met, row)
-  count_same(
-    range_list(first, first + met.width),
-    x => is_found(a, b, a.slots, 0, x, y),
-    x => are_both_on(a, b, x, y),
-  )
 }
 
 // Whether the rows first..end are the fewest that have all of its shared pixels.
@@ -50,18 +44,6 @@ spec fn Overlap.touches_within(self, first: Int, end: Int) -> Bool {
     and @counts[first] != 0
     and @counts[end - 1] != 0
     and every k in 0..strip_height { first <= k < end or @counts[k] == 0 }
-}
-
-proof fn ends_of_bits(rows: u16) {
-  spec (first, end) = (rows.trailing_zeros(), rows.bit_width())
-
-  claim if rows != 0 {
-    0 <= first < end <= strip_height and has_bit(rows, first) and has_bit(rows, end - 1)
-  }
-
-  claim every k in 0..strip_height {
-    if has_bit(rows, k) { first <= k < end }
-  }
 }
 
 spec fn are_apart_above(a: Shape, b: Shape, met: Meeting, row: Int) -> Bool {
@@ -79,9 +61,7 @@ proof fn strip_decides_touch(found: Overlap, a: Shape, b: Shape, met: Meeting, r
     is_anywhere((x, y) => are_both_on(a, b, x, y))
   }
 
-  if found.counts.find_where(count => count != 0) is some(k) {
-    whole_lane(found.lane(k), a, b, met, row + k)
-  } else {
+  if found.counts.all(count => count == 0) {
     start = a.top + met.a_top + row
     prove every y in start..start + strip_height {
       every x in a.left..a.left + a.width { not are_both_on(a, b, x, y) }
@@ -143,16 +123,6 @@ spec fn Summary.covers(self, a: Shape, b: Shape, met: Meeting, rows: Int) -> Boo
     }
 }
 
-proof fn nothing_is_summed(none_yet: Overlap, a: Shape, b: Shape, met: Meeting) {
-  require every k in 0..strip_height { none_yet.counts[k] == 0 }
-  require every k in 0..2 * strip_height { none_yet.margins[k] == no_run }
-  claim none_yet.summary(met.height, 0).covers(a, b, met, 0)
-
-  prove none_yet.counts.sum() == 0
-
-  unfold none_yet.summary(met.height, 0).covers(a, b, met, 0)
-}
-
 proof fn counts_add_up(
   before: [u16],
   after: [u16],
@@ -210,8 +180,6 @@ proof fn strip_is_summed(found: Overlap, a: Shape, b: Shape, met: Meeting, row: 
       is_shared(a, b, met, found.margins[2 * k], row + k)
         and is_shared(a, b, met, met.width - 1 - found.margins[2 * k + 1], row + k)
     }
-  } by {
-    whole_lane(found.lane(k), a, b, met, row + k)
   }
 }
 
@@ -250,33 +218,14 @@ proof fn one_more_is_summed(
 
   claim after.summary(new_top, new_bottom).covers(a, b, met, row + strip_height)
 
-  (was, now) = (before.summary(top, bottom), after.summary(new_top, new_bottom))
-  (left, right) = (least(found.margins, 0, strip_height), least(found.margins, 1, strip_height))
   strip_is_summed(found, a, b, met, row)
   counts_add_up(before.counts, after.counts, strip_height, row, at => count_on(a, b, met, at))
   least_of_both(before.margins, found.margins, after.margins, 0, strip_height)
   least_of_both(before.margins, found.margins, after.margins, 1, strip_height)
-  unfold was.covers(a, b, met, row)
-  if found.counts.all(count => count == 0) {
-    prove left == no_run and right == no_run
-    prove now == was
-    unfold now.covers(a, b, met, row + strip_height)
-  } else {
-    prove now.count > 0
-    prove left < no_run and right < no_run and row + first < met.height
-    prove any at in 0..row + strip_height { is_shared(a, b, met, now.left, at) }
-    prove any at in 0..row + strip_height { is_shared(a, b, met, met.width - 1 - now.right, at) }
+  if not found.counts.all(count => count == 0) {
     prove any column in 0..Int(met.width) { is_shared(a, b, met, column, new_top) }
     prove any column in 0..Int(met.width) { is_shared(a, b, met, column, new_bottom - 1) }
-    unfold now.covers(a, b, met, row + strip_height)
   }
-}
-
-proof fn summary_decides_touch(summary: Summary, a: Shape, b: Shape, met: Meeting, rows: Int) {
-  require met.is_of(a, b), summary.covers(a, b, met, rows), rows >= met.height
-  claim if summary.bottom == 0 { not is_anywhere((x, y) => are_both_on(a, b, x, y)) }
-
-  unfold summary.covers(a, b, met, rows)
 }
 
 proof fn rows_are_counted(a: Shape, b: Shape, met: Meeting, rows: Int) {
@@ -287,10 +236,7 @@ proof fn rows_are_counted(a: Shape, b: Shape, met: Meeting, rows: Int) {
   claim range_list(0, rows).sum(row => count_on(a, b, met, row)) == range_list(top, top + rows)
     .sum(y => range_list(left, left + met.width).count(x => are_both_on(a, b, x, y)))
 
-  if rows > 0 {
-    rows_are_counted(a, b, met, rows - 1)
-    unfold count_on(a, b, met, rows - 1)
-  }
+  if rows > 0 { rows_are_counted(a, b, met, rows - 1) }
 }
 
 proof fn summary_is_exact(
@@ -315,7 +261,6 @@ proof fn summary_is_exact(
   claim is_contact_of(contact, a, b)
 
   area = Rect { left, top, right: left + met.width, bottom: top + rows }
-  unfold summary.covers(a, b, met, rows)
   rows_are_counted(a, b, met, rows)
   unfold count_in(area, (x, y) => are_both_on(a, b, x, y))
   counting.same_pixels_count_alike(

@@ -26,12 +26,6 @@ spec fn Patch.is_cut_up_to(self, cuts: [Cut], kinds: [u8], x: Int, y: Int) -> Bo
     })
 }
 
-proof fn skipping_goes_on(patch: Patch, cuts: [Cut], kinds: [u8], x: Int, y: Int, length: Int) {
-  require patch.is_cut_up_to(cuts, kinds, x, y), 0 <= x <= x + length <= kinds.size
-  require every at in x..x + length { kinds[at] == transparent }
-  claim patch.is_cut_up_to(cuts, kinds, x + length, y)
-}
-
 // `cut` takes the first `length` pixels that are left, and `rest` lacks any others that it takes.
 proof fn cutting_goes_on(
   patch: Patch,
@@ -54,19 +48,6 @@ proof fn cutting_goes_on(
   }
 
   claim patch.is_cut_up_to(cuts + [cut], rest, cut.x + length, cut.y)
-
-  prove kinds[cut.x] == cut.brush.kind()
-  prove every earlier in cuts { earlier.is_before(cut) }
-  prove are_in_order(cuts + [cut])
-  prove every y in 0..tile_size {
-    every x in 0..kinds.size {
-      if is_taken(patch, cuts, x, y) or cut.takes(patch, x, y) {
-        is_taken(patch, cuts + [cut], x, y)
-      }
-    }
-  }
-
-  prove patch.takes_rows(cuts + [cut], cut.y)
 }
 
 proof fn one_more_takes(patch: Patch, cuts: [Cut], cut: Cut, x: Int, y: Int) {
@@ -74,9 +55,4 @@ proof fn one_more_takes(patch: Patch, cuts: [Cut], cut: Cut, x: Int, y: Int) {
   claim if is_taken(patch, cuts, x, y) or cut.takes(patch, x, y) {
     is_taken(patch, cuts + [cut], x, y)
   }
-
-  unfold is_taken(patch, cuts, x, y)
-  unfold is_taken(patch, cuts + [cut], x, y)
-  prove (cuts + [cut])[cuts.size] == cut
-  prove every i in 0..cuts.size { (cuts + [cut])[i] == cuts[i] }
 }

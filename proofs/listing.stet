@@ -44,11 +44,6 @@ spec fn Grid.has_listed(
   }
 }
 
-spec fn are_later(pairs: [Pair], count: Int, batch: Int) -> Bool {
-  0 <= count <= pairs.size
-    and every k in 0..count { pairs[k].other > batch * batch_size + pairs[k].member }
-}
-
 spec fn Grid.are_added(
   self,
   found: u64,
@@ -68,15 +63,10 @@ spec fn Grid.are_added(
 proof fn pairs_stay(before: [Pair], count_before: Int, pairs: [Pair], count: Int) {
   require 0 <= count_before <= count <= pairs.size, before.size == pairs.size
   require every k in 0..count_before { pairs[k] == before[k] }
-  claim every k in 0..count { is_among(pairs[k], pairs, count) } by {
-    unfold is_among(pairs[k], pairs, count)
-  }
+  claim every k in 0..count { is_among(pairs[k], pairs, count) }
 
   claim every pair: Pair {
     if is_among(pair, before, count_before) { is_among(pair, pairs, count) }
-  } by {
-    unfold is_among(pair, before, count_before)
-    unfold is_among(pair, pairs, count)
   }
 }
 
@@ -109,27 +99,6 @@ proof fn more_are_listed(
   require grid.are_added(found, at, entry.member, batch * batch_size + entry.member, pairs, count)
 
   claim grid.has_listed(batch, from, Cursor { entry: n, skipped: skipped + lanes }, pairs, count)
-
-  pairs_stay(before, count_before, pairs, count)
-}
-
-proof fn listed_or_ahead(
-  grid: Grid,
-  batch: Int,
-  from: Cursor,
-  to: Cursor,
-  pairs: [Pair],
-  count: Int,
-) {
-  require grid.has_listed(batch, from, to, pairs, count)
-  claim every pair: Pair {
-    if grid.is_ahead(batch, from, pair) {
-      grid.is_ahead(batch, to, pair) or is_among(pair, pairs, count)
-    }
-  } by {
-    unfold grid.is_ahead(batch, from, pair)
-    unfold grid.is_ahead(batch, to, pair)
-  }
 }
 
 proof fn overlap_is_ahead(grid: Grid, layout: Layout, i: Size, a: Rect, j: Size, b: Rect) {
@@ -146,7 +115,6 @@ proof fn overlap_is_ahead(grid: Grid, layout: Layout, i: Size, a: Rect, j: Size,
   (p, q) = (layout.extent_of(a), layout.extent_of(b))
   (column, row) = (max(p.left, q.left) >> 6, max(p.top, q.top) >> 6)
   extents_overlap(layout, a, a)
-  extents_overlap(layout, a, b)
   extents_overlap(layout, b, a)
   extents_overlap(layout, b, b)
   n = entry_of(layout, a, grid.entries[a_batch], i % batch_size, column, row)
@@ -162,9 +130,6 @@ proof fn overlap_is_ahead(grid: Grid, layout: Layout, i: Size, a: Rect, j: Size,
     column,
     row,
   )
-  prove is_earlier(a_batch, n, b_batch, m)
-  prove grid.gives(a_batch, n, grid.places[b_batch][m], pair)
-  unfold grid.is_ahead(a_batch, Cursor {}, pair)
 }
 
 // The index of a rectangle's entry for one of its cells.

@@ -61,13 +61,6 @@ spec fn View.is_drawn(self, art: Art, b: Int, index: Int, at: Int) -> Bool {
   @shows(at) and (owner.0 < b or (owner.0 == b and owner.1 < index))
 }
 
-proof fn fitting_art_is_valid(view: View, art: Art) {
-  require view.fits(art)
-  claim art.is_valid(), not view.visible.is_empty()
-
-  unfold view.fits(art)
-}
-
 proof fn bounds_hold_visible(art: Art, x: Int, y: Int) {
   spec is_in_tile = 0 <= x < tile_size and 0 <= y < tile_size
 
@@ -77,9 +70,6 @@ proof fn bounds_hold_visible(art: Art, x: Int, y: Int) {
     == (not is_in_tile or color.alpha(art.patch.pixel(x, y)) == 0)
   claim art.patch.kind(x, y) == cuts.transparent
     or (art.bounds.left <= x < art.bounds.right and art.bounds.top <= y < art.bounds.bottom)
-
-  visible_pixel_is_owned(art, x, y)
-  unfold art.patch.kind(x, y)
 }
 
 proof fn nothing_is_drawn(view: View, art: Art, area: Rect) {
@@ -96,16 +86,6 @@ proof fn nothing_is_drawn(view: View, art: Art, area: Rect) {
     == if frame.mirror_x { frame.x + 1 - area.left } else { area.right - frame.x }
 
   claim view.fits(art), view.has_drawn(view.job.before, art, 0, 0)
-
-  unfold view.fits(art)
-  prove every at in 0..view.job.before.size {
-    view.goal(art, at, view.job.before[at]) == view.job.before[at]
-      or not view.is_drawn(art, 0, 0, at)
-  } by {
-    visible_pixel_is_owned(art, view.x(at), view.y(at))
-  }
-
-  unfold view.has_drawn(view.job.before, art, 0, 0)
 }
 
 proof fn all_is_drawn(canvas: [Pixel], view: View, art: Art) {
@@ -119,7 +99,6 @@ proof fn all_is_drawn(canvas: [Pixel], view: View, art: Art) {
       }
   } by {
     visible_pixel_is_owned(art, view.x(at), view.y(at))
-    unfold view.has_drawn(canvas, art, 6, 0)
   }
 }
 
@@ -132,9 +111,6 @@ proof fn no_strokes_are_drawn(canvas: [Pixel], view: View, art: Art, b: Int) {
   } by {
     visible_pixel_is_owned(art, view.x(at), view.y(at))
   }
-
-  unfold view.has_drawn(canvas, art, b, 0)
-  unfold view.has_drawn(canvas, art, b + 1, 0)
 }
 
 proof fn rows_above_are_hidden(
@@ -152,15 +128,11 @@ proof fn rows_above_are_hidden(
   require art.splits_at(b, first, view.visible.top), art.splits_at(b, last, view.visible.bottom)
   claim view.has_drawn(canvas, art, b, first), first <= last
 
-  prove if last < first { art.cut(b, last).y < view.visible.top }
   prove every at in 0..canvas.size {
     view.is_drawn(art, b, 0, at) == view.is_drawn(art, b, first, at)
   } by {
     visible_pixel_is_owned(art, view.x(at), view.y(at))
   }
-
-  unfold view.has_drawn(canvas, art, b, 0)
-  unfold view.has_drawn(canvas, art, b, first)
 }
 
 proof fn rows_below_are_hidden(canvas: [Pixel], view: View, art: Art, b: Int, last: Int) {
@@ -175,9 +147,6 @@ proof fn rows_below_are_hidden(canvas: [Pixel], view: View, art: Art, b: Int, la
   } by {
     visible_pixel_is_owned(art, view.x(at), view.y(at))
   }
-
-  unfold view.has_drawn(canvas, art, b, last)
-  unfold view.has_drawn(canvas, art, b + 1, 0)
 }
 
 // An index that's counted along a visible part of a row is that of the pixel which lies there.
@@ -194,10 +163,7 @@ proof fn row_has_its_pixels(view: View, art: Art, at: Int, y: Int) {
     if frame.mirror_x { frame.x - x } else { frame.x + x },
     if frame.mirror_y { frame.y - y } else { frame.y + y },
   )
-  unfold view.fits(art)
-  unfold view.row_start(y)
   prove at == down * width + across
-  geometry.index_has_one_place(at, width, across, down)
 }
 
 proof fn brush_suits_pixel(kept: Pixel, patch: Patch, cut: Cut, k: Int, team: Pixel, under: Pixel) {
@@ -213,8 +179,6 @@ proof fn brush_suits_pixel(kept: Pixel, patch: Patch, cut: Cut, k: Int, team: Pi
     }
 
   unfold is_kept(kept, patch, cut, k)
-  unfold colored_pixel(cut.brush, kept, team)
-  unfold color.drawn(pixel, is_marked, team, under)
   alpha_comes_back(pixel, team)
 }
 
@@ -223,11 +187,6 @@ proof fn alpha_comes_back(pixel: Pixel, team: Pixel) {
   claim if color.alpha(pixel) == 255 {
     (color.tint(pixel & 0x00ff_ffff, team) | 0xff00_0000) == color.tint(pixel, team)
   }
-
-  bare = pixel & 0x00ff_ffff
-  prove color.red(bare) == color.red(pixel),
-    color.green(bare) == color.green(pixel),
-    color.blue(bare) == color.blue(pixel)
 }
 
 // A stroke gives the pixels that it owns their color, and leaves any others that it lies on.
@@ -247,7 +206,6 @@ proof fn stroke_does_its_part(view: View, art: Art, b: Int, index: Int, at: Int,
   claim if is_its_own { painted == view.goal(art, at, under) }
   claim if 0 <= x - cut.x < size_of(cut) and not cut.takes(art.patch, x, cut.y) { painted == under }
 
-  fitting_art_is_valid(view, art)
   row_has_its_pixels(view, art, at, cut.y)
   stroke_has_its_cut(art, b, index)
   stroke_owns_what_it_takes(art, b, index, view.x(at), view.y(at))
@@ -261,25 +219,6 @@ proof fn stroke_does_its_part(view: View, art: Art, b: Int, index: Int, at: Int,
       under,
     )
   }
-}
-
-proof fn hidden_stroke_is_drawn(canvas: [Pixel], view: View, art: Art, b: Int, index: Int) {
-  spec cut = art.cut(b, index)
-
-  require art.is_valid(), art.has(b, index), view.has_drawn(canvas, art, b, index)
-  require min(cut.x + size_of(cut), view.visible.right) <= max(cut.x, view.visible.left)
-
-  claim view.has_drawn(canvas, art, b, index + 1)
-
-  stroke_has_its_cut(art, b, index)
-  prove every at in 0..canvas.size {
-    view.is_drawn(art, b, index, at) == view.is_drawn(art, b, index + 1, at)
-  } by {
-    stroke_owns_what_it_takes(art, b, index, view.x(at), view.y(at))
-  }
-
-  unfold view.has_drawn(canvas, art, b, index)
-  unfold view.has_drawn(canvas, art, b, index + 1)
 }
 
 // The block at `start` got the visible pixels of a stroke, which are `length` from the tile's
@@ -311,10 +250,7 @@ proof fn one_more_is_drawn(
 
   claim view.has_drawn(canvas, art, b, index + 1)
 
-  fitting_art_is_valid(view, art)
   stroke_has_its_cut(art, b, index)
-  prove cut.brush == brush
-  unfold view.has_drawn(before, art, b, index)
   prove every at in 0..canvas.size {
     canvas[at]
       == if view.is_drawn(art, b, index + 1, at) {
@@ -324,10 +260,7 @@ proof fn one_more_is_drawn(
       }
   } by {
     stroke_does_its_part(view, art, b, index, at, before[at])
-    prove view.lane(at, start, block_size) == view.column_on(at, cut.y) - left
   }
-
-  unfold view.has_drawn(canvas, art, b, index + 1)
 }
 
 spec fn View.along_quad(self, art: Art, b: Int, index: Int, at: Int) -> Int {
@@ -344,14 +277,9 @@ proof fn quads_are_apart(view: View, art: Art, b: Int, index: Int, other: Int, a
   claim not (0 <= view.along_quad(art, b, index, at) < quad_size
     and 0 <= view.along_quad(art, b, other, at) < quad_size)
 
-  (y, later_y) = (art.cut(b, min(index, other)).y, art.cut(b, max(index, other)).y)
-  unfold view.fits(art)
   stroke_has_its_cut(art, b, index)
   stroke_has_its_cut(art, b, other)
   strokes_are_in_order(art, b, min(index, other), max(index, other))
-  unfold view.row_start(y)
-  unfold view.row_start(later_y)
-  prove if y < later_y { (later_y - y) * view.job.width >= view.job.width }
 }
 
 // The quads first..end are blended at once, and the last of them fills any spare lanes.
@@ -380,15 +308,6 @@ proof fn more_quads_are_drawn(
 
   claim view.has_drawn(canvas, art, b, end)
 
-  fitting_art_is_valid(view, art)
-  prove every q in 0..4 {
-    quads[q].x == art.cut(b, min(first + q, end - 1)).x
-      and quads[q].y == art.cut(b, min(first + q, end - 1)).y
-  } by {
-    stroke_has_its_cut(art, b, min(first + q, end - 1))
-  }
-
-  unfold view.has_drawn(before, art, b, first)
   prove every at in 0..canvas.size {
     canvas[at]
       == if view.is_drawn(art, b, end, at) {
@@ -403,20 +322,12 @@ proof fn more_quads_are_drawn(
     if is_owned {
       stroke_does_its_part(view, art, b, owner.1, at, before[at])
       stroke_has_its_cut(art, b, owner.1)
-      prove 0 <= view.along(quads[owner.1 - first], at) < quad_size
-      prove lane >= 0
     }
 
     if lane >= 0 {
-      prove lane < block_size, view.along(quads[lane / quad_size], at) == lane % quad_size
       stroke_does_its_part(view, art, b, index, at, before[at])
       stroke_has_its_cut(art, b, index)
-      prove art.cut(b, index).brush == brush, view.along_quad(art, b, index, at) == lane % quad_size
       if is_owned and owner.1 != index { quads_are_apart(view, art, b, index, owner.1, at) }
-      prove canvas[at]
-        == brushed(brush, art.pixel(art.start(b, index) + lane % quad_size), view.team, before[at])
     }
   }
-
-  unfold view.has_drawn(canvas, art, b, end)
 }

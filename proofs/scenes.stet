@@ -18,38 +18,10 @@ spec fn are_shapes_of(shapes: [Shape?], scene: [Placed]) -> Bool {
     and every i in 0..shapes.size { is_shape_of(shapes[i], scene[i]) }
 }
 
-proof fn colliding_bounds_overlap(
-  a: Placed,
-  a_shape: Shape?,
-  a_bounds: Rect,
-  b: Placed,
-  b_shape: Shape?,
-  b_bounds: Rect,
-) {
-  require is_shape_of(a_shape, a), is_shape_of(b_shape, b), collide(a, b)
-  require a_bounds == bounds_of(a_shape, a), b_bounds == bounds_of(b_shape, b)
-  claim a_bounds.overlaps(b_bounds)
-
-  unfold is_shape_of(a_shape, a)
-  unfold is_shape_of(b_shape, b)
-  unfold collide(a, b)
-  prove every x: Int, y: Int {
-    if a.is_solid(x, y) { a_bounds.has(x, y) }
-  }
-
-  prove every x: Int, y: Int {
-    if b.is_solid(x, y) { b_bounds.has(x, y) }
-  }
-}
-
 proof fn shapes_stand_for_sprites(a: Shape, first: Placed, b: Shape, second: Placed) {
   require is_shape_of(a, first), is_shape_of(b, second)
   claim a.is_valid(), b.is_valid()
   claim collide(first, second) == is_anywhere((x, y) => body.are_both_on(a, b, x, y))
-
-  unfold is_shape_of(a, first)
-  unfold is_shape_of(b, second)
-  unfold collide(first, second)
 }
 
 proof fn contact_of_shapes_is_true(
@@ -62,15 +34,12 @@ proof fn contact_of_shapes_is_true(
   require is_shape_of(a, first), is_shape_of(b, second), body.is_contact_of(contact, a, b)
   claim is_contact(contact, first, second)
 
-  unfold is_shape_of(a, first)
-  unfold is_shape_of(b, second)
   counting.same_pixels_are_exact(
     contact.count,
     contact.bounds,
     (x, y) => body.are_both_on(a, b, x, y),
     (x, y) => first.meets_at(second, x, y),
   )
-  unfold is_contact(contact, first, second)
 }
 
 // The two parts of a key, in a scene of `count` sprites.
@@ -93,18 +62,6 @@ proof fn key_has_its_parts(key: Int, pair: Pair, count: Size) {
   prove pair.other < 1 << count.bit_width()
 
   unfold member_in(key, count)
-  unfold other_in(key, count)
-}
-
-proof fn keys_order_pairs(a: Int, b: Int, count: Size) {
-  require 0 <= a < b
-  claim member_in(a, count) < member_in(b, count)
-    or (member_in(a, count) == member_in(b, count) and other_in(a, count) < other_in(b, count))
-
-  unfold member_in(a, count)
-  unfold other_in(a, count)
-  unfold member_in(b, count)
-  unfold other_in(b, count)
 }
 
 // Whether a hit is of two sprites that touch, and has their contact.
@@ -146,19 +103,6 @@ spec fn misses_none(hits: [Hit], grid: Grid, cursor: Cursor, number: Int, scene:
   }
 }
 
-proof fn hits_stay(before: [Hit], hits: [Hit], count: Int) {
-  require before.is_prefix_of(hits)
-  claim every pair: Pair {
-    if has_hit(before, pair.member, pair.other, count) {
-      has_hit(hits, pair.member, pair.other, count)
-    }
-  } by {
-    unfold has_hit(before, pair.member, pair.other, count)
-    unfold has_hit(hits, pair.member, pair.other, count)
-    prove every k in 0..before.size { hits[k] == before[k] }
-  }
-}
-
 proof fn one_more_hit(
   before: Batch,
   batch: Batch,
@@ -191,45 +135,6 @@ proof fn one_more_hit(
   }
 
   key_has_its_parts(hit.key, pair, scene.size)
-  hits_stay(before.hits, batch.hits, scene.size)
-  prove every k in 0..before.hits.size { batch.hits[k] == before.hits[k] }
-  prove every k in 0..before.large.size { batch.large[k] == before.large[k] }
-  unfold has_hit(batch.hits, pair.member, pair.other, scene.size)
-}
-
-proof fn tested_pairs_are_settled(
-  before: [Hit],
-  hits: [Hit],
-  grid: Grid,
-  from: Cursor,
-  to: Cursor,
-  pairs: [Pair],
-  count: Size,
-  number: Int,
-  scene: [Placed],
-) {
-  require misses_none(before, grid, from, number, scene),
-    before.is_prefix_of(hits),
-    count <= pairs.size
-  require every pair: Pair {
-    if grid.is_ahead(number, from, pair) {
-      grid.is_ahead(number, to, pair) or is_among(pair, pairs, count)
-    }
-  }
-
-  require every pair in pairs[..count] { is_settled(pair, hits, number * batch_size, scene) }
-  claim misses_none(hits, grid, to, number, scene)
-
-  hits_stay(before, hits, scene.size)
-  prove every k in 0..count {
-    is_settled(pairs[..count][k], hits, number * batch_size, scene)
-  }
-
-  prove every pair: Pair {
-    if is_among(pair, pairs, count) { is_settled(pair, hits, number * batch_size, scene) }
-  } by {
-    unfold is_among(pair, pairs, count)
-  }
 }
 
 spec fn keys_rise(hits: [Hit], count: Int) -> Bool {
@@ -270,30 +175,6 @@ spec fn Batch.is_finished(self, number: Int, shapes: [Shape?], scene: [Placed]) 
     and every pair: Pair { is_settled(pair, @hits, number * batch_size, scene) }
 }
 
-proof fn sorted_batch_is_finished(
-  unsorted: Batch,
-  batch: Batch,
-  grid: Grid,
-  cursor: Cursor,
-  number: Int,
-  shapes: [Shape?],
-  scene: [Placed],
-) {
-  require unsorted.is_sound(number * batch_size, shapes, scene),
-    misses_none(unsorted.hits, grid, cursor, number, scene)
-  require every pair: Pair { not grid.is_ahead(number, cursor, pair) }
-  require batch.large == unsorted.large, is_sorted_from(batch.hits, unsorted.hits)
-  claim batch.is_finished(number, shapes, scene)
-
-  prove batch.is_sound(number * batch_size, shapes, scene)
-  prove every pair: Pair { is_settled(pair, batch.hits, number * batch_size, scene) } by {
-    unfold has_hit(unsorted.hits, pair.member, pair.other, scene.size)
-    unfold has_hit(batch.hits, pair.member, pair.other, scene.size)
-  }
-
-  unfold batch.is_finished(number, shapes, scene)
-}
-
 // Whether the list has just the collisions whose first sprite is before `end`.
 spec fn are_collisions_before(found: [Collision], end: Int, scene: [Placed]) -> Bool {
   (every collision in found { is_true(collision, scene) and collision.first < end })
@@ -321,8 +202,6 @@ proof fn hit_is_true(batch: Batch, i: Int, number: Int, shapes: [Shape?], scene:
   claim batch.hits[i].is_true(batch.large, number * batch_size, shapes, scene)
   claim member_in(key, scene.size) == key >> bits,
     other_in(key, scene.size) == key & ((1 << bits) - 1)
-
-  unfold batch.is_finished(number, shapes, scene)
 }
 
 proof fn one_more_is_unpacked(
@@ -345,22 +224,13 @@ proof fn one_more_is_unpacked(
 
   claim are_collisions_before(found, start + batch_size, scene)
 
-  unfold batch.is_finished(number, shapes, scene)
-  prove every i in 0..earlier.size { found[i] == earlier[i] }
-  prove every i in earlier.size..found.size {
-    is_unpacked(found[i], batch.hits[i - earlier.size], number, scene)
-  }
-
   prove every j in earlier.size..found.size {
     every i in earlier.size..j {
       found[i].first < found[j].first
         or (found[i].first == found[j].first and found[i].second < found[j].second)
     }
-  } by {
-    keys_order_pairs(batch.hits[i - earlier.size].key, batch.hits[j - earlier.size].key, scene.size)
   }
 
-  prove are_in_order(found)
   prove every second in 0..scene.size {
     every first in 0..min(second, start + batch_size) {
       if collide(scene[first], scene[second]) { is_reported(found, first, second) }
@@ -371,7 +241,6 @@ proof fn one_more_is_unpacked(
       unfold is_reported(earlier, first, second)
     } else {
       prove is_settled(Pair { member: u8(first - start), other: second }, batch.hits, start, scene)
-      unfold has_hit(batch.hits, first - start, second, scene.size)
     }
   }
 }

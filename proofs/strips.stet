@@ -60,9 +60,6 @@ proof fn reads_slot(
   claim every k in 0..strip_height {
     run_in(strip, k) == shape.trimmed_run(slot, row + k, left, right)
   }
-
-  unfold shape.is_read_by(reader, slot, row, left, right)
-  unfold shape.is_read_by(next, slot + 1, row, left, right)
 }
 
 spec fn Meeting.is_of(self, a: Shape, b: Shape) -> Bool {
@@ -123,14 +120,6 @@ spec fn Lane.is_whole(self, a: Shape, b: Shape, met: Meeting, row: Int) -> Bool 
   @has_compared(a, b, met, row, a.slots, 0)
 }
 
-proof fn nothing_is_compared(a: Shape, b: Shape, met: Meeting, row: Int) {
-  spec lane = Lane { count: 0, left: no_run, right: no_run }
-
-  claim lane.has_compared(a, b, met, row, 0, 0)
-
-  unfold lane.has_compared(a, b, met, row, 0, 0)
-}
-
 proof fn slot_is_compared(lane: Lane, a: Shape, b: Shape, met: Meeting, row: Int, i: Int) {
   require lane.has_compared(a, b, met, row, i, b.slots)
   claim lane.has_compared(a, b, met, row, i + 1, 0)
@@ -141,8 +130,6 @@ proof fn slot_is_compared(lane: Lane, a: Shape, b: Shape, met: Meeting, row: Int
     x => is_found(a, b, i, b.slots, x, y),
     x => is_found(a, b, i + 1, 0, x, y),
   )
-  unfold lane.has_compared(a, b, met, row, i, b.slots)
-  unfold lane.has_compared(a, b, met, row, i + 1, 0)
 }
 
 // Passing the pixels left..right as well adds that many to a count.
@@ -161,13 +148,6 @@ proof fn count_with_stretch(
     == range_list(from, to).count(before) + max(min(right, to) - max(left, from), 0)
 
   if from < to { count_with_stretch(from, to - 1, left, right, before, after) }
-}
-
-proof fn run_is_its_slot(shape: Shape, slot: Int, y: Int, from: Int, to: Int) {
-  require shape.is_valid(), 0 <= slot < shape.slots
-  claim every x in from..to { (shape.slot_at(x, y) == slot) == shape.in_run(slot, x, y) }
-
-  unfold shape.has_separate_runs()
 }
 
 proof fn one_more_is_compared(
@@ -192,11 +172,6 @@ proof fn one_more_is_compared(
   (first, y) = (a.left + met.a_left, a.top + met.a_top + row)
   end = first + met.width
   (left, right) = (first + max(a_run.0, b_run.0), first + width - max(a_run.1, b_run.1))
-  run_is_its_slot(a, i, y, first, end)
-  run_is_its_slot(b, j, y, first, end)
-  prove every x in first..end {
-    (a.slot_at(x, y) == i and b.slot_at(x, y) == j) == (left <= x < right)
-  }
 
   count_with_stretch(
     first,
@@ -206,10 +181,4 @@ proof fn one_more_is_compared(
     x => is_found(a, b, i, j, x, y),
     x => is_found(a, b, i, j + 1, x, y),
   )
-  prove if left < right {
-    is_found(a, b, i, j + 1, left, y) and is_found(a, b, i, j + 1, right - 1, y)
-  }
-
-  unfold lane.has_compared(a, b, met, row, i, j)
-  unfold lane.with_shared(a_run, b_run, width).has_compared(a, b, met, row, i, j + 1)
 }

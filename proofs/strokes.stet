@@ -85,12 +85,7 @@ pub proof fn stroke_has_its_cut(art: Art, b: Int, index: Int) {
     is_kept(art.pixel(at), art.patch, cut, at - start)
   }
 
-  n = art.source(b, index)
-  unfold art.is_valid()
   unfold art.keeps_brush(b)
-  unfold art.cut(b, index)
-  prove art.cuts[n].fits(art.patch)
-  prove art.stock().keeps(art.patch, group(art.cuts, b)[index - art.first(b)], index, start)
 }
 
 pub proof fn stroke_owns_what_it_takes(art: Art, b: Int, index: Int, x: Int, y: Int) {
@@ -98,14 +93,7 @@ pub proof fn stroke_owns_what_it_takes(art: Art, b: Int, index: Int, x: Int, y: 
   claim art.cut(b, index).takes(art.patch, x, y) == (art.owner(x, y) == (b, index))
 
   (n, first) = (art.source(b, index), taker(art.patch, art.cuts, x, y))
-  unfold art.is_valid()
-  unfold art.owner(x, y)
-  if art.owner(x, y) == (b, index) {
-    cut_is_in_its_group(art.cuts, first)
-    unfold art.cut(b, index)
-  } else if first < n {
-    prove art.cuts[first].is_before(art.cuts[n])
-  }
+  if art.owner(x, y) == (b, index) { cut_is_in_its_group(art.cuts, first) }
 }
 
 pub proof fn visible_pixel_is_owned(art: Art, x: Int, y: Int) {
@@ -123,15 +111,7 @@ pub proof fn visible_pixel_is_owned(art: Art, x: Int, y: Int) {
   }
 
   n = taker(art.patch, art.cuts, x, y)
-  unfold art.is_valid()
-  unfold art.owner(x, y)
-  if art.patch.kind(x, y) != cuts.transparent {
-    prove cuts.is_taken(art.patch, art.cuts, x, y)
-    unfold cuts.is_taken(art.patch, art.cuts, x, y)
-    cut_is_in_its_group(art.cuts, n)
-    unfold art.keeps_brush(b)
-    unfold art.cut(b, index)
-  }
+  if art.patch.kind(x, y) != cuts.transparent { cut_is_in_its_group(art.cuts, n) }
 }
 
 pub proof fn strokes_are_in_order(art: Art, b: Int, index: Int, later: Int) {
@@ -143,8 +123,6 @@ pub proof fn strokes_are_in_order(art: Art, b: Int, index: Int, later: Int) {
 
   (n, m) = (art.source(b, index), art.source(b, later))
   if m <= n { group_grows(art.cuts, m, n, b) }
-  unfold art.is_valid()
-  prove art.cuts[n].is_before(art.cuts[m]), art.cuts[n].fits(art.patch), art.cuts[m].fits(art.patch)
 }
 
 // Whether a brush's pieces or quads before `index` are just those above the row y.
@@ -158,8 +136,6 @@ proof fn ends_split_rows(art: Art, b: Int, top: Int, bottom: Int) {
   claim if top <= art.bounds.top { art.splits_at(b, art.first(b), top) }
   claim if bottom >= art.bounds.bottom { art.splits_at(b, art.end(b), bottom) }
 
-  unfold art.is_valid()
-  unfold art.keeps_brush(b)
   prove every i in art.first(b)..art.end(b) { is_within(art.cut(b, i), art.bounds) } by {
     stroke_has_its_cut(art, b, i)
   }

@@ -16,25 +16,6 @@ spec fn is_patch_at(patch: Patch, columns: Int, index: Int) -> Bool {
     and patch.top == index / columns * tile_size
 }
 
-proof fn new_tile_is_of(tile: Tile, patch: Patch, columns: Int, index: Int) {
-  require tile.is_of(patch), is_patch_at(patch, columns, index)
-  claim is_tile_of(tile, patch.picture, columns, index)
-
-  unfold is_tile_of(tile, patch.picture, columns, index)
-}
-
-proof fn tile_is_of_its_patch(tile: Tile, patch: Patch, columns: Int, column: Int, row: Int) {
-  require 0 <= column < columns,
-    0 <= row,
-    is_tile_of(tile, patch.picture, columns, row * columns + column)
-  require patch.left == column * tile_size, patch.top == row * tile_size
-  claim tile.is_of(patch)
-
-  prove (row * columns + column) / columns == row and (row * columns + column) % columns == column
-
-  unfold is_tile_of(tile, patch.picture, columns, row * columns + column)
-}
-
 // Whether `solid` has each solid pixel of the first `count` tiles.
 spec fn holds_solid(solid: Rect, picture: Picture, columns: Int, count: Int) -> Bool {
   opaque
@@ -55,12 +36,6 @@ proof fn first_tile_is_held(tile: Tile, picture: Picture, columns: Int, solid: R
   }
 
   claim holds_solid(solid, picture, columns, 1)
-
-  prove holds_solid(solid, picture, columns, 0) by {
-    unfold holds_solid(solid, picture, columns, 0)
-  }
-
-  one_more_is_held(tile, patch, columns, 0, solid, solid)
 }
 
 proof fn one_more_is_held(
@@ -87,30 +62,12 @@ proof fn one_more_is_held(
 
   claim holds_solid(solid, picture, columns, index + 1)
 
-  body.bounds_hold_solid(tile.body, patch)
   prove every x: Int, y: Int {
     if color.alpha(picture.pixel(x, y)) == 255
         and y / tile_size * columns + x / tile_size == index {
       solid.has(x, y)
     }
   } by {
-    prove index / columns == y / tile_size and index % columns == x / tile_size
-    prove patch.kind(x - patch.left, y - patch.top) == cuts.solid by {
-      unfold patch.kind(x - patch.left, y - patch.top)
-    }
-  }
-
-  unfold holds_solid(before, picture, columns, index)
-  unfold holds_solid(solid, picture, columns, index + 1)
-}
-
-proof fn all_solid_is_held(solid: Rect, picture: Picture, columns: Int, rows: Int) {
-  require picture.width <= columns * tile_size, picture.height <= rows * tile_size
-  require holds_solid(solid, picture, columns, columns * rows)
-  claim every x: Int, y: Int {
-    if color.alpha(picture.pixel(x, y)) == 255 { solid.has(x, y) }
-  } by {
-    prove (y / tile_size + 1) * columns <= rows * columns
-    unfold holds_solid(solid, picture, columns, columns * rows)
+    prove patch.kind(x - patch.left, y - patch.top) == cuts.solid
   }
 }
