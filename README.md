@@ -63,15 +63,24 @@ The canvas is 8 MB of that memory. bench/main.stet times other sizes of sprite, 
 A sprite is kept as tiles of 128 x 128, with each visible pixel stored once. Its runs are cut into pieces of up to 16 pixels to be drawn, and the solid ones are also kept in columns, so that 16 rows are compared at once. Art that changes kind at every pixel, such as dithering, is the worst case for runs, and takes about 2.5 ns a pixel to draw.
 
 ## What's proved
-- The formula for one pixel rounds each channel to the nearest value, in a blend and in a team's color.
-- By that formula, a transparent pixel changes nothing, a solid one replaces what's under it, and none makes the canvas less opaque. A team's color never changes an alpha, and white changes nothing.
-- The intersection of two rectangles, which clipping uses, holds exactly the pixels that are in both.
+These hold for every picture, position, mirroring, team color, clip and scene, on every call that returns. The claims are on the calls in sprites.stet, and the longer proofs are in proofs/.
+
+- **Exact pixels.** `draw` leaves each pixel of the canvas as blending the original picture's pixel there would, by the formula above. Only marked pixels take the team's color, and nothing outside the clip changes. That covers cutting rows into runs, the tiles, the vector code and every edge.
+- `draw_all` gives the pixels of drawing each sprite in turn, whether or not it works in bands.
+- **Exact collisions.** `touches` is true, and `contact` gives an answer, exactly when some pixel is solid in both sprites, where `draw` would put them. The `count` is the number of such pixels, and `bounds` is the smallest rectangle around them.
+- `shared_pixels` lists just those pixels, each once, in reading order and in stretches that are as wide as they can be.
+- `collisions` reports each pair that touches once, in order and with that exact contact. It reports no other pair, and no sprite with itself, whichever cells share a bucket.
+- The formula for one pixel rounds each channel to the nearest value, in a blend and in a team's color. By it, a transparent pixel changes nothing, a solid one replaces what's under it, and none makes the canvas less opaque. A team's color never changes an alpha, and white changes nothing.
 - A picture is refused exactly when its pixels or its mask are the wrong size.
 
+### Where the proofs stop
+- They don't say that a call ends, or that it doesn't panic, and they say nothing of time or memory.
+- They're about the source. They take a parallel loop to give what its passes would in order, as Stet promises, and the vector instructions to do what the loops say.
+
 ## What's only tested
-- That drawing from runs gives that formula's pixels, at every edge, clipped, mirrored and in a team's color, whether by `draw` or `draw_all`.
-- That collisions, their counts and their places are exact, and that a scene's pairs are each found once.
+- **That valid calls return.** The tests in tests/ compare them with the pixel-by-pixel version in tests/plain.stet, at every offset of some small sprites, on random scenes, and on tiles that are as full as they can be.
+- **That the built code gives those answers on any number of cores.** test/built.sh compares each call that draws or collides with the plain version, mirrored, clipped and in teams' colors. It does so on 1, 2, 3 and 8 cores, both with and without AVX-512, if the processor has that. test/full_size.sh tries the blend on every value, and thousands of sprites on a full screen.
+- **What `sprite.runs` lists,** and that `Canvas.new` fills a canvas with its background.
 
-Both are compared with the pixel-by-pixel version in tests/plain.tests, at every offset of some small sprites and on random scenes. test/full_size.sh checks the built program, on all cores and both with and without AVX-512: its blend on every value, and its pixels and counts on thousands of sprites.
-
-Indexes are checked at run time, as are the ranges of sizes (under 2^31) and positions (within ±2^60). A number outside its range panics.
+## What's checked at run time
+Indexes and sums are checked wherever the compiler can't prove them safe, as are the ranges of sizes (under 2^31) and positions (within ±2^60), a canvas's number of pixels, the row for `runs` and the number of `teams`. One that's out of range panics.
