@@ -63,7 +63,7 @@ The canvas is 8 MB of that memory. bench/main.stet times other sizes of sprite, 
 A sprite is kept as tiles of 128 x 128, with each visible pixel stored once. Its runs are cut into pieces of up to 16 pixels to be drawn, and the solid ones are also kept in columns, so that 16 rows are compared at once. Art that changes kind at every pixel, such as dithering, is the worst case for runs, and takes about 2.5 ns a pixel to draw.
 
 ## What's proved
-These hold for every picture, position, mirroring, team color, clip and scene, on every call that returns. The claims are on the calls in sprites.stet, and the longer proofs are in proofs/.
+These hold for every picture, position, mirroring, team color, clip and scene, on every call that returns. The claims are on the calls in sprites.stet, and the longer proofs are in proofs/. The first `stet prove` of a program that imports this package checks some of them again, which takes about half a minute.
 
 - **Exact pixels.** `draw` leaves each pixel of the canvas as blending the original picture's pixel there would, by the formula above. Only marked pixels take the team's color, and nothing outside the clip changes. That covers cutting rows into runs, the tiles, the vector code and every edge.
 - `draw_all` gives the pixels of drawing each sprite in turn, whether or not it works in bands.
@@ -74,7 +74,8 @@ These hold for every picture, position, mirroring, team color, clip and scene, o
 - A picture is refused exactly when its pixels or its mask are the wrong size.
 
 ### Where the proofs stop
-- They don't say that a call ends, or that it doesn't panic, and they say nothing of time or memory.
+- They don't say that a call doesn't panic, and they say nothing of time or memory.
+- `Sprite.new`, `draw`, `touches`, `contact` and `shared_pixels` are proved to end. Of `draw_all` and `collisions`, that's only proved for the work on one band or one batch.
 - They're about the source. They take a parallel loop to give what its passes would in order, as Stet promises, and the vector instructions to do what the loops say.
 
 ## What's only tested

@@ -38,6 +38,7 @@ pub inline fn draw_one(
 
   var parts = figure.parts_in(clip)
   while parts.next() is some(part) {
+    decreases parts.remaining()
     invariant parts.is_over(figure.tiles, figure.frame)
     invariant every at in 0..canvas.size {
       (x, y, under) = (x_of(at, width), y_of(at, width), (old canvas)[at])
@@ -106,6 +107,7 @@ inline fn draw_band(
 ) {
   proved require is_band(start, band.size, width, height, clip),
     are_reaches(reaches, scene, clip, height)
+  claim terminates
   claim every at in 0..band.size {
     band[at] == goal(width, clip, scene, teams, clip.top * width + start + at, (old band)[at])
   }
@@ -115,6 +117,7 @@ inline fn draw_band(
   proof band_has_its_rows(start, band.size, width, height, clip, reaches, scene)
   var from = 0, found = [0; members_at_once + 64]
   while from < scene.size {
+    decreases scene.size - from
     invariant 0 <= from <= scene.size,
       has_drawn(old band, band, width, top, band_clip, scene, teams, from)
 
@@ -220,6 +223,7 @@ simd fn more_members(
 ) -> Size {
   require 0 <= band < most_bands
   proved require 0 <= from <= reaches.size
+  claim from > old from or from == reaches.size
   claim old from <= from <= reaches.size,
     band < most_bands,
     are_members(members, result, reaches, band, old from, from)

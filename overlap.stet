@@ -61,6 +61,7 @@ pub fn touches(a: Figure, b: Figure) -> Bool {
 
   var parts = a.parts_in(shared)
   while parts.next() is some(part) {
+    decreases parts.remaining()
     invariant parts.is_over(a.tiles, a.frame)
     invariant every x: Int, y: Int {
       if are_solid(a, b, x, y) { parts.is_ahead(x, y) }
@@ -78,6 +79,7 @@ inline fn Figure.touches_shape(self, shape: Shape) -> Bool {
 
   var parts = @parts_in(shape.bounds())
   while parts.next() is some(part) {
+    decreases parts.remaining()
     invariant every x: Int, y: Int {
       if shape.has(x, y) and @is_solid(x, y) { parts.is_ahead(x, y) }
     }
@@ -121,6 +123,8 @@ pub fn contact(a: Figure, b: Figure) -> Contact? {
   var found = no_contact, parts = a.parts_in(shared)
   proof counting.nothing_is_exact((x, y) => are_solid(a, b, x, y) and not parts.is_ahead(x, y))
   loop {
+    decreases parts.remaining()
+
     // What's found is exact for the tiles that have been passed.
     invariant is_exact(
       found.count,
@@ -169,6 +173,8 @@ inline fn Figure.contact_with_shape(self, shape: Shape) -> Contact {
     (x, y) => shape.has(x, y) and @is_solid(x, y) and not parts.is_ahead(x, y)
   )
   loop {
+    decreases parts.remaining()
+
     // Likewise, for this figure's tiles.
     invariant is_exact(
       found.count,
@@ -240,6 +246,7 @@ fn Figure.list_runs(self, row: Rect, edit runs: List<Span>) {
   runs.clear()
   var parts = @parts_in(row)
   while parts.next() is some(part) {
+    decreases parts.remaining()
     invariant every x: Int {
       if cover(runs, x) {
         @is_solid(x, row.top)

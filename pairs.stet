@@ -83,6 +83,7 @@ fn bits_for(length: F64) -> CellBits {
 }
 
 inline fn Layout.add_entries(self, edit entries: List<Entry>, rect: Rect, member: u8) {
+  claim terminates
   claim @is_listed(rect, entries, member), (old entries).is_prefix_of(entries)
   claim every n in (old entries).size..entries.size { entries[n].member == member }
 
@@ -97,6 +98,7 @@ inline fn Layout.add_entries(self, edit entries: List<Entry>, rect: Rect, member
   spec extent = @extent_of(rect)
   prove extent == Extent { left, top, right, bottom }
   loop {
+    decreases (bottom - y, right - x)
     invariant x % 64 == 0,
       y % 64 == 0,
       extent.reaches(x / 64, y / 64),
@@ -288,6 +290,14 @@ pub type Pairs = [Pair; pairs_at_once + lanes]
 // that follow that one in its bucket.
 pub data Cursor { entry: Size = 0, skipped: Size = 0 }
 
+pub spec fn Cursor.is_past(self, before: Cursor) -> Bool {
+  @entry > before.entry or (@entry == before.entry and @skipped > before.skipped)
+}
+
+pub spec fn Grid.entries_left(self, batch: Int, cursor: Cursor) -> Int {
+  if 0 <= batch < @entries.size { max(@entries[batch].size - cursor.entry, 0) } else { 0 }
+}
+
 // Whether a pair of a batch is still to be listed.
 pub spec fn Grid.is_ahead(self, batch: Int, cursor: Cursor, pair: Pair) -> Bool {
   opaque
@@ -316,6 +326,7 @@ pub fn Grid.is_done(self, batch: Int, cursor: Cursor) -> Bool {
 // may come again.
 pub simd fn Grid.more_pairs(self, batch: Int, edit cursor: Cursor, edit pairs: Pairs) -> Size {
   claim result <= pairs.size
+  claim @entries_left(batch, cursor) == 0 or cursor.is_past(old cursor)
   claim every k in 0..result { pairs[k].other > batch * batch_size + pairs[k].member }
   claim every pair: Pair {
     if @is_ahead(batch, old cursor, pair) {
@@ -326,10 +337,14 @@ pub simd fn Grid.more_pairs(self, batch: Int, edit cursor: Cursor, edit pairs: P
   var count = 0, skipped = cursor.skipped
   (entries, places) = (@entries[batch][..], @places[batch][..])
   for i in cursor.entry..entries.size {
+    invariant i > cursor.entry or (count == 0 and skipped == cursor.skipped)
+
     entry = entries[i]
     (owner, end) = (batch * batch_size + entry.member, @bucket_ends[entry.bucket])
     var at = places[i] + 1 + skipped
     loop {
+      invariant i > cursor.entry or count == 0 or at - places[i] - 1 > cursor.skipped
+      invariant at >= places[i] + 1 + skipped
       invariant @has_listed(
         batch,
         cursor,

@@ -112,11 +112,13 @@ inline fn hits_of(
 ) -> Batch {
   proved require are_shapes_of(shapes, scene)
   proved require misses_none([], grid, Cursor {}, number, scene)
+  claim terminates
   claim result.is_finished(number, shapes, scene)
 
   room.clear()
   var batch = Batch { hits: room, large: [] }, cursor = Cursor {}, pairs = no_pairs
   while not grid.is_done(number, cursor) {
+    decreases (grid.entries_left(number, cursor), (1 << 56) - cursor.skipped)
     invariant batch.is_sound(number * batch_size, shapes, scene),
       misses_none(batch.hits, grid, cursor, number, scene)
 

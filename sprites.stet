@@ -58,6 +58,7 @@ WrongSize is Shown {
 // each pixel whether it takes a team's color.
 pub fn Sprite.new(width: Length, height: Length, pixels: [Pixel], team_mask: [Bool] = []) -> Sprite
     fails WrongSize {
+  claim terminates
   claim succeeds
     == (pixels.size == width * height and (team_mask.size == 0 or team_mask.size == pixels.size))
 
@@ -178,6 +179,7 @@ pub fn Canvas.draw(
   team: Pixel = color.white,
   clip: Rect = geometry.everywhere,
 ) {
+  claim terminates
   claim @width == old @width, @height == old @height
   claim every at in 0..@pixels.size {
     (x, y, under) = (x_of(at, @width), y_of(at, @width), (old @pixels)[at])
@@ -244,6 +246,7 @@ pub type Contact = body.Contact
 // Whether some pixel is solid in both sprites. It stops at the first, so it's quicker than
 // `contact`.
 pub fn Placed.touches(self, other: Placed) -> Bool {
+  claim terminates
   claim result == is_anywhere((x, y) => @meets_at(other, x, y))
 
   overlap.touches(@figure(), other.figure())
@@ -251,6 +254,7 @@ pub fn Placed.touches(self, other: Placed) -> Bool {
 
 // Returns how much two sprites overlap and where, or none if they don't touch.
 pub fn Placed.contact(self, other: Placed) -> Contact? {
+  claim terminates
   claim (result is not none) == is_anywhere((x, y) => @meets_at(other, x, y))
   claim if result is some(contact) {
     is_exact(contact.count, contact.bounds, (x, y) => @meets_at(other, x, y))
@@ -274,6 +278,7 @@ pub fn Placed.contact(self, other: Placed) -> Contact? {
 // Lists the very pixels that are solid in both sprites, in reading order, as rectangles that are
 // one row high and as wide as they can be.
 pub fn Placed.shared_pixels(self, other: Placed) -> List<Rect> {
+  claim terminates
   claim every x: Int, y: Int { is_listed(result, x, y) == @meets_at(other, x, y) }
   claim are_stretches(result)
 

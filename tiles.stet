@@ -177,6 +177,20 @@ pub spec fn Walk.is_ahead(self, x: Int, y: Int) -> Bool {
     and min(from, @last_column) * tile_size <= across < (max(from, @last_column) + 1) * tile_size
 }
 
+// How many tiles are still to come.
+pub spec fn Walk.remaining(self) -> Int {
+  opaque
+
+  claim result >= 0
+
+  across = max(@last_column - @first_column, @first_column - @last_column) + 1
+  if @row >= @end_row {
+    0
+  } else {
+    (@end_row - @row - 1) * across + max(@last_column - @column, @column - @last_column) + 1
+  }
+}
+
 pub spec fn Walk.is_over(self, tiles: Tiles, frame: Frame) -> Bool {
   identical(@tiles, tiles) and @frame == frame
 }
@@ -229,6 +243,7 @@ inline fn Tiles.grid_in(self, frame: Frame, area: Rect) -> Rect {
 pub inline fn Walk.next(edit self) -> Part? {
   claim @is_over(old @tiles, old @frame)
   claim if result is some(part) { part.is_of(@tiles, @frame) }
+  claim result is none or @remaining() < (old self).remaining()
 
   // Each tile comes once.
   claim every x: Int, y: Int {
