@@ -141,9 +141,7 @@ pub fn Art.new(patch: Patch, cuts: [Cut]) -> Art {
 // Copies the pixels that a cut takes.
 inline fn keep(patch: Patch, cut: Cut, edit kept: [Pixel]) {
   proved require cut.fits(patch), kept.size == cut.length
-  claim every k in 0..kept.size { is_kept(kept[k], patch, cut, k) } by {
-    unfold is_kept(kept[k], patch, cut, k)
-  }
+  claim every k in 0..kept.size { is_kept(kept[k], patch, cut, k) }
 
   Cut { x, y, length, brush } = cut
   (row, marks) = (patch.row(y)[x..x + length], patch.marks(y)[x..x + length])

@@ -127,7 +127,6 @@ proof fn one_pixel_counts(area: Rect, test: fn(Int, Int) -> Bool, column: Int, r
   claim count_in(area, test) > 0
 
   prove range_list(area.left, area.right)[column - area.left] == column
-  prove range_list(area.left, area.right).count(x => test(x, row)) > 0
   prove range_list(area.top, area.bottom)[row - area.top] == row
 }
 

@@ -216,15 +216,6 @@ pub simd fn Patch.cuts(self) -> List<Cut> {
 
         length = min(length, quad_size)
         for taken in x + length..x + quad_size {
-          invariant every at in 0..kinds.size {
-            kinds[at]
-              == if x + length <= at < taken and kinds_before[at] == kind {
-                transparent
-              } else {
-                kinds_before[at]
-              }
-          }
-
           if kinds[taken] == kind { kinds[taken] = transparent }
         }
       }

@@ -288,8 +288,6 @@ inline fn draw_quads(edit canvas: [Pixel], art: Art, brush: Brush, view: View) {
     blend_four(edit canvas, rest, four, brush, view)
     proof more_quads_are_drawn(before, canvas, view, art, brush, first + i, last, rest, four)
   }
-
-  proof rows_below_are_hidden(canvas, view, art, b, last)
 }
 
 // The pixel of a quad that lands on the canvas's pixel `at`, if that's from 0 to 3.

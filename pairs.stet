@@ -234,9 +234,6 @@ fn sorted_by_bucket(take entries: List<List<Entry>>, buckets: Size) -> Grid {
   spec sizes = next
   for k in 0..buckets {
     invariant every earlier in 0..k { next[earlier] + sizes[earlier] <= total }
-    invariant every later in 0..k {
-      every earlier in 0..later { next[earlier] + sizes[earlier] <= next[later] }
-    }
 
     (next[k], total) = (total, total + next[k])
   }
@@ -343,8 +340,6 @@ pub simd fn Grid.more_pairs(self, batch: Int, edit cursor: Cursor, edit pairs: P
     (owner, end) = (batch * batch_size + entry.member, @bucket_ends[entry.bucket])
     var at = places[i] + 1 + skipped
     loop {
-      invariant i > cursor.entry or count == 0 or at - places[i] - 1 > cursor.skipped
-      invariant at >= places[i] + 1 + skipped
       invariant @has_listed(
         batch,
         cursor,

@@ -194,8 +194,6 @@ inline fn sort_by_key(edit hits: [Hit]) {
     while at > 0 and hits[at - 1].key > hit.key {
       invariant 0 <= at <= i, is_permutation(hits.with_item_at(at, hit), before)
 
-      invariant every k in at..i { before[k].key > hit.key }
-
       hits[at] = hits[at - 1]
       at -= 1
     }

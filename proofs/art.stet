@@ -173,7 +173,6 @@ proof fn other_brush_stays(
 
   claim plan.is_filled(after, b, done)
 
-  unfold plan.is_filled(before, b, done)
   if done < own.size { room_grows(own, done, own.size) }
   kept_cuts_stay(plan, before, after, b, done, other >= 4, index, start, end)
 }
@@ -283,7 +282,6 @@ proof fn starts_as_planned(art: Art, plan: Plan, b: Int, r: Int) {
 
   if r > 0 {
     starts_as_planned(art, plan, b, r - 1)
-    unfold plan.is_filled(art.stock(), b, own.size)
     group_has_its_brush(plan.cuts, plan.cuts.size, b)
   } else if b != 0 and b != 4 {
     starts_as_planned(art, plan, b - 1, group(plan.cuts, b - 1).size)

@@ -60,15 +60,6 @@ proof fn strip_decides_touch(found: Overlap, a: Shape, b: Shape, met: Meeting, r
   } else {
     is_anywhere((x, y) => are_both_on(a, b, x, y))
   }
-
-  if found.counts.all(count => count == 0) {
-    start = a.top + met.a_top + row
-    prove every y in start..start + strip_height {
-      every x in a.left..a.left + a.width { not are_both_on(a, b, x, y) }
-    } by {
-      whole_lane(found.lane(y - start), a, b, met, row + y - start)
-    }
-  }
 }
 
 // The least margin on one side of the first `rows` rows.
@@ -262,12 +253,10 @@ proof fn summary_is_exact(
 
   area = Rect { left, top, right: left + met.width, bottom: top + rows }
   rows_are_counted(a, b, met, rows)
-  unfold count_in(area, (x, y) => are_both_on(a, b, x, y))
   counting.same_pixels_count_alike(
     area,
     (x, y) => are_both_on(a, b, x, y),
     everywhere,
     (x, y) => are_both_on(a, b, x, y),
   )
-  prove surrounds(contact.bounds, (x, y) => are_both_on(a, b, x, y))
 }

@@ -224,13 +224,6 @@ proof fn one_more_is_unpacked(
 
   claim are_collisions_before(found, start + batch_size, scene)
 
-  prove every j in earlier.size..found.size {
-    every i in earlier.size..j {
-      found[i].first < found[j].first
-        or (found[i].first == found[j].first and found[i].second < found[j].second)
-    }
-  }
-
   prove every second in 0..scene.size {
     every first in 0..min(second, start + batch_size) {
       if collide(scene[first], scene[second]) { is_reported(found, first, second) }
