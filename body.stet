@@ -6,6 +6,7 @@
 
 part proofs/body, proofs/contact, proofs/strips
 
+import cost
 import masks
 import ./counting { count_in, is_anywhere, is_exact, surrounds }
 import ./cuts { Cut, Patch, is_taken, solid, tile_size }
@@ -320,6 +321,9 @@ data Overlap { counts: [u16; strip_height], margins: Strip }
 inline fn overlap(a: Shape, b: Shape, met: Meeting, row: u8) -> Overlap {
   proved require a.is_valid(), b.is_valid(), met.is_of(a, b), row < met.height
   claim every k in 0..strip_height { result.lane(k).is_whole(a, b, met, row + k) }
+
+  // The work grows only as fast as the number of runs in a row, whatever the art.
+  claim cost.steps() <= 8 * (a.slots + b.slots)
 
   var a_reader = a.reader(met.a_top + row, met.a_left, a.width - met.a_left - met.width)
   b_start = b.reader(met.b_top + row, met.b_left, b.width - met.b_left - met.width)
