@@ -60,7 +60,7 @@ This plays 600 frames of a busy game at 1920 x 1080, with 1,000 pictures and 8,1
 
 The canvas is 8 MB of that memory. bench/main.stet times other sizes of sprite, beside code that goes one pixel at a time.
 
-A sprite is kept as tiles of 128 x 128, with each visible pixel stored once. Its runs are cut into pieces of up to 16 pixels to be drawn, and the solid ones are also kept in columns, so that 16 rows are compared at once. Art that changes kind at every pixel, such as dithering, is the worst case for runs, and takes about 2.5 ns a pixel to draw.
+A sprite is kept as tiles of 128 x 128, with each visible pixel stored once. Its runs are cut into pieces of up to 16 pixels to be drawn, and the solid ones are also kept in columns, so that 16 rows are compared at once. Art that changes kind at every pixel, such as dithering, is the worst case for runs, and takes about 2.5 ns a pixel to draw. Two tiles that each have a row of more than six solid runs are turned into bits to be compared, which takes up to 1.5 ns for each pixel where their bounds overlap. So 2,000 dithered sprites of 64 x 64 take 6 ms to collide, where solid ones take 1 ms.
 
 ## What's proved
 These hold for every picture, position, mirroring, team color, clip and scene, on every call that returns. The claims are on the calls in sprites.stet, and the longer proofs are in proofs/. The first `stet prove` of a program that imports this package checks some of them again, which takes about half a minute.
@@ -74,7 +74,7 @@ These hold for every picture, position, mirroring, team color, clip and scene, o
 - A picture is refused exactly when its pixels or its mask are the wrong size.
 
 ### Where the proofs stop
-- They don't say that a call doesn't panic, and they say nothing of time or memory.
+- They don't say that a call doesn't panic, and they say nothing of memory. Of time, they say only that comparing 16 rows of two tiles takes work in proportion to the runs in each tile's busiest row.
 - `Sprite.new`, `draw`, `touches`, `contact` and `shared_pixels` are proved to end. Of `draw_all` and `collisions`, that's only proved for the work on one band or one batch.
 - They're about the source. They take a parallel loop to give what its passes would in order, as Stet promises, and the vector instructions to do what the loops say.
 

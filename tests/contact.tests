@@ -84,6 +84,26 @@ test "random sprites with crowded rows give the plain version's contact" (seed: 
   expect_plain_contact(poses[0], poses[1])
 }
 
+test "speckled sprites give the plain version's contact, across words and strips" (seed: u64) {
+  var rng = random.new(seed)
+  poses = List.filled_by(2, _ => {
+    (width, height) = (1 + rng.below(140), 1 + rng.below(20))
+    density = [0.08, 0.5, 0.92][rng.below(3)]
+    pixels =
+      List.filled_by(width * height, _ => if rng.chance(density) { u32(0xff00_0000) } else { 0 })
+    Pose { ..random_pose(edit rng), picture: Picture { width, height, pixels } }
+  })
+
+  expect_plain_contact(poses[0], poses[1])
+}
+
+test "long runs under a row of many give the plain version's contact, at every offset" {
+  grass = art(["#.".repeat(64), "#".repeat(128), ".".repeat(31) + "#".repeat(66) + ".".repeat(31)])
+  a = Pose { picture: grass, x: 0, y: 0 }
+  b = Pose { ..a, y: each(0, 1), mirror_x: each(false, true) }
+  for x in -128..=128 { expect_plain_contact(a, Pose { ..b, x }) }
+}
+
 test "tall and wide sprites give the plain version's contact, across strips and tiles" (seed: u64) {
   var rng = random.new(seed)
   is_wide = rng.chance(0.5)
