@@ -87,6 +87,22 @@ test "if cells share buckets, no pair is missed or turned around, and none is a 
   expect overlapping(rects).all(pair => found.has(pair))
 }
 
+fn count_pairs(grid: Grid) -> Int {
+  List.filled_by(grid.batches(), batch => listed(grid, batch).size).sum()
+}
+
+// Returns how many pairs are listed for 900 small squares in a line.
+fn pairs_in_line(x_step: Int, y_step: Int) -> Int {
+  count_pairs(Grid.new(900, i => {
+    Rect { left: i * x_step, top: i * y_step, right: i * x_step + 10, bottom: i * y_step + 10 }
+  }))
+}
+
+test "a line of rectangles that are far apart gives few pairs" {
+  (x_step, y_step) = each((4_080_640, 0), (0, 7_161_024), (3_080_384, 3_080_384))
+  expect pairs_in_line(x_step, y_step) < 2 * 900
+}
+
 test "rectangles that are spread out give few pairs, whatever their spacing" {
   spacing = each(64, 100, 4096, 1 << 32, 1 << 50)
   grid = Grid.new(900, i => {
@@ -94,7 +110,7 @@ test "rectangles that are spread out give few pairs, whatever their spacing" {
     Rect { left, top, right: left + 10, bottom: top + 10 }
   })
 
-  expect List.filled_by(grid.batches(), batch => listed(grid, batch).size).sum() < 2 * 900
+  expect count_pairs(grid) < 2 * 900
 }
 
 test "a heap's pairs each come once, though one rectangle has more than a step holds" {
