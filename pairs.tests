@@ -103,6 +103,23 @@ test "a line of rectangles that are far apart gives few pairs" {
   expect pairs_in_line(x_step, y_step) < 2 * 900
 }
 
+test "a line gives few pairs, even at the spacing at which its first two cells hash most alike" (
+  across: Small,
+  down: Small,
+) {
+  if across == 0 and down == 0 { return }
+
+  layout = Layout { x: 6, y: 6, bucket_bits: 32 }
+  origin = Int(layout.bucket(0, 0))
+  var worst = (Int.max_value(), 0)
+  for step in 1..20_000 {
+    distance = (Int(layout.bucket(step * across, step * down)) - origin).abs()
+    if distance < worst.0 { worst = (distance, step) }
+  }
+
+  expect pairs_in_line(64 * worst.1 * across, 64 * worst.1 * down) < 2 * 900
+}
+
 test "rectangles that are spread out give few pairs, whatever their spacing" {
   spacing = each(64, 100, 4096, 1 << 32, 1 << 50)
   grid = Grid.new(900, i => {
