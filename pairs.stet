@@ -8,6 +8,7 @@ part proofs/buckets, proofs/cells, proofs/listing
 
 import masks
 import parallel
+import splitmix
 import ./geometry { Rect }
 
 // So many rectangles are one job for a core.
@@ -125,10 +126,16 @@ inline fn Layout.add_entries(self, edit entries: List<Entry>, rect: Rect, member
   }
 }
 
-// The multipliers are those of the R2 sequence, which spreads neighboring cells most evenly.
+// A region is 2^region_bits cells each way.
+const region_bits = 6
+
+// The multipliers are those of the R2 sequence, which spreads neighboring cells most evenly. But it
+// puts whole lines of distant cells in one bucket, so each region starts from a scrambled place.
 inline fn Layout.bucket(self, column: Int, row: Int) -> u32 {
-  hash = (u64.wrap(column) *% 0xc13f_a9a9_02a6_328f) +% (u64.wrap(row) *% 0x91e1_0da5_c79e_7b1d)
-  u32(hash >> (64 - @bucket_bits))
+  start =
+    splitmix.mix(splitmix.mix(u64.wrap(column >> region_bits)) +% u64.wrap(row >> region_bits))
+  step = (u64.wrap(column) *% 0xc13f_a9a9_02a6_328f) +% (u64.wrap(row) *% 0x91e1_0da5_c79e_7b1d)
+  u32((start +% step) >> (64 - @bucket_bits))
 }
 
 // Returns the horizontal half of the footprint of first..=last, which count from the cell's side.
