@@ -8,6 +8,7 @@ part proofs/body, proofs/contact, proofs/strips, proofs/words
 
 import cost
 import masks
+import cpu/simd512
 import ./counting { count_in, is_anywhere, is_exact, surrounds }
 import ./cuts { Cut, Patch, is_taken, solid, tile_size }
 import ./geometry { Frame, Place, Rect, TileRect, everywhere }
@@ -482,6 +483,7 @@ simd fn overlap_of_bits(a: Shape, b: Shape, met: Meeting, row: u8) -> Overlap {
     scanned_lane_is_whole(result.lane(k), a, b, met, row + k)
   }
 
+  simd512.enable()
   var found = Overlap { counts: [0; strip_height], margins: [no_run; 2 * strip_height] }
   for word in 0..met.width.ceil_div(word_size) {
     invariant every k in 0..strip_height {
