@@ -12,7 +12,11 @@ pub data Rect { left: Int, top: Int, right: Int, bottom: Int }
 
 pub fn Rect.has(self, x: Int, y: Int) -> Bool { @left <= x < @right and @top <= y < @bottom }
 
-pub fn Rect.is_empty(self) -> Bool { @left >= @right or @top >= @bottom }
+pub fn Rect.is_empty(self) -> Bool {
+  claim result == not @has(@left, @top)
+
+  @left >= @right or @top >= @bottom
+}
 
 // Whether it has every pixel of `inner`.
 pub spec fn Rect.holds(self, inner: Rect) -> Bool {

@@ -28,6 +28,8 @@ pub type Coordinate = geometry.Coordinate
 pub type Rect = geometry.Rect
 
 pub fn rgba(red: u8, green: u8, blue: u8, alpha: u8 = 255) -> Pixel {
+  claim result == alpha * 0x100_0000 + red * 0x1_0000 + green * 0x100 + blue
+
   color.rgba(red, green, blue, alpha)
 }
 
@@ -168,6 +170,9 @@ pub data Canvas { width: Length, height: Length, pixels: List<Pixel> }
   where pixels.size == width * height
 
 pub fn Canvas.new(width: Length, height: Length, background: Pixel) -> Canvas {
+  claim result.width == width, result.height == height
+  claim every pixel in result.pixels { pixel == background }
+
   Canvas { width, height, pixels: List.filled(width * height, background) }
 }
 

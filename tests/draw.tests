@@ -26,6 +26,11 @@ fn expect_plain_pixels(background: Canvas, pose: Pose, clip: Rect? = none) {
   expect drawn == expected
 }
 
+test "a color is 0xAARRGGBB, and is solid unless it's given an alpha" {
+  expect sprites.rgba(0x11, 0x22, 0x33, 0x44) == 0x4411_2233
+  expect sprites.rgba(0x11, 0x22, 0x33) == 0xff11_2233
+}
+
 test "runs are skipped, copied and blended" {
   sprite = art(["#+", ".#"]).prepare()
   var canvas = Canvas.new(3, 2, blue)
