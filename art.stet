@@ -197,23 +197,69 @@ pub type Kind = transparent | solid | partial | team_partial
 
 // Writes the kind of each pixel of a row that isn't transparent.
 pub fn Art.label_row(self, y: Int, edit kinds: [Kind]) {
-  for brush in Brush.all {
-    kind: Kind = match brush {
-      :solid | :team_solid => :solid
-      :partial | :edge => :partial
-      :team_partial | :team_edge => :team_partial
+  proved require @is_valid()
+  claim every x in 0..kinds.size {
+    if @patch.kind(x, y) == cuts.transparent {
+      kinds[x] == (old kinds)[x]
+    } else {
+      Int(kinds[x]) == @patch.kind(x, y)
     }
+  } by {
+    visible_pixel_is_owned(self, x, y)
+  }
+
+  for b, brush in Brush.all {
+    invariant @has_labeled(old kinds, kinds, y, b, 0)
 
     (first, last) = @rows(brush, y, y + 1)
+    proof owners_are_in_row(self, b, y, first, last)
     for i in first..last {
-      if brush.is_edge() {
-        for k, pixel in @pixels[@quad_start(i)..@quad_start(i + 1)] {
-          if color.alpha(pixel) > 0 { kinds[Int(@quads[i].x) + k] = kind }
-        }
-      } else {
-        kinds[@pieces[i].x..][..@pieces[i].end - @piece_start(i)].fill(kind)
+      invariant @has_labeled(old kinds, kinds, y, b, i)
+
+      @label_stroke(brush, i, edit kinds)
+      prove every x in 0..kinds.size {
+        @cut(b, i).takes(@patch, x, y) == (@owner(x, y) == (b, i))
+      } by {
+        stroke_owns_what_it_takes(self, b, i, x, y)
       }
     }
+  }
+}
+
+// Writes the kind of the pixels that one piece or quad takes.
+fn Art.label_stroke(self, brush: Brush, index: u16, edit kinds: [Kind]) {
+  spec cut = @cut(Int(brush), index)
+
+  proved require @is_valid(), @has(Int(brush), index)
+  claim every x in 0..kinds.size {
+    if cut.takes(@patch, x, cut.y) {
+      Int(kinds[x]) == brush.kind()
+    } else {
+      kinds[x] == (old kinds)[x]
+    }
+  }
+
+  claim cut.brush == brush
+
+  proof stroke_has_its_cut(self, Int(brush), index)
+  kind: Kind = match brush {
+    :solid | :team_solid => :solid
+    :partial | :edge => :partial
+    :team_partial | :team_edge => :team_partial
+  }
+
+  if brush.is_edge() {
+    for k, pixel in @pixels[@quad_start(index)..@quad_start(index + 1)] {
+      invariant every x in 0..kinds.size {
+        kinds[x]
+          == if x < cut.x + k and cut.takes(@patch, x, cut.y) { kind } else { (old kinds)[x] }
+      }
+
+      prove is_kept(pixel, @patch, cut, k)
+      if color.alpha(pixel) > 0 { kinds[Int(@quads[index].x) + k] = kind }
+    }
+  } else {
+    kinds[@pieces[index].x..][..@pieces[index].end - @piece_start(index)].fill(kind)
   }
 }
 

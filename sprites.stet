@@ -93,13 +93,56 @@ pub type Run = skip(Int) | copy(Int) | blend(Int)
 // run also ends where the team mask changes.
 pub fn Sprite.runs(self, y: Int) -> List<Run> {
   require 0 <= y < @height
+  claim terminates
+  claim are_runs(result, range_list(0, @width).map(x => @kind(x, y)))
+
+  kinds = @kinds(y)
+  prove kinds == range_list(0, @width).map(x => @kind(x, y))
+  runs_of(kinds)
+}
+
+// The kind of run that the picture's pixel (x, y) belongs in.
+spec fn Sprite.kind(self, x: Int, y: Int) -> Kind {
+  match color.alpha(@pixel(x, y)) {
+    0 => :transparent
+    255 => :solid
+    else => if @is_marked(x, y) { :team_partial } else { :partial }
+  }
+}
+
+// Whether there's a run for each longest stretch of one kind, in order.
+spec fn are_runs(runs: [Run], kinds: [Kind]) -> Bool {
+  stretches = kinds.chunks_by(kind => kind)
+  runs.size == stretches.size and every i, stretch in stretches {
+    match runs[i] {
+      :skip(length) => length == stretch.size and stretch[0] is :transparent
+      :copy(length) => length == stretch.size and stretch[0] is :solid
+      :blend(length) => length == stretch.size and stretch[0] is :partial | :team_partial
+    }
+  }
+}
+
+fn Sprite.kinds(self, y: Length) -> List<Kind> {
+  claim result.size == @width, every x in 0..@width { result[x] == @kind(x, y) }
 
   var kinds = List<Kind>.filled(@width, :transparent)
-  row = Rect { left: 0, top: y, right: @width, bottom: y + 1 }
-  var parts = @tiles.parts_in(@at(0, 0).frame(), row)
+  (frame, row) = (@at(0, 0).frame(), Rect { left: 0, top: y, right: @width, bottom: y + 1 })
+  var parts = @tiles.parts_in(frame, row)
   while parts.next() is some(part) {
+    decreases parts.remaining()
+    invariant parts.is_over(@tiles, frame), kinds.size == @width
+    invariant every x in 0..@width {
+      kinds[x] == if parts.is_ahead(x, y) { :transparent } else { @kind(x, y) }
+    }
+
     part.tile.art.label_row(y - part.frame.y, edit kinds[part.frame.x..])
   }
+
+  kinds
+}
+
+fn runs_of(kinds: [Kind]) -> List<Run> {
+  claim are_runs(result, kinds)
 
   kinds.chunks_by(kind => kind).map(run => match run[0] {
     :transparent => Run.skip(run.size)

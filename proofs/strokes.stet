@@ -161,3 +161,24 @@ proof fn neighbors_split_rows(art: Art, b: Int, index: Int, y: Int) {
     if i > index { strokes_are_in_order(art, b, index, i) }
   }
 }
+
+// Whether a row has the kinds of just the pixels whose piece or quad comes before one of a brush.
+spec fn Art.has_labeled(self, before: [Kind], kinds: [Kind], y: Int, b: Int, index: Int) -> Bool {
+  kinds.size == before.size and every x in 0..kinds.size {
+    (its_brush, its_index) = @owner(x, y)
+    if its_brush < b or (its_brush == b and its_index < index and b < 6) {
+      Int(kinds[x]) == @patch.kind(x, y)
+    } else {
+      kinds[x] == before[x]
+    }
+  }
+}
+
+proof fn owners_are_in_row(art: Art, b: Int, y: Int, first: Int, last: Int) {
+  require art.is_valid(), 0 <= b < 6, art.splits_at(b, first, y), art.splits_at(b, last, y + 1)
+  claim every x: Int {
+    if art.owner(x, y).0 == b { first <= art.owner(x, y).1 < last }
+  } by {
+    visible_pixel_is_owned(art, x, y)
+  }
+}
