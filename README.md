@@ -62,6 +62,8 @@ The canvas is 8 MB of that memory. bench/main.stet times other sizes of sprite, 
 
 A sprite is kept as tiles of 128 x 128, with each visible pixel stored once. Its runs are cut into pieces of up to 16 pixels to be drawn, and the solid ones are also kept in columns, so that 16 rows are compared at once. Art that changes kind at every pixel, such as dithering, is the worst case for runs, and takes about 2.5 ns a pixel to draw. Two tiles that each have a row of more than six solid runs are turned into bits to be compared, which takes up to 1.5 ns for each pixel where their bounds overlap. So 2,000 dithered sprites of 64 x 64 take 6 ms to collide, where solid ones take 1 ms.
 
+`collisions` sorts a scene into cells whose size follows the mean sprite's. So a dense crowd of tiny sprites can take 15 times as long if the scene also has many huge ones.
+
 ## What's proved
 These hold for every picture, position, mirroring, team color, clip and scene, on every call that returns. The claims are on the calls in sprites.stet, and the longer proofs are in proofs/. The first `stet prove` of a program that imports this package checks some of them again, which takes about half a minute.
 
@@ -71,17 +73,19 @@ These hold for every picture, position, mirroring, team color, clip and scene, o
 - `shared_pixels` lists just those pixels, each once, in reading order and in stretches that are as wide as they can be.
 - `collisions` reports each pair that touches once, in order and with that exact contact. It reports no other pair, and no sprite with itself, whichever cells share a bucket.
 - The formula for one pixel rounds each channel to the nearest value, in a blend and in a team's color. By it, a transparent pixel changes nothing, a solid one replaces what's under it, and none makes the canvas less opaque. A team's color never changes an alpha, and white changes nothing.
+- `runs` lists a row's longest stretches of transparent, solid and partly transparent pixels, in order. A blend run also ends where the team mask changes.
+- `rgba` gives 0xAARRGGBB, and `Canvas.new` gives a canvas of that size that's all background.
 - A picture is refused exactly when its pixels or its mask are the wrong size.
 
 ### Where the proofs stop
 - They don't say that a call doesn't panic, and they say nothing of memory. Of time, they say only that comparing 16 rows of two tiles takes work in proportion to the runs in each tile's busiest row.
-- `Sprite.new`, `draw`, `touches`, `contact` and `shared_pixels` are proved to end. Of `draw_all` and `collisions`, that's only proved for the work on one band or one batch.
+- `Sprite.new`, `runs`, `draw`, `touches`, `contact` and `shared_pixels` are proved to end. Of `draw_all` and `collisions`, that's only proved for the work on one band or one batch.
 - They're about the source. They take a parallel loop to give what its passes would in order, as Stet promises, and the vector instructions to do what the loops say.
 
 ## What's only tested
 - **That valid calls return.** The tests in tests/ compare them with the pixel-by-pixel version in tests/plain.stet, at every offset of some small sprites, on random scenes, and on tiles that are as full as they can be.
 - **That the built code gives those answers on any number of cores.** test/built.sh compares each call that draws or collides with the plain version, mirrored, clipped and in teams' colors. It does so on 1, 2, 3 and 8 cores, both with and without AVX-512, if the processor has that. test/full_size.sh tries the blend on every value, and thousands of sprites on a full screen.
-- **What `sprite.runs` lists,** and that `Canvas.new` fills a canvas with its background.
+- **That collisions stay quick.** pairs.tests counts the pairs that are tried among evenly spaced sprites, and test/pace.sh times dithered ones beside the plain version.
 
 ## What's checked at run time
 Indexes and sums are checked wherever the compiler can't prove them safe, as are the ranges of sizes (under 2^31) and positions (within ±2^60), a canvas's number of pixels, the row for `runs` and the number of `teams`. One that's out of range panics.

@@ -336,8 +336,8 @@ pub fn Placed.shared_pixels(self, other: Placed) -> List<Rect> {
 // The sprites at two indexes of a list touch. `first` is less than `second`.
 pub type Collision = scenes.Collision
 
-// Finds every pair of sprites that touch, in order of `first` and then of `second`. Only sprites
-// that are near each other are compared.
+// Finds every pair of sprites that touch, in order of `first` and then of `second`. Sprites that
+// are far apart are seldom compared.
 pub fn collisions(scene: [Placed]) -> List<Collision> {
   claim scenes.are_collisions(result, scene)
 
