@@ -212,7 +212,6 @@ pub fn Art.label_row(self, y: Int, edit kinds: [Kind]) {
     invariant @has_labeled(old kinds, kinds, y, b, 0)
 
     (first, last) = @rows(brush, y, y + 1)
-    proof owners_are_in_row(self, b, y, first, last)
     for i in first..last {
       invariant @has_labeled(old kinds, kinds, y, b, i)
 
@@ -255,7 +254,6 @@ fn Art.label_stroke(self, brush: Brush, index: u16, edit kinds: [Kind]) {
           == if x < cut.x + k and cut.takes(@patch, x, cut.y) { kind } else { (old kinds)[x] }
       }
 
-      prove is_kept(pixel, @patch, cut, k)
       if color.alpha(pixel) > 0 { kinds[Int(@quads[index].x) + k] = kind }
     }
   } else {

@@ -94,6 +94,7 @@ pub fn Body.new(cuts: [Cut], patch: ProofOnly<Patch>) -> Body {
   }
 
   for done, run in runs {
+    // The margins are those of just the runs so far.
     invariant are_stored(runs, done, margins, bounds, slots)
 
     spec before = margins
@@ -529,6 +530,7 @@ inline fn Shape.words(self, row: u8, left: u8, width: WordWidth) -> Words {
   right = @width - left - width
   var words = [u32(0); strip_height], reader = @reader(row, left, right)
   for slot in 0..@slots {
+    // The reader is at this slot, and the words have the runs of the earlier ones.
     invariant @is_read_by(reader, slot, row, left, right)
     invariant every k in 0..strip_height { @has_word(words[k], slot, row + k, left, width) }
 

@@ -97,7 +97,6 @@ pub fn Sprite.runs(self, y: Int) -> List<Run> {
   claim are_runs(result, range_list(0, @width).map(x => @kind(x, y)))
 
   kinds = @kinds(y)
-  prove kinds == range_list(0, @width).map(x => @kind(x, y))
   runs_of(kinds)
 }
 

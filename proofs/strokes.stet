@@ -173,12 +173,3 @@ spec fn Art.has_labeled(self, before: [Kind], kinds: [Kind], y: Int, b: Int, ind
     }
   }
 }
-
-proof fn owners_are_in_row(art: Art, b: Int, y: Int, first: Int, last: Int) {
-  require art.is_valid(), 0 <= b < 6, art.splits_at(b, first, y), art.splits_at(b, last, y + 1)
-  claim every x: Int {
-    if art.owner(x, y).0 == b { first <= art.owner(x, y).1 < last }
-  } by {
-    visible_pixel_is_owned(art, x, y)
-  }
-}

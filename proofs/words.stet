@@ -76,7 +76,7 @@ spec fn ones_below(word: u32, size: Int) -> Int {
 
 proof fn one_more_is_counted(word: u32, j: Int) {
   require 0 <= j < word_size
-  claim ones_below(word, j + 1) == ones_below(word, j) + Int(has_bit32(word, j)) by { cases j }
+  claim ones_below(word, j + 1) == ones_below(word, j) + Int(has_bit32(word, j))
 }
 
 proof fn bits_count_pixels(word: u32, first: Int, size: Int, test: fn(Int) -> Bool) {
@@ -135,15 +135,10 @@ proof fn one_more_is_scanned(
 
   (first, y) = (a.left + met.a_left, a.top + met.a_top + row)
   start = first + from
-  prove every j in 0..word_size {
-    has_bit32(shared, j) == (row < met.height and has_bit32(a_word, j) and has_bit32(b_word, j))
-  }
 
   prove every j in 0..word_size {
     has_bit32(shared, j) == (j < width and are_both_on(a, b, start + j, y))
   }
-
-  prove every x in start..start + width { are_both_on(a, b, x, y) == has_bit32(shared, x - start) }
 
   word_has_its_ends(shared, width)
   bits_count_pixels(shared, start, width, x => are_both_on(a, b, x, y))
