@@ -78,7 +78,7 @@ These hold for every picture, position, mirroring, team color, clip and scene, o
 - A picture is refused exactly when its pixels or its mask are the wrong size.
 
 ### Where the proofs stop
-- They don't say that a call doesn't panic, and they say nothing of memory. Of time, they say only that comparing 16 rows of two tiles takes work in proportion to the runs in each tile's busiest row.
+- They don't say that a call doesn't panic, and they say nothing of time or memory.
 - `Sprite.new`, `runs`, `draw`, `touches`, `contact` and `shared_pixels` are proved to end. Of `draw_all` and `collisions`, that's only proved for the work on one band or one batch.
 - They're about the source. They take a parallel loop to give what its passes would in order, as Stet promises, and the vector instructions to do what the loops say.
 

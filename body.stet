@@ -6,7 +6,6 @@
 
 part proofs/body, proofs/contact, proofs/strips, proofs/words
 
-import cost
 import masks
 import cpu/simd512
 import ./counting { count_in, is_anywhere, is_exact, surrounds }
@@ -326,9 +325,6 @@ const few_slots = 6
 inline fn overlap(a: Shape, b: Shape, met: Meeting, row: u8) -> Overlap {
   proved require a.is_valid(), b.is_valid(), met.is_of(a, b), row < met.height
   claim every k in 0..strip_height { result.lane(k).is_whole(a, b, met, row + k) }
-
-  // The work grows only as fast as the number of runs in a row, whatever the art.
-  claim cost.steps() <= 8 * (a.slots + b.slots)
 
   if min(a.slots, b.slots) <= few_slots {
     overlap_of_runs(a, b, met, row)

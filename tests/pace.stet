@@ -7,8 +7,9 @@ import ./plain { Pose }
 // The two take turns, and the best time of each counts, so that a busy machine doesn't matter.
 const rounds = 500
 
-fn main() -> u8 {
-  picture = art(["#.".repeat(64)].repeat(128))
+// Times a tile whose first row repeats one pattern, and whose other rows repeat another.
+fn keeps_pace(first: Str, others: Str) -> Bool {
+  picture = art([first.repeat(128)[..128]] + [others.repeat(128)[..128]].repeat(127))
   sprite = picture.prepare()
   (a, b) = (Pose { picture: copy picture, x: 0, y: 0 }, Pose { picture, x: 96, y: 0 })
   var best = 24h, plain_best = 24h
@@ -21,8 +22,16 @@ fn main() -> u8 {
     if found != expected { panic("the contact differs from the plain version's") }
   }
 
-  Console.print("two dithered tiles take {best}, against {plain_best}")
+  Console.print("tiles of {first} over {others} take {best}, against {plain_best}")
 
   // It takes about half of the plain version's time. The rest is room for other processors.
-  if best < plain_best * 2 { 0 } else { 1 }
+  best < plain_best * 2
+}
+
+fn main() -> u8 {
+  for first in ["#.", "##.", "#+T."] {
+    if not (keeps_pace(first, first) and keeps_pace(first, "#")) { return 1 }
+  }
+
+  0
 }
