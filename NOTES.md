@@ -1,9 +1,8 @@
 # Notes
 
 ## Open questions
-- **Which blend?** The spec names none. It's taken to be source-over on the stored 8-bit values, with no gamma, and rounded once to the nearest value.
-- **What is solid?** Only a pixel whose alpha is 255, as for copy runs. So shadows, smoke and soft edges never collide, even at alpha 254.
-- **How are team colors marked?** By a mask that's given with the picture. A marked pixel is multiplied by the team's color, so gray art keeps its shading.
+- **How far may a blocked slide ask to go?** A move that would end outside the range of positions panics. That's taken to mean the whole move, so a slide panics even if an obstacle would stop it in range, or it's stuck.
+- **What is empty space?** It's taken to be what lies outside the rectangles around sprites' solid pixels. Inside one, or along a wall, the time may grow with the part of the picture that's passed, and never beyond that.
 
 ## Rules that must always hold
 1. Drawing a sprite gives exactly the pixels that blending its original picture one pixel at a time would, however it's mirrored or colored.
@@ -13,8 +12,20 @@
 5. The count of overlapping pixels is exact, and so is the place that's reported.
 6. Among many sprites, every pair that collides is reported once, and no other pair is.
 7. `draw_all` gives the pixels that drawing each sprite in turn would, and no answer depends on the number of cores.
+8. No moving sprite passes through another unreported, however fast or thin. The touch that's reported is the very first, and its contact is exact.
+9. In a moving scene, every pair that touches on the way is reported once, and no other, on any number of cores.
+10. A sliding sprite that starts free never enters or crosses an obstacle's solid pixels, and never loses a step that was free.
 
 ## Other rules
+- The blend is source-over on the stored 8-bit values, with no gamma, and rounded once.
+- Only alpha 255 is solid, so shadows, smoke and soft edges never collide. A team's color multiplies the marked pixels.
+- A move (dx, dy) takes steps of one pixel, never diagonal. Its k-th sideways step is at time (2k - 1) / (2|dx|), and its k-th vertical one at (2k - 1) / (2|dy|). At equal times, sideways comes first.
+- A first touch is found on the path of the first sprite's move minus the second's. The second then stands where its own steps up to and including that moment put it, and the first where the path put it relative to the second.
+- A touch's time is in lowest terms, and is 0/1 at the start.
+- A moving scene's pairs are in order of time, then sideways before vertical, then of first index and of second. A touch stops nobody.
+- A slide drops each step that would collide, and still tries the later ones. It names the obstacle that blocked the first dropped step of each kind, or that it's stuck in, and the lowest index if there are several. A stuck sprite isn't also reported as blocked.
+- Each part of a move is within ±1,000,000,000. A larger one panics, as does a move that would end outside the range of positions, or a list of moves that isn't as long as its scene.
+- Crossing empty space, or pushing against a wall, takes no longer as the move grows.
 - A mirrored sprite stays in its picture's rectangle, transparent margins included.
 - Collisions know nothing of a canvas or a clip, so sprites collide off the screen too.
 - A team color's alpha is ignored.
