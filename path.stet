@@ -1,0 +1,115 @@
+// The steps of a move, and when each is taken. Any step can be found without taking those before.
+
+import ./geometry { Rect }
+
+const farthest = 1_000_000_000
+
+pub type Distance = Int where -farthest <= it <= farthest
+pub data Move { dx: Distance = 0, dy: Distance = 0 }
+
+// One move minus another can go twice as far.
+type Difference = Int where -2 * farthest <= it <= 2 * farthest
+
+// Its steps are numbered from 1, so step n ends where it is after n steps.
+pub data Path { dx: Difference, dy: Difference }
+
+// How far something is from where it started.
+pub data Offset { x: Difference, y: Difference }
+
+pub type Direction = left | right | up | down
+
+pub fn Direction.is_vertical(self) -> Bool { self is :up | :down }
+
+// A time during a move, in lowest terms.
+pub data Fraction { numerator: Int, denominator: Int } where 0 <= numerator < denominator
+
+pub const start_time = Fraction { numerator: 0, denominator: 1 }
+
+pub fn Move.path(self) -> Path { Path { dx: @dx, dy: @dy } }
+
+pub fn Move.minus(self, other: Move) -> Path { Path { dx: @dx - other.dx, dy: @dy - other.dy } }
+
+pub inline fn Path.length(self) -> Int { @dx.abs() + @dy.abs() }
+
+// The steps that go along one axis. Of a path's first n steps, they have their share of n, rounded
+// to the nearest. The two axes' biases round a half in favor of sideways.
+data Axis { distance: Difference, bias: Int, length: Int }
+
+inline fn Path.axis(self, is_vertical: Bool) -> Axis {
+  length = @length()
+  if is_vertical {
+    Axis { distance: @dy, bias: (length - 1) / 2, length }
+  } else {
+    Axis { distance: @dx, bias: length / 2, length }
+  }
+}
+
+// How many of the path's first `steps` are on this axis.
+inline fn Axis.taken(self, steps: Int) -> Int {
+  if steps == 0 { 0 } else { (steps * @distance.abs() + @bias) / @length }
+}
+
+// The fewest steps that have `count` on this axis, or one more than the length if none do.
+inline fn Axis.steps_for(self, count: Int) -> Int {
+  if count <= 0 { return 0 }
+  if count > @distance.abs() { return @length + 1 }
+
+  (count * @length - @bias).ceil_div(@distance.abs())
+}
+
+inline fn signed(count: Int, distance: Int) -> Int {
+  if distance < 0 { -count } else { count }
+}
+
+pub inline fn Path.offset(self, steps: Int) -> Offset {
+  sideways = @axis(is_vertical: false).taken(steps)
+  Offset { x: signed(sideways, @dx), y: signed(steps - sideways, @dy) }
+}
+
+pub fn Path.direction(self, step: Int) -> Direction {
+  if @offset(step).x != @offset(step - 1).x {
+    if @dx < 0 { :left } else { :right }
+  } else {
+    if @dy < 0 { :up } else { :down }
+  }
+}
+
+pub fn Path.time(self, step: Int) -> Fraction {
+  axis = @axis(@direction(step).is_vertical())
+  (numerator, denominator) = (2 * axis.taken(step) - 1, 2 * axis.distance.abs())
+  common = numerator.gcd(denominator)
+  Fraction { numerator: numerator / common, denominator: denominator / common }
+}
+
+// Returns the last of the steps that go the same way as this one, with no turn between.
+pub fn Path.end_of_straight(self, step: Int) -> Int {
+  other = @axis(not @direction(step).is_vertical())
+  other.steps_for(other.taken(step) + 1) - 1
+}
+
+// The numbers of steps from..to, which may be none at all.
+pub data Window { from: Int, to: Int }
+
+// Returns the numbers of steps after which its offset is in `area`.
+pub inline fn Path.window(self, area: Rect) -> Window {
+  across = @axis(is_vertical: false).window(area.left, area.right)
+  down = @axis(is_vertical: true).window(area.top, area.bottom)
+  Window { from: max(across.from, down.from), to: min(across.to, down.to) }
+}
+
+inline fn Axis.window(self, low: Int, high: Int) -> Window {
+  (first, end) = if @distance < 0 { (1 - high, 1 - low) } else { (low, high) }
+  Window { from: @steps_for(first), to: @steps_for(end) }
+}
+
+// Where its steps lead, up to and including the moment of a sideways or a vertical step at `time`.
+pub fn Move.offset_by(self, time: Fraction, is_vertical: Bool) -> Offset {
+  Offset {
+    x: signed(steps_by(@dx.abs(), time, with_tie: true), @dx),
+    y: signed(steps_by(@dy.abs(), time, with_tie: is_vertical), @dy),
+  }
+}
+
+fn steps_by(count: Int, time: Fraction, with_tie: Bool) -> Int {
+  (2 * count * time.numerator + time.denominator - Int(not with_tie)) / (2 * time.denominator)
+}
