@@ -25,9 +25,11 @@ pub data Fraction { numerator: Int, denominator: Int } where 0 <= numerator < de
 
 pub const start_time = Fraction { numerator: 0, denominator: 1 }
 
-pub fn Move.path(self) -> Path { Path { dx: @dx, dy: @dy } }
+internal fn Move.path(self) -> Path { Path { dx: @dx, dy: @dy } }
 
-pub fn Move.minus(self, other: Move) -> Path { Path { dx: @dx - other.dx, dy: @dy - other.dy } }
+internal fn Move.minus(self, other: Move) -> Path {
+  Path { dx: @dx - other.dx, dy: @dy - other.dy }
+}
 
 pub inline fn Path.length(self) -> Int { @dx.abs() + @dy.abs() }
 
@@ -103,7 +105,7 @@ inline fn Axis.window(self, low: Int, high: Int) -> Window {
 }
 
 // Where its steps lead, up to and including the moment of a sideways or a vertical step at `time`.
-pub fn Move.offset_by(self, time: Fraction, is_vertical: Bool) -> Offset {
+internal fn Move.offset_by(self, time: Fraction, is_vertical: Bool) -> Offset {
   Offset {
     x: signed(steps_by(@dx.abs(), time, with_tie: true), @dx),
     y: signed(steps_by(@dy.abs(), time, with_tie: is_vertical), @dy),

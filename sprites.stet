@@ -10,9 +10,11 @@ import ./counting { is_anywhere, is_exact }
 import ./cuts { Picture }
 import ./geometry { Frame, x_of, y_of }
 import ./overlap { Figure }
+import ./path
 import ./scenes
 import ./spans { are_stretches, is_listed }
 import ./tiles { Tiles }
+import ./touches
 
 // A color as 0xAARRGGBB, where an alpha of 0 is transparent and 255 is solid.
 pub type Pixel = color.Pixel
@@ -341,6 +343,41 @@ pub fn collisions(scene: [Placed]) -> List<Collision> {
   claim scenes.are_collisions(result, scene)
 
   scenes.collisions(scene)
+}
+
+// One part of a move, from -1,000,000,000 to 1,000,000,000 pixels.
+pub type Distance = path.Distance
+
+// `Move { dx, dy }` takes from time 0 to time 1, in steps of one pixel that are never diagonal. Its
+// k-th sideways step is at (2k - 1) / (2|dx|), and its k-th vertical one at (2k - 1) / (2|dy|). At
+// equal times, sideways comes first. `Move {}` stands still.
+pub type Move = path.Move
+
+// Whether a move would end within the range of positions, as every move has to.
+pub fn Placed.can_move(self, move: Move) -> Bool {
+  Coordinate.of(@x + move.dx) is not none and Coordinate.of(@y + move.dy) is not none
+}
+
+// `left`, `right`, `up` or `down`.
+pub type Direction = path.Direction
+
+// `Fraction { numerator, denominator }` is a time during a move, in lowest terms. The start is 0/1.
+pub type Fraction = path.Fraction
+
+// `Point { x, y }` is where a sprite's top left corner is.
+pub type Point = touches.Point
+
+// `Touch { time, direction, first_at, second_at, contact }` says when two sprites first touch,
+// where they then stand, and their contact there. `direction` is that of the first one's step,
+// relative to the second, and is none if they touch at the start.
+pub type Touch = touches.Touch
+
+// Returns the first touch of two moving sprites, or none if they don't touch on the way. It holds
+// `other` still, and takes this one along the path of `move` minus `other_move`.
+pub fn Placed.first_touch(self, move: Move, other: Placed, other_move: Move = Move {}) -> Touch? {
+  require @can_move(move), other.can_move(other_move)
+
+  touches.first_touch(self, move, other, other_move)
 }
 
 internal inline fn Placed.figure(self) -> Figure {

@@ -3,9 +3,10 @@
 // one for each set of instructions and on several numbers of cores.
 
 import random { Rng }
-import sprites { Canvas, Length, Placed, Rect, Sprite }
+import sprites { Canvas, Length, Rect }
 import ./pictures { Picture, random_team_picture }
 import ./plain { Pose }
+import ./poses { scene_of }
 
 // Work that's shared among the cores is done this often, since they may divide it up differently.
 const repeats = 20
@@ -36,15 +37,6 @@ fn any_poses(edit rng: Rng, count: Size, width: Length, height: Length) -> List<
       team: u32.wrap(rng.next()),
     }
   })
-}
-
-fn scene_of(prepared: [Sprite], poses: [Pose]) -> List<Placed> {
-  var scene = List<Placed>()
-  for i, pose in poses {
-    scene.push(prepared[i].at(pose.x, pose.y, pose.mirror_x, pose.mirror_y))
-  }
-
-  scene
 }
 
 // Draws over noise, with a clip that may cut any side or reach past it.

@@ -15,6 +15,10 @@ pub fn art(rows: [Str]) -> Picture {
   Picture { width: rows[0].size, height: rows.size, pixels, team_mask }
 }
 
+pub fn block(width: Length, height: Length) -> Picture {
+  Picture { width, height, pixels: List.filled(width * height, pixel_for('#')) }
+}
+
 table pixel_for(letter: u8) -> Pixel {
   '#'  => 0xffff_0000
   '+'  => 0x80ff_0000

@@ -1,7 +1,7 @@
 // The slow, obvious version, which works on the original picture one pixel at a time. It shares no
 // code with the package, and has to stay that way.
 
-import sprites { Canvas, Collision, Contact, Pixel, Rect }
+import sprites { Canvas, Collision, Contact, Direction, Fraction, Move, Pixel, Point, Rect, Touch }
 import ./pictures { Picture }
 
 // A picture at a position.
@@ -113,4 +113,61 @@ pub fn collisions(poses: [Pose]) -> List<Collision> {
   }
 
   found
+}
+
+// A time, which needn't be in lowest terms, and the tie order.
+data Instant { over: Int, under: Int, is_vertical: Bool }
+
+fn Instant.is_before(self, other: Instant) -> Bool {
+  (@over * other.under, @is_vertical) < (other.over * @under, other.is_vertical)
+}
+
+data Step { moment: Instant, direction: Direction, dx: Int, dy: Int }
+
+fn steps_of(dx: Int, dy: Int) -> List<Step> {
+  var steps = List<Step>()
+  for k in 1..=dx.abs() {
+    moment = Instant { over: 2 * k - 1, under: 2 * dx.abs(), is_vertical: false }
+    steps.push(Step {
+      moment,
+      direction: if dx < 0 { :left } else { :right },
+      dx: dx.sign(),
+      dy: 0,
+    })
+  }
+
+  for k in 1..=dy.abs() {
+    moment = Instant { over: 2 * k - 1, under: 2 * dy.abs(), is_vertical: true }
+    steps.push(Step { moment, direction: if dy < 0 { :up } else { :down }, dx: 0, dy: dy.sign() })
+  }
+
+  steps.sort_with((a, b) => a.moment.is_before(b.moment))
+  steps
+}
+
+fn Pose.take_step(edit self, step: Step) { (@x, @y) = (@x + step.dx, @y + step.dy) }
+
+pub fn first_touch(a: Pose, a_move: Move, b: Pose, b_move: Move) -> Touch? {
+  var first = copy a, second = copy b, last: Step? = none
+  for step in steps_of(a_move.dx - b_move.dx, a_move.dy - b_move.dy) {
+    if contact(first, second) is not none { break }
+    first.take_step(step)
+    last = step
+  }
+
+  moment = last?.moment else Instant { over: 0, under: 1, is_vertical: false }
+  for step in steps_of(b_move.dx, b_move.dy) {
+    if moment.is_before(step.moment) { break }
+    first.take_step(step)
+    second.take_step(step)
+  }
+
+  common = moment.over.gcd(moment.under)
+  Touch {
+    time: Fraction { numerator: moment.over / common, denominator: moment.under / common },
+    direction: last?.direction,
+    first_at: Point { x: first.x, y: first.y },
+    second_at: Point { x: second.x, y: second.y },
+    contact: try contact(first, second),
+  }
 }

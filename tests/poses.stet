@@ -1,0 +1,36 @@
+// Sprites and moves for the tests to try, both in the package and in the plain version.
+
+import random { Rng }
+import sprites { Move, Placed, Sprite }
+import ./pictures { random_picture }
+import ./plain { Pose }
+
+// A small picture within `spread` of the origin, which may have no pixels at all.
+pub fn random_pose(edit rng: Rng, spread: Int) -> Pose {
+  Pose {
+    picture: random_picture(edit rng, rng.below(7), rng.below(7)),
+    x: rng.below(2 * spread + 1) - spread,
+    y: rng.below(2 * spread + 1) - spread,
+    mirror_x: rng.chance(0.5),
+    mirror_y: rng.chance(0.5),
+  }
+}
+
+// Its parts are often 0, or share a factor, so that steps tie.
+pub fn random_move(edit rng: Rng, longest: Int) -> Move {
+  unit = 1 + rng.below(3)
+  parts = List.filled_by(2, _ => {
+    if rng.chance(0.2) { 0 } else { (rng.below(2 * longest + 1) - longest) / unit * unit }
+  })
+
+  Move { dx: parts[0], dy: parts[1] }
+}
+
+pub fn scene_of(prepared: [Sprite], poses: [Pose]) -> List<Placed> {
+  var scene = List<Placed>()
+  for i, pose in poses {
+    scene.push(prepared[i].at(pose.x, pose.y, pose.mirror_x, pose.mirror_y))
+  }
+
+  scene
+}
