@@ -68,6 +68,17 @@ pub inline fn Path.offset(self, steps: Int) -> Offset {
   Offset { x: signed(sideways, @dx), y: signed(steps - sideways, @dy) }
 }
 
+// Returns the smallest rectangle around its offsets after `first` to `last` steps.
+pub fn Path.reach(self, first: Int, last: Int) -> Rect {
+  (a, b) = (@offset(first), @offset(last))
+  Rect {
+    left: min(a.x, b.x),
+    top: min(a.y, b.y),
+    right: max(a.x, b.x) + 1,
+    bottom: max(a.y, b.y) + 1,
+  }
+}
+
 pub fn Path.direction(self, step: Int) -> Direction {
   if @offset(step).x != @offset(step - 1).x {
     if @dx < 0 { :left } else { :right }

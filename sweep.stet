@@ -1,10 +1,13 @@
 // Finds where one sprite first collides with another as it follows a path. Each step is tried,
-// except where the rectangles around their solid pixels are apart.
+// except where the rectangles around the solid pixels of the sprites, or of their tiles, are apart.
 
 import ./geometry { Frame, Rect, nowhere }
 import ./overlap { Figure }
 import ./path { Offset, Path, Window }
 import ./sprites { Placed }
+
+// So many steps are ruled out at once, where they pass only empty parts of a large sprite.
+const leg = 128
 
 // Whether `a` would collide with `b` if it were moved by `offset`.
 pub inline fn touches_at(a: Placed, offset: Offset, b: Placed) -> Bool {
@@ -30,11 +33,49 @@ pub inline fn risky_offsets(a: Placed, b: Placed) -> Rect {
   overlapping_offsets(a.figure().bounds(), b.figure().bounds())
 }
 
+// Returns the pixels that a rectangle passes over when it's moved by each of some offsets.
+inline fn swept(rect: Rect, offsets: Rect) -> Rect {
+  if rect.is_empty() { return nowhere }
+
+  Rect {
+    left: rect.left + offsets.left,
+    top: rect.top + offsets.top,
+    right: rect.right + offsets.right - 1,
+    bottom: rect.bottom + offsets.bottom - 1,
+  }
+}
+
+// Whether the bounds of `a`'s tiles miss those of `b`'s at each of some offsets.
+fn are_tiles_apart(a: Figure, offsets: Rect, b: Figure) -> Bool {
+  var parts = a.parts_in(overlapping_offsets(offsets, b.bounds()))
+  while parts.next() is some(part) {
+    if not misses_tiles(swept(part.shape().bounds(), offsets), b) { return false }
+  }
+
+  true
+}
+
+fn misses_tiles(area: Rect, figure: Figure) -> Bool {
+  var parts = figure.parts_in(area)
+  while parts.next() is some(part) {
+    if not part.shape().bounds().intersection(area).is_empty() { return false }
+  }
+
+  true
+}
+
 // Returns how many steps `a` has taken when it first collides with `b`, if it ever does.
 pub fn steps_to_touch(a: Placed, path: Path, b: Placed) -> Int? {
   Window { from, to } = path.window(risky_offsets(a, b))
-  for steps in from..to {
-    if touches_at(a, path.offset(steps), b) { return steps }
+  for start in from..to by leg {
+    end = min(start + leg, to)
+    if end - start == leg and are_tiles_apart(a.figure(), path.reach(start, end - 1), b.figure()) {
+      continue
+    }
+
+    for steps in start..end {
+      if touches_at(a, path.offset(steps), b) { return steps }
+    }
   }
 
   none

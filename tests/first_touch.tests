@@ -4,7 +4,7 @@ import sprites { Contact, Direction, Fraction, Move, Point, Rect, Sprite, Touch 
 import tasks
 import ./pictures { art, block }
 import ./plain { Pose }
-import ./poses { random_move, random_pose, scene_of }
+import ./poses { random_move, random_pose, scene_of, sparse_pose }
 
 // A touch whose contact is `count` pixels in a row, from `corner`.
 fn touch(
@@ -109,4 +109,28 @@ test "random sprites and moves give the plain version's first touch" (seed: u64)
     (a, b) = (random_pose(edit rng, spread: 4), random_pose(edit rng, spread: 4))
     expect_plain_touch(a, random_move(edit rng, 12), b, random_move(edit rng, 12))
   }
+}
+
+test "a dot finds a lone pixel among empty tiles, wherever the legs of its path end" {
+  (dot, gap) = (block(1, 1).prepare(), each(127, 128, 129, 255, 256, 257, 383, 384, 385))
+  line = art(["#" + ".".repeat(gap) + "#" + ".".repeat(300) + "#"]).prepare()
+  expect dot.at(1, 0).first_touch(Move { dx: 1000 }, line.at(0, 0))?.first_at
+    == Point { x: gap + 1, y: 0 }
+  expect line.at(0, 0, mirror_x: true)
+      .first_touch(Move { dx: 1000 }, dot.at(gap + 301, 0))?.first_at
+    == Point { x: gap, y: 0 }
+}
+
+test "long sprites that are mostly empty give the plain version's first touch" (seed: u64) {
+  var rng = random.new(seed)
+  (along, across) = (rng.below(1201) - 600, rng.below(5) - 2)
+  (long, move) = if rng.chance(0.5) {
+    (sparse_pose(edit rng, 700, 2), Move { dx: along, dy: across })
+  } else {
+    (sparse_pose(edit rng, 2, 700), Move { dx: across, dy: along })
+  }
+
+  small = random_pose(edit rng, spread: 2)
+  expect_plain_touch(small, move, long, Move {})
+  expect_plain_touch(long, move, small, random_move(edit rng, 2))
 }

@@ -1,8 +1,8 @@
 // Sprites and moves for the tests to try, both in the package and in the plain version.
 
 import random { Rng }
-import sprites { Move, Placed, Sprite }
-import ./pictures { random_picture }
+import sprites { Length, Move, Placed, Sprite }
+import ./pictures { Picture, random_picture }
 import ./plain { Pose }
 
 // A small picture within `spread` of the origin, which may have no pixels at all.
@@ -11,6 +11,21 @@ pub fn random_pose(edit rng: Rng, spread: Int) -> Pose {
     picture: random_picture(edit rng, rng.below(7), rng.below(7)),
     x: rng.below(2 * spread + 1) - spread,
     y: rng.below(2 * spread + 1) - spread,
+    mirror_x: rng.chance(0.5),
+    mirror_y: rng.chance(0.5),
+  }
+}
+
+// Most of its tiles are empty. Two opposite corners are solid, and so are a few other pixels.
+pub fn sparse_pose(edit rng: Rng, width: Length, height: Length) -> Pose {
+  var pixels = List.filled(width * height, u32(0))
+  (pixels[0], pixels[width * height - 1]) = (0xff00_0000, 0xff00_0000)
+  for _ in 0..3 { pixels[rng.below(width * height)] = 0xff00_0000 }
+
+  Pose {
+    picture: Picture { width, height, pixels },
+    x: -width / 2,
+    y: -height / 2,
     mirror_x: rng.chance(0.5),
     mirror_y: rng.chance(0.5),
   }
