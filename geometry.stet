@@ -41,6 +41,10 @@ pub fn Rect.intersection(self, other: Rect) -> Rect {
   }
 }
 
+internal inline fn Rect.moved(self, dx: Int, dy: Int) -> Rect {
+  Rect { left: @left + dx, top: @top + dy, right: @right + dx, bottom: @bottom + dy }
+}
+
 // Returns the smallest rectangle that holds the pixels of both.
 pub fn Rect.union(self, other: Rect) -> Rect {
   claim every x: Int, y: Int {

@@ -16,7 +16,19 @@ pub data Path { dx: Difference, dy: Difference }
 // How far something is from where it started.
 pub data Offset { x: Difference, y: Difference }
 
+pub fn Offset.plus(self, other: Offset) -> Offset { Offset { x: @x + other.x, y: @y + other.y } }
+pub fn Offset.minus(self, other: Offset) -> Offset { Offset { x: @x - other.x, y: @y - other.y } }
+
 pub type Direction = left | right | up | down
+
+internal fn Direction.offset(self) -> Offset {
+  match self {
+    :left => Offset { x: -1, y: 0 }
+    :right => Offset { x: 1, y: 0 }
+    :up => Offset { x: 0, y: -1 }
+    :down => Offset { x: 0, y: 1 }
+  }
+}
 
 pub fn Direction.is_vertical(self) -> Bool { self is :up | :down }
 

@@ -12,6 +12,7 @@ import ./geometry { Frame, x_of, y_of }
 import ./overlap { Figure }
 import ./path
 import ./scenes
+import ./sliding
 import ./spans { are_stretches, is_listed }
 import ./tiles { Tiles }
 import ./touches
@@ -378,6 +379,19 @@ pub fn Placed.first_touch(self, move: Move, other: Placed, other_move: Move = Mo
   require @can_move(move), other.can_move(other_move)
 
   touches.first_touch(self, move, other, other_move)
+}
+
+// `Slide { x, y, blocked_sideways_by, blocked_vertically_by, stuck_in }` says where a slide ends.
+// The others are the index of an obstacle, or none: the one that blocked the first dropped step of
+// each kind, and the one that it collided with at the start. Of several, each is the lowest.
+pub type Slide = sliding.Slide
+
+// Takes the move's steps in order, and drops each that would make it collide with an obstacle. A
+// sprite that starts in an obstacle doesn't move, so leave it out of its own list.
+pub fn Placed.slide(self, move: Move, obstacles: [Placed]) -> Slide {
+  require @can_move(move)
+
+  sliding.slide(self, move.path(), obstacles)
 }
 
 internal inline fn Placed.figure(self) -> Figure {

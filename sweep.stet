@@ -80,3 +80,15 @@ pub fn steps_to_touch(a: Placed, path: Path, b: Placed) -> Int? {
 
   none
 }
+
+// Returns a number of steps up to which `a` surely doesn't collide with `b`, once it has taken
+// `done`. It's moved by `shift` as well as along the path. It may be free for longer.
+pub inline fn free_until(a: Placed, shift: Offset, path: Path, done: Int, b: Placed) -> Int {
+  Window { from, to } = path.window(risky_offsets(a, b).moved(-shift.x, -shift.y))
+  if max(from, done + 1) >= to { return path.length() }
+  if from > done + 1 { return from - 1 }
+  if to - done <= leg { return done }
+
+  offsets = path.reach(done + 1, done + leg).moved(shift.x, shift.y)
+  if are_tiles_apart(a.figure(), offsets, b.figure()) { done + leg } else { done }
+}

@@ -1,7 +1,9 @@
 // The slow, obvious version, which works on the original picture one pixel at a time. It shares no
 // code with the package, and has to stay that way.
 
-import sprites { Canvas, Collision, Contact, Direction, Fraction, Move, Pixel, Point, Rect, Touch }
+import sprites {
+  Canvas, Collision, Contact, Direction, Fraction, Move, Pixel, Point, Rect, Slide, Touch,
+}
 import ./pictures { Picture }
 
 // A picture at a position.
@@ -170,4 +172,26 @@ pub fn first_touch(a: Pose, a_move: Move, b: Pose, b_move: Move) -> Touch? {
     second_at: Point { x: second.x, y: second.y },
     contact: try contact(first, second),
   }
+}
+
+fn first_obstacle(pose: Pose, obstacles: [Pose]) -> Size? {
+  obstacles.find_where(obstacle => contact(pose, obstacle) is not none)
+}
+
+pub fn slide(start: Pose, move: Move, obstacles: [Pose]) -> Slide {
+  if first_obstacle(start, obstacles) is some(index) {
+    return Slide { x: start.x, y: start.y, stuck_in: index }
+  }
+
+  var pose = copy start, sideways: Size? = none, vertical: Size? = none
+  for step in steps_of(move.dx, move.dy) {
+    (x, y) = (pose.x, pose.y)
+    pose.take_step(step)
+    index = first_obstacle(pose, obstacles) else continue
+    (pose.x, pose.y) = (x, y)
+    if step.dx != 0 and sideways is none { sideways = index }
+    if step.dy != 0 and vertical is none { vertical = index }
+  }
+
+  Slide { x: pose.x, y: pose.y, blocked_sideways_by: sideways, blocked_vertically_by: vertical }
 }
