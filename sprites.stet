@@ -9,6 +9,7 @@ import ./color
 import ./counting { is_anywhere, is_exact }
 import ./cuts { Picture }
 import ./geometry { Frame, x_of, y_of }
+import ./moving
 import ./overlap { Figure }
 import ./path
 import ./scenes
@@ -379,6 +380,18 @@ pub fn Placed.first_touch(self, move: Move, other: Placed, other_move: Move = Mo
   require @can_move(move), other.can_move(other_move)
 
   touches.first_touch(self, move, other, other_move)
+}
+
+// `MovingCollision { first, second, touch }` says that the sprites at two indexes of a list touch
+// on the way. `first` is less than `second`.
+pub type MovingCollision = moving.MovingCollision
+
+// Finds every pair of sprites that touch as each makes its move. A touch stops nobody. They're in
+// order of time, with sideways touches before vertical ones, and then of `first` and of `second`.
+pub fn moving_collisions(scene: [Placed], moves: [Move]) -> List<MovingCollision> {
+  require moves.size == scene.size, every i in 0..scene.size { scene[i].can_move(moves[i]) }
+
+  moving.collisions(scene, moves)
 }
 
 // `Slide { x, y, blocked_sideways_by, blocked_vertically_by, stuck_in }` says where a slide ends.

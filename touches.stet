@@ -16,6 +16,8 @@ pub data Touch {
   contact: Contact,
 }
 
+internal inline fn Touch.is_vertical(self) -> Bool { @direction is :up | :down }
+
 pub fn first_touch(a: Placed, a_move: Move, b: Placed, b_move: Move) -> Touch? {
   path = a_move.minus(b_move)
   steps = try sweep.steps_to_touch(a, path, b)

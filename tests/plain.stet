@@ -2,7 +2,8 @@
 // code with the package, and has to stay that way.
 
 import sprites {
-  Canvas, Collision, Contact, Direction, Fraction, Move, Pixel, Point, Rect, Slide, Touch,
+  Canvas, Collision, Contact, Direction, Fraction, Move, MovingCollision, Pixel, Point, Rect, Slide,
+  Touch,
 }
 import ./pictures { Picture }
 
@@ -172,6 +173,25 @@ pub fn first_touch(a: Pose, a_move: Move, b: Pose, b_move: Move) -> Touch? {
     second_at: Point { x: second.x, y: second.y },
     contact: try contact(first, second),
   }
+}
+
+pub fn moving_collisions(poses: [Pose], moves: [Move]) -> List<MovingCollision> {
+  var found = List<MovingCollision>()
+  for first in 0..poses.size {
+    for second in first + 1..poses.size {
+      touch = first_touch(poses[first], moves[first], poses[second], moves[second]) else continue
+      found.push(MovingCollision { first, second, touch })
+    }
+  }
+
+  // The sort is stable, so pairs of the same moment stay in order.
+  found.sort_with((a, b) => moment_of(a.touch).is_before(moment_of(b.touch)))
+  found
+}
+
+fn moment_of(touch: Touch) -> Instant {
+  is_vertical = touch.direction is :up | :down
+  Instant { over: touch.time.numerator, under: touch.time.denominator, is_vertical }
 }
 
 fn first_obstacle(pose: Pose, obstacles: [Pose]) -> Size? {
