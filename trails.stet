@@ -85,6 +85,8 @@ pub fn Tree.new(take members: List<Member>) -> Tree {
 
 // Puts members that stay near each other side by side. Any order would give the same answers.
 fn arrange(edit members: [Member], by_end: Bool) {
+  claim terminates
+
   if members.size <= group_size { return }
 
   // Cutting at a power of two keeps each group on one side.
@@ -143,6 +145,8 @@ pub fn Tree.later_places(self, place: Size) -> List<Size> {
 
 // Adds the places under a level's nodes from..to whose members may meet `trail`.
 fn Tree.search(self, level: Size, from: Size, to: Size, trail: Trail, edit found: List<Size>) {
+  claim terminates
+
   nodes = @levels[level][..]
   for node in from..min(to, nodes.size) {
     if not trail.may_meet(nodes[node]) { continue }
