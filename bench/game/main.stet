@@ -1,10 +1,11 @@
 // Plays a busy game at 1920 x 1080, and times each part of a frame. Its checksums go to standard
 // output and its times to standard error, so that `stet profile` can compare two builds.
 //
-// Usage: game [FRAMES [singly]]. With `singly`, each sprite is drawn by a call of its own.
+// Usage: game [FRAMES [singly | moving]]. With `singly`, each sprite is drawn by a call of its own.
+// With `moving`, each frame also tries a move for every sprite, of up to 30 pixels each way.
 
 import random { Rng }
-import sprites { Canvas, Pixel, Placed, Sprite }
+import sprites { Canvas, Move, Pixel, Placed, Sprite }
 import ./art { Kind }
 
 const screen_width = 1920
@@ -13,6 +14,7 @@ const teams: [Pixel; 4] = [0xffe0_4030, 0xff30_80f0, 0xff40_d060, 0xfff0_d020]
 const fights = [(400, 300), (1400, 250), (950, 560), (350, 850), (1550, 800)]
 const fight_radius = 130
 const questions = 500
+const longest_move = 30
 
 // One direction of an actor's movement. It turns back at the ends of its range.
 data Track { at: Int, speed: Int, low: Int, high: Int }
@@ -26,7 +28,15 @@ fn Track.step(edit self) {
   @at += @speed
 }
 
-data Actor { picture: Size, x: Track, y: Track, mirror_x: Bool, mirror_y: Bool, team: Pixel }
+data Actor {
+  kind: Kind,
+  picture: Size,
+  x: Track,
+  y: Track,
+  mirror_x: Bool,
+  mirror_y: Bool,
+  team: Pixel,
+}
 
 // A quarter of the actors stay in a fight. The others roam the screen, and a little beyond it.
 fn Actor.new(edit rng: Rng, kind: Kind, picture: Size, sprite: Sprite) -> Actor {
@@ -46,7 +56,7 @@ fn Actor.new(edit rng: Rng, kind: Kind, picture: Size, sprite: Sprite) -> Actor 
 
   mirror_x = rng.chance(0.5)
   team = if kind is :character { teams[rng.below(teams.size)] } else { 0xffff_ffff }
-  Actor { picture, x, y, mirror_x, mirror_y: mirror_x and rng.chance(0.25), team }
+  Actor { kind, picture, x, y, mirror_x, mirror_y: mirror_x and rng.chance(0.25), team }
 }
 
 fn timed<E>(edit total: Duration, work: fn() fails E) fails E {
@@ -59,9 +69,48 @@ fn ms(time: Duration) -> Text { "{(time.float_seconds() * 1000.0).to_fixed(3)}ms
 
 fn mixed(sum: u64, n: Int) -> u64 { (sum ^ u64.wrap(n)) *% 0x100_0000_01b3 }
 
+data Moving {
+  rng: Rng,
+  colliding: Duration = 0s,
+  sliding: Duration = 0s,
+  touches: Int = 0,
+  sum: u64 = 0,
+}
+
+// Finds every touch on the way, and slides each character among the rocks.
+fn Moving.play(edit self, scene: [Placed], actors: [Actor]) {
+  moves = scene.map(_ => Move {
+    dx: @rng.below(2 * longest_move + 1) - longest_move,
+    dy: @rng.below(2 * longest_move + 1) - longest_move,
+  })
+
+  var hits = List<sprites.MovingCollision>(), rocks = List<Placed>(), sum = @sum
+  timed(edit @colliding, () => { hits = sprites.moving_collisions(scene, moves) })
+  for hit in hits {
+    sum = mixed(sum, (hit.first << 40) + (hit.second << 20) + hit.touch.contact.count)
+    sum = mixed(sum, (hit.touch.first_at.x << 20) + hit.touch.second_at.y)
+  }
+
+  for i, actor in actors {
+    if actor.kind is :rock { rocks.push(scene[i]) }
+  }
+
+  timed(edit @sliding, () => {
+    for i, actor in actors {
+      if actor.kind is not :character { continue }
+
+      slide = scene[i].slide(moves[i], rocks)
+      sum = mixed(sum, (slide.x << 20) + slide.y)
+    }
+  })
+
+  (@touches, @sum) = (@touches + hits.size, sum)
+}
+
 fn main() {
   frames = Env.args().first()?.to_int() else 600
   is_singly = Env.args().get(1) == "singly"
+  is_moving = Env.args().get(1) == "moving"
 
   var rng = random.new(1), prepared = List<Sprite>(), actors = List<Actor>(), preparing = 0s
   for kind in Kind.all {
@@ -83,6 +132,7 @@ fn main() {
   var canvas = Canvas.new(screen_width, screen_height, 0xff20_3040)
   var drawing = 0s, colliding = 0s, asking = 0s, playing = 0s
   var collisions = 0, contact_sum: u64 = 0, touching = 0, nearby = List<(Int, Int)>()
+  var moving = Moving { rng: random.new(2) }
   timed(edit playing, () => {
     for _ in 0..frames {
       var scene = List<Placed>()
@@ -116,6 +166,8 @@ fn main() {
         for (i, j) in nearby { touching += Int(scene[i].touches(scene[j])) }
       })
 
+      if is_moving { moving.play(scene, actors) }
+
       // Sprites that touch now will still be near each other in the next frame.
       nearby = List.filled_by(questions, _ => {
         hit = hits[rng.below(hits.size)]
@@ -134,4 +186,9 @@ fn main() {
   Log.line(
     "draw {ms(drawing / frames)}, collide {ms(colliding / frames)}, ask {ms(asking / frames)}, all {ms(playing / frames)}"
   )
+
+  if is_moving {
+    Console.print("{moving.touches} touches on the way {moving.sum.hex(16)}")
+    Log.line("move {ms(moving.colliding / frames)}, slide {ms(moving.sliding / frames)}")
+  }
 }
