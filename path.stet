@@ -33,9 +33,15 @@ internal fn Direction.offset(self) -> Offset {
 pub fn Direction.is_vertical(self) -> Bool { self is :up | :down }
 
 // A time during a move, in lowest terms.
-pub data Fraction { numerator: Int, denominator: Int } where 0 <= numerator < denominator
+pub data Fraction { numerator: Int, denominator: Int }
 
-pub const start_time = Fraction { numerator: 0, denominator: 1 }
+// What the rules call a moment: a time, which needn't be in lowest terms, and the order of ties.
+pub data Instant { numerator: u32, denominator: u32, is_vertical: Bool }
+
+pub fn Instant.time(self) -> Fraction {
+  common = Int(@numerator).gcd(@denominator)
+  Fraction { numerator: @numerator / common, denominator: @denominator / common }
+}
 
 internal fn Move.path(self) -> Path { Path { dx: @dx, dy: @dy } }
 
@@ -99,11 +105,19 @@ pub fn Path.direction(self, step: Int) -> Direction {
   }
 }
 
-pub fn Path.time(self, step: Int) -> Fraction {
-  axis = @axis(@direction(step).is_vertical())
-  (numerator, denominator) = (2 * axis.taken(step) - 1, 2 * axis.distance.abs())
-  common = numerator.gcd(denominator)
-  Fraction { numerator: numerator / common, denominator: denominator / common }
+// When it has taken so many steps.
+pub fn Path.instant(self, steps: Int) -> Instant {
+  if steps == 0 {
+    return Instant { numerator: 0, denominator: 1, is_vertical: false }
+  }
+
+  is_vertical = @direction(steps).is_vertical()
+  axis = @axis(is_vertical)
+  Instant {
+    numerator: u32(2 * axis.taken(steps) - 1),
+    denominator: u32(2 * axis.distance.abs()),
+    is_vertical,
+  }
 }
 
 // Returns the last of the steps that go the same way as this one, with no turn between.
@@ -127,14 +141,15 @@ inline fn Axis.window(self, low: Int, high: Int) -> Window {
   Window { from: @steps_for(first), to: @steps_for(end) }
 }
 
-// Where its steps lead, up to and including the moment of a sideways or a vertical step at `time`.
-internal fn Move.offset_by(self, time: Fraction, is_vertical: Bool) -> Offset {
+// Where its steps lead, up to and including an instant.
+internal fn Move.offset_by(self, instant: Instant) -> Offset {
   Offset {
-    x: signed(steps_by(@dx.abs(), time, with_tie: true), @dx),
-    y: signed(steps_by(@dy.abs(), time, with_tie: is_vertical), @dy),
+    x: signed(instant.steps_of(@dx.abs(), with_tie: true), @dx),
+    y: signed(instant.steps_of(@dy.abs(), with_tie: instant.is_vertical), @dy),
   }
 }
 
-fn steps_by(count: Int, time: Fraction, with_tie: Bool) -> Int {
-  (2 * count * time.numerator + time.denominator - Int(not with_tie)) / (2 * time.denominator)
+// How many of an axis's `count` steps come before this time, or else at it too.
+fn Instant.steps_of(self, count: Int, with_tie: Bool) -> Int {
+  (2 * count * @numerator + @denominator - Int(not with_tie)) / (2 * Int(@denominator))
 }

@@ -19,11 +19,10 @@ test "each step of a small path has the rule's direction, time and place" {
     y += Int(direction is :down) - Int(direction is :up)
     expect path.offset(i + 1) == Offset { x, y } and path.direction(i + 1) == direction
 
-    found = path.time(i + 1)
+    found = path.instant(i + 1).time()
     expect found.numerator * whole == time * found.denominator
     expect found.numerator.gcd(found.denominator) == 1
-    expect Move { dx: path.dx, dy: path.dy }.offset_by(found, direction.is_vertical())
-      == Offset { x, y }
+    expect Move { dx: path.dx, dy: path.dy }.offset_by(path.instant(i + 1)) == Offset { x, y }
 
     straight = steps[i..].find_where(((_, later)) => later != direction) else (steps.size - i)
     expect path.end_of_straight(i + 1) == i + straight
@@ -54,7 +53,7 @@ test "the longest paths don't overflow" {
   expect path.window(Rect { left: end, top: -end, right: end + 1, bottom: 2 - end })
     == Window { from: 2 * end - 1, to: 2 * end + 1 }
 
-  time = path.time(2 * end)
-  expect time == Fraction { numerator: 2 * end - 1, denominator: 2 * end }
-  expect back.offset_by(time, is_vertical: true) == Offset { x: -farthest, y: farthest }
+  last = path.instant(2 * end)
+  expect last.time() == Fraction { numerator: 2 * end - 1, denominator: 2 * end }
+  expect back.offset_by(last) == Offset { x: -farthest, y: farthest }
 }
