@@ -50,21 +50,21 @@ pub fn slide(sprite: Placed, path: Path, obstacles: [Placed]) -> Slide {
 
 // Lists the obstacles that it could meet, whichever steps are dropped.
 fn Course.ahead(self) -> List<Size> {
-  offsets = @path.reach(0, @path.length())
+  area = sweep.passed_area(@sprite, @path.reach(0, @path.length()))
   var found = List<Size>()
   for index in 0..@obstacles.size {
-    if @may_meet(index, offsets) { found.push(index) }
+    if @may_be_in(index, area) { found.push(index) }
   }
 
   found
 }
 
-inline fn Course.may_meet(self, index: Size, offsets: Rect) -> Bool {
-  not sweep.risky_offsets(@sprite, @obstacles[index]).intersection(offsets).is_empty()
+inline fn Course.may_be_in(self, index: Size, area: Rect) -> Bool {
+  not @obstacles[index].figure().bounds().intersection(area).is_empty()
 }
 
 // Returns the first of some obstacles that it would collide with at an offset.
-fn Course.blocker(self, among: [Size], at: Offset) -> Size? {
+simd fn Course.blocker(self, among: [Size], at: Offset) -> Size? {
   for index in among {
     if sweep.touches_at(@sprite, at, @obstacles[index]) { return index }
   }
@@ -92,7 +92,8 @@ fn Course.creep(self, ahead: [Size], from: Progress) -> Progress {
     bottom: from.at.y + creep_steps + 1,
   }
 
-  near = ahead.filter(index => @may_meet(index, around))
+  area = sweep.passed_area(@sprite, around)
+  near = ahead.filter(index => @may_be_in(index, area))
   var progress = from, was_blocked = false
   for _ in 0..creep_steps {
     if progress.steps == @path.length() { break }

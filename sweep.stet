@@ -1,6 +1,7 @@
 // Finds where one sprite first collides with another as it follows a path. Each step is tried,
 // except where the rectangles around the solid pixels of the sprites, or of their tiles, are apart.
 
+import ./body
 import ./geometry { Frame, Rect, nowhere }
 import ./overlap { Figure }
 import ./path { Offset, Path, Window }
@@ -11,9 +12,17 @@ const leg = 128
 
 // Whether `a` would collide with `b` if it were moved by `offset`.
 pub inline fn touches_at(a: Placed, offset: Offset, b: Placed) -> Bool {
-  Figure { tiles, frame } = a.figure()
-  moved = Frame { ..frame, x: frame.x + offset.x, y: frame.y + offset.y }
-  overlap.touches(Figure { tiles, frame: moved }, b.figure())
+  (figure, other) = (moved(a, offset), b.figure())
+  if figure.only_shape() is some(shape) and other.only_shape() is some(other_shape) {
+    body.touches(shape, other_shape)
+  } else {
+    overlap.touches(figure, other)
+  }
+}
+
+inline fn moved(placed: Placed, offset: Offset) -> Figure {
+  Figure { tiles, frame } = placed.figure()
+  Figure { tiles, frame: Frame { ..frame, x: frame.x + offset.x, y: frame.y + offset.y } }
 }
 
 // Returns the offsets by which `a` can be moved to overlap `b`.
@@ -29,7 +38,7 @@ inline fn overlapping_offsets(a: Rect, b: Rect) -> Rect {
 }
 
 // Returns a rectangle around the offsets at which `a` collides with `b`.
-pub inline fn risky_offsets(a: Placed, b: Placed) -> Rect {
+inline fn risky_offsets(a: Placed, b: Placed) -> Rect {
   overlapping_offsets(a.figure().bounds(), b.figure().bounds())
 }
 
@@ -43,6 +52,11 @@ inline fn swept(rect: Rect, offsets: Rect) -> Rect {
     right: rect.right + offsets.right - 1,
     bottom: rect.bottom + offsets.bottom - 1,
   }
+}
+
+// Returns a rectangle around the solid pixels that a sprite has at any of some offsets.
+pub fn passed_area(placed: Placed, offsets: Rect) -> Rect {
+  swept(placed.figure().bounds(), offsets)
 }
 
 // Whether the bounds of `a`'s tiles miss those of `b`'s at each of some offsets.
@@ -65,7 +79,7 @@ fn misses_tiles(area: Rect, figure: Figure) -> Bool {
 }
 
 // Returns how many steps `a` has taken when it first collides with `b`, if it ever does.
-pub fn steps_to_touch(a: Placed, path: Path, b: Placed) -> Int? {
+pub simd fn steps_to_touch(a: Placed, path: Path, b: Placed) -> Int? {
   Window { from, to } = path.window(risky_offsets(a, b))
   for start in from..to by leg {
     end = min(start + leg, to)
