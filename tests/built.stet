@@ -6,7 +6,7 @@ import random { Rng }
 import sprites { Canvas, Length, Rect }
 import ./pictures { Picture, random_team_picture }
 import ./plain { Pose }
-import ./poses { scene_of }
+import ./poses { random_move, random_pose, scene_of }
 
 // Work that's shared among the cores is done this often, since they may divide it up differently.
 const repeats = 20
@@ -95,6 +95,44 @@ fn check_collisions(seed: u64, count: Size, width: Length, height: Length) {
   }
 }
 
+fn check_moves(seed: u64, count: Size, side: Length, longest: Int) {
+  var rng = random.new(seed)
+  poses = any_poses(edit rng, count, side, side)
+  moves = poses.map(_ => random_move(edit rng, longest))
+  prepared = poses.map(pose => pose.picture.prepare())
+  scene = scene_of(prepared, poses)
+  expected = plain.moving_collisions(poses, moves)
+  for _ in 0..repeats {
+    if sprites.moving_collisions(scene, moves) != expected {
+      fail Differs { what: "moving_collisions", seed }
+    }
+  }
+
+  for i in 1..count {
+    found = scene[i].first_touch(moves[i], scene[i - 1], moves[i - 1])
+    if found != plain.first_touch(poses[i], moves[i], poses[i - 1], moves[i - 1]) {
+      fail Differs { what: "first_touch", seed }
+    }
+
+    if scene[i].slide(moves[i], scene[..i]) != plain.slide(poses[i], moves[i], poses[..i]) {
+      fail Differs { what: "slide", seed }
+    }
+  }
+}
+
+// A crowd with so many touches that their sort is shared among the cores too.
+fn check_crowd(seed: u64) {
+  var rng = random.new(seed)
+  poses = List.filled_by(900, _ => random_pose(edit rng, spread: 3))
+  moves = poses.map(_ => random_move(edit rng, 6))
+  prepared = poses.map(pose => pose.picture.prepare())
+  expected = plain.moving_collisions(poses, moves)
+  if expected.size <= 1 << 14 { panic("the crowd has only {expected.size} touches") }
+  if sprites.moving_collisions(scene_of(prepared, poses), moves) != expected {
+    fail Differs { what: "moving_collisions", seed }
+  }
+}
+
 // Draws every level of a marked pixel in every level of a team's color, by each brush that tints.
 fn check_every_tint() {
   for (alpha, step) in [(255, 1), (254, 1), (254, 2)] {
@@ -120,6 +158,7 @@ fn main() {
   for seed in 0..u64(300) {
     check_drawing(seed, count: 8, width: 1 + Int(seed % 60), height: 1 + Int(seed % 23))
     check_collisions(seed, count: 8, width: 30, height: 30)
+    check_moves(seed, count: 6, side: 80, longest: if seed % 10 == 0 { 400 } else { 40 })
   }
 
   // These are large enough to be shared among the cores, in bands and in batches.
@@ -127,4 +166,7 @@ fn main() {
     check_drawing(seed, count: 600, width: 203, height: 301)
     check_collisions(seed, count: 1100, width: 1200, height: 700)
   }
+
+  check_moves(2000, count: 300, side: 600, longest: 30)
+  check_crowd(2001)
 }
