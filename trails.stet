@@ -93,6 +93,8 @@ fn arrange(edit members: [Member], by_end: Bool) {
   middle = 1 << ((members.size - 1).bit_width() - 1)
   cut = best_cut(members, by_end)
   sorted.select_nth(edit members, middle, (a, b) => cut.key(a.trail) < cut.key(b.trail))
+
+  // allow(deep-input): each side is at most the next lower power of two
   arrange(edit members[..middle], not by_end)
   arrange(edit members[middle..], not by_end)
 }
@@ -154,6 +156,7 @@ fn Tree.search(self, level: Size, from: Size, to: Size, trail: Trail, edit found
     if level == 0 {
       found.push(node)
     } else {
+      // allow(deep-input): each level is an eighth of the one below
       @search(level - 1, node * group_size, (node + 1) * group_size, trail, edit found)
     }
   }
