@@ -1,5 +1,7 @@
 // The steps of a move, and when each is taken. Any step can be found without taking those before.
 
+part proofs/path
+
 import ./geometry { Rect }
 
 const farthest = 1_000_000_000
@@ -12,6 +14,57 @@ type Difference = Int where -2 * farthest <= it <= 2 * farthest
 
 // Its steps are numbered from 1, so step n ends where it is after n steps.
 pub data Path { dx: Difference, dy: Difference }
+
+// How many of its first `steps` go sideways. This is the rule itself: the next step is whichever
+// has the earlier time, and the sideways one if they tie.
+pub spec fn Path.sideways(self, steps: Int) -> Int {
+  opaque
+
+  claim 0 <= result <= max(steps, 0)
+
+  if steps <= 0 { return 0 }
+
+  (width, height) = (@dx.abs(), @dy.abs())
+  across = @sideways(steps - 1)
+  down = steps - 1 - across
+  is_earlier = (2 * across + 1) * height <= (2 * down + 1) * width
+  if across < width and (down >= height or is_earlier) { across + 1 } else { across }
+}
+
+// How many of its first `steps` go along one axis.
+pub spec fn Path.along(self, is_vertical: Bool, steps: Int) -> Int {
+  if is_vertical { steps - @sideways(steps) } else { @sideways(steps) }
+}
+
+pub spec fn Path.is_vertical(self, step: Int) -> Bool { @sideways(step) == @sideways(step - 1) }
+
+// Where it is after so many steps.
+pub spec fn Path.x(self, steps: Int) -> Int {
+  if @dx < 0 { -@sideways(steps) } else { @sideways(steps) }
+}
+
+pub spec fn Path.y(self, steps: Int) -> Int {
+  if @dy < 0 { @sideways(steps) - steps } else { steps - @sideways(steps) }
+}
+
+// Whether a step goes that way.
+pub spec fn Path.goes(self, step: Int, direction: Direction) -> Bool {
+  (across, down) = (@x(step) - @x(step - 1), @y(step) - @y(step - 1))
+  match direction {
+    :left => across == -1 and down == 0
+    :right => across == 1 and down == 0
+    :up => across == 0 and down == -1
+    :down => across == 0 and down == 1
+  }
+}
+
+// Whether it has just taken so many steps at the time `numerator / denominator`.
+pub spec fn Path.is_timed(self, steps: Int, numerator: Int, denominator: Int) -> Bool {
+  is_vertical = @is_vertical(steps)
+  (k, count) = (@along(is_vertical, steps), if is_vertical { @dy.abs() } else { @dx.abs() })
+  denominator > 0
+    and if steps == 0 { numerator == 0 } else { numerator * 2 * count == denominator * (2 * k - 1) }
+}
 
 // How far something is from where it started.
 pub data Offset { x: Difference, y: Difference }
@@ -36,10 +89,15 @@ pub fn Direction.is_vertical(self) -> Bool { self is :up | :down }
 pub data Fraction { numerator: Int, denominator: Int }
 
 // What the rules call a moment: a time, which needn't be in lowest terms, and the order of ties.
-pub data Instant { numerator: u32, denominator: u32, is_vertical: Bool }
+pub data Instant { numerator: u32, denominator: u32 where it > 0, is_vertical: Bool }
 
 pub fn Instant.time(self) -> Fraction {
+  claim result.numerator >= 0, result.denominator > 0
+  claim result.numerator * @denominator == result.denominator * @numerator
+  claim result.numerator.gcd(result.denominator) == 1
+
   common = Int(@numerator).gcd(@denominator)
+  proof nothing_more_is_common(@numerator, @denominator, common)
   Fraction { numerator: @numerator / common, denominator: @denominator / common }
 }
 
@@ -51,30 +109,37 @@ internal fn Move.minus(self, other: Move) -> Path {
 
 pub inline fn Path.length(self) -> Int { @dx.abs() + @dy.abs() }
 
-// The steps that go along one axis. Of a path's first n steps, they have their share of n, rounded
-// to the nearest. The two axes' biases round a half in favor of sideways.
-data Axis { distance: Difference, bias: Int, length: Int }
+inline fn Path.distance(self, is_vertical: Bool) -> Int {
+  if is_vertical { @dy } else { @dx }
+}
 
-inline fn Path.axis(self, is_vertical: Bool) -> Axis {
-  length = @length()
-  if is_vertical {
-    Axis { distance: @dy, bias: (length - 1) / 2, length }
-  } else {
-    Axis { distance: @dx, bias: length / 2, length }
+// Of the first n steps, each axis has its share, rounded to the nearest. Adding this before
+// dividing by the length does that, and rounds a half in favor of sideways.
+inline fn Path.bias(self, is_vertical: Bool) -> Int { (@length() - Int(is_vertical)) / 2 }
+
+inline fn Path.taken(self, is_vertical: Bool, steps: Int) -> Int {
+  require 0 <= steps <= @length()
+  claim result == @along(is_vertical, steps), 0 <= result <= @distance(is_vertical).abs()
+
+  proof has_its_share(self, is_vertical, steps)
+  if steps == 0 { return 0 }
+
+  (steps * @distance(is_vertical).abs() + @bias(is_vertical)) / @length()
+}
+
+// The fewest steps that have `count` along an axis, or one more than the length if none do.
+inline fn Path.steps_for(self, is_vertical: Bool, count: Int) -> Int {
+  claim 0 <= result <= @length() + 1
+  claim every steps in 0..=@length() {
+    (steps >= result) == (@along(is_vertical, steps) >= count)
+  } by {
+    has_its_share(self, is_vertical, steps)
   }
-}
 
-// How many of the path's first `steps` are on this axis.
-inline fn Axis.taken(self, steps: Int) -> Int {
-  if steps == 0 { 0 } else { (steps * @distance.abs() + @bias) / @length }
-}
-
-// The fewest steps that have `count` on this axis, or one more than the length if none do.
-inline fn Axis.steps_for(self, count: Int) -> Int {
   if count <= 0 { return 0 }
-  if count > @distance.abs() { return @length + 1 }
+  if count > @distance(is_vertical).abs() { return @length() + 1 }
 
-  (count * @length - @bias).ceil_div(@distance.abs())
+  (count * @length() - @bias(is_vertical)).ceil_div(@distance(is_vertical).abs())
 }
 
 inline fn signed(count: Int, distance: Int) -> Int {
@@ -82,12 +147,21 @@ inline fn signed(count: Int, distance: Int) -> Int {
 }
 
 pub inline fn Path.offset(self, steps: Int) -> Offset {
-  sideways = @axis(is_vertical: false).taken(steps)
+  require 0 <= steps <= @length()
+  claim result.x == @x(steps), result.y == @y(steps)
+
+  sideways = @taken(is_vertical: false, steps)
   Offset { x: signed(sideways, @dx), y: signed(steps - sideways, @dy) }
 }
 
 // Returns the smallest rectangle around its offsets after `first` to `last` steps.
 pub fn Path.reach(self, first: Int, last: Int) -> Rect {
+  require 0 <= first <= last <= @length()
+  claim every steps in first..=last { result.has(@x(steps), @y(steps)) } by {
+    never_turns_back(self, first, steps)
+    never_turns_back(self, steps, last)
+  }
+
   (a, b) = (@offset(first), @offset(last))
   Rect {
     left: min(a.x, b.x),
@@ -98,6 +172,10 @@ pub fn Path.reach(self, first: Int, last: Int) -> Rect {
 }
 
 pub fn Path.direction(self, step: Int) -> Direction {
+  require 1 <= step <= @length()
+  claim @goes(step, result), result.is_vertical() == @is_vertical(step)
+
+  proof never_turns_back(self, step - 1, step)
   if @offset(step).x != @offset(step - 1).x {
     if @dx < 0 { :left } else { :right }
   } else {
@@ -107,23 +185,38 @@ pub fn Path.direction(self, step: Int) -> Direction {
 
 // When it has taken so many steps.
 pub fn Path.instant(self, steps: Int) -> Instant {
+  require 0 <= steps <= @length()
+  claim @is_timed(steps, result.numerator, result.denominator)
+  claim result.is_vertical == (steps > 0 and @is_vertical(steps))
+
   if steps == 0 {
     return Instant { numerator: 0, denominator: 1, is_vertical: false }
   }
 
   is_vertical = @direction(steps).is_vertical()
-  axis = @axis(is_vertical)
   Instant {
-    numerator: u32(2 * axis.taken(steps) - 1),
-    denominator: u32(2 * axis.distance.abs()),
+    numerator: u32(2 * @taken(is_vertical, steps) - 1),
+    denominator: u32(2 * @distance(is_vertical).abs()),
     is_vertical,
   }
 }
 
 // Returns the last of the steps that go the same way as this one, with no turn between.
 pub fn Path.end_of_straight(self, step: Int) -> Int {
-  other = @axis(not @direction(step).is_vertical())
-  other.steps_for(other.taken(step) + 1) - 1
+  require 1 <= step <= @length()
+  claim step <= result <= @length()
+  claim every later in step..=result { @is_vertical(later) == @is_vertical(step) } by {
+    never_turns_back(self, step, later)
+    never_turns_back(self, step, max(later - 1, step))
+    never_turns_back(self, later - 1, later)
+  }
+
+  claim result == @length() or @is_vertical(result + 1) != @is_vertical(step) by {
+    never_turns_back(self, result, result + 1)
+  }
+
+  other = not @direction(step).is_vertical()
+  @steps_for(other, @taken(other, step) + 1) - 1
 }
 
 // The numbers of steps from..to, which may be none at all.
@@ -131,25 +224,50 @@ pub data Window { from: Int, to: Int }
 
 // Returns the numbers of steps after which its offset is in `area`.
 pub inline fn Path.window(self, area: Rect) -> Window {
-  across = @axis(is_vertical: false).window(area.left, area.right)
-  down = @axis(is_vertical: true).window(area.top, area.bottom)
+  claim 0 <= result.from, result.to <= @length() + 1
+  claim every steps in 0..=@length() {
+    (result.from <= steps < result.to) == area.has(@x(steps), @y(steps))
+  }
+
+  across = @window_along(is_vertical: false, area.left, area.right)
+  down = @window_along(is_vertical: true, area.top, area.bottom)
   Window { from: max(across.from, down.from), to: min(across.to, down.to) }
 }
 
-inline fn Axis.window(self, low: Int, high: Int) -> Window {
-  (first, end) = if @distance < 0 { (1 - high, 1 - low) } else { (low, high) }
-  Window { from: @steps_for(first), to: @steps_for(end) }
+inline fn Path.window_along(self, is_vertical: Bool, low: Int, high: Int) -> Window {
+  (first, end) = if @distance(is_vertical) < 0 { (1 - high, 1 - low) } else { (low, high) }
+  Window { from: @steps_for(is_vertical, first), to: @steps_for(is_vertical, end) }
+}
+
+// Whether `offset` is where the steps of one part of a move lead, if it takes just those that come
+// before a time, and with `with_tie`, one at that very time.
+pub spec fn has_stepped(
+  offset: Int,
+  distance: Distance,
+  numerator: Int,
+  denominator: Int,
+  with_tie: Bool,
+) -> Bool {
+  (taken, count) = (if distance < 0 { -offset } else { offset }, distance.abs())
+  0 <= taken <= count and every k in 1..=count {
+    (own, limit) = ((2 * k - 1) * denominator, numerator * 2 * count)
+    (k <= taken) == (own < limit or (with_tie and own == limit))
+  }
 }
 
 // Where its steps lead, up to and including an instant.
 internal fn Move.offset_by(self, instant: Instant) -> Offset {
   Offset {
-    x: signed(instant.steps_of(@dx.abs(), with_tie: true), @dx),
-    y: signed(instant.steps_of(@dy.abs(), with_tie: instant.is_vertical), @dy),
+    x: instant.offset_along(@dx, with_tie: true),
+    y: instant.offset_along(@dy, with_tie: instant.is_vertical),
   }
 }
 
-// How many of an axis's `count` steps come before this time, or else at it too.
-fn Instant.steps_of(self, count: Int, with_tie: Bool) -> Int {
-  (2 * count * @numerator + @denominator - Int(not with_tie)) / (2 * Int(@denominator))
+fn Instant.offset_along(self, distance: Distance, with_tie: Bool) -> Int {
+  claim if @numerator < @denominator {
+    has_stepped(result, distance, @numerator, @denominator, with_tie)
+  }
+
+  rounded = 2 * distance.abs() * @numerator + @denominator - Int(not with_tie)
+  signed(rounded / (2 * Int(@denominator)), distance)
 }
