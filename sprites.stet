@@ -378,6 +378,9 @@ pub type Touch = touches.Touch
 // `other` still, and takes this one along the path of `move` minus `other_move`.
 pub fn Placed.first_touch(self, move: Move, other: Placed, other_move: Move = Move {}) -> Touch? {
   require @can_move(move), other.can_move(other_move)
+  claim terminates
+  claim (result is not none) == touches.touch_on_the_way(self, move, other, other_move)
+  claim if result is some(touch) { touches.is_first_touch(touch, self, move, other, other_move) }
 
   touches.first_touch(self, move, other, other_move)
 }

@@ -2,6 +2,7 @@
 // except where the rectangles around the solid pixels of the sprites, or of their tiles, are apart.
 
 import ./body
+import ./counting { is_anywhere }
 import ./geometry { Frame, Rect, nowhere }
 import ./overlap { Figure }
 import ./path { Offset, Path, Window }
@@ -10,8 +11,35 @@ import ./sprites { Placed }
 // So many steps are ruled out at once, where they pass only empty parts of a large sprite.
 const leg = 128
 
-// Whether `a` would collide with `b` if it were moved by `offset`.
+// Whether `a` would collide with `b` if it were moved by (dx, dy).
+pub spec fn collide(a: Placed, dx: Int, dy: Int, b: Placed) -> Bool {
+  opaque
+
+  is_anywhere((x, y) => a.is_solid(x - dx, y - dy) and b.is_solid(x, y))
+}
+
+pub spec fn collide_after(steps: Int, a: Placed, path: Path, b: Placed) -> Bool {
+  collide(a, path.x(steps), path.y(steps), b)
+}
+
+// Whether they collide after so many steps, and not after any fewer.
+pub spec fn first_collide_after(steps: Int, a: Placed, path: Path, b: Placed) -> Bool {
+  opaque
+
+  0 <= steps <= path.length()
+    and collide_after(steps, a, path, b)
+    and every fewer in 0..steps { not collide_after(fewer, a, path, b) }
+}
+
+pub spec fn ever_collide(a: Placed, path: Path, b: Placed) -> Bool {
+  opaque
+
+  any steps in 0..=path.length() { collide_after(steps, a, path, b) }
+}
+
 pub inline fn touches_at(a: Placed, offset: Offset, b: Placed) -> Bool {
+  claim result == collide(a, offset.x, offset.y, b)
+
   (figure, other) = (moved(a, offset), b.figure())
   if figure.only_shape() is some(shape) and other.only_shape() is some(other_shape) {
     body.touches(shape, other_shape)
@@ -21,6 +49,10 @@ pub inline fn touches_at(a: Placed, offset: Offset, b: Placed) -> Bool {
 }
 
 inline fn moved(placed: Placed, offset: Offset) -> Figure {
+  claim every x: Int, y: Int {
+    result.is_solid(x, y) == placed.is_solid(x - offset.x, y - offset.y)
+  }
+
   Figure { tiles, frame } = placed.figure()
   Figure { tiles, frame: Frame { ..frame, x: frame.x + offset.x, y: frame.y + offset.y } }
 }
@@ -39,6 +71,10 @@ inline fn overlapping_offsets(a: Rect, b: Rect) -> Rect {
 
 // Returns a rectangle around the offsets at which `a` collides with `b`.
 inline fn risky_offsets(a: Placed, b: Placed) -> Rect {
+  claim every dx: Int, dy: Int {
+    if collide(a, dx, dy, b) { result.has(dx, dy) }
+  }
+
   overlapping_offsets(a.figure().bounds(), b.figure().bounds())
 }
 
@@ -56,22 +92,47 @@ inline fn swept(rect: Rect, offsets: Rect) -> Rect {
 
 // Returns a rectangle around the solid pixels that a sprite has at any of some offsets.
 pub fn passed_area(placed: Placed, offsets: Rect) -> Rect {
+  claim every dx: Int, dy: Int, x: Int, y: Int {
+    if offsets.has(dx, dy) and placed.is_solid(x - dx, y - dy) { result.has(x, y) }
+  }
+
   swept(placed.figure().bounds(), offsets)
 }
 
 // Whether the bounds of `a`'s tiles miss those of `b`'s at each of some offsets.
-fn are_tiles_apart(a: Figure, offsets: Rect, b: Figure) -> Bool {
-  var parts = a.parts_in(overlapping_offsets(offsets, b.bounds()))
+fn are_tiles_apart(a: Placed, offsets: Rect, b: Placed) -> Bool {
+  claim every dx: Int, dy: Int {
+    if result and offsets.has(dx, dy) { not collide(a, dx, dy, b) }
+  }
+
+  var parts = a.figure().parts_in(overlapping_offsets(offsets, b.figure().bounds()))
   while parts.next() is some(part) {
+    decreases parts.remaining()
+    invariant parts.is_over(a.figure().tiles, a.figure().frame)
+    invariant every dx: Int, dy: Int, x: Int, y: Int {
+      if offsets.has(dx, dy) and a.is_solid(x - dx, y - dy) and b.is_solid(x, y) {
+        parts.is_ahead(x - dx, y - dy)
+      }
+    }
+
     if not misses_tiles(swept(part.shape().bounds(), offsets), b) { return false }
   }
 
   true
 }
 
-fn misses_tiles(area: Rect, figure: Figure) -> Bool {
-  var parts = figure.parts_in(area)
+fn misses_tiles(area: Rect, placed: Placed) -> Bool {
+  claim every x: Int, y: Int {
+    if result and area.has(x, y) { not placed.is_solid(x, y) }
+  }
+
+  var parts = placed.figure().parts_in(area)
   while parts.next() is some(part) {
+    decreases parts.remaining()
+    invariant every x: Int, y: Int {
+      if area.has(x, y) and placed.is_solid(x, y) { parts.is_ahead(x, y) }
+    }
+
     if not part.shape().bounds().intersection(area).is_empty() { return false }
   }
 
@@ -80,14 +141,20 @@ fn misses_tiles(area: Rect, figure: Figure) -> Bool {
 
 // Returns how many steps `a` has taken when it first collides with `b`, if it ever does.
 pub simd fn steps_to_touch(a: Placed, path: Path, b: Placed) -> Int? {
+  claim terminates
+  claim (result is not none) == ever_collide(a, path, b)
+  claim if result is some(steps) { first_collide_after(steps, a, path, b) }
+
   Window { from, to } = path.window(risky_offsets(a, b))
   for start in from..to by leg {
+    invariant every fewer in 0..start { not collide_after(fewer, a, path, b) }
+
     end = min(start + leg, to)
-    if end - start == leg and are_tiles_apart(a.figure(), path.reach(start, end - 1), b.figure()) {
-      continue
-    }
+    if end - start == leg and are_tiles_apart(a, path.reach(start, end - 1), b) { continue }
 
     for steps in start..end {
+      invariant every fewer in 0..steps { not collide_after(fewer, a, path, b) }
+
       if touches_at(a, path.offset(steps), b) { return steps }
     }
   }
@@ -98,11 +165,17 @@ pub simd fn steps_to_touch(a: Placed, path: Path, b: Placed) -> Int? {
 // Returns a number of steps up to which `a` surely doesn't collide with `b`, once it has taken
 // `done`. It's moved by `shift` as well as along the path. It may be free for longer.
 pub inline fn free_until(a: Placed, shift: Offset, path: Path, done: Int, b: Placed) -> Int {
+  require 0 <= done <= path.length()
+  claim done <= result <= path.length()
+  claim every steps in done + 1..=result {
+    not collide(a, shift.x + path.x(steps), shift.y + path.y(steps), b)
+  }
+
   Window { from, to } = path.window(risky_offsets(a, b).moved(-shift.x, -shift.y))
   if max(from, done + 1) >= to { return path.length() }
   if from > done + 1 { return from - 1 }
   if to - done <= leg { return done }
 
   offsets = path.reach(done + 1, done + leg).moved(shift.x, shift.y)
-  if are_tiles_apart(a.figure(), offsets, b.figure()) { done + leg } else { done }
+  if are_tiles_apart(a, offsets, b) { done + leg } else { done }
 }
