@@ -1,10 +1,12 @@
 // Slides a sprite among obstacles. It flies over the steps that can't meet one, and creeps through
 // the others one at a time.
 
+part proofs/sliding
+
 import ./geometry { Coordinate, Rect }
-import ./path { Offset, Path }
+import ./path { Direction, Offset, Path, never_turns_back, stays_near_its_line }
 import ./sprites { Placed }
-import ./sweep
+import ./sweep { collide }
 
 pub data Slide {
   x: Coordinate,
@@ -12,6 +14,61 @@ pub data Slide {
   blocked_sideways_by: Size? = none,
   blocked_vertically_by: Size? = none,
   stuck_in: Size? = none,
+}
+
+// The lowest index of an obstacle that the sprite would collide with, if moved by (dx, dy).
+pub spec fn first_obstacle(sprite: Placed, dx: Int, dy: Int, obstacles: [Placed]) -> Int? {
+  opaque
+
+  claim if result is some(index) {
+    0 <= index < obstacles.size and collide(sprite, dx, dy, obstacles[index])
+  }
+
+  claim every i in 0..(result else obstacles.size) { not collide(sprite, dx, dy, obstacles[i]) }
+
+  obstacles.find_where(obstacle => collide(sprite, dx, dy, obstacle))
+}
+
+// How far a sprite has gone, and what blocked the first dropped step of each kind.
+pub spec data Slid { dx: Int, dy: Int, sideways: Int?, vertical: Int? }
+
+// The rule itself: the path's first `steps` are tried in order, and each is taken if it's free.
+pub spec fn slid(sprite: Placed, path: Path, obstacles: [Placed], steps: Int) -> Slid {
+  opaque
+
+  if steps <= 0 { return Slid { dx: 0, dy: 0, sideways: none, vertical: none } }
+
+  before = slid(sprite, path, obstacles, steps - 1)
+  dx = before.dx + path.x(steps) - path.x(steps - 1)
+  dy = before.dy + path.y(steps) - path.y(steps - 1)
+  index = first_obstacle(sprite, dx, dy, obstacles) else return Slid { ..before, dx, dy }
+  if path.is_vertical(steps) {
+    Slid { ..before, vertical: before.vertical else index }
+  } else {
+    Slid { ..before, sideways: before.sideways else index }
+  }
+}
+
+pub spec fn is_slide(slide: Slide, sprite: Placed, path: Path, obstacles: [Placed]) -> Bool {
+  stuck_in = first_obstacle(sprite, 0, 0, obstacles)
+  end = slid(sprite, path, obstacles, if stuck_in is none { path.length() } else { 0 })
+  slide.stuck_in == stuck_in
+    and slide.x == sprite.x + end.dx
+    and slide.y == sprite.y + end.dy
+    and slide.blocked_sideways_by == end.sideways
+    and slide.blocked_vertically_by == end.vertical
+}
+
+// Whether it's in no obstacle after any step, and no step takes it more than a pixel.
+pub spec fn stays_free(sprite: Placed, path: Path, obstacles: [Placed]) -> Bool {
+  every step in 1..=path.length() { is_free_step(sprite, path, obstacles, step) }
+}
+
+pub spec fn is_free_step(sprite: Placed, path: Path, obstacles: [Placed], step: Int) -> Bool {
+  (before, after) = (slid(sprite, path, obstacles, step - 1), slid(sprite, path, obstacles, step))
+  (across, down) = (after.dx - before.dx, after.dy - before.dy)
+  max(across, -across) + max(down, -down) <= 1
+    and every obstacle in obstacles { not collide(sprite, after.dx, after.dy, obstacle) }
 }
 
 // So many steps are tried before it looks again at which obstacles are near.
@@ -28,6 +85,12 @@ data Progress {
 }
 
 pub fn slide(sprite: Placed, path: Path, obstacles: [Placed]) -> Slide {
+  claim terminates
+  claim is_slide(result, sprite, path, obstacles)
+  claim result.stuck_in is not none or stays_free(sprite, path, obstacles) by {
+    free_start_stays_free(sprite, path, obstacles)
+  }
+
   course = Course { sprite, path, obstacles }
   ahead = course.ahead()
   var progress = Progress {}
@@ -36,6 +99,9 @@ pub fn slide(sprite: Placed, path: Path, obstacles: [Placed]) -> Slide {
   }
 
   while progress.steps < path.length() {
+    decreases path.length() - progress.steps
+    invariant course.has_made(progress)
+
     flown = course.fly(ahead, progress)
     progress = if flown.steps > progress.steps { flown } else { course.creep(ahead, progress) }
   }
@@ -50,9 +116,16 @@ pub fn slide(sprite: Placed, path: Path, obstacles: [Placed]) -> Slide {
 
 // Lists the obstacles that it could meet, whichever steps are dropped.
 fn Course.ahead(self) -> List<Size> {
+  claim @are_all_in(result, @whole_reach())
+
   area = sweep.passed_area(@sprite, @path.reach(0, @path.length()))
   var found = List<Size>()
   for index in 0..@obstacles.size {
+    invariant are_rising(found), every earlier in found { earlier < index }
+    invariant every i in 0..index {
+      if @may_be_in(i, area) { found.has(i) }
+    }
+
     if @may_be_in(index, area) { found.push(index) }
   }
 
@@ -60,12 +133,21 @@ fn Course.ahead(self) -> List<Size> {
 }
 
 inline fn Course.may_be_in(self, index: Size, area: Rect) -> Bool {
+  claim every x: Int, y: Int {
+    if area.has(x, y) and @obstacles[index].is_solid(x, y) { result }
+  }
+
   not @obstacles[index].figure().bounds().intersection(area).is_empty()
 }
 
 // Returns the first of some obstacles that it would collide with at an offset.
 simd fn Course.blocker(self, among: [Size], at: Offset) -> Size? {
-  for index in among {
+  proved require @are_all_at(among, at.x, at.y)
+  claim result == first_obstacle(@sprite, at.x, at.y, @obstacles)
+
+  for done, index in among {
+    invariant every k in 0..done { not collide(@sprite, at.x, at.y, @obstacles[among[k]]) }
+
     if sweep.touches_at(@sprite, at, @obstacles[index]) { return index }
   }
 
@@ -74,17 +156,27 @@ simd fn Course.blocker(self, among: [Size], at: Offset) -> Size? {
 
 // Takes as many steps as are surely free, which may be none.
 fn Course.fly(self, ahead: [Size], from: Progress) -> Progress {
+  proved require @are_all_in(ahead, @whole_reach()), @has_made(from)
+  claim @has_made(result)
+
   shift = from.at.minus(@path.offset(from.steps))
   var steps = @path.length()
-  for index in ahead {
+  for done, index in ahead {
+    invariant from.steps <= steps <= @path.length()
+    invariant every k in 0..done { @passes(ahead[k], shift, from.steps, steps) }
+
     steps = min(steps, sweep.free_until(@sprite, shift, @path, from.steps, @obstacles[index]))
   }
 
+  proof free_steps_are_taken(self, ahead, from, shift, steps)
   Progress { ..from, steps, at: shift.plus(@path.offset(steps)) }
 }
 
 // Takes or drops at least one step.
 fn Course.creep(self, ahead: [Size], from: Progress) -> Progress {
+  proved require @are_all_in(ahead, @whole_reach()), @has_made(from), from.steps < @path.length()
+  claim @has_made(result), result.steps > from.steps
+
   around = Rect {
     left: from.at.x - creep_steps,
     top: from.at.y - creep_steps,
@@ -95,12 +187,19 @@ fn Course.creep(self, ahead: [Size], from: Progress) -> Progress {
   area = sweep.passed_area(@sprite, around)
   near = ahead.filter(index => @may_be_in(index, area))
   var progress = from, was_blocked = false
-  for _ in 0..creep_steps {
+  prove @are_all_in(near, around.intersection(@whole_reach()))
+  for tried in 0..creep_steps {
+    invariant @has_made(progress), progress.steps >= from.steps + tried
+    invariant (progress.at.x - from.at.x).abs() <= tried, (progress.at.y - from.at.y).abs() <= tried
+    invariant not was_blocked or @is_at_a_turn(progress)
+
+    spec before = progress
     if progress.steps == @path.length() { break }
 
     step = progress.steps + 1
     direction = @path.direction(step)
     next = progress.at.plus(direction.offset())
+    proof one_more_is_tried(self, progress, direction)
     index = @blocker(near, next) else {
       (progress, was_blocked) = (Progress { ..progress, steps: step, at: next }, false)
       continue
@@ -114,6 +213,7 @@ fn Course.creep(self, ahead: [Size], from: Progress) -> Progress {
 
     // Every step is dropped until the path turns. If the one after the turn is too, it's cornered.
     progress.steps = if was_blocked { @path.length() } else { @path.end_of_straight(step) }
+    proof blocked_steps_are_dropped(self, before, direction, progress, was_blocked)
     was_blocked = true
   }
 

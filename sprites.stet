@@ -406,6 +406,10 @@ pub type Slide = sliding.Slide
 // sprite that starts in an obstacle doesn't move, so leave it out of its own list.
 pub fn Placed.slide(self, move: Move, obstacles: [Placed]) -> Slide {
   require @can_move(move)
+  claim terminates
+  claim sliding.is_slide(result, self, path.Path { dx: move.dx, dy: move.dy }, obstacles)
+  claim result.stuck_in is not none
+    or sliding.stays_free(self, path.Path { dx: move.dx, dy: move.dy }, obstacles)
 
   sliding.slide(self, move.path(), obstacles)
 }

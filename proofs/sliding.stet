@@ -1,0 +1,236 @@
+// Why flying and creeping end where trying each step would.
+
+part of sliding
+
+spec fn Course.after(self, steps: Int) -> Slid { slid(@sprite, @path, @obstacles, steps) }
+
+spec fn Course.is_free(self, dx: Int, dy: Int) -> Bool {
+  first_obstacle(@sprite, dx, dy, @obstacles) is none
+}
+
+spec fn Progress.is_as(self, slid: Slid) -> Bool {
+  @at.x == slid.dx
+    and @at.y == slid.dy
+    and @sideways == slid.sideways
+    and @vertical == slid.vertical
+}
+
+spec fn Course.has_made(self, progress: Progress) -> Bool {
+  0 <= progress.steps <= @path.length() and progress.is_as(@after(progress.steps))
+}
+
+// Every offset that it could have, whichever steps are dropped.
+spec fn Course.whole_reach(self) -> Rect {
+  Rect {
+    left: min(@path.dx, 0),
+    top: min(@path.dy, 0),
+    right: max(@path.dx, 0) + 1,
+    bottom: max(@path.dy, 0) + 1,
+  }
+}
+
+spec fn are_rising(indexes: [Size]) -> Bool {
+  every j in 0..indexes.size {
+    every i in 0..j { indexes[i] < indexes[j] }
+  }
+}
+
+// Whether a list has, in order, at least the obstacles that it would collide with at an offset.
+spec fn Course.are_all_at(self, among: [Size], dx: Int, dy: Int) -> Bool {
+  are_rising(among)
+    and (every index in among { index < @obstacles.size })
+    and every i in 0..@obstacles.size {
+      if collide(@sprite, dx, dy, @obstacles[i]) { among.has(i) }
+    }
+}
+
+// The same, at each of some offsets.
+spec fn Course.are_all_in(self, among: [Size], offsets: Rect) -> Bool {
+  are_rising(among)
+    and (every index in among { index < @obstacles.size })
+    and every dx: Int, dy: Int {
+      every i in 0..@obstacles.size {
+        if offsets.has(dx, dy) and collide(@sprite, dx, dy, @obstacles[i]) { among.has(i) }
+      }
+    }
+}
+
+// Whether it misses an obstacle on the steps after `done`, up to `last`.
+spec fn Course.passes(self, index: Int, shift: Offset, done: Int, last: Int) -> Bool {
+  0 <= index < @obstacles.size and every step in done + 1..=last {
+    not collide(@sprite, shift.x + @path.x(step), shift.y + @path.y(step), @obstacles[index])
+  }
+}
+
+// Whether a step is blocked where it stands, and one of that kind has been dropped before.
+spec fn Course.is_blocked_again(self, progress: Progress, step: Int) -> Bool {
+  (across, down) = (@path.x(step) - @path.x(step - 1), @path.y(step) - @path.y(step - 1))
+  not @is_free(progress.at.x + across, progress.at.y + down)
+    and (if @path.is_vertical(step) { progress.vertical } else { progress.sideways }) is not none
+}
+
+// Whether its last step was dropped, and any next one is along the other axis.
+spec fn Course.is_at_a_turn(self, progress: Progress) -> Bool {
+  steps = progress.steps
+  steps == @path.length()
+    or (steps > 0
+      and @is_blocked_again(progress, steps)
+      and @path.is_vertical(steps + 1) != @path.is_vertical(steps))
+}
+
+spec fn is_between(n: Int, end: Int) -> Bool { min(end, 0) <= n <= max(end, 0) }
+
+// It's never further along than its path.
+proof fn lags_behind(course: Course, steps: Int) {
+  require steps >= 0
+  decreases steps
+  claim is_between(course.after(steps).dx, course.path.x(steps))
+  claim is_between(course.after(steps).dy, course.path.y(steps))
+
+  unfold slid(course.sprite, course.path, course.obstacles, steps)
+  if steps > 0 {
+    lags_behind(course, steps - 1)
+    never_turns_back(course.path, steps - 1, steps)
+  }
+}
+
+// Taking the steps from `done` to `last` would leave it within reach.
+proof fn stays_in_reach(course: Course, done: Int, last: Int) {
+  spec (path, from) = (course.path, course.after(done))
+
+  require 0 <= done <= last <= path.length()
+
+  claim is_between(from.dx + path.x(last) - path.x(done), path.dx)
+  claim is_between(from.dy + path.y(last) - path.y(done), path.dy)
+
+  lags_behind(course, done)
+  never_turns_back(path, done, last)
+  never_turns_back(path, last, path.length())
+  stays_near_its_line(path, path.length())
+}
+
+proof fn free_steps_are_taken(
+  course: Course,
+  ahead: [Size],
+  from: Progress,
+  shift: Offset,
+  last: Int,
+) {
+  spec path = course.path
+  spec (dx, dy) = (shift.x + path.x(last), shift.y + path.y(last))
+
+  require course.are_all_in(ahead, course.whole_reach()), course.has_made(from)
+  require from.steps <= last <= path.length()
+  require shift.x == from.at.x - path.x(from.steps), shift.y == from.at.y - path.y(from.steps)
+  require every k in 0..ahead.size { course.passes(ahead[k], shift, from.steps, last) }
+  decreases last
+
+  claim course.after(last) == Slid { ..course.after(from.steps), dx, dy }
+
+  if last > from.steps {
+    free_steps_are_taken(course, ahead, from, shift, last - 1)
+    stays_in_reach(course, from.steps, last)
+    prove course.are_all_at(ahead, dx, dy)
+    prove course.is_free(dx, dy)
+    unfold slid(course.sprite, path, course.obstacles, last)
+  }
+}
+
+proof fn one_more_is_tried(course: Course, from: Progress, direction: Direction) {
+  spec step = from.steps + 1
+  spec (dx, dy) = (from.at.x + direction.offset().x, from.at.y + direction.offset().y)
+
+  require course.has_made(from), step <= course.path.length(), course.path.goes(step, direction)
+
+  claim course.whole_reach().has(dx, dy)
+  claim if course.is_free(dx, dy) {
+    course.after(step) == Slid { ..course.after(from.steps), dx, dy }
+  }
+
+  stays_in_reach(course, from.steps, step)
+  unfold slid(course.sprite, course.path, course.obstacles, step)
+}
+
+proof fn nothing_changes(course: Course, progress: Progress, done: Int, last: Int) {
+  require 0 <= done <= last, progress.is_as(course.after(done))
+  require every step in done + 1..=last { course.is_blocked_again(progress, step) }
+  decreases last
+  claim progress.is_as(course.after(last))
+
+  if last > done {
+    nothing_changes(course, progress, done, last - 1)
+    prove course.is_blocked_again(progress, last)
+    unfold slid(course.sprite, course.path, course.obstacles, last)
+  }
+}
+
+// Steps along one axis all go the same way.
+proof fn is_blocked_alike(course: Course, progress: Progress, known: Int, step: Int) {
+  require known > 0, step > 0, course.is_blocked_again(progress, known)
+  require course.path.is_vertical(known) == course.path.is_vertical(step)
+  claim course.is_blocked_again(progress, step)
+
+  never_turns_back(course.path, known - 1, known)
+  never_turns_back(course.path, step - 1, step)
+}
+
+proof fn blocked_steps_are_dropped(
+  course: Course,
+  before: Progress,
+  direction: Direction,
+  progress: Progress,
+  is_cornered: Bool,
+) {
+  spec (path, step, last) = (course.path, before.steps + 1, progress.steps)
+  spec (dx, dy) = (before.at.x + direction.offset().x, before.at.y + direction.offset().y)
+  spec index = first_obstacle(course.sprite, dx, dy, course.obstacles)
+
+  require course.has_made(before), step <= last <= path.length(), path.goes(step, direction)
+  require index is not none, progress.at == before.at
+  require if path.is_vertical(step) {
+    progress.sideways == before.sideways and progress.vertical == (before.vertical else index)
+  } else {
+    progress.vertical == before.vertical and progress.sideways == (before.sideways else index)
+  }
+
+  require if is_cornered {
+    course.is_at_a_turn(before) and last == path.length()
+  } else {
+    (every later in step..=last { path.is_vertical(later) == path.is_vertical(step) })
+      and (last == path.length() or path.is_vertical(last + 1) != path.is_vertical(step))
+  }
+
+  claim course.has_made(progress), course.is_at_a_turn(progress)
+
+  unfold slid(course.sprite, path, course.obstacles, step)
+  prove progress.is_as(course.after(step)) and course.is_blocked_again(progress, step)
+  prove every later in step..=last { course.is_blocked_again(progress, later) } by {
+    known = if path.is_vertical(later) == path.is_vertical(step) { step } else { step - 1 }
+    is_blocked_alike(course, progress, known, later)
+  }
+
+  nothing_changes(course, progress, step, last)
+}
+
+proof fn is_free_after(course: Course, steps: Int) {
+  require course.is_free(0, 0), steps >= 0
+  decreases steps
+  claim course.is_free(course.after(steps).dx, course.after(steps).dy)
+
+  unfold slid(course.sprite, course.path, course.obstacles, steps)
+  if steps > 0 { is_free_after(course, steps - 1) }
+}
+
+proof fn free_start_stays_free(sprite: Placed, path: Path, obstacles: [Placed]) {
+  spec course = Course { sprite, path, obstacles }
+
+  claim if course.is_free(0, 0) { stays_free(sprite, path, obstacles) }
+
+  if course.is_free(0, 0) {
+    prove every steps in 1..=path.length() { is_free_step(sprite, path, obstacles, steps) } by {
+      is_free_after(course, steps)
+      never_turns_back(path, steps - 1, steps)
+      unfold slid(sprite, path, obstacles, steps)
+    }
+  }
+}
