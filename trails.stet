@@ -4,12 +4,24 @@
 // overlap. Here a rectangle is only ever where it is at each time. Those that stay near each other
 // are put in groups, and groups of groups, each with a moving rectangle around it.
 
-import sorted
+part proofs/trails
+
 import ./geometry { Rect }
 import ./path { Move }
 
 // A rectangle whose sides move evenly from `start` at time 0 to `end` at time 1.
 pub data Trail { start: Rect, end: Rect }
+
+// What `may_meet` works out, in exact arithmetic.
+pub spec fn Trail.meets(self, other: Trail) -> Bool {
+  opaque
+
+  Reaches { left, right, top, bottom } = @reaches(other)
+  left.agrees_with(top)
+    and left.agrees_with(bottom)
+    and right.agrees_with(top)
+    and right.agrees_with(bottom)
+}
 
 pub inline fn Trail.new(start: Rect, move: Move) -> Trail {
   Trail { start, end: start.moved(move.dx, move.dy) }
@@ -25,8 +37,12 @@ inline fn around(a: Rect, b: Rect) -> Rect {
 }
 
 fn trail_around(trails: [Trail]) -> Trail {
+  claim every trail in trails { result.holds(trail) }
+
   var whole = trails[0]
-  for trail in trails[1..] {
+  for done, trail in trails {
+    invariant every k in 0..done { whole.holds(trails[k]) }
+
     whole = Trail { start: around(whole.start, trail.start), end: around(whole.end, trail.end) }
   }
 
@@ -49,6 +65,8 @@ inline fn Depth.ends_before(self, other: Depth) -> Bool {
 inline fn Depth.misses(self, other: Depth) -> Bool { @ends_before(other) | other.ends_before(self) }
 
 inline fn Trail.may_meet(self, other: Trail) -> Bool {
+  claim result == @meets(other)
+
   left = Depth { start: other.start.right - @start.left, end: other.end.right - @end.left }
   right = Depth { start: @start.right - other.start.left, end: @end.right - other.end.left }
   top = Depth { start: other.start.bottom - @start.top, end: other.end.bottom - @end.top }
@@ -62,16 +80,34 @@ inline fn Trail.may_meet(self, other: Trail) -> Bool {
 
 pub data Member { index: Size, trail: Trail }
 
+// Whether the list has, in order, just the places from..to whose members meet `trail`.
+pub spec fn are_found(found: [Size], members: [Member], trail: Trail, from: Int, to: Int) -> Bool {
+  (every j in 0..found.size {
+    every i in 0..j { found[i] < found[j] }
+  })
+    and (every place in found { from <= place < min(to, members.size) })
+    and every place in max(from, 0)..min(to, members.size) {
+      found.has(place) == trail.meets(members[place].trail)
+    }
+}
+
 const group_size = 8
+const most_pivots = 64
 
 // The lowest level has the members' trails. Each other has a trail around each group of the one
 // below, and the highest is a single group.
 pub type Tree { pub readonly members: List<Member>, levels: List<List<Trail>> }
+  claim are_levels(@levels, @members), @levels[@levels.size - 1].size <= group_size
 
 pub fn Tree.new(take members: List<Member>) -> Tree {
+  claim is_permutation(result.members, old members)
+
   arrange(edit members, by_end: true)
   var levels = List<List<Trail>>(), level = members.map(member => member.trail)
   while level.size > group_size {
+    decreases level.size
+    invariant are_levels(levels + [level], members)
+
     above = List.filled_by(level.size.ceil_div(group_size), group => {
       trail_around(level[group * group_size..min((group + 1) * group_size, level.size)])
     })
@@ -86,17 +122,21 @@ pub fn Tree.new(take members: List<Member>) -> Tree {
 // Puts members that stay near each other side by side. Any order would give the same answers.
 fn arrange(edit members: [Member], by_end: Bool) {
   claim terminates
+  claim is_permutation(members, old members)
 
   if members.size <= group_size { return }
 
   // Cutting at a power of two keeps each group on one side.
   middle = 1 << ((members.size - 1).bit_width() - 1)
-  cut = best_cut(members, by_end)
-  sorted.select_nth(edit members, middle, (a, b) => cut.key(a.trail) < cut.key(b.trail))
+  best_cut(members, by_end).part(edit members, middle)
+  spec parted = members
 
   // allow(deep-input): each side is at most the next lower power of two
   arrange(edit members[..middle], not by_end)
+  spec half_done = members
+  proof reordered_sides_reorder_all(members, parted, middle)
   arrange(edit members[middle..], not by_end)
+  proof reordered_sides_reorder_all(members, half_done, middle)
 }
 
 // Members are parted by their x or their y, where they start or where they end.
@@ -105,6 +145,44 @@ data Cut { is_by_y: Bool, is_by_end: Bool }
 inline fn Cut.key(self, trail: Trail) -> Int {
   rect = if @is_by_end { trail.end } else { trail.start }
   if @is_by_y { rect.top + rect.bottom } else { rect.left + rect.right }
+}
+
+// Moves the members with the lowest keys to before `middle`. This is a quickselect, written out
+// since the prover can't tell that `sorted.select_nth` keeps every item. It gives up on a run of
+// bad pivots, which only leaves the groups looser.
+fn Cut.part(self, edit members: [Member], middle: Int) {
+  claim is_permutation(members, old members)
+
+  var low = 0, high = members.size
+  for _ in 0..most_pivots {
+    invariant is_permutation(members, old members)
+
+    if not low < middle < high { return }
+
+    pivot = @key(members[(low + high) / 2].trail)
+    below = @gather_below(pivot, edit members, low, high)
+    if middle <= below {
+      high = below
+    } else {
+      low = @gather_below(pivot + 1, edit members, below, high)
+    }
+  }
+}
+
+// Moves those of from..to whose keys are below `limit` to the front, and returns where they end.
+inline fn Cut.gather_below(self, limit: Int, edit members: [Member], from: Int, to: Int) -> Int {
+  claim is_permutation(members, old members)
+
+  var end = from
+  for at in from..to {
+    invariant is_permutation(members, old members)
+
+    is_below = @key(members[at].trail) < limit
+    members.swap(at, end)
+    end += Int(is_below)
+  }
+
+  end
 }
 
 // If their places along an axis differ more than their moves do, the two sides of a cut there stay
@@ -135,29 +213,72 @@ inline fn spreads(members: [Member], is_by_y: Bool) -> (Int, Int, Int) {
 
 // Lists, in order, the places after `place` whose members may meet the one there.
 pub fn Tree.later_places(self, place: Size) -> List<Size> {
+  require place < @members.size
+  claim are_found(result, @members, @members[place].trail, place + 1, @members.size)
+
   var found = List<Size>(), node = place
   for level in 0..@levels.size {
+    invariant level == @levels.size or node < @levels[level].size
+    invariant place < first_under(level, node + 1), level < @levels.size or node == 0
+    invariant are_found(
+      found,
+      @members,
+      @members[place].trail,
+      place + 1,
+      first_under(level, node + 1),
+    )
+
     group = node / group_size
-    @search(level, node + 1, (group + 1) * group_size, @members[place].trail, edit found)
+    proof later_nodes_are_later(level, node + 1, (group + 1) * group_size)
+    @search(
+      level,
+      node + 1,
+      (group + 1) * group_size,
+      @members[place].trail,
+      edit found,
+      proof_only(place + 1),
+    )
     node = group
   }
 
+  proof top_has_every_place(self)
   found
 }
 
 // Adds the places under a level's nodes from..to whose members may meet `trail`.
-fn Tree.search(self, level: Size, from: Size, to: Size, trail: Trail, edit found: List<Size>) {
+fn Tree.search(
+  self,
+  level: Size,
+  from: Size,
+  to: Size,
+  trail: Trail,
+  edit found: List<Size>,
+  start: ProofOnly<Int>,
+) {
+  proved require level < @levels.size, from <= to, start <= first_under(level, from)
+  proved require are_found(found, @members, trail, start, first_under(level, from))
+  decreases level
   claim terminates
+  claim are_found(found, @members, trail, start, first_under(level, to))
 
   nodes = @levels[level][..]
   for node in from..min(to, nodes.size) {
+    invariant start <= first_under(level, node)
+    invariant are_found(found, @members, trail, start, first_under(level, node))
+
+    proof node_decides_its_places(self, level, node, trail)
     if not trail.may_meet(nodes[node]) { continue }
 
     if level == 0 {
       found.push(node)
     } else {
       // allow(deep-input): each level is an eighth of the one below
-      @search(level - 1, node * group_size, (node + 1) * group_size, trail, edit found)
+      @search(level - 1, node * group_size, (node + 1) * group_size, trail, edit found, start)
     }
+  }
+
+  proof if to > nodes.size {
+    last_node_ends_the_places(self, level, max(from, nodes.size))
+    last_node_ends_the_places(self, level, to)
   }
 }
