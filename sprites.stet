@@ -393,6 +393,7 @@ pub type MovingCollision = moving.MovingCollision
 // order of time, with sideways touches before vertical ones, and then of `first` and of `second`.
 pub fn moving_collisions(scene: [Placed], moves: [Move]) -> List<MovingCollision> {
   require moves.size == scene.size, every i in 0..scene.size { scene[i].can_move(moves[i]) }
+  claim moving.are_collisions(result, scene, moves)
 
   moving.collisions(scene, moves)
 }

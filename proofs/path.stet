@@ -73,3 +73,15 @@ proof fn divides_multiple(n: Int, times: Int, divisor: Int) {
   require divisor > 0, times >= 0, n == times * divisor
   claim n % divisor == 0
 }
+
+pub proof fn step_has_one_time(path: Path, steps: Int, a: Int, p: Int, b: Int, q: Int) {
+  require 0 <= steps <= path.length(), path.is_timed(steps, a, p), path.is_timed(steps, b, q)
+  claim a * q == p * b
+
+  if steps > 0 {
+    steps_are_in_order(path, steps - 1)
+    steps_are_in_order(path, steps)
+    never_turns_back(path, steps - 1, steps)
+    prove path.distance(path.is_vertical(steps)) != 0
+  }
+}
