@@ -3,7 +3,7 @@
 part proofs/moving
 
 import parallel
-import ./path { Instant, Move, stays_near_its_line, step_has_one_time }
+import ./path { Instant, Move, stays_near_its_line }
 import ./sprites { Placed }
 import ./sweep { collide_after, first_collide_after }
 import ./touches { Touch, is_first_touch, relative_path, touch_on_the_way }
@@ -64,16 +64,13 @@ pub fn collisions(scene: [Placed], moves: [Move]) -> List<MovingCollision> {
 
   hits = sorted_hits(scene, moves)
   found = parallel.filled_by(hits.size, i => hits[i].collision(scene, moves))
-  prove every i in 0..hits.size { hits[i].is_told_by(found[i], scene, moves) }
 
   proof hits_give_collisions(hits, found, scene, moves)
   found
 }
 
 fn Hit.collision(self, scene: [Placed], moves: [Move]) -> MovingCollision {
-  claim if @is_true(scene, moves) { @is_told_by(result, scene, moves) } by {
-    description_tells_hit(self, result, scene, moves)
-  }
+  claim if @is_true(scene, moves) { @is_told_by(result, scene, moves) }
 
   Hit { first, second, steps, .. } = self
   touch = touches.touch_after(steps, scene[first], moves[first], scene[second], moves[second])
@@ -89,13 +86,11 @@ fn sorted_hits(scene: [Placed], moves: [Move]) -> List<Hit> {
   tree = Tree.new(members)
   proof order_of_members_is_free(tree.members, unarranged, scene, moves)
   lists = parallel.filled_by(tree.members.size, place => hits_of(tree, place, scene, moves))
-  prove every place in 0..lists.size {
-    are_hits_of(lists[place], tree.members, place, scene, moves)
-  }
 
   var hits = List<Hit>()
   hits.reserve_exact(lists.sum(list => list.size))
   for place, list in lists {
+    // Each pair with a member before this one is settled, and none twice.
     invariant are_hits_before(hits, tree.members, place, scene, moves)
 
     proof one_more_is_joined(hits, list, tree.members, place, scene, moves)
@@ -116,8 +111,6 @@ fn members_of(scene: [Placed], moves: [Move]) -> List<Member> {
 
   var members = List<Member>()
   for index in 0..scene.size {
-    invariant are_members(members, scene, moves, index)
-
     bounds = scene[index].figure().bounds()
     if not bounds.is_empty() {
       members.push(Member { index, trail: Trail.new(bounds, moves[index]) })
@@ -136,6 +129,7 @@ fn hits_of(tree: Tree, place: Size, scene: [Placed], moves: [Move]) -> List<Hit>
   var hits = List<Hit>()
   places = tree.later_places(place)
   for done, later in places {
+    // There's a hit for each place so far whose sprite touches this one.
     invariant are_hits_with(hits, tree.members, place, places, done, scene, moves)
 
     found = hit_of(tree.members[place].index, tree.members[later].index, scene, moves)

@@ -158,7 +158,6 @@ pub inline fn Path.offset(self, steps: Int) -> Offset {
 pub fn Path.reach(self, first: Int, last: Int) -> Rect {
   require 0 <= first <= last <= @length()
   claim every steps in first..=last { result.has(@x(steps), @y(steps)) } by {
-    never_turns_back(self, first, steps)
     never_turns_back(self, steps, last)
   }
 
@@ -175,7 +174,6 @@ pub fn Path.direction(self, step: Int) -> Direction {
   require 1 <= step <= @length()
   claim @goes(step, result), result.is_vertical() == @is_vertical(step)
 
-  proof never_turns_back(self, step - 1, step)
   if @offset(step).x != @offset(step - 1).x {
     if @dx < 0 { :left } else { :right }
   } else {
@@ -206,14 +204,10 @@ pub fn Path.end_of_straight(self, step: Int) -> Int {
   require 1 <= step <= @length()
   claim step <= result <= @length()
   claim every later in step..=result { @is_vertical(later) == @is_vertical(step) } by {
-    never_turns_back(self, step, later)
     never_turns_back(self, step, max(later - 1, step))
-    never_turns_back(self, later - 1, later)
   }
 
-  claim result == @length() or @is_vertical(result + 1) != @is_vertical(step) by {
-    never_turns_back(self, result, result + 1)
-  }
+  claim result == @length() or @is_vertical(result + 1) != @is_vertical(step)
 
   other = not @direction(step).is_vertical()
   @steps_for(other, @taken(other, step) + 1) - 1

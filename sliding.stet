@@ -100,6 +100,8 @@ pub fn slide(sprite: Placed, path: Path, obstacles: [Placed]) -> Slide {
 
   while progress.steps < path.length() {
     decreases path.length() - progress.steps
+
+    // It's where trying each of those steps in turn would have put it.
     invariant course.has_made(progress)
 
     flown = course.fly(ahead, progress)
@@ -161,10 +163,7 @@ fn Course.fly(self, ahead: [Size], from: Progress) -> Progress {
 
   shift = from.at.minus(@path.offset(from.steps))
   var steps = @path.length()
-  for done, index in ahead {
-    invariant from.steps <= steps <= @path.length()
-    invariant every k in 0..done { @passes(ahead[k], shift, from.steps, steps) }
-
+  for index in ahead {
     steps = min(steps, sweep.free_until(@sprite, shift, @path, from.steps, @obstacles[index]))
   }
 

@@ -147,6 +147,7 @@ pub simd fn steps_to_touch(a: Placed, path: Path, b: Placed) -> Int? {
 
   Window { from, to } = path.window(risky_offsets(a, b))
   for start in from..to by leg {
+    // No step before this leg collides, whether it was tried or passed over.
     invariant every fewer in 0..start { not collide_after(fewer, a, path, b) }
 
     end = min(start + leg, to)

@@ -40,9 +40,7 @@ fn trail_around(trails: [Trail]) -> Trail {
   claim every trail in trails { result.holds(trail) }
 
   var whole = trails[0]
-  for done, trail in trails {
-    invariant every k in 0..done { whole.holds(trails[k]) }
-
+  for trail in trails {
     whole = Trail { start: around(whole.start, trail.start), end: around(whole.end, trail.end) }
   }
 
@@ -129,14 +127,10 @@ fn arrange(edit members: [Member], by_end: Bool) {
   // Cutting at a power of two keeps each group on one side.
   middle = 1 << ((members.size - 1).bit_width() - 1)
   best_cut(members, by_end).part(edit members, middle)
-  spec parted = members
 
   // allow(deep-input): each side is at most the next lower power of two
   arrange(edit members[..middle], not by_end)
-  spec half_done = members
-  proof reordered_sides_reorder_all(members, parted, middle)
   arrange(edit members[middle..], not by_end)
-  proof reordered_sides_reorder_all(members, half_done, middle)
 }
 
 // Members are parted by their x or their y, where they start or where they end.
@@ -155,8 +149,6 @@ fn Cut.part(self, edit members: [Member], middle: Int) {
 
   var low = 0, high = members.size
   for _ in 0..most_pivots {
-    invariant is_permutation(members, old members)
-
     if not low < middle < high { return }
 
     pivot = @key(members[(low + high) / 2].trail)
@@ -175,8 +167,6 @@ inline fn Cut.gather_below(self, limit: Int, edit members: [Member], from: Int, 
 
   var end = from
   for at in from..to {
-    invariant is_permutation(members, old members)
-
     is_below = @key(members[at].trail) < limit
     members.swap(at, end)
     end += Int(is_below)
@@ -218,8 +208,7 @@ pub fn Tree.later_places(self, place: Size) -> List<Size> {
 
   var found = List<Size>(), node = place
   for level in 0..@levels.size {
-    invariant level == @levels.size or node < @levels[level].size
-    invariant place < first_under(level, node + 1), level < @levels.size or node == 0
+    // The later places under this node are done, and those under the rest of its group are next.
     invariant are_found(
       found,
       @members,
@@ -227,6 +216,7 @@ pub fn Tree.later_places(self, place: Size) -> List<Size> {
       place + 1,
       first_under(level, node + 1),
     )
+    invariant level == @levels.size or node < @levels[level].size
 
     group = node / group_size
     proof later_nodes_are_later(level, node + 1, (group + 1) * group_size)
@@ -263,7 +253,6 @@ fn Tree.search(
 
   nodes = @levels[level][..]
   for node in from..min(to, nodes.size) {
-    invariant start <= first_under(level, node)
     invariant are_found(found, @members, trail, start, first_under(level, node))
 
     proof node_decides_its_places(self, level, node, trail)

@@ -35,10 +35,6 @@ spec fn are_members(members: [Member], scene: [Placed], moves: [Move], count: In
 proof fn order_of_members_is_free(a: [Member], b: [Member], scene: [Placed], moves: [Move]) {
   require is_permutation(a, b), are_members(b, scene, moves, scene.size)
   claim are_members(a, scene, moves, scene.size)
-
-  permutation_distinct(a, b, member => member.index)
-  permutation_has_same_items(a, b)
-  permutation_has_same_items(b, a)
 }
 
 proof fn colliding_members_meet(a: Member, b: Member, steps: Int, scene: [Placed], moves: [Move]) {
@@ -162,10 +158,6 @@ proof fn only_meeting_places_hit(
     if meet(own.index, other.index, scene, moves) {
       touching_members_meet(own, other, scene, moves)
     }
-
-    if meet(other.index, own.index, scene, moves) {
-      touching_members_meet(other, own, scene, moves)
-    }
   }
 }
 
@@ -205,19 +197,6 @@ proof fn one_more_is_joined(
   require are_hits_before(hits, members, place, scene, moves),
     are_hits_of(more, members, place, scene, moves)
   claim are_hits_before(hits + more, members, place + 1, scene, moves)
-
-  unfold are_hits_before(hits, members, place, scene, moves)
-  unfold are_hits_of(more, members, place, scene, moves)
-  prove every hit in hits {
-    every other in more { hit.first != other.first or hit.second != other.second }
-  }
-
-  prove are_sound(hits + more, scene, moves)
-  prove every one: Int, other: Int {
-    if is_settled(one, other, hits, scene, moves) or is_settled(one, other, more, scene, moves) {
-      is_settled(one, other, hits + more, scene, moves)
-    }
-  }
 }
 
 spec fn are_all_hits(hits: [Hit], scene: [Placed], moves: [Move]) -> Bool {
@@ -230,27 +209,11 @@ proof fn every_member_gives_all(hits: [Hit], members: [Member], scene: [Placed],
   require are_members(members, scene, moves, scene.size)
   require are_hits_before(hits, members, members.size, scene, moves)
   claim are_all_hits(hits, scene, moves)
-
-  unfold are_hits_before(hits, members, members.size, scene, moves)
-  prove every second in 0..scene.size {
-    every first in 0..second { is_settled(first, second, hits, scene, moves) }
-  } by {
-    if meet(first, second, scene, moves) {
-      prove has_member(members, first) and has_member(members, second)
-      p = members.find_where(member => member.index == first) else 0
-      q = members.find_where(member => member.index == second) else 0
-      prove is_settled(members[min(p, q)].index, members[max(p, q)].index, hits, scene, moves)
-    }
-  }
 }
 
 proof fn order_of_hits_is_free(a: [Hit], b: [Hit], scene: [Placed], moves: [Move]) {
   require is_permutation(a, b), are_all_hits(b, scene, moves)
   claim are_all_hits(a, scene, moves)
-
-  permutation_distinct(a, b, hit => (hit.first, hit.second))
-  permutation_has_same_items(a, b)
-  permutation_has_same_items(b, a)
 }
 
 spec fn Hit.precedes(self, other: Hit) -> Bool {
@@ -264,30 +227,8 @@ spec fn Hit.precedes(self, other: Hit) -> Bool {
         < (other.instant.is_vertical, other.first, other.second))
 }
 
-// If a / p is at most b / q, and that's at most c / r, then so is the first, and it's less if
-// either is.
-proof fn fractions_are_in_order(a: Int, p: Int, b: Int, q: Int, c: Int, r: Int) {
-  require p > 0, q > 0, r > 0
-  claim if a * q <= b * p and b * r <= c * q {
-    a * r <= c * p and (a * r == c * p) == (a * q == b * p and b * r == c * q)
-  }
-}
-
-proof fn one_of_three_is_between(a: Hit, b: Hit, c: Hit) {
-  claim not a.precedes(c) or a.precedes(b) or b.precedes(c)
-
-  spec (x, y, z) = (c.instant, b.instant, a.instant)
-  fractions_are_in_order(
-    x.numerator, x.denominator, y.numerator, y.denominator, z.numerator, z.denominator,
-  )
-}
-
 proof fn hits_have_an_order(hits: [Hit]) {
   claim is_strict_weak_order(hits, (a, b) => a.precedes(b))
-
-  prove every a: Hit, b: Hit, c: Hit { not a.precedes(c) or a.precedes(b) or b.precedes(c) } by {
-    one_of_three_is_between(a, b, c)
-  }
 }
 
 // Whether a collision is true, and has the hit's pair and moment.
@@ -301,52 +242,6 @@ spec fn Hit.is_told_by(self, collision: MovingCollision, scene: [Placed], moves:
     and time.numerator * @instant.denominator == time.denominator * @instant.numerator
 }
 
-proof fn description_tells_hit(
-  hit: Hit,
-  collision: MovingCollision,
-  scene: [Placed],
-  moves: [Move],
-) {
-  spec (first, second, touch) = (hit.first, hit.second, collision.touch)
-  spec path = relative_path(moves[first], moves[second])
-
-  require first < second < min(scene.size, moves.size), hit.is_true(scene, moves)
-  require collision.first == first, collision.second == second
-  require touches.describes(touch, hit.steps, scene[first], path, scene[second], moves[second])
-
-  claim hit.is_told_by(collision, scene, moves)
-
-  unfold hit.is_true(scene, moves)
-  unfold touches.describes(touch, hit.steps, scene[first], path, scene[second], moves[second])
-  prove hit.steps <= path.length()
-  step_has_one_time(
-    path, hit.steps, touch.time.numerator, touch.time.denominator, hit.instant.numerator,
-    hit.instant.denominator,
-  )
-}
-
-proof fn told_hits_keep_their_order(
-  a: Hit,
-  told_a: MovingCollision,
-  b: Hit,
-  told_b: MovingCollision,
-  scene: [Placed],
-  moves: [Move],
-) {
-  require a.is_told_by(told_a, scene, moves), b.is_told_by(told_b, scene, moves)
-  require not b.precedes(a), a.first != b.first or a.second != b.second
-  claim comes_before(told_a, told_b)
-
-  spec (w, x, y, z) = (told_a.touch.time, a.instant, b.instant, told_b.touch.time)
-  unfold b.precedes(a)
-  fractions_are_in_order(
-    w.numerator, w.denominator, x.numerator, x.denominator, y.numerator, y.denominator,
-  )
-  fractions_are_in_order(
-    w.numerator, w.denominator, y.numerator, y.denominator, z.numerator, z.denominator,
-  )
-}
-
 proof fn hits_give_collisions(
   hits: [Hit],
   found: [MovingCollision],
@@ -357,10 +252,4 @@ proof fn hits_give_collisions(
   require found.size == hits.size,
     every i in 0..hits.size { hits[i].is_told_by(found[i], scene, moves) }
   claim are_collisions(found, scene, moves)
-
-  prove every j in 0..found.size {
-    every i in 0..j { comes_before(found[i], found[j]) }
-  } by {
-    told_hits_keep_their_order(hits[i], found[i], hits[j], found[j], scene, moves)
-  }
 }

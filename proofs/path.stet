@@ -7,10 +7,7 @@ pub proof fn never_turns_back(path: Path, earlier: Int, later: Int) {
   decreases later
   claim 0 <= path.sideways(later) - path.sideways(earlier) <= later - earlier
 
-  if earlier < later {
-    never_turns_back(path, earlier, later - 1)
-    unfold path.sideways(later)
-  }
+  if earlier < later { never_turns_back(path, earlier, later - 1) }
 }
 
 // The last step along each axis comes before the next one along the other.
@@ -25,7 +22,6 @@ proof fn steps_are_in_order(path: Path, steps: Int) {
   claim (2 * across - 1) * height <= (2 * down + 1) * width
   claim path.length() == 0 or (2 * down - 1) * width < (2 * across + 1) * height
 
-  unfold path.sideways(steps)
   if steps > 0 { steps_are_in_order(path, steps - 1) }
 }
 
@@ -53,7 +49,6 @@ pub proof fn stays_near_its_line(path: Path, steps: Int) {
   claim if steps == length { x == path.dx and y == path.dy }
 
   has_its_share(path, false, steps)
-  has_its_share(path, true, steps)
 }
 
 proof fn nothing_more_is_common(a: u32, b: u32, common: Int) {
@@ -62,8 +57,6 @@ proof fn nothing_more_is_common(a: u32, b: u32, common: Int) {
 
   spec (p, q) = (a / common, b / common)
   spec more = p.gcd(q)
-  prove a == p * common and b == q * common and q > 0
-  prove more > 0 and p == p / more * more and q == q / more * more
   divides_multiple(a, p / more, more * common)
   divides_multiple(b, q / more, more * common)
   prove common % (more * common) == 0
@@ -72,16 +65,4 @@ proof fn nothing_more_is_common(a: u32, b: u32, common: Int) {
 proof fn divides_multiple(n: Int, times: Int, divisor: Int) {
   require divisor > 0, times >= 0, n == times * divisor
   claim n % divisor == 0
-}
-
-pub proof fn step_has_one_time(path: Path, steps: Int, a: Int, p: Int, b: Int, q: Int) {
-  require 0 <= steps <= path.length(), path.is_timed(steps, a, p), path.is_timed(steps, b, q)
-  claim a * q == p * b
-
-  if steps > 0 {
-    steps_are_in_order(path, steps - 1)
-    steps_are_in_order(path, steps)
-    never_turns_back(path, steps - 1, steps)
-    prove path.distance(path.is_vertical(steps)) != 0
-  }
 }

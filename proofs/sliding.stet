@@ -80,20 +80,6 @@ spec fn Course.is_at_a_turn(self, progress: Progress) -> Bool {
 
 spec fn is_between(n: Int, end: Int) -> Bool { min(end, 0) <= n <= max(end, 0) }
 
-// It's never further along than its path.
-proof fn lags_behind(course: Course, steps: Int) {
-  require steps >= 0
-  decreases steps
-  claim is_between(course.after(steps).dx, course.path.x(steps))
-  claim is_between(course.after(steps).dy, course.path.y(steps))
-
-  unfold slid(course.sprite, course.path, course.obstacles, steps)
-  if steps > 0 {
-    lags_behind(course, steps - 1)
-    never_turns_back(course.path, steps - 1, steps)
-  }
-}
-
 // Taking the steps from `done` to `last` would leave it within reach.
 proof fn stays_in_reach(course: Course, done: Int, last: Int) {
   spec (path, from) = (course.path, course.after(done))
@@ -102,11 +88,6 @@ proof fn stays_in_reach(course: Course, done: Int, last: Int) {
 
   claim is_between(from.dx + path.x(last) - path.x(done), path.dx)
   claim is_between(from.dy + path.y(last) - path.y(done), path.dy)
-
-  lags_behind(course, done)
-  never_turns_back(path, done, last)
-  never_turns_back(path, last, path.length())
-  stays_near_its_line(path, path.length())
 }
 
 proof fn free_steps_are_taken(
@@ -132,7 +113,6 @@ proof fn free_steps_are_taken(
     stays_in_reach(course, from.steps, last)
     prove course.are_all_at(ahead, dx, dy)
     prove course.is_free(dx, dy)
-    unfold slid(course.sprite, path, course.obstacles, last)
   }
 }
 
@@ -148,7 +128,6 @@ proof fn one_more_is_tried(course: Course, from: Progress, direction: Direction)
   }
 
   stays_in_reach(course, from.steps, step)
-  unfold slid(course.sprite, course.path, course.obstacles, step)
 }
 
 proof fn nothing_changes(course: Course, progress: Progress, done: Int, last: Int) {
@@ -157,21 +136,7 @@ proof fn nothing_changes(course: Course, progress: Progress, done: Int, last: In
   decreases last
   claim progress.is_as(course.after(last))
 
-  if last > done {
-    nothing_changes(course, progress, done, last - 1)
-    prove course.is_blocked_again(progress, last)
-    unfold slid(course.sprite, course.path, course.obstacles, last)
-  }
-}
-
-// Steps along one axis all go the same way.
-proof fn is_blocked_alike(course: Course, progress: Progress, known: Int, step: Int) {
-  require known > 0, step > 0, course.is_blocked_again(progress, known)
-  require course.path.is_vertical(known) == course.path.is_vertical(step)
-  claim course.is_blocked_again(progress, step)
-
-  never_turns_back(course.path, known - 1, known)
-  never_turns_back(course.path, step - 1, step)
+  if last > done { nothing_changes(course, progress, done, last - 1) }
 }
 
 proof fn blocked_steps_are_dropped(
@@ -202,35 +167,11 @@ proof fn blocked_steps_are_dropped(
 
   claim course.has_made(progress), course.is_at_a_turn(progress)
 
-  unfold slid(course.sprite, path, course.obstacles, step)
-  prove progress.is_as(course.after(step)) and course.is_blocked_again(progress, step)
-  prove every later in step..=last { course.is_blocked_again(progress, later) } by {
-    known = if path.is_vertical(later) == path.is_vertical(step) { step } else { step - 1 }
-    is_blocked_alike(course, progress, known, later)
-  }
-
   nothing_changes(course, progress, step, last)
-}
-
-proof fn is_free_after(course: Course, steps: Int) {
-  require course.is_free(0, 0), steps >= 0
-  decreases steps
-  claim course.is_free(course.after(steps).dx, course.after(steps).dy)
-
-  unfold slid(course.sprite, course.path, course.obstacles, steps)
-  if steps > 0 { is_free_after(course, steps - 1) }
 }
 
 proof fn free_start_stays_free(sprite: Placed, path: Path, obstacles: [Placed]) {
   spec course = Course { sprite, path, obstacles }
 
   claim if course.is_free(0, 0) { stays_free(sprite, path, obstacles) }
-
-  if course.is_free(0, 0) {
-    prove every steps in 1..=path.length() { is_free_step(sprite, path, obstacles, steps) } by {
-      is_free_after(course, steps)
-      never_turns_back(path, steps - 1, steps)
-      unfold slid(sprite, path, obstacles, steps)
-    }
-  }
 }

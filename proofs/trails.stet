@@ -56,16 +56,9 @@ pub proof fn near_overlap_meets(
 
   Reaches { left, right, top, bottom } = a.reaches(b)
   spec rest = whole - done
-  is_positive_near(left, x, done, whole)
   is_positive_near(right, -x, done, whole)
-  is_positive_near(top, y, done, whole)
   is_positive_near(bottom, -y, done, whole)
   positive_together_agree(left, top, done, rest)
-  positive_together_agree(left, bottom, done, rest)
-  positive_together_agree(right, top, done, rest)
-  positive_together_agree(right, bottom, done, rest)
-  unfold a.meets(b)
-  unfold b.meets(a)
 }
 
 proof fn is_positive_near(reach: Reach, offset: Int, done: Int, whole: Int) {
@@ -95,12 +88,8 @@ proof fn meets_what_holds_it(trail: Trail, inner: Trail, outer: Trail) {
   claim trail.meets(outer)
 
   spec (less, more) = (trail.reaches(inner), trail.reaches(outer))
-  unfold trail.meets(inner)
-  unfold trail.meets(outer)
-  greater_reaches_agree(less.left, less.top, more.left, more.top)
   greater_reaches_agree(less.left, less.bottom, more.left, more.bottom)
   greater_reaches_agree(less.right, less.top, more.right, more.top)
-  greater_reaches_agree(less.right, less.bottom, more.right, more.bottom)
 }
 
 spec fn is_above(above: [Trail], below: [Trail]) -> Bool {
@@ -152,7 +141,6 @@ proof fn node_holds_its_place(tree: Tree, level: Int, place: Int) {
   if level > 0 {
     spec child = node_over(level - 1, place)
     node_holds_its_place(tree, level - 1, place)
-    prove is_above(tree.levels[level], tree.levels[level - 1])
     later_nodes_are_later(level - 1, node * group_size, child)
     later_nodes_are_later(level - 1, child + 1, (node + 1) * group_size)
   }
@@ -170,7 +158,6 @@ proof fn node_decides_its_places(tree: Tree, level: Int, node: Int, trail: Trail
     spec own = node_over(level, place)
     node_holds_its_place(tree, level, place)
     later_nodes_are_later(level, min(own, node) + 1, max(max(own, node), min(own, node) + 1))
-    prove own == node
     meets_what_holds_it(trail, tree.members[place].trail, tree.levels[level][node])
   }
 
@@ -182,22 +169,11 @@ proof fn last_node_ends_the_places(tree: Tree, level: Int, end: Int) {
   decreases level
   claim tree.members.size <= first_under(level, end)
 
-  if level > 0 {
-    prove is_above(tree.levels[level], tree.levels[level - 1])
-    last_node_ends_the_places(tree, level - 1, end * group_size)
-  }
+  if level > 0 { last_node_ends_the_places(tree, level - 1, end * group_size) }
 }
 
 proof fn top_has_every_place(tree: Tree) {
   claim tree.members.size <= first_under(tree.levels.size, 1)
 
   last_node_ends_the_places(tree, tree.levels.size - 1, group_size)
-}
-
-proof fn reordered_sides_reorder_all(a: [Member], b: [Member], middle: Int) {
-  require a.size == b.size, 0 <= middle <= a.size
-  require is_permutation(a[..middle], b[..middle]), is_permutation(a[middle..], b[middle..])
-  claim is_permutation(a, b)
-
-  prove a == a[..middle] + a[middle..] and b == b[..middle] + b[middle..]
 }
