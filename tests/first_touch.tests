@@ -134,3 +134,17 @@ test "long sprites that are mostly empty give the plain version's first touch" (
   expect_plain_touch(small, move, long, Move {})
   expect_plain_touch(long, move, small, random_move(edit rng, 2))
 }
+
+// Two roundings make up the first one's place, so it could stray past the end of its own move.
+test "a touch is within range, even if both moves start or end at its very edge" {
+  (slab, end) = (block(4, 4).prepare(), each(1 << 60, -(1 << 60)))
+  (sign, gap) = (end.sign(), each(0..9))
+  for a in -6..=6 {
+    for b in -6..=6 {
+      (a_x, b_x) = (end - sign * max(a, 0), end - sign * max(b, gap))
+      (a_move, b_move) = (Move { dx: sign * a, dy: 3 }, Move { dx: sign * b })
+      found = slab.at(a_x, 0).first_touch(a_move, slab.at(b_x, 5), b_move) else continue
+      expect min(a, 0) <= sign * (found.first_at.x - a_x) <= max(a, 0)
+    }
+  }
+}
