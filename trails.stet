@@ -60,7 +60,12 @@ inline fn Depth.ends_before(self, other: Depth) -> Bool {
     & (i128(@start) * i128(other.end) <= i128(@end) * i128(other.start))
 }
 
-inline fn Depth.misses(self, other: Depth) -> Bool { @ends_before(other) | other.ends_before(self) }
+inline fn Depth.misses(self, other: Depth) -> Bool {
+  claim @reach().agrees_with(other.reach())
+    == (@is_ever_positive() and other.is_ever_positive() and not result)
+
+  @ends_before(other) | other.ends_before(self)
+}
 
 inline fn Trail.may_meet(self, other: Trail) -> Bool {
   claim result == @meets(other)

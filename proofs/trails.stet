@@ -6,6 +6,8 @@ part of trails
 spec data Reach { start: Int, end: Int }
 spec data Reaches { left: Reach, right: Reach, top: Reach, bottom: Reach }
 
+spec fn Depth.reach(self) -> Reach { Reach { start: @start, end: @end } }
+
 spec fn Trail.reaches(self, other: Trail) -> Reaches {
   Reaches {
     left: Reach { start: other.start.right - @start.left, end: other.end.right - @end.left },
@@ -17,6 +19,10 @@ spec fn Trail.reaches(self, other: Trail) -> Reaches {
 
 // Whether both are positive at some one time.
 spec fn Reach.agrees_with(self, other: Reach) -> Bool {
+  opaque
+
+  claim not result or (max(@start, @end) > 0 and max(other.start, other.end) > 0)
+
   max(@start, @end) > 0
     and max(other.start, other.end) > 0
     and not (@end <= 0 and other.start <= 0 and @start * other.end <= @end * other.start)
