@@ -1,5 +1,5 @@
 # sprites
-A Stet package that draws sprites and tests them for exact collisions. It converts each picture once into rows of skip, copy and blend runs. Drawing skips the transparent runs, copies the solid ones and blends only the rest, with clipping, mirroring and team colors. The solid runs also tell where two sprites touch.
+A Stet package that draws sprites and tests them for exact collisions. It converts each picture once into rows of skip, copy and blend runs. Drawing skips the transparent runs, copies the solid ones and blends only the rest, with clipping, mirroring and team colors. The solid runs also tell where two sprites touch, whether they stand or move.
 
 Add it with `stet add PATH/TO/THIS/FOLDER games/sprites`.
 
@@ -37,9 +37,45 @@ fn main() {
 | `a.contact(b)` | Gives the `count` of such pixels and the `bounds` around them, or none. |
 | `a.shared_pixels(b)` | Lists those very pixels, as rectangles one row high. |
 | `collisions(scene)` | Gives every pair that touches, with its contact, in order of their indexes. It shares a large scene among the cores too. |
+| `a.first_touch(move, b, b_move)` | Gives the first touch of two moving sprites, or none: its `time`, its `direction`, where they stand (`first_at` and `second_at`) and their `contact`. `b_move` is optional. |
+| `moving_collisions(scene, moves)` | Gives every pair that touches on the way, with its first `touch`, earliest first. A touch stops nobody. It shares the work among the cores. |
+| `a.slide(move, obstacles)` | Drops each step that would collide, and gives the `x` and `y` where it ends. `blocked_sideways_by`, `blocked_vertically_by` and `stuck_in` are each an obstacle's index, or none. |
+| `a.can_move(move)` | Says whether a move would end within the range of positions. Those three calls panic if one wouldn't. |
 | `sprite.runs(y)` | Lists a row's runs, such as `[:skip(2), :blend(1), :copy(5)]`. |
 
 Each color is blended as `(sprite * alpha + canvas * (255 - alpha)) / 255`, rounded to the nearest. A canvas that isn't opaque holds colors that are multiplied by their alpha.
+
+## Moves
+A `Move { dx, dy }` is up to a billion pixels each way. It takes from time 0 to time 1, in steps of one pixel that are never diagonal. Its k-th sideways step is at (2k - 1) / (2|dx|), its k-th vertical one is at (2k - 1) / (2|dy|), and at equal times sideways comes first. For two sprites, the second is held still and the first takes its own move minus the second's, so `direction` is relative. A time is a fraction in lowest terms.
+
+```stet
+import games/sprites { Move, Sprite, rgba }
+
+fn block(width: Int, height: Int) -> Sprite {
+  Sprite.new(width, height, List.filled(width * height, rgba(255, 255, 255)))
+}
+
+fn main() {
+  (bullet, wall, floor, hero) = (block(4, 4), block(2, 40), block(100, 2), block(8, 16))
+
+  // The bullet starts before the wall and would end beyond it.
+  scene = [bullet.at(40, 10), wall.at(50, 0), floor.at(0, 40)]
+  for hit in sprites.moving_collisions(scene, [Move { dx: 20 }, Move {}, Move {}]) {
+    (time, at) = (hit.touch.time, hit.touch.first_at)
+
+    // 0 hits 1 at 13/40, from (47, 10)
+    Console.print(
+      "{hit.first} hits {hit.second} at {time.numerator}/{time.denominator}, from {(at.x, at.y)}"
+    )
+  }
+
+  // The hero lands, and walks on as far as the wall. Leave a sprite out of its own obstacles.
+  end = hero.at(20, 15).slide(Move { dx: 30, dy: 30 }, scene[1..])
+
+  // (42, 24), landed: true
+  Console.print("{(end.x, end.y)}, landed: {end.blocked_vertically_by is not none}")
+}
+```
 
 ## Demo
 This draws two schools of fish into fish.bmp, and lights up the pixels where rivals touch. demo/main.stet is a good place to start a program.
@@ -64,14 +100,33 @@ A sprite is kept as tiles of 128 x 128, with each visible pixel stored once. Its
 
 `collisions` sorts a scene into cells whose size follows the mean sprite's. So a dense crowd of tiny sprites can take 15 times as long if the scene also has many huge ones.
 
+### With moves
+    tmp/game 600 moving
+
+This also gives each of the game's 8,104 sprites a move of up to 30 pixels each way, in every frame. It finds their 33,000 first touches, and slides the 2,000 characters among the 100 rocks. These times are from a slower, shared 2.0 GHz Xeon, so `collisions` is there to compare. Peak memory is 40 MB.
+
+| | `moving_collisions` | 2,000 slides | `collisions` |
+|-|-:|-:|-:|
+| Four cores | 17 ms | 2.6 ms | 1.9 ms |
+| One core | 40 ms | 2.2 ms | 3.6 ms |
+
+Crossing the space between sprites, or pushing against a wall or into a corner, takes about a microsecond or less, however long the move is. What takes time is what a move passes:
+
+- Each step is tried while the rectangles around two sprites' solid pixels overlap, though a large sprite's empty tiles are passed 128 steps at a time. Pressing on a floor while sliding along it takes about 0.15 microseconds for each pixel of floor.
+- A slide looks at every obstacle once. It looks again at those in the rectangle of its move after every 128 steps that it tries, so sliding the whole length of a floor of 10,000 pieces takes most of a second.
+- A scene's sprites are grouped by where they are at each time, so long moves cost little if they're few, or alike. If thousands cross the whole scene in every direction, many more pairs have to be tried: 8,000 such sprites take 80 ms where short moves take 5, and 100,000 take 6 s. That stops growing once the moves are longer than the scene.
+
 ## What's proved
-These hold for every picture, position, mirroring, team color, clip and scene, on every call that returns. The claims are on the calls in sprites.stet, and the longer proofs are in proofs/. The first `stet prove` of a program that imports this package checks some of them again, which takes about half a minute.
+These hold for every picture, position, mirroring, team color, clip, move and scene, on every call that returns. The claims are on the calls in sprites.stet, and the longer proofs are in proofs/. The first `stet prove` of a program that imports this package checks some of them again, which takes up to a minute.
 
 - **Exact pixels.** `draw` leaves each pixel of the canvas as blending the original picture's pixel there would, by the formula above. Only marked pixels take the team's color, and nothing outside the clip changes. That covers cutting rows into runs, the tiles, the vector code and every edge.
 - `draw_all` gives the pixels of drawing each sprite in turn, whether or not it works in bands.
 - **Exact collisions.** `touches` is true, and `contact` gives an answer, exactly when some pixel is solid in both sprites, where `draw` would put them. The `count` is the number of such pixels, and `bounds` is the smallest rectangle around them.
 - `shared_pixels` lists just those pixels, each once, in reading order and in stretches that are as wide as they can be.
 - `collisions` reports each pair that touches once, in order and with that exact contact. It reports no other pair, and no sprite with itself, whichever cells share a bucket.
+- **Exact first touches.** `first_touch` gives an answer exactly when the sprites collide at the start or after some step of their path, taken in the order of the times above. It's the earliest such step, with its time in lowest terms, its direction, both places and the exact contact there.
+- `moving_collisions` reports each pair that touches on the way once, with that first touch, and no other pair. They're in order of time, then sideways before vertical, then of their indexes.
+- **Exact slides.** `slide` ends where trying each step in turn, and dropping just those that would collide, would end. It names the lowest obstacle that blocked the first dropped step of each kind, or that it's stuck in. If it starts free, no step takes it into an obstacle, or further than one pixel.
 - The formula for one pixel rounds each channel to the nearest value, in a blend and in a team's color. By it, a transparent pixel changes nothing, a solid one replaces what's under it, and none makes the canvas less opaque. A team's color never changes an alpha, and white changes nothing.
 - `runs` lists a row's longest stretches of transparent, solid and partly transparent pixels, in order. A blend run also ends where the team mask changes.
 - `rgba` gives 0xAARRGGBB, and `Canvas.new` gives a canvas of that size that's all background.
@@ -79,13 +134,15 @@ These hold for every picture, position, mirroring, team color, clip and scene, o
 
 ### Where the proofs stop
 - They don't say that a call doesn't panic, and they say nothing of time or memory.
-- `Sprite.new`, `runs`, `draw`, `touches`, `contact` and `shared_pixels` are proved to end. Of `draw_all` and `collisions`, that's only proved for the work on one band or one batch.
+- `Sprite.new`, `runs`, `draw`, `touches`, `contact`, `shared_pixels`, `first_touch` and `slide` are proved to end. Of `draw_all`, `collisions` and `moving_collisions`, that's only proved for the work on one band, one batch or one sprite's search.
 - They're about the source. They take a parallel loop to give what its passes would in order, as Stet promises, and the vector instructions to do what the loops say.
 
 ## What's only tested
 - **That valid calls return.** The tests in tests/ compare them with the pixel-by-pixel version in tests/plain.stet, at every offset of some small sprites, on random scenes, and on tiles that are as full as they can be.
-- **That the built code gives those answers on any number of cores.** test/built.sh compares each call that draws or collides with the plain version, mirrored, clipped and in teams' colors. It does so on 1, 2, 3 and 8 cores, both with and without AVX-512, if the processor has that. test/full_size.sh tries the blend on every value, and thousands of sprites on a full screen.
+- **That the built code gives those answers on any number of cores.** test/built.sh compares each call that draws, collides or moves with the plain version, mirrored, clipped and in teams' colors. It does so on 1, 2, 3 and 8 cores, both with and without AVX-512, if the processor has that. test/full_size.sh tries the blend on every value, and thousands of sprites on a full screen.
 - **That collisions stay quick.** pairs.tests counts the pairs that are tried among evenly spaced sprites, and test/pace.sh times dithered ones beside the plain version.
+- **That long moves stay quick.** test/long_moves.sh times the longest moves beside shorter ones, and trails.tests counts the groups that meet.
+- **That a moving scene with no moves gives what `collisions` does,** and that a move that's out of range panics.
 
 ## What's checked at run time
-Indexes and sums are checked wherever the compiler can't prove them safe, as are the ranges of sizes (under 2^31) and positions (within ±2^60), a canvas's number of pixels, the row for `runs` and the number of `teams`. One that's out of range panics.
+Indexes and sums are checked wherever the compiler can't prove them safe, as are the ranges of sizes (under 2^31), positions (within ±2^60) and moves (within ±10^9), where a move would end, a canvas's number of pixels, the row for `runs` and the numbers of `teams` and `moves`. One that's out of range panics.
