@@ -4,7 +4,7 @@
 import ./body
 import ./counting { is_anywhere }
 import ./geometry { Frame, Rect, nowhere }
-import ./overlap { Figure }
+import ./overlap { Figure, are_solid }
 import ./path { Offset, Path, Window }
 import ./sprites { Placed }
 
@@ -40,11 +40,30 @@ pub spec fn ever_collide(a: Placed, path: Path, b: Placed) -> Bool {
 pub inline fn touches_at(a: Placed, offset: Offset, b: Placed) -> Bool {
   claim result == collide(a, offset.x, offset.y, b)
 
-  (figure, other) = (moved(a, offset), b.figure())
-  if figure.only_shape() is some(shape) and other.only_shape() is some(other_shape) {
-    body.touches(shape, other_shape)
+  figure = moved(a, offset)
+
+  // Leaving the prover to find this takes half a minute.
+  proof moved_figure_collides(figure, a, offset, b)
+  figures_touch(figure, b.figure())
+}
+
+proof fn moved_figure_collides(figure: Figure, a: Placed, offset: Offset, b: Placed) {
+  require every x: Int, y: Int {
+    figure.is_solid(x, y) == a.is_solid(x - offset.x, y - offset.y)
+  }
+
+  claim collide(a, offset.x, offset.y, b)
+    == is_anywhere((x, y) => are_solid(figure, b.figure(), x, y))
+}
+
+// Most sprites are one tile, and comparing those here saves a call at every step.
+inline fn figures_touch(a: Figure, b: Figure) -> Bool {
+  claim result == is_anywhere((x, y) => are_solid(a, b, x, y))
+
+  if a.only_shape() is some(shape) and b.only_shape() is some(other) {
+    body.touches(shape, other)
   } else {
-    overlap.touches(figure, other)
+    overlap.touches(a, b)
   }
 }
 
