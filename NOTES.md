@@ -1,8 +1,8 @@
 # Notes
 
 ## Open questions
-- **How far may a blocked slide ask to go?** A move that would end outside the range of positions panics. That's taken to mean the whole move, so a slide panics even if an obstacle would stop it in range, or it's stuck.
-- **What is empty space?** It's taken to be what lies outside the rectangles around sprites' solid pixels. Inside one, or along a wall, the time may grow with the part of the picture that's passed, and never beyond that.
+- **May a climb pass through a ceiling?** The ticket only asks that a lift leave the sprite free, which would let it jump through a thin ceiling or a diagonal wall. Rule 10 forbids that, and is kept. So a sprite rises straight up and then steps across, and can't climb unless it's free at each pixel of the rise.
+- **What if a lift is in range, but the move's remaining upward steps would then leave the range?** That lift is taken to go outside the range too, so the sprite can't climb, even if an obstacle would have stopped those steps. The other choices were to panic on a move that `can_move` allows, or to drop a free step.
 
 ## Rules that must always hold
 1. Drawing a sprite gives exactly the pixels that blending its original picture one pixel at a time would, however it's mirrored or colored.
@@ -14,7 +14,9 @@
 7. `draw_all` gives the pixels that drawing each sprite in turn would, and no answer depends on the number of cores.
 8. No moving sprite passes through another unreported, however fast or thin. The touch that's reported is the very first, and its contact is exact.
 9. In a moving scene, every pair that touches on the way is reported once, and no other, on any number of cores.
-10. A sliding sprite that starts free never enters or crosses an obstacle's solid pixels, and never loses a step that was free.
+10. A sliding sprite that starts free never enters or crosses an obstacle's solid pixels, and never loses a step that was free. That holds while it climbs too.
+11. With no climb, or a climb of 0, a slide never lifts a sprite, and spends no time on climbing.
+12. A sprite is lifted only when it's standing and its sideways step would collide, by no more than it needs, and by no more than the climb in any one step.
 
 ## Other rules
 - The blend is source-over on the stored 8-bit values, with no gamma, and rounded once.
@@ -23,9 +25,13 @@
 - A first touch is found on the path of the first sprite's move minus the second's. The second then stands where its own steps up to and including that moment put it, and the first where the path put it relative to the second.
 - A touch's time is in lowest terms, and is 0/1 at the start.
 - A moving scene's pairs are in order of time, then sideways before vertical, then of first index and of second. A touch stops nobody.
-- A slide drops each step that would collide, and still tries the later ones. It names the obstacle that blocked the first dropped step of each kind, or that it's stuck in, and the lowest index if there are several. A stuck sprite isn't also reported as blocked.
-- Each part of a move is within ±1,000,000,000. A larger one panics, as does a move that would end outside the range of positions, or a list of moves that isn't as long as its scene.
-- Crossing empty space, or pushing against a wall, takes no longer as the move grows.
+- A slide drops each step that would collide and doesn't climb, and still tries the later ones. It names the obstacle that blocked the first dropped step of each kind, or that it's stuck in, and the lowest index if there are several. A stuck sprite isn't also reported as blocked.
+- A slide's climb is from 0 to 64 pixels, and is 0 unless given. Any other panics.
+- A sprite is standing when one step down would collide. If its sideways step would collide too, it takes that step and is lifted by the fewest pixels, from 1 up to the climb, that leave it free. Each later sideways step may climb again, and no lift goes outside the range of positions.
+- A lift uses up none of the move's vertical steps, and only those bring the sprite back down.
+- A step that climbs names no obstacle. One that can't is blocked by the obstacle that the unlifted step would have hit.
+- Each part of a move is within ±1,000,000,000. A larger one panics, as does a move that would end outside the range of positions, or a list of moves that isn't as long as its scene. A slide's whole move counts, even if it's blocked or stuck.
+- Crossing empty space, or pushing against a wall, takes no longer as the move grows. Empty space is what lies outside the rectangles around sprites' solid pixels.
 - A mirrored sprite stays in its picture's rectangle, transparent margins included.
 - Collisions know nothing of a canvas or a clip, so sprites collide off the screen too.
 - A team color's alpha is ignored.
