@@ -8,6 +8,8 @@ import ./path { Direction, Offset, Path, never_turns_back, stays_near_its_line }
 import ./sprites { Placed }
 import ./sweep { collide }
 
+pub type Climb = Int where 0 <= it <= 64
+
 pub data Slide {
   x: Coordinate,
   y: Coordinate,
@@ -29,29 +31,64 @@ pub spec fn first_obstacle(sprite: Placed, dx: Int, dy: Int, obstacles: [Placed]
   obstacles.find_where(obstacle => collide(sprite, dx, dy, obstacle))
 }
 
+pub spec fn is_free(sprite: Placed, dx: Int, dy: Int, obstacles: [Placed]) -> Bool {
+  first_obstacle(sprite, dx, dy, obstacles) is none
+}
+
 // How far a sprite has gone, and what blocked the first dropped step of each kind.
 pub spec data Slid { dx: Int, dy: Int, sideways: Int?, vertical: Int? }
 
-// The rule itself: the path's first `steps` are tried in order, and each is taken if it's free.
-pub spec fn slid(sprite: Placed, path: Path, obstacles: [Placed], steps: Int) -> Slid {
+// The fewest pixels, up to `highest`, that a sprite at (dx, dy) can rise freely and then be free in
+// the next column, `beside`.
+pub spec fn fewest_lift(
+  sprite: Placed,
+  dx: Int,
+  dy: Int,
+  beside: Int,
+  highest: Int,
+  obstacles: [Placed],
+) -> Int? {
+  opaque
+
+  if highest <= 0 { return none }
+  if fewest_lift(sprite, dx, dy, beside, highest - 1, obstacles) is some(lift) { return lift }
+
+  can_rise = every lift in 1..=highest { is_free(sprite, dx, dy - lift, obstacles) }
+  if can_rise and is_free(sprite, beside, dy - highest, obstacles) { highest } else { none }
+}
+
+// The rule itself: the path's first `steps` are tried in order. Each is taken if it's free, or if
+// it's sideways, the sprite is standing, and a lift frees it.
+pub spec fn slid(sprite: Placed, path: Path, obstacles: [Placed], climb: Int, steps: Int) -> Slid {
   opaque
 
   if steps <= 0 { return Slid { dx: 0, dy: 0, sideways: none, vertical: none } }
 
-  before = slid(sprite, path, obstacles, steps - 1)
+  before = slid(sprite, path, obstacles, climb, steps - 1)
   dx = before.dx + path.x(steps) - path.x(steps - 1)
   dy = before.dy + path.y(steps) - path.y(steps - 1)
   index = first_obstacle(sprite, dx, dy, obstacles) else return Slid { ..before, dx, dy }
   if path.is_vertical(steps) {
-    Slid { ..before, vertical: before.vertical else index }
+    return Slid { ..before, vertical: before.vertical else index }
+  }
+
+  is_standing = not is_free(sprite, before.dx, dy + 1, obstacles)
+  if is_standing and fewest_lift(sprite, before.dx, dy, dx, climb, obstacles) is some(lift) {
+    Slid { ..before, dx, dy: dy - lift }
   } else {
     Slid { ..before, sideways: before.sideways else index }
   }
 }
 
-pub spec fn is_slide(slide: Slide, sprite: Placed, path: Path, obstacles: [Placed]) -> Bool {
+pub spec fn is_slide(
+  slide: Slide,
+  sprite: Placed,
+  path: Path,
+  obstacles: [Placed],
+  climb: Int,
+) -> Bool {
   stuck_in = first_obstacle(sprite, 0, 0, obstacles)
-  end = slid(sprite, path, obstacles, if stuck_in is none { path.length() } else { 0 })
+  end = slid(sprite, path, obstacles, climb, if stuck_in is none { path.length() } else { 0 })
   slide.stuck_in == stuck_in
     and slide.x == sprite.x + end.dx
     and slide.y == sprite.y + end.dy
@@ -59,22 +96,35 @@ pub spec fn is_slide(slide: Slide, sprite: Placed, path: Path, obstacles: [Place
     and slide.blocked_vertically_by == end.vertical
 }
 
-// Whether it's in no obstacle after any step, and no step takes it more than a pixel.
-pub spec fn stays_free(sprite: Placed, path: Path, obstacles: [Placed]) -> Bool {
-  every step in 1..=path.length() { is_free_step(sprite, path, obstacles, step) }
+// Whether it's in no obstacle after any step, and crosses none during one.
+pub spec fn stays_free(sprite: Placed, path: Path, obstacles: [Placed], climb: Int) -> Bool {
+  every step in 1..=path.length() { is_free_step(sprite, path, obstacles, climb, step) }
 }
 
-pub spec fn is_free_step(sprite: Placed, path: Path, obstacles: [Placed], step: Int) -> Bool {
-  (before, after) = (slid(sprite, path, obstacles, step - 1), slid(sprite, path, obstacles, step))
+// Whether a step goes at most a pixel, after rising through free places by at most the climb.
+pub spec fn is_free_step(
+  sprite: Placed,
+  path: Path,
+  obstacles: [Placed],
+  climb: Int,
+  step: Int,
+) -> Bool {
+  before = slid(sprite, path, obstacles, climb, step - 1)
+  after = slid(sprite, path, obstacles, climb, step)
   (across, down) = (after.dx - before.dx, after.dy - before.dy)
-  max(across, -across) + max(down, -down) <= 1
-    and every obstacle in obstacles { not collide(sprite, after.dx, after.dy, obstacle) }
+  rise = if across != 0 and down < 0 { -down } else { 0 }
+  rise <= climb
+    and max(across, -across) + max(down + rise, -down - rise) <= 1
+    and every obstacle in obstacles {
+      not collide(sprite, after.dx, after.dy, obstacle)
+        and every lift in 1..=rise { not collide(sprite, before.dx, before.dy - lift, obstacle) }
+    }
 }
 
 // So many steps are tried before it looks again at which obstacles are near.
 const creep_steps = 128
 
-data Course { sprite: Placed, path: Path, obstacles: [Placed] }
+data Course { sprite: Placed, path: Path, obstacles: [Placed], climb: Climb }
 
 // Where a sprite is once so many steps have been taken or dropped, and what first blocked it.
 data Progress {
@@ -84,14 +134,14 @@ data Progress {
   vertical: Size? = none,
 }
 
-pub fn slide(sprite: Placed, path: Path, obstacles: [Placed]) -> Slide {
+pub fn slide(sprite: Placed, path: Path, obstacles: [Placed], climb: Climb) -> Slide {
   claim terminates
-  claim is_slide(result, sprite, path, obstacles)
-  claim result.stuck_in is not none or stays_free(sprite, path, obstacles) by {
-    free_start_stays_free(sprite, path, obstacles)
+  claim is_slide(result, sprite, path, obstacles, climb)
+  claim result.stuck_in is not none or stays_free(sprite, path, obstacles, climb) by {
+    free_start_stays_free(sprite, path, obstacles, climb)
   }
 
-  course = Course { sprite, path, obstacles }
+  course = Course { sprite, path, obstacles, climb }
   ahead = course.ahead()
   var progress = Progress {}
   if course.blocker(ahead, progress.at) is some(index) {
@@ -116,11 +166,14 @@ pub fn slide(sprite: Placed, path: Path, obstacles: [Placed]) -> Slide {
   }
 }
 
-// Lists the obstacles that it could meet, whichever steps are dropped.
+// Lists the obstacles that it could meet, whichever steps are dropped or climb.
 fn Course.ahead(self) -> List<Size> {
   claim @are_all_in(result, @whole_reach())
 
-  area = sweep.passed_area(@sprite, @path.reach(0, @path.length()))
+  // Each sideways step may lift it, and before one does, it looks a pixel down.
+  reach = @path.reach(0, @path.length())
+  (top, bottom) = (reach.top - @climb * @path.dx.abs(), reach.bottom + Int(@climb > 0))
+  area = sweep.passed_area(@sprite, Rect { ..reach, top, bottom })
   var found = List<Size>()
   for index in 0..@obstacles.size {
     invariant are_rising(found), every earlier in found { earlier < index }
@@ -178,7 +231,7 @@ fn Course.creep(self, ahead: [Size], from: Progress) -> Progress {
 
   around = Rect {
     left: from.at.x - creep_steps,
-    top: from.at.y - creep_steps,
+    top: from.at.y - creep_steps - @climb,
     right: from.at.x + creep_steps + 1,
     bottom: from.at.y + creep_steps + 1,
   }
@@ -195,6 +248,9 @@ fn Course.creep(self, ahead: [Size], from: Progress) -> Progress {
     spec before = progress
     if progress.steps == @path.length() { break }
 
+    // Lifts can take it away from the near obstacles in fewer steps.
+    if progress.at.y <= from.at.y - creep_steps { break }
+
     step = progress.steps + 1
     direction = @path.direction(step)
     next = progress.at.plus(direction.offset())
@@ -206,6 +262,10 @@ fn Course.creep(self, ahead: [Size], from: Progress) -> Progress {
 
     if direction.is_vertical() {
       progress.vertical = progress.vertical else index
+    } else if @lift(near, progress, next.x) is some(lift) {
+      lifted = Offset { ..next, y: next.y - lift }
+      (progress, was_blocked) = (Progress { ..progress, steps: step, at: lifted }, false)
+      continue
     } else {
       progress.sideways = progress.sideways else index
     }
@@ -217,4 +277,18 @@ fn Course.creep(self, ahead: [Size], from: Progress) -> Progress {
   }
 
   progress
+}
+
+// Returns how far it's lifted to step into the blocked column `beside`, if it can climb there.
+fn Course.lift(self, near: [Size], from: Progress, beside: Int) -> Int? {
+  at = from.at
+  if @climb == 0 or @blocker(near, Offset { ..at, y: at.y + 1 }) is none { return none }
+
+  for lift in 1..=@climb {
+    // It rises before it steps across, or it could pass through a thin ceiling.
+    if @blocker(near, Offset { ..at, y: at.y - lift }) is not none { return none }
+    if @blocker(near, Offset { x: beside, y: at.y - lift }) is none { return lift }
+  }
+
+  none
 }

@@ -403,16 +403,24 @@ pub fn moving_collisions(scene: [Placed], moves: [Move]) -> List<MovingCollision
 // each kind, and the one that it collided with at the start. Of several, each is the lowest.
 pub type Slide = sliding.Slide
 
+// How high a sliding sprite can step up, from 0 to 64 pixels.
+pub type Climb = sliding.Climb
+
 // Takes the move's steps in order, and drops each that would make it collide with an obstacle. A
 // sprite that starts in an obstacle doesn't move, so leave it out of its own list.
-pub fn Placed.slide(self, move: Move, obstacles: [Placed]) -> Slide {
+//
+// If it's standing on an obstacle, it climbs instead of dropping a sideways step: it rises by the
+// fewest pixels, up to `climb`, that free the step. It needs room overhead for that, and only the
+// move's own vertical steps bring it back down.
+pub fn Placed.slide(self, move: Move, obstacles: [Placed], climb: Climb = 0) -> Slide {
+  spec route = path.Path { dx: move.dx, dy: move.dy }
+
   require @can_move(move)
   claim terminates
-  claim sliding.is_slide(result, self, path.Path { dx: move.dx, dy: move.dy }, obstacles)
-  claim result.stuck_in is not none
-    or sliding.stays_free(self, path.Path { dx: move.dx, dy: move.dy }, obstacles)
+  claim sliding.is_slide(result, self, route, obstacles, climb)
+  claim result.stuck_in is not none or sliding.stays_free(self, route, obstacles, climb)
 
-  sliding.slide(self, move.path(), obstacles)
+  sliding.slide(self, move.path(), obstacles, climb)
 }
 
 internal inline fn Placed.figure(self) -> Figure {

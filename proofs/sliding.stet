@@ -2,7 +2,7 @@
 
 part of sliding
 
-spec fn Course.after(self, steps: Int) -> Slid { slid(@sprite, @path, @obstacles, steps) }
+spec fn Course.after(self, steps: Int) -> Slid { slid(@sprite, @path, @obstacles, @climb, steps) }
 
 spec fn Course.is_free(self, dx: Int, dy: Int) -> Bool {
   first_obstacle(@sprite, dx, dy, @obstacles) is none
@@ -170,8 +170,8 @@ proof fn blocked_steps_are_dropped(
   nothing_changes(course, progress, step, last)
 }
 
-proof fn free_start_stays_free(sprite: Placed, path: Path, obstacles: [Placed]) {
-  spec course = Course { sprite, path, obstacles }
+proof fn free_start_stays_free(sprite: Placed, path: Path, obstacles: [Placed], climb: Climb) {
+  spec course = Course { sprite, path, obstacles, climb }
 
-  claim if course.is_free(0, 0) { stays_free(sprite, path, obstacles) }
+  claim if course.is_free(0, 0) { stays_free(sprite, path, obstacles, climb) }
 }

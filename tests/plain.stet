@@ -198,7 +198,30 @@ fn first_obstacle(pose: Pose, obstacles: [Pose]) -> Size? {
   obstacles.find_where(obstacle => contact(pose, obstacle) is not none)
 }
 
-pub fn slide(start: Pose, move: Move, obstacles: [Pose]) -> Slide {
+// Returns the lift by which a sprite takes a sideways step that would collide, if it can climb.
+fn lift_for(start: Pose, step: Step, obstacles: [Pose], climb: Int) -> Int? {
+  var pose = copy start
+  pose.y += 1
+  if first_obstacle(pose, obstacles) is none { return none }
+
+  pose.x += step.dx
+  lifts = List.filled_by(climb, i => i + 1)
+  fewest = try lifts.first_where(lift => {
+    pose.y = start.y - lift
+    first_obstacle(pose, obstacles) is none
+  })
+
+  // It mustn't cross an obstacle on the way up.
+  pose.x = start.x
+  for y in start.y - fewest..start.y {
+    pose.y = y
+    if first_obstacle(pose, obstacles) is not none { return none }
+  }
+
+  fewest
+}
+
+pub fn slide(start: Pose, move: Move, obstacles: [Pose], climb: Int = 0) -> Slide {
   if first_obstacle(start, obstacles) is some(index) {
     return Slide { x: start.x, y: start.y, stuck_in: index }
   }
@@ -209,6 +232,11 @@ pub fn slide(start: Pose, move: Move, obstacles: [Pose]) -> Slide {
     pose.take_step(step)
     index = first_obstacle(pose, obstacles) else continue
     (pose.x, pose.y) = (x, y)
+    if step.dx != 0 and lift_for(pose, step, obstacles, climb) is some(lift) {
+      (pose.x, pose.y) = (x + step.dx, y - lift)
+      continue
+    }
+
     if step.dx != 0 and sideways is none { sideways = index }
     if step.dy != 0 and vertical is none { vertical = index }
   }

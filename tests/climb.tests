@@ -1,0 +1,105 @@
+import sim
+import sprites { Climb, Move, Slide }
+import tasks
+import ./pictures { art, block }
+import ./plain { Pose }
+import ./poses { scene_of }
+
+const far = 1_000_000_000
+
+// Slides a sprite, and expects the plain version to agree unless the move is too long for it.
+fn slide(pose: Pose, move: Move, obstacles: [Pose], climb: Climb) -> Slide {
+  poses = [pose].list() + obstacles
+  prepared = poses.map(each => each.picture.prepare())
+  scene = scene_of(prepared, poses)
+  end = scene[0].slide(move, scene[1..], climb)
+  if move.dx.abs() + move.dy.abs() < 10_000 {
+    expect end == plain.slide(pose, move, obstacles, climb)
+  }
+
+  end
+}
+
+fn solid(width: Int, height: Int, x: Int, y: Int) -> Pose {
+  Pose { picture: block(width, height), x, y }
+}
+
+fn crate(x: Int = 0, y: Int = 8) -> Pose { solid(2, 2, x, y) }
+fn floor() -> Pose { solid(40, 1, -10, 10) }
+fn pebble() -> Pose { solid(1, 1, 5, 9) }
+fn curb() -> Pose { solid(10, 2, 5, 8) }
+
+test "a pebble stops a crate that has no climb" {
+  (mover, ground, stone) = (block(2, 2).prepare(), block(40, 1).prepare(), block(1, 1).prepare())
+  stopped = Slide { x: 3, y: 8, blocked_sideways_by: 1 }
+  expect mover.at(0, 8).slide(Move { dx: 8 }, [ground.at(-10, 10), stone.at(5, 9)]) == stopped
+  expect slide(crate(), Move { dx: 8 }, [floor(), pebble()], climb: 0) == stopped
+}
+
+test "a crate climbs a pebble by no more than it needs, and only its move brings it down" {
+  obstacles = [floor(), pebble()]
+  expect slide(crate(), Move { dx: 8 }, obstacles, climb: each(1, 64)) == Slide { x: 8, y: 7 }
+  expect slide(crate(), Move { dx: 8, dy: 4 }, obstacles, climb: 1)
+    == Slide { x: 8, y: 8, blocked_vertically_by: 0 }
+}
+
+test "a curb takes a climb of its own height" {
+  obstacles = [floor(), curb()]
+  expect slide(crate(), Move { dx: 8 }, obstacles, climb: 1)
+    == Slide { x: 3, y: 8, blocked_sideways_by: 1 }
+  expect slide(crate(), Move { dx: 8 }, obstacles, climb: 2) == Slide { x: 8, y: 6 }
+}
+
+test "a crate climbs a ramp at each step, in either direction" {
+  picture = art([".....#", "....##", "...###", "..####", ".#####", "######"])
+  ramp = Pose { picture, x: 4, y: 4 }
+  expect slide(crate(), Move { dx: 8 }, [floor(), ramp], climb: 1) == Slide { x: 8, y: 2 }
+  expect slide(crate(12, 8), Move { dx: -8 }, [floor(), Pose { ..ramp, mirror_x: true }], climb: 1)
+    == Slide { x: 4, y: 2 }
+}
+
+test "a crate in the air can't climb until it lands" {
+  obstacles = [floor(), curb()]
+  expect slide(crate(0, 7), Move { dx: 8 }, obstacles, climb: 2)
+    == Slide { x: 3, y: 7, blocked_sideways_by: 1 }
+  expect slide(crate(0, 7), Move { dx: 8, dy: 1 }, obstacles, climb: 2)
+    == Slide { x: 7, y: 6, blocked_sideways_by: 1 }
+}
+
+test "the longest move climbs a curb, and ends at once at a wall" {
+  expect slide(crate(), Move { dx: far }, [floor(), curb(), solid(1, 8, 12, 0)], climb: 2)
+    == Slide { x: 10, y: 6, blocked_sideways_by: 2 }
+}
+
+test "a stuck crate doesn't climb out" {
+  expect slide(crate(4, 7), Move { dx: 8 }, [floor(), curb()], climb: 2)
+    == Slide { x: 4, y: 7, stuck_in: 1 }
+}
+
+test "a climb that's out of range is a panic" {
+  sim.allow_panics(1)
+  (dot, climb) = (block(1, 1).prepare(), each(65, -1))
+  expect tasks.isolated(
+    () => dot.at(0, 0).slide(Move { dx: 8 }, [], climb)
+  ) fails tasks.StopReport { .. }
+}
+
+test "a step that can't climb names what the unlifted step would hit" {
+  expect slide(crate(), Move { dx: 8 }, [floor(), solid(1, 8, 5, 0), curb()], climb: 2)
+    == Slide { x: 3, y: 8, blocked_sideways_by: 2 }
+}
+
+test "a climb doesn't pass through a ceiling, though there's room above it" {
+  expect slide(crate(), Move { dx: 8 }, [floor(), pebble(), solid(40, 1, -10, 7)], climb: 64)
+    == Slide { x: 3, y: 8, blocked_sideways_by: 1 }
+
+  // With one more pixel of headroom, it gets over.
+  expect slide(crate(), Move { dx: 8 }, [floor(), pebble(), solid(40, 1, -10, 6)], climb: 64)
+    == Slide { x: 8, y: 7 }
+}
+
+test "a climb doesn't slip through a diagonal wall" {
+  wall = Pose { picture: art(["#..", ".#.", "..#"]), x: 3, y: 7 }
+  expect slide(solid(1, 1, 0, 9), Move { dx: 8 }, [floor(), wall], climb: each(1, 64))
+    == Slide { x: 4, y: 9, blocked_sideways_by: 1 }
+}
