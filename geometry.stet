@@ -3,9 +3,11 @@
 // A width or a height. A sprite keeps its bounds in 32 bits.
 pub type Length = Int where 0 <= it < 1 << 31
 
+pub const farthest_position = 1 << 60
+
 // A sprite's position. The range leaves room to add lengths to one and to subtract one from
 // another.
-pub type Coordinate = Int where -(1 << 60) <= it <= 1 << 60
+pub type Coordinate = Int where -farthest_position <= it <= farthest_position
 
 // Holds the pixels with left <= x < right and top <= y < bottom, which may be none at all.
 pub data Rect { left: Int, top: Int, right: Int, bottom: Int }

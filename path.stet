@@ -66,8 +66,11 @@ pub spec fn Path.is_timed(self, steps: Int, numerator: Int, denominator: Int) ->
     and if steps == 0 { numerator == 0 } else { numerator * 2 * count == denominator * (2 * k - 1) }
 }
 
+// A slide can go higher than its move, since each sideways step may lift it by up to 64 pixels.
+type Height = Int where -65 * farthest <= it <= 65 * farthest
+
 // How far something is from where it started.
-pub data Offset { x: Difference, y: Difference }
+pub data Offset { x: Difference, y: Height }
 
 pub fn Offset.plus(self, other: Offset) -> Offset { Offset { x: @x + other.x, y: @y + other.y } }
 pub fn Offset.minus(self, other: Offset) -> Offset { Offset { x: @x - other.x, y: @y - other.y } }

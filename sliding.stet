@@ -3,7 +3,7 @@
 
 part proofs/sliding
 
-import ./geometry { Coordinate, Rect }
+import ./geometry { Coordinate, Rect, farthest_position }
 import ./path { Direction, Offset, Path, never_turns_back, stays_near_its_line }
 import ./sprites { Placed }
 import ./sweep { collide }
@@ -57,6 +57,12 @@ pub spec fn fewest_lift(
   if can_rise and is_free(sprite, beside, dy - highest, obstacles) { highest } else { none }
 }
 
+// How far it can be lifted from `dy` after so many steps, and still stay within the range of
+// positions if it takes all the rest.
+pub spec fn room_in_range(sprite: Placed, path: Path, steps: Int, dy: Int) -> Int {
+  sprite.y + dy + min(path.dy - path.y(steps), 0) + (1 << 60)
+}
+
 // The rule itself: the path's first `steps` are tried in order. Each is taken if it's free, or if
 // it's sideways, the sprite is standing, and a lift frees it.
 pub spec fn slid(sprite: Placed, path: Path, obstacles: [Placed], climb: Int, steps: Int) -> Slid {
@@ -73,7 +79,8 @@ pub spec fn slid(sprite: Placed, path: Path, obstacles: [Placed], climb: Int, st
   }
 
   is_standing = not is_free(sprite, before.dx, dy + 1, obstacles)
-  if is_standing and fewest_lift(sprite, before.dx, dy, dx, climb, obstacles) is some(lift) {
+  highest = min(climb, room_in_range(sprite, path, steps - 1, dy))
+  if is_standing and fewest_lift(sprite, before.dx, dy, dx, highest, obstacles) is some(lift) {
     Slid { ..before, dx, dy: dy - lift }
   } else {
     Slid { ..before, sideways: before.sideways else index }
@@ -284,7 +291,10 @@ fn Course.lift(self, near: [Size], from: Progress, beside: Int) -> Int? {
   at = from.at
   if @climb == 0 or @blocker(near, Offset { ..at, y: at.y + 1 }) is none { return none }
 
-  for lift in 1..=@climb {
+  // A lift has to leave room for the move's remaining steps up, or they could end out of range.
+  still_up = max(@path.offset(from.steps).y - @path.dy, 0)
+  room = @sprite.y + at.y - still_up + farthest_position
+  for lift in 1..=min(@climb, room) {
     // It rises before it steps across, or it could pass through a thin ceiling.
     if @blocker(near, Offset { ..at, y: at.y - lift }) is not none { return none }
     if @blocker(near, Offset { x: beside, y: at.y - lift }) is none { return lift }

@@ -103,3 +103,32 @@ test "a climb doesn't slip through a diagonal wall" {
   expect slide(solid(1, 1, 0, 9), Move { dx: 8 }, [floor(), wall], climb: each(1, 64))
     == Slide { x: 4, y: 9, blocked_sideways_by: 1 }
 }
+
+const top = -(1 << 60)
+
+test "no lift goes outside the range of positions" {
+  (ground, stairs) = (solid(1, 1, 0, top + 3), [solid(1, 2, 1, top + 1), solid(1, 3, 2, top)])
+  dot = solid(1, 1, 0, top + 2)
+  expect slide(dot, Move { dx: 5 }, [ground].list() + stairs, climb: each(2, 64))
+    == Slide { x: 1, y: top, blocked_sideways_by: 2 }
+}
+
+test "a lift leaves room in the range for the move's remaining steps up" {
+  (dot, obstacles) = (solid(1, 1, 0, top + 3), [solid(1, 1, 0, top + 4), solid(1, 1, 1, top + 3)])
+  expect slide(dot, Move { dx: 3, dy: -2 }, obstacles, climb: 1) == Slide { x: 3, y: top }
+  expect slide(dot, Move { dx: 3, dy: -3 }, obstacles, climb: 1)
+    == Slide { x: 2, y: top, blocked_sideways_by: 1 }
+}
+
+test "a sprite at the bottom of the range can stand on what's below it" {
+  bottom = 1 << 60
+  ground = Pose { picture: art([".#", "##"]), x: 0, y: bottom }
+  expect slide(solid(1, 1, 0, bottom), Move { dx: 1 }, [ground], climb: 1)
+    == Slide { x: 1, y: bottom - 1 }
+}
+
+test "a lift adds to the longest move up" {
+  obstacles = [solid(1, 1, 0, 1), solid(1, 64, 1, -63)]
+  expect slide(solid(1, 1, 0, 0), Move { dx: far, dy: -far }, obstacles, climb: 64)
+    == Slide { x: far, y: -far - 64 }
+}

@@ -198,18 +198,21 @@ fn first_obstacle(pose: Pose, obstacles: [Pose]) -> Size? {
   obstacles.find_where(obstacle => contact(pose, obstacle) is not none)
 }
 
-// Returns the lift by which a sprite takes a sideways step that would collide, if it can climb.
-fn lift_for(start: Pose, step: Step, obstacles: [Pose], climb: Int) -> Int? {
+// Returns the lift by which a sprite takes the first of its remaining steps, a sideways one that
+// would collide, if it can climb.
+fn lift_for(start: Pose, remaining: [Step], obstacles: [Pose], climb: Int) -> Int? {
   var pose = copy start
   pose.y += 1
   if first_obstacle(pose, obstacles) is none { return none }
 
-  pose.x += step.dx
+  pose.x += remaining[0].dx
   lifts = List.filled_by(climb, i => i + 1)
   fewest = try lifts.first_where(lift => {
     pose.y = start.y - lift
     first_obstacle(pose, obstacles) is none
   })
+
+  if start.y - fewest - remaining.count(step => step.dy < 0) < -(1 << 60) { return none }
 
   // It mustn't cross an obstacle on the way up.
   pose.x = start.x
@@ -227,12 +230,13 @@ pub fn slide(start: Pose, move: Move, obstacles: [Pose], climb: Int = 0) -> Slid
   }
 
   var pose = copy start, sideways: Size? = none, vertical: Size? = none
-  for step in steps_of(move.dx, move.dy) {
+  steps = steps_of(move.dx, move.dy)
+  for i, step in steps {
     (x, y) = (pose.x, pose.y)
     pose.take_step(step)
     index = first_obstacle(pose, obstacles) else continue
     (pose.x, pose.y) = (x, y)
-    if step.dx != 0 and lift_for(pose, step, obstacles, climb) is some(lift) {
+    if step.dx != 0 and lift_for(pose, steps[i..], obstacles, climb) is some(lift) {
       (pose.x, pose.y) = (x + step.dx, y - lift)
       continue
     }
