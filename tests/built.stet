@@ -3,10 +3,10 @@
 // one for each set of instructions and on several numbers of cores.
 
 import random { Rng }
-import sprites { Canvas, Length, Rect }
+import sprites { Canvas, Length, Move, Rect }
 import ./pictures { Picture, random_team_picture }
 import ./plain { Pose }
-import ./poses { random_move, random_pose, scene_of }
+import ./poses { random_move, random_pose, rough_ground, scene_of }
 
 // Work that's shared among the cores is done this often, since they may divide it up differently.
 const repeats = 20
@@ -120,6 +120,20 @@ fn check_moves(seed: u64, count: Size, side: Length, longest: Int) {
   }
 }
 
+fn check_climbing(seed: u64) {
+  var rng = random.new(seed)
+  ground = rough_ground(edit rng, columns: 100, roughness: [1, 4, 40][rng.below(3)])
+  prepared = ground.map(pose => pose.picture.prepare())
+  obstacles = scene_of(prepared, ground)
+  picture = random_team_picture(edit rng, 1 + rng.below(6), 1 + rng.below(6))
+  (walker, pose) = (picture.prepare(), Pose { picture, x: 0, y: -picture.height })
+  for climb in [1, 4, rng.below(65), 64] {
+    move = Move { dx: rng.below(701) - 350, dy: rng.below([20, 400, 4000][rng.below(3)]) - 5 }
+    found = walker.at(pose.x, pose.y).slide(move, obstacles, climb)
+    if found != plain.slide(pose, move, ground, climb) { fail Differs { what: "a climb", seed } }
+  }
+}
+
 // A crowd with so many touches that their sort is shared among the cores too.
 fn check_crowd(seed: u64) {
   var rng = random.new(seed)
@@ -159,6 +173,7 @@ fn main() {
     check_drawing(seed, count: 8, width: 1 + Int(seed % 60), height: 1 + Int(seed % 23))
     check_collisions(seed, count: 8, width: 30, height: 30)
     check_moves(seed, count: 6, side: 80, longest: if seed % 10 == 0 { 400 } else { 40 })
+    check_climbing(seed)
   }
 
   // These are large enough to be shared among the cores, in bands and in batches.

@@ -1,9 +1,10 @@
+import random
 import sim
 import sprites { Climb, Move, Slide }
 import tasks
 import ./pictures { art, block }
 import ./plain { Pose }
-import ./poses { scene_of }
+import ./poses { random_move, random_pose, rough_ground, scene_of }
 
 const far = 1_000_000_000
 
@@ -131,4 +132,37 @@ test "a lift adds to the longest move up" {
   obstacles = [solid(1, 1, 0, 1), solid(1, 64, 1, -63)]
   expect slide(solid(1, 1, 0, 0), Move { dx: far, dy: -far }, obstacles, climb: 64)
     == Slide { x: far, y: -far - 64 }
+}
+
+// The top of these stairs is far above where the move alone could reach.
+test "steep stairs are climbed to the top, unless there's a ceiling on the way" {
+  (rise, side) = (each(1, 9, 43, 64), each(1, -1))
+  stairs = List.filled_by(150, i => solid(1, rise, side * i, 1 - i * rise))
+  (dot, move) = (solid(1, 1, 0, 0), Move { dx: side * 160 })
+  expect slide(dot, move, stairs, rise) == Slide { x: side * 160, y: -149 * rise }
+
+  last = each(2, 3, 128, 140)
+  ceiling = solid(1, 1, side * last, -(last + 1) * rise)
+  expect slide(dot, move, stairs + [ceiling], rise)
+    == Slide { x: side * last, y: -last * rise, blocked_sideways_by: last + 1 }
+}
+
+test "climbing among random obstacles is the plain version's" (seed: u64) {
+  var rng = random.new(seed)
+  obstacles = List.filled_by(rng.below(14), _ => random_pose(edit rng, spread: 9))
+  for climb in [1, 2, 5, 64] {
+    _ = slide(random_pose(edit rng, spread: 9), random_move(edit rng, 25), obstacles, climb)
+  }
+}
+
+test "a walk over rough ground is the plain version's, even at the top of the range" (seed: u64) {
+  var rng = random.new(seed)
+  level = if rng.chance(0.3) { top + 20 } else { 0 }
+  ground = rough_ground(edit rng, columns: 20, roughness: 1 + rng.below(6))
+    .map(pose => Pose { ..pose, y: max(pose.y + level, top) })
+  for _ in 0..4 {
+    walker = random_pose(edit rng, spread: 0)
+    move = Move { dx: rng.below(161) - 80, dy: rng.below([9, 20, 150][rng.below(3)]) - 8 }
+    _ = slide(Pose { ..walker, y: level - walker.picture.height }, move, ground, rng.below(8))
+  }
 }

@@ -1,7 +1,7 @@
 // Fails if crossing empty space or pushing against a wall takes much longer as the move grows. Only
 // built code can be timed, so test/long_moves.sh runs this.
 
-import sprites { Move, Placed }
+import sprites { Move, Placed, Slide }
 import ./pictures { block }
 
 const short = 20_000
@@ -52,6 +52,19 @@ fn single_moves_keep_pace() -> Bool {
     }))
 }
 
+// A dot climbs a pebble on the floor. The wall beyond it is too high, and it tries that again after
+// each step that the floor blocks.
+fn climbs_keep_pace() -> Bool {
+  (dot, wall, floor) = (block(1, 1).prepare(), block(2, 200).prepare(), block(40, 2).prepare())
+  room = [floor.at(-10, 1), dot.at(5, 0), wall.at(20, -100)]
+  keeps_pace("a climb and a flight", n => repeatedly(i => {
+    dot.at(0, 0).slide(Move { dx: n }, room[..2], climb: 1 + i % 64).x == n
+  }))
+    and keeps_pace("a climb into a corner", n => repeatedly(i => {
+      dot.at(0, 0).slide(Move { dx: n, dy: n - i }, room, climb: 64) is Slide { x: 19, y: 0, .. }
+    }))
+}
+
 // 8,100 dots stand far apart. None that goes diagonally shares its diagonal with one that doesn't.
 fn scenes_keep_pace() -> Bool {
   dot = block(1, 1).prepare()
@@ -73,5 +86,5 @@ fn scenes_keep_pace() -> Bool {
 }
 
 fn main() -> u8 {
-  if single_moves_keep_pace() and scenes_keep_pace() { 0 } else { 1 }
+  if single_moves_keep_pace() and climbs_keep_pace() and scenes_keep_pace() { 0 } else { 1 }
 }

@@ -2,7 +2,7 @@
 
 import random { Rng }
 import sprites { Length, Move, Placed, Sprite }
-import ./pictures { Picture, random_picture }
+import ./pictures { Picture, block, random_picture }
 import ./plain { Pose }
 
 // A small picture within `spread` of the origin, which may have no pixels at all.
@@ -39,6 +39,26 @@ pub fn random_move(edit rng: Rng, longest: Int) -> Move {
   })
 
   Move { dx: parts[0], dy: parts[1] }
+}
+
+// Ground in columns that rise and fall by up to `roughness`, with a few things floating over it.
+// The middle column's top is at (0, 0).
+pub fn rough_ground(edit rng: Rng, columns: Size, roughness: Int) -> List<Pose> {
+  var ground = [Pose { picture: block(6, 3), x: 0, y: 0 }].list()
+  for side in [-1, 1] {
+    var y = 0
+    for i in 1..=columns / 2 {
+      y += rng.below(2 * roughness + 1) - roughness
+      ground.push(Pose { picture: block(6, roughness + 3), x: 6 * i * side, y })
+      if rng.chance(0.3) {
+        thing = random_pose(edit rng, spread: 3)
+        ground.push(Pose { ..thing, x: thing.x + 6 * i * side, y: thing.y + y - 10 })
+      }
+    }
+  }
+
+  rng.shuffle(edit ground)
+  ground
 }
 
 pub fn scene_of(prepared: [Sprite], poses: [Pose]) -> List<Placed> {
