@@ -269,7 +269,7 @@ fn Course.creep(self, ahead: [Size], from: Progress) -> Progress {
 
     if direction.is_vertical() {
       progress.vertical = progress.vertical else index
-    } else if @lift(near, progress, next.x) is some(lift) {
+    } else if @climb > 0 and @lift(near, progress, next.x) is some(lift) {
       lifted = Offset { ..next, y: next.y - lift }
       (progress, was_blocked) = (Progress { ..progress, steps: step, at: lifted }, false)
       continue
@@ -289,7 +289,7 @@ fn Course.creep(self, ahead: [Size], from: Progress) -> Progress {
 // Returns how far it's lifted to step into the blocked column `beside`, if it can climb there.
 fn Course.lift(self, near: [Size], from: Progress, beside: Int) -> Int? {
   at = from.at
-  if @climb == 0 or @blocker(near, Offset { ..at, y: at.y + 1 }) is none { return none }
+  if @blocker(near, Offset { ..at, y: at.y + 1 }) is none { return none }
 
   // A lift has to leave room for the move's remaining steps up, or they could end out of range.
   still_up = max(@path.offset(from.steps).y - @path.dy, 0)
