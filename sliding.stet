@@ -38,8 +38,20 @@ pub spec fn is_free(sprite: Placed, dx: Int, dy: Int, obstacles: [Placed]) -> Bo
 // How far a sprite has gone, and what blocked the first dropped step of each kind.
 pub spec data Slid { dx: Int, dy: Int, sideways: Int?, vertical: Int? }
 
-// The fewest pixels, up to `highest`, that a sprite at (dx, dy) can rise freely and then be free in
-// the next column, `beside`.
+// Whether a sprite at (dx, dy) is free at each pixel of a rise, and then in the column `beside`.
+pub spec fn can_lift(
+  sprite: Placed,
+  dx: Int,
+  dy: Int,
+  beside: Int,
+  lift: Int,
+  obstacles: [Placed],
+) -> Bool {
+  is_free(sprite, beside, dy - lift, obstacles)
+    and every y in dy - lift..dy { is_free(sprite, dx, y, obstacles) }
+}
+
+// The least such lift, from 1 up to `highest`.
 pub spec fn fewest_lift(
   sprite: Placed,
   dx: Int,
@@ -50,11 +62,17 @@ pub spec fn fewest_lift(
 ) -> Int? {
   opaque
 
+  claim if result is some(lift) {
+    1 <= lift <= highest and can_lift(sprite, dx, dy, beside, lift, obstacles)
+  }
+
+  claim every less in 1..(result else (highest + 1)) {
+    not can_lift(sprite, dx, dy, beside, less, obstacles)
+  }
+
   if highest <= 0 { return none }
   if fewest_lift(sprite, dx, dy, beside, highest - 1, obstacles) is some(lift) { return lift }
-
-  can_rise = every lift in 1..=highest { is_free(sprite, dx, dy - lift, obstacles) }
-  if can_rise and is_free(sprite, beside, dy - highest, obstacles) { highest } else { none }
+  if can_lift(sprite, dx, dy, beside, highest, obstacles) { highest } else { none }
 }
 
 // How far it can be lifted from `dy` after so many steps, and still stay within the range of
@@ -124,7 +142,7 @@ pub spec fn is_free_step(
     and max(across, -across) + max(down + rise, -down - rise) <= 1
     and every obstacle in obstacles {
       not collide(sprite, after.dx, after.dy, obstacle)
-        and every lift in 1..=rise { not collide(sprite, before.dx, before.dy - lift, obstacle) }
+        and every y in before.dy - rise..before.dy { not collide(sprite, before.dx, y, obstacle) }
     }
 }
 
@@ -249,7 +267,8 @@ fn Course.creep(self, ahead: [Size], from: Progress) -> Progress {
   prove @are_all_in(near, around.intersection(@whole_reach()))
   for tried in 0..creep_steps {
     invariant @has_made(progress), progress.steps >= from.steps + tried
-    invariant (progress.at.x - from.at.x).abs() <= tried, (progress.at.y - from.at.y).abs() <= tried
+    invariant (progress.at.x - from.at.x).abs() <= tried, progress.at.y <= from.at.y + tried
+    invariant tried > 0 or progress == from
     invariant not was_blocked or @is_at_a_turn(progress)
 
     spec before = progress
@@ -270,6 +289,7 @@ fn Course.creep(self, ahead: [Size], from: Progress) -> Progress {
     if direction.is_vertical() {
       progress.vertical = progress.vertical else index
     } else if @climb > 0 and @lift(near, progress, next.x) is some(lift) {
+      proof one_more_climbs(self, progress, direction, lift)
       lifted = Offset { ..next, y: next.y - lift }
       (progress, was_blocked) = (Progress { ..progress, steps: step, at: lifted }, false)
       continue
@@ -288,6 +308,14 @@ fn Course.creep(self, ahead: [Size], from: Progress) -> Progress {
 
 // Returns how far it's lifted to step into the blocked column `beside`, if it can climb there.
 fn Course.lift(self, near: [Size], from: Progress, beside: Int) -> Int? {
+  proved require 0 <= from.steps <= @path.length()
+  proved require @are_all_at(near, from.at.x, from.at.y + 1)
+  proved require every y in from.at.y - @climb..from.at.y {
+    @are_all_at(near, from.at.x, y) and @are_all_at(near, beside, y)
+  }
+
+  claim result == @lift_after(from.steps, from.at, beside)
+
   at = from.at
   if @blocker(near, Offset { ..at, y: at.y + 1 }) is none { return none }
 
@@ -295,6 +323,8 @@ fn Course.lift(self, near: [Size], from: Progress, beside: Int) -> Int? {
   still_up = max(@path.offset(from.steps).y - @path.dy, 0)
   room = @sprite.y + at.y - still_up + farthest_position
   for lift in 1..=min(@climb, room) {
+    invariant every y in at.y - lift + 1..at.y { @is_free(at.x, y) and not @is_free(beside, y) }
+
     // It rises before it steps across, or it could pass through a thin ceiling.
     if @blocker(near, Offset { ..at, y: at.y - lift }) is not none { return none }
     if @blocker(near, Offset { x: beside, y: at.y - lift }) is none { return lift }

@@ -8,6 +8,15 @@ spec fn Course.is_free(self, dx: Int, dy: Int) -> Bool {
   first_obstacle(@sprite, dx, dy, @obstacles) is none
 }
 
+// How far it's lifted from an offset, if the step after so many is into the blocked column
+// `beside`.
+spec fn Course.lift_after(self, steps: Int, at: Offset, beside: Int) -> Int? {
+  if @is_free(at.x, at.y + 1) { return none }
+
+  highest = min(@climb, room_in_range(@sprite, @path, steps, at.y))
+  fewest_lift(@sprite, at.x, at.y, beside, highest, @obstacles)
+}
+
 spec fn Progress.is_as(self, slid: Slid) -> Bool {
   @at.x == slid.dx
     and @at.y == slid.dy
@@ -19,13 +28,13 @@ spec fn Course.has_made(self, progress: Progress) -> Bool {
   0 <= progress.steps <= @path.length() and progress.is_as(@after(progress.steps))
 }
 
-// Every offset that it could have, whichever steps are dropped.
+// Every offset that it could have or try, whichever steps are dropped or climb.
 spec fn Course.whole_reach(self) -> Rect {
   Rect {
     left: min(@path.dx, 0),
-    top: min(@path.dy, 0),
+    top: min(@path.dy, 0) - @climb * @path.dx.abs(),
     right: max(@path.dx, 0) + 1,
-    bottom: max(@path.dy, 0) + 1,
+    bottom: max(@path.dy, 0) + 1 + Int(@climb > 0),
   }
 }
 
@@ -67,6 +76,8 @@ spec fn Course.is_blocked_again(self, progress: Progress, step: Int) -> Bool {
   (across, down) = (@path.x(step) - @path.x(step - 1), @path.y(step) - @path.y(step - 1))
   not @is_free(progress.at.x + across, progress.at.y + down)
     and (if @path.is_vertical(step) { progress.vertical } else { progress.sideways }) is not none
+    and (@path.is_vertical(step)
+      or @lift_after(step - 1, progress.at, progress.at.x + across) is none)
 }
 
 // Whether its last step was dropped, and any next one is along the other axis.
@@ -80,14 +91,40 @@ spec fn Course.is_at_a_turn(self, progress: Progress) -> Bool {
 
 spec fn is_between(n: Int, end: Int) -> Bool { min(end, 0) <= n <= max(end, 0) }
 
-// Taking the steps from `done` to `last` would leave it within reach.
+// It's never further along than its path, or higher than a full climb at each sideways step.
+proof fn lags_its_path(course: Course, steps: Int) {
+  spec (path, at) = (course.path, course.after(steps))
+
+  require 0 <= steps <= path.length()
+  decreases steps
+
+  claim is_between(at.dx, path.x(steps))
+  claim min(path.y(steps), 0) - course.climb * path.sideways(steps)
+    <= at.dy
+    <= max(path.y(steps), 0)
+
+  if steps > 0 {
+    lags_its_path(course, steps - 1)
+    never_turns_back(path, steps - 1, steps)
+  }
+}
+
+// Taking the steps from `done` to `last` would leave it within reach, with room for their lifts.
 proof fn stays_in_reach(course: Course, done: Int, last: Int) {
   spec (path, from) = (course.path, course.after(done))
 
   require 0 <= done <= last <= path.length()
 
   claim is_between(from.dx + path.x(last) - path.x(done), path.dx)
-  claim is_between(from.dy + path.y(last) - path.y(done), path.dy)
+  claim from.dy + path.y(last) - path.y(done) <= max(path.dy, 0)
+  claim from.dy + path.y(last) - path.y(done) >= course.whole_reach().top
+  claim path.sideways(last) == path.sideways(done)
+    or from.dy - course.climb >= course.whole_reach().top
+
+  lags_its_path(course, done)
+  never_turns_back(path, done, last)
+  never_turns_back(path, last, path.length())
+  stays_near_its_line(path, path.length())
 }
 
 proof fn free_steps_are_taken(
@@ -123,11 +160,34 @@ proof fn one_more_is_tried(course: Course, from: Progress, direction: Direction)
   require course.has_made(from), step <= course.path.length(), course.path.goes(step, direction)
 
   claim course.whole_reach().has(dx, dy)
+  claim if dx != from.at.x and course.climb > 0 {
+    course.whole_reach().has(from.at.x, dy + 1) and course.whole_reach().has(dx, dy - course.climb)
+  }
+
   claim if course.is_free(dx, dy) {
     course.after(step) == Slid { ..course.after(from.steps), dx, dy }
   }
 
+  stays_in_reach(course, from.steps, from.steps)
   stays_in_reach(course, from.steps, step)
+}
+
+proof fn one_more_climbs(course: Course, from: Progress, direction: Direction, lift: Int) {
+  spec (step, dx) = (from.steps + 1, from.at.x + direction.offset().x)
+
+  require course.has_made(from), step <= course.path.length(), course.path.goes(step, direction)
+  require not direction.is_vertical(), not course.is_free(dx, from.at.y)
+  require course.lift_after(from.steps, from.at, dx) == lift
+
+  claim course.after(step) == Slid { ..course.after(from.steps), dx, dy: from.at.y - lift }
+}
+
+proof fn straight_stays_level(path: Path, first: Int, last: Int) {
+  require 1 <= first <= last, every step in first..=last { not path.is_vertical(step) }
+  decreases last
+  claim every step in first..=last { path.y(step - 1) == path.y(first - 1) }
+
+  if last > first { straight_stays_level(path, first, last - 1) }
 }
 
 proof fn nothing_changes(course: Course, progress: Progress, done: Int, last: Int) {
@@ -155,7 +215,9 @@ proof fn blocked_steps_are_dropped(
   require if path.is_vertical(step) {
     progress.sideways == before.sideways and progress.vertical == (before.vertical else index)
   } else {
-    progress.vertical == before.vertical and progress.sideways == (before.sideways else index)
+    progress.vertical == before.vertical
+      and progress.sideways == (before.sideways else index)
+      and course.lift_after(before.steps, before.at, dx) is none
   }
 
   require if is_cornered {
@@ -166,6 +228,14 @@ proof fn blocked_steps_are_dropped(
   }
 
   claim course.has_made(progress), course.is_at_a_turn(progress)
+
+  if not is_cornered and not path.is_vertical(step) { straight_stays_level(path, step, last) }
+  prove every later in step..=last { course.is_blocked_again(progress, later) } by {
+    never_turns_back(path, later - 1, path.length())
+    never_turns_back(path, step - 1, path.length())
+    never_turns_back(path, max(step - 2, 0), path.length())
+    stays_near_its_line(path, path.length())
+  }
 
   nothing_changes(course, progress, step, last)
 }
