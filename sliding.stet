@@ -146,6 +146,44 @@ pub spec fn is_free_step(
     }
 }
 
+// The rule only lifts a sprite when it has to, by no more than it needs, and never out of range.
+pub proof fn lifts_fairly(
+  sprite: Placed,
+  path: Path,
+  obstacles: [Placed],
+  climb: Climb,
+  step: Int,
+) {
+  require 1 <= step <= path.length(), sprite.y + path.dy >= -(1 << 60)
+  claim is_fair_step(sprite, path, obstacles, climb, step)
+
+  keeps_room(Course { sprite, path, obstacles, climb }, step)
+}
+
+// A free step is just taken. Any other is dropped, unless it's a sideways one from standing that's
+// lifted within the climb, and would collide with any smaller lift.
+pub spec fn is_fair_step(
+  sprite: Placed,
+  path: Path,
+  obstacles: [Placed],
+  climb: Int,
+  step: Int,
+) -> Bool {
+  before = slid(sprite, path, obstacles, climb, step - 1)
+  after = slid(sprite, path, obstacles, climb, step)
+  dx = before.dx + path.x(step) - path.x(step - 1)
+  dy = before.dy + path.y(step) - path.y(step - 1)
+  if sprite.y + after.dy < -(1 << 60) { return false }
+  if is_free(sprite, dx, dy, obstacles) { return after.dx == dx and after.dy == dy }
+  if after.dx == before.dx { return after.dy == before.dy }
+
+  not path.is_vertical(step)
+    and not is_free(sprite, before.dx, before.dy + 1, obstacles)
+    and after.dx == dx
+    and 1 <= dy - after.dy <= climb
+    and every y in after.dy + 1..=dy { not is_free(sprite, dx, y, obstacles) }
+}
+
 // So many steps are tried before it looks again at which obstacles are near.
 const creep_steps = 128
 

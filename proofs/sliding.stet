@@ -245,3 +245,19 @@ proof fn free_start_stays_free(sprite: Placed, path: Path, obstacles: [Placed], 
 
   claim if course.is_free(0, 0) { stays_free(sprite, path, obstacles, climb) }
 }
+
+// Each lift leaves room for the remaining steps up, so none of them leaves the range.
+proof fn keeps_room(course: Course, steps: Int) {
+  spec (sprite, path) = (course.sprite, course.path)
+
+  require 0 <= steps <= path.length(), sprite.y + path.dy >= -(1 << 60)
+  decreases steps
+
+  claim room_in_range(sprite, path, steps, course.after(steps).dy) >= 0
+
+  if steps > 0 {
+    keeps_room(course, steps - 1)
+    never_turns_back(path, steps, path.length())
+    stays_near_its_line(path, path.length())
+  }
+}
