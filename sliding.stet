@@ -147,17 +147,11 @@ pub spec fn is_free_step(
 }
 
 // The rule only lifts a sprite when it has to, by no more than it needs, and never out of range.
-pub proof fn lifts_fairly(
-  sprite: Placed,
-  path: Path,
-  obstacles: [Placed],
-  climb: Climb,
-  step: Int,
-) {
+pub proof fn lifts_fairly(sprite: Placed, path: Path, obstacles: [Placed], climb: Int, step: Int) {
   require 1 <= step <= path.length(), sprite.y + path.dy >= -(1 << 60)
   claim is_fair_step(sprite, path, obstacles, climb, step)
 
-  keeps_room(Course { sprite, path, obstacles, climb }, step)
+  keeps_room(sprite, path, obstacles, climb, step)
 }
 
 // A free step is just taken. Any other is dropped, unless it's a sideways one from standing that's

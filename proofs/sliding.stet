@@ -103,10 +103,7 @@ proof fn lags_its_path(course: Course, steps: Int) {
     <= at.dy
     <= max(path.y(steps), 0)
 
-  if steps > 0 {
-    lags_its_path(course, steps - 1)
-    never_turns_back(path, steps - 1, steps)
-  }
+  if steps > 0 { lags_its_path(course, steps - 1) }
 }
 
 // Taking the steps from `done` to `last` would leave it within reach, with room for their lifts.
@@ -122,9 +119,7 @@ proof fn stays_in_reach(course: Course, done: Int, last: Int) {
     or from.dy - course.climb >= course.whole_reach().top
 
   lags_its_path(course, done)
-  never_turns_back(path, done, last)
   never_turns_back(path, last, path.length())
-  stays_near_its_line(path, path.length())
 }
 
 proof fn free_steps_are_taken(
@@ -148,7 +143,6 @@ proof fn free_steps_are_taken(
   if last > from.steps {
     free_steps_are_taken(course, ahead, from, shift, last - 1)
     stays_in_reach(course, from.steps, last)
-    prove course.are_all_at(ahead, dx, dy)
     prove course.is_free(dx, dy)
   }
 }
@@ -247,17 +241,10 @@ proof fn free_start_stays_free(sprite: Placed, path: Path, obstacles: [Placed], 
 }
 
 // Each lift leaves room for the remaining steps up, so none of them leaves the range.
-proof fn keeps_room(course: Course, steps: Int) {
-  spec (sprite, path) = (course.sprite, course.path)
-
+proof fn keeps_room(sprite: Placed, path: Path, obstacles: [Placed], climb: Int, steps: Int) {
   require 0 <= steps <= path.length(), sprite.y + path.dy >= -(1 << 60)
   decreases steps
+  claim room_in_range(sprite, path, steps, slid(sprite, path, obstacles, climb, steps).dy) >= 0
 
-  claim room_in_range(sprite, path, steps, course.after(steps).dy) >= 0
-
-  if steps > 0 {
-    keeps_room(course, steps - 1)
-    never_turns_back(path, steps, path.length())
-    stays_near_its_line(path, path.length())
-  }
+  if steps > 0 { keeps_room(sprite, path, obstacles, climb, steps - 1) }
 }
