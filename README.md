@@ -39,7 +39,7 @@ fn main() {
 | `collisions(scene)` | Gives every pair that touches, with its contact, in order of their indexes. It shares a large scene among the cores too. |
 | `a.first_touch(move, b, b_move)` | Gives the first touch of two moving sprites, or none: its `time`, its `direction`, where they stand (`first_at` and `second_at`) and their `contact`. `b_move` is optional. |
 | `moving_collisions(scene, moves)` | Gives every pair that touches on the way, with its first `touch`, earliest first. A touch stops nobody. It shares the work among the cores. |
-| `a.slide(move, obstacles)` | Drops each step that would collide, and gives the `x` and `y` where it ends. `blocked_sideways_by`, `blocked_vertically_by` and `stuck_in` are each an obstacle's index, or none. |
+| `a.slide(move, obstacles, climb)` | Drops each step that would collide, and gives the `x` and `y` where it ends. With the optional `climb`, it steps up bumps of up to that many pixels. `blocked_sideways_by`, `blocked_vertically_by` and `stuck_in` are each an obstacle's index, or none. |
 | `a.can_move(move)` | Says whether a move would end within the range of positions. Those three calls panic if one wouldn't. |
 | `sprite.runs(y)` | Lists a row's runs, such as `[:skip(2), :blend(1), :copy(5)]`. |
 
@@ -74,6 +74,31 @@ fn main() {
 
   // (42, 24), landed: true
   Console.print("{(end.x, end.y)}, landed: {end.blocked_vertically_by is not none}")
+}
+```
+
+### Climbing
+A slide's `climb` is how high the sprite can step up, from 0 to 64 pixels. It's 0 unless given. A sprite is standing when one step down would collide. If a standing sprite's sideways step would collide too, it's lifted by the fewest pixels that free the step, and isn't reported as blocked. It rises before it steps across, so it needs that much room overhead. Only the move's own vertical steps bring it back down.
+
+```stet
+import games/sprites { Move, Sprite, rgba }
+
+fn main() {
+  // A slope of 1 in 4, which is 80 pixels long and 20 high.
+  (grass, white) = (rgba(90, 160, 60), rgba(255, 255, 255))
+  pixels = List.filled_by(80 * 20, at => if at % 80 / 4 + at / 80 >= 19 { grass } else { 0 })
+  (slope, hero) = (Sprite.new(80, 20, pixels), Sprite.new(8, 16, List.filled(8 * 16, white)))
+  ground = [slope.at(0, 20)]
+
+  // The hero walks for 30 frames. Each move also presses it to the ground, as gravity would.
+  var x = -4, y = 23
+  for _ in 0..30 {
+    end = hero.at(x, y).slide(Move { dx: 2, dy: 2 }, ground, climb: 1)
+    (x, y) = (end.x, end.y)
+  }
+
+  // (56, 8). With no climb, it would still be at (-4, 23).
+  Console.print("{(x, y)}")
 }
 ```
 
@@ -114,6 +139,7 @@ Crossing the space between sprites, or pushing against a wall or into a corner, 
 
 - Each step is tried while the rectangles around two sprites' solid pixels overlap, though a large sprite's empty tiles are passed 128 steps at a time. Pressing on a floor while sliding along it takes about 0.15 microseconds for each pixel of floor.
 - A slide looks at every obstacle once. It looks again at those in the rectangle of its move after every 128 steps that it tries, so sliding the whole length of a floor of 10,000 pieces takes most of a second.
+- With a climb, that rectangle reaches as high as climbing at every sideways step would go, so a long walk also looks again at the obstacles overhead. Going up 10,000 separate stairs in one slide takes about 1.5 s. Finding that a wall is too high for a climb of 64 takes about 10 microseconds.
 - A scene's sprites are grouped by where they are at each time, so long moves cost little if they're few, or alike. If thousands cross the whole scene in every direction, many more pairs have to be tried: 8,000 such sprites take 80 ms where short moves take 5, and 100,000 take 6 s. That stops growing once the moves are longer than the scene.
 
 ## What's proved
@@ -126,7 +152,8 @@ These hold for every picture, position, mirroring, team color, clip, move and sc
 - `collisions` reports each pair that touches once, in order and with that exact contact. It reports no other pair, and no sprite with itself, whichever cells share a bucket.
 - **Exact first touches.** `first_touch` gives an answer exactly when the sprites collide at the start or after some step of their path, taken in the order of the times above. It's the earliest such step, with its time in lowest terms, its direction, both places and the exact contact there.
 - `moving_collisions` reports each pair that touches on the way once, with that first touch, and no other pair. They're in order of time, then sideways before vertical, then of their indexes.
-- **Exact slides.** `slide` ends where trying each step in turn, and dropping just those that would collide, would end. It names the lowest obstacle that blocked the first dropped step of each kind, or that it's stuck in. If it starts free, no step takes it into an obstacle, or further than one pixel.
+- **Exact slides.** `slide` ends where trying each step in turn, and dropping just those that would collide and can't climb, would end. It names the lowest obstacle that blocked the first dropped step of each kind, or that it's stuck in. If it starts free, no step takes it into an obstacle. None takes it further than one pixel either, apart from a lift, and it's free at each pixel of that.
+- **Exact climbs.** A sprite is lifted exactly when it's standing, its sideways step would collide, and a lift within the climb frees that step, with room overhead, and room in the range of positions for the move's remaining steps up. It's the smallest such lift, so a climb of 0 lifts nothing. No lift, or step after one, goes above that range.
 - The formula for one pixel rounds each channel to the nearest value, in a blend and in a team's color. By it, a transparent pixel changes nothing, a solid one replaces what's under it, and none makes the canvas less opaque. A team's color never changes an alpha, and white changes nothing.
 - `runs` lists a row's longest stretches of transparent, solid and partly transparent pixels, in order. A blend run also ends where the team mask changes.
 - `rgba` gives 0xAARRGGBB, and `Canvas.new` gives a canvas of that size that's all background.
@@ -141,8 +168,8 @@ These hold for every picture, position, mirroring, team color, clip, move and sc
 - **That valid calls return.** The tests in tests/ compare them with the pixel-by-pixel version in tests/plain.stet, at every offset of some small sprites, on random scenes, and on tiles that are as full as they can be.
 - **That the built code gives those answers on any number of cores.** test/built.sh compares each call that draws, collides or moves with the plain version, mirrored, clipped and in teams' colors. It does so on 1, 2, 3 and 8 cores, both with and without AVX-512, if the processor has that. test/full_size.sh tries the blend on every value, and thousands of sprites on a full screen.
 - **That collisions stay quick.** pairs.tests counts the pairs that are tried among evenly spaced sprites, and test/pace.sh times dithered ones beside the plain version.
-- **That long moves stay quick.** test/long_moves.sh times the longest moves beside shorter ones, and trails.tests counts the groups that meet.
-- **That a moving scene with no moves gives what `collisions` does,** and that a move that's out of range panics.
+- **That long moves stay quick.** test/long_moves.sh times the longest moves beside shorter ones, with climbs too, and trails.tests counts the groups that meet.
+- **That a moving scene with no moves gives what `collisions` does,** and that a move or a climb that's out of range panics.
 
 ## What's checked at run time
-Indexes and sums are checked wherever the compiler can't prove them safe, as are the ranges of sizes (under 2^31), positions (within ±2^60) and moves (within ±10^9), where a move would end, a canvas's number of pixels, the row for `runs` and the numbers of `teams` and `moves`. One that's out of range panics.
+Indexes and sums are checked wherever the compiler can't prove them safe, as are the ranges of sizes (under 2^31), positions (within ±2^60), moves (within ±10^9) and climbs (0 to 64), where a move would end, a canvas's number of pixels, the row for `runs` and the numbers of `teams` and `moves`. One that's out of range panics.
