@@ -143,25 +143,27 @@ Crossing the space between sprites, or pushing against a wall or into a corner, 
 - A scene's sprites are grouped by where they are at each time, so long moves cost little if they're few, or alike. If thousands cross the whole scene in every direction, many more pairs have to be tried: 8,000 such sprites take 80 ms where short moves take 5, and 100,000 take 6 s. That stops growing once the moves are longer than the scene.
 
 ## What's proved
-These hold for every picture, position, mirroring, team color, clip, move and scene, on every call that returns. The claims are on the calls in sprites.stet, and the longer proofs are in proofs/. The first `stet prove` of a program that imports this package checks some of them again, which takes up to a minute.
+These hold for every picture, position, mirroring, team color, clip, move, climb and scene, on every call that returns. The claims are on the calls in sprites.stet, and the longer proofs are in proofs/. The first `stet prove` of a program that imports this package checks some of them again, which takes up to a minute.
 
-- **Exact pixels.** `draw` leaves each pixel of the canvas as blending the original picture's pixel there would, by the formula above. Only marked pixels take the team's color, and nothing outside the clip changes. That covers cutting rows into runs, the tiles, the vector code and every edge.
-- `draw_all` gives the pixels of drawing each sprite in turn, whether or not it works in bands.
+- **Exact pixels.** `draw` leaves each pixel of the canvas as blending the original picture's pixel there would, by the formula above. Only marked pixels take the team's color, and nothing outside the clip changes. That holds at every edge of the canvas.
+- `draw_all` gives the pixels of drawing each sprite in turn.
 - **Exact collisions.** `touches` is true, and `contact` gives an answer, exactly when some pixel is solid in both sprites, where `draw` would put them. The `count` is the number of such pixels, and `bounds` is the smallest rectangle around them.
 - `shared_pixels` lists just those pixels, each once, in reading order and in stretches that are as wide as they can be.
-- `collisions` reports each pair that touches once, in order and with that exact contact. It reports no other pair, and no sprite with itself, whichever cells share a bucket.
-- **Exact first touches.** `first_touch` gives an answer exactly when the sprites collide at the start or after some step of their path, taken in the order of the times above. It's the earliest such step, with its time in lowest terms, its direction, both places and the exact contact there.
+- `collisions` reports each pair that touches once, in order and with that exact contact. It reports no other pair, and no sprite with itself.
+- **Exact first touches.** Hold the second sprite still, and let the first take its own move minus the second's. `first_touch` gives an answer exactly when they collide at the start or after one of those steps. It gives the earliest, with its time in lowest terms, its direction, both places and the exact contact there. If both sprites move, playing each one's own steps instead can show a graze that isn't reported.
 - `moving_collisions` reports each pair that touches on the way once, with that first touch, and no other pair. They're in order of time, then sideways before vertical, then of their indexes.
-- **Exact slides.** `slide` ends where trying each step in turn, and dropping just those that would collide and can't climb, would end. It names the lowest obstacle that blocked the first dropped step of each kind, or that it's stuck in. If it starts free, no step takes it into an obstacle. None takes it further than one pixel either, apart from a lift, and it's free at each pixel of that.
-- **Exact climbs.** A sprite is lifted exactly when it's standing, its sideways step would collide, and a lift within the climb frees that step, with room overhead, and room in the range of positions for the move's remaining steps up. It's the smallest such lift, so a climb of 0 lifts nothing. No lift, or step after one, goes above that range.
+- **Exact slides.** `slide` ends where trying each step in turn would. It drops a step only if that step would collide and can't climb. It names the obstacle that blocked the first dropped sideways step, and the first dropped vertical one. A sprite that starts in an obstacle stays put, and is reported as stuck in it. Of several obstacles, the one with the lowest index is named.
+- A sliding sprite that starts free never enters or crosses an obstacle's solid pixels, even while it climbs.
+- **Exact climbs.** A sprite is lifted only when it's standing and its sideways step would collide. It rises by the fewest pixels that free the step, and never by more than the climb, so a climb of 0 lifts nothing.
+- If such a lift exists, the sprite takes it, with two exceptions. It doesn't if an obstacle is in the way as it rises straight up, or if the lift and the move's remaining steps up would take it out of the range of positions.
 - The formula for one pixel rounds each channel to the nearest value, in a blend and in a team's color. By it, a transparent pixel changes nothing, a solid one replaces what's under it, and none makes the canvas less opaque. A team's color never changes an alpha, and white changes nothing.
 - `runs` lists a row's longest stretches of transparent, solid and partly transparent pixels, in order. A blend run also ends where the team mask changes.
 - `rgba` gives 0xAARRGGBB, and `Canvas.new` gives a canvas of that size that's all background.
 - A picture is refused exactly when its pixels or its mask are the wrong size.
 
 ### Where the proofs stop
-- They don't say that a call doesn't panic, and they say nothing of time or memory.
-- `Sprite.new`, `runs`, `draw`, `touches`, `contact`, `shared_pixels`, `first_touch` and `slide` are proved to end. Of `draw_all`, `collisions` and `moving_collisions`, that's only proved for the work on one band, one batch or one sprite's search.
+- They don't say that a call doesn't panic, or which moves `can_move` allows. They say nothing of time or memory.
+- `Sprite.new`, `runs`, `draw`, `touches`, `contact`, `shared_pixels`, `first_touch` and `slide` are proved to end. For `draw_all`, `collisions` and `moving_collisions`, that's proved only of parts of their work.
 - They're about the source. They take a parallel loop to give what its passes would in order, as Stet promises, and the vector instructions to do what the loops say.
 
 ## What's only tested
