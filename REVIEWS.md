@@ -19,3 +19,21 @@ These follow from rules or gaps that README.md or NOTES.md already names. Pictur
 5. **Large sprites that interlock are slow to move past each other.** Two of 2048 x 2048 are solid in every other column. One starts at (1, -2048) and moves (0, 4096) through the other, at (0, 0), without touching. `first_touch` takes 11 s.
 
 The second open question in NOTES.md behaves as it says, and only matters near y = -2^60.
+
+## 2027-01-07, at 57295ef: no bug found
+
+### What was tried
+This looked where the review above didn't. The callers aren't committed.
+- **A separate model,** written in Python from README.md and NOTES.md, without tests/plain.stet. It agreed on 6,000 scenes of drawing, collisions, shared pixels, first touches and slides. Each ran through an importing library, built natively, as JavaScript and as WebAssembly.
+- 10,000 more slides against such a model, natively and from six threads at once, over stairs, pits and ledges. 6,299 of them climbed, some by over 128 pixels, and a third started near y = -2^60. Also `can_move` at each end of the range.
+- **Importing it.** A web page that draws, collides and slides passes a test and builds. A program passes `stet prove` in 38 s, `stet prove deps` and `stet release`. The package's own `stet release` passes too.
+- **The longest sprites and canvases,** 2^31 - 1 pixels wide or high, mirrored and at ±2^60. The answers were right. For the tall one, `Sprite.new` took 33 s and `shared_pixels` about 47 s.
+- **The ticket's walk.** A character 12 pixels wide crosses all 560 pixels of a slope of 1 in 20, and of hills, with a climb of 1, 4 or 64. It ends in the same place whether it takes 280 slides or one, and whether the ground is one sprite or one for each pixel.
+- **No climb is as before.** The busy game gives the same checksums as at da47a7c, before climbs, and its 2,000 slides take 2.0 ms in both.
+- **Times for patterned scenes** of a million sprites: rings, spirals, long thin lines, rotation, shear, lanes, and up to 1,000 very long moves among still sprites. The slowest took 1.8 s. Sliding a ball of 1024 x 1024 over 7,000 pixels of hills takes 35 ms.
+- The guards that `stet review --guards` lists, by reading the code. I saw none that a valid call could fail. The demo's picture looks right.
+
+Builds for ARM, macOS and Windows weren't tried, since this toolchain lacks their runtimes.
+
+### For the owner to decide
+Nothing new. The five points above are still open.
