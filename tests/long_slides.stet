@@ -1,11 +1,13 @@
-// Fails if a long slide over many tiles is slow. test/long_slides.sh runs this.
+// Fails if a long slide over many tiles is slow, or if distant obstacles slow it much.
+// test/long_slides.sh runs this.
 
+import random { Rng }
 import sprites { Climb, Move, Placed, Slide, Sprite }
 import ./pictures { block }
 import ./timing { is_within }
 
 // The walker starts on tile 0.
-data Pieces { walker: Sprite, tile: Sprite }
+data Pieces { walker: Sprite, tile: Sprite, beam: Sprite, pole: Sprite }
 
 // A floor, or stairs that each rise by `rise`.
 fn Pieces.tiles(self, count: Size, rise: Int = 0) -> List<Placed> {
@@ -40,13 +42,143 @@ fn Pieces.stairs_keep_pace(self) -> Bool {
   )
 }
 
+// What a walker goes along. It flies between stepping stones, and is pressed against the others.
+type Terrain = floor | wall | stairs_up | stairs_down | hills | stepping_stones
+type Order = forward | backward | shuffled
+
+// `side` is 1 or -1, for which way it goes.
+data Level { terrain: Terrain, side: Int, order: Order, climb: Climb }
+
+fn Level.draw(edit rng: Rng, terrain: Terrain) -> Level {
+  Level {
+    terrain,
+    side: [1, -1][rng.below(2)],
+    order: Order.all[rng.below(3)],
+    climb: if terrain is :stairs_up | :hills {
+      4 + rng.below(61)
+    } else {
+      [0, 1, 64][rng.below(3)]
+    },
+  }
+}
+
+fn Level.name(self) -> Text { "{@terrain} (side {@side}, {@order}, climb {@climb})" }
+
+fn Level.corner(self, tile: Int) -> (Int, Int) {
+  along = 16 * tile * @side
+  match @terrain {
+    :floor => (along, 0)
+    :wall => (12, along - 16)
+    :stairs_up => (along, -4 * tile)
+    :stairs_down => (along, 4 * tile)
+    :hills => (along, -4 * min(tile % 100, 100 - tile % 100))
+    // Each is under the walker just when its move takes a step down.
+    :stepping_stones => (20 * along + 160 * @side, 0)
+  }
+}
+
+// It stops short of the last tiles.
+fn Level.move(self, tiles: Size) -> Move {
+  length = 16 * (tiles - 4)
+  match @terrain {
+    :wall => Move { dx: length, dy: length * @side }
+    :stepping_stones => Move { dx: 20 * length * @side, dy: tiles - 4 }
+    else => Move { dx: length * @side, dy: length }
+  }
+}
+
+fn Pieces.lay(self, level: Level, count: Size, edit rng: Rng) -> List<Placed> {
+  var numbers = List.filled_by(count, i => i), tiles = List<Placed>()
+  match level.order {
+    :forward => {}
+    :backward => numbers.reverse()
+    :shuffled => rng.shuffle(edit numbers)
+  }
+
+  for number in numbers {
+    (x, y) = level.corner(number)
+    tiles.push(@tile.at(x, y))
+  }
+
+  tiles
+}
+
+// Whether it goes the whole way along the first `count` tiles of a level, held up by them.
+fn Pieces.crosses(self, level: Level, count: Size, obstacles: [Placed]) -> Bool {
+  move = level.move(count)
+  end = @walker.at(0, -24).slide(move, obstacles, level.climb)
+  if level.terrain is :wall {
+    (end.x, end.y) == (0, move.dy - 24)
+  } else {
+    end.x == move.dx and (end.y + 24 - level.corner(count - 4).1).abs() <= 4
+  }
+}
+
+fn Pieces.level_keeps_pace(self, level: Level, edit rng: Rng) -> Bool {
+  (short, long) = (@lay(level, 1000, edit rng), @lay(level, 10_000, edit rng))
+  is_within(
+    "ten times as much of {level.name()}",
+    limit: 25,
+    () => @crosses(level, short.size, short),
+    () => @crosses(level, long.size, long),
+  )
+}
+
+// A slide with no move only looks at each obstacle once.
+fn Pieces.looks_at(self, obstacles: [Placed], times: Size) -> Bool {
+  for y in -24 - times..-24 {
+    if @walker.at(0, y).slide(Move {}, obstacles) != (Slide { x: 0, y }) { return false }
+  }
+
+  true
+}
+
+// The far obstacles are 500 pixels or more to either side of the tiles. Some are as long as the
+// level, if it's straight. Together they may cost what a few dozen looks at each of them would.
+fn Pieces.far_obstacles_add_little(self, level: Level, edit rng: Rng) -> Bool {
+  tiles = @lay(level, 3000, edit rng)
+  var crowded = copy tiles
+  for i in 0..100_000 {
+    (x, y) = level.corner(rng.below(tiles.size))
+    away = [1, -1][rng.below(2)] * (500 + rng.below([500, 50_000][rng.below(2)]))
+    crowded.push(match level.terrain {
+      :wall if i % 4 == 0 => @pole.at(away, -@pole.height / 2)
+      :wall => @tile.at(away, y)
+      :floor if i % 4 == 0 => @beam.at(-@beam.width / 2, away)
+      else => @tile.at(x, y + away)
+    })
+  }
+
+  is_within(
+    "{level.name()} among far obstacles",
+    limit: 3,
+    () => @crosses(level, tiles.size, tiles) and @looks_at(crowded, times: 30),
+    () => @crosses(level, tiles.size, crowded),
+  )
+}
+
 fn main() -> u8 {
-  pieces = Pieces { walker: block(12, 24).prepare(), tile: block(16, 16).prepare() }
-  verdicts = [
+  pieces = Pieces {
+    walker: block(12, 24).prepare(),
+    tile: block(16, 16).prepare(),
+    beam: block(100_000, 1).prepare(),
+    pole: block(1, 100_000).prepare(),
+  }
+
+  var verdicts: List<Bool> = [
     pieces.floor_keeps_pace(climb: 0),
     pieces.floor_keeps_pace(climb: 4),
     pieces.stairs_keep_pace(),
   ]
+
+  var rng = random.new(1)
+  for terrain in Terrain.all {
+    for _ in 0..3 {
+      level = Level.draw(edit rng, terrain)
+      verdicts.push(pieces.level_keeps_pace(level, edit rng))
+      verdicts.push(pieces.far_obstacles_add_little(level, edit rng))
+    }
+  }
 
   if verdicts.has(false) { 1 } else { 0 }
 }
