@@ -17,6 +17,7 @@
 10. A sliding sprite that starts free never enters or crosses an obstacle's solid pixels, and never loses a step that was free. That holds while it climbs too.
 11. With no climb, or a climb of 0, a slide never lifts a sprite, and spends no time on climbing.
 12. A sprite is lifted only when it's standing and its sideways step would collide, by no more than it needs, and by no more than the climb in any one step.
+13. An obstacle adds little to a slide's time while it's far from the sprite, however long the move is and whatever the climb. That distance is between the rectangles around their solid pixels.
 
 ## Other rules
 - The blend is source-over on the stored 8-bit values, with no gamma, and rounded once.
@@ -32,6 +33,7 @@
 - A step that climbs names no obstacle. One that can't is blocked by the obstacle that the unlifted step would have hit.
 - Each part of a move is within ±1,000,000,000. A larger one panics, as does a move that would end outside the range of positions, or a list of moves that isn't as long as its scene. A slide's whole move counts, even if it's blocked or stuck.
 - Crossing empty space, or pushing against a wall, takes no longer as the move grows. Empty space is what lies outside the rectangles around sprites' solid pixels.
+- Sliding ten times as far, over ten times as many tiles, takes at most 25 times as long, in any direction and whatever order they're listed in.
 - A mirrored sprite stays in its picture's rectangle, transparent margins included.
 - Collisions know nothing of a canvas or a clip, so sprites collide off the screen too.
 - A team color's alpha is ignored.

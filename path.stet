@@ -173,11 +173,14 @@ pub fn Path.reach(self, first: Int, last: Int) -> Rect {
   }
 }
 
-pub fn Path.direction(self, step: Int) -> Direction {
+pub inline fn Path.direction(self, step: Int) -> Direction {
   require 1 <= step <= @length()
   claim @goes(step, result), result.is_vertical() == @is_vertical(step)
 
-  if @offset(step).x != @offset(step - 1).x {
+  // This asks whether one step fewer has a smaller share, without dividing again.
+  across = @taken(is_vertical: false, step)
+  proof has_its_share(self, false, step - 1)
+  if (step - 1) * @dx.abs() + @bias(is_vertical: false) < across * @length() {
     if @dx < 0 { :left } else { :right }
   } else {
     if @dy < 0 { :up } else { :down }

@@ -1,5 +1,6 @@
 // Slides a sprite among obstacles. It flies over the steps that can't meet one, and creeps through
-// the others one at a time.
+// the others one at a time. It does both within zones inside zones, each with its own list of
+// obstacles, so the further away one is, the less often it's looked at.
 
 part proofs/sliding
 
@@ -178,8 +179,25 @@ pub spec fn is_fair_step(
     and every y in after.dy + 1..=dy { not is_free(sprite, dx, y, obstacles) }
 }
 
-// So many steps are tried before it looks again at which obstacles are near.
-const creep_steps = 128
+// How far a sprite may go each way before it leaves a zone.
+data Leeway { x: Int, y: Int }
+
+// It creeps this far before it tries to fly again.
+const creep_leeway = Leeway { x: 32, y: 32 }
+
+// A zone is cut into smaller ones if it's larger than this, and has more than a few obstacles.
+const least_leeway = 128
+const few_obstacles = 8
+
+// A zone is this many times as large as those inside it, or more.
+const zone_ratio = 8
+
+// Some offsets, and in order, the indexes of the obstacles that the sprite could meet at them.
+data Zone { offsets: Rect, obstacles: List<Size> }
+
+fn Zone.size(self) -> Int {
+  max(@offsets.right - @offsets.left, @offsets.bottom - @offsets.top)
+}
 
 data Course { sprite: Placed, path: Path, obstacles: [Placed], climb: Climb }
 
@@ -199,22 +217,20 @@ pub fn slide(sprite: Placed, path: Path, obstacles: [Placed], climb: Climb) -> S
   }
 
   course = Course { sprite, path, obstacles, climb }
-  ahead = course.ahead()
-  var progress = Progress {}
-  if course.blocker(ahead, progress.at) is some(index) {
+  whole = course.whole_zone()
+
+  // Most of a frame's slides have nothing near them.
+  if whole.obstacles.is_empty() {
+    proof empty_zone_is_crossed(course, whole)
+    return Slide { x: sprite.x + path.dx, y: sprite.y + path.dy }
+  }
+
+  if course.blocker(whole.obstacles, Offset { x: 0, y: 0 }) is some(index) {
     return Slide { x: sprite.x, y: sprite.y, stuck_in: index }
   }
 
-  while progress.steps < path.length() {
-    decreases path.length() - progress.steps
-
-    // It's where trying each of those steps in turn would have put it.
-    invariant course.has_made(progress)
-
-    flown = course.fly(ahead, progress)
-    progress = if flown.steps > progress.steps { flown } else { course.creep(ahead, progress) }
-  }
-
+  progress = course.cross(whole, whole.size(), Progress {})
+  proof whole_reach_has_room(course, progress)
   Slide {
     x: sprite.x + progress.at.x,
     y: sprite.y + progress.at.y,
@@ -223,14 +239,15 @@ pub fn slide(sprite: Placed, path: Path, obstacles: [Placed], climb: Climb) -> S
   }
 }
 
-// Lists the obstacles that it could meet, whichever steps are dropped or climb.
-fn Course.ahead(self) -> List<Size> {
-  claim @are_all_in(result, @whole_reach())
+// Returns a zone that it never leaves, whichever steps are dropped or climb.
+fn Course.whole_zone(self) -> Zone {
+  claim @is_zone(result), result.offsets == @whole_reach()
 
   // Each sideways step may lift it, and before one does, it looks a pixel down.
   reach = @path.reach(0, @path.length())
   (top, bottom) = (reach.top - @climb * @path.dx.abs(), reach.bottom + Int(@climb > 0))
-  area = sweep.passed_area(@sprite, Rect { ..reach, top, bottom })
+  offsets = Rect { ..reach, top, bottom }
+  area = sweep.passed_area(@sprite, offsets)
   var found = List<Size>()
   for index in 0..@obstacles.size {
     invariant are_rising(found), every earlier in found { earlier < index }
@@ -241,7 +258,24 @@ fn Course.ahead(self) -> List<Size> {
     if @may_be_in(index, area) { found.push(index) }
   }
 
-  found
+  Zone { offsets, obstacles: found }
+}
+
+// Returns the part of a zone that lies ahead of it, within some leeway.
+inline fn Course.narrow(self, zone: Zone, from: Progress, leeway: Leeway) -> Zone {
+  proved require @is_zone(zone), @has_room(zone.offsets, from), leeway.x > 0, leeway.y > 0
+  claim @is_zone(result), @has_room(result.offsets, from)
+
+  (at, goes_left, goes_up) = (from.at, @path.dx < 0, @path.dy < 0)
+  offsets = zone.offsets.intersection(Rect {
+    left: at.x - if goes_left { leeway.x } else { 0 },
+    top: at.y - @climb - if goes_up or @climb > 0 { leeway.y } else { 0 },
+    right: at.x + 1 + if goes_left { 0 } else { leeway.x },
+    bottom: at.y + 1 + if goes_up { 1 } else { leeway.y },
+  })
+
+  area = sweep.passed_area(@sprite, offsets)
+  Zone { offsets, obstacles: zone.obstacles.filter(index => @may_be_in(index, area)) }
 }
 
 inline fn Course.may_be_in(self, index: Size, area: Rect) -> Bool {
@@ -266,51 +300,124 @@ simd fn Course.blocker(self, among: [Size], at: Offset) -> Size? {
   none
 }
 
-// Takes as many steps as are surely free, which may be none.
-fn Course.fly(self, ahead: [Size], from: Progress) -> Progress {
-  proved require @are_all_in(ahead, @whole_reach()), @has_made(from)
-  claim @has_made(result)
+// Returns which way its next step goes, if there's one, and trying it needs only these offsets.
+inline fn Course.next_in(self, offsets: Rect, from: Progress) -> Direction? {
+  proved require 0 <= from.steps <= @path.length()
+  claim (result is not none) == @has_room(offsets, from)
+  claim if result is some(direction) { @path.goes(from.steps + 1, direction) }
 
-  shift = from.at.minus(@path.offset(from.steps))
-  var steps = @path.length()
-  for index in ahead {
-    steps = min(steps, sweep.free_until(@sprite, shift, @path, from.steps, @obstacles[index]))
+  if from.steps == @path.length() { return none }
+
+  direction = @path.direction(from.steps + 1)
+  (at, step) = (from.at, direction.offset())
+  if not offsets.has(at.x + step.x, at.y + step.y) { return none }
+  if direction.is_vertical() or @climb == 0 { return direction }
+
+  is_known = offsets.has(at.x, at.y + 1) and offsets.has(at.x + step.x, at.y - @climb)
+  if is_known { direction } else { none }
+}
+
+// Goes on until the move ends, or its next step needs more than a zone. `size` is about how far the
+// zone reaches.
+fn Course.cross(self, zone: Zone, size: Int, from: Progress) -> Progress {
+  proved require @is_zone(zone), @has_made(from)
+  decreases size
+  claim terminates
+  claim @has_crossed(zone, from, result)
+
+  if size <= least_leeway or zone.obstacles.size <= few_obstacles { return @walk(zone, from) }
+
+  most = max(size / zone_ratio, least_leeway)
+  var progress = from, leeway = Leeway { x: least_leeway, y: least_leeway }
+  var may_fly = from.steps == 0
+  while @next_in(zone.offsets, progress) is not none {
+    decreases (@path.length() - progress.steps, Int(may_fly))
+    invariant @has_made(progress), progress == from or progress.steps > from.steps
+    invariant 0 < leeway.x <= most, 0 < leeway.y <= most
+
+    if may_fly {
+      (progress, may_fly) = (@fly(zone, progress), false)
+      continue
+    }
+
+    before = progress
+
+    // allow(deep-input): each zone is an eighth of the size of the one around it
+    progress = @cross(@narrow(zone, before, leeway), max(leeway.x, leeway.y), before)
+
+    // A flight takes a long look at each obstacle, so it waits until nothing has been in the way.
+    may_fly = @shift(progress) == @shift(before)
+
+    // Zones only grow the way that it goes, so a floor's don't take in what's far above or below.
+    leeway = Leeway {
+      x: max(leeway.x, min(zone_ratio * (progress.at.x - before.at.x).abs(), most)),
+      y: max(leeway.y, min(zone_ratio * (progress.at.y - before.at.y).abs(), most)),
+    }
   }
 
-  proof free_steps_are_taken(self, ahead, from, shift, steps)
+  progress
+}
+
+// Does the same, in a zone whose obstacles can be looked at often.
+fn Course.walk(self, zone: Zone, from: Progress) -> Progress {
+  proved require @is_zone(zone), @has_made(from)
+  claim terminates
+  claim @has_crossed(zone, from, result)
+
+  var progress = from
+  while @next_in(zone.offsets, progress) is not none {
+    decreases @path.length() - progress.steps
+
+    // It's where trying each of those steps in turn would have put it.
+    invariant @has_made(progress), progress == from or progress.steps > from.steps
+
+    flown = @fly(zone, progress)
+    progress = if flown.steps > progress.steps {
+      flown
+    } else {
+      @creep(@narrow(zone, progress, creep_leeway), progress)
+    }
+  }
+
+  progress
+}
+
+// How far its lifts and dropped steps have put it off its path.
+inline fn Course.shift(self, progress: Progress) -> Offset {
+  progress.at.minus(@path.offset(progress.steps))
+}
+
+// Takes as many steps within a zone as are surely free, which may be none.
+inline fn Course.fly(self, zone: Zone, from: Progress) -> Progress {
+  proved require @is_zone(zone), @has_made(from), @has_room(zone.offsets, from)
+  claim @has_made(result), result == from or result.steps > from.steps
+
+  shift = @shift(from)
+  var steps = @path.length()
+  for index in zone.obstacles {
+    steps = min(steps, sweep.free_until(@sprite, shift, @path, from.steps, @obstacles[index]))
+    if steps == from.steps { return from }
+  }
+
+  steps = min(steps, @path.window(zone.offsets.moved(-shift.x, -shift.y)).to - 1)
+  proof free_steps_are_taken(self, zone, from, shift, steps)
   Progress { ..from, steps, at: shift.plus(@path.offset(steps)) }
 }
 
-// Takes or drops at least one step.
-fn Course.creep(self, ahead: [Size], from: Progress) -> Progress {
-  proved require @are_all_in(ahead, @whole_reach()), @has_made(from), from.steps < @path.length()
-  claim @has_made(result), result.steps > from.steps
+// Crosses a zone by taking or dropping each step in turn.
+fn Course.creep(self, zone: Zone, from: Progress) -> Progress {
+  proved require @is_zone(zone), @has_made(from)
+  claim @has_crossed(zone, from, result)
 
-  around = Rect {
-    left: from.at.x - creep_steps,
-    top: from.at.y - creep_steps - @climb,
-    right: from.at.x + creep_steps + 1,
-    bottom: from.at.y + creep_steps + 1,
-  }
-
-  area = sweep.passed_area(@sprite, around)
-  near = ahead.filter(index => @may_be_in(index, area))
+  near = zone.obstacles[..]
   var progress = from, was_blocked = false
-  prove @are_all_in(near, around.intersection(@whole_reach()))
-  for tried in 0..creep_steps {
-    invariant @has_made(progress), progress.steps >= from.steps + tried
-    invariant (progress.at.x - from.at.x).abs() <= tried, progress.at.y <= from.at.y + tried
-    invariant tried > 0 or progress == from
+  while @next_in(zone.offsets, progress) is some(direction) {
+    decreases @path.length() - progress.steps
+    invariant @has_made(progress), progress == from or progress.steps > from.steps
     invariant not was_blocked or @is_at_a_turn(progress)
 
     spec before = progress
-    if progress.steps == @path.length() { break }
-
-    // Lifts can take it away from the near obstacles in fewer steps.
-    if progress.at.y <= from.at.y - creep_steps { break }
-
     step = progress.steps + 1
-    direction = @path.direction(step)
     next = progress.at.plus(direction.offset())
     proof one_more_is_tried(self, progress, direction)
     index = @blocker(near, next) else {

@@ -64,6 +64,22 @@ spec fn Course.are_all_in(self, among: [Size], offsets: Rect) -> Bool {
     }
 }
 
+spec fn Course.is_zone(self, zone: Zone) -> Bool { @are_all_in(zone.obstacles, zone.offsets) }
+
+// Whether it has a next step, and trying that needs only some offsets, even if it climbs.
+spec fn Course.has_room(self, offsets: Rect, from: Progress) -> Bool {
+  (at, step) = (from.at, from.steps + 1)
+  (x, y) = (at.x + @path.x(step) - @path.x(step - 1), at.y + @path.y(step) - @path.y(step - 1))
+  step <= @path.length()
+    and offsets.has(x, y)
+    and (x == at.x or @climb == 0 or (offsets.has(at.x, y + 1) and offsets.has(x, y - @climb)))
+}
+
+// Whether it has followed the rule for as far as a zone lets it.
+spec fn Course.has_crossed(self, zone: Zone, from: Progress, to: Progress) -> Bool {
+  @has_made(to) and (to == from or to.steps > from.steps) and not @has_room(zone.offsets, to)
+}
+
 // Whether it misses an obstacle on the steps after `done`, up to `last`.
 spec fn Course.passes(self, index: Int, shift: Offset, done: Int, last: Int) -> Bool {
   0 <= index < @obstacles.size and every step in done + 1..=last {
@@ -122,9 +138,17 @@ proof fn stays_in_reach(course: Course, done: Int, last: Int) {
   never_turns_back(path, last, path.length())
 }
 
+proof fn whole_reach_has_room(course: Course, from: Progress) {
+  require course.has_made(from)
+  claim from.steps == course.path.length() or course.has_room(course.whole_reach(), from)
+
+  stays_in_reach(course, from.steps, from.steps)
+  if from.steps < course.path.length() { stays_in_reach(course, from.steps, from.steps + 1) }
+}
+
 proof fn free_steps_are_taken(
   course: Course,
-  ahead: [Size],
+  zone: Zone,
   from: Progress,
   shift: Offset,
   last: Int,
@@ -132,19 +156,43 @@ proof fn free_steps_are_taken(
   spec path = course.path
   spec (dx, dy) = (shift.x + path.x(last), shift.y + path.y(last))
 
-  require course.are_all_in(ahead, course.whole_reach()), course.has_made(from)
+  require course.is_zone(zone), course.has_made(from)
   require from.steps <= last <= path.length()
   require shift.x == from.at.x - path.x(from.steps), shift.y == from.at.y - path.y(from.steps)
-  require every k in 0..ahead.size { course.passes(ahead[k], shift, from.steps, last) }
+  require every step in from.steps + 1..=last {
+    zone.offsets.has(shift.x + path.x(step), shift.y + path.y(step))
+  }
+
+  require every k in 0..zone.obstacles.size {
+    course.passes(zone.obstacles[k], shift, from.steps, last)
+  }
+
   decreases last
 
   claim course.after(last) == Slid { ..course.after(from.steps), dx, dy }
 
   if last > from.steps {
-    free_steps_are_taken(course, ahead, from, shift, last - 1)
-    stays_in_reach(course, from.steps, last)
+    free_steps_are_taken(course, zone, from, shift, last - 1)
     prove course.is_free(dx, dy)
   }
+}
+
+proof fn empty_zone_is_crossed(course: Course, zone: Zone) {
+  spec path = course.path
+
+  require course.is_zone(zone), zone.obstacles.size == 0
+  require zone.offsets.has(0, 0), zone.offsets.has(path.dx, path.dy)
+
+  claim course.is_free(0, 0)
+  claim course.after(path.length())
+    == Slid { dx: path.dx, dy: path.dy, sideways: none, vertical: none }
+
+  stays_near_its_line(path, path.length())
+  prove every step in 1..=path.length() { zone.offsets.has(path.x(step), path.y(step)) } by {
+    never_turns_back(path, step, path.length())
+  }
+
+  free_steps_are_taken(course, zone, Progress {}, Offset { x: 0, y: 0 }, path.length())
 }
 
 proof fn one_more_is_tried(course: Course, from: Progress, direction: Direction) {
@@ -153,17 +201,9 @@ proof fn one_more_is_tried(course: Course, from: Progress, direction: Direction)
 
   require course.has_made(from), step <= course.path.length(), course.path.goes(step, direction)
 
-  claim course.whole_reach().has(dx, dy)
-  claim if dx != from.at.x and course.climb > 0 {
-    course.whole_reach().has(from.at.x, dy + 1) and course.whole_reach().has(dx, dy - course.climb)
-  }
-
   claim if course.is_free(dx, dy) {
     course.after(step) == Slid { ..course.after(from.steps), dx, dy }
   }
-
-  stays_in_reach(course, from.steps, from.steps)
-  stays_in_reach(course, from.steps, step)
 }
 
 proof fn one_more_climbs(course: Course, from: Progress, direction: Direction, lift: Int) {

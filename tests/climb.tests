@@ -166,3 +166,23 @@ test "a walk over rough ground is the plain version's, even at the top of the ra
     _ = slide(Pose { ..walker, y: level - walker.picture.height }, move, ground, rng.below(8))
   }
 }
+
+// These are enough things, and far enough apart, for the slide to go through zones within zones.
+test "a long slide past many scattered things is the plain version's" (seed: u64) {
+  var rng = random.new(seed), things = List<Pose>()
+  (walker, climb) = (solid(2, 2, 0, 0), [0, 3, 64][rng.below(3)])
+  (along, across) = ([1, -1][rng.below(2)] * 1200, rng.below(401) - 200)
+  move = if rng.chance(0.7) {
+    Move { dx: along, dy: across }
+  } else {
+    Move { dx: across, dy: along }
+  }
+
+  for i in 1..=10 {
+    (x, y) = (move.dx * i / 11 + rng.below(3) - 1, move.dy * i / 11 + rng.below(3) - 1)
+    things.push(solid(1 + rng.below(4), 1 + rng.below(2), x, y))
+  }
+
+  rng.shuffle(edit things)
+  _ = slide(walker, move, things, climb)
+}
