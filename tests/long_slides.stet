@@ -42,6 +42,20 @@ fn Pieces.stairs_keep_pace(self) -> Bool {
   )
 }
 
+fn Pieces.lowest_floor_keeps_pace(self, climb: Climb) -> Bool {
+  var floors = List<Placed>()
+  for i in 0..250_000 { floors.push(@tile.at(16 * (i % 1000), -64 * (i / 1000))) }
+
+  (walker, move) = (@walker.at(0, -24), Move { dx: 15_000, dy: 100 })
+  end = Slide { x: 15_000, y: -24, blocked_vertically_by: 4 }
+  is_within(
+    "the lowest of 250 floors, with a climb of {climb},",
+    limit: 3,
+    () => walker.slide(move, floors) == end,
+    () => walker.slide(move, floors, climb) == end,
+  )
+}
+
 // What a walker goes along. It flies between stepping stones, and is pressed against the others.
 type Terrain = floor | wall | stairs_up | stairs_down | hills | stepping_stones
 type Order = forward | backward | shuffled
@@ -169,6 +183,8 @@ fn main() -> u8 {
     pieces.floor_keeps_pace(climb: 0),
     pieces.floor_keeps_pace(climb: 4),
     pieces.stairs_keep_pace(),
+    pieces.lowest_floor_keeps_pace(climb: 4),
+    pieces.lowest_floor_keeps_pace(climb: 64),
   ]
 
   var rng = random.new(1)
