@@ -1,5 +1,5 @@
-// Fails if a long slide over many tiles is slow, or if distant obstacles slow it much.
-// test/long_slides.sh runs this.
+// Fails if a long slide over many tiles is slow, or if distant obstacles or an unused climb slow it
+// much. test/long_slides.sh runs this.
 
 import random { Rng }
 import sprites { Climb, Move, Placed, Slide, Sprite }
@@ -171,6 +171,39 @@ fn Pieces.far_obstacles_add_little(self, level: Level, edit rng: Rng) -> Bool {
   )
 }
 
+// Nothing blocks this walk sideways. There's a floor under it, and a crowd of tiles overhead, which
+// may begin right on its head.
+fn Pieces.unused_climb_adds_little(self, edit rng: Rng) -> Bool {
+  (length, side, climb) = ([3, 300, 15_000][rng.below(3)], [1, -1][rng.below(2)], 1 + rng.below(64))
+  move = Move { dx: length * side, dy: [0, 2, length][rng.below(3)] }
+  (count, height) = ([0, 300, 50_000][rng.below(3)], [1, 100, length * climb][rng.below(3)])
+  var obstacles = List<Placed>()
+  for x in 0..length + 32 by 16 { obstacles.push(@tile.at(x * side, 0)) }
+  for _ in 0..count {
+    obstacles.push(@tile.at(rng.below(length) * side, -40 - rng.below(height)))
+  }
+
+  rng.shuffle(edit obstacles)
+
+  // One short walk is too quick to time.
+  times = 1 + 20_000 / (length + count)
+  is_within(
+    "a move of {(move.dx, move.dy)} under {count} tiles, with a climb of {climb},",
+    limit: 3,
+    () => @walks_often(move, obstacles, climb: 0, times),
+    () => @walks_often(move, obstacles, climb, times),
+  )
+}
+
+fn Pieces.walks_often(self, move: Move, obstacles: [Placed], climb: Climb, times: Size) -> Bool {
+  for i in 0..times {
+    end = @walker.at(i % 4, -24).slide(move, obstacles, climb)
+    if (end.x, end.y) != (i % 4 + move.dx, -24) { return false }
+  }
+
+  true
+}
+
 fn main() -> u8 {
   pieces = Pieces {
     walker: block(12, 24).prepare(),
@@ -195,6 +228,8 @@ fn main() -> u8 {
       verdicts.push(pieces.far_obstacles_add_little(level, edit rng))
     }
   }
+
+  for _ in 0..60 { verdicts.push(pieces.unused_climb_adds_little(edit rng)) }
 
   if verdicts.has(false) { 1 } else { 0 }
 }
