@@ -34,6 +34,7 @@
 - Each part of a move is within ±1,000,000,000. A larger one panics, as does a move that would end outside the range of positions, or a list of moves that isn't as long as its scene. A slide's whole move counts, even if it's blocked or stuck.
 - Crossing empty space, or pushing against a wall, takes no longer as the move grows. Empty space is what lies outside the rectangles around sprites' solid pixels.
 - Sliding ten times as far, over ten times as many tiles, takes at most 25 times as long, in any direction and whatever order they're listed in.
+- A walk that's never blocked sideways takes at most three times as long with any climb as with none.
 - A mirrored sprite stays in its picture's rectangle, transparent margins included.
 - Collisions know nothing of a canvas or a clip, so sprites collide off the screen too.
 - A team color's alpha is ignored.

@@ -139,7 +139,7 @@ Crossing the space between sprites, or pushing against a wall or into a corner, 
 
 - Each step is tried while the rectangles around two sprites' solid pixels overlap, though a large sprite's empty tiles are passed 128 steps at a time. Pressing on a floor while sliding along it takes about 0.15 microseconds for each pixel of floor.
 - A slide looks at every obstacle once, which takes about 3 ns each. It looks again at those in the rectangle of its move, but the further away one is, the less often. So its time follows what it passes, in whatever order they're listed: a floor of 3,000 tiles of 16 x 16 takes 6 ms, and one of 30,000 takes 70 ms. An obstacle in that rectangle that stays a few hundred pixels away adds about 0.2 microseconds or less.
-- With a climb, that rectangle reaches as high as climbing at every sideways step would go. Going up 10,000 separate stairs in one slide takes about 25 ms. Finding that a wall is too high for a climb of 64 takes about 10 microseconds.
+- A climb adds little until a sideways step is blocked: walking 15,000 pixels along the lowest of 250 floors takes 1.4 ms with no climb, and 2 ms with any. From then on, that rectangle reaches as high as climbing at every sideways step would go. Going up 10,000 separate stairs in one slide takes about 25 ms. Finding that a wall is too high for a climb of 64 takes about 10 microseconds.
 - A scene's sprites are grouped by where they are at each time, so long moves cost little if they're few, or alike. If thousands cross the whole scene in every direction, many more pairs have to be tried: 8,000 such sprites take 80 ms where short moves take 5, and 100,000 take 6 s. That stops growing once the moves are longer than the scene.
 
 ## What's proved
@@ -170,7 +170,7 @@ These hold for every picture, position, mirroring, team color, clip, move, climb
 - **That valid calls return.** The tests in tests/ compare them with the pixel-by-pixel version in tests/plain.stet, at every offset of some small sprites, on random scenes, and on tiles that are as full as they can be.
 - **That the built code gives those answers on any number of cores.** test/built.sh compares each call that draws, collides or moves with the plain version, mirrored, clipped and in teams' colors. It does so on 1, 2, 3 and 8 cores, both with and without AVX-512, if the processor has that. test/full_size.sh tries the blend on every value, and thousands of sprites on a full screen.
 - **That collisions stay quick.** pairs.tests counts the pairs that are tried among evenly spaced sprites, and test/pace.sh times dithered ones beside the plain version.
-- **That long moves stay quick.** test/long_moves.sh times the longest moves beside shorter ones, with climbs too, and trails.tests counts the groups that meet. test/long_slides.sh times slides over floors, walls, stairs and stepping stones, beside shorter ones and among far obstacles.
+- **That long moves stay quick.** test/long_moves.sh times the longest moves beside shorter ones, with climbs too, and trails.tests counts the groups that meet. test/long_slides.sh times slides over floors, walls, stairs and stepping stones, beside shorter ones and among far obstacles. It also times walks with a climb beside those with none.
 - **That a moving scene with no moves gives what `collisions` does,** and that a move or a climb that's out of range panics.
 
 ## What's checked at run time

@@ -207,6 +207,9 @@ data Progress {
   at: Offset = Offset { x: 0, y: 0 },
   sideways: Size? = none,
   vertical: Size? = none,
+  // This is 0 until it first tries to climb, and then it's the climb. So until then, what's
+  // overhead or underfoot is left out of its zones.
+  headroom: Climb = 0,
 }
 
 pub fn slide(sprite: Placed, path: Path, obstacles: [Placed], climb: Climb) -> Slide {
@@ -217,19 +220,29 @@ pub fn slide(sprite: Placed, path: Path, obstacles: [Placed], climb: Climb) -> S
   }
 
   course = Course { sprite, path, obstacles, climb }
-  whole = course.whole_zone()
+  (unlifted, whole) = course.outer_zones()
 
   // Most of a frame's slides have nothing near them.
-  if whole.obstacles.is_empty() {
-    proof empty_zone_is_crossed(course, whole)
+  if unlifted.obstacles.is_empty() {
+    proof empty_zone_is_crossed(course, unlifted)
     return Slide { x: sprite.x + path.dx, y: sprite.y + path.dy }
   }
 
-  if course.blocker(whole.obstacles, Offset { x: 0, y: 0 }) is some(index) {
+  if course.blocker(unlifted.obstacles, Offset { x: 0, y: 0 }) is some(index) {
     return Slide { x: sprite.x, y: sprite.y, stuck_in: index }
   }
 
-  progress = course.cross(whole, whole.size(), Progress {})
+  // If a climb brings in only a few obstacles, leaving them out at first would cost more than it
+  // saves.
+  is_ready = climb > 0 and whole.obstacles.size <= min(3 * unlifted.obstacles.size, few_obstacles)
+  var progress = if is_ready {
+    Progress { headroom: climb }
+  } else {
+    course.cross(unlifted, unlifted.size(), Progress {})
+  }
+
+  if climb > 0 { progress = course.cross(whole, whole.size(), progress) }
+
   proof whole_reach_has_room(course, progress)
   Slide {
     x: sprite.x + progress.at.x,
@@ -239,26 +252,39 @@ pub fn slide(sprite: Placed, path: Path, obstacles: [Placed], climb: Climb) -> S
   }
 }
 
-// Returns a zone that it never leaves, whichever steps are dropped or climb.
-fn Course.whole_zone(self) -> Zone {
-  claim @is_zone(result), result.offsets == @whole_reach()
+// Returns a zone that it stays in until it tries to climb. If it has a climb, it also returns one
+// that it never leaves. Finding both at once saves a short slide from going through the obstacles
+// twice.
+fn Course.outer_zones(self) -> (Zone, Zone) {
+  claim @is_zone(result.0), result.0.offsets.has(0, 0), result.0.offsets.has(@path.dx, @path.dy)
+  claim if @climb > 0 {
+    @is_zone(result.1) and result.1.offsets == @whole_reach()
+  } else {
+    result.0.offsets == @whole_reach()
+  }
 
   // Each sideways step may lift it, and before one does, it looks a pixel down.
   reach = @path.reach(0, @path.length())
   (top, bottom) = (reach.top - @climb * @path.dx.abs(), reach.bottom + Int(@climb > 0))
-  offsets = Rect { ..reach, top, bottom }
-  area = sweep.passed_area(@sprite, offsets)
-  var found = List<Size>()
+  whole_reach = Rect { ..reach, top, bottom }
+  (area, whole_area) = (sweep.passed_area(@sprite, reach), sweep.passed_area(@sprite, whole_reach))
+  var unlifted = List<Size>(), whole = List<Size>()
   for index in 0..@obstacles.size {
-    invariant are_rising(found), every earlier in found { earlier < index }
+    invariant are_rising(unlifted), every earlier in unlifted { earlier < index }
+    invariant are_rising(whole), every earlier in whole { earlier < index }
     invariant every i in 0..index {
-      if @may_be_in(i, area) { found.has(i) }
+      if @may_be_in(i, whole_area) {
+        (@climb == 0 or whole.has(i)) and (not @may_be_in(i, area) or unlifted.has(i))
+      }
     }
 
-    if @may_be_in(index, area) { found.push(index) }
+    if not @may_be_in(index, whole_area) { continue }
+
+    if @climb > 0 { whole.push(index) }
+    if @may_be_in(index, area) { unlifted.push(index) }
   }
 
-  Zone { offsets, obstacles: found }
+  (Zone { offsets: reach, obstacles: unlifted }, Zone { offsets: whole_reach, obstacles: whole })
 }
 
 // Returns the part of a zone that lies ahead of it, within some leeway.
@@ -269,7 +295,7 @@ inline fn Course.narrow(self, zone: Zone, from: Progress, leeway: Leeway) -> Zon
   (at, goes_left, goes_up) = (from.at, @path.dx < 0, @path.dy < 0)
   offsets = zone.offsets.intersection(Rect {
     left: at.x - if goes_left { leeway.x } else { 0 },
-    top: at.y - @climb - if goes_up or @climb > 0 { leeway.y } else { 0 },
+    top: at.y - from.headroom - if goes_up or from.headroom > 0 { leeway.y } else { 0 },
     right: at.x + 1 + if goes_left { 0 } else { leeway.x },
     bottom: at.y + 1 + if goes_up { 1 } else { leeway.y },
   })
@@ -311,9 +337,9 @@ inline fn Course.next_in(self, offsets: Rect, from: Progress) -> Direction? {
   direction = @path.direction(from.steps + 1)
   (at, step) = (from.at, direction.offset())
   if not offsets.has(at.x + step.x, at.y + step.y) { return none }
-  if direction.is_vertical() or @climb == 0 { return direction }
+  if direction.is_vertical() or from.headroom == 0 { return direction }
 
-  is_known = offsets.has(at.x, at.y + 1) and offsets.has(at.x + step.x, at.y - @climb)
+  is_known = offsets.has(at.x, at.y + 1) and offsets.has(at.x + step.x, at.y - from.headroom)
   if is_known { direction } else { none }
 }
 
@@ -331,8 +357,8 @@ fn Course.cross(self, zone: Zone, size: Int, from: Progress) -> Progress {
   var progress = from, leeway = Leeway { x: least_leeway, y: least_leeway }
   var may_fly = from.steps == 0
   while @next_in(zone.offsets, progress) is not none {
-    decreases (@path.length() - progress.steps, Int(may_fly))
-    invariant @has_made(progress), progress == from or progress.steps > from.steps
+    decreases (@path.length() - progress.steps, @climb - progress.headroom, Int(may_fly))
+    invariant @has_made(progress), progress.follows(from)
     invariant 0 < leeway.x <= most, 0 < leeway.y <= most
 
     if may_fly {
@@ -366,10 +392,10 @@ fn Course.walk(self, zone: Zone, from: Progress) -> Progress {
 
   var progress = from
   while @next_in(zone.offsets, progress) is not none {
-    decreases @path.length() - progress.steps
+    decreases (@path.length() - progress.steps, @climb - progress.headroom)
 
     // It's where trying each of those steps in turn would have put it.
-    invariant @has_made(progress), progress == from or progress.steps > from.steps
+    invariant @has_made(progress), progress.follows(from)
 
     flown = @fly(zone, progress)
     progress = if flown.steps > progress.steps {
@@ -390,7 +416,7 @@ inline fn Course.shift(self, progress: Progress) -> Offset {
 // Takes as many steps within a zone as are surely free, which may be none.
 inline fn Course.fly(self, zone: Zone, from: Progress) -> Progress {
   proved require @is_zone(zone), @has_made(from), @has_room(zone.offsets, from)
-  claim @has_made(result), result == from or result.steps > from.steps
+  claim @has_made(result), result.follows(from)
 
   shift = @shift(from)
   var steps = @path.length()
@@ -412,8 +438,8 @@ fn Course.creep(self, zone: Zone, from: Progress) -> Progress {
   near = zone.obstacles[..]
   var progress = from, was_blocked = false
   while @next_in(zone.offsets, progress) is some(direction) {
-    decreases @path.length() - progress.steps
-    invariant @has_made(progress), progress == from or progress.steps > from.steps
+    decreases (@path.length() - progress.steps, @climb - progress.headroom)
+    invariant @has_made(progress), progress.follows(from)
     invariant not was_blocked or @is_at_a_turn(progress)
 
     spec before = progress
@@ -427,6 +453,10 @@ fn Course.creep(self, zone: Zone, from: Progress) -> Progress {
 
     if direction.is_vertical() {
       progress.vertical = progress.vertical else index
+    } else if progress.headroom < @climb {
+      // The step is tried again, in a zone that has room to climb.
+      progress.headroom = @climb
+      continue
     } else if @climb > 0 and @lift(near, progress, next.x) is some(lift) {
       proof one_more_climbs(self, progress, direction, lift)
       lifted = Offset { ..next, y: next.y - lift }

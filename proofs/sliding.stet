@@ -25,7 +25,14 @@ spec fn Progress.is_as(self, slid: Slid) -> Bool {
 }
 
 spec fn Course.has_made(self, progress: Progress) -> Bool {
-  0 <= progress.steps <= @path.length() and progress.is_as(@after(progress.steps))
+  0 <= progress.steps <= @path.length()
+    and progress.is_as(@after(progress.steps))
+    and progress.headroom <= @climb
+}
+
+// Whether it's the same as an earlier one, or has gone on from there.
+spec fn Progress.follows(self, from: Progress) -> Bool {
+  self == from or @steps > from.steps or (@steps == from.steps and @headroom > from.headroom)
 }
 
 // Every offset that it could have or try, whichever steps are dropped or climb.
@@ -66,18 +73,20 @@ spec fn Course.are_all_in(self, among: [Size], offsets: Rect) -> Bool {
 
 spec fn Course.is_zone(self, zone: Zone) -> Bool { @are_all_in(zone.obstacles, zone.offsets) }
 
-// Whether it has a next step, and trying that needs only some offsets, even if it climbs.
+// Whether it has a next step, and trying that needs only some offsets, with its headroom.
 spec fn Course.has_room(self, offsets: Rect, from: Progress) -> Bool {
   (at, step) = (from.at, from.steps + 1)
   (x, y) = (at.x + @path.x(step) - @path.x(step - 1), at.y + @path.y(step) - @path.y(step - 1))
   step <= @path.length()
     and offsets.has(x, y)
-    and (x == at.x or @climb == 0 or (offsets.has(at.x, y + 1) and offsets.has(x, y - @climb)))
+    and (x == at.x
+      or from.headroom == 0
+      or (offsets.has(at.x, y + 1) and offsets.has(x, y - from.headroom)))
 }
 
 // Whether it has followed the rule for as far as a zone lets it.
 spec fn Course.has_crossed(self, zone: Zone, from: Progress, to: Progress) -> Bool {
-  @has_made(to) and (to == from or to.steps > from.steps) and not @has_room(zone.offsets, to)
+  @has_made(to) and to.follows(from) and not @has_room(zone.offsets, to)
 }
 
 // Whether it misses an obstacle on the steps after `done`, up to `last`.
@@ -245,7 +254,7 @@ proof fn blocked_steps_are_dropped(
   spec index = first_obstacle(course.sprite, dx, dy, course.obstacles)
 
   require course.has_made(before), step <= last <= path.length(), path.goes(step, direction)
-  require index is not none, progress.at == before.at
+  require index is not none, progress.at == before.at, progress.headroom == before.headroom
   require if path.is_vertical(step) {
     progress.sideways == before.sideways and progress.vertical == (before.vertical else index)
   } else {
