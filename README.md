@@ -123,7 +123,7 @@ The canvas is 8 MB of that memory. bench/main.stet times other sizes of sprite, 
 
 A sprite is kept as tiles of 128 x 128, with each visible pixel stored once. Its runs are cut into pieces of up to 16 pixels to be drawn, and the solid ones are also kept in columns, so that 16 rows are compared at once. Art that changes kind at every pixel, such as dithering, is the worst case for runs, and takes about 2.5 ns a pixel to draw. Two tiles that each have a row of more than six solid runs are turned into bits to be compared, which takes up to 1.5 ns for each pixel where their bounds overlap. So 2,000 dithered sprites of 64 x 64 take 6 ms to collide, where solid ones take 1 ms.
 
-`collisions` sorts a scene into cells whose size follows the mean sprite's. So a dense crowd of tiny sprites can take 15 times as long if the scene also has many huge ones.
+`collisions` sorts a scene into cells whose size follows the mean sprite's. If the scene has many huge sprites, those are too large for a dense crowd of tiny ones, and it's then treated as a moving scene with no moves. That takes up to about a microsecond for each sprite, which can be 20 times as long as its sizes would take apart. So 100,000 dots take 6 ms, and 100,000 squares of 2048 x 2048 take 5 ms, but together they take about 170 ms.
 
 ### With moves
     tmp/game 600 moving
@@ -169,7 +169,7 @@ These hold for every picture, position, mirroring, team color, clip, move, climb
 ## What's only tested
 - **That valid calls return.** The tests in tests/ compare them with the pixel-by-pixel version in tests/plain.stet, at every offset of some small sprites, on random scenes, and on tiles that are as full as they can be.
 - **That the built code gives those answers on any number of cores.** test/built.sh compares each call that draws, collides or moves with the plain version, mirrored, clipped and in teams' colors. It does so on 1, 2, 3 and 8 cores, both with and without AVX-512, if the processor has that. test/full_size.sh tries the blend on every value, and thousands of sprites on a full screen.
-- **That collisions stay quick.** pairs.tests counts the pairs that are tried among evenly spaced sprites, and test/pace.sh times dithered ones beside the plain version.
+- **That collisions stay quick.** pairs.tests counts the pairs that are tried among evenly spaced sprites, and test/pace.sh times dithered ones beside the plain version. test/mixed_scenes.sh times scenes of mixed sizes beside the same moving scenes with no moves.
 - **That long moves stay quick.** test/long_moves.sh times the longest moves beside shorter ones, with climbs too, and trails.tests counts the groups that meet. test/long_slides.sh times slides over floors, walls, stairs and stepping stones, beside shorter ones and among far obstacles. It also times walks with a climb beside those with none.
 - **That a moving scene with no moves gives what `collisions` does,** and that a move or a climb that's out of range panics.
 

@@ -3,7 +3,8 @@
 part proofs/moving
 
 import parallel
-import ./path { Instant, Move, stays_near_its_line }
+import ./path { Instant, Move, Path, stays_near_its_line }
+import ./scenes { Collision }
 import ./sprites { Placed }
 import ./sweep { collide_after, first_collide_after }
 import ./touches { Touch, is_first_touch, relative_path, touch_on_the_way }
@@ -66,6 +67,21 @@ pub fn collisions(scene: [Placed], moves: [Move]) -> List<MovingCollision> {
   found = parallel.filled_by(hits.size, i => hits[i].collision(scene, moves))
 
   proof hits_give_collisions(hits, found, scene, moves)
+  found
+}
+
+// Finds the collisions of a scene that stands still, in a time that doesn't depend on how its sizes
+// are mixed.
+pub fn still_collisions(scene: [Placed]) -> List<Collision> {
+  claim scenes.are_collisions(result, scene)
+
+  moves = List.filled(scene.size, Move {})
+  touching = collisions(scene, moves)
+  found = touching.map(hit => {
+    Collision { first: hit.first, second: hit.second, contact: hit.touch.contact }
+  })
+
+  proof still_touches_are_collisions(touching, found, scene, moves)
   found
 }
 

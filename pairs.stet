@@ -282,6 +282,43 @@ fn sorted_by_bucket(take entries: List<List<Entry>>, buckets: Size) -> Grid {
 
 pub fn Grid.batches(self) -> Size { @entries.size }
 
+// What other work costs, where trying a pair that turns out not to overlap costs 1.
+const comparisons_for_a_pair = 128
+const tree_cost_for_an_overlap = 8
+const tree_cost_for_a_level = 3
+
+// Whether its cells are so crowded that the tree in trails.stet would be quicker. Cells follow the
+// mean size, so one can hold thousands of much smaller rectangles, whose footprints are all alike.
+// This is judged from a sample of the comparisons, since either way gives the same answers.
+pub inline fn Grid.is_too_coarse(self, count: Size, rect_at: pure fn(Int) -> Rect) -> Bool {
+  claim terminates
+
+  // One comparison in so many is sampled.
+  stride = max(count / 4, 32)
+  var comparisons = 0, samples = 0, excess = 0, start = 0
+  for end in @bucket_ends {
+    size = end - start
+    comparisons += size * (size - 1) / 2
+    while (samples + 1) * stride <= comparisons {
+      decreases comparisons - samples
+
+      samples += 1
+      draw = splitmix.mix(u64(samples))
+      (one, apart) = (Int(draw >> 32) % size, 1 + Int(u32.wrap(draw)) % (size - 1))
+      (a, b) = (start + one, start + (one + apart) % size)
+      if not meets(@footprints[a], @footprints[b]) { continue }
+
+      is_apart = rect_at(@owners[a]).intersection(rect_at(@owners[b])).is_empty()
+      excess += if is_apart { 1 } else { -tree_cost_for_an_overlap }
+    }
+
+    start = end
+  }
+
+  excess * stride + comparisons / comparisons_for_a_pair
+    > tree_cost_for_a_level * count * (count / 4).bit_width()
+}
+
 // A member of a batch, and the index of a rectangle.
 pub data Pair { member: u8, other: Size }
 

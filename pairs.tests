@@ -140,3 +140,24 @@ test "a heap's pairs each come once, though one rectangle has more than a step h
 
   expect found == overlapping(rects)
 }
+
+// Returns whether a grid is too coarse for some dots that are `spacing` apart, and some squares.
+fn is_too_coarse(dots: Size, spacing: Int, squares: Size) -> Bool {
+  rects = List.filled_by(dots + squares, i => {
+    (left, top, side) = if i < dots {
+      (i % 20 * spacing, i / 20 * spacing, 1)
+    } else {
+      (2048 * i, 0, 2048)
+    }
+
+    Rect { left, top, right: left + side, bottom: top + side }
+  })
+
+  Grid.new(rects.size, i => rects[i]).is_too_coarse(rects.size, i => rects[i])
+}
+
+test "a grid is too coarse only if it would try many pairs that don't overlap" {
+  expect is_too_coarse(dots: 400, spacing: 2, squares: each(100, 400))
+  expect not is_too_coarse(dots: 400, spacing: each(0, 1000), squares: 400)
+  expect not is_too_coarse(dots: each(0, 1, 400), spacing: each(0, 1, 2), squares: 0)
+}

@@ -6,6 +6,7 @@ import parallel
 import ./body { Contact, Shape, TileContact }
 import ./counting { is_anywhere, is_exact }
 import ./geometry { Rect }
+import ./moving
 import ./pairs { Cursor, Grid, Pair, batch_size, is_among, no_pairs, with_room }
 import ./sprites { Placed }
 
@@ -75,15 +76,20 @@ pub fn collisions(scene: [Placed]) -> List<Collision> {
 
   prove every i in 0..count { is_shape_of(shapes[i], scene[i]) }
 
-  unpacked(find_hits(shapes, scene), shapes, scene)
+  batches = find_hits(shapes, scene) else return moving.still_collisions(scene)
+  unpacked(batches, shapes, scene)
 }
 
-inline fn find_hits(shapes: [Shape?], scene: [Placed]) -> List<Batch> {
+// Returns none if the scene's sizes are too mixed for a grid.
+inline fn find_hits(shapes: [Shape?], scene: [Placed]) -> List<Batch>? {
   proved require are_shapes_of(shapes, scene)
-  claim result.size == shapes.size.ceil_div(batch_size)
-  claim every number in 0..result.size { result[number].is_finished(number, shapes, scene) }
+  claim if result is some(batches) {
+    batches.size == shapes.size.ceil_div(batch_size)
+      and every number in 0..batches.size { batches[number].is_finished(number, shapes, scene) }
+  }
 
   grid = Grid.new(shapes.size, i => bounds_of(shapes[i], scene[i]))
+  if grid.is_too_coarse(shapes.size, i => bounds_of(shapes[i], scene[i])) { return none }
 
   var batches = List.filled_by(grid.batches(), _ => {
     Batch { hits: with_room<Hit>(5 * min(shapes.size, batch_size)), large: [] }

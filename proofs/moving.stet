@@ -253,3 +253,57 @@ proof fn hits_give_collisions(
     every i in 0..hits.size { hits[i].is_told_by(found[i], scene, moves) }
   claim are_collisions(found, scene, moves)
 }
+
+// With no moves, the only touches are at the start.
+proof fn still_sprites_touch_at_once(a: Placed, b: Placed) {
+  spec (still, path) = (Move {}, Path { dx: 0, dy: 0 })
+
+  claim touch_on_the_way(a, still, b, still) == scenes.collide(a, b)
+
+  prove sweep.collide(a, 0, 0, b) == scenes.collide(a, b)
+  prove collide_after(0, a, path, b) == scenes.collide(a, b)
+}
+
+proof fn still_touch_is_a_contact(touch: Touch, a: Placed, b: Placed) {
+  spec (still, path) = (Move {}, Path { dx: 0, dy: 0 })
+
+  require is_first_touch(touch, a, still, b, still)
+
+  claim scenes.is_contact(touch.contact, a, b), touch.time.numerator == 0, touch.direction is none
+
+  prove touches.describes(touch, 0, a, path, b, still)
+  unfold touches.describes(touch, 0, a, path, b, still)
+}
+
+proof fn still_touches_are_collisions(
+  touching: [MovingCollision],
+  found: [Collision],
+  scene: [Placed],
+  moves: [Move],
+) {
+  require moves.size == scene.size, every move in moves { move == Move {} }
+  require are_collisions(touching, scene, moves), found.size == touching.size
+  require every i, hit in touching {
+    found[i] == Collision { first: hit.first, second: hit.second, contact: hit.touch.contact }
+  }
+
+  claim scenes.are_collisions(found, scene)
+
+  prove every i in 0..found.size {
+    scenes.is_true(found[i], scene)
+      and touching[i].touch.time.numerator == 0
+      and touching[i].touch.direction is none
+  } by {
+    still_touch_is_a_contact(touching[i].touch, scene[found[i].first], scene[found[i].second])
+  }
+
+  prove every second in 0..scene.size {
+    every first in 0..second {
+      if scenes.collide(scene[first], scene[second]) { scenes.is_reported(found, first, second) }
+    }
+  } by {
+    still_sprites_touch_at_once(scene[first], scene[second])
+    unfold is_reported(touching, first, second)
+    unfold scenes.is_reported(found, first, second)
+  }
+}

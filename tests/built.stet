@@ -6,7 +6,7 @@ import random { Rng }
 import sprites { Canvas, Length, Move, Rect }
 import ./pictures { Picture, random_team_picture }
 import ./plain { Pose }
-import ./poses { random_move, random_pose, rough_ground, scene_of }
+import ./poses { dots_among_beams, random_move, random_pose, rough_ground, scene_of }
 
 // Work that's shared among the cores is done this often, since they may divide it up differently.
 const repeats = 20
@@ -72,7 +72,15 @@ fn check_drawing(seed: u64, count: Size, width: Length, height: Length) {
 
 fn check_collisions(seed: u64, count: Size, width: Length, height: Length) {
   var rng = random.new(seed)
-  poses = any_poses(edit rng, count, width, height)
+  check_collisions_of(any_poses(edit rng, count, width, height), seed)
+}
+
+fn check_mixed_sizes(seed: u64) {
+  var rng = random.new(seed)
+  check_collisions_of(dots_among_beams(edit rng, corner: 0), seed)
+}
+
+fn check_collisions_of(poses: [Pose], seed: u64) {
   prepared = poses.map(pose => pose.picture.prepare())
   scene = scene_of(prepared, poses)
   expected = plain.collisions(poses)
@@ -180,6 +188,7 @@ fn main() {
   for seed in 1000..u64(1005) {
     check_drawing(seed, count: 600, width: 203, height: 301)
     check_collisions(seed, count: 1100, width: 1200, height: 700)
+    check_mixed_sizes(seed)
   }
 
   check_moves(2000, count: 300, side: 600, longest: 30)

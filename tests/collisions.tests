@@ -2,6 +2,7 @@ import random
 import sprites { Collision, Contact, Placed, Rect, Sprite }
 import ./pictures { art, random_team_picture }
 import ./plain { Pose }
+import ./poses { dots_among_beams }
 
 fn expect_plain_collisions(poses: [Pose]) {
   prepared = poses.map(pose => pose.picture.prepare())
@@ -124,4 +125,9 @@ test "a large sprite among small ones gives the plain version's collisions, thou
 
   poses[rng.below(14)] = Pose { picture: slab, x, y }
   expect_plain_collisions(poses)
+}
+
+test "dots among much larger sprites give the plain version's collisions" {
+  var rng = random.new(1)
+  expect_plain_collisions(dots_among_beams(edit rng, corner: each(0, (1 << 60) - 16)))
 }

@@ -69,3 +69,25 @@ pub fn scene_of(prepared: [Sprite], poses: [Pose]) -> List<Placed> {
 
   scene
 }
+
+// A dense crowd of dots, among so many long beams and poles that a grid's cells are too large for
+// it. The first few of those cross the crowd, and each other.
+pub fn dots_among_beams(edit rng: Rng, corner: Int) -> List<Pose> {
+  var poses = List.filled_by(200, _ => {
+    Pose { picture: block(1, 1), x: corner + rng.below(16), y: corner + rng.below(16) }
+  })
+
+  for i in 0..40 {
+    (near, start) = (corner + rng.below(16), if i < 4 { corner } else { corner - 2000 * i })
+    poses.push(
+      if i % 2 == 0 {
+        Pose { picture: block(1800, 1), x: start - 1000, y: near }
+      } else {
+        Pose { picture: block(1, 1800), x: near, y: start - 1000, mirror_y: true }
+      }
+    )
+  }
+
+  rng.shuffle(edit poses)
+  poses
+}
