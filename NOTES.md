@@ -35,6 +35,7 @@
 - Crossing empty space, or pushing against a wall, takes no longer as the move grows. Empty space is what lies outside the rectangles around sprites' solid pixels.
 - Sliding ten times as far, over ten times as many tiles, takes at most 25 times as long, in any direction and whatever order they're listed in.
 - A walk that's never blocked sideways takes at most three times as long with any climb as with none.
+- However its sizes are mixed, a still scene takes at most twice as long as the same sprites do as a moving scene with no moves. README.md gives two small exceptions.
 - A mirrored sprite stays in its picture's rectangle, transparent margins included.
 - Collisions know nothing of a canvas or a clip, so sprites collide off the screen too.
 - A team color's alpha is ignored.

@@ -583,6 +583,11 @@ inline fn Overlap.rows(self) -> u16 {
   rows
 }
 
+// Whether they may have so many pairs of runs to compare that it's worth another core's while.
+pub inline fn are_intricate(a: Shape, b: Shape) -> Bool {
+  Int(a.slots) * b.slots * min(a.height, b.height) > 1024
+}
+
 pub inline fn touches(a: Shape, b: Shape) -> Bool {
   proved require a.is_valid(), b.is_valid()
   claim result == is_anywhere((x, y) => are_both_on(a, b, x, y))

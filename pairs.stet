@@ -294,10 +294,15 @@ pub inline fn Grid.is_too_coarse(self, count: Size, rect_at: pure fn(Int) -> Rec
   claim terminates
 
   // One comparison in so many is sampled.
-  stride = max(count / 4, 32)
-  var comparisons = 0, samples = 0, excess = 0, start = 0
+  stride = max(count / 2, 32)
+  var comparisons = 0, samples = 0, excess = 0, last_end = 0
   for end in @bucket_ends {
+    start = replace(edit last_end, end)
     size = end - start
+
+    // Most buckets are nearly empty.
+    if size <= 4 { continue }
+
     comparisons += size * (size - 1) / 2
     while (samples + 1) * stride <= comparisons {
       decreases comparisons - samples
@@ -311,8 +316,6 @@ pub inline fn Grid.is_too_coarse(self, count: Size, rect_at: pure fn(Int) -> Rec
       is_apart = rect_at(@owners[a]).intersection(rect_at(@owners[b])).is_empty()
       excess += if is_apart { 1 } else { -tree_cost_for_an_overlap }
     }
-
-    start = end
   }
 
   excess * stride + comparisons / comparisons_for_a_pair

@@ -96,7 +96,9 @@ inline fn find_hits(shapes: [Shape?], scene: [Placed]) -> List<Batch>? {
   })
 
   batches.parallel_each((number, edit slot) => {
-    slot = hits_of(grid, number, slot.hits.take(), shapes, scene)
+    (batch, slow) = hits_of(grid, number, slot.hits.take(), shapes, scene)
+    contacts = contacts_of(slow, number * batch_size, shapes, scene)
+    slot = batch.finish(slow, contacts, number, shapes, scene)
   })
 
   batches
@@ -107,47 +109,63 @@ inline fn bounds_of(shape: Shape?, placed: Placed) -> Rect {
   if shape is some(single) { single.bounds() } else { placed.figure().bounds() }
 }
 
-// Pushing in place would write to a cache line that neighboring batches share, so this takes the
-// list that it fills.
+// Returns a batch's quick hits, and the slow pairs that are left to try. Pushing in place would
+// write to a cache line that neighboring batches share, so this takes the list that it fills.
 inline fn hits_of(
   grid: Grid,
   number: Size,
   take room: List<Hit>,
   shapes: [Shape?],
   scene: [Placed],
-) -> Batch {
+) -> (Batch, List<Pair>) {
   proved require are_shapes_of(shapes, scene)
-  proved require misses_none([], grid, Cursor {}, number, scene)
+  proved require misses_none([], [], grid, Cursor {}, number, scene)
   claim terminates
-  claim result.is_finished(number, shapes, scene)
+  claim result.0.lacks_only(result.1, number * batch_size, shapes, scene)
 
   room.clear()
   var batch = Batch { hits: room, large: [] }, cursor = Cursor {}, pairs = no_pairs
+  var slow = Set<Pair>()
   while not grid.is_done(number, cursor) {
     decreases (grid.entries_left(number, cursor), (1 << 56) - cursor.skipped)
     invariant batch.is_sound(number * batch_size, shapes, scene),
-      misses_none(batch.hits, grid, cursor, number, scene)
+      misses_none(batch.hits, slow.keys(), grid, cursor, number, scene)
+    invariant are_in_scene(slow.keys(), number * batch_size, scene)
 
     count = grid.more_pairs(number, edit cursor, edit pairs)
-    batch.test(pairs[..count], number * batch_size, shapes, scene)
+    batch.test(pairs[..count], edit slow, number * batch_size, shapes, scene)
   }
 
-  batch.sort()
-  batch
+  (batch, slow.keys())
 }
 
-simd fn Batch.test(edit self, pairs: [Pair], start: Size, shapes: [Shape?], scene: [Placed]) {
+// Pairs that may take long are only put in `slow`. That's a set, since a pair of large sprites can
+// be listed for many of their cells.
+simd fn Batch.test(
+  edit self,
+  pairs: [Pair],
+  edit slow: Set<Pair>,
+  start: Size,
+  shapes: [Shape?],
+  scene: [Placed],
+) {
   proved require are_shapes_of(shapes, scene)
   proved require @is_sound(start, shapes, scene),
+    are_in_scene(slow.keys(), start, scene),
     every pair in pairs { pair.other > start + pair.member }
   claim @is_sound(start, shapes, scene), (old @hits).is_prefix_of(@hits)
-  claim every pair in pairs { is_settled(pair, @hits, start, scene) }
+  claim are_in_scene(slow.keys(), start, scene), every pair in old slow { slow.has(pair) }
+  claim every pair in pairs { is_settled(pair, @hits, start, scene) or slow.has(pair) }
 
   bits = shapes.size.bit_width()
   for i, pair in pairs {
-    // Every hit is true, and each pair so far that touches has one.
+    // Every hit is true, and each pair so far that touches has one or is put aside.
     invariant @is_sound(start, shapes, scene),
-      every k in 0..i { is_settled(pairs[k], @hits, start, scene) }
+      every k in 0..i {
+        is_settled(pairs[k], @hits, start, scene) or slow.has(pairs[k])
+      }
+
+    invariant are_in_scene(slow.keys(), start, scene), every kept in old slow { slow.has(kept) }
 
     spec before = self
 
@@ -157,7 +175,9 @@ simd fn Batch.test(edit self, pairs: [Pair], start: Size, shapes: [Shape?], scen
 
     (first, second) = (start + pair.member, pair.other)
     key = (Int(pair.member) << bits) + second
-    if shapes[first] is some(a) and shapes[second] is some(b) {
+    if is_slow(first, second, shapes, scene) {
+      slow.add(pair)
+    } else if shapes[first] is some(a) and shapes[second] is some(b) {
       proof shapes_stand_for_sprites(a, scene[first], b, scene[second])
       if body.contact(a, b) is some(contact) {
         proof contact_of_shapes_is_true(a.moved(contact), a, scene[first], b, scene[second])
@@ -174,6 +194,77 @@ simd fn Batch.test(edit self, pairs: [Pair], start: Size, shapes: [Shape?], scen
       one_more_hit(before, self, pair, start, shapes, scene)
     }
   }
+}
+
+// Large or intricate sprites are slow to compare if they share this area. A batch's slow pairs are
+// worth other cores' help once theirs add up to the second.
+const least_slow_area = 2048.0
+const least_helped_area = 262_144.0
+
+inline fn is_slow(first: Size, second: Size, shapes: [Shape?], scene: [Placed]) -> Bool {
+  if shapes[first] is some(a) and shapes[second] is some(b) and not body.are_intricate(a, b) {
+    return false
+  }
+
+  shared_area(first, second, shapes, scene) >= least_slow_area
+}
+
+// How many pixels are within the bounds of both sprites.
+inline fn shared_area(first: Size, second: Size, shapes: [Shape?], scene: [Placed]) -> F64 {
+  (a, b) = (bounds_of(shapes[first], scene[first]), bounds_of(shapes[second], scene[second]))
+  Rect { left, top, right, bottom } = a.intersection(b)
+  F64(max(right - left, 0)) * F64(max(bottom - top, 0))
+}
+
+// One batch may have all of a scene's slow pairs, so the cores that are idle help with them.
+fn contacts_of(slow: [Pair], start: Size, shapes: [Shape?], scene: [Placed]) -> List<Contact?> {
+  claim are_outcomes(result, slow, start, scene)
+
+  area = slow.sum(pair => shared_area(start + pair.member, pair.other, shapes, scene))
+  if area < least_helped_area {
+    slow.map(pair => contact_of(pair, start, scene))
+  } else {
+    parallel.filled_by(slow.size, i => contact_of(slow[i], start, scene))
+  }
+}
+
+fn contact_of(pair: Pair, start: Size, scene: [Placed]) -> Contact? {
+  claim terminates
+  claim is_outcome(result, pair, start, scene)
+
+  scene[start + pair.member].contact(scene[pair.other])
+}
+
+// Adds the hits of the slow pairs, and puts them all in order.
+inline fn Batch.finish(
+  take self,
+  slow: [Pair],
+  contacts: [Contact?],
+  number: Size,
+  shapes: [Shape?],
+  scene: [Placed],
+) -> Batch {
+  spec start = number * batch_size
+
+  proved require are_shapes_of(shapes, scene), @lacks_only(slow, start, shapes, scene)
+  proved require are_outcomes(contacts, slow, start, scene)
+  claim terminates
+  claim result.is_finished(number, shapes, scene)
+
+  bits = shapes.size.bit_width()
+  for i, pair in slow {
+    invariant @lacks_only(slow[i..], start, shapes, scene)
+
+    spec before = self
+    contact = contacts[i] else continue
+    key = (Int(pair.member) << bits) + pair.other
+    @hits.push(Hit { key, contact: :large(u32(@large.size)) })
+    @large.push(contact)
+    proof one_more_hit(before, self, pair, start, shapes, scene)
+  }
+
+  @sort()
+  self
 }
 
 // Each sprite's hits are already together, and most have only a few, so each hit is moved back to

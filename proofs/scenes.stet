@@ -97,10 +97,52 @@ spec fn is_settled(pair: Pair, hits: [Hit], start: Int, scene: [Placed]) -> Bool
     or has_hit(hits, pair.member, pair.other, scene.size)
 }
 
-spec fn misses_none(hits: [Hit], grid: Grid, cursor: Cursor, number: Int, scene: [Placed]) -> Bool {
+spec fn are_in_scene(pairs: [Pair], start: Int, scene: [Placed]) -> Bool {
+  every pair in pairs { start + pair.member < pair.other < scene.size }
+}
+
+spec fn misses_none(
+  hits: [Hit],
+  slow: [Pair],
+  grid: Grid,
+  cursor: Cursor,
+  number: Int,
+  scene: [Placed],
+) -> Bool {
   every pair: Pair {
-    is_settled(pair, hits, number * batch_size, scene) or grid.is_ahead(number, cursor, pair)
+    is_settled(pair, hits, number * batch_size, scene)
+      or slow.has(pair)
+      or grid.is_ahead(number, cursor, pair)
   }
+}
+
+// Whether it has every hit but those of some pairs.
+spec fn Batch.lacks_only(
+  self,
+  slow: [Pair],
+  start: Int,
+  shapes: [Shape?],
+  scene: [Placed],
+) -> Bool {
+  @is_sound(start, shapes, scene)
+    and are_in_scene(slow, start, scene)
+    and every pair: Pair { is_settled(pair, @hits, start, scene) or slow.has(pair) }
+}
+
+// Whether it's the contact of a pair that touches, or none for one that doesn't.
+spec fn is_outcome(found: Contact?, pair: Pair, start: Int, scene: [Placed]) -> Bool {
+  (first, second) = (start + pair.member, pair.other)
+  0 <= first < scene.size
+    and second < scene.size
+    and if found is some(contact) {
+      is_contact(contact, scene[first], scene[second])
+    } else {
+      not collide(scene[first], scene[second])
+    }
+}
+
+spec fn are_outcomes(found: [Contact?], pairs: [Pair], start: Int, scene: [Placed]) -> Bool {
+  found.size == pairs.size and every i, pair in pairs { is_outcome(found[i], pair, start, scene) }
 }
 
 proof fn one_more_hit(

@@ -80,6 +80,17 @@ fn check_mixed_sizes(seed: u64) {
   check_collisions_of(dots_among_beams(edit rng, corner: 0), seed)
 }
 
+// Large and intricate sprites in a heap, whose pairs are shared among the cores.
+fn check_heap(seed: u64) {
+  var rng = random.new(seed)
+  poses = List.filled_by(16, _ => {
+    side = [64, 128, 270][rng.below(3)]
+    Pose { picture: random_team_picture(edit rng, side, side), x: rng.below(60), y: rng.below(60) }
+  })
+
+  check_collisions_of(poses, seed)
+}
+
 fn check_collisions_of(poses: [Pose], seed: u64) {
   prepared = poses.map(pose => pose.picture.prepare())
   scene = scene_of(prepared, poses)
@@ -189,6 +200,7 @@ fn main() {
     check_drawing(seed, count: 600, width: 203, height: 301)
     check_collisions(seed, count: 1100, width: 1200, height: 700)
     check_mixed_sizes(seed)
+    check_heap(seed)
   }
 
   check_moves(2000, count: 300, side: 600, longest: 30)

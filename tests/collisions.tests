@@ -1,6 +1,6 @@
 import random
 import sprites { Collision, Contact, Placed, Rect, Sprite }
-import ./pictures { art, random_team_picture }
+import ./pictures { art, block, random_team_picture }
 import ./plain { Pose }
 import ./poses { dots_among_beams }
 
@@ -130,4 +130,25 @@ test "a large sprite among small ones gives the plain version's collisions, thou
 test "dots among much larger sprites give the plain version's collisions" {
   var rng = random.new(1)
   expect_plain_collisions(dots_among_beams(edit rng, corner: each(0, (1 << 60) - 16)))
+}
+
+// Four have enough in common for other cores to help. The dots keep the cells small, so that each
+// pair of slabs is listed for several.
+test "large sprites in a heap each collide once, and in order among the small ones" {
+  (slab, dot) = (block(300, 200).prepare(), block(1, 1).prepare())
+  slabs = each(2, 4)
+  var scene = List<Placed>()
+  for i in 0..slabs { scene.push(slab.at(10 * i, -10 * i)) }
+  for i in 0..100 { scene.push(dot.at(-2 * i, 199)) }
+
+  var expected = List<Collision>()
+  for first in 0..scene.size {
+    for second in first + 1..scene.size {
+      contact = scene[first].contact(scene[second]) else continue
+      expected.push(Collision { first, second, contact })
+    }
+  }
+
+  expect expected.size == slabs * (slabs - 1) / 2 + 1
+  expect sprites.collisions(scene) == expected
 }
