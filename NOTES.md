@@ -1,8 +1,7 @@
 # Notes
 
 ## Open questions
-- **May a climb pass through a ceiling?** The ticket only asks that a lift leave the sprite free, which would let it jump through a thin ceiling or a diagonal wall. Rule 10 forbids that, and is kept. So a sprite rises straight up and then steps across, and can't climb unless it's free at each pixel of the rise.
-- **What if a lift is in range, but the move's remaining upward steps would then leave the range?** That lift is taken to go outside the range too, so the sprite can't climb, even if an obstacle would have stopped those steps. The other choices were to panic on a move that `can_move` allows, or to drop a free step.
+- **Does "twice as long as a moving scene" hold for scenes that are slow for other reasons than their sizes?** It's taken to be about sizes. On four cores, a heap of up to a few hundred small, plain sprites can take about three times as long, which is a few milliseconds. Sharing such a heap among the cores would slow the busy game. A scene of sprites that have no solid pixels is also over, at about 20 ns for each.
 
 ## Rules that must always hold
 1. Drawing a sprite gives exactly the pixels that blending its original picture one pixel at a time would, however it's mirrored or colored.
@@ -23,19 +22,20 @@
 - The blend is source-over on the stored 8-bit values, with no gamma, and rounded once.
 - Only alpha 255 is solid, so shadows, smoke and soft edges never collide. A team's color multiplies the marked pixels.
 - A move (dx, dy) takes steps of one pixel, never diagonal. Its k-th sideways step is at time (2k - 1) / (2|dx|), and its k-th vertical one at (2k - 1) / (2|dy|). At equal times, sideways comes first.
-- A first touch is found on the path of the first sprite's move minus the second's. The second then stands where its own steps up to and including that moment put it, and the first where the path put it relative to the second.
+- A first touch is found on the path of the first sprite's move minus the second's. The second then stands where its own steps up to and including that moment put it, and the first where the path put it relative to the second. A graze that only the sprites' own steps would show isn't a touch.
 - A touch's time is in lowest terms, and is 0/1 at the start.
 - A moving scene's pairs are in order of time, then sideways before vertical, then of first index and of second. A touch stops nobody.
 - A slide drops each step that would collide and doesn't climb, and still tries the later ones. It names the obstacle that blocked the first dropped step of each kind, or that it's stuck in, and the lowest index if there are several. A stuck sprite isn't also reported as blocked.
 - A slide's climb is from 0 to 64 pixels, and is 0 unless given. Any other panics.
 - A sprite is standing when one step down would collide. If its sideways step would collide too, it takes that step and is lifted by the fewest pixels, from 1 up to the climb, that leave it free. Each later sideways step may climb again, and no lift goes outside the range of positions.
+- A lift needs room overhead at each pixel of its rise, and room in the range of positions for the move's remaining steps up, even if an obstacle would stop those.
 - A lift uses up none of the move's vertical steps, and only those bring the sprite back down.
 - A step that climbs names no obstacle. One that can't is blocked by the obstacle that the unlifted step would have hit.
 - Each part of a move is within ±1,000,000,000. A larger one panics, as does a move that would end outside the range of positions, or a list of moves that isn't as long as its scene. A slide's whole move counts, even if it's blocked or stuck.
 - Crossing empty space, or pushing against a wall, takes no longer as the move grows. Empty space is what lies outside the rectangles around sprites' solid pixels.
 - Sliding ten times as far, over ten times as many tiles, takes at most 25 times as long, in any direction and whatever order they're listed in.
 - A walk that's never blocked sideways takes at most three times as long with any climb as with none.
-- However its sizes are mixed, a still scene takes at most twice as long as the same sprites do as a moving scene with no moves. README.md gives two small exceptions.
+- However its sizes are mixed, a still scene takes at most twice as long as the same sprites do as a moving scene with no moves. The open question has two exceptions.
 - A mirrored sprite stays in its picture's rectangle, transparent margins included.
 - Collisions know nothing of a canvas or a clip, so sprites collide off the screen too.
 - A team color's alpha is ignored.

@@ -138,6 +138,7 @@ This also gives each of the game's 8,104 sprites a move of up to 30 pixels each 
 Crossing the space between sprites, or pushing against a wall or into a corner, takes about a microsecond or less, however long the move is. What takes time is what a move passes:
 
 - Each step is tried while the rectangles around two sprites' solid pixels overlap, though a large sprite's empty tiles are passed 128 steps at a time. Pressing on a floor while sliding along it takes about 0.15 microseconds for each pixel of floor.
+- **Large sprites that interlock can take seconds to pass.** Each of those steps compares the whole overlap again, so the time grows as the overlap's area times the number of steps for which it lasts. Take two combs that are solid in every other column, and move one right through the other, between its teeth. `first_touch` takes 18 ms to find no touch if they're 256 x 256, 1.2 s if they're 1024 x 1024, and 9 s if they're 2048 x 2048. So twice the width, height and move take eight times as long. `slide` and `moving_collisions` pay the same.
 - A slide looks at every obstacle once, which takes about 3 ns each. It looks again at those in the rectangle of its move, but the further away one is, the less often. So its time follows what it passes, in whatever order they're listed: a floor of 3,000 tiles of 16 x 16 takes 6 ms, and one of 30,000 takes 70 ms. An obstacle in that rectangle that stays a few hundred pixels away adds about 0.2 microseconds or less.
 - A climb adds little until a sideways step is blocked: walking 15,000 pixels along the lowest of 250 floors takes 1.4 ms with no climb, and 2 ms with any. From then on, that rectangle reaches as high as climbing at every sideways step would go. Going up 10,000 separate stairs in one slide takes about 25 ms. Finding that a wall is too high for a climb of 64 takes about 10 microseconds.
 - A scene's sprites are grouped by where they are at each time, so long moves cost little if they're few, or alike. If thousands cross the whole scene in every direction, many more pairs have to be tried: 8,000 such sprites take 80 ms where short moves take 5, and 100,000 take 6 s. That stops growing once the moves are longer than the scene.

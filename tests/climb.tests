@@ -99,6 +99,11 @@ test "a climb doesn't pass through a ceiling, though there's room above it" {
     == Slide { x: 8, y: 7 }
 }
 
+test "a lift needs room overhead where it rises, though the place that it would step to is free" {
+  expect slide(crate(), Move { dx: 8 }, [floor(), solid(4, 8, 0, 0), pebble()], climb: 1)
+    == Slide { x: 3, y: 8, blocked_sideways_by: 2 }
+}
+
 test "a climb doesn't slip through a diagonal wall" {
   wall = Pose { picture: art(["#..", ".#.", "..#"]), x: 3, y: 7 }
   expect slide(solid(1, 1, 0, 9), Move { dx: 8 }, [floor(), wall], climb: each(1, 64))

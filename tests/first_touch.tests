@@ -67,6 +67,23 @@ test "a dot hits another at the end of the longest move" {
     == touch((1_999_999_997, 2_000_000_000), :down, (far, far), (far, far), (far, far))
 }
 
+test "dots whose own steps would graze have no touch, since the second is held still" {
+  dot = block(1, 1).prepare()
+  expect dot.at(0, 0).first_touch(Move { dx: 2 }, dot.at(0, 1), Move { dx: 1, dy: -1 }) is none
+}
+
+test "combs slip through each other, unless their teeth line up" {
+  comb = art(["#.".repeat(128)].repeat(256)).prepare()
+  expect comb.at(1, -256).first_touch(Move { dy: 512 }, comb.at(0, 0)) is none
+  expect comb.at(2, -256).first_touch(Move { dy: 512 }, comb.at(0, 0)) == Touch {
+    time: Fraction { numerator: 1, denominator: 1024 },
+    direction: :down,
+    first_at: Point { x: 2, y: -255 },
+    second_at: Point { x: 0, y: 0 },
+    contact: Contact { count: 127, bounds: Rect { left: 2, top: 0, right: 255, bottom: 1 } },
+  }
+}
+
 test "a fast bullet hits a thin wall from every starting place" {
   (bullet, wall) = (block(4, 4).prepare(), block(2, 9).prepare())
   found = bullet.at(-4 - each(0..20), 0).first_touch(Move { dx: 20 }, wall.at(0, 0))
