@@ -123,7 +123,9 @@ The canvas is 8 MB of that memory. bench/main.stet times other sizes of sprite, 
 
 A sprite is kept as tiles of 128 x 128, with each visible pixel stored once. Its runs are cut into pieces of up to 16 pixels to be drawn, and the solid ones are also kept in columns, so that 16 rows are compared at once. Art that changes kind at every pixel, such as dithering, is the worst case for runs, and takes about 2.5 ns a pixel to draw. Two tiles that each have a row of more than six solid runs are turned into bits to be compared, which takes up to 1.5 ns for each pixel where their bounds overlap. So 2,000 dithered sprites of 64 x 64 take 6 ms to collide, where solid ones take 1 ms.
 
-`collisions` sorts a scene into cells whose size follows the mean sprite's. If the scene has many huge sprites, those are too large for a dense crowd of tiny ones, and it's then treated as a moving scene with no moves. That takes up to about a microsecond for each sprite, which can be 20 times as long as its sizes would take apart. So 100,000 dots take 6 ms, and 100,000 squares of 2048 x 2048 take 5 ms, but together they take about 150 ms. However its sizes are mixed, a scene takes at most twice as long as `moving_collisions` would with no moves. There are two exceptions, in scenes that are quick either way. A heap of up to a few hundred sprites, each within 128 x 128 and with few runs, is left to one core, which takes a few milliseconds. And `collisions` spends about 20 ns on a sprite with no solid pixel, which a moving scene skips.
+`collisions` sorts a scene into cells whose size follows the mean sprite's. Many huge sprites make the cells too large for a dense crowd of tiny ones, and the scene is then treated as a moving one with no moves. That takes up to about a microsecond for each sprite, which is 10 to 20 times as long as its sizes would take apart. So 100,000 dots take 6 ms, and 100,000 squares of 2048 x 2048 take 5 ms, but together they take about 150 ms.
+
+However its sizes are mixed, a scene takes at most twice as long as `moving_collisions` would with no moves. Two kinds of scene can be over that for other reasons, though they're quick either way. A heap of up to a few hundred sprites, each within 128 x 128 and with few runs, is left to one core, which takes a few milliseconds. And `collisions` spends about 20 ns on each sprite with no solid pixel, which a moving scene skips.
 
 ### With moves
     tmp/game 600 moving

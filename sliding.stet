@@ -358,8 +358,9 @@ fn Course.cross(self, zone: Zone, size: Int, from: Progress) -> Progress {
   var may_fly = from.steps == 0
   while @next_in(zone.offsets, progress) is not none {
     decreases (@path.length() - progress.steps, @climb - progress.headroom, Int(may_fly))
+
+    // Whichever zones it has been through, it's where the rule would have put it.
     invariant @has_made(progress), progress.follows(from)
-    invariant 0 < leeway.x <= most, 0 < leeway.y <= most
 
     if may_fly {
       (progress, may_fly) = (@fly(zone, progress), false)
@@ -439,7 +440,8 @@ fn Course.creep(self, zone: Zone, from: Progress) -> Progress {
   var progress = from, was_blocked = false
   while @next_in(zone.offsets, progress) is some(direction) {
     decreases (@path.length() - progress.steps, @climb - progress.headroom)
-    invariant @has_made(progress), progress.follows(from)
+
+    // After a dropped step, the next is along the other axis.
     invariant not was_blocked or @is_at_a_turn(progress)
 
     spec before = progress

@@ -272,7 +272,6 @@ proof fn still_touch_is_a_contact(touch: Touch, a: Placed, b: Placed) {
   claim scenes.is_contact(touch.contact, a, b), touch.time.numerator == 0, touch.direction is none
 
   prove touches.describes(touch, 0, a, path, b, still)
-  unfold touches.describes(touch, 0, a, path, b, still)
 }
 
 proof fn still_touches_are_collisions(
@@ -304,6 +303,5 @@ proof fn still_touches_are_collisions(
   } by {
     still_sprites_touch_at_once(scene[first], scene[second])
     unfold is_reported(touching, first, second)
-    unfold scenes.is_reported(found, first, second)
   }
 }

@@ -197,9 +197,6 @@ proof fn empty_zone_is_crossed(course: Course, zone: Zone) {
     == Slid { dx: path.dx, dy: path.dy, sideways: none, vertical: none }
 
   stays_near_its_line(path, path.length())
-  prove every step in 1..=path.length() { zone.offsets.has(path.x(step), path.y(step)) } by {
-    never_turns_back(path, step, path.length())
-  }
 
   free_steps_are_taken(course, zone, Progress {}, Offset { x: 0, y: 0 }, path.length())
 }
