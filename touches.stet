@@ -93,5 +93,11 @@ pub fn touch_after(steps: Int, a: Placed, a_move: Move, b: Placed, b_move: Move)
     y: second_at.y,
   }) else panic("two sprites still touch if both are moved alike")
 
-  Touch { time: instant.time(), direction, first_at, second_at, contact }
+  time = instant.time()
+
+  // These say that lowest terms are the same time. Leaving the prover to find that takes long.
+  prove path.is_timed(steps, time.numerator, time.denominator)
+  prove has_stepped(own.x, b_move.dx, time.numerator, time.denominator, with_tie: true)
+  prove has_stepped(own.y, b_move.dy, time.numerator, time.denominator, instant.is_vertical)
+  Touch { time, direction, first_at, second_at, contact }
 }
