@@ -1,6 +1,6 @@
 import random
 import sprites { Collision, Contact, Placed, Rect, Sprite }
-import ./pictures { art, block, random_team_picture }
+import ./pictures { art, block, random_team_picture, smoke }
 import ./plain { Pose }
 import ./poses { dots_among_beams }
 
@@ -130,6 +130,21 @@ test "a large sprite among small ones gives the plain version's collisions, thou
 test "dots among much larger sprites give the plain version's collisions" {
   var rng = random.new(1)
   expect_plain_collisions(dots_among_beams(edit rng, corner: each(0, (1 << 60) - 16)))
+}
+
+test "smoke, a crowd of dots and a row of huge squares give their few collisions in order" {
+  (cloud, dot) = (smoke().prepare(), block(1, 1).prepare())
+  (square, crate) = (block(2048, 2048).prepare(), block(16, 16).prepare())
+  var scene = [cloud.at(0, 0)].list()
+  for i in 0..400 { scene.push(dot.at(2 * (i % 20), 2 * (i / 20))) }
+  for k in 0..100 { scene.push(square.at(2048 + 2048 * k, 0)) }
+  scene.extend([dot.at(2, 0), crate.at(4090, -10)])
+
+  expect sprites.collisions(scene).map(hit => (Int(hit.first), Int(hit.second), hit.contact)) == [
+    (2, 501, Contact { count: 1, bounds: Rect { left: 2, top: 0, right: 3, bottom: 1 } }),
+    (401, 502, Contact { count: 36, bounds: Rect { left: 4090, top: 0, right: 4096, bottom: 6 } }),
+    (402, 502, Contact { count: 60, bounds: Rect { left: 4096, top: 0, right: 4106, bottom: 6 } }),
+  ]
 }
 
 // Four have enough in common for other cores to help. The dots keep the cells small, so that each

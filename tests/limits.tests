@@ -2,9 +2,9 @@
 // overflowing one of its narrow counts, which would panic.
 
 import sim
-import sprites { Canvas }
+import sprites { Canvas, Move }
 import tasks
-import ./pictures { art }
+import ./pictures { art, block }
 import ./plain { Pose }
 
 // Each pattern fills a tile with the most of something: pieces and slots, quads, or pixels.
@@ -47,4 +47,24 @@ test "a row that a sprite doesn't have, or too few or too many teams, is a panic
     var canvas = Canvas.new(1, 1, 0)
     canvas.draw_all([dot.at(0, 0), dot.at(0, 0)], List.filled(teams, u32(0)))
   }) fails tasks.StopReport { .. }
+}
+
+test "a canvas with too few pixels, or a place that's out of range, is a panic" {
+  sim.allow_panics(2)
+  dot = block(1, 1).prepare()
+  (count, x) = each((3, (1 << 60) + 1), (5, -(1 << 60) - 1))
+  expect tasks.isolated(() => {
+    Canvas { width: 2, height: 2, pixels: List.filled(count, u32(0)) }
+  }) fails tasks.StopReport { .. }
+
+  expect tasks.isolated(() => dot.at(x, 0).x) fails tasks.StopReport { .. }
+}
+
+test "a sprite can move as long as its corner ends within range" {
+  crate = block(16, 16).prepare()
+  placed = crate.at((1 << 60) - 5, -(1 << 60))
+  expect placed.can_move(Move { dx: 5 })
+  expect placed.can_move(Move { dx: -1_000_000_000, dy: 1_000_000_000 })
+  expect not placed.can_move(Move { dx: 6 })
+  expect not placed.can_move(Move { dy: -1 })
 }

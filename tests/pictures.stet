@@ -19,6 +19,11 @@ pub fn block(width: Length, height: Length) -> Picture {
   Picture { width, height, pixels: List.filled(width * height, pixel_for('#')) }
 }
 
+// It's as near to solid as it can be without colliding.
+pub fn smoke() -> Picture {
+  Picture { width: 4, height: 4, pixels: List.filled(16, sprites.rgba(90, 90, 90, 254)) }
+}
+
 table pixel_for(letter: u8) -> Pixel {
   '#'  => 0xffff_0000
   '+'  => 0x80ff_0000

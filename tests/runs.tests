@@ -40,6 +40,15 @@ test "a team mask of the wrong size is refused" {
   expect false
 }
 
+test "if both lists are the wrong size, the refusal names the pixels" {
+  _ = Sprite.new(2, 2, [0, 0, 0], team_mask: [true]) catch e {
+    expect "{e}" == "pixels should have 4 items, but has 3"
+    return
+  }
+
+  expect false
+}
+
 test "a team mask splits blend runs, but not copy runs" {
   expect art(["#TT#+tt."]).prepare().runs(0) == [:copy(4), :blend(1), :blend(2), :skip(1)]
 }

@@ -2,7 +2,7 @@ import random
 import sim
 import sprites { Move, Slide }
 import tasks
-import ./pictures { art, block }
+import ./pictures { art, block, smoke }
 import ./plain { Pose }
 import ./poses { random_move, random_pose, scene_of, sparse_pose }
 
@@ -49,6 +49,27 @@ test "the first dropped step names its lowest obstacle, though a later step meet
   obstacles = [dot.at(2, 1), dot.at(1, 1), dot.at(0, 1)]
   expect crate.at(0, 0).slide(Move { dx: 1, dy: 4 }, obstacles)
     == Slide { x: 1, y: 0, blocked_vertically_by: 1 }
+}
+
+test "a mirrored sprite is stopped where its solid pixel then lies" {
+  (mover, dot) = (art(["#.."]).prepare(), block(1, 1).prepare())
+  (mirror_x, x) = each((false, 5), (true, 3))
+  expect mover.at(0, 0, mirror_x).slide(Move { dx: 10 }, [dot.at(6, 0)])
+    == Slide { x, y: 0, blocked_sideways_by: 0 }
+}
+
+test "smoke stops nothing, and nothing stops it" {
+  (cloud, dot) = (smoke().prepare(), block(1, 1).prepare())
+  expect dot.at(1, 1).slide(Move { dx: 10 }, [cloud.at(0, 0), dot.at(8, 1)])
+    == Slide { x: 7, y: 1, blocked_sideways_by: 1 }
+  expect cloud.at(0, 0).slide(Move { dx: 10 }, [dot.at(1, 1), dot.at(8, 1)])
+    == Slide { x: 10, y: 0 }
+}
+
+test "a dot that rises to a ceiling slides along it, with or without a climb" {
+  (dot, ceiling) = (block(1, 1).prepare(), block(9, 1).prepare())
+  expect dot.at(0, 0).slide(Move { dx: -2, dy: -6 }, [ceiling.at(-4, -3)], climb: each(0, 64))
+    == Slide { x: -2, y: -2, blocked_vertically_by: 0 }
 }
 
 test "a slide that's too long, or that would end out of range, is a panic even if it's stuck" {
