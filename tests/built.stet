@@ -6,7 +6,7 @@ import random { Rng }
 import sprites { Canvas, Length, Move, Rect }
 import ./pictures { Picture, random_team_picture }
 import ./plain { Pose }
-import ./poses { dots_among_beams, random_move, random_pose, rough_ground, scene_of }
+import ./poses { Cast, dots_among_beams, random_move, random_pose, rough_ground }
 
 // Work that's shared among the cores is done this often, since they may divide it up differently.
 const repeats = 20
@@ -43,8 +43,7 @@ fn any_poses(edit rng: Rng, count: Size, width: Length, height: Length) -> List<
 fn check_drawing(seed: u64, count: Size, width: Length, height: Length) {
   var rng = random.new(seed)
   poses = any_poses(edit rng, count, width, height)
-  prepared = poses.map(pose => pose.picture.prepare())
-  (scene, teams) = (scene_of(prepared, poses), poses.filter_map(pose => pose.team))
+  (scene, teams) = (Cast(poses).scene(), poses.filter_map(pose => pose.team))
   clip = Rect {
     left: rng.below(width / 4 + 3) - width / 8 - 1,
     top: rng.below(height / 4 + 3) - height / 8 - 1,
@@ -70,14 +69,14 @@ fn check_drawing(seed: u64, count: Size, width: Length, height: Length) {
   }
 }
 
-fn check_collisions(seed: u64, count: Size, width: Length, height: Length) {
+fn check_scattered(seed: u64, count: Size, width: Length, height: Length) {
   var rng = random.new(seed)
-  check_collisions_of(any_poses(edit rng, count, width, height), seed)
+  check_collisions(any_poses(edit rng, count, width, height), seed)
 }
 
 fn check_mixed_sizes(seed: u64) {
   var rng = random.new(seed)
-  check_collisions_of(dots_among_beams(edit rng, corner: 0), seed)
+  check_collisions(dots_among_beams(edit rng, corner: 0), seed)
 }
 
 // Large and intricate sprites in a heap, whose pairs are shared among the cores.
@@ -88,12 +87,12 @@ fn check_heap(seed: u64) {
     Pose { picture: random_team_picture(edit rng, side, side), x: rng.below(60), y: rng.below(60) }
   })
 
-  check_collisions_of(poses, seed)
+  check_collisions(poses, seed)
 }
 
-fn check_collisions_of(poses: [Pose], seed: u64) {
-  prepared = poses.map(pose => pose.picture.prepare())
-  scene = scene_of(prepared, poses)
+// Compares the whole scene, and then each of its pairs alone.
+fn check_collisions(poses: [Pose], seed: u64) {
+  scene = Cast(poses).scene()
   expected = plain.collisions(poses)
   for _ in 0..repeats {
     if sprites.collisions(scene) != expected { fail Differs { what: "collisions", seed } }
@@ -118,8 +117,7 @@ fn check_moves(seed: u64, count: Size, side: Length, longest: Int) {
   var rng = random.new(seed)
   poses = any_poses(edit rng, count, side, side)
   moves = poses.map(_ => random_move(edit rng, longest))
-  prepared = poses.map(pose => pose.picture.prepare())
-  scene = scene_of(prepared, poses)
+  scene = Cast(poses).scene()
   expected = plain.moving_collisions(poses, moves)
   for _ in 0..repeats {
     if sprites.moving_collisions(scene, moves) != expected {
@@ -142,8 +140,7 @@ fn check_moves(seed: u64, count: Size, side: Length, longest: Int) {
 fn check_climbing(seed: u64) {
   var rng = random.new(seed)
   ground = rough_ground(edit rng, columns: 100, roughness: [1, 4, 40][rng.below(3)])
-  prepared = ground.map(pose => pose.picture.prepare())
-  obstacles = scene_of(prepared, ground)
+  obstacles = Cast(ground).scene()
   picture = random_team_picture(edit rng, 1 + rng.below(6), 1 + rng.below(6))
   (walker, pose) = (picture.prepare(), Pose { picture, x: 0, y: -picture.height })
   for climb in [1, 4, rng.below(65), 64] {
@@ -158,10 +155,9 @@ fn check_crowd(seed: u64) {
   var rng = random.new(seed)
   poses = List.filled_by(900, _ => random_pose(edit rng, spread: 3))
   moves = poses.map(_ => random_move(edit rng, 6))
-  prepared = poses.map(pose => pose.picture.prepare())
   expected = plain.moving_collisions(poses, moves)
   if expected.size <= 1 << 14 { panic("the crowd has only {expected.size} touches") }
-  if sprites.moving_collisions(scene_of(prepared, poses), moves) != expected {
+  if sprites.moving_collisions(Cast(poses).scene(), moves) != expected {
     fail Differs { what: "moving_collisions", seed }
   }
 }
@@ -190,7 +186,7 @@ fn main() {
   check_every_tint()
   for seed in 0..u64(300) {
     check_drawing(seed, count: 8, width: 1 + Int(seed % 60), height: 1 + Int(seed % 23))
-    check_collisions(seed, count: 8, width: 30, height: 30)
+    check_scattered(seed, count: 8, width: 30, height: 30)
     check_moves(seed, count: 6, side: 80, longest: if seed % 10 == 0 { 400 } else { 40 })
     check_climbing(seed)
   }
@@ -198,7 +194,7 @@ fn main() {
   // These are large enough to be shared among the cores, in bands and in batches.
   for seed in 1000..u64(1005) {
     check_drawing(seed, count: 600, width: 203, height: 301)
-    check_collisions(seed, count: 1100, width: 1200, height: 700)
+    check_scattered(seed, count: 1100, width: 1200, height: 700)
     check_mixed_sizes(seed)
     check_heap(seed)
   }

@@ -2,16 +2,10 @@ import random
 import sprites { Collision, Contact, Placed, Rect, Sprite }
 import ./pictures { art, block, random_team_picture, smoke }
 import ./plain { Pose }
-import ./poses { dots_among_beams }
+import ./poses { Cast, dots_among_beams }
 
 fn expect_plain_collisions(poses: [Pose]) {
-  prepared = poses.map(pose => pose.picture.prepare())
-  var scene = List<Placed>()
-  for i, pose in poses {
-    scene.push(prepared[i].at(pose.x, pose.y, pose.mirror_x, pose.mirror_y))
-  }
-
-  expect sprites.collisions(scene) == plain.collisions(poses)
+  expect sprites.collisions(Cast(poses).scene()) == plain.collisions(poses)
 }
 
 test "only the pairs whose solid pixels meet are reported" {

@@ -2,11 +2,11 @@ import random { Rng }
 import sprites { Canvas, Contact, Rect, Sprite }
 import ./pictures { Picture, art, random_team_picture }
 import ./plain { Pose }
+import ./poses { Cast }
 
 fn expect_plain_contact(a: Pose, b: Pose) {
-  (a_sprite, b_sprite) = (a.picture.prepare(), b.picture.prepare())
-  first = a_sprite.at(a.x, a.y, a.mirror_x, a.mirror_y)
-  second = b_sprite.at(b.x, b.y, b.mirror_x, b.mirror_y)
+  scene = Cast([a, b]).scene()
+  (first, second) = (scene[0], scene[1])
 
   expected = plain.contact(a, b)
   expect first.contact(second) == expected and second.contact(first) == expected
@@ -22,7 +22,8 @@ fn expect_plain_contact(a: Pose, b: Pose) {
   expect pixels == plain.shared_pixels(a, b)
 }
 
-fn random_pose(edit rng: Rng) -> Pose {
+// A picture with a team mask, so near the origin that two of them usually overlap.
+fn overlapping_pose(edit rng: Rng) -> Pose {
   Pose {
     picture: random_team_picture(edit rng, rng.below(40), rng.below(12)),
     x: rng.below(20) - 10,
@@ -78,7 +79,7 @@ test "random sprites with crowded rows give the plain version's contact" (seed: 
   var rng = random.new(seed)
   poses = List.filled_by(2, _ => {
     pixels = List.filled_by(60 * 4, _ => if rng.chance(0.5) { u32(0xff00_0000) } else { 0 })
-    Pose { ..random_pose(edit rng), picture: Picture { width: 60, height: 4, pixels } }
+    Pose { ..overlapping_pose(edit rng), picture: Picture { width: 60, height: 4, pixels } }
   })
 
   expect_plain_contact(poses[0], poses[1])
@@ -91,7 +92,7 @@ test "speckled sprites give the plain version's contact, across words and strips
     density = [0.08, 0.5, 0.92][rng.below(3)]
     pixels =
       List.filled_by(width * height, _ => if rng.chance(density) { u32(0xff00_0000) } else { 0 })
-    Pose { ..random_pose(edit rng), picture: Picture { width, height, pixels } }
+    Pose { ..overlapping_pose(edit rng), picture: Picture { width, height, pixels } }
   })
 
   expect_plain_contact(poses[0], poses[1])
@@ -116,7 +117,12 @@ test "tall and wide sprites give the plain version's contact, across strips and 
       (short, long, near, far)
     }
 
-    Pose { ..random_pose(edit rng), picture: random_team_picture(edit rng, width, height), x, y }
+    Pose {
+      ..overlapping_pose(edit rng),
+      picture: random_team_picture(edit rng, width, height),
+      x,
+      y,
+    }
   })
 
   expect_plain_contact(poses[0], poses[1])
@@ -141,15 +147,14 @@ test "sprites collide at the ends of the coordinates, but not from one end to th
 
 test "random sprites give the plain version's contact" (seed: u64) {
   var rng = random.new(seed)
-  expect_plain_contact(random_pose(edit rng), random_pose(edit rng))
+  expect_plain_contact(overlapping_pose(edit rng), overlapping_pose(edit rng))
 }
 
 test "sprites collide where they're seen to be solid" (seed: u64) {
   var rng = random.new(seed)
-  (a, b) = (random_pose(edit rng), random_pose(edit rng))
-  (a_sprite, b_sprite) = (a.picture.prepare(), b.picture.prepare())
-  first = a_sprite.at(a.x + 10, a.y + 3, a.mirror_x, a.mirror_y)
-  second = b_sprite.at(b.x + 10, b.y + 3, b.mirror_x, b.mirror_y)
+  poses = List.filled_by(2, _ => overlapping_pose(edit rng))
+  scene = Cast(poses.map(pose => Pose { ..pose, x: pose.x + 10, y: pose.y + 3 })).scene()
+  (first, second) = (scene[0], scene[1])
 
   var a_seen = Canvas.new(60, 18, 0), b_seen = Canvas.new(60, 18, 0)
   a_seen.draw(first, team: 0x00ff_0000)

@@ -2,6 +2,7 @@ import random { Rng }
 import sprites { Canvas, Length, Rect }
 import ./pictures { art, random_picture, random_team_picture }
 import ./plain { Pose }
+import ./poses { Cast }
 
 const blue: u32 = 0xff00_00ff
 const red: u32 = 0xffff_0000
@@ -12,8 +13,7 @@ fn noisy_canvas(edit rng: Rng, width: Length, height: Length) -> Canvas {
 }
 
 fn expect_plain_pixels(background: Canvas, pose: Pose, clip: Rect? = none) {
-  sprite = pose.picture.prepare()
-  placed = sprite.at(pose.x, pose.y, pose.mirror_x, pose.mirror_y)
+  placed = Cast([pose]).scene()[0]
   var drawn = copy background, expected = copy background
   match (pose.team, clip) {
     (some(team), some(rect)) => drawn.draw(placed, team, rect)

@@ -4,7 +4,7 @@ import sprites { Contact, Direction, Fraction, Move, Point, Rect, Sprite, Touch 
 import tasks
 import ./pictures { art, block }
 import ./plain { Pose }
-import ./poses { random_move, random_pose, scene_of, sparse_pose }
+import ./poses { Cast, random_move, random_pose, sparse_pose }
 
 // A touch whose contact is `count` pixels in a row, from `corner`.
 fn touch(
@@ -115,8 +115,7 @@ test "a move that's too long, or that would end out of range, is a panic" {
 }
 
 fn expect_plain_touch(a: Pose, a_move: Move, b: Pose, b_move: Move) {
-  prepared = [a.picture.prepare(), b.picture.prepare()]
-  scene = scene_of(prepared, [a, b])
+  scene = Cast([a, b]).scene()
   expect scene[0].first_touch(a_move, scene[1], b_move) == plain.first_touch(a, a_move, b, b_move)
 }
 

@@ -4,7 +4,7 @@ import sprites { Collision, Move, MovingCollision, Placed, Rect }
 import tasks
 import ./pictures { block }
 import ./plain
-import ./poses { random_move, random_pose, scene_of }
+import ./poses { Cast, random_move, random_pose }
 
 const far = 1_000_000_000
 
@@ -79,8 +79,7 @@ test "random scenes give the plain version's touches, and with no moves, their c
   var rng = random.new(seed)
   poses = List.filled_by(rng.below(20), _ => random_pose(edit rng, spread: 9))
   moves = poses.map(_ => random_move(edit rng, 7))
-  prepared = poses.map(pose => pose.picture.prepare())
-  scene = scene_of(prepared, poses)
+  scene = Cast(poses).scene()
   expect sprites.moving_collisions(scene, moves) == plain.moving_collisions(poses, moves)
 
   still = sprites.moving_collisions(scene, moves.map(_ => Move {}))
@@ -96,8 +95,7 @@ test "a scene with long moves has just the touches that its pairs do" (seed: u64
   poses = List.filled_by(rng.below(30), _ => random_pose(edit rng, spread: 30))
   shared = random_move(edit rng, far)
   moves = poses.map(_ => [shared, Move {}, random_move(edit rng, far)][rng.below(3)])
-  prepared = poses.map(pose => pose.picture.prepare())
-  scene = scene_of(prepared, poses)
+  scene = Cast(poses).scene()
 
   var expected = List<MovingCollision>()
   for first in 0..scene.size {

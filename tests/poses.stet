@@ -5,6 +5,22 @@ import sprites { Length, Move, Placed, Sprite }
 import ./pictures { Picture, block, random_picture }
 import ./plain { Pose }
 
+// Some poses, with their pictures prepared for the package. A scene borrows its sprites from this.
+pub type Cast { poses: List<Pose>, prepared: List<Sprite> }
+
+pub fn Cast.new(take poses: List<Pose>) -> Cast {
+  Cast { prepared: poses.map(pose => pose.picture.prepare()), poses }
+}
+
+pub fn Cast.scene(self) -> List<Placed> {
+  var scene = List<Placed>()
+  for i, pose in @poses {
+    scene.push(@prepared[i].at(pose.x, pose.y, pose.mirror_x, pose.mirror_y))
+  }
+
+  scene
+}
+
 // A small picture within `spread` of the origin, which may have no pixels at all.
 pub fn random_pose(edit rng: Rng, spread: Int) -> Pose {
   Pose {
@@ -59,15 +75,6 @@ pub fn rough_ground(edit rng: Rng, columns: Size, roughness: Int) -> List<Pose> 
 
   rng.shuffle(edit ground)
   ground
-}
-
-pub fn scene_of(prepared: [Sprite], poses: [Pose]) -> List<Placed> {
-  var scene = List<Placed>()
-  for i, pose in poses {
-    scene.push(prepared[i].at(pose.x, pose.y, pose.mirror_x, pose.mirror_y))
-  }
-
-  scene
 }
 
 // A dense crowd of dots, among so many long beams and poles that a grid's cells are too large for

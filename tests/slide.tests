@@ -4,7 +4,8 @@ import sprites { Move, Slide }
 import tasks
 import ./pictures { art, block, smoke }
 import ./plain { Pose }
-import ./poses { random_move, random_pose, scene_of, sparse_pose }
+import ./poses { random_move, random_pose, sparse_pose }
+import ./slide_helpers { checked_slide }
 
 const far = 1_000_000_000
 
@@ -83,18 +84,11 @@ test "a slide that's too long, or that would end out of range, is a panic even i
   ])) fails tasks.StopReport { .. }
 }
 
-fn expect_plain_slide(pose: Pose, move: Move, obstacles: [Pose]) {
-  poses = [pose].list() + obstacles
-  prepared = poses.map(each => each.picture.prepare())
-  scene = scene_of(prepared, poses)
-  expect scene[0].slide(move, scene[1..]) == plain.slide(pose, move, obstacles)
-}
-
 test "random obstacles give the plain version's slide" (seed: u64) {
   var rng = random.new(seed)
   obstacles = List.filled_by(rng.below(14), _ => random_pose(edit rng, spread: 9))
   for _ in 0..4 {
-    expect_plain_slide(random_pose(edit rng, spread: 9), random_move(edit rng, 25), obstacles)
+    _ = checked_slide(random_pose(edit rng, spread: 9), random_move(edit rng, 25), obstacles)
   }
 }
 
@@ -105,7 +99,7 @@ test "a long slide over a floor of many pieces is the plain version's" (seed: u6
   })
 
   move = Move { dx: rng.below(1001) - 500, dy: rng.below([3, 30, 300][rng.below(3)]) }
-  expect_plain_slide(Pose { picture: art(["##"]), x: rng.below(400) - 200, y: 0 }, move, floor)
+  _ = checked_slide(Pose { picture: art(["##"]), x: rng.below(400) - 200, y: 0 }, move, floor)
 }
 
 test "a slide through long sprites that are mostly empty is the plain version's" (seed: u64) {
@@ -118,6 +112,6 @@ test "a slide through long sprites that are mostly empty is the plain version's"
   }
 
   (long, small) = (sparse_pose(edit rng, width, height), random_pose(edit rng, spread: 2))
-  expect_plain_slide(small, move, [long, sparse_pose(edit rng, width, height)])
-  expect_plain_slide(long, move, [small])
+  _ = checked_slide(small, move, [long, sparse_pose(edit rng, width, height)])
+  _ = checked_slide(long, move, [small])
 }
