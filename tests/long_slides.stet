@@ -22,7 +22,7 @@ fn Pieces.walks(self, dx: Int, dy: Int, tiles: [Placed], climb: Climb, y: Int) -
     == Slide { x: dx, y, blocked_vertically_by: 0 }
 }
 
-fn Pieces.floor_keeps_pace(self, climb: Climb) -> Bool {
+fn Pieces.floor_is_quick(self, climb: Climb) -> Bool {
   (short, long) = (@tiles(3000), @tiles(30_000))
   is_within(
     "a floor of 30,000 tiles, with a climb of {climb},",
@@ -32,7 +32,7 @@ fn Pieces.floor_keeps_pace(self, climb: Climb) -> Bool {
   )
 }
 
-fn Pieces.stairs_keep_pace(self) -> Bool {
+fn Pieces.stairs_are_quick(self) -> Bool {
   (short, long) = (@tiles(1000, rise: 1), @tiles(10_000, rise: 1))
   is_within(
     "a flight of 10,000 stairs",
@@ -42,7 +42,7 @@ fn Pieces.stairs_keep_pace(self) -> Bool {
   )
 }
 
-fn Pieces.lowest_floor_keeps_pace(self, climb: Climb) -> Bool {
+fn Pieces.lowest_floor_is_quick(self, climb: Climb) -> Bool {
   var floors = List<Placed>()
   for i in 0..250_000 { floors.push(@tile.at(16 * (i % 1000), -64 * (i / 1000))) }
 
@@ -128,7 +128,7 @@ fn Pieces.crosses(self, level: Level, count: Size, obstacles: [Placed]) -> Bool 
   }
 }
 
-fn Pieces.level_keeps_pace(self, level: Level, edit rng: Rng) -> Bool {
+fn Pieces.level_is_quick(self, level: Level, edit rng: Rng) -> Bool {
   (short, long) = (@lay(level, 1000, edit rng), @lay(level, 10_000, edit rng))
   is_within(
     "ten times as much of {level.name()}",
@@ -213,18 +213,18 @@ fn main() -> u8 {
   }
 
   var verdicts: List<Bool> = [
-    pieces.floor_keeps_pace(climb: 0),
-    pieces.floor_keeps_pace(climb: 4),
-    pieces.stairs_keep_pace(),
-    pieces.lowest_floor_keeps_pace(climb: 4),
-    pieces.lowest_floor_keeps_pace(climb: 64),
+    pieces.floor_is_quick(climb: 0),
+    pieces.floor_is_quick(climb: 4),
+    pieces.stairs_are_quick(),
+    pieces.lowest_floor_is_quick(climb: 4),
+    pieces.lowest_floor_is_quick(climb: 64),
   ]
 
   var rng = random.new(1)
   for terrain in Terrain.all {
     for _ in 0..3 {
       level = Level.draw(edit rng, terrain)
-      verdicts.push(pieces.level_keeps_pace(level, edit rng))
+      verdicts.push(pieces.level_is_quick(level, edit rng))
       verdicts.push(pieces.far_obstacles_add_little(level, edit rng))
     }
   }

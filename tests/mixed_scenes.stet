@@ -6,7 +6,7 @@ import sprites { Collision, Contact, Length, Move, Placed, Rect, Sprite }
 import ./pictures { block }
 import ./timing { is_within }
 
-fn keeps_pace(what: Str, scene: [Placed], expected: [Collision]) -> Bool {
+fn is_near_moving_time(what: Str, scene: [Placed], expected: [Collision]) -> Bool {
   moves = scene.map(_ => Move {})
   is_within(
     what,
@@ -16,7 +16,7 @@ fn keeps_pace(what: Str, scene: [Placed], expected: [Collision]) -> Bool {
   )
 }
 
-fn dots_among_squares_keep_pace() -> Bool {
+fn dots_among_squares_are_quick() -> Bool {
   (dot, square) = (block(1, 1).prepare(), block(2048, 2048).prepare())
   var scene = List<Placed>()
   for i in 0..100_000 { scene.push(dot.at(2 * (i % 400), 2 * (i / 400))) }
@@ -27,7 +27,9 @@ fn dots_among_squares_keep_pace() -> Bool {
   scene.push(dot.at(2048, 0))
 
   contact = Contact { count: 1, bounds: Rect { left: 2048, top: 0, right: 2049, bottom: 1 } }
-  keeps_pace("dots among squares", scene, [Collision { first: 100_000, second: 200_000, contact }])
+  is_near_moving_time("dots among squares", scene, [
+    Collision { first: 100_000, second: 200_000, contact },
+  ])
 }
 
 table Kind  | width: Length | height: Length | is_dithered: Bool {
@@ -63,7 +65,7 @@ fn add_crowd(edit scene: List<Placed>, sprite: Sprite, count: Size, gap: Int, le
 }
 
 // Two or three crowds of any kinds and sizes, which are far apart.
-fn crowds_keep_pace(prepared: [Sprite], edit rng: Rng) -> Bool {
+fn crowds_are_quick(prepared: [Sprite], edit rng: Rng) -> Bool {
   var scene = List<Placed>(), what = "crowds of"
   for crowd in 0..2 + rng.below(2) {
     kind = Kind.all[rng.below(if crowd == 0 { 2 } else { Kind.all.size })]
@@ -73,11 +75,11 @@ fn crowds_keep_pace(prepared: [Sprite], edit rng: Rng) -> Bool {
   }
 
   if rng.chance(0.5) { rng.shuffle(edit scene) }
-  keeps_pace(what, scene, [])
+  is_near_moving_time(what, scene, [])
 }
 
 // A few sprites of two kinds are heaped on one spot, beside a crowd of dots.
-fn heap_keeps_pace(prepared: [Sprite], edit rng: Rng) -> Bool {
+fn heap_is_quick(prepared: [Sprite], edit rng: Rng) -> Bool {
   (kinds, count) = (List.filled_by(2, _ => Kind.all[2 + rng.below(6)]), [2, 6, 24][rng.below(3)])
   var scene = List<Placed>()
   for i in 0..count {
@@ -91,14 +93,18 @@ fn heap_keeps_pace(prepared: [Sprite], edit rng: Rng) -> Bool {
 
   dots = [500, 3000][rng.below(2)]
   add_crowd(edit scene, prepared[Int(Kind.dot)], dots, gap: 1, left: 1 << 32)
-  keeps_pace("a heap of {count} {kinds[0]} and {kinds[1]} beside {dots} dots", scene, expected)
+  is_near_moving_time(
+    "a heap of {count} {kinds[0]} and {kinds[1]} beside {dots} dots",
+    scene,
+    expected,
+  )
 }
 
 fn main() -> u8 {
-  var verdicts: List<Bool> = [dots_among_squares_keep_pace()], rng = random.new(1)
+  var verdicts: List<Bool> = [dots_among_squares_are_quick()], rng = random.new(1)
   prepared = Kind.all.map(kind => kind.prepare())
-  for _ in 0..40 { verdicts.push(crowds_keep_pace(prepared, edit rng)) }
-  for _ in 0..20 { verdicts.push(heap_keeps_pace(prepared, edit rng)) }
+  for _ in 0..40 { verdicts.push(crowds_are_quick(prepared, edit rng)) }
+  for _ in 0..20 { verdicts.push(heap_is_quick(prepared, edit rng)) }
 
   if verdicts.has(false) { 1 } else { 0 }
 }
