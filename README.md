@@ -171,7 +171,7 @@ These hold for every picture, position, mirroring, team color, clip, move, climb
 
 ## What's only tested
 - **That valid calls return.** The tests in tests/ compare them with the pixel-by-pixel version in tests/plain.stet, at every offset of some small sprites, on random scenes, and on tiles that are as full as they can be.
-- **That the built code gives those answers on any number of cores.** test/built.sh compares each call that draws, collides or moves with the plain version, mirrored, clipped and in teams' colors. It does so on 1, 2, 3 and 8 cores, both with and without AVX-512, if the processor has that. test/bench_answers.sh tries the blend on every value, and thousands of sprites on a full screen.
+- **That the built code gives those answers on any number of cores.** test/built.sh compares each call that draws, collides or moves with the plain version, mirrored, clipped and in teams' colors. It does so on 1, 2, 3 and 8 cores, both with and without AVX-512, if the processor has that. It tries the blend on every value too, and test/bench_answers.sh tries thousands of sprites on a full screen.
 - **That collisions stay quick.** pairs.tests counts the pairs that are tried among evenly spaced sprites, and test/dithered_contacts.sh times dithered ones beside the plain version. test/mixed_scenes.sh times scenes of mixed sizes beside the same moving scenes with no moves.
 - **That long moves stay quick.** test/long_moves.sh times the longest moves beside shorter ones, with climbs too, and trails.tests counts the groups that meet. test/long_slides.sh times slides over floors, walls, stairs and stepping stones, beside shorter ones and among far obstacles. It also times walks with a climb beside those with none.
 - **That a moving scene with no moves gives what `collisions` does,** and that a move or a climb that's out of range panics.

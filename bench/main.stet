@@ -135,63 +135,7 @@ fn compare(count: Size, size: Length, rounds: Int) -> Bool {
     and found.map(c => (Int(c.first), Int(c.second), c.contact.count)) == expected_pairs
 }
 
-// Draws every value of a channel at every alpha over every value. The rows are blended as long
-// runs, or if `step` is 2, as soft edges.
-fn blends_every_value(step: Int) -> Bool {
-  pixels = List.filled_by(256 * step * 256, at => {
-    (level, alpha) = (u8(at / step % 256), u8(at / step / 256))
-    if at % step == 0 { sprites.rgba(level, 255 - level, level ^ 85, alpha) } else { 0 }
-  })
-
-  sprite = Sprite.new(256 * step, 256, pixels) catch _ { return false }
-  for under in 0..256 {
-    background = sprites.rgba(u8(under), u8(under), u8(under), u8(under))
-    var canvas = Canvas.new(sprite.width, sprite.height, background)
-    canvas.draw(sprite.at(0, 0))
-    for at, pixel in pixels {
-      alpha = Int(pixel >> 24)
-      for shift in 0..32 by 8 {
-        over = Int(((pixel | 0xff00_0000) >> shift) & 255)
-        expected = (over * alpha + under * (255 - alpha) + 127) / 255
-        if ((canvas.pixels[at] >> shift) & 255) != expected { return false }
-      }
-    }
-  }
-
-  true
-}
-
-// Draws a diagonal of stars on a canvas that's large enough for the most bands that there can be.
-fn draws_a_large_canvas() -> Bool {
-  picture = star(300, 5)
-  sprite = Sprite.new(picture.size, picture.size, picture.pixels) catch _ { return false }
-  var drawn = Canvas.new(8192, 2112, 0xff20_3040), expected = copy drawn, scene = List<Placed>()
-  for i in -2..22 {
-    scene.push(sprite.at(400 * i, 100 * i))
-    plain_draw(edit expected, picture, Actor {
-      picture: 0,
-      x: 400 * i,
-      y: 100 * i,
-      mirror_x: false,
-      team: 0xffff_ffff,
-    })
-  }
-
-  drawn.draw_all(scene)
-  drawn == expected
-}
-
 fn main() -> u8 {
-  if not draws_a_large_canvas() {
-    Log.line("a large canvas differs from the plain code's")
-    return 1
-  }
-
-  if not (blends_every_value(step: 1) and blends_every_value(step: 2)) {
-    Log.line("a blend differs from the formula")
-    return 1
-  }
-
   for (count, size) in [(5000, 16), (2000, 32), (5000, 32), (2000, 64), (100, 512)] {
     if not compare(count, size, rounds: 10) {
       Log.line("the runs and the plain code disagree")

@@ -3,8 +3,8 @@
 // one for each set of instructions and on several numbers of cores.
 
 import random { Rng }
-import sprites { Canvas, Length, Move, Rect }
-import ./pictures { Picture, random_team_picture }
+import sprites { Canvas, Length, Move, Rect, Sprite }
+import ./pictures { Picture, random_picture, random_team_picture }
 import ./plain { Pose }
 import ./poses { Cast, dots_among_beams, random_move, random_pose, rough_ground }
 
@@ -182,7 +182,48 @@ fn check_every_tint() {
   }
 }
 
+// Draws every value of a channel at every alpha over every value. The rows are blended as long
+// runs, or if `step` is 2, as soft edges.
+fn check_every_blend(step: Int) {
+  pixels = List.filled_by(256 * step * 256, at => {
+    (level, alpha) = (u8(at / step % 256), u8(at / step / 256))
+    if at % step == 0 { sprites.rgba(level, 255 - level, level ^ 85, alpha) } else { 0 }
+  })
+
+  sprite = Sprite.new(256 * step, 256, pixels)
+  for under in 0..256 {
+    background = sprites.rgba(u8(under), u8(under), u8(under), u8(under))
+    var canvas = Canvas.new(sprite.width, sprite.height, background)
+    canvas.draw(sprite.at(0, 0))
+    for at, pixel in pixels {
+      alpha = Int(pixel >> 24)
+      for shift in 0..32 by 8 {
+        over = Int(((pixel | 0xff00_0000) >> shift) & 255)
+        expected = (over * alpha + under * (255 - alpha) + 127) / 255
+        if ((canvas.pixels[at] >> shift) & 255) != expected {
+          fail Differs { what: "a blend", seed: u64(under) }
+        }
+      }
+    }
+  }
+}
+
+// Draws a diagonal of sprites on a canvas that's large enough for the most bands that there can be.
+fn check_large_canvas(seed: u64) {
+  var rng = random.new(seed)
+  poses = List.filled_by(24, i => {
+    Pose { picture: random_picture(edit rng, 300, 300), x: 400 * (i - 2), y: 100 * (i - 2) }
+  })
+
+  var drawn = Canvas.new(8192, 2112, 0xff20_3040), expected = copy drawn
+  for pose in poses { plain.draw(edit expected, pose) }
+  drawn.draw_all(Cast(poses).scene())
+  if drawn != expected { fail Differs { what: "a large canvas", seed } }
+}
+
 fn main() {
+  check_every_blend(step: 1)
+  check_every_blend(step: 2)
   check_every_tint()
   for seed in 0..u64(300) {
     check_drawing(seed, count: 8, width: 1 + Int(seed % 60), height: 1 + Int(seed % 23))
@@ -201,4 +242,5 @@ fn main() {
 
   check_moves(2000, count: 300, side: 600, longest: 30)
   check_crowd(2001)
+  check_large_canvas(2002)
 }
