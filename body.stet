@@ -107,14 +107,14 @@ pub fn Body.new(cuts: [Cut], patch: ProofOnly<Patch>) -> Body {
   body
 }
 
-data Run { y: u8, left: u8, right: u8, slot: u8 }
+data SolidRun { y: u8, left: u8, right: u8, slot: u8 }
 
 // Joins the solid cuts into whole runs again.
-fn solid_runs(cuts: [Cut], patch: ProofOnly<Patch>) -> List<Run> {
+fn solid_runs(cuts: [Cut], patch: ProofOnly<Patch>) -> List<SolidRun> {
   proved require patch.is_cut_into(cuts)
   claim are_solid_runs(result, patch), hold_all_solid(result, patch)
 
-  var runs = List<Run>()
+  var runs = List<SolidRun>()
   for done, cut in cuts {
     invariant are_joined(runs, cuts, done, patch)
 
@@ -130,7 +130,7 @@ fn solid_runs(cuts: [Cut], patch: ProofOnly<Patch>) -> List<Run> {
       slot = last.slot + 1
     }
 
-    runs.push(Run { y: cut.y, left: cut.x, right: cut.x + cut.length, slot })
+    runs.push(SolidRun { y: cut.y, left: cut.x, right: cut.x + cut.length, slot })
   }
 
   runs

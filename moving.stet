@@ -3,7 +3,7 @@
 part proofs/moving
 
 import parallel
-import ./path { Instant, Move, Path, stays_near_its_line }
+import ./path { Moment, Move, Path, stays_near_its_line }
 import ./scenes { Collision }
 import ./sprites { Placed }
 import ./sweep { collide_after, first_collide_after }
@@ -57,7 +57,7 @@ pub spec fn is_reported(found: [MovingCollision], first: Int, second: Int) -> Bo
 
 // A pair that touches after so many steps. Hits are sorted, and only then made into collisions,
 // which are four times as large.
-data Hit { first: Size, second: Size, steps: u32, instant: Instant }
+data Hit { first: Size, second: Size, steps: u32, moment: Moment }
 
 pub fn collisions(scene: [Placed], moves: [Move]) -> List<MovingCollision> {
   proved require moves.size == scene.size
@@ -166,13 +166,13 @@ inline fn hit_of(one: Size, other: Size, scene: [Placed], moves: [Move]) -> Hit?
   (first, second) = (min(one, other), max(one, other))
   path = moves[first].minus(moves[second])
   steps = try sweep.steps_to_touch(scene[first], path, scene[second])
-  Hit { first, second, steps: u32(steps), instant: path.instant(steps) }
+  Hit { first, second, steps: u32(steps), moment: path.moment(steps) }
 }
 
 inline fn Hit.is_before(self, other: Hit) -> Bool {
   claim result == @precedes(other)
 
-  (a, b) = (@instant, other.instant)
+  (a, b) = (@moment, other.moment)
   (own, others) = (u64(a.numerator) * b.denominator, u64(b.numerator) * a.denominator)
   if own != others { return own < others }
   if a.is_vertical != b.is_vertical { return b.is_vertical }

@@ -93,7 +93,7 @@ pub simd fn draw(
 
   // Each direction gets its own copy of the loops.
   if not is_open {
-    draw_cut(edit canvas, art, view)
+    draw_with_clipping(edit canvas, art, view)
   } else if view.mirror_x {
     draw_open(edit canvas, art, View { ..view, mirror_x: true })
   } else {
@@ -349,9 +349,9 @@ inline fn blend_four(
   block.store_quads(edit canvas, a, b, c, d, mixed)
 }
 
-// Draws a tile that's cut at a side or is near an end of the canvas, by clipping each piece and
-// quad.
-simd fn draw_cut(edit canvas: [Pixel], art: Art, view: View) {
+// Draws a tile that crosses a side of the clip or is near an end of the canvas, by
+// clipping each piece and quad.
+simd fn draw_with_clipping(edit canvas: [Pixel], art: Art, view: View) {
   proved require view.fits(art), view.has_drawn(canvas, art, 0, 0)
   claim view.has_drawn(canvas, art, 6, 0)
 

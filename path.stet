@@ -91,10 +91,11 @@ pub fn Direction.is_vertical(self) -> Bool { self is :up | :down }
 // A time during a move, in lowest terms.
 pub data Fraction { numerator: Int, denominator: Int }
 
-// What the rules call a moment: a time, which needn't be in lowest terms, and the order of ties.
-pub data Instant { numerator: u32, denominator: u32 where it > 0, is_vertical: Bool }
+// A time during a move, which needn't be in lowest terms, and the order of ties. It hides the
+// prelude's Moment, which is a clock's.
+pub data Moment { numerator: u32, denominator: u32 where it > 0, is_vertical: Bool }
 
-pub fn Instant.time(self) -> Fraction {
+pub fn Moment.time(self) -> Fraction {
   claim result.numerator >= 0, result.denominator > 0
   claim result.numerator * @denominator == result.denominator * @numerator
   claim result.numerator.gcd(result.denominator) == 1
@@ -188,17 +189,17 @@ pub inline fn Path.direction(self, step: Int) -> Direction {
 }
 
 // When it has taken so many steps.
-pub fn Path.instant(self, steps: Int) -> Instant {
+pub fn Path.moment(self, steps: Int) -> Moment {
   require 0 <= steps <= @length()
   claim @is_timed(steps, result.numerator, result.denominator)
   claim result.is_vertical == (steps > 0 and @is_vertical(steps))
 
   if steps == 0 {
-    return Instant { numerator: 0, denominator: 1, is_vertical: false }
+    return Moment { numerator: 0, denominator: 1, is_vertical: false }
   }
 
   is_vertical = @direction(steps).is_vertical()
-  Instant {
+  Moment {
     numerator: u32(2 * @taken(is_vertical, steps) - 1),
     denominator: u32(2 * @distance(is_vertical).abs()),
     is_vertical,
@@ -255,15 +256,15 @@ pub spec fn has_stepped(
   }
 }
 
-// Where its steps lead, up to and including an instant.
-internal fn Move.offset_by(self, instant: Instant) -> Offset {
+// Where its steps lead, up to and including a moment.
+internal fn Move.offset_by(self, moment: Moment) -> Offset {
   Offset {
-    x: instant.offset_along(@dx, with_tie: true),
-    y: instant.offset_along(@dy, with_tie: instant.is_vertical),
+    x: moment.offset_along(@dx, with_tie: true),
+    y: moment.offset_along(@dy, with_tie: moment.is_vertical),
   }
 }
 
-fn Instant.offset_along(self, distance: Distance, with_tie: Bool) -> Int {
+fn Moment.offset_along(self, distance: Distance, with_tie: Bool) -> Int {
   claim if @numerator < @denominator {
     has_stepped(result, distance, @numerator, @denominator, with_tie)
   }

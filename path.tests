@@ -19,10 +19,10 @@ test "each step of a small path has the rule's direction, time and place" {
     y += Int(direction is :down) - Int(direction is :up)
     expect path.offset(i + 1) == Offset { x, y } and path.direction(i + 1) == direction
 
-    found = path.instant(i + 1).time()
+    found = path.moment(i + 1).time()
     expect found.numerator * whole == time * found.denominator
     expect found.numerator.gcd(found.denominator) == 1
-    expect Move { dx: path.dx, dy: path.dy }.offset_by(path.instant(i + 1)) == Offset { x, y }
+    expect Move { dx: path.dx, dy: path.dy }.offset_by(path.moment(i + 1)) == Offset { x, y }
 
     straight = steps[i..].find_where(((_, later)) => later != direction) else (steps.size - i)
     expect path.end_of_straight(i + 1) == i + straight
@@ -53,7 +53,7 @@ test "the longest paths don't overflow" {
   expect path.window(Rect { left: end, top: -end, right: end + 1, bottom: 2 - end })
     == Window { from: 2 * end - 1, to: 2 * end + 1 }
 
-  last = path.instant(2 * end)
+  last = path.moment(2 * end)
   expect last.time() == Fraction { numerator: 2 * end - 1, denominator: 2 * end }
   expect back.offset_by(last) == Offset { x: -farthest, y: farthest }
 }

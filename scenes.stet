@@ -218,7 +218,7 @@ inline fn shared_area(first: Size, second: Size, shapes: [Shape?], scene: [Place
 
 // One batch may have all of a scene's slow pairs, so the cores that are idle help with them.
 fn contacts_of(slow: [Pair], start: Size, shapes: [Shape?], scene: [Placed]) -> List<Contact?> {
-  claim are_outcomes(result, slow, start, scene)
+  claim are_answers_for(result, slow, start, scene)
 
   area = slow.sum(pair => shared_area(start + pair.member, pair.other, shapes, scene))
   if area < least_helped_area {
@@ -230,7 +230,7 @@ fn contacts_of(slow: [Pair], start: Size, shapes: [Shape?], scene: [Placed]) -> 
 
 fn contact_of(pair: Pair, start: Size, scene: [Placed]) -> Contact? {
   claim terminates
-  claim is_outcome(result, pair, start, scene)
+  claim is_answer_for(result, pair, start, scene)
 
   scene[start + pair.member].contact(scene[pair.other])
 }
@@ -247,7 +247,7 @@ inline fn Batch.finish(
   spec start = number * batch_size
 
   proved require are_shapes_of(shapes, scene), @lacks_only(slow, start, shapes, scene)
-  proved require are_outcomes(contacts, slow, start, scene)
+  proved require are_answers_for(contacts, slow, start, scene)
   claim terminates
   claim result.is_finished(number, shapes, scene)
 

@@ -7,7 +7,7 @@ part proofs/sliding
 import ./geometry { Coordinate, Rect, farthest_position }
 import ./path { Direction, Offset, Path, never_turns_back, stays_near_its_line }
 import ./sprites { Placed }
-import ./sweep { collide }
+import ./sweep { collide_at }
 
 pub type Climb = Int where 0 <= it <= 64
 
@@ -24,12 +24,12 @@ pub spec fn first_obstacle(sprite: Placed, dx: Int, dy: Int, obstacles: [Placed]
   opaque
 
   claim if result is some(index) {
-    0 <= index < obstacles.size and collide(sprite, dx, dy, obstacles[index])
+    0 <= index < obstacles.size and collide_at(sprite, dx, dy, obstacles[index])
   }
 
-  claim every i in 0..(result else obstacles.size) { not collide(sprite, dx, dy, obstacles[i]) }
+  claim every i in 0..(result else obstacles.size) { not collide_at(sprite, dx, dy, obstacles[i]) }
 
-  obstacles.find_where(obstacle => collide(sprite, dx, dy, obstacle))
+  obstacles.find_where(obstacle => collide_at(sprite, dx, dy, obstacle))
 }
 
 pub spec fn is_free(sprite: Placed, dx: Int, dy: Int, obstacles: [Placed]) -> Bool {
@@ -142,8 +142,10 @@ pub spec fn is_free_step(
   rise <= climb
     and max(across, -across) + max(down + rise, -down - rise) <= 1
     and every obstacle in obstacles {
-      not collide(sprite, after.dx, after.dy, obstacle)
-        and every y in before.dy - rise..before.dy { not collide(sprite, before.dx, y, obstacle) }
+      not collide_at(sprite, after.dx, after.dy, obstacle)
+        and every y in before.dy - rise..before.dy {
+          not collide_at(sprite, before.dx, y, obstacle)
+        }
     }
 }
 
@@ -318,7 +320,7 @@ simd fn Course.blocker(self, among: [Size], at: Offset) -> Size? {
   claim result == first_obstacle(@sprite, at.x, at.y, @obstacles)
 
   for done, index in among {
-    invariant every k in 0..done { not collide(@sprite, at.x, at.y, @obstacles[among[k]]) }
+    invariant every k in 0..done { not collide_at(@sprite, at.x, at.y, @obstacles[among[k]]) }
 
     if sweep.touches_at(@sprite, at, @obstacles[index]) { return index }
   }

@@ -12,14 +12,14 @@ import ./sprites { Placed }
 const leg = 128
 
 // Whether `a` would collide with `b` if it were moved by (dx, dy).
-pub spec fn collide(a: Placed, dx: Int, dy: Int, b: Placed) -> Bool {
+pub spec fn collide_at(a: Placed, dx: Int, dy: Int, b: Placed) -> Bool {
   opaque
 
   is_anywhere((x, y) => a.is_solid(x - dx, y - dy) and b.is_solid(x, y))
 }
 
 pub spec fn collide_after(steps: Int, a: Placed, path: Path, b: Placed) -> Bool {
-  collide(a, path.x(steps), path.y(steps), b)
+  collide_at(a, path.x(steps), path.y(steps), b)
 }
 
 // Whether they collide after so many steps, and not after any fewer.
@@ -38,7 +38,7 @@ pub spec fn ever_collide(a: Placed, path: Path, b: Placed) -> Bool {
 }
 
 pub inline fn touches_at(a: Placed, offset: Offset, b: Placed) -> Bool {
-  claim result == collide(a, offset.x, offset.y, b)
+  claim result == collide_at(a, offset.x, offset.y, b)
 
   figure = moved(a, offset)
 
@@ -52,7 +52,7 @@ proof fn moved_figure_collides(figure: Figure, a: Placed, offset: Offset, b: Pla
     figure.is_solid(x, y) == a.is_solid(x - offset.x, y - offset.y)
   }
 
-  claim collide(a, offset.x, offset.y, b)
+  claim collide_at(a, offset.x, offset.y, b)
     == is_anywhere((x, y) => are_solid(figure, b.figure(), x, y))
 }
 
@@ -91,7 +91,7 @@ inline fn overlapping_offsets(a: Rect, b: Rect) -> Rect {
 // Returns a rectangle around the offsets at which `a` collides with `b`.
 inline fn risky_offsets(a: Placed, b: Placed) -> Rect {
   claim every dx: Int, dy: Int {
-    if collide(a, dx, dy, b) { result.has(dx, dy) }
+    if collide_at(a, dx, dy, b) { result.has(dx, dy) }
   }
 
   overlapping_offsets(a.figure().bounds(), b.figure().bounds())
@@ -121,7 +121,7 @@ pub fn passed_area(placed: Placed, offsets: Rect) -> Rect {
 // Whether the bounds of `a`'s tiles miss those of `b`'s at each of some offsets.
 fn are_tiles_apart(a: Placed, offsets: Rect, b: Placed) -> Bool {
   claim every dx: Int, dy: Int {
-    if result and offsets.has(dx, dy) { not collide(a, dx, dy, b) }
+    if result and offsets.has(dx, dy) { not collide_at(a, dx, dy, b) }
   }
 
   var parts = a.figure().parts_in(overlapping_offsets(offsets, b.figure().bounds()))
@@ -188,7 +188,7 @@ pub inline fn free_until(a: Placed, shift: Offset, path: Path, done: Int, b: Pla
   require 0 <= done <= path.length()
   claim done <= result <= path.length()
   claim every steps in done + 1..=result {
-    not collide(a, shift.x + path.x(steps), shift.y + path.y(steps), b)
+    not collide_at(a, shift.x + path.x(steps), shift.y + path.y(steps), b)
   }
 
   Window { from, to } = path.window(risky_offsets(a, b).moved(-shift.x, -shift.y))

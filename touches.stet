@@ -82,9 +82,9 @@ pub fn touch_after(steps: Int, a: Placed, a_move: Move, b: Placed, b_move: Move)
   claim describes(result, steps, a, relative_path(a_move, b_move), b, b_move)
 
   path = a_move.minus(b_move)
-  instant = path.instant(steps)
+  moment = path.moment(steps)
   direction: Direction? = if steps == 0 { none } else { path.direction(steps) }
-  (own, relative) = (b_move.offset_by(instant), path.offset(steps))
+  (own, relative) = (b_move.offset_by(moment), path.offset(steps))
   first_at = Point { x: a.x + own.x + relative.x, y: a.y + own.y + relative.y }
   second_at = Point { x: b.x + own.x, y: b.y + own.y }
   contact = Placed { ..a, x: first_at.x, y: first_at.y }.contact(Placed {
@@ -93,11 +93,11 @@ pub fn touch_after(steps: Int, a: Placed, a_move: Move, b: Placed, b_move: Move)
     y: second_at.y,
   }) else panic("two sprites still touch if both are moved alike")
 
-  time = instant.time()
+  time = moment.time()
 
   // These say that lowest terms are the same time. Leaving the prover to find that takes long.
   prove path.is_timed(steps, time.numerator, time.denominator)
   prove has_stepped(own.x, b_move.dx, time.numerator, time.denominator, with_tie: true)
-  prove has_stepped(own.y, b_move.dy, time.numerator, time.denominator, instant.is_vertical)
+  prove has_stepped(own.y, b_move.dy, time.numerator, time.denominator, moment.is_vertical)
   Touch { time, direction, first_at, second_at, contact }
 }

@@ -129,9 +129,9 @@ fn arrange(edit members: [Member], by_end: Bool) {
 
   if members.size <= group_size { return }
 
-  // Cutting at a power of two keeps each group on one side.
+  // Splitting at a power of two keeps each group on one side.
   middle = 1 << ((members.size - 1).bit_width() - 1)
-  best_cut(members, by_end).part(edit members, middle)
+  best_split(members, by_end).part(edit members, middle)
 
   // allow(deep-input): each side is at most the next lower power of two
   arrange(edit members[..middle], not by_end)
@@ -139,9 +139,9 @@ fn arrange(edit members: [Member], by_end: Bool) {
 }
 
 // Members are parted by their x or their y, where they start or where they end.
-data Cut { is_by_y: Bool, is_by_end: Bool }
+data Split { is_by_y: Bool, is_by_end: Bool }
 
-inline fn Cut.key(self, trail: Trail) -> Int {
+inline fn Split.key(self, trail: Trail) -> Int {
   rect = if @is_by_end { trail.end } else { trail.start }
   if @is_by_y { rect.top + rect.bottom } else { rect.left + rect.right }
 }
@@ -149,7 +149,7 @@ inline fn Cut.key(self, trail: Trail) -> Int {
 // Moves the members with the lowest keys to before `middle`. This is a quickselect, written out
 // since the prover can't tell that `sorted.select_nth` keeps every item. It gives up on a run of
 // bad pivots, which only leaves the groups looser.
-fn Cut.part(self, edit members: [Member], middle: Int) {
+fn Split.part(self, edit members: [Member], middle: Int) {
   claim is_permutation(members, old members)
 
   var low = 0, high = members.size
@@ -167,7 +167,7 @@ fn Cut.part(self, edit members: [Member], middle: Int) {
 }
 
 // Moves those of from..to whose keys are below `limit` to the front, and returns where they end.
-inline fn Cut.gather_below(self, limit: Int, edit members: [Member], from: Int, to: Int) -> Int {
+inline fn Split.gather_below(self, limit: Int, edit members: [Member], from: Int, to: Int) -> Int {
   claim is_permutation(members, old members)
 
   var end = from
@@ -180,15 +180,15 @@ inline fn Cut.gather_below(self, limit: Int, edit members: [Member], from: Int, 
   end
 }
 
-// If their places along an axis differ more than their moves do, the two sides of a cut there stay
-// apart. Otherwise no cut is sure to help, so starts and ends take turns.
-fn best_cut(members: [Member], by_end: Bool) -> Cut {
+// If their places along an axis differ more than their moves do, the two sides of a split there
+// stay apart. Otherwise no split is sure to help, so starts and ends take turns.
+fn best_split(members: [Member], by_end: Bool) -> Split {
   (x_start, x_end, x_move) = spreads(members, is_by_y: false)
   (y_start, y_end, y_move) = spreads(members, is_by_y: true)
   if x_start > x_move or y_start > y_move {
-    Cut { is_by_y: y_start - y_move > x_start - x_move, is_by_end: false }
+    Split { is_by_y: y_start - y_move > x_start - x_move, is_by_end: false }
   } else {
-    Cut { is_by_y: if by_end { y_end > x_end } else { y_start > x_start }, is_by_end: by_end }
+    Split { is_by_y: if by_end { y_end > x_end } else { y_start > x_start }, is_by_end: by_end }
   }
 }
 
@@ -196,8 +196,8 @@ fn best_cut(members: [Member], by_end: Bool) -> Cut {
 inline fn spreads(members: [Member], is_by_y: Bool) -> (Int, Int, Int) {
   var least = [Int.max_value(); 3], most = [Int.min_value(); 3]
   for member in members {
-    start = Cut { is_by_y, is_by_end: false }.key(member.trail)
-    end = Cut { is_by_y, is_by_end: true }.key(member.trail)
+    start = Split { is_by_y, is_by_end: false }.key(member.trail)
+    end = Split { is_by_y, is_by_end: true }.key(member.trail)
     for i, value in [start, end, end - start] {
       (least[i], most[i]) = (min(least[i], value), max(most[i], value))
     }

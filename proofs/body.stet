@@ -2,23 +2,23 @@
 
 part of body
 
-spec fn Run.has(self, x: Int, y: Int) -> Bool { y == @y and @left <= x < @right }
+spec fn SolidRun.has(self, x: Int, y: Int) -> Bool { y == @y and @left <= x < @right }
 
-spec fn Run.is_within(self, bounds: TileRect, slots: Int) -> Bool {
+spec fn SolidRun.is_within(self, bounds: TileRect, slots: Int) -> Bool {
   bounds.left <= @left
     and @right <= bounds.right
     and bounds.top <= @y < bounds.bottom
     and @slot < slots
 }
 
-spec fn is_in_runs(runs: [Run], x: Int, y: Int) -> Bool {
+spec fn is_in_runs(runs: [SolidRun], x: Int, y: Int) -> Bool {
   opaque
 
   any i in 0..runs.size { runs[i].has(x, y) }
 }
 
 // Whether the runs are all solid, and those of a row go from left to right in rising slots.
-spec fn are_solid_runs(runs: [Run], patch: Patch) -> Bool {
+spec fn are_solid_runs(runs: [SolidRun], patch: Patch) -> Bool {
   (every run in runs {
     run.left < run.right <= tile_size
       and run.y < tile_size
@@ -34,14 +34,14 @@ spec fn are_solid_runs(runs: [Run], patch: Patch) -> Bool {
     }
 }
 
-spec fn hold_all_solid(runs: [Run], patch: Patch) -> Bool {
+spec fn hold_all_solid(runs: [SolidRun], patch: Patch) -> Bool {
   every y in 0..tile_size {
     every x in 0..tile_size { patch.kind(x, y) != solid or is_in_runs(runs, x, y) }
   }
 }
 
 // Whether the runs hold the solid ones of the first `done` cuts, and end before the others.
-spec fn are_joined(runs: [Run], cuts: [Cut], done: Int, patch: Patch) -> Bool {
+spec fn are_joined(runs: [SolidRun], cuts: [Cut], done: Int, patch: Patch) -> Bool {
   0 <= done <= cuts.size
     and are_solid_runs(runs, patch)
     and (every i in 0..done {
@@ -59,7 +59,13 @@ spec fn are_joined(runs: [Run], cuts: [Cut], done: Int, patch: Patch) -> Bool {
 }
 
 // Whether the margins are those of the first `done` runs, and of no others.
-spec fn are_stored(runs: [Run], done: Int, margins: [u8], bounds: TileRect, slots: Int) -> Bool {
+spec fn are_stored(
+  runs: [SolidRun],
+  done: Int,
+  margins: [u8],
+  bounds: TileRect,
+  slots: Int,
+) -> Bool {
   height = bounds.bottom - bounds.top
   0 <= done <= runs.size
     and (every i in 0..done {
@@ -76,7 +82,7 @@ spec fn are_stored(runs: [Run], done: Int, margins: [u8], bounds: TileRect, slot
 }
 
 proof fn one_more_is_stored(
-  runs: [Run],
+  runs: [SolidRun],
   done: Int,
   before: [u8],
   after: [u8],
@@ -97,7 +103,7 @@ proof fn one_more_is_stored(
   claim are_stored(runs, done + 1, after, bounds, slots)
 }
 
-proof fn stored_runs_make_body(body: Body, runs: [Run], patch: Patch) {
+proof fn stored_runs_make_body(body: Body, runs: [SolidRun], patch: Patch) {
   require are_solid_runs(runs, patch), hold_all_solid(runs, patch), runs.size > 0
   require body.bounds.right <= tile_size, body.bounds.bottom <= tile_size
   require every run in runs { run.is_within(body.bounds, body.slots) }

@@ -76,8 +76,8 @@ spec fn Hit.is_true(self, scene: [Placed], moves: [Move]) -> Bool {
 
   path = relative_path(moves[@first], moves[@second])
   first_collide_after(@steps, scene[@first], path, scene[@second])
-    and path.is_timed(@steps, @instant.numerator, @instant.denominator)
-    and @instant.is_vertical == (@steps > 0 and path.is_vertical(@steps))
+    and path.is_timed(@steps, @moment.numerator, @moment.denominator)
+    and @moment.is_vertical == (@steps > 0 and path.is_vertical(@steps))
 }
 
 spec fn Hit.is_of(self, one: Int, other: Int) -> Bool {
@@ -219,12 +219,12 @@ proof fn order_of_hits_is_free(a: [Hit], b: [Hit], scene: [Placed], moves: [Move
 spec fn Hit.precedes(self, other: Hit) -> Bool {
   opaque
 
-  own = Int(@instant.numerator) * other.instant.denominator
-  others = Int(other.instant.numerator) * @instant.denominator
+  own = Int(@moment.numerator) * other.moment.denominator
+  others = Int(other.moment.numerator) * @moment.denominator
   own < others
     or (own == others
-      and (@instant.is_vertical, @first, @second)
-        < (other.instant.is_vertical, other.first, other.second))
+      and (@moment.is_vertical, @first, @second)
+        < (other.moment.is_vertical, other.first, other.second))
 }
 
 proof fn hits_have_an_order(hits: [Hit]) {
@@ -237,9 +237,9 @@ spec fn Hit.is_told_by(self, collision: MovingCollision, scene: [Placed], moves:
   is_true(collision, scene, moves)
     and collision.first == @first
     and collision.second == @second
-    and collision.touch.is_vertical() == @instant.is_vertical
+    and collision.touch.is_vertical() == @moment.is_vertical
     and time.denominator > 0
-    and time.numerator * @instant.denominator == time.denominator * @instant.numerator
+    and time.numerator * @moment.denominator == time.denominator * @moment.numerator
 }
 
 proof fn hits_give_collisions(
@@ -260,7 +260,7 @@ proof fn still_sprites_touch_at_once(a: Placed, b: Placed) {
 
   claim touch_on_the_way(a, still, b, still) == scenes.collide(a, b)
 
-  prove sweep.collide(a, 0, 0, b) == scenes.collide(a, b)
+  prove sweep.collide_at(a, 0, 0, b) == scenes.collide(a, b)
   prove collide_after(0, a, path, b) == scenes.collide(a, b)
 }
 

@@ -130,7 +130,7 @@ spec fn Batch.lacks_only(
 }
 
 // Whether it's the contact of a pair that touches, or none for one that doesn't.
-spec fn is_outcome(found: Contact?, pair: Pair, start: Int, scene: [Placed]) -> Bool {
+spec fn is_answer_for(found: Contact?, pair: Pair, start: Int, scene: [Placed]) -> Bool {
   (first, second) = (start + pair.member, pair.other)
   0 <= first < scene.size
     and second < scene.size
@@ -141,8 +141,9 @@ spec fn is_outcome(found: Contact?, pair: Pair, start: Int, scene: [Placed]) -> 
     }
 }
 
-spec fn are_outcomes(found: [Contact?], pairs: [Pair], start: Int, scene: [Placed]) -> Bool {
-  found.size == pairs.size and every i, pair in pairs { is_outcome(found[i], pair, start, scene) }
+spec fn are_answers_for(found: [Contact?], pairs: [Pair], start: Int, scene: [Placed]) -> Bool {
+  found.size == pairs.size
+    and every i, pair in pairs { is_answer_for(found[i], pair, start, scene) }
 }
 
 proof fn one_more_hit(

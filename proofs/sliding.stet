@@ -56,7 +56,7 @@ spec fn Course.are_all_at(self, among: [Size], dx: Int, dy: Int) -> Bool {
   are_rising(among)
     and (every index in among { index < @obstacles.size })
     and every i in 0..@obstacles.size {
-      if collide(@sprite, dx, dy, @obstacles[i]) { among.has(i) }
+      if collide_at(@sprite, dx, dy, @obstacles[i]) { among.has(i) }
     }
 }
 
@@ -66,7 +66,7 @@ spec fn Course.are_all_in(self, among: [Size], offsets: Rect) -> Bool {
     and (every index in among { index < @obstacles.size })
     and every dx: Int, dy: Int {
       every i in 0..@obstacles.size {
-        if offsets.has(dx, dy) and collide(@sprite, dx, dy, @obstacles[i]) { among.has(i) }
+        if offsets.has(dx, dy) and collide_at(@sprite, dx, dy, @obstacles[i]) { among.has(i) }
       }
     }
 }
@@ -92,7 +92,7 @@ spec fn Course.has_crossed(self, zone: Zone, from: Progress, to: Progress) -> Bo
 // Whether it misses an obstacle on the steps after `done`, up to `last`.
 spec fn Course.passes(self, index: Int, shift: Offset, done: Int, last: Int) -> Bool {
   0 <= index < @obstacles.size and every step in done + 1..=last {
-    not collide(@sprite, shift.x + @path.x(step), shift.y + @path.y(step), @obstacles[index])
+    not collide_at(@sprite, shift.x + @path.x(step), shift.y + @path.y(step), @obstacles[index])
   }
 }
 

@@ -119,18 +119,18 @@ pub fn collisions(poses: [Pose]) -> List<Collision> {
 }
 
 // A time, which needn't be in lowest terms, and the tie order.
-data Instant { over: Int, under: Int, is_vertical: Bool }
+data Moment { over: Int, under: Int, is_vertical: Bool }
 
-fn Instant.is_before(self, other: Instant) -> Bool {
+fn Moment.is_before(self, other: Moment) -> Bool {
   (@over * other.under, @is_vertical) < (other.over * @under, other.is_vertical)
 }
 
-data Step { moment: Instant, direction: Direction, dx: Int, dy: Int }
+data Step { moment: Moment, direction: Direction, dx: Int, dy: Int }
 
 fn steps_of(dx: Int, dy: Int) -> List<Step> {
   var steps = List<Step>()
   for k in 1..=dx.abs() {
-    moment = Instant { over: 2 * k - 1, under: 2 * dx.abs(), is_vertical: false }
+    moment = Moment { over: 2 * k - 1, under: 2 * dx.abs(), is_vertical: false }
     steps.push(Step {
       moment,
       direction: if dx < 0 { :left } else { :right },
@@ -140,7 +140,7 @@ fn steps_of(dx: Int, dy: Int) -> List<Step> {
   }
 
   for k in 1..=dy.abs() {
-    moment = Instant { over: 2 * k - 1, under: 2 * dy.abs(), is_vertical: true }
+    moment = Moment { over: 2 * k - 1, under: 2 * dy.abs(), is_vertical: true }
     steps.push(Step { moment, direction: if dy < 0 { :up } else { :down }, dx: 0, dy: dy.sign() })
   }
 
@@ -158,7 +158,7 @@ pub fn first_touch(a: Pose, a_move: Move, b: Pose, b_move: Move) -> Touch? {
     last = step
   }
 
-  moment = last?.moment else Instant { over: 0, under: 1, is_vertical: false }
+  moment = last?.moment else Moment { over: 0, under: 1, is_vertical: false }
   for step in steps_of(b_move.dx, b_move.dy) {
     if moment.is_before(step.moment) { break }
     first.take_step(step)
@@ -189,9 +189,9 @@ pub fn moving_collisions(poses: [Pose], moves: [Move]) -> List<MovingCollision> 
   found
 }
 
-fn moment_of(touch: Touch) -> Instant {
+fn moment_of(touch: Touch) -> Moment {
   is_vertical = touch.direction is :up | :down
-  Instant { over: touch.time.numerator, under: touch.time.denominator, is_vertical }
+  Moment { over: touch.time.numerator, under: touch.time.denominator, is_vertical }
 }
 
 fn first_obstacle(pose: Pose, obstacles: [Pose]) -> Size? {
