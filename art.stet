@@ -7,7 +7,7 @@ part proofs/art, proofs/strokes
 
 import ./block { block_size, quad_size }
 import ./color { Pixel }
-import ./cuts { Brush, Cut, Patch }
+import ./cuts { Brush, Cut, Kind, Patch, brush_count, first_edge }
 import ./geometry { TileRect, Rect }
 
 // Up to a block of one run. Its pixels begin where those of the piece before it end.
@@ -20,7 +20,7 @@ pub type Art {
   // A rectangle around the runs.
   pub readonly bounds: TileRect,
   // For each brush, the index at which its pieces or its quads end.
-  ends: [u16; 6],
+  ends: [u16; brush_count],
   solid_and_partial_pixels: u16,
   pub readonly pieces: List<Piece>,
   pub readonly quads: List<Quad>,
@@ -37,7 +37,7 @@ pub spec fn Art.is_valid(self) -> Bool {
 
   @patch.is_cut_into(@cuts)
     and (every cut in @cuts { is_within(cut, @bounds) })
-    and every b in 0..6 { @keeps_brush(b) }
+    and every b in 0..brush_count { @keeps_brush(b) }
 }
 
 // How many pixels are kept for a cut.
@@ -68,9 +68,9 @@ pub fn Art.new(patch: Patch, cuts: [Cut]) -> Art {
   claim result.is_valid(), result.patch == patch
 
   // The cuts are put in order of their brushes by counting how much room each brush needs.
-  var ends = [0; 6], pixel_ends = [0; 6], bounds = TileRect.empty()
+  var ends = [0; brush_count], pixel_ends = [0; brush_count], bounds = TileRect.empty()
   for n, cut in cuts {
-    invariant every b in 0..6 {
+    invariant every b in 0..brush_count {
       ends[b] == rank(cuts, n, b) and pixel_ends[b] == room(group(cuts, b), rank(cuts, n, b))
     }
 
@@ -81,25 +81,25 @@ pub fn Art.new(patch: Patch, cuts: [Cut]) -> Art {
   }
 
   spec (counts, sizes) = (ends, pixel_ends)
-  prove every b in 0..6 { counts[b] == group(cuts, b).size }
-  var pieces = List.filled(ends[..Int(Brush.edge)].sum(), Piece { x: 0, y: 0, end: 0 })
-  var quads = List.filled(ends[Int(Brush.edge)..].sum(), Quad { x: 0, y: 0 })
+  prove every b in 0..brush_count { counts[b] == group(cuts, b).size }
+  var pieces = List.filled(ends[..first_edge].sum(), Piece { x: 0, y: 0, end: 0 })
+  var quads = List.filled(ends[first_edge..].sum(), Quad { x: 0, y: 0 })
   var pixels = List.filled(pixel_ends.sum() + block_size - 1, u32(0))
-  to_starts(edit ends[..Int(Brush.edge)])
-  to_starts(edit ends[Int(Brush.edge)..])
+  to_starts(edit ends[..first_edge])
+  to_starts(edit ends[first_edge..])
   to_starts(edit pixel_ends)
-  solid_and_partial_pixels = u16(pixel_ends[Int(Brush.edge)])
+  solid_and_partial_pixels = u16(pixel_ends[first_edge])
 
   spec plan = Plan { patch, cuts, firsts: ends, starts: pixel_ends }
   prove plan.is_valid()
 
   for n, cut in cuts {
-    invariant every b in 0..6 {
+    invariant every b in 0..brush_count {
       ends[b] == plan.firsts[b] + rank(cuts, n, b)
         and pixel_ends[b] == plan.starts[b] + room(group(cuts, b), rank(cuts, n, b))
     }
 
-    invariant every b in 0..6 {
+    invariant every b in 0..brush_count {
       plan.is_filled(Stock { pieces, quads, pixels }, b, rank(cuts, n, b))
     }
 
@@ -120,7 +120,7 @@ pub fn Art.new(patch: Patch, cuts: [Cut]) -> Art {
     proof one_more_is_filled(plan, before, Stock { pieces, quads, pixels }, n, index, start)
   }
 
-  var short_ends = [u16(0); 6]
+  var short_ends = [u16(0); brush_count]
   for k, end in ends { short_ends[k] = u16(end) }
 
   art = Art {
@@ -192,17 +192,14 @@ pub inline fn Art.quad_start(self, index: u16) -> Int {
   Int(@solid_and_partial_pixels) + Int(index) * quad_size
 }
 
-// The kind of run that a pixel is in.
-pub type Kind = transparent | solid | partial | team_partial
-
 // Writes the kind of each pixel of a row that isn't transparent.
 pub fn Art.label_row(self, y: Int, edit kinds: [Kind]) {
   proved require @is_valid()
   claim every x in 0..kinds.size {
-    if @patch.kind(x, y) == cuts.transparent {
+    if @patch.kind(x, y) == :transparent {
       kinds[x] == (old kinds)[x]
     } else {
-      Int(kinds[x]) == @patch.kind(x, y)
+      kinds[x] == @patch.kind(x, y)
     }
   } by {
     visible_pixel_is_owned(self, x, y)
@@ -231,11 +228,7 @@ fn Art.label_stroke(self, brush: Brush, index: u16, edit kinds: [Kind]) {
 
   proved require @is_valid(), @has(Int(brush), index)
   claim every x in 0..kinds.size {
-    if cut.takes(@patch, x, cut.y) {
-      Int(kinds[x]) == brush.kind()
-    } else {
-      kinds[x] == (old kinds)[x]
-    }
+    if cut.takes(@patch, x, cut.y) { kinds[x] == brush.kind() } else { kinds[x] == (old kinds)[x] }
   }
 
   claim cut.brush == brush

@@ -9,7 +9,7 @@ part proofs/body, proofs/contact, proofs/strips, proofs/words
 import masks
 import cpu/simd512
 import ./counting { count_in, is_anywhere, is_exact, surrounds }
-import ./cuts { Cut, Patch, is_taken, solid, tile_size }
+import ./cuts { Cut, Patch, is_taken, tile_size }
 import ./geometry { Frame, Place, Rect, TileRect, everywhere }
 import ./spans { Span, are_separate, cover }
 
@@ -40,7 +40,7 @@ pub spec fn Body.is_of(self, patch: Patch) -> Bool {
     and (@slots > 0 or @bounds.right == @bounds.left)
     and every y in 0..tile_size {
       every x in 0..tile_size {
-        (patch.kind(x, y) == solid) == (any slot in 0..Int(@slots) { @in_run(slot, x, y) })
+        (patch.kind(x, y) == :solid) == (any slot in 0..Int(@slots) { @in_run(slot, x, y) })
           and every slot in 0..Int(@slots) {
             every earlier in 0..slot {
               every later_x in x..tile_size {
@@ -177,7 +177,7 @@ pub inline fn Body.at(self, frame: Frame) -> Shape {
 // Whether it has just the solid pixels of a patch that lies in `frame`.
 pub spec fn Shape.shows(self, patch: Patch, frame: Frame) -> Bool {
   @is_valid() and every x: Int, y: Int {
-    @has(x, y) == (patch.kind(frame.column_at(x), frame.row_at(y)) == solid)
+    @has(x, y) == (patch.kind(frame.column_at(x), frame.row_at(y)) == :solid)
   }
 }
 

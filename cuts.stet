@@ -75,6 +75,10 @@ pub inline fn Patch.marks(self, y: Int) -> [Bool] {
 // a block nearly empty, so the last two take a quad, and four of those are blended at once.
 pub type Brush = solid | team_solid | partial | team_partial | edge | team_edge
 
+// Lists and proofs go by a brush's number. Those from `first_edge` on are the edges.
+pub const brush_count = Brush.all.size
+pub const first_edge = Int(Brush.edge)
+
 pub fn Brush.is_solid(self) -> Bool { self is :solid | :team_solid }
 pub fn Brush.is_edge(self) -> Bool { self is :edge | :team_edge }
 
@@ -82,28 +86,26 @@ pub fn Brush.is_edge(self) -> Bool { self is :edge | :team_edge }
 // An edge's cut takes just the partly transparent ones that are marked as its first is.
 pub data Cut { x: u8, y: u8, length: u8, brush: Brush }
 
-// What a pixel is, as a byte, so that a block of them can be compared at once.
-pub const transparent: u8 = 0
-pub const solid: u8 = 1
-pub const partial: u8 = 2
+// The kind of run that a pixel is in. Only a partly transparent one's depends on the team mask.
+pub type Kind = transparent | solid | partial | team_partial
 
-// A partly transparent pixel that's marked is of the kind after `partial`.
-pub spec fn Patch.kind(self, x: Int, y: Int) -> Int {
+pub spec fn Patch.kind(self, x: Int, y: Int) -> Kind {
   opaque
 
-  claim 0 <= result <= partial + 1
-  claim if result != transparent { @has(x, y) }
+  claim if result != :transparent { @has(x, y) }
 
   alpha = color.alpha(@pixel(x, y))
-  if alpha == 0 or not @has(x, y) { return transparent }
-  if alpha == 255 { solid } else { partial + Int(@is_marked(x, y)) }
+  if alpha == 0 or not @has(x, y) { return :transparent }
+  if alpha == 255 { return :solid }
+  if @is_marked(x, y) { :team_partial } else { :partial }
 }
 
-pub spec fn Brush.kind(self) -> Int {
+// The kind of pixel that it draws.
+pub spec fn Brush.kind(self) -> Kind {
   match self {
-    :solid | :team_solid => solid
-    :partial | :edge => partial
-    :team_partial | :team_edge => partial + 1
+    :solid | :team_solid => :solid
+    :partial | :edge => :partial
+    :team_partial | :team_edge => :team_partial
   }
 }
 
@@ -150,9 +152,17 @@ pub spec fn Patch.is_cut_into(self, cuts: [Cut]) -> Bool {
 
 pub spec fn Patch.takes_rows(self, cuts: [Cut], rows: Int) -> Bool {
   every y in 0..rows {
-    every x in 0..tile_size { @kind(x, y) == transparent or is_taken(self, cuts, x, y) }
+    every x in 0..tile_size { @kind(x, y) == :transparent or is_taken(self, cuts, x, y) }
   }
 }
+
+// A block of bytes is compared at once, which one of Kinds isn't, so a row is scanned as bytes.
+inline fn Kind.byte(self) -> u8 { u8(Int(self)) }
+
+const transparent = Kind.transparent.byte()
+const solid = Kind.solid.byte()
+const partial = Kind.partial.byte()
+const team_partial = Kind.team_partial.byte()
 
 // Returns the cuts in reading order. Two of the same brush never overlap, even as whole quads.
 pub simd fn Patch.cuts(self) -> List<Cut> {
@@ -169,16 +179,11 @@ pub simd fn Patch.cuts(self) -> List<Cut> {
     (row, marks) = (@row(y), @marks(y))
     is_marked[..width].copy_from(marks)
     for x in 0..width {
-      invariant every at in 0..x { kinds[at] == @kind(at, y) }
+      invariant every at in 0..x { kinds[at] == @kind(at, y).byte() }
 
       alpha = color.alpha(row[x])
-      kinds[x] = if alpha == 0 {
-        transparent
-      } else if alpha == 255 {
-        solid
-      } else {
-        partial + u8(marks[x])
-      }
+      blended = if marks[x] { team_partial } else { partial }
+      kinds[x] = if alpha == 0 { transparent } else if alpha == 255 { solid } else { blended }
     }
 
     var x = 0

@@ -8,7 +8,7 @@ import ./art {
 }
 import ./block { Block, block_size, quad_size }
 import ./color { Pixel }
-import ./cuts { Brush, Cut, Patch, tile_size }
+import ./cuts { Brush, Cut, Patch, brush_count, first_edge, tile_size }
 import ./geometry { Frame, Length, Rect, x_of, y_of }
 
 // Says which part of a tile is drawn, and where. Its pixel (x, y) goes to the canvas's pixel at
@@ -141,7 +141,7 @@ inline fn colored(brush: Brush, pixels: Block, team: Pixel) -> Block {
 
 inline fn draw_open(edit canvas: [Pixel], art: Art, view: View) {
   proved require view.fits(art), view.is_open(art), view.has_drawn(canvas, art, 0, 0)
-  claim view.has_drawn(canvas, art, 6, 0)
+  claim view.has_drawn(canvas, art, brush_count, 0)
 
   draw_pieces(edit canvas, art, :solid, view)
   draw_pieces(edit canvas, art, :team_solid, view)
@@ -349,11 +349,11 @@ inline fn blend_four(
   block.store_quads(edit canvas, a, b, c, d, mixed)
 }
 
-// Draws a tile that crosses a side of the clip or is near an end of the canvas, by
-// clipping each piece and quad.
+// Draws a tile that crosses a side of the clip or is near an end of the canvas, by clipping each
+// piece and quad.
 simd fn draw_with_clipping(edit canvas: [Pixel], art: Art, view: View) {
   proved require view.fits(art), view.has_drawn(canvas, art, 0, 0)
-  claim view.has_drawn(canvas, art, 6, 0)
+  claim view.has_drawn(canvas, art, brush_count, 0)
 
   draw_clipped(edit canvas, art, :solid, view)
   draw_clipped(edit canvas, art, :team_solid, view)

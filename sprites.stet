@@ -2,12 +2,11 @@
 
 pub module
 
-import ./art { Kind }
 import ./bands
 import ./body
 import ./color
 import ./counting { is_anywhere, is_exact }
-import ./cuts { Picture }
+import ./cuts { Kind, Picture }
 import ./geometry { Frame, x_of, y_of }
 import ./moving
 import ./overlap { Figure }

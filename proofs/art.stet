@@ -1,5 +1,5 @@
 // Why sorting the cuts by brush gives each its own piece or quad, and its own pixels. A brush goes
-// by its number here, which is 4 or 5 for an edge.
+// by its number here.
 
 part of art
 
@@ -47,7 +47,7 @@ proof fn cut_is_in_its_group(cuts: [Cut], n: Int) {
 
   claim rank(cuts, n, own) < group(cuts, own).size
     and group(cuts, own)[rank(cuts, n, own)] == cuts[n]
-  claim every b in 0..6 { rank(cuts, n + 1, b) == rank(cuts, n, b) + Int(b == own) }
+  claim every b in 0..brush_count { rank(cuts, n + 1, b) == rank(cuts, n, b) + Int(b == own) }
 }
 
 proof fn room_grows(cuts: [Cut], r: Int, later: Int) {
@@ -75,14 +75,19 @@ spec fn Stock.keeps(self, patch: Patch, cut: Cut, index: Int, start: Int) -> Boo
 }
 
 // Where each brush's pieces or quads begin, and where its pixels do.
-spec data Plan { patch: Patch, cuts: List<Cut>, firsts: [Int; 6], starts: [Int; 6] }
+spec data Plan {
+  patch: Patch,
+  cuts: List<Cut>,
+  firsts: [Int; brush_count],
+  starts: [Int; brush_count],
+}
 
 spec fn Plan.is_valid(self) -> Bool {
   opaque
 
-  @firsts[0] == 0 and @firsts[4] == 0 and @starts[0] == 0 and every b in 1..6 {
+  @firsts[0] == 0 and @firsts[first_edge] == 0 and @starts[0] == 0 and every b in 1..brush_count {
     earlier = group(@cuts, b - 1)
-    (b == 4 or @firsts[b] == @firsts[b - 1] + earlier.size)
+    (b == first_edge or @firsts[b] == @firsts[b - 1] + earlier.size)
       and @starts[b] == @starts[b - 1] + room(earlier, earlier.size)
   }
 }
@@ -92,7 +97,7 @@ spec fn Plan.is_filled(self, stock: Stock, b: Int, done: Int) -> Bool {
   opaque
 
   own = group(@cuts, b)
-  0 <= b < 6
+  0 <= b < brush_count
     and 0 <= done <= own.size
     and (every r in 0..done {
       stock.keeps(@patch, own[r], @firsts[b] + r, @starts[b] + room(own, r))
@@ -140,10 +145,10 @@ proof fn kept_cuts_stay(
 ) {
   spec own = group(plan.cuts, b)
 
-  require 0 <= b < 6,
+  require 0 <= b < brush_count,
     plan.is_filled(before, b, done),
     before.differs_only(after, is_edge, index, start, end)
-  require is_edge != (b >= 4) or index < plan.firsts[b] or index >= plan.firsts[b] + done
+  require is_edge != (b >= first_edge) or index < plan.firsts[b] or index >= plan.firsts[b] + done
   require end <= plan.starts[b] or start >= plan.starts[b] + room(own, done)
 
   claim 0 <= done <= own.size and every r in 0..done {
@@ -166,15 +171,19 @@ proof fn other_brush_stays(
 ) {
   spec (own, others) = (group(plan.cuts, b), group(plan.cuts, other))
 
-  require plan.is_valid(), 0 <= b < 6, 0 <= other < 6, b != other, plan.is_filled(before, b, done)
-  require before.differs_only(after, other >= 4, index, start, end)
+  require plan.is_valid(),
+    0 <= b < brush_count,
+    0 <= other < brush_count,
+    b != other,
+    plan.is_filled(before, b, done)
+  require before.differs_only(after, other >= first_edge, index, start, end)
   require 0 <= index - plan.firsts[other] < others.size
   require plan.starts[other] <= start, end <= plan.starts[other] + room(others, others.size)
 
   claim plan.is_filled(after, b, done)
 
   if done < own.size { room_grows(own, done, own.size) }
-  kept_cuts_stay(plan, before, after, b, done, other >= 4, index, start, end)
+  kept_cuts_stay(plan, before, after, b, done, other >= first_edge, index, start, end)
 }
 
 proof fn one_more_is_filled(
@@ -190,7 +199,7 @@ proof fn one_more_is_filled(
   spec done = rank(cuts, n, own)
 
   require plan.is_valid(), 0 <= n < cuts.size, cut.fits(plan.patch)
-  require every b in 0..6 { plan.is_filled(before, b, rank(cuts, n, b)) }
+  require every b in 0..brush_count { plan.is_filled(before, b, rank(cuts, n, b)) }
   require index == plan.firsts[own] + done, start == plan.starts[own] + room(group(cuts, own), done)
   require before.differs_only(after, cut.brush.is_edge(), index, start, start + cut.length)
   require if cut.brush.is_edge() {
@@ -205,11 +214,11 @@ proof fn one_more_is_filled(
   require 0 <= start, start + cut.length <= after.pixels.size
   require every k in 0..Int(cut.length) { is_kept(after.pixels[start + k], plan.patch, cut, k) }
 
-  claim every b in 0..6 { plan.is_filled(after, b, rank(cuts, n + 1, b)) }
+  claim every b in 0..brush_count { plan.is_filled(after, b, rank(cuts, n + 1, b)) }
 
   cut_is_in_its_group(cuts, n)
   room_grows(group(cuts, own), done, group(cuts, own).size)
-  prove every b in 0..6 { b == own or plan.is_filled(after, b, rank(cuts, n, b)) } by {
+  prove every b in 0..brush_count { b == own or plan.is_filled(after, b, rank(cuts, n, b)) } by {
     other_brush_stays(
       plan,
       before,
@@ -224,7 +233,17 @@ proof fn one_more_is_filled(
   }
 
   prove plan.is_filled(after, own, done + 1) by {
-    kept_cuts_stay(plan, before, after, own, done, own >= 4, index, start, start + cut.length)
+    kept_cuts_stay(
+      plan,
+      before,
+      after,
+      own,
+      done,
+      own >= first_edge,
+      index,
+      start,
+      start + cut.length,
+    )
     prove every at in start..start + size_of(cut) {
       is_kept(after.pixel(at), plan.patch, cut, at - start)
     }
@@ -234,16 +253,16 @@ proof fn one_more_is_filled(
 spec fn Art.stock(self) -> Stock { Stock { pieces: @pieces, quads: @quads, pixels: @pixels } }
 
 pub spec fn Art.first(self, b: Int) -> Int {
-  if 0 < b < 6 and b != 4 { @ends[b - 1] } else { 0 }
+  if 0 < b < brush_count and b != first_edge { @ends[b - 1] } else { 0 }
 }
 
 pub spec fn Art.end(self, b: Int) -> Int {
-  if 0 <= b < 6 { @ends[b] } else { 0 }
+  if 0 <= b < brush_count { @ends[b] } else { 0 }
 }
 
 // Where the pixels of a brush's piece or quad begin.
 pub spec fn Art.start(self, b: Int, index: Int) -> Int {
-  if b >= 4 {
+  if b >= first_edge {
     @solid_and_partial_pixels + index * quad_size
   } else {
     Int(@pieces.get(index - 1)?.end else 0)
@@ -263,8 +282,8 @@ spec fn Art.follows(self, plan: Plan) -> Bool {
   plan.is_valid()
     and plan.patch == @patch
     and plan.cuts == @cuts
-    and @solid_and_partial_pixels == plan.starts[4]
-    and every b in 0..6 {
+    and @solid_and_partial_pixels == plan.starts[first_edge]
+    and every b in 0..brush_count {
       @ends[b] == plan.firsts[b] + group(@cuts, b).size
         and plan.is_filled(@stock(), b, group(@cuts, b).size)
     }
@@ -274,7 +293,7 @@ spec fn Art.follows(self, plan: Plan) -> Bool {
 proof fn starts_as_planned(art: Art, plan: Plan, b: Int, r: Int) {
   spec own = group(plan.cuts, b)
 
-  require art.follows(plan), 0 <= b < 6, 0 <= r <= own.size
+  require art.follows(plan), 0 <= b < brush_count, 0 <= r <= own.size
   decreases (b, r)
 
   claim art.first(b) == plan.firsts[b],
@@ -283,7 +302,7 @@ proof fn starts_as_planned(art: Art, plan: Plan, b: Int, r: Int) {
   if r > 0 {
     starts_as_planned(art, plan, b, r - 1)
     group_has_its_brush(plan.cuts, plan.cuts.size, b)
-  } else if b != 0 and b != 4 {
+  } else if b != 0 and b != first_edge {
     starts_as_planned(art, plan, b - 1, group(plan.cuts, b - 1).size)
   }
 }
@@ -294,7 +313,7 @@ proof fn filled_art_is_valid(art: Art, plan: Plan) {
     every cut in art.cuts { is_within(cut, art.bounds) }
   claim art.is_valid()
 
-  prove every b in 0..6 { art.keeps_brush(b) } by {
+  prove every b in 0..brush_count { art.keeps_brush(b) } by {
     own = group(art.cuts, b)
     prove every r in 0..own.size {
       art.start(b, plan.firsts[b] + r) == plan.starts[b] + room(own, r)

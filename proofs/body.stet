@@ -22,7 +22,7 @@ spec fn are_solid_runs(runs: [SolidRun], patch: Patch) -> Bool {
   (every run in runs {
     run.left < run.right <= tile_size
       and run.y < tile_size
-      and every x in Int(run.left)..Int(run.right) { patch.kind(x, run.y) == solid }
+      and every x in Int(run.left)..Int(run.right) { patch.kind(x, run.y) == :solid }
   })
     and every j in 0..runs.size {
       every i in 0..j {
@@ -36,7 +36,7 @@ spec fn are_solid_runs(runs: [SolidRun], patch: Patch) -> Bool {
 
 spec fn hold_all_solid(runs: [SolidRun], patch: Patch) -> Bool {
   every y in 0..tile_size {
-    every x in 0..tile_size { patch.kind(x, y) != solid or is_in_runs(runs, x, y) }
+    every x in 0..tile_size { patch.kind(x, y) != :solid or is_in_runs(runs, x, y) }
   }
 }
 
@@ -115,7 +115,7 @@ pub proof fn bounds_hold_solid(body: Body, patch: Patch) {
   require body.is_of(patch)
   claim body.bounds.right <= tile_size, body.bounds.bottom <= tile_size
   claim every x: Int, y: Int {
-    if patch.kind(x, y) == solid { body.bounds.rect().has(x, y) }
+    if patch.kind(x, y) == :solid { body.bounds.rect().has(x, y) }
   }
 }
 

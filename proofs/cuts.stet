@@ -11,16 +11,16 @@ spec fn Patch.is_cut_up_to(self, cuts: [Cut], kinds: [u8], x: Int, y: Int) -> Bo
     and @takes_rows(cuts, y)
     and (every at in 0..kinds.size {
       if at >= x and kinds[at] != transparent {
-        kinds[at] == @kind(at, y)
+        kinds[at] == @kind(at, y).byte()
       } else {
-        @kind(at, y) == transparent or is_taken(self, cuts, at, y)
+        @kind(at, y) == :transparent or is_taken(self, cuts, at, y)
       }
     })
     and (every at in 0..kinds.size { at < @width() or kinds[at] == transparent })
     and (every cut in cuts {
       every at in 0..kinds.size {
         if cut.y == y and x <= at < cut.x + cut.length {
-          cut.x <= at and kinds[at] != cut.brush.kind()
+          cut.x <= at and kinds[at] != cut.brush.kind().byte()
         }
       }
     })
@@ -37,10 +37,10 @@ proof fn cutting_goes_on(
 ) {
   require patch.is_cut_up_to(cuts, kinds, cut.x, cut.y), cut.fits(patch), rest.size == kinds.size
   require 1 <= length <= cut.length
-  require every at in Int(cut.x)..cut.x + length { kinds[at] == cut.brush.kind() }
+  require every at in Int(cut.x)..cut.x + length { kinds[at] == cut.brush.kind().byte() }
   require every at in 0..kinds.size {
     rest[at]
-      == if cut.x + length <= at < cut.x + cut.length and kinds[at] == cut.brush.kind() {
+      == if cut.x + length <= at < cut.x + cut.length and kinds[at] == cut.brush.kind().byte() {
         transparent
       } else {
         kinds[at]

@@ -66,9 +66,9 @@ proof fn bounds_hold_visible(art: Art, x: Int, y: Int) {
 
   require art.is_valid()
 
-  claim (art.patch.kind(x, y) == cuts.transparent)
+  claim (art.patch.kind(x, y) == :transparent)
     == (not is_in_tile or color.alpha(art.patch.pixel(x, y)) == 0)
-  claim art.patch.kind(x, y) == cuts.transparent
+  claim art.patch.kind(x, y) == :transparent
     or (art.bounds.left <= x < art.bounds.right and art.bounds.top <= y < art.bounds.bottom)
 }
 
@@ -89,10 +89,10 @@ proof fn nothing_is_drawn(view: View, art: Art, area: Rect) {
 }
 
 proof fn all_is_drawn(canvas: [Pixel], view: View, art: Art) {
-  require art.is_valid(), view.has_drawn(canvas, art, 6, 0)
+  require art.is_valid(), view.has_drawn(canvas, art, brush_count, 0)
   claim every at in 0..canvas.size {
     canvas[at]
-      == if view.shows(at) and art.patch.kind(view.x(at), view.y(at)) != cuts.transparent {
+      == if view.shows(at) and art.patch.kind(view.x(at), view.y(at)) != :transparent {
         view.goal(art, at, view.job.before[at])
       } else {
         view.job.before[at]
@@ -103,7 +103,10 @@ proof fn all_is_drawn(canvas: [Pixel], view: View, art: Art) {
 }
 
 proof fn no_strokes_are_drawn(canvas: [Pixel], view: View, art: Art, b: Int) {
-  require art.is_valid(), 0 <= b < 6, art.first(b) == art.end(b), view.has_drawn(canvas, art, b, 0)
+  require art.is_valid(),
+    0 <= b < brush_count,
+    art.first(b) == art.end(b),
+    view.has_drawn(canvas, art, b, 0)
   claim view.has_drawn(canvas, art, b + 1, 0)
 
   prove every at in 0..canvas.size {
@@ -122,7 +125,7 @@ proof fn rows_above_are_hidden(
   last: Int,
 ) {
   require art.is_valid(),
-    0 <= b < 6,
+    0 <= b < brush_count,
     view.has_drawn(canvas, art, b, 0),
     view.visible.top < view.visible.bottom
   require art.splits_at(b, first, view.visible.top), art.splits_at(b, last, view.visible.bottom)
@@ -137,7 +140,7 @@ proof fn rows_above_are_hidden(
 
 proof fn rows_below_are_hidden(canvas: [Pixel], view: View, art: Art, b: Int, last: Int) {
   require art.is_valid(),
-    0 <= b < 6,
+    0 <= b < brush_count,
     view.has_drawn(canvas, art, b, last),
     art.splits_at(b, last, view.visible.bottom)
   claim view.has_drawn(canvas, art, b + 1, 0)
@@ -270,7 +273,7 @@ spec fn View.along_quad(self, art: Art, b: Int, index: Int, at: Int) -> Int {
 proof fn quads_are_apart(view: View, art: Art, b: Int, index: Int, other: Int, at: Int) {
   require view.fits(art),
     view.is_open(art),
-    b >= 4,
+    b >= first_edge,
     art.has(b, index),
     art.has(b, other),
     index != other

@@ -5,7 +5,7 @@ part of art
 pub spec fn Art.pixel(self, at: Int) -> Pixel { @pixels.get(at) else 0 }
 
 pub spec fn Art.has(self, b: Int, index: Int) -> Bool {
-  0 <= b < 6 and @first(b) <= index < @end(b)
+  0 <= b < brush_count and @first(b) <= index < @end(b)
 }
 
 // The cut that a brush's piece or quad was made from.
@@ -15,12 +15,12 @@ pub spec fn Art.cut(self, b: Int, index: Int) -> Cut {
   group(@cuts, b).get(index - @first(b)) else Cut { x: 0, y: 0, length: 0, brush: :solid }
 }
 
-// The brush that draws a pixel, or 6 if none does, and the index of its piece or quad.
+// The brush that draws a pixel, or `brush_count` if none does, and the index of its piece or quad.
 pub spec fn Art.owner(self, x: Int, y: Int) -> (Int, Int) {
   opaque
 
   n = taker(@patch, @cuts, x, y)
-  if n == @cuts.size { return (6, 0) }
+  if n == @cuts.size { return (brush_count, 0) }
 
   b = Int(@cuts[n].brush)
   (b, @first(b) + rank(@cuts, n, b))
@@ -69,10 +69,10 @@ pub proof fn stroke_has_its_cut(art: Art, b: Int, index: Int) {
   require art.is_valid(), art.has(b, index)
 
   claim Int(cut.brush) == b,
-    cut.brush.is_edge() == (b >= 4),
+    cut.brush.is_edge() == (b >= first_edge),
     is_within(cut, art.bounds),
     1 <= cut.length <= size_of(cut) <= block_size
-  claim if b >= 4 {
+  claim if b >= first_edge {
     index < art.quads.size and art.quads[index].x == cut.x and art.quads[index].y == cut.y
   } else {
     index < art.pieces.size
@@ -101,8 +101,8 @@ pub proof fn visible_pixel_is_owned(art: Art, x: Int, y: Int) {
 
   require art.is_valid()
 
-  claim if art.patch.kind(x, y) == cuts.transparent {
-    b == 6
+  claim if art.patch.kind(x, y) == :transparent {
+    b == brush_count
   } else {
     art.has(b, index)
       and art.cut(b, index).y == y
@@ -111,7 +111,7 @@ pub proof fn visible_pixel_is_owned(art: Art, x: Int, y: Int) {
   }
 
   n = taker(art.patch, art.cuts, x, y)
-  if art.patch.kind(x, y) != cuts.transparent { cut_is_in_its_group(art.cuts, n) }
+  if art.patch.kind(x, y) != :transparent { cut_is_in_its_group(art.cuts, n) }
 }
 
 pub proof fn strokes_are_in_order(art: Art, b: Int, index: Int, later: Int) {
@@ -132,7 +132,7 @@ pub spec fn Art.splits_at(self, b: Int, index: Int, y: Int) -> Bool {
 }
 
 proof fn ends_split_rows(art: Art, b: Int, top: Int, bottom: Int) {
-  require art.is_valid(), 0 <= b < 6
+  require art.is_valid(), 0 <= b < brush_count
   claim if top <= art.bounds.top { art.splits_at(b, art.first(b), top) }
   claim if bottom >= art.bounds.bottom { art.splits_at(b, art.end(b), bottom) }
 
@@ -142,11 +142,11 @@ proof fn ends_split_rows(art: Art, b: Int, top: Int, bottom: Int) {
 }
 
 spec fn Art.row_of(self, b: Int, index: Int) -> Int {
-  Int((if b >= 4 { @quads.get(index)?.y } else { @pieces.get(index)?.y }) else 0)
+  Int((if b >= first_edge { @quads.get(index)?.y } else { @pieces.get(index)?.y }) else 0)
 }
 
 proof fn neighbors_split_rows(art: Art, b: Int, index: Int, y: Int) {
-  require art.is_valid(), 0 <= b < 6, art.first(b) <= index <= art.end(b)
+  require art.is_valid(), 0 <= b < brush_count, art.first(b) <= index <= art.end(b)
   require index == art.first(b) or art.row_of(b, index - 1) < y,
     index == art.end(b) or art.row_of(b, index) >= y
   claim art.splits_at(b, index, y)
@@ -166,8 +166,8 @@ proof fn neighbors_split_rows(art: Art, b: Int, index: Int, y: Int) {
 spec fn Art.has_labeled(self, before: [Kind], kinds: [Kind], y: Int, b: Int, index: Int) -> Bool {
   kinds.size == before.size and every x in 0..kinds.size {
     (its_brush, its_index) = @owner(x, y)
-    if its_brush < b or (its_brush == b and its_index < index and b < 6) {
-      Int(kinds[x]) == @patch.kind(x, y)
+    if its_brush < b or (its_brush == b and its_index < index and b < brush_count) {
+      kinds[x] == @patch.kind(x, y)
     } else {
       kinds[x] == before[x]
     }

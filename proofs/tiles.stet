@@ -68,6 +68,6 @@ proof fn one_more_is_held(
       solid.has(x, y)
     }
   } by {
-    prove patch.kind(x - patch.left, y - patch.top) == cuts.solid
+    prove patch.kind(x - patch.left, y - patch.top) == :solid
   }
 }
