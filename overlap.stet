@@ -1,7 +1,8 @@
 // Finds where two sprites' solid runs lie on top of each other, tile by tile.
 
-import ./body { Contact, Shape, are_both_on }
+import ./body { Shape, are_both_on }
 import ./color { Pixel }
+import ./contacts { Contact }
 import ./counting { is_anywhere, is_exact }
 import ./geometry { Frame, Rect, nowhere }
 import ./spans { Span, are_separate, are_stretches, cover, is_listed }

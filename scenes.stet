@@ -3,7 +3,8 @@
 part proofs/scenes
 
 import parallel
-import ./body { Contact, Shape, TileContact }
+import ./body { Shape }
+import ./contacts { Contact, TileContact }
 import ./counting { is_anywhere, is_exact }
 import ./geometry { Rect }
 import ./moving

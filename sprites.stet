@@ -3,8 +3,8 @@
 pub module
 
 import ./bands
-import ./body
 import ./color
+import ./contacts
 import ./counting { is_anywhere, is_exact }
 import ./cuts { Kind, Picture }
 import ./geometry { Frame, x_of, y_of }
@@ -291,7 +291,7 @@ proof fn pixels_are_in_bounds(canvas: Canvas) {
 
 // `Contact { count, bounds }` says that `count` pixels are solid in both of two sprites, and that
 // `bounds` is the smallest rectangle around those pixels.
-pub type Contact = body.Contact
+pub type Contact = contacts.Contact
 
 // Whether some pixel is solid in both sprites. It stops at the first, so it's quicker than
 // `contact`.

@@ -1,6 +1,6 @@
 // The first touch of two sprites that both move.
 
-import ./body { Contact }
+import ./contacts { Contact }
 import ./geometry { Coordinate }
 import ./path { Direction, Fraction, Move, Path, has_stepped }
 import ./scenes { is_contact }
