@@ -6,6 +6,10 @@ import ./geometry { Rect }
 
 const farthest = 1_000_000_000
 
+// The most that a sliding sprite can be lifted in one step.
+const highest_climb = 64
+
+pub type Climb = Int where 0 <= it <= highest_climb
 pub type Distance = Int where -farthest <= it <= farthest
 pub data Move { dx: Distance = 0, dy: Distance = 0 }
 
@@ -66,8 +70,10 @@ pub spec fn Path.is_timed(self, steps: Int, numerator: Int, denominator: Int) ->
     and if steps == 0 { numerator == 0 } else { numerator * 2 * count == denominator * (2 * k - 1) }
 }
 
-// A slide can go higher than its move, since each sideways step may lift it by up to 64 pixels.
-type Height = Int where -65 * farthest <= it <= 65 * farthest
+// A slide can go higher than its move, since each sideways step may lift it by a whole climb.
+const farthest_up = farthest + highest_climb * farthest
+
+type Height = Int where -farthest_up <= it <= farthest_up
 
 // How far something is from where it started.
 pub data Offset { x: Difference, y: Height }

@@ -1,15 +1,16 @@
-// Slides a sprite among obstacles. It flies over the steps that can't meet one, and creeps through
-// the others one at a time. It does both within zones inside zones, each with its own list of
-// obstacles, so the further away one is, the less often it's looked at.
+// Slides a sprite among obstacles, to where the rule in sliding/rule.stet would put it.
+//
+// It goes through zones inside zones, each with its own list of obstacles, so the further away one
+// is, the less often it's looked at. `cross_zone` cuts a large zone into smaller ones, down to
+// those that `cross_small_zone` takes. Both use `skip_free_steps` where nothing can be in the way,
+// and the steps that are left go to `try_each_step`.
 
 part sliding/rule, sliding/zones, proofs/sliding
 
 import ./geometry { Coordinate, Rect, farthest_position }
-import ./path { Direction, Offset, Path, never_turns_back, stays_near_its_line }
+import ./path { Climb, Direction, Offset, Path, never_turns_back, stays_near_its_line }
 import ./sprites { Placed }
 import ./sweep { collide_at }
-
-pub type Climb = Int where 0 <= it <= 64
 
 pub data Slide {
   x: Coordinate,
@@ -19,8 +20,8 @@ pub data Slide {
   stuck_in: Size? = none,
 }
 
-// It creeps this far before it tries to fly again.
-const creep_leeway = Leeway { x: 32, y: 32 }
+// It tries each step for this far, before it looks for more to skip.
+const stepping_leeway = Leeway { x: 32, y: 32 }
 
 // A zone is cut into smaller ones if it's larger than this, and has more than a few obstacles.
 const least_leeway = 128
@@ -37,9 +38,9 @@ data Progress {
   at: Offset = Offset { x: 0, y: 0 },
   sideways: Size? = none,
   vertical: Size? = none,
-  // This is 0 until it first tries to climb, and then it's the climb. So until then, what's
-  // overhead or underfoot is left out of its zones.
-  headroom: Climb = 0,
+  // Whether its zones need room for a climb. That's left until it first tries one, so that what's
+  // overhead or underfoot costs nothing before then.
+  needs_headroom: Bool = false,
 }
 
 pub fn slide(sprite: Placed, path: Path, obstacles: [Placed], climb: Climb) -> Slide {
@@ -50,28 +51,25 @@ pub fn slide(sprite: Placed, path: Path, obstacles: [Placed], climb: Climb) -> S
   }
 
   course = Course { sprite, path, obstacles, climb }
-  (unlifted, whole) = course.outer_zones()
+  zones = course.outer_zones()
 
   // Most of a frame's slides have nothing near them.
-  if unlifted.obstacles.is_empty() {
-    proof empty_zone_is_crossed(course, unlifted)
+  if zones.unlifted.obstacles.is_empty() {
+    proof empty_zone_is_crossed(course, zones.unlifted)
     return Slide { x: sprite.x + path.dx, y: sprite.y + path.dy }
   }
 
-  if course.blocker(unlifted.obstacles, Offset { x: 0, y: 0 }) is some(index) {
+  if course.blocker(zones.unlifted.obstacles, Offset { x: 0, y: 0 }) is some(index) {
     return Slide { x: sprite.x, y: sprite.y, stuck_in: index }
   }
 
-  // If a climb brings in only a few obstacles, leaving them out at first would cost more than it
-  // saves.
-  is_ready = climb > 0 and whole.obstacles.size <= min(3 * unlifted.obstacles.size, few_obstacles)
-  var progress = if is_ready {
-    Progress { headroom: climb }
+  var progress = if zones.are_alike() {
+    Progress { needs_headroom: true }
   } else {
-    course.cross(unlifted, unlifted.size(), Progress {})
+    course.cross_zone(zones.unlifted, zones.unlifted.size(), Progress {})
   }
 
-  if climb > 0 { progress = course.cross(whole, whole.size(), progress) }
+  if zones.lifted is some(zone) { progress = course.cross_zone(zone, zone.size(), progress) }
 
   proof whole_reach_has_room(course, progress)
   Slide {
@@ -98,35 +96,37 @@ simd fn Course.blocker(self, among: [Size], at: Offset) -> Size? {
 
 // Goes on until the move ends, or its next step needs more than a zone. `size` is about how far the
 // zone reaches.
-fn Course.cross(self, zone: Zone, size: Int, from: Progress) -> Progress {
+fn Course.cross_zone(self, zone: Zone, size: Int, from: Progress) -> Progress {
   proved require @is_zone(zone), @has_made(from)
   decreases size
   claim terminates
   claim @has_crossed(zone, from, result)
 
-  if size <= least_leeway or zone.obstacles.size <= few_obstacles { return @walk(zone, from) }
+  if size <= least_leeway or zone.obstacles.size <= few_obstacles {
+    return @cross_small_zone(zone, from)
+  }
 
   most = max(size / zone_ratio, least_leeway)
   var progress = from, leeway = Leeway { x: least_leeway, y: least_leeway }
-  var may_fly = from.steps == 0
+  var may_skip = from.steps == 0
   while @next_in(zone.offsets, progress) is not none {
-    decreases (@path.length() - progress.steps, @climb - progress.headroom, Int(may_fly))
+    decreases (@path.length() - progress.steps, Int(not progress.needs_headroom), Int(may_skip))
 
     // Whichever zones it has been through, it's where the rule would have put it.
     invariant @has_made(progress), progress.follows(from)
 
-    if may_fly {
-      (progress, may_fly) = (@fly(zone, progress), false)
+    if may_skip {
+      (progress, may_skip) = (@skip_free_steps(zone, progress), false)
       continue
     }
 
     before = progress
 
     // allow(deep-input): each zone is an eighth of the size of the one around it
-    progress = @cross(@narrow(zone, before, leeway), max(leeway.x, leeway.y), before)
+    progress = @cross_zone(@narrow(zone, before, leeway), max(leeway.x, leeway.y), before)
 
-    // A flight takes a long look at each obstacle, so it waits until nothing has been in the way.
-    may_fly = @shift(progress) == @shift(before)
+    // Skipping takes a long look at each obstacle, so it waits until nothing has been in the way.
+    may_skip = @shift(progress) == @shift(before)
 
     // Zones only grow the way that it goes, so a floor's don't take in what's far above or below.
     leeway = Leeway {
@@ -138,24 +138,24 @@ fn Course.cross(self, zone: Zone, size: Int, from: Progress) -> Progress {
   progress
 }
 
-// Does the same, in a zone whose obstacles can be looked at often.
-fn Course.walk(self, zone: Zone, from: Progress) -> Progress {
+// Crosses a zone whose obstacles can be looked at often, since it's small or they're few.
+fn Course.cross_small_zone(self, zone: Zone, from: Progress) -> Progress {
   proved require @is_zone(zone), @has_made(from)
   claim terminates
   claim @has_crossed(zone, from, result)
 
   var progress = from
   while @next_in(zone.offsets, progress) is not none {
-    decreases (@path.length() - progress.steps, @climb - progress.headroom)
+    decreases (@path.length() - progress.steps, Int(not progress.needs_headroom))
 
     // It's where trying each of those steps in turn would have put it.
     invariant @has_made(progress), progress.follows(from)
 
-    flown = @fly(zone, progress)
-    progress = if flown.steps > progress.steps {
-      flown
+    skipped = @skip_free_steps(zone, progress)
+    progress = if skipped.steps > progress.steps {
+      skipped
     } else {
-      @creep(@narrow(zone, progress, creep_leeway), progress)
+      @try_each_step(@narrow(zone, progress, stepping_leeway), progress)
     }
   }
 
@@ -168,7 +168,7 @@ inline fn Course.shift(self, progress: Progress) -> Offset {
 }
 
 // Takes as many steps within a zone as are surely free, which may be none.
-inline fn Course.fly(self, zone: Zone, from: Progress) -> Progress {
+inline fn Course.skip_free_steps(self, zone: Zone, from: Progress) -> Progress {
   proved require @is_zone(zone), @has_made(from), @has_room(zone.offsets, from)
   claim @has_made(result), result.follows(from)
 
@@ -185,14 +185,14 @@ inline fn Course.fly(self, zone: Zone, from: Progress) -> Progress {
 }
 
 // Crosses a zone by taking or dropping each step in turn.
-fn Course.creep(self, zone: Zone, from: Progress) -> Progress {
+fn Course.try_each_step(self, zone: Zone, from: Progress) -> Progress {
   proved require @is_zone(zone), @has_made(from)
   claim @has_crossed(zone, from, result)
 
   near = zone.obstacles[..]
   var progress = from, was_blocked = false
   while @next_in(zone.offsets, progress) is some(direction) {
-    decreases (@path.length() - progress.steps, @climb - progress.headroom)
+    decreases (@path.length() - progress.steps, Int(not progress.needs_headroom))
 
     // After a dropped step, the next is along the other axis.
     invariant not was_blocked or @is_at_a_turn(progress)
@@ -208,9 +208,9 @@ fn Course.creep(self, zone: Zone, from: Progress) -> Progress {
 
     if direction.is_vertical() {
       progress.vertical = progress.vertical else index
-    } else if progress.headroom < @climb {
+    } else if @climb > 0 and not progress.needs_headroom {
       // The step is tried again, in a zone that has room to climb.
-      progress.headroom = @climb
+      progress.needs_headroom = true
       continue
     } else if @climb > 0 and @lift(near, progress, next.x) is some(lift) {
       proof one_more_climbs(self, progress, direction, lift)

@@ -403,7 +403,7 @@ pub fn moving_collisions(scene: [Placed], moves: [Move]) -> List<MovingCollision
 pub type Slide = sliding.Slide
 
 // How high a sliding sprite can step up, from 0 to 64 pixels.
-pub type Climb = sliding.Climb
+pub type Climb = path.Climb
 
 // Takes the move's steps in order, and drops each that would make it collide with an obstacle. A
 // sprite that starts in an obstacle doesn't move, so leave it out of its own list.

@@ -1,4 +1,4 @@
-// Why flying and creeping end where trying each step would.
+// Why skipping the free steps, and going zone by zone, ends where trying every step would.
 
 part of sliding
 
@@ -27,12 +27,14 @@ spec fn Progress.is_as(self, slid: Slid) -> Bool {
 spec fn Course.has_made(self, progress: Progress) -> Bool {
   0 <= progress.steps <= @path.length()
     and progress.is_as(@after(progress.steps))
-    and progress.headroom <= @climb
+    and (@climb > 0 or not progress.needs_headroom)
 }
 
 // Whether it's the same as an earlier one, or has gone on from there.
 spec fn Progress.follows(self, from: Progress) -> Bool {
-  self == from or @steps > from.steps or (@steps == from.steps and @headroom > from.headroom)
+  self == from
+    or @steps > from.steps
+    or (@steps == from.steps and @needs_headroom and not from.needs_headroom)
 }
 
 // Every offset that it could have or try, whichever steps are dropped or climb.
@@ -71,6 +73,17 @@ spec fn Course.are_all_in(self, among: [Size], offsets: Rect) -> Bool {
     }
 }
 
+// Whether a list has, in order, at least those of the first `count` obstacles that are in an area.
+spec fn Course.has_listed(self, among: [Size], area: Rect, count: Int) -> Bool {
+  are_rising(among)
+    and (every index in among { index < count })
+    and every i in 0..min(count, @obstacles.size) {
+      every x: Int, y: Int {
+        if area.has(x, y) and @obstacles[i].is_solid(x, y) { among.has(i) }
+      }
+    }
+}
+
 spec fn Course.is_zone(self, zone: Zone) -> Bool { @are_all_in(zone.obstacles, zone.offsets) }
 
 // Whether it has a next step, and trying that needs only some offsets, with its headroom.
@@ -80,8 +93,8 @@ spec fn Course.has_room(self, offsets: Rect, from: Progress) -> Bool {
   step <= @path.length()
     and offsets.has(x, y)
     and (x == at.x
-      or from.headroom == 0
-      or (offsets.has(at.x, y + 1) and offsets.has(x, y - from.headroom)))
+      or not from.needs_headroom
+      or (offsets.has(at.x, y + 1) and offsets.has(x, y - @climb)))
 }
 
 // Whether it has followed the rule for as far as a zone lets it.
@@ -251,7 +264,9 @@ proof fn blocked_steps_are_dropped(
   spec index = first_obstacle(course.sprite, dx, dy, course.obstacles)
 
   require course.has_made(before), step <= last <= path.length(), path.goes(step, direction)
-  require index is not none, progress.at == before.at, progress.headroom == before.headroom
+  require index is not none,
+    progress.at == before.at,
+    progress.needs_headroom == before.needs_headroom
   require if path.is_vertical(step) {
     progress.sideways == before.sideways and progress.vertical == (before.vertical else index)
   } else {

@@ -12,15 +12,29 @@ fn Zone.size(self) -> Int {
 // How far a sprite may go each way before it leaves a zone.
 data Leeway { x: Int, y: Int }
 
-// Returns a zone that it stays in until it tries to climb. If it has a climb, it also returns one
-// that it never leaves. Finding both at once saves a short slide from going through the obstacles
-// twice.
-fn Course.outer_zones(self) -> (Zone, Zone) {
-  claim @is_zone(result.0), result.0.offsets.has(0, 0), result.0.offsets.has(@path.dx, @path.dy)
-  claim if @climb > 0 {
-    @is_zone(result.1) and result.1.offsets == @whole_reach()
+// A sprite stays in `unlifted` until it first tries to climb. If it has a climb, it then goes on in
+// `lifted`, which it never leaves.
+data OuterZones { unlifted: Zone, lifted: Zone? }
+
+// The rules let a climb that's never used make a slide three times as slow, so alike zones differ
+// by no more than that in their numbers of obstacles.
+const alike_ratio = 3
+
+// Whether a climb brings in so few obstacles that leaving them out at first would cost more than it
+// saves.
+inline fn OuterZones.are_alike(self) -> Bool {
+  @lifted is some(zone)
+    and zone.obstacles.size <= min(alike_ratio * @unlifted.obstacles.size, few_obstacles)
+}
+
+// Finding both at once saves a short slide from going through the obstacles twice.
+fn Course.outer_zones(self) -> OuterZones {
+  claim @is_zone(result.unlifted)
+  claim result.unlifted.offsets.has(0, 0), result.unlifted.offsets.has(@path.dx, @path.dy)
+  claim if result.lifted is some(zone) {
+    @climb > 0 and @is_zone(zone) and zone.offsets == @whole_reach()
   } else {
-    result.0.offsets == @whole_reach()
+    @climb == 0 and result.unlifted.offsets == @whole_reach()
   }
 
   // Each sideways step may lift it, and before one does, it looks a pixel down.
@@ -28,23 +42,23 @@ fn Course.outer_zones(self) -> (Zone, Zone) {
   (top, bottom) = (reach.top - @climb * @path.dx.abs(), reach.bottom + Int(@climb > 0))
   whole_reach = Rect { ..reach, top, bottom }
   (area, whole_area) = (sweep.passed_area(@sprite, reach), sweep.passed_area(@sprite, whole_reach))
-  var unlifted = List<Size>(), whole = List<Size>()
+  var zones = OuterZones { unlifted: Zone { offsets: reach, obstacles: [] }, lifted: none }
+  if @climb > 0 { zones.lifted = Zone { offsets: whole_reach, obstacles: [] } }
   for index in 0..@obstacles.size {
-    invariant are_rising(unlifted), every earlier in unlifted { earlier < index }
-    invariant are_rising(whole), every earlier in whole { earlier < index }
-    invariant every i in 0..index {
-      if @may_be_in(i, whole_area) {
-        (@climb == 0 or whole.has(i)) and (not @may_be_in(i, area) or unlifted.has(i))
-      }
+    invariant zones.unlifted.offsets == reach, @has_listed(zones.unlifted.obstacles, area, index)
+    invariant if zones.lifted is some(zone) {
+      @climb > 0 and zone.offsets == whole_reach and @has_listed(zone.obstacles, whole_area, index)
+    } else {
+      @climb == 0
     }
 
     if not @may_be_in(index, whole_area) { continue }
 
-    if @climb > 0 { whole.push(index) }
-    if @may_be_in(index, area) { unlifted.push(index) }
+    if edit zones.lifted is some(zone) { zone.obstacles.push(index) }
+    if @may_be_in(index, area) { zones.unlifted.obstacles.push(index) }
   }
 
-  (Zone { offsets: reach, obstacles: unlifted }, Zone { offsets: whole_reach, obstacles: whole })
+  zones
 }
 
 // Returns the part of a zone that lies ahead of it, within some leeway.
@@ -53,9 +67,10 @@ inline fn Course.narrow(self, zone: Zone, from: Progress, leeway: Leeway) -> Zon
   claim @is_zone(result), @has_room(result.offsets, from)
 
   (at, goes_left, goes_up) = (from.at, @path.dx < 0, @path.dy < 0)
+  headroom = if from.needs_headroom { Int(@climb) } else { 0 }
   offsets = zone.offsets.intersection(Rect {
     left: at.x - if goes_left { leeway.x } else { 0 },
-    top: at.y - from.headroom - if goes_up or from.headroom > 0 { leeway.y } else { 0 },
+    top: at.y - headroom - if goes_up or from.needs_headroom { leeway.y } else { 0 },
     right: at.x + 1 + if goes_left { 0 } else { leeway.x },
     bottom: at.y + 1 + if goes_up { 1 } else { leeway.y },
   })
@@ -83,8 +98,8 @@ inline fn Course.next_in(self, offsets: Rect, from: Progress) -> Direction? {
   direction = @path.direction(from.steps + 1)
   (at, step) = (from.at, direction.offset())
   if not offsets.has(at.x + step.x, at.y + step.y) { return none }
-  if direction.is_vertical() or from.headroom == 0 { return direction }
+  if direction.is_vertical() or not from.needs_headroom { return direction }
 
-  is_known = offsets.has(at.x, at.y + 1) and offsets.has(at.x + step.x, at.y - from.headroom)
+  is_known = offsets.has(at.x, at.y + 1) and offsets.has(at.x + step.x, at.y - @climb)
   if is_known { direction } else { none }
 }

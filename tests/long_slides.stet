@@ -56,7 +56,8 @@ fn Pieces.lowest_floor_is_quick(self, climb: Climb) -> Bool {
   )
 }
 
-// What a walker goes along. It flies between stepping stones, and is pressed against the others.
+// What a walker goes along. It skips the gaps between stepping stones, and is pressed against the
+// others.
 type Terrain = floor | wall | stairs_up | stairs_down | hills | stepping_stones
 type Order = forward | backward | shuffled
 
