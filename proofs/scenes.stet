@@ -64,22 +64,31 @@ proof fn key_has_its_parts(key: Int, pair: Pair, count: Size) {
   unfold member_in(key, count)
 }
 
-// Whether a hit is of two sprites that touch, and has their contact.
-spec fn Hit.is_true(self, large: [Contact], start: Int, shapes: [Shape?], scene: [Placed]) -> Bool {
-  (first, second) = (start + member_in(@key, scene.size), other_in(@key, scene.size))
-  0 <= @key
-    and 0 <= start <= first < start + batch_size
-    and first < second < scene.size
-    and shapes.size == scene.size
-    and match @contact {
-      :small(small) =>
-        shapes[first] is some(shape) and is_contact(shape.moved(small), scene[first], scene[second])
-      :large(index) => index < large.size and is_contact(large[index], scene[first], scene[second])
-    }
+spec fn Scene.is_key_of(self, key: Int, pair: Pair) -> Bool {
+  key >= 0 and member_in(key, @size()) == pair.member and other_in(key, @size()) == pair.other
 }
 
-spec fn Batch.is_sound(self, start: Int, shapes: [Shape?], scene: [Placed]) -> Bool {
-  every hit in @hits { hit.is_true(@large, start, shapes, scene) }
+// Whether a hit is of two sprites that touch, and has their contact.
+spec fn Batch.is_true(self, hit: Hit, whole: [Contact]) -> Bool {
+  count = @scene.size()
+  (first, second) = (@start + member_in(hit.key, count), other_in(hit.key, count))
+  0 <= hit.key
+    and @start <= first < @start + batch_size
+    and @is_kept(hit.contact, whole, first, second)
+}
+
+spec fn Batch.is_kept(self, kept: Kept, whole: [Contact], first: Int, second: Int) -> Bool {
+  Scene { sprites, shapes } = @scene
+  0 <= first < second < min(shapes.size, sprites.size) and match kept {
+    :small(small) => shapes[first] is some(shape)
+      and is_contact(shape.moved(small), sprites[first], sprites[second])
+    :whole(index) =>
+      index < whole.size and is_contact(whole[index], sprites[first], sprites[second])
+  }
+}
+
+spec fn Batch.is_sound(self, hits: Hits) -> Bool {
+  every hit in hits.list { @is_true(hit, hits.whole) }
 }
 
 spec fn has_hit(hits: [Hit], member: Int, other: Int, count: Int) -> Bool {
@@ -91,93 +100,63 @@ spec fn has_hit(hits: [Hit], member: Int, other: Int, count: Int) -> Bool {
 }
 
 // Whether a pair has a hit, or needs none.
-spec fn is_settled(pair: Pair, hits: [Hit], start: Int, scene: [Placed]) -> Bool {
-  not (0 <= start + pair.member < pair.other < scene.size
-      and collide(scene[start + pair.member], scene[pair.other]))
-    or has_hit(hits, pair.member, pair.other, scene.size)
+spec fn Batch.is_settled(self, pair: Pair, hits: [Hit]) -> Bool {
+  (first, sprites) = (@start + pair.member, @scene.sprites)
+  not (first < pair.other < sprites.size and collide(sprites[first], sprites[pair.other]))
+    or has_hit(hits, pair.member, pair.other, sprites.size)
 }
 
-spec fn are_in_scene(pairs: [Pair], start: Int, scene: [Placed]) -> Bool {
-  every pair in pairs { start + pair.member < pair.other < scene.size }
+spec fn Batch.are_in_scene(self, pairs: [Pair]) -> Bool {
+  every pair in pairs { @start + pair.member < pair.other < @scene.size() }
 }
 
-spec fn misses_none(
-  hits: [Hit],
-  slow: [Pair],
-  grid: Grid,
-  cursor: Cursor,
-  number: Int,
-  scene: [Placed],
-) -> Bool {
+spec fn Batch.misses_none(self, hits: [Hit], slow: [Pair], grid: Grid, cursor: Cursor) -> Bool {
   every pair: Pair {
-    is_settled(pair, hits, number * batch_size, scene)
-      or slow.has(pair)
-      or grid.is_ahead(number, cursor, pair)
+    @is_settled(pair, hits) or slow.has(pair) or grid.is_ahead(@number(), cursor, pair)
   }
 }
 
-// Whether it has every hit but those of some pairs.
-spec fn Batch.lacks_only(
-  self,
-  slow: [Pair],
-  start: Int,
-  shapes: [Shape?],
-  scene: [Placed],
-) -> Bool {
-  @is_sound(start, shapes, scene)
-    and are_in_scene(slow, start, scene)
-    and every pair: Pair { is_settled(pair, @hits, start, scene) or slow.has(pair) }
+// Whether a grid lists each pair of its sprites that touch.
+spec fn Scene.is_covered_by(self, grid: Grid) -> Bool {
+  grid.batches() == @size().ceil_div(batch_size)
+    and every number in 0..grid.batches() { @batch(number).misses_none([], [], grid, Cursor {}) }
+}
+
+// Whether `hits` has all of its hits but those of some pairs.
+spec fn Batch.lacks_only(self, hits: Hits, slow: [Pair]) -> Bool {
+  @is_sound(hits)
+    and @are_in_scene(slow)
+    and every pair: Pair { @is_settled(pair, hits.list) or slow.has(pair) }
 }
 
 // Whether it's the contact of a pair that touches, or none for one that doesn't.
-spec fn is_answer_for(found: Contact?, pair: Pair, start: Int, scene: [Placed]) -> Bool {
-  (first, second) = (start + pair.member, pair.other)
-  0 <= first < scene.size
-    and second < scene.size
+spec fn Batch.is_answer_for(self, found: Contact?, pair: Pair) -> Bool {
+  (first, second, sprites) = (@start + pair.member, pair.other, @scene.sprites)
+  first < sprites.size
+    and second < sprites.size
     and if found is some(contact) {
-      is_contact(contact, scene[first], scene[second])
+      is_contact(contact, sprites[first], sprites[second])
     } else {
-      not collide(scene[first], scene[second])
+      not collide(sprites[first], sprites[second])
     }
 }
 
-spec fn are_answers_for(found: [Contact?], pairs: [Pair], start: Int, scene: [Placed]) -> Bool {
-  found.size == pairs.size
-    and every i, pair in pairs { is_answer_for(found[i], pair, start, scene) }
+spec fn Batch.are_answers_for(self, found: [Contact?], pairs: [Pair]) -> Bool {
+  found.size == pairs.size and every i, pair in pairs { @is_answer_for(found[i], pair) }
 }
 
-proof fn one_more_hit(
-  before: Batch,
-  batch: Batch,
-  pair: Pair,
-  start: Size,
-  shapes: [Shape?],
-  scene: [Placed],
-) {
-  spec (first, second) = (start + pair.member, pair.other)
-  spec hit = batch.hits[before.hits.size]
+proof fn one_more_hit(batch: Batch, before: Hits, hits: Hits, pair: Pair) {
+  spec hit = hits.list[before.list.size]
 
-  require before.is_sound(start, shapes, scene),
-    first < second < scene.size,
-    shapes.size == scene.size,
-    scene.size <= 1 << 56
-  require batch.hits.size == before.hits.size + 1,
-    before.hits.is_prefix_of(batch.hits),
-    before.large.is_prefix_of(batch.large)
-  require hit.key == (Int(pair.member) << scene.size.bit_width()) + pair.other
-  require match hit.contact {
-    :small(small) =>
-      shapes[first] is some(shape) and is_contact(shape.moved(small), scene[first], scene[second])
-    :large(index) =>
-      index < batch.large.size and is_contact(batch.large[index], scene[first], scene[second])
-  }
+  require batch.is_sound(before), hits.list.size == before.list.size + 1
+  require before.list.is_prefix_of(hits.list), before.whole.is_prefix_of(hits.whole)
+  require batch.scene.is_key_of(hit.key, pair)
+  require batch.is_kept(hit.contact, hits.whole, batch.start + pair.member, pair.other)
 
-  claim batch.is_sound(start, shapes, scene), is_settled(pair, batch.hits, start, scene)
+  claim batch.is_sound(hits), batch.is_settled(pair, hits.list)
   claim every other: Pair {
-    if is_settled(other, before.hits, start, scene) { is_settled(other, batch.hits, start, scene) }
+    if batch.is_settled(other, before.list) { batch.is_settled(other, hits.list) }
   }
-
-  key_has_its_parts(hit.key, pair, scene.size)
 }
 
 spec fn keys_rise(hits: [Hit], count: Int) -> Bool {
@@ -208,14 +187,19 @@ proof fn deduping_keeps_keys(hits: [Hit]) {
   if hits.size > 0 { deduping_keeps_keys(hits[..hits.size - 1]) }
 }
 
-spec fn Batch.is_finished(self, number: Int, shapes: [Shape?], scene: [Placed]) -> Bool {
+spec fn Batch.is_finished(self, hits: Hits) -> Bool {
   opaque
 
-  @is_sound(number * batch_size, shapes, scene)
-    and (every j in 0..@hits.size {
-      every i in 0..j { @hits[i].key < @hits[j].key }
+  @is_sound(hits)
+    and (every j in 0..hits.list.size {
+      every i in 0..j { hits.list[i].key < hits.list[j].key }
     })
-    and every pair: Pair { is_settled(pair, @hits, number * batch_size, scene) }
+    and every pair: Pair { @is_settled(pair, hits.list) }
+}
+
+spec fn Scene.are_all_hits(self, batches: [Hits]) -> Bool {
+  batches.size == @size().ceil_div(batch_size)
+    and every number in 0..batches.size { @batch(number).is_finished(batches[number]) }
 }
 
 // Whether the list has just the collisions whose first sprite is before `end`.
@@ -229,41 +213,26 @@ spec fn are_collisions_before(found: [Collision], end: Int, scene: [Placed]) -> 
     }
 }
 
-spec fn is_unpacked(collision: Collision, hit: Hit, number: Int, scene: [Placed]) -> Bool {
-  is_true(collision, scene)
+spec fn Batch.is_unpacked(self, collision: Collision, hit: Hit) -> Bool {
+  count = @scene.size()
+  is_true(collision, @scene.sprites)
     and hit.key >= 0
-    and 0 <= member_in(hit.key, scene.size) < batch_size
-    and collision.first == number * batch_size + member_in(hit.key, scene.size)
-    and collision.second == other_in(hit.key, scene.size)
+    and 0 <= member_in(hit.key, count) < batch_size
+    and collision.first == @start + member_in(hit.key, count)
+    and collision.second == other_in(hit.key, count)
 }
 
-proof fn hit_is_true(batch: Batch, i: Int, number: Int, shapes: [Shape?], scene: [Placed]) {
-  spec (key, bits) = (batch.hits[i].key, scene.size.bit_width())
-
-  require batch.is_finished(number, shapes, scene), 0 <= i < batch.hits.size, scene.size <= 1 << 56
-
-  claim batch.hits[i].is_true(batch.large, number * batch_size, shapes, scene)
-  claim member_in(key, scene.size) == key >> bits,
-    other_in(key, scene.size) == key & ((1 << bits) - 1)
+proof fn hit_is_true(batch: Batch, hits: Hits, i: Int) {
+  require batch.is_finished(hits), 0 <= i < hits.list.size
+  claim batch.is_true(hits.list[i], hits.whole)
 }
 
-proof fn one_more_is_unpacked(
-  earlier: [Collision],
-  found: [Collision],
-  batch: Batch,
-  number: Size,
-  shapes: [Shape?],
-  scene: [Placed],
-) {
-  spec start = number * batch_size
+proof fn one_more_is_unpacked(earlier: [Collision], found: [Collision], batch: Batch, hits: Hits) {
+  spec (start, scene) = (batch.start, batch.scene.sprites)
 
-  require are_collisions_before(earlier, start, scene),
-    batch.is_finished(number, shapes, scene),
-    scene.size <= 1 << 56
-  require found.size == earlier.size + batch.hits.size, earlier.is_prefix_of(found)
-  require every k in 0..batch.hits.size {
-    is_unpacked(found[earlier.size + k], batch.hits[k], number, scene)
-  }
+  require are_collisions_before(earlier, start, scene), batch.is_finished(hits)
+  require found.size == earlier.size + hits.list.size, earlier.is_prefix_of(found)
+  require every k in 0..hits.list.size { batch.is_unpacked(found[earlier.size + k], hits.list[k]) }
 
   claim are_collisions_before(found, start + batch_size, scene)
 
@@ -276,7 +245,7 @@ proof fn one_more_is_unpacked(
     if first < start {
       unfold is_reported(earlier, first, second)
     } else {
-      prove is_settled(Pair { member: u8(first - start), other: second }, batch.hits, start, scene)
+      prove batch.is_settled(Pair { member: u8(first - start), other: second }, hits.list)
     }
   }
 }
