@@ -313,13 +313,22 @@ pub inline fn Grid.is_too_coarse(self, count: Size, rect_at: pure fn(Int) -> Rec
       (a, b) = (start + one, start + (one + apart) % size)
       if not meets(@footprints[a], @footprints[b]) { continue }
 
+      // Only the grid would try a pair that's apart. Both try one that overlaps, which costs the
+      // tree more.
       is_apart = rect_at(@owners[a]).intersection(rect_at(@owners[b])).is_empty()
       excess += if is_apart { 1 } else { -tree_cost_for_an_overlap }
     }
   }
 
-  excess * stride + comparisons / comparisons_for_a_pair
-    > tree_cost_for_a_level * count * (count / 4).bit_width()
+  // The grid's extra work is its comparisons of footprints, and the pairs that they let through.
+  // Each sample stands for `stride` comparisons.
+  grid_cost = comparisons / comparisons_for_a_pair + excess * stride
+
+  // The tree's is to sort each rectangle into halves, again and again, down to groups of a few.
+  levels = (count / 4).bit_width()
+  tree_cost = tree_cost_for_a_level * count * levels
+
+  grid_cost > tree_cost
 }
 
 // A member of a batch, and the index of a rectangle.
