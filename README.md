@@ -1,7 +1,15 @@
 # sprites
-A Stet package that draws sprites and tests them for exact collisions. It converts each picture once into rows of skip, copy and blend runs. Drawing skips the transparent runs, copies the solid ones and blends only the rest, with clipping, mirroring and team colors. The solid runs also tell where two sprites touch, whether they stand or move.
+This is a Stet package for 2D games. It draws sprites into a list of pixels, and tells you exactly where they touch, whether they stand still or move. It prepares each picture once, as runs of pixels to skip, copy or blend, so it's quick enough for thousands of sprites in each frame. It doesn't open a window or read picture files.
 
-Add it with `stet add PATH/TO/THIS/FOLDER games/sprites`.
+## Your first program
+In an empty folder, make a project and add the package to it. Put the path of this README's folder in place of `PATH/TO/SPRITES`.
+
+```sh
+stet new . tool empty
+stet add PATH/TO/SPRITES games/sprites
+```
+
+Replace src/main.stet with this program. It draws two small ships in their teams' colors, and asks whether they collide.
 
 ```stet
 import games/sprites { Canvas, Sprite, rgba }
@@ -17,36 +25,59 @@ fn main() {
 
   var canvas = Canvas.new(320, 200, rgba(0, 0, 40))
   canvas.draw_all(scene, teams: [rgba(255, 0, 0), rgba(0, 128, 255)])
-  Console.print(canvas.pixels[3 * canvas.width].hex(8))  // ffff0000
+  Console.print("the pixel at (0, 3) is {canvas.pixels[3 * canvas.width].hex(8)}")
 
   for hit in sprites.collisions(scene) {
-    // 0 and 1 share 2 pixels
     Console.print("{hit.first} and {hit.second} share {hit.contact.count} pixels")
   }
 }
 ```
 
+Then `stet run` prints this:
+
+```text
+the pixel at (0, 3) is ffff0000
+0 and 1 share 2 pixels
+```
+
+For a real game, use `stet build`, which writes a much faster program to tmp/main.
+
+To see a picture, run the demo from this README's folder. It draws two schools of fish into fish.bmp, and lights up the pixels where rivals touch.
+
+```sh
+stet build demo/main.stet -o tmp/demo && tmp/demo
+```
+
+## The calls
+A scene is a list of placed sprites. Only an alpha of 255 is solid, so shadows, smoke and soft edges never collide. The calls that take a whole scene share a large one among the cores. sprites.stet has every call and type.
+
 | Call | What it does |
 |-|-|
-| `Sprite.new(width, height, pixels, team_mask)` | Prepares a picture, whose colors aren't multiplied by their alpha. The mask is optional. It fails if a list is the wrong size. |
-| `sprite.at(x, y, mirror_x, mirror_y)` | Places its top left corner, for drawing and colliding alike. |
-| `Canvas.new(width, height, background)` | Makes a canvas. `Canvas { width, height, pixels }` takes a list of your own. |
-| `canvas.draw(placed, team, clip)` | Draws what's inside the canvas and the optional `clip`, a `Rect { left, top, right, bottom }` that leaves out its right and bottom. Marked pixels are multiplied by `team`, so paint them in grays. |
-| `canvas.draw_all(scene, teams, clip)` | Gives the same pixels as `draw` on each sprite in turn, and shares a large scene among the cores. `teams` is optional, and has a color for each sprite. |
-| `a.touches(b)` | Says whether a pixel is solid in both. Only an alpha of 255 is solid. |
-| `a.contact(b)` | Gives the `count` of such pixels and the `bounds` around them, or none. |
-| `a.shared_pixels(b)` | Lists those very pixels, as rectangles one row high. |
-| `collisions(scene)` | Gives every pair that touches, with its contact, in order of their indexes. It shares a large scene among the cores too. |
-| `a.first_touch(move, b, b_move)` | Gives the first touch of two moving sprites, or none: its `time`, its `direction`, where they stand (`first_at` and `second_at`) and their `contact`. `b_move` is optional. |
-| `moving_collisions(scene, moves)` | Gives every pair that touches on the way, with its first `touch`, earliest first. A touch stops nobody. It shares the work among the cores. |
-| `a.slide(move, obstacles, climb)` | Drops each step that would collide, and gives the `x` and `y` where it ends. With the optional `climb`, it steps up bumps of up to that many pixels. `blocked_sideways_by`, `blocked_vertically_by` and `stuck_in` are each an obstacle's index, or none. |
-| `a.can_move(move)` | Says whether a move would end within the range of positions. Those three calls panic if one wouldn't. |
-| `sprite.runs(y)` | Lists a row's runs, such as `[:skip(2), :blend(1), :copy(5)]`. |
+| `Sprite.new(width, height, pixels, team_mask)` | It prepares a picture, whose colors aren't multiplied by their alpha. The mask is optional. It fails if a list is the wrong size. |
+| `sprite.at(x, y, mirror_x, mirror_y)` | It places the sprite's top left corner, for drawing and colliding alike. |
+| `sprite.runs(y)` | It lists a row's runs, such as `[:skip(2), :blend(1), :copy(5)]`. A blend run also ends where the team mask changes. |
+| `Canvas.new(width, height, background)` | It makes a canvas. `Canvas { width, height, pixels }` takes a list of your own. |
+| `canvas.draw(placed, team, clip)` | It draws what's inside the canvas and the optional `clip`, a `Rect` that leaves out its right and bottom. Marked pixels are multiplied by `team`, so paint them in grays. |
+| `canvas.draw_all(scene, teams, clip)` | It draws each sprite in turn. `teams` is optional, and has a color for each sprite. |
+| `a.touches(b)` | It says whether a pixel is solid in both. |
+| `a.contact(b)` | It gives the `count` of such pixels and the `bounds` around them, or none. |
+| `a.shared_pixels(b)` | It lists those very pixels, as rectangles one row high. |
+| `collisions(scene)` | It gives every pair that touches, with its contact, in order of their indexes. |
+| `a.first_touch(move, b, b_move)` | It gives the `time`, `direction`, places and `contact` of two moving sprites' first touch, or none. `b_move` is optional. |
+| `moving_collisions(scene, moves)` | It gives every pair that touches on the way, with its first `touch`. A touch stops nobody. |
+| `a.slide(move, obstacles, climb)` | It moves a sprite as far as the obstacles let it, and gives the `x` and `y` where it ends. `climb` is optional. |
+| `a.can_move(move)` | It says whether a move would end within the range of positions. |
 
 Each color is blended as `(sprite * alpha + canvas * (255 - alpha)) / 255`, rounded to the nearest. A canvas that isn't opaque holds colors that are multiplied by their alpha.
 
-## Moves
-A `Move { dx, dy }` is up to a billion pixels each way. It takes from time 0 to time 1, in steps of one pixel that are never diagonal. Its k-th sideways step is at (2k - 1) / (2|dx|), its k-th vertical one is at (2k - 1) / (2|dy|), and at equal times sideways comes first. For two sprites, the second is held still and the first takes its own move minus the second's, so `direction` is relative. A time is a fraction in lowest terms.
+Sizes have to be under 2^31, positions within ±2^60, each part of a move within ±1,000,000,000, and a climb from 0 to 64. Anything else panics. So does a move that would end out of range, a row that a sprite doesn't have, or a list of the wrong size for a canvas, for `teams` or for `moves`.
+
+## Moving sprites
+A `Move { dx, dy }` takes from time 0 to time 1, in steps of one pixel that are never diagonal. Its k-th sideways step is at (2k - 1) / (2|dx|), and its k-th vertical one is at (2k - 1) / (2|dy|). At equal times, sideways comes first. A time is a fraction in lowest terms, and a scene's touches are in order of time, then sideways before vertical, then of their indexes.
+
+To find a first touch, the second sprite is held still and the first takes its own move minus the second's, so `direction` is relative. If both move, playing each one's own steps instead can show a graze that isn't reported.
+
+A slide tries each step in turn, and drops any that would collide. `blocked_sideways_by` and `blocked_vertically_by` give the index of the obstacle that blocked the first dropped step of each kind. A sprite that starts in an obstacle stays put, and `stuck_in` names it. Of several obstacles, the one with the lowest index is named.
 
 ```stet
 import games/sprites { Move, Sprite, rgba }
@@ -78,7 +109,7 @@ fn main() {
 ```
 
 ### Climbing
-A slide's `climb` is how high the sprite can step up, from 0 to 64 pixels. It's 0 unless given. A sprite is standing when one step down would collide. If a standing sprite's sideways step would collide too, it's lifted by the fewest pixels that free the step, and isn't reported as blocked. It rises before it steps across, so it needs that much room overhead. Only the move's own vertical steps bring it back down.
+A slide's `climb` is how many pixels the sprite can step up, and is 0 unless given. A sprite is standing when one step down would collide. If a standing sprite's sideways step would collide too, it's lifted by the fewest pixels that free the step, and isn't reported as blocked. It rises before it steps across, so it needs that much room overhead. Each later sideways step may climb again, and only the move's own vertical steps bring it back down.
 
 ```stet
 import games/sprites { Move, Sprite, rgba }
@@ -102,79 +133,59 @@ fn main() {
 }
 ```
 
-## Demo
-This draws two schools of fish into fish.bmp, and lights up the pixels where rivals touch. demo/main.stet is a good place to start a program.
-
-    stet build demo/main.stet -o tmp/demo && tmp/demo
-
 ## Speed
-    stet build bench/game/main.stet -o tmp/game && tmp/game
+A busy game of 8,104 sprites at 1920 x 1080 takes about 2 ms a frame to draw and 1.5 ms to collide on four cores, and two or three times as long on one. Finding every first touch when they all move takes about 14 ms, and 2,000 short slides take 2 ms. Crossing empty space, or pushing against a wall, takes no longer as the move grows. Empty space is what lies outside the rectangles around sprites' solid pixels.
 
-This plays 600 frames of a busy game at 1920 x 1080, with 1,000 pictures and 8,104 sprites. Each frame draws them all, finds about 16,800 collisions and asks whether 500 pairs touch. The times are from a shared 2.1 GHz Xeon with AVX-512, and vary by a third from run to run. Preparing the pictures takes 10 ms.
+To time that game on your machine, run this from this README's folder. `tmp/game 600 moving` times the moves too.
 
-| | Drawing | Collisions | Whole frame | Peak memory |
-|-|-:|-:|-:|-:|
-| Four cores, with `draw_all` | 1.6 ms | 1.2 ms | 3.0 ms | 22 MB |
-| The same, without AVX-512 | 1.9 ms | 1.2 ms | 3.4 ms | 22 MB |
-| Four cores, with `draw` for each sprite | 3.9 ms | 1.1 ms | 5.3 ms | 21 MB |
-| One core (`STET_CORES=1`), either way | 4 ms | 2.5 ms | 7 ms | 20 MB |
+```sh
+stet build bench/game/main.stet -o tmp/game && tmp/game
+```
 
-The canvas is 8 MB of that memory. bench/main.stet times other sizes of sprite, beside code that goes one pixel at a time.
+### Slow cases
+- **Large sprites that interlock can take seconds to pass.** While the rectangles around two sprites' solid pixels overlap, each step compares the whole overlap again. Moving one comb right through another, between its teeth, takes 18 ms if they're 256 x 256, 1.2 s if they're 1024 x 1024, and 9 s if they're 2048 x 2048. `first_touch`, `slide` and `moving_collisions` all pay that.
+- **Thousands of long moves in every direction are slow.** If 8,000 sprites each cross the whole scene, they take 80 ms where short moves take 5, and 100,000 take 6 s. Long moves cost little if they're few, or alike.
+- **Many huge sprites slow down a dense crowd of tiny ones.** 100,000 dots take 6 ms to collide, and 100,000 squares of 2048 x 2048 take 5 ms, but together they take about 150 ms.
+- **Dithered art is the worst case for runs.** It takes about 2.5 ns a pixel to draw, and 2,000 dithered sprites of 64 x 64 take 6 ms to collide, where solid ones take 1 ms.
+- **A slide pays for what it passes.** It looks at every obstacle once, for about 3 ns each, and far ones add little more. Pressing along a floor of 3,000 blocks of 16 x 16 takes 6 ms, and one of 30,000 takes 70 ms. A climb adds little until a sideways step is blocked.
 
-A sprite is kept as tiles of 128 x 128, with each visible pixel stored once. Its runs are cut into pieces of up to 16 pixels to be drawn, and the solid ones are also kept in columns, so that 16 rows are compared at once. Art that changes kind at every pixel, such as dithering, is the worst case for runs, and takes about 2.5 ns a pixel to draw. Two tiles that each have a row of more than six solid runs are turned into bits to be compared, which takes up to 1.5 ns for each pixel where their bounds overlap. So 2,000 dithered sprites of 64 x 64 take 6 ms to collide, where solid ones take 1 ms.
-
-`collisions` sorts a scene into cells whose size follows the mean sprite's. Many huge sprites make the cells too large for a dense crowd of tiny ones, and the scene is then treated as a moving one with no moves. That takes up to about a microsecond for each sprite, which is 10 to 20 times as long as its sizes would take apart. So 100,000 dots take 6 ms, and 100,000 squares of 2048 x 2048 take 5 ms, but together they take about 150 ms.
-
-However its sizes are mixed, a scene takes at most twice as long as `moving_collisions` would with no moves. Two kinds of scene can be over that for other reasons, though they're quick either way. A heap of up to a few hundred sprites, each within 128 x 128 and with few runs, is left to one core, which takes a few milliseconds. And `collisions` spends about 20 ns on each sprite with no solid pixel, which a moving scene skips.
-
-### With moves
-    tmp/game 600 moving
-
-This also gives each of the game's 8,104 sprites a move of up to 30 pixels each way, in every frame. It finds their 33,000 first touches, and slides the 2,000 characters among the 100 rocks. These times are from a slower, shared 2.0 GHz Xeon, so `collisions` is there to compare. Peak memory is 40 MB.
-
-| | `moving_collisions` | 2,000 slides | `collisions` |
-|-|-:|-:|-:|
-| Four cores | 17 ms | 2.6 ms | 1.9 ms |
-| One core | 40 ms | 2.2 ms | 3.6 ms |
-
-Crossing the space between sprites, or pushing against a wall or into a corner, takes about a microsecond or less, however long the move is. What takes time is what a move passes:
-
-- Each step is tried while the rectangles around two sprites' solid pixels overlap, though a large sprite's empty tiles are passed 128 steps at a time. Pressing on a floor while sliding along it takes about 0.15 microseconds for each pixel of floor.
-- **Large sprites that interlock can take seconds to pass.** Each of those steps compares the whole overlap again, so the time grows as the overlap's area times the number of steps for which it lasts. Take two combs that are solid in every other column, and move one right through the other, between its teeth. `first_touch` takes 18 ms to find no touch if they're 256 x 256, 1.2 s if they're 1024 x 1024, and 9 s if they're 2048 x 2048. So twice the width, height and move take eight times as long. `slide` and `moving_collisions` pay the same.
-- A slide looks at every obstacle once, which takes about 3 ns each. It looks again at those in the rectangle of its move, but the further away one is, the less often. So its time follows what it passes, in whatever order they're listed: a floor of 3,000 tiles of 16 x 16 takes 6 ms, and one of 30,000 takes 70 ms. An obstacle in that rectangle that stays a few hundred pixels away adds about 0.2 microseconds or less.
-- A climb adds little until a sideways step is blocked: walking 15,000 pixels along the lowest of 250 floors takes 1.4 ms with no climb, and 2 ms with any. From then on, that rectangle reaches as high as climbing at every sideways step would go. Going up 10,000 separate stairs in one slide takes about 25 ms. Finding that a wall is too high for a climb of 64 takes about 10 microseconds.
-- A scene's sprites are grouped by where they are at each time, so long moves cost little if they're few, or alike. If thousands cross the whole scene in every direction, many more pairs have to be tried: 8,000 such sprites take 80 ms where short moves take 5, and 100,000 take 6 s. That stops growing once the moves are longer than the scene.
+However its sizes are mixed, `collisions` takes at most twice as long as `moving_collisions` would with no moves. Two kinds of scene can be over that for other reasons, though they're quick either way. A heap of up to a few hundred small, plain sprites is left to one core, which takes a few milliseconds. And `collisions` spends about 20 ns on each sprite with no solid pixel, which a moving scene skips.
 
 ## What's proved
-These hold for every picture, position, mirroring, team color, clip, move, climb and scene, on every call that returns. The claims are on the calls in sprites.stet, and the longer proofs are in proofs/. The first `stet prove` of a program that imports this package checks some of them again, which takes up to a minute.
+The compiler proves these for every input, on every call that returns. The claims are on the calls in sprites.stet. The first `stet prove` of a program that imports this package checks some of them again, which takes up to a minute.
 
-- **Exact pixels.** `draw` leaves each pixel of the canvas as blending the original picture's pixel there would, by the formula above. Only marked pixels take the team's color, and nothing outside the clip changes. That holds at every edge of the canvas.
-- `draw_all` gives the pixels of drawing each sprite in turn.
-- **Exact collisions.** `touches` is true, and `contact` gives an answer, exactly when some pixel is solid in both sprites, where `draw` would put them. The `count` is the number of such pixels, and `bounds` is the smallest rectangle around them.
-- `shared_pixels` lists just those pixels, each once, in reading order and in stretches that are as wide as they can be.
-- `collisions` reports each pair that touches once, in order and with that exact contact. It reports no other pair, and no sprite with itself.
-- **Exact first touches.** Hold the second sprite still, and let the first take its own move minus the second's. `first_touch` gives an answer exactly when they collide at the start or after one of those steps. It gives the earliest, with its time in lowest terms, its direction, both places and the exact contact there. If both sprites move, playing each one's own steps instead can show a graze that isn't reported.
-- `moving_collisions` reports each pair that touches on the way once, with that first touch, and no other pair. They're in order of time, then sideways before vertical, then of their indexes.
-- **Exact slides.** `slide` ends where trying each step in turn would. It drops a step only if that step would collide and can't climb. It names the obstacle that blocked the first dropped sideways step, and the first dropped vertical one. A sprite that starts in an obstacle stays put, and is reported as stuck in it. Of several obstacles, the one with the lowest index is named.
-- A sliding sprite that starts free never enters or crosses an obstacle's solid pixels, even while it climbs.
-- **Exact climbs.** A sprite is lifted only when it's standing and its sideways step would collide. It rises by the fewest pixels that free the step, and never by more than the climb, so a climb of 0 lifts nothing.
-- If such a lift exists, the sprite takes it, with two exceptions. It doesn't if an obstacle is in the way as it rises straight up, or if the lift and the move's remaining steps up would take it out of the range of positions.
-- The formula for one pixel rounds each channel to the nearest value, in a blend and in a team's color. By it, a transparent pixel changes nothing, a solid one replaces what's under it, and none makes the canvas less opaque. A team's color never changes an alpha, and white changes nothing.
-- `runs` lists a row's longest stretches of transparent, solid and partly transparent pixels, in order. A blend run also ends where the team mask changes.
-- `rgba` gives 0xAARRGGBB, and `Canvas.new` gives a canvas of that size that's all background.
-- A picture is refused exactly when its pixels or its mask are the wrong size.
+- **Drawing is exact.** `draw` and `draw_all` give the pixels of blending each original picture in turn, by the formula above, at every edge of the canvas. Only marked pixels take a team's color, which never changes an alpha, and nothing outside the clip changes.
+- **Collisions are exact.** `touches`, `contact` and `shared_pixels` report just the pixels that are solid in both sprites, where `draw` would put them. The `bounds` are the smallest rectangle around those. `collisions` reports each pair that touches once, in order and with that contact, and no other pair.
+- **First touches are exact.** `first_touch` gives an answer exactly when two sprites collide at the start or after a step of their relative path. It gives the earliest, with the right time, direction, places and contact. `moving_collisions` reports each such pair once, in order, and no other.
+- **Slides are exact.** `slide` ends where trying each step in turn would, and names the obstacles as described above. A sprite that starts free never enters or crosses an obstacle's solid pixels, even while it climbs.
+- **Climbs are exact.** A sprite is lifted only when it's standing and its sideways step would collide, by the fewest pixels that free the step, and never by more than the climb. It takes such a lift unless an obstacle is in the way as it rises, or the lift and the move's remaining steps up would take it out of range.
+- **Preparing is exact.** A picture is refused exactly when its pixels or its mask are the wrong size, and `runs` lists a row's longest runs in order.
 
-### Where the proofs stop
-- They don't say that a call doesn't panic, or which moves `can_move` allows. They say nothing of time or memory.
-- `Sprite.new`, `runs`, `draw`, `touches`, `contact`, `shared_pixels`, `first_touch` and `slide` are proved to end. For `draw_all`, `collisions` and `moving_collisions`, that's proved only of parts of their work.
-- They're about the source. They take a parallel loop to give what its passes would in order, as Stet promises, and the vector instructions to do what the loops say.
+Most calls are also proved to end, but `draw_all`, `collisions` and `moving_collisions` only in part. The proofs are about the source, so they trust Stet's parallel loops and vector instructions.
 
 ## What's only tested
-- **That valid calls return.** The tests in tests/ compare them with the pixel-by-pixel version in tests/plain.stet, at every offset of some small sprites, on random scenes, and on tiles that are as full as they can be.
-- **That the built code gives those answers on any number of cores.** test/built.sh compares each call that draws, collides or moves with the plain version, mirrored, clipped and in teams' colors. It does so on 1, 2, 3 and 8 cores, both with and without AVX-512, if the processor has that. It tries the blend on every value too, and test/bench_answers.sh tries thousands of sprites on a full screen.
-- **That collisions stay quick.** pairs.tests counts the pairs that are tried among evenly spaced sprites, and test/dithered_contacts.sh times dithered ones beside the plain version. test/mixed_scenes.sh times scenes of mixed sizes beside the same moving scenes with no moves.
-- **That long moves stay quick.** test/long_moves.sh times the longest moves beside shorter ones, with climbs too, and trails.tests counts the groups that meet. test/long_slides.sh times slides over floors, walls, stairs and stepping stones, beside shorter ones and among far obstacles. It also times walks with a climb beside those with none.
-- **That a moving scene with no moves gives what `collisions` does,** and that a move or a climb that's out of range panics.
+- **Valid calls don't panic.** Any index or sum that isn't proved safe is checked as the program runs. The tests compare the calls with a slow version that goes one pixel at a time, on chosen and random scenes.
+- **The built code gives the same answers on any number of cores.** It's tried on 1, 2, 3 and 8, both with and without AVX-512 if the processor has that.
+- **Calls stay quick.** Scripts time dithered art, mixed sizes, long moves, long slides and unused climbs, each beside a simpler job. The times above are only measurements, and nothing is proved about time or memory.
+- **A position, move, climb or row that's out of range panics,** as does a list of the wrong size for a canvas or a scene. Which moves `can_move` allows is only tested too.
+- **A moving scene with no moves gives what `collisions` does.**
 
-## What's checked at run time
-Indexes and sums are checked wherever the compiler can't prove them safe, as are the ranges of sizes (under 2^31), positions (within ±2^60), moves (within ±10^9) and climbs (0 to 64), where a move would end, a canvas's number of pixels, the row for `runs` and the numbers of `teams` and `moves`. One that's out of range panics.
+To check all of this, run `stet prove --thorough` and then `stet test --thorough --scripts` in this README's folder.
+
+## The source files
+Each file begins by saying what it does, and NOTES.md has the rules that a change has to keep. In the source, a tile is a part of a sprite, of up to 128 x 128 pixels.
+
+| Files | What they do |
+|-|-|
+| sprites.stet | It has every public call, with its claims. Start here. |
+| geometry.stet, color.stet, contacts.stet, counting.stet | They define rectangles, the arithmetic of a pixel, and what an exact contact is. |
+| tiles.stet, cuts.stet | They divide a picture into tiles, and find each tile's runs. |
+| art.stet, block.stet, paint.stet, bands.stet | They keep the runs for drawing, draw them, and share a scene's drawing among the cores. |
+| body.stet, body/, overlap.stet, spans.stet | They keep the solid runs, and compare two tiles or two sprites. |
+| scenes.stet, scenes/, pairs.stet | They find a still scene's collisions, with a grid. |
+| path.stet, sweep.stet, touches.stet | They work out a move's steps, and two sprites' first touch. |
+| moving.stet, trails.stet | They find a moving scene's touches, with a tree. |
+| sliding.stet, sliding/ | They slide a sprite among obstacles, by the rule in sliding/rule.stet. |
+| proofs/ | It has the longer proofs. |
+| tests/, test/ | The first has the tests and the slow version, plain.stet. The second has scripts that run built code. |
+| bench/, demo/ | They have the benchmarks and the demo. |
