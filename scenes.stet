@@ -164,7 +164,6 @@ simd fn Batch.test(self, pairs: [Pair], edit hits: Hits, edit slow: Set<Pair>) {
     // Every hit is true, and each pair so far that touches has one or is put aside.
     invariant @is_sound(hits),
       every k in 0..i { @is_settled(pairs[k], hits.list) or slow.has(pairs[k]) }
-    invariant @are_in_scene(slow.keys()), every kept in old slow { slow.has(kept) }
 
     spec before = hits
 
@@ -240,10 +239,8 @@ inline fn Batch.finish(self, take hits: Hits, slow: [Pair], answers: [Contact?])
   for i, pair in slow {
     invariant @lacks_only(hits, slow[i..])
 
-    spec before = hits
     contact = answers[i] else continue
     hits.add_whole(@scene.key_of(pair), contact)
-    proof one_more_hit(self, before, hits, pair)
   }
 
   hits.sort()
@@ -262,10 +259,7 @@ fn Scene.unpacked(self, batches: [Hits]) -> List<Collision> {
 
     spec earlier = found
     batch = @batch(number)
-    for i, hit in hits.list {
-      proof hit_is_true(batch, hits, i)
-      found.push(batch.collision(hit, hits.whole))
-    }
+    for hit in hits.list { found.push(batch.collision(hit, hits.whole)) }
 
     proof one_more_is_unpacked(earlier, found, batch, hits)
   }

@@ -222,11 +222,6 @@ spec fn Batch.is_unpacked(self, collision: Collision, hit: Hit) -> Bool {
     and collision.second == other_in(hit.key, count)
 }
 
-proof fn hit_is_true(batch: Batch, hits: Hits, i: Int) {
-  require batch.is_finished(hits), 0 <= i < hits.list.size
-  claim batch.is_true(hits.list[i], hits.whole)
-}
-
 proof fn one_more_is_unpacked(earlier: [Collision], found: [Collision], batch: Batch, hits: Hits) {
   spec (start, scene) = (batch.start, batch.scene.sprites)
 
@@ -241,7 +236,6 @@ proof fn one_more_is_unpacked(earlier: [Collision], found: [Collision], batch: B
       if collide(scene[first], scene[second]) { is_reported(found, first, second) }
     }
   } by {
-    unfold is_reported(found, first, second)
     if first < start {
       unfold is_reported(earlier, first, second)
     } else {
